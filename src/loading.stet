@@ -1,0 +1,94 @@
+// Finds the loads that some bars and plates can really make.
+import ./weights { Amount, Weight, max_weight }
+
+pub type PlateCount = Int where it >= 0
+
+// Some plates of one weight.
+pub data Plates { weight: Weight, count: PlateCount }
+
+// One list of plates serves for both ends of the bar, so the ends can't differ.
+pub data Loading { total: Weight, bar: Weight, each_end: List<Plates> }
+
+spec fn count_of(plates: [Plates], weight: Weight) -> Int {
+  plates.sum(these => if these.weight == weight { these.count } else { 0 })
+}
+
+// The bar is one of `bars`, `stock` has the plates for both ends, and they add up to the total.
+pub spec fn can_build(loading: Loading, bars: [Weight], stock: [Plates]) -> Bool {
+  bars.has(loading.bar)
+    and loading.total.units
+      == loading.bar.units + 2 * loading.each_end.sum(these => these.weight.units * these.count)
+    and every weight: Weight {
+      2 * count_of(loading.each_end, weight) <= count_of(stock, weight)
+    }
+}
+
+fn Loading.plates_per_end(self) -> Int { @each_end.sum(these => these.count) }
+
+// A lifter would rather stay on the full-size bar, and then handle few plates.
+fn Loading.effort(self) -> (Int, Int) { (-@bar.units, @plates_per_end()) }
+
+// Between loadings of equal effort, the customary one has the biggest plates.
+fn Loading.is_better_than(self, other: Loading) -> Bool {
+  if @effort() != other.effort() { return @effort() < other.effort() }
+  @each_end.map(these => (these.weight.units, these.count))
+    > other.each_end.map(these => (these.weight.units, these.count))
+}
+
+// Returns none if that would be more than `max_weight`.
+fn Loading.with_pairs(self, weight: Weight, pairs: PlateCount) -> Loading? {
+  total = try Weight.of(@total + weight * pairs * 2)
+  Loading { total, bar: @bar, each_end: @each_end + [Plates { weight, count: pairs }] }
+}
+
+// Returns one loading for every total that can be built, lightest first.
+pub fn buildable(bars: [Weight], stock: [Plates]) -> List<Loading> {
+  claim every loading in result { can_build(loading, bars, stock) }
+  claim result.is_sorted_by(loading => loading.total)
+
+  var best = Map<Amount, Loading>()
+  for bar in bars {
+    invariant every _, loading in best { can_build(loading, bars, []) }
+
+    best[bar] = Loading { total: bar, bar, each_end: [] }
+  }
+
+  heaviest_first = stock.sorted_by(plates => -plates.weight.units)
+  for at, plates in heaviest_first {
+    invariant every _, loading in best { can_build(loading, bars, heaviest_first[..at]) }
+
+    best = add_plates(best, plates, proof_only(bars), proof_only(heaviest_first[..at]))
+  }
+
+  best.values().sorted_by(loading => loading.total)
+}
+
+// Returns the best loading of each total that `loadings` can reach with some pairs of `plates`.
+fn add_plates(
+  loadings: Map<Amount, Loading>,
+  plates: Plates,
+  bars: ProofOnly<[Weight]>,
+  stock: ProofOnly<[Plates]>,
+) -> Map<Amount, Loading> {
+  proved require every _, loading in loadings { can_build(loading, bars, stock) }
+  claim every _, loading in result { can_build(loading, bars, stock + [plates]) }
+
+  var best = copy loadings
+  for _, base in loadings {
+    invariant every _, loading in best { can_build(loading, bars, stock + [plates]) }
+
+    for pairs in 1..plates.count / 2 + 1 {
+      invariant every _, loading in best { can_build(loading, bars, stock + [plates]) }
+
+      loading = base.with_pairs(plates.weight, pairs) else break
+
+      // A loading that gets here more easily without these plates also beats this one with any
+      // more of them. Stopping here keeps a huge stock of small plates cheap.
+      if loadings.get(loading.total) is some(rival) and rival.effort() < loading.effort() { break }
+      if best.get(loading.total) is some(rival) and not loading.is_better_than(rival) { continue }
+      best[loading.total] = loading
+    }
+  }
+
+  best
+}

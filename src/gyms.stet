@@ -1,0 +1,71 @@
+// The inventory: each gym's bars and plates.
+import unicode
+import ./loading { Loading, Plates, can_build }
+import ./sheet { Row, is_same_name }
+import ./weights { Weight }
+
+// The kind of bar that a lift uses, and that a bar is, unless its row names another.
+pub const usual_bar = "barbell"
+
+pub data Bar { kind: Text, weight: Weight }
+
+// An inventory of one gym may leave its name empty.
+pub data Gym { name: Text, bars: List<Bar> = [], plates: List<Plates> = [] }
+
+pub fn Gym.bar_weights(self, kind: Str) -> List<Weight> {
+  @bars.filter(bar => is_same_name(bar.kind, kind)).map(bar => bar.weight)
+}
+
+pub fn Gym.bar_kinds(self) -> List<Text> {
+  var kinds = List<Text>()
+  for bar in @bars {
+    if not kinds.any(kind => is_same_name(kind, bar.kind)) { kinds.push(bar.kind) }
+  }
+
+  kinds
+}
+
+// Returns all that this gym can load on one kind of bar, lightest first.
+pub fn Gym.loadings(self, kind: Str) -> List<Loading> {
+  claim every built in result { can_build(built, @bar_weights(kind), @plates) }
+  claim result.is_sorted_by(built => built.total)
+
+  loading.buildable(@bar_weights(kind), @plates)
+}
+
+fn Gym.add(edit self, row: Row) {
+  weight = row.weight("weight")
+  match row.text("item").lower_ascii() {
+    "bar" => {
+      is_there = not row.has("count") or row.whole_number("count", 0) > 0
+      if is_there {
+        @bars.push(Bar { kind: row.text_or("kind", usual_bar), weight })
+      }
+    }
+    "plate" => {
+      if row.has("kind") {
+        fail row.mistake("only a bar has a kind, since a plate fits every bar")
+      }
+
+      // Adding the counts up would turn a row that was pasted twice into plates that aren't there.
+      if @plates.any(plates => plates.weight == weight) {
+        fail row.mistake("plates of {weights.show(weight)} are already listed for this gym")
+      }
+
+      @plates.push(Plates { weight, count: row.whole_number("count", 0) })
+    }
+    else => fail row.unexpected("item", "bar or plate")
+  }
+}
+
+pub fn read(text: Str) -> List<Gym> {
+  rows = sheet.rows(text, ["item", "weight", "count"], ["gym", "kind"])
+  has_names = rows.any(row => row.has("gym"))
+  var gyms = Map<Text, Gym>()
+  for row in rows {
+    name = if has_names { row.text("gym") } else { "" }
+    gyms.get_or_insert(unicode.name_key(name), Gym { name }).add(row)
+  }
+
+  gyms.values()
+}

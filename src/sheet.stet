@@ -1,7 +1,7 @@
 // Reads the CSV files that a coach keeps in a spreadsheet, and says where one is wrong.
 import csv
 import unicode
-import ./weights { Amount, Weight, max_weight }
+import ./weights { Amount, Hundredths, Percent, Weight, max_percent, max_weight }
 
 pub data Mistake { line: Int, message: Text }
 
@@ -92,5 +92,14 @@ pub fn Row.weight(self, column: Str) -> Weight {
   fail @unexpected(
     column,
     "a number above 0 and up to {weights.show(max_weight)}, with at most 3 decimals",
+  )
+}
+
+pub fn Row.percent(self, column: Str) -> Percent {
+  number = Hundredths.read(@text(column).trim_suffix("%").trim())
+  if number is some(hundredths) and Percent.of(hundredths) is some(percent) { return percent }
+  fail @unexpected(
+    column,
+    "a percentage from 0 to {max_percent.to_int(:down)}, with at most 2 decimals",
   )
 }

@@ -1,0 +1,71 @@
+// The coach's plan: for each lift, a percentage of the client's best in each week.
+import unicode
+import ./gyms { usual_bar }
+import ./sheet { Row, is_same_name }
+import ./weights { Percent, Precise, Weight, percent_of }
+
+pub type Count = Int where it >= 1
+
+pub data Step {
+  week: Count,
+  percent: Percent,
+  overshoot: Percent = 0,  // of the target, and not of the best
+  sets: Count,
+  reps: Count,
+  min_reps: Count,
+  max_reps: Count,
+} where min_reps <= reps <= max_reps
+
+// The steps that are rounded together. A lift may have several series, such as a top set and its
+// back-off sets.
+pub data Progression { lift: Text, series: Text, bar: Text, steps: List<Step> = [] }
+
+// The weight that the plan asks for.
+pub fn Step.target(self, best: Weight) -> Precise { percent_of(@percent, best) }
+
+// Whether `load` is within the coach's allowed overshoot.
+pub fn Step.allows(self, load: Weight, best: Weight) -> Bool {
+  weights.precise(load).units * 10_000 <= @target(best).units * (10_000 + @overshoot.units)
+}
+
+fn read_step(row: Row) -> Step {
+  week = row.whole_number("week", 1)
+  percent = row.percent("percent")
+  if percent == 0 { fail row.unexpected("percent", "above 0") }
+  overshoot = if row.has("overshoot_percent") { row.percent("overshoot_percent") } else { 0 }
+
+  sets = row.whole_number("sets", 1)
+  reps = row.whole_number("reps", 1)
+  min_reps = if row.has("min_reps") { row.whole_number("min_reps", 1) } else { reps }
+  max_reps = if row.has("max_reps") { row.whole_number("max_reps", 1) } else { reps }
+  if min_reps > reps { fail row.mistake("min_reps is more than reps") }
+  if max_reps < reps { fail row.mistake("max_reps is less than reps") }
+
+  Step { week, percent, overshoot, sets, reps, min_reps, max_reps }
+}
+
+pub fn read(text: Str) -> List<Progression> {
+  required = ["lift", "week", "percent", "sets", "reps"]
+  optional = ["min_reps", "max_reps", "overshoot_percent", "series", "bar"]
+  var progressions = Map<(Text, Text), Progression>()
+  for row in sheet.rows(text, required, optional) {
+    lift = row.text("lift")
+    series = row.text_or("series", "")
+    bar = row.text_or("bar", usual_bar)
+    step = read_step(row)
+
+    key = (unicode.name_key(lift), unicode.name_key(series))
+    edit progression = progressions.get_or_insert(key, Progression { lift, series, bar })
+    if not is_same_name(bar, progression.bar) {
+      fail row.mistake("{lift} changes its bar from \"{progression.bar}\" to \"{bar}\"")
+    }
+
+    if progression.steps.any(earlier => earlier.week == step.week) {
+      fail row.mistake("{lift} already has a week {step.week}, so name a series for this row")
+    }
+
+    progression.steps.push(step)
+  }
+
+  progressions.values()
+}

@@ -1,0 +1,41 @@
+import ./sheet { Mistake }
+
+const headings = "lift,series,bar,week,percent,sets,reps,min_reps,max_reps,overshoot_percent\n"
+
+test "each series of a lift is a progression, and blank limits allow nothing" {
+  rows = "Squat,,,1,70%,3,5,,,\nSquat,light,safety,1,50,2,8,,,\nsquat,,,2,72.5,3,5,4,6,2.5"
+  [heavy, light] = read(headings + rows) else panic("there are two")
+  expect heavy == Progression {
+    lift: "Squat",
+    series: "",
+    bar: "barbell",
+    steps: [
+      Step { week: 1, percent: 70, overshoot: 0, sets: 3, reps: 5, min_reps: 5, max_reps: 5 },
+      Step { week: 2, percent: 72.5, overshoot: 2.5, sets: 3, reps: 5, min_reps: 4, max_reps: 6 },
+    ],
+  }
+
+  expect light.series == "light" and light.bar == "safety" and light.steps.size == 1
+}
+
+test "a load may reach the overshoot limit, and not pass it" {
+  step = Step { week: 1, percent: 80, overshoot: 2.5, sets: 1, reps: 1, min_reps: 1, max_reps: 1 }
+  expect step.allows(82, 100)
+  expect not step.allows(82.001, 100)
+}
+
+test "refuses a row that contradicts itself or the plan" {
+  (row, message) = each(
+    ("Squat,,,1,75,3,5,,,", "Squat already has a week 1, so name a series for this row"),
+    ("Squat,,trap,2,75,3,5,,,", "Squat changes its bar from \"barbell\" to \"trap\""),
+    ("Squat,,,2,75,3,5,6,,", "min_reps is more than reps"),
+    ("Squat,,,2,75,3,5,,4,", "max_reps is less than reps"),
+    ("Squat,,,2,0,3,5,,,", "percent must be above 0, not \"0\""),
+    ("Squat,,,2,75,3,5+,,,", "reps must be a whole number from 1 up, not \"5+\""),
+    (
+      "Squat,,,2,75,3,5,,,-1",
+      "overshoot_percent must be a percentage from 0 to 1000, with at most 2 decimals, not \"-1\"",
+    ),
+  )
+  expect read("{headings}Squat,,,1,70,3,5,,,\n{row}") fails Mistake { line: 3, message }
+}

@@ -1,0 +1,45 @@
+fn step(percent: Percent, reps: Count, min_reps: Count, max_reps: Count) -> Step {
+  Step { week: 1, percent, sets: 3, reps, min_reps, max_reps }
+}
+
+// The best is 100 and the load is 60, so a week of 60% is loaded exactly.
+fn reps_at_60(steps: [Step]) -> (List<Int>, Int) {
+  found = spread(steps, 60, 100)
+  (steps.map(week => found.reps.get(workout_of(week)) else panic("it has reps")), found.identical)
+}
+
+test "weeks that were rounded down gain repetitions" {
+  expect reps_at_60([step(60, 5, 1, 9), step(62, 5, 1, 9), step(64, 5, 1, 9)]) == ([5, 6, 7], 0)
+}
+
+test "a week that was rounded up loses one" {
+  expect reps_at_60([step(59, 5, 1, 9), step(60, 5, 1, 9)]) == ([4, 5], 0)
+}
+
+test "the lighter week gives way if the heavier can't" {
+  expect reps_at_60([step(62, 5, 4, 5), step(61, 5, 4, 5)]) == ([5, 4], 0)
+}
+
+test "weeks stay identical once the limits run out" {
+  expect reps_at_60([step(60, 5, 5, 6), step(61, 5, 5, 6), step(62, 5, 5, 6)]) == ([5, 5, 6], 1)
+}
+
+test "weeks that already differ are left alone" {
+  more_sets = Step { ..step(62, 5, 1, 9), sets: 4 }
+  expect reps_at_60([step(60, 5, 1, 9), step(61, 3, 1, 9), more_sets]) == ([5, 3, 5], 0)
+}
+
+test "a change never makes two other weeks identical" {
+  expect reps_at_60([step(60, 5, 5, 6), step(61, 5, 5, 6), step(62, 6, 6, 7)]) == ([5, 6, 7], 0)
+  expect reps_at_60([step(60, 5, 5, 6), step(61, 5, 5, 6), step(62, 6, 6, 6)]) == ([5, 5, 6], 1)
+}
+
+test "a week that the plan repeats stays the same, within both weeks' limits" {
+  expect reps_at_60([step(61, 5, 1, 9), step(61, 5, 1, 9)]) == ([5, 5], 0)
+  expect reps_at_60([step(60, 5, 4, 5), step(61, 5, 5, 9), step(61, 5, 5, 5)]) == ([4, 5, 5], 0)
+}
+
+test "huge limits cost nothing" {
+  most = Int.max_value()
+  expect reps_at_60([step(61, most, 1, most), step(62, most, 1, most)]) == ([most - 1, most], 0)
+}

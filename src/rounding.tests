@@ -56,3 +56,141 @@ test "a week that's lighter than the bar gets it only if the coach allows that" 
 test "a client who has outgrown the gym progresses by repetitions" {
   expect rounded(weeks([80, 85, 90, 95], 0, 7), [20, 60]) == "60x5 60x5 60x6 60x7"
 }
+
+// The rest is a slow model, which tries every card, in whole numbers. The best is 100.
+
+type Target = Int where 56 <= it <= 68
+type Slack = Int where 0 <= it <= 2
+
+data Drawn {
+  target: Target,
+  overshoot: Slack,
+  is_long: Bool,
+  is_wide: Bool,
+  fewer: Slack,
+  more: Slack,
+}
+
+type Draws = List<Drawn> where it.size <= 5
+
+data Given { target: Int, overshoot: Int, sets: Int, reps: Int, min_reps: Int, max_reps: Int }
+data Done { given: Given, load: Int, reps: Int }
+
+fn given_of(drawn: Drawn) -> Given {
+  reps = if drawn.is_long { 6 } else { 5 }
+  Given {
+    target: drawn.target,
+    overshoot: drawn.overshoot * 5,
+    sets: if drawn.is_wide { 4 } else { 3 },
+    reps,
+    min_reps: reps - drawn.fewer,
+    max_reps: reps + drawn.more,
+  }
+}
+
+fn Given.allows(self, load: Int) -> Bool { load * 100 <= @target * (100 + @overshoot) }
+
+fn Done.off(self) -> Int { (@load - @given.target).abs() }
+
+fn keeps_order(a: Done, b: Done) -> Bool {
+  if a.given.target <= b.given.target and a.load > b.load { return false }
+  if a.load != b.load or a.given.sets != b.given.sets { return true }
+  if a.given.reps < b.given.reps { return a.reps < b.reps }
+  a.given.reps > b.given.reps or a.given.target > b.given.target or a.reps <= b.reps
+}
+
+fn all_cards(givens: [Given], loads: [Int]) -> List<List<Done>> {
+  var cards: List<List<Done>> = [[]]
+  for given in givens {
+    below = loads.filter(load => load <= given.target).max()
+    above = loads.filter(load => load >= given.target).min()
+    var longer = List<List<Done>>()
+    for load in loads.filter(load => given.allows(load) and (load == below or load == above)) {
+      for reps in given.min_reps..=given.max_reps {
+        done = Done { given, load, reps }
+        for card in cards {
+          if card.all(other => keeps_order(other, done) and keeps_order(done, other)) {
+            longer.push(card + [done])
+          }
+        }
+      }
+    }
+
+    cards = longer
+  }
+
+  cards
+}
+
+fn load_score(card: [Done], loads: [Int]) -> List<Int> {
+  strays = card.count(done => {
+    done.off() * 20 > done.given.target and loads.any(load => {
+      (load - done.given.target).abs() < done.off()
+        and card.all(other => other.given.target != done.given.target or other.given.allows(load))
+    })
+  })
+
+  [
+    -Set.of(card.map(done => (done.load, done.given.sets, done.reps))).size,
+    strays,
+    -Set.of(card.map(done => done.load)).size,
+    card.sum(done => done.off()),
+    card.sum(done => done.load),
+  ]
+}
+
+fn reps_score(card: [Done]) -> List<Int> {
+  // A workout that the plan repeats counts once.
+  changes = Set.of(card.map(done => {
+    (
+      done.reps - done.given.reps,
+      done.given.target - done.load,
+      done.given.sets,
+      done.reps,
+      done.load,
+    )
+  })).keys()
+
+  [
+    -Set.of(card.map(done => (done.load, done.given.sets, done.reps))).size,
+    changes.sum(change => if change.0 * change.1 > 0 { 0 } else { change.0.abs() }),
+    changes.sum(change => change.0.abs()),
+    changes.sum(change => max(-change.0, 0)),
+  ]
+}
+
+test "no card that keeps the rules is better" (draws: Draws, has_load: [Bool; 5]) {
+  var loads = List<Int>()
+  for at, load in [50, 58, 60, 65, 70] {
+    if has_load[at] { loads.push(load) }
+  }
+
+  givens = draws.map(drawn => given_of(drawn))
+  steps = List.filled_by(givens.size, at => Step {
+    week: at + 1,
+    percent: weights.Hundredths.units(givens[at].target * 100),
+    overshoot: weights.Hundredths.units(givens[at].overshoot * 100),
+    sets: givens[at].sets,
+    reps: givens[at].reps,
+    min_reps: givens[at].min_reps,
+    max_reps: givens[at].max_reps,
+  })
+
+  found = round(steps, 100, bars(loads.map(load => Weight(weights.Amount.units(load * 1000)))))
+  expect found.map(week => week.step) == steps
+
+  var card = List<Done>()
+  for at, given in givens {
+    expect (found[at].work is not none) == loads.any(load => given.allows(load))
+    if found[at].work is some(work) {
+      card.push(Done { given, load: work.loading.total.units / 1000, reps: work.reps })
+    }
+  }
+
+  cards = all_cards(card.map(done => done.given), loads)
+  expect cards.has(card)
+  expect cards.map(other => load_score(other, loads)).min() == load_score(card, loads)
+
+  same_loads = cards.filter(other => other.map(done => done.load) == card.map(done => done.load))
+  expect same_loads.map(other => reps_score(other)).min() == reps_score(card)
+}

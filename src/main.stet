@@ -2,17 +2,27 @@
 import cli
 import io
 import system
+import ./cards { Rack }
+import ./clients
 import ./gyms
+import ./plan
 import ./report
-import ./sheet { Mistake }
+import ./sheet { Mistake, is_same_name }
 
 // Rounds a training plan's percentages to weights that a gym's plates can make.
 data Options { command: Command }
 
 type Command =
+  // print each client's card
+  | cards(plan: cli.File, clients: cli.File, gyms: cli.File, CardOptions)
   | loads(gyms: cli.File)  // list every load that each gym can build
 
+data CardOptions {
+  client: Text?,  // print only this client's card
+}
+
 Options is cli.Cli { command as "COMMAND" }
+CardOptions is cli.Cli { client as "--client NAME" }
 
 type BadInput { message: Text }
 
@@ -35,9 +45,46 @@ fn print_loads(gyms_file: cli.File) -> u8 {
   0
 }
 
+fn print_cards(
+  plan_file: cli.File,
+  clients_file: cli.File,
+  gyms_file: cli.File,
+  only: Text?,
+) -> u8 {
+  progressions = read_sheet(plan_file, text => plan.read(text))
+  inventory = read_sheet(gyms_file, text => gyms.read(text))
+  var chosen = read_sheet(clients_file, text => clients.read(text, inventory))
+  if only is some(name) {
+    chosen.retain(client => is_same_name(client.name, name))
+    if chosen.is_empty() {
+      fail BadInput { message: "{clients_file.text()} has no client called \"{name}\"" }
+    }
+  }
+
+  racks = inventory.map(gym => Rack(gym))
+  var incomplete = List<Text>()
+  io.with_stdout(add => {
+    for at, client in chosen {
+      card = cards.card(progressions, client, racks)
+      if not card.is_complete() { incomplete.push(client.name) }
+      if at > 0 { add("\n") }
+      add(report.card(card))
+    }
+  })
+
+  for name in incomplete {
+    Log.line("loadable: some weeks have no load on the card for {name}")
+  }
+
+  if incomplete.is_empty() { 0 } else { 1 }
+}
+
 fn main() -> u8 {
   options = cli.read<Options>("loadable") catch e { return cli.report(e) }
   match options.command {
+    :cards(plan_file, clients_file, gyms_file, card_options) => {
+      print_cards(plan_file, clients_file, gyms_file, card_options.client)
+    }
     :loads(gyms_file) => print_loads(gyms_file)
   } catch e {
     match e {

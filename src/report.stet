@@ -1,9 +1,15 @@
 // Lays out what the commands print.
 import printf
 import unicode
+import ./cards { Card, Section }
 import ./gyms { Gym }
 import ./loading { Loading, Plates }
-import ./weights { show }
+import ./plan { Step }
+import ./repetitions { workout_of }
+import ./rounding { Week, Work }
+import ./weights { Amount, Precise, Weight, show }
+
+fn line(text: Str) -> Text { "{printf.replace_control_chars(text)}\n" }
 
 fn heading(title: Str) -> Text {
   safe = printf.replace_control_chars(title)
@@ -34,4 +40,89 @@ pub fn loads(gym: Gym) -> Text {
       heading("{prefix}{kind}") + unicode.format_table(rows, [:right, :right])
     })
     .join("\n")
+}
+
+// A target is shown to two decimals, and the difference is taken from what's shown.
+fn shown_target(target: Precise) -> Amount { Amount.units((target.units + 50_000) / 100_000 * 10) }
+
+// The percentage is cut short and not rounded, so that it never seems to pass the coach's limit.
+fn deviation_text(load: Weight, target: Precise) -> Text {
+  difference = weights.precise(load) - target
+  if difference == 0 { return "0" }
+  sign = if difference > 0 { "+" } else { "-" }
+  tenths = difference.abs().units * 1_000 / target.units
+  "{sign}{show((load - shown_target(target)).abs())} ({sign}{tenths / 10}.{tenths % 10}%)"
+}
+
+// Names another week that was meant to differ from this one, and doesn't.
+fn sameness_note(step: Step, work: Work, weeks: [Week]) -> Text? {
+  var lighter: Step? = none
+  for other in weeks {
+    its = other.work else continue
+    if its.loading.total != work.loading.total { continue }
+    is_identical = other.step.sets == step.sets and its.reps == work.reps
+    if is_identical and workout_of(other.step) != workout_of(step) {
+      return "identical to week {other.step.week}"
+    }
+
+    if lighter is none and other.step.percent < step.percent { lighter = other.step }
+  }
+
+  lighter.map(other => "same load as week {other.week}")
+}
+
+fn notes(step: Step, work: Work, best: Weight, weeks: [Week]) -> Text {
+  var found = List<Text>()
+  if work.reps != step.reps {
+    sign = if work.reps > step.reps { "+" } else { "-" }
+    found.push(sign + (work.reps - step.reps).abs().with_noun("rep", "reps"))
+  }
+
+  if sameness_note(step, work, weeks) is some(note) { found.push(note) }
+  if rounding.is_far(work.loading.total, step.target(best)) { found.push("far from target") }
+  found.join("; ")
+}
+
+fn week_row(week: Week, best: Weight, weeks: [Week]) -> List<Text> {
+  step = week.step
+  target = step.target(best)
+  planned: List<Text> = [
+    "{step.week}",
+    "{step.percent.text().without_trailing_zeros()}%",
+    show(shown_target(target)),
+  ]
+
+  work = week.work
+    else return planned
+      + ["none", "{step.sets}x{step.reps}", "", "", "", "the empty bar is too heavy"]
+
+  planned + [
+    show(work.loading.total),
+    "{step.sets}x{work.reps}",
+    show(work.loading.bar),
+    each_end_text(work.loading),
+    deviation_text(work.loading.total, target),
+    notes(step, work, best, weeks),
+  ]
+}
+
+fn section_text(section: Section) -> Text {
+  name = if section.series.is_empty() { section.lift } else { "{section.lift} ({section.series})" }
+  match section.outcome {
+    :no_best => line("{name}: no loads, since no best is listed")
+    :no_bar(kind) => line("{name}: no loads, since the gym has no bar of the kind \"{kind}\"")
+    :rounded(best, weeks) => {
+      var rows: List<List<Text>> = [
+        ["Week", "Plan", "Target", "Load", "Reps", "Bar", "Each end", "Off by", "Notes"],
+      ]
+      for week in weeks { rows.push(week_row(week, best, weeks)) }
+      line("{name}, best {show(best)}")
+        + unicode.format_table(rows, [:right, :right, :right, :right, :right, :right])
+    }
+  }
+}
+
+pub fn card(shown: Card) -> Text {
+  title = if shown.gym.is_empty() { shown.client } else { "{shown.client} at {shown.gym}" }
+  heading(title) + shown.sections.map(section => section_text(section)).join("\n")
 }

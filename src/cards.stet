@@ -1,0 +1,50 @@
+// Works out a client's card: the whole plan, for their bests and their gym.
+import ./clients { Client }
+import ./gyms { Gym }
+import ./loading { Loading }
+import ./plan { Progression }
+import ./rounding { Week }
+import ./sheet { is_same_name }
+import ./weights { Weight }
+
+data BarLoads { kind: Text, loadings: List<Loading> }
+
+// A gym with its loads, which are worked out once for all of its clients.
+pub type Rack { pub readonly gym: Gym, bars: List<BarLoads> }
+
+pub fn Rack.new(take gym: Gym) -> Rack {
+  bars = gym.bar_kinds().map(kind => BarLoads { kind, loadings: gym.loadings(kind) })
+  Rack { gym, bars }
+}
+
+pub type Outcome = rounded(best: Weight, weeks: List<Week>) | no_best | no_bar(kind: Text)
+
+pub data Section { lift: Text, series: Text, outcome: Outcome }
+pub data Card { client: Text, gym: Text, sections: List<Section> }
+
+fn outcome(progression: Progression, client: Client, rack: Rack) -> Outcome {
+  best = client.best(progression.lift) else return :no_best
+  bar = rack.bars.first_where(loads => is_same_name(loads.kind, progression.bar))
+    else return :no_bar(progression.bar)
+  :rounded(best, rounding.round(progression.steps.sorted_by(step => step.week), best, bar.loadings))
+}
+
+// `racks` has a rack for each gym in the inventory, in order.
+pub fn card(progressions: [Progression], client: Client, racks: [Rack]) -> Card {
+  rack = racks[client.gym]
+  sections = progressions.map(progression => Section {
+    lift: progression.lift,
+    series: progression.series,
+    outcome: outcome(progression, client, rack),
+  })
+
+  Card { client: client.name, gym: rack.gym.name, sections }
+}
+
+// Whether every week of the plan has a load.
+pub fn Card.is_complete(self) -> Bool {
+  @sections.all(section => match section.outcome {
+    :rounded(_, weeks) => weeks.all(week => week.work is not none)
+    :no_best | :no_bar(_) => false
+  })
+}

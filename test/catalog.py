@@ -1,0 +1,77 @@
+#!/usr/bin/env python3
+"""Runs a year's catalog through the built program, and checks the rules on the printed cards."""
+import os
+import random
+import re
+import subprocess
+from collections import Counter
+from decimal import Decimal
+
+CLIENTS, LIFTS, WEEKS, GYMS = 300, 6, 52, 20
+BARS = [15, 20]
+SIZES = [Decimal(size) for size in "25 20 15 10 5 2.5 1.25 0.5".split()]
+
+rng = random.Random(1)
+stock = [{size: rng.randrange(8) for size in SIZES} for _ in range(GYMS)]
+bests = [[Decimal(rng.randrange(60, 500)) / 2 for _ in range(LIFTS)] for _ in range(CLIENTS)]
+plan = [
+    [(Decimal(rng.randrange(100, 200)) / 2, rng.choice([3, 5]), rng.randrange(5)) for _ in range(WEEKS)]
+    for _ in range(LIFTS)
+]
+
+with open("gyms.csv", "w") as out:
+    print("gym,item,weight,count", file=out)
+    for gym, plates in enumerate(stock):
+        for bar in BARS:
+            print(f"G{gym},bar,{bar},1", file=out)
+        for size, count in plates.items():
+            print(f"G{gym},plate,{size},{count}", file=out)
+
+with open("clients.csv", "w") as out:
+    print("client,gym,lift,best", file=out)
+    for client in range(CLIENTS):
+        for lift, best in enumerate(bests[client]):
+            print(f"C{client},G{client % GYMS},L{lift},{best}", file=out)
+
+with open("plan.csv", "w") as out:
+    print("lift,week,percent,sets,reps,min_reps,max_reps,overshoot_percent", file=out)
+    for lift, steps in enumerate(plan):
+        for week, (percent, reps, overshoot) in enumerate(steps, 1):
+            print(f"L{lift},{week},{percent},3,{reps},{reps - 1},{reps + 2},{overshoot}", file=out)
+
+
+def plates_on_one_end(text):
+    plates = Counter()
+    if text != "empty":
+        for part in text.split(" + "):
+            count, _, size = part.rpartition("x")
+            plates[Decimal(size)] += int(count or 1)
+    return plates
+
+
+def check_table(rows, steps, best, plates):
+    assert len(rows) == WEEKS
+    loads = []
+    for week, (row, (percent, planned, overshoot)) in enumerate(zip(rows, steps), 1):
+        number, _, _, load, reps, bar, each_end = re.split(r"  +", row.strip())[:7]
+        load, one_end = Decimal(load), plates_on_one_end(each_end)
+        assert int(number) == week, row
+        assert int(bar) in BARS, row
+        assert all(2 * count <= plates[size] for size, count in one_end.items()), row
+        assert load == int(bar) + 2 * sum(size * count for size, count in one_end.items()), row
+        assert load <= best * percent / 100 * (100 + overshoot) / 100, row
+        assert planned - 1 <= int(reps.removeprefix("3x")) <= planned + 2, row
+        loads.append((percent, load))
+
+    loads.sort()
+    for (percent, load), (next_percent, next_load) in zip(loads, loads[1:]):
+        assert load == next_load if percent == next_percent else load <= next_load, rows
+
+
+command = [os.environ["PROGRAM"], "cards", "plan.csv", "clients.csv", "gyms.csv"]
+printed = subprocess.run(command, check=True, stdout=subprocess.PIPE, text=True).stdout
+tables = re.findall(r"^Week .*\n((?:.+\n)+)", printed, re.MULTILINE)
+assert len(tables) == CLIENTS * LIFTS
+for at, table in enumerate(tables):
+    client, lift = divmod(at, LIFTS)
+    check_table(table.splitlines(), plan[lift], bests[client][lift], stock[client % GYMS])

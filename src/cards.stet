@@ -1,16 +1,19 @@
 // Works out a client's card: the whole plan, for their bests and their gym.
 import ./clients { Client }
 import ./gyms { Gym }
-import ./loading { Loading }
+import ./loading { Loading, can_build }
 import ./plan { Progression }
-import ./rounding { Week }
-import ./sheet { is_same_name }
+import ./rounding { Week, is_within_overshoot, keeps_progression }
 import ./weights { Weight }
 
 data BarLoads { kind: Text, loadings: List<Loading> }
 
 // A gym with its loads, which are worked out once for all of its clients.
 pub type Rack { pub readonly gym: Gym, bars: List<BarLoads> }
+  claim every bar in @bars { bar.loadings.is_sorted_by(built => built.total) }
+  claim every bar in @bars {
+    every built in bar.loadings { can_build(built, @gym.bar_weights(bar.kind), @gym.plates) }
+  }
 
 pub fn Rack.new(take gym: Gym) -> Rack {
   bars = gym.bar_kinds().map(kind => BarLoads { kind, loadings: gym.loadings(kind) })
@@ -22,9 +25,26 @@ pub type Outcome = rounded(best: Weight, weeks: List<Week>) | no_best | no_bar(k
 pub data Section { lift: Text, series: Text, outcome: Outcome }
 pub data Card { client: Text, gym: Text, sections: List<Section> }
 
+// What a client can count on for one progression at `gym`.
+spec fn keeps_rules(weeks: [Week], progression: Progression, best: Weight, gym: Gym) -> Bool {
+  is_permutation(weeks.map(week => week.step), progression.steps)
+    and keeps_progression(weeks)
+    and every week in weeks {
+      if week.work is some(work) {
+        can_build(work.loading, gym.bar_weights(progression.bar), gym.plates)
+          and is_within_overshoot(work.loading.total, week.step, best)
+      }
+    }
+}
+
 fn outcome(progression: Progression, client: Client, rack: Rack) -> Outcome {
+  claim (result is :no_best) == (client.best(progression.lift) is none)
+  claim if result is :rounded(best, weeks) {
+    client.best(progression.lift) == best and keeps_rules(weeks, progression, best, rack.gym)
+  }
+
   best = client.best(progression.lift) else return :no_best
-  bar = rack.bars.first_where(loads => is_same_name(loads.kind, progression.bar))
+  bar = rack.bars.first_where(loads => loads.kind == progression.bar)
     else return :no_bar(progression.bar)
   :rounded(best, rounding.round(progression.steps.sorted_by(step => step.week), best, bar.loadings))
 }

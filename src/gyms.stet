@@ -1,11 +1,13 @@
 // The inventory: each gym's bars and plates.
 import unicode
 import ./loading { Loading, Plates, can_build }
-import ./sheet { Row, is_same_name }
+import ./sheet { Row }
 import ./weights { Weight }
 
-// The kind of bar that a lift uses, and that a bar is, unless its row names another.
-pub const usual_bar = "barbell"
+// Reads a kind of bar, in a form that can be compared with ==.
+pub fn read_bar_kind(row: Row, column: Str) -> Text {
+  unicode.name_key(row.text_or(column, "barbell"))
+}
 
 pub data Bar { kind: Text, weight: Weight }
 
@@ -13,17 +15,10 @@ pub data Bar { kind: Text, weight: Weight }
 pub data Gym { name: Text, bars: List<Bar> = [], plates: List<Plates> = [] }
 
 pub fn Gym.bar_weights(self, kind: Str) -> List<Weight> {
-  @bars.filter(bar => is_same_name(bar.kind, kind)).map(bar => bar.weight)
+  @bars.filter(bar => bar.kind == kind).map(bar => bar.weight)
 }
 
-pub fn Gym.bar_kinds(self) -> List<Text> {
-  var kinds = List<Text>()
-  for bar in @bars {
-    if not kinds.any(kind => is_same_name(kind, bar.kind)) { kinds.push(bar.kind) }
-  }
-
-  kinds
-}
+pub fn Gym.bar_kinds(self) -> List<Text> { Set.of(@bars.map(bar => bar.kind)).keys() }
 
 // Returns all that this gym can load on one kind of bar, lightest first.
 pub fn Gym.loadings(self, kind: Str) -> List<Loading> {
@@ -38,9 +33,7 @@ fn Gym.add(edit self, row: Row) {
   match row.text("item").lower_ascii() {
     "bar" => {
       is_there = not row.has("count") or row.whole_number("count", 0) > 0
-      if is_there {
-        @bars.push(Bar { kind: row.text_or("kind", usual_bar), weight })
-      }
+      if is_there { @bars.push(Bar { kind: read_bar_kind(row, "kind"), weight }) }
     }
     "plate" => {
       if row.has("kind") {

@@ -1,7 +1,7 @@
 // The coach's plan: for each lift, a percentage of the client's best in each week.
 import unicode
-import ./gyms { usual_bar }
-import ./sheet { Row, is_same_name }
+import ./gyms { read_bar_kind }
+import ./sheet { Row }
 import ./weights { Percent, Precise, Weight, percent_of }
 
 pub type Count = Int where it >= 1
@@ -51,12 +51,12 @@ pub fn read(text: Str) -> List<Progression> {
   for row in sheet.rows(text, required, optional) {
     lift = row.text("lift")
     series = row.text_or("series", "")
-    bar = row.text_or("bar", usual_bar)
+    bar = read_bar_kind(row, "bar")
     step = read_step(row)
 
     key = (unicode.name_key(lift), unicode.name_key(series))
     edit progression = progressions.get_or_insert(key, Progression { lift, series, bar })
-    if not is_same_name(bar, progression.bar) {
+    if bar != progression.bar {
       fail row.mistake("{lift} changes its bar from \"{progression.bar}\" to \"{bar}\"")
     }
 

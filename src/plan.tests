@@ -3,7 +3,7 @@ import ./sheet { Mistake }
 const headings = "lift,series,bar,week,percent,sets,reps,min_reps,max_reps,overshoot_percent\n"
 
 test "each series of a lift is a progression, and blank limits allow nothing" {
-  rows = "Squat,,,1,70%,3,5,,,\nSquat,light,safety,1,50,2,8,,,\nsquat,,,2,72.5,3,5,4,6,2.5"
+  rows = "Squat,,,1,70%,3,5,,,\nSquat,light,Safety,1,50,2,8,,,\nsquat,,,2,72.5,3,5,4,6,2.5"
   [heavy, light] = read(headings + rows) else panic("there are two")
   expect heavy == Progression {
     lift: "Squat",

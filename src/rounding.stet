@@ -12,6 +12,7 @@ pub data Work { loading: Loading, reps: Count }
 
 // `work` is none if every load is over the coach's limit.
 pub data Week { step: Step, work: Work? }
+  where work is not some(done) or step.min_reps <= done.reps <= step.max_reps
 
 // A load that's further than this from its target is a different workout to the lifter.
 pub const far_percent = 5
@@ -44,10 +45,18 @@ fn Cost.plus(self, other: Cost) -> Cost {
 }
 
 // The weeks of one percentage, which all get one load. A pick is a position among the loadings.
-data Level { steps: List<Step>, target: Precise, picks: List<Size> }
+data Level { percent: Percent, steps: List<Step>, target: Precise, picks: List<Size> }
 
-fn level_of(take steps: List<Step>, best: Weight, loadings: [Loading]) -> Level {
-  target = steps[0].target(best)
+fn level_of(percent: Percent, loadable: [Step], best: Weight, loadings: [Loading]) -> Level {
+  claim result.percent == percent
+  claim every pick in result.picks {
+    pick < loadings.size and every step in loadable {
+      if step.percent == percent { step.allows(loadings[pick].total, best) }
+    }
+  }
+
+  steps = loadable.filter(step => step.percent == percent)
+  target = weights.percent_of(percent, best)
   above = loadings.partition_point(built => precise(built.total) <= target)
   var neighbors = List<Size>()
   if above > 0 { neighbors.push(above - 1) }
@@ -55,7 +64,7 @@ fn level_of(take steps: List<Step>, best: Weight, loadings: [Loading]) -> Level 
   if above < loadings.size and not is_exact { neighbors.push(above) }
 
   picks = neighbors.filter(pick => steps.all(step => step.allows(loadings[pick].total, best)))
-  Level { steps, target, picks }
+  Level { percent, steps, target, picks }
 }
 
 fn Level.cost(self, pick: Size, loadings: [Loading]) -> Cost {
@@ -85,21 +94,46 @@ fn Way.is_below(self, pick: Size) -> Bool { @picks.last() is not some(last) or l
 
 // Keeps only the cheapest way to end on each pick.
 fn keep_cheaper(edit ways: List<Way>, take way: Way) {
+  claim every kept in ways { (old ways).has(kept) or kept == old way }
+
   match ways.find_where(other => other.picks.last() == way.picks.last()) {
     some(at) => if way.cost < ways[at].cost { ways[at] = way }
     none => ways.push(way)
   }
 }
 
+// Each of the first `count` levels has one of its own picks, and they never fall.
+spec fn is_rounding(picks: [Size], levels: [Level], count: Int) -> Bool {
+  picks.size == count
+    and count <= levels.size
+    and picks.is_sorted()
+    and every at, pick in picks { levels[at].picks.has(pick) }
+}
+
+spec fn are_roundings(ways: [List<Way>], levels: [Level]) -> Bool {
+  ways.size == levels.size + 1 and every count, ending in ways {
+    every way in ending { is_rounding(way.picks, levels, count) }
+  }
+}
+
 // Returns a pick for each level.
 fn choose(levels: [Level], best: Weight, loadings: [Loading]) -> List<Size> {
+  claim is_rounding(result, levels, levels.size)
+
   // `ways[n]` has the ways to round the first n levels in which a run ends there.
   var ways = List.filled(levels.size + 1, List<Way>())
   ways[0].push(Way { picks: [], cost: Cost {} })
   for start, level in levels {
+    invariant are_roundings(ways, levels)
+
     for pick in level.picks {
+      invariant are_roundings(ways, levels)
+
       before = ways[start].filter(way => way.is_below(pick)).min_by(way => way.cost) else continue
       for last in start..levels.size {
+        invariant are_roundings(ways, levels)
+        invariant every at in start..last { levels[at].picks.has(pick) }
+
         if not levels[last].picks.has(pick) { break }
         if levels.get(last + 1) is some(next) and next.picks.all(other => other <= pick) {
           continue
@@ -119,32 +153,102 @@ fn choose(levels: [Level], best: Weight, loadings: [Loading]) -> List<Size> {
   cheapest.picks
 }
 
-// Returns a week for each step, in the same order. `loadings` go from the lightest up.
-pub fn round(steps: [Step], best: Weight, loadings: [Loading]) -> List<Week> {
-  loadable = steps.filter(step => can_load(step, best, loadings)).sorted_by(step => step.percent)
-  levels = loadable.chunks_by(step => step.percent).map(same => level_of(copy same, best, loadings))
-  picks = choose(levels, best, loadings)
+fn can_load(step: Step, best: Weight, loadings: [Loading]) -> Bool {
+  loadings.first() is some(lightest) and step.allows(lightest.total, best)
+}
 
-  var pick_of = Map<Percent, Size>(), runs = Map<Size, List<Step>>()
-  for at, level in levels {
-    pick_of[level.steps[0].percent] = picks[at]
-    runs.get_or_insert(picks[at], []).extend(level.steps)
+// Returns the pick for each percentage in `loadable`.
+fn pick_by_percent(loadable: [Step], best: Weight, loadings: [Loading]) -> Map<Percent, Size> {
+  claim every percent, pick in result {
+    pick < loadings.size and every step in loadable {
+      if step.percent == percent { step.allows(loadings[pick].total, best) }
+    }
   }
 
+  claim every low, low_pick in result {
+    every high, high_pick in result {
+      if low < high { low_pick <= high_pick }
+    }
+  }
+
+  percents = Set.of(loadable.map(step => step.percent)).keys().sorted()
+  levels = percents.map(percent => level_of(percent, loadable, best, loadings))
+  picks = choose(levels, best, loadings)
+  var pick_of = Map<Percent, Size>()
+  for at, percent in percents {
+    invariant every done, pick in pick_of {
+      any i in 0..at { percents[i] == done and picks[i] == pick }
+    }
+
+    pick_of[percent] = picks[at]
+  }
+
+  pick_of
+}
+
+// The load is at most the week's percentage of the best, plus the overshoot's percentage of that.
+// A percentage's units are ten-thousandths.
+pub spec fn is_within_overshoot(load: Weight, step: Step, best: Weight) -> Bool {
+  load.units * 10_000 * 10_000 <= best.units * step.percent.units * (10_000 + step.overshoot.units)
+}
+
+// A week has a load unless all are over its limit, and then that load is one of `loadings`.
+spec fn is_sound(week: Week, best: Weight, loadings: [Loading]) -> Bool {
+  match week.work {
+    some(work) =>
+      loadings.has(work.loading) and is_within_overshoot(work.loading.total, week.step, best)
+    none => every built in loadings { not is_within_overshoot(built.total, week.step, best) }
+  }
+}
+
+// No week is lighter than one with a lower percentage, and equal percentages weigh the same.
+pub spec fn keeps_progression(weeks: [Week]) -> Bool {
+  every low in weeks {
+    every high in weeks {
+      if low.step.percent <= high.step.percent and low.work is some(a) and high.work is some(b) {
+        a.loading.total <= b.loading.total
+      }
+    }
+  }
+}
+
+// Returns a week for each step, in the same order.
+pub fn round(steps: [Step], best: Weight, loadings: [Loading]) -> List<Week> {
+  proved require loadings.is_sorted_by(built => built.total)
+  claim result.map(week => week.step) == steps
+  claim every week in result { is_sound(week, best, loadings) }
+  claim keeps_progression(result)
+
+  loadable = steps.filter(step => can_load(step, best, loadings))
+  pick_of = pick_by_percent(loadable, best, loadings)
+
   var spreads = Map<Size, Spread>()
-  for pick, run in runs {
+  for pick, run in loadable.group_by(step => pick_for(step, pick_of)) {
     spreads[pick] = repetitions.spread(run, loadings[pick].total, best)
   }
 
-  steps.map(step => {
-    if not can_load(step, best, loadings) { return Week { step, work: none } }
-    pick = pick_of.get(step.percent) else panic("it has a level")
-    spread = spreads.get(pick) else panic("it's in a run")
-    reps = spread.reps.get(workout_of(step)) else panic("its run has it")
-    Week { step, work: Work { loading: loadings[pick], reps } }
-  })
+  var weeks = List<Week>()
+  for at, step in steps {
+    invariant weeks.map(week => week.step) == steps[..at]
+    invariant every week in weeks { is_sound(week, best, loadings) }
+    invariant every week in weeks {
+      if week.work is some(work) {
+        pick_of.get(week.step.percent) is some(pick) and work.loading == loadings[pick]
+      }
+    }
+
+    if can_load(step, best, loadings) {
+      pick = pick_for(step, pick_of)
+      reps = spreads.get(pick)?.reps.get(workout_of(step)) else panic("it's in its pick's run")
+      weeks.push(Week { step, work: Work { loading: loadings[pick], reps } })
+    } else {
+      weeks.push(Week { step, work: none })
+    }
+  }
+
+  weeks
 }
 
-fn can_load(step: Step, best: Weight, loadings: [Loading]) -> Bool {
-  loadings.first() is some(lightest) and step.allows(lightest.total, best)
+fn pick_for(step: Step, pick_of: Map<Percent, Size>) -> Size {
+  pick_of.get(step.percent) else panic("a step that can be loaded has a level")
 }

@@ -55,8 +55,6 @@ pub fn buildable(bars: [Weight], stock: [Plates]) -> List<Loading> {
 
   heaviest_first = stock.sorted_by(plates => -plates.weight.units)
   for at, plates in heaviest_first {
-    invariant every _, loading in best { can_build(loading, bars, heaviest_first[..at]) }
-
     best = add_plates(best, plates, proof_only(bars), proof_only(heaviest_first[..at]))
   }
 
@@ -78,8 +76,6 @@ fn add_plates(
     invariant every _, loading in best { can_build(loading, bars, stock + [plates]) }
 
     for pairs in 1..plates.count / 2 + 1 {
-      invariant every _, loading in best { can_build(loading, bars, stock + [plates]) }
-
       loading = base.with_pairs(plates.weight, pairs) else break
 
       // A loading that gets here more easily without these plates also beats this one with any

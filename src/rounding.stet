@@ -127,13 +127,8 @@ fn choose(levels: [Level], best: Weight, loadings: [Loading]) -> List<Size> {
     invariant are_roundings(ways, levels)
 
     for pick in level.picks {
-      invariant are_roundings(ways, levels)
-
       before = ways[start].filter(way => way.is_below(pick)).min_by(way => way.cost) else continue
       for last in start..levels.size {
-        invariant are_roundings(ways, levels)
-        invariant every at in start..last { levels[at].picks.has(pick) }
-
         if not levels[last].picks.has(pick) { break }
         if levels.get(last + 1) is some(next) and next.picks.all(other => other <= pick) {
           continue

@@ -7,6 +7,8 @@
   the card says why.
 - **How far under the plan may a load be?** SPEC.md sets no limit. A week gets the nearest load
   below or above its planned weight, and never one further away.
+- **Does the order hold between two series of a lift?** No. A top set and its back-off sets are
+  rounded separately, so if their targets lie between the same two loads, either may be heavier.
 
 ## Rules that must always hold
 1. Both ends of my bar match, the gym has that bar and those plates, and they add up to the weight
@@ -18,3 +20,27 @@
 5. Two weeks that were meant to differ are identical only if neither plates nor repetitions can tell
    them apart, and then my card says so.
 6. Every week of the plan is on my card, with a load or the reason that it has none.
+
+## Other rules
+- Weeks are compared across the whole progression, and not only with the week before.
+- Weeks are identical if they have the same load, sets and repetitions. Two that share a load but
+  were planned with different sets or repetitions aren't, even if the later one is now easier.
+- At one load and number of sets, a change of repetitions keeps the plan's order: a week that was
+  planned with more keeps more, and of two that were planned with as many, the higher percentage
+  never gets fewer. Weeks stay identical rather than break that order.
+- Repetitions are added to weeks that were rounded down and taken from weeks that were rounded up,
+  where the limits allow. After that, as few change as possible, and adding is preferred.
+- Weeks that the plan repeats exactly stay identical, and get no note about each other.
+- A load is built on the heaviest bar that can make it, with the fewest plates, and then the biggest.
+  Every plate fits every bar, sleeves never fill up, and collars weigh nothing.
+- A bar with a count of 0 isn't there. A bar's count may be blank, and a plate's may not.
+- A card shows the target to two decimals, though the limits use its exact value. The percentage
+  under "Off by" is cut to one decimal, and "far from target" means more than 5% from it.
+- A lift that a client has no best for, or their gym no bar for, has a line that says so, and the exit
+  code is 1. A best for a lift that isn't in the plan is ignored.
+- Names and headings match whatever their case.
+- These are refused, with the file and line: an unknown column, a file with no rows, a gym's plate
+  weight listed twice, a progression that repeats a week or changes its bar, a client's lift listed
+  twice, and a client at two gyms.
+- So that the arithmetic is exact, weights have at most three decimals and go up to 10,000, and
+  percentages have at most two and go up to 1,000. No load above 10,000 is listed or used.

@@ -32,6 +32,10 @@ test "an endless stock stops at the greatest weight" {
   expect totals([20], [plates(2_000, Int.max_value())]) == "20 4020 8020"
 }
 
+test "the greatest weight is itself a load" {
+  expect totals([20], [plates(4_990, 2), plates(0.001, 2)]) == "20 20.002 10000"
+}
+
 type Few = Int where 0 <= it <= 7
 
 // Tries every number of pairs of every plate.
@@ -40,8 +44,10 @@ fn all_loadings(bars: [Weight], stock: [Plates]) -> List<Loading> {
   for these in stock {
     for base in copy found {
       for pairs in 1..=these.count / 2 {
+        total = base.total + these.weight * (2 * pairs)
+        if total > 10_000 { continue }
         found.push(Loading {
-          total: base.total + these.weight * (2 * pairs),
+          total,
           bar: base.bar,
           each_end: base.each_end + [plates(these.weight, pairs)],
         })
@@ -52,11 +58,8 @@ fn all_loadings(bars: [Weight], stock: [Plates]) -> List<Loading> {
   found
 }
 
-test "agrees with trying every combination" (counts: [Few; 5], has_light_bar: Bool) {
-  sizes: List<Weight> = [25, 20, 15, 10, 2.5]
-  bars: List<Weight> = if has_light_bar { [15, 20] } else { [20] }
-  stock = List.filled_by(5, i => plates(sizes[i], counts[i]))
-  var expected = all_loadings(bars, stock).sorted_by(
+fn best_loadings(bars: [Weight], stock: [Plates]) -> List<Loading> {
+  var found = all_loadings(bars, stock.sorted_by(these => -these.weight.units)).sorted_by(
     loading => (
       loading.total,
       -loading.bar.units,
@@ -64,6 +67,36 @@ test "agrees with trying every combination" (counts: [Few; 5], has_light_bar: Bo
       loading.each_end.map(these => (-these.weight.units, -these.count)),
     )
   )
-  expected.dedup_by(loading => loading.total)
-  expect buildable(bars, stock.reversed()) == expected
+  found.dedup_by(loading => loading.total)
+  found
+}
+
+test "agrees with trying every combination" (counts: [Few; 5], has_light_bar: Bool) {
+  sizes: List<Weight> = [2.5, 10, 15, 20, 25]
+  bars: List<Weight> = if has_light_bar { [15, 20] } else { [20] }
+  stock = List.filled_by(5, i => plates(sizes[i], counts[i]))
+  expect buildable(bars, stock) == best_loadings(bars, stock)
+}
+
+// Most weights are small multiples of one grain, so that a total can be made in several ways.
+type Grain = Int where 1 <= it <= 800_000
+type Multiple = Int where 1 <= it <= 12
+type DrawnWeight = grains(Multiple) | odd(Weight)
+type DrawnBars = List<DrawnWeight> where it.size <= 3
+type DrawnStock = List<(DrawnWeight, Few)> where it.size <= 5
+
+fn DrawnWeight.weight(self, grain: Grain) -> Weight {
+  match self {
+    :grains(count) => Amount.units(count * grain)
+    :odd(weight) => weight
+  }
+}
+
+test "agrees for any sizes, in any order" (grain: Grain, drawn_bars: DrawnBars, drawn: DrawnStock) {
+  bars = drawn_bars.map(bar => bar.weight(grain))
+
+  // An inventory that lists a weight twice is refused.
+  counts = Map.of(drawn, ((size, count)) => (size.weight(grain), count))
+  stock = counts.map((weight, count) => plates(weight, count))
+  expect buildable(bars, stock) == best_loadings(bars, stock)
 }

@@ -1,6 +1,6 @@
 import ./sheet { Mistake }
 
-const two_gyms: List<Gym> = [Gym { name: "Club" }, Gym { name: "Garage" }]
+const two_gyms: List<Gym> = gyms.read("gym,item,weight,count\nClub,bar,20,\nGarage,bar,20,")
 
 test "a client's rows are gathered, however the names are typed" {
   rows = "Zoë,garage,Squat,82.5\nBo,Club,Squat,140\nZOË,Garage,Bench,45"

@@ -1,6 +1,6 @@
 // The inventory: each gym's bars and plates.
 import unicode
-import ./loading { Loading, Plates, can_build }
+import ./loading { Loading, Plates, can_build, has_every_load }
 import ./sheet { Row }
 import ./weights { Weight }
 
@@ -12,7 +12,12 @@ pub fn read_bar_kind(row: Row, column: Str) -> Text {
 pub data Bar { kind: Text, weight: Weight }
 
 // An inventory of one gym may leave its name empty.
-pub data Gym { name: Text, bars: List<Bar> = [], plates: List<Plates> = [] }
+pub type Gym {
+  pub readonly name: Text,
+  pub readonly bars: List<Bar> = [],
+  pub readonly plates: List<Plates> = [],
+}
+  claim @plates.all_distinct(plates => plates.weight)
 
 pub fn Gym.bar_weights(self, kind: Str) -> List<Weight> {
   @bars.filter(bar => bar.kind == kind).map(bar => bar.weight)
@@ -23,6 +28,7 @@ pub fn Gym.bar_kinds(self) -> List<Text> { Set.of(@bars.map(bar => bar.kind)).ke
 // Returns all that this gym can load on one kind of bar, lightest first.
 pub fn Gym.loadings(self, kind: Str) -> List<Loading> {
   claim every built in result { can_build(built, @bar_weights(kind), @plates) }
+  claim has_every_load(result, @bar_weights(kind), @plates)
   claim result.is_sorted_by(built => built.total)
 
   loading.buildable(@bar_weights(kind), @plates)

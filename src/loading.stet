@@ -1,4 +1,6 @@
 // Finds the loads that some bars and plates can really make.
+part proofs/loading
+
 import ./weights { Amount, Weight, max_weight }
 
 pub type PlateCount = Int where it >= 0
@@ -23,6 +25,15 @@ pub spec fn can_build(loading: Loading, bars: [Weight], stock: [Plates]) -> Bool
     }
 }
 
+// However the gym's bars and plates are put together, one of `loadings` weighs the same.
+pub spec fn has_every_load(loadings: [Loading], bars: [Weight], stock: [Plates]) -> Bool {
+  every possible: Loading {
+    if can_build(possible, bars, stock) {
+      any built in loadings { built.total == possible.total }
+    }
+  }
+}
+
 fn Loading.plates_per_end(self) -> Int { @each_end.sum(these => these.count) }
 
 // A lifter would rather stay on the full-size bar, and then handle few plates.
@@ -43,20 +54,36 @@ fn Loading.with_pairs(self, weight: Weight, pairs: PlateCount) -> Loading? {
 
 // Returns one loading for every total that can be built, lightest first.
 pub fn buildable(bars: [Weight], stock: [Plates]) -> List<Loading> {
+  // Two single plates of one weight, listed apart, wouldn't be seen as a pair.
+  proved require stock.all_distinct(plates => plates.weight)
   claim every loading in result { can_build(loading, bars, stock) }
+  claim has_every_load(result, bars, stock)
   claim result.is_sorted_by(loading => loading.total)
+  claim result.all_distinct(loading => loading.total)
 
   var best = Map<Amount, Loading>()
-  for bar in bars {
-    invariant every _, loading in best { can_build(loading, bars, []) }
+  for at, bar in bars {
+    invariant every total, loading in best {
+      loading.total == total and can_build(loading, bars, [])
+    }
+
+    invariant every done in bars[..at] { best.has(done) }
 
     best[bar] = Loading { total: bar, bar, each_end: [] }
   }
 
   heaviest_first = stock.sorted_by(plates => -plates.weight.units)
+  proof bare_bars(best, bars)
   for at, plates in heaviest_first {
+    invariant every total, loading in best { loading.total == total }
+    invariant every _, loading in best { can_build(loading, bars, heaviest_first[..at]) }
+    invariant has_every_total(best, bars, heaviest_first[..at])
+
     best = add_plates(best, plates, proof_only(bars), proof_only(heaviest_first[..at]))
   }
+
+  prove every weight: Weight { count_of(heaviest_first, weight) == count_of(stock, weight) }
+  prove has_every_total(best, bars, stock)
 
   best.values().sorted_by(loading => loading.total)
 }
@@ -69,13 +96,27 @@ fn add_plates(
   stock: ProofOnly<[Plates]>,
 ) -> Map<Amount, Loading> {
   proved require every _, loading in loadings { can_build(loading, bars, stock) }
+  proved require every total, loading in loadings { loading.total == total }
+  proved require has_every_total(loadings, bars, stock)
+  proved require every earlier in stock { earlier.weight != plates.weight }
   claim every _, loading in result { can_build(loading, bars, stock + [plates]) }
+  claim every total, loading in result { loading.total == total }
+  claim has_every_total(result, bars, stock + [plates])
 
   var best = copy loadings
   for _, base in loadings {
     invariant every _, loading in best { can_build(loading, bars, stock + [plates]) }
+    invariant every total, loading in best { loading.total == total }
+    invariant every total, _ in loadings { best.has(total) }
+    invariant every total, _ in loadings {
+      _rest.has(total) or is_extended(total, plates.count / 2, plates.weight, loadings, best)
+    }
 
+    spec before = best
     for pairs in 1..plates.count / 2 + 1 {
+      invariant every total, _ in before { best.has(total) }
+      invariant is_extended(base.total, pairs - 1, plates.weight, loadings, best)
+
       loading = base.with_pairs(plates.weight, pairs) else break
 
       // A loading that gets here more easily without these plates also beats this one with any
@@ -86,5 +127,6 @@ fn add_plates(
     }
   }
 
+  proof one_more_size(loadings, best, plates, bars, stock)
   best
 }

@@ -1,7 +1,7 @@
 // Works out a client's card: the whole plan, for their bests and their gym.
 import ./clients { Client }
 import ./gyms { Gym }
-import ./loading { Loading, can_build }
+import ./loading { Loading, Plates, can_build, has_every_load }
 import ./plan { Progression }
 import ./rounding { Week, is_within_overshoot, keeps_progression }
 import ./weights { Weight }
@@ -15,7 +15,17 @@ pub type Rack { pub readonly gym: Gym, bars: List<BarLoads> }
     every built in bar.loadings { can_build(built, @gym.bar_weights(bar.kind), @gym.plates) }
   }
 
+  claim every bar in @bars {
+    has_every_load(bar.loadings, @gym.bar_weights(bar.kind), @gym.plates)
+  }
+  claim every bar in @bars { @gym.has_bar(bar.kind) }
+  claim every listed in @gym.bars {
+    any bar in @bars { bar.kind == listed.kind }
+  }
+
 pub fn Rack.new(take gym: Gym) -> Rack {
+  claim result.gym == old gym
+
   bars = gym.bar_kinds().map(kind => BarLoads { kind, loadings: gym.loadings(kind) })
   Rack { gym, bars }
 }
@@ -28,24 +38,40 @@ pub data Card { client: Text, gym: Text, sections: List<Section> }
 // What a client can count on for one progression at `gym`.
 spec fn keeps_rules(weeks: [Week], progression: Progression, best: Weight, gym: Gym) -> Bool {
   is_permutation(weeks.map(week => week.step), progression.steps)
+    and weeks.is_sorted_by(week => week.step.week)
     and keeps_progression(weeks)
     and every week in weeks {
-      if week.work is some(work) {
-        can_build(work.loading, gym.bar_weights(progression.bar), gym.plates)
-          and is_within_overshoot(work.loading.total, week.step, best)
-      }
+      is_loaded_right(week, best, gym.bar_weights(progression.bar), gym.plates)
     }
 }
 
-fn outcome(progression: Progression, client: Client, rack: Rack) -> Outcome {
-  claim (result is :no_best) == (client.best(progression.lift) is none)
-  claim if result is :rounded(best, weeks) {
-    client.best(progression.lift) == best and keeps_rules(weeks, progression, best, rack.gym)
+// A week goes without a load only if every empty bar is over its limit.
+spec fn is_loaded_right(week: Week, best: Weight, bars: [Weight], stock: [Plates]) -> Bool {
+  match week.work {
+    some(work) => can_build(work.loading, bars, stock)
+      and is_within_overshoot(work.loading.total, week.step, best)
+    none => every bar in bars { not is_within_overshoot(bar, week.step, best) }
   }
+}
+
+// A progression has its weeks, unless the reason that's given instead is true.
+spec fn is_right(outcome: Outcome, progression: Progression, listed: Weight?, gym: Gym) -> Bool {
+  has_bar = gym.has_bar(progression.bar)
+  match outcome {
+    :no_best => listed is none
+    :no_bar(kind) => listed is not none and kind == progression.bar and not has_bar
+    :rounded(best, weeks) =>
+      listed == best and has_bar and keeps_rules(weeks, progression, best, gym)
+  }
+}
+
+fn outcome(progression: Progression, client: Client, rack: Rack) -> Outcome {
+  claim is_right(result, progression, client.best(progression.lift), rack.gym)
 
   best = client.best(progression.lift) else return :no_best
   bar = rack.bars.first_where(loads => loads.kind == progression.bar)
     else return :no_bar(progression.bar)
+  proof loading.has_empty_bars(bar.loadings, rack.gym.bar_weights(bar.kind), rack.gym.plates)
   :rounded(best, rounding.round(progression.steps.sorted_by(step => step.week), best, bar.loadings))
 }
 

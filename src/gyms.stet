@@ -19,7 +19,19 @@ pub type Gym {
 }
   claim @plates.all_distinct(plates => plates.weight)
 
+pub spec fn Gym.has_bar(self, kind: Text) -> Bool {
+  any bar in @bars { bar.kind == kind }
+}
+
 pub fn Gym.bar_weights(self, kind: Str) -> List<Weight> {
+  claim every weight in result {
+    any bar in @bars { bar.kind == kind and bar.weight == weight }
+  }
+
+  claim every bar in @bars {
+    if bar.kind == kind { result.has(bar.weight) }
+  }
+
   @bars.filter(bar => bar.kind == kind).map(bar => bar.weight)
 }
 

@@ -1,6 +1,20 @@
 // Why `buildable` misses no load.
 part of loading
 
+// An empty bar is a load, so a list that has every load has those.
+pub proof fn has_empty_bars(loadings: [Loading], bars: [Weight], stock: [Plates]) {
+  require has_every_load(loadings, bars, stock)
+  claim every bar in bars {
+    any built in loadings { built.total == bar }
+  }
+
+  prove every bar in bars {
+    any built in loadings { built.total == bar }
+  } by {
+    prove can_build(Loading { total: bar, bar, each_end: [] }, bars, stock)
+  }
+}
+
 spec fn has_every_total(found: Map<Amount, Loading>, bars: [Weight], stock: [Plates]) -> Bool {
   every possible: Loading {
     if can_build(possible, bars, stock) { found.has(possible.total) }

@@ -75,8 +75,24 @@ fn outcome(progression: Progression, client: Client, rack: Rack) -> Outcome {
   :rounded(best, rounding.round(progression.steps.sorted_by(step => step.week), best, bar.loadings))
 }
 
+// The card is this client's, at this gym, and has a section for each progression, in order.
+pub spec fn is_card_for(card: Card, progressions: [Progression], client: Client, gym: Gym) -> Bool {
+  card.client == client.name
+    and card.gym == gym.name
+    and card.sections.size == progressions.size
+    and every at, progression in progressions {
+      section = card.sections[at]
+      section.lift == progression.lift
+        and section.series == progression.series
+        and is_right(section.outcome, progression, client.best(progression.lift), gym)
+    }
+}
+
 // `racks` has a rack for each gym in the inventory, in order.
 pub fn card(progressions: [Progression], client: Client, racks: [Rack]) -> Card {
+  proved require client.gym < racks.size
+  claim is_card_for(result, progressions, client, racks[client.gym].gym)
+
   rack = racks[client.gym]
   sections = progressions.map(progression => Section {
     lift: progression.lift,

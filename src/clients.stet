@@ -12,7 +12,19 @@ pub type Client {
 
 pub fn Client.best(self, lift: Str) -> Weight? { @bests.get(unicode.name_key(lift)) }
 
+// The gym at this position is the one that the row names, or else the only one.
+spec fn is_gym_of(row: Row, gym: Size, inventory: [Gym]) -> Bool {
+  gym < inventory.size
+    and if row.has("gym") {
+      is_same_name(inventory[gym].name, row.text_or("gym", ""))
+    } else {
+      inventory.size == 1
+    }
+}
+
 fn find_gym(row: Row, inventory: [Gym]) -> Size {
+  claim if succeeds { is_gym_of(row, result, inventory) }
+
   if inventory.size == 1 and not row.has("gym") { return 0 }
   if not row.has("gym") {
     fail row.mistake("the inventory has several gyms, so name one for gym")
@@ -24,8 +36,31 @@ fn find_gym(row: Row, inventory: [Gym]) -> Size {
 }
 
 pub fn read(text: Str, inventory: [Gym]) -> List<Client> {
+  claim if succeeds {
+    every client in result { client.gym < inventory.size }
+  }
+
+  claim if succeeds {
+    every sheet.rows(_, _, _) returned found {
+      every row in found {
+        any client in result {
+          unicode.name_key(client.name) == unicode.name_key(row.text_or("client", ""))
+            and is_gym_of(row, client.gym, inventory)
+        }
+      }
+    }
+  }
+
   var clients = Map<Text, Client>()
-  for row in sheet.rows(text, ["client", "lift", "best"], ["gym"]) {
+  rows = sheet.rows(text, ["client", "lift", "best"], ["gym"])
+  for at, row in rows {
+    invariant every key, client in clients { key == unicode.name_key(client.name) }
+    invariant every _, client in clients { client.gym < inventory.size }
+    invariant every done in rows[..at] {
+      clients.get(unicode.name_key(done.text_or("client", ""))) is some(client)
+        and is_gym_of(done, client.gym, inventory)
+    }
+
     name = row.text("client")
     gym = find_gym(row, inventory)
     edit client = clients.get_or_insert(unicode.name_key(name), Client { name, gym })

@@ -35,7 +35,12 @@ pub fn Gym.bar_weights(self, kind: Str) -> List<Weight> {
   @bars.filter(bar => bar.kind == kind).map(bar => bar.weight)
 }
 
-pub fn Gym.bar_kinds(self) -> List<Text> { Set.of(@bars.map(bar => bar.kind)).keys() }
+pub fn Gym.bar_kinds(self) -> List<Text> {
+  claim every bar in @bars { result.has(bar.kind) }
+  claim every kind in result { @has_bar(kind) }
+
+  Set.of(@bars.map(bar => bar.kind)).keys()
+}
 
 // Returns all that this gym can load on one kind of bar, lightest first.
 pub fn Gym.loadings(self, kind: Str) -> List<Loading> {

@@ -24,6 +24,19 @@ data CardOptions {
 Options is cli.Cli { command as "COMMAND" }
 CardOptions is cli.Cli { client as "--client NAME" }
 
+// Whatever is laid out as a card is right for the plan, for one of the clients and for their own
+// gym.
+claim before report.card(shown) {
+  any plan.read(_) returned progressions {
+    any clients.read(_, inventory) returned listed {
+      gyms.read returned inventory and any client in listed {
+        client.gym < inventory.size
+          and cards.is_card_for(shown, progressions, client, inventory[client.gym])
+      }
+    }
+  }
+}
+
 type BadInput { message: Text }
 
 fn read_sheet<T: Owned>(file: cli.File, parse: fn(Str) -> T fails Mistake) -> T {

@@ -3,7 +3,7 @@ import ./clients { Client }
 import ./gyms { Gym }
 import ./loading { Loading, Plates, can_build, has_every_load }
 import ./plan { Progression }
-import ./rounding { Week, is_within_overshoot, keeps_progression }
+import ./rounding { Week, is_on_the_way, is_within_overshoot, keeps_progression }
 import ./weights { Weight }
 
 data BarLoads { kind: Text, loadings: List<Loading> }
@@ -45,11 +45,17 @@ spec fn keeps_rules(weeks: [Week], progression: Progression, best: Weight, gym: 
     }
 }
 
-// A week goes without a load only if every empty bar is over its limit.
+// A week gets the gym's nearest load on one side of its target, and goes without only if every
+// empty bar is over its limit.
 spec fn is_loaded_right(week: Week, best: Weight, bars: [Weight], stock: [Plates]) -> Bool {
   match week.work {
     some(work) => can_build(work.loading, bars, stock)
       and is_within_overshoot(work.loading.total, week.step, best)
+      and every other: Loading {
+        if can_build(other, bars, stock) {
+          not is_on_the_way(other.total, work.loading.total, week.step.percent, best)
+        }
+      }
     none => every bar in bars { not is_within_overshoot(bar, week.step, best) }
   }
 }

@@ -47,12 +47,33 @@ fn Cost.plus(self, other: Cost) -> Cost {
 // The weeks of one percentage, which all get one load. A pick is a position among the loadings.
 data Level { percent: Percent, steps: List<Step>, target: Precise, picks: List<Size> }
 
+// Whether `other` is nearer to the target than `load` is, on the same side or right on it.
+pub spec fn is_on_the_way(other: Weight, load: Weight, percent: Percent, best: Weight) -> Bool {
+  target = best.units * percent.units
+  load.units * 10_000 < other.units * 10_000 <= target
+    or target <= other.units * 10_000 < load.units * 10_000
+}
+
+spec fn is_beside_target(
+  load: Weight,
+  percent: Percent,
+  best: Weight,
+  loadings: [Loading],
+) -> Bool {
+  every built in loadings { not is_on_the_way(built.total, load, percent, best) }
+}
+
 fn level_of(percent: Percent, loadable: [Step], best: Weight, loadings: [Loading]) -> Level {
+  proved require loadings.is_sorted_by(built => built.total)
   claim result.percent == percent
   claim every pick in result.picks {
     pick < loadings.size and every step in loadable {
       if step.percent == percent { step.allows(loadings[pick].total, best) }
     }
+  }
+
+  claim every pick in result.picks {
+    is_beside_target(loadings[pick].total, percent, best, loadings)
   }
 
   steps = loadable.filter(step => step.percent == percent)
@@ -154,10 +175,15 @@ fn can_load(step: Step, best: Weight, loadings: [Loading]) -> Bool {
 
 // Returns the pick for each percentage in `loadable`.
 fn pick_by_percent(loadable: [Step], best: Weight, loadings: [Loading]) -> Map<Percent, Size> {
+  proved require loadings.is_sorted_by(built => built.total)
   claim every percent, pick in result {
     pick < loadings.size and every step in loadable {
       if step.percent == percent { step.allows(loadings[pick].total, best) }
     }
+  }
+
+  claim every percent, pick in result {
+    is_beside_target(loadings[pick].total, percent, best, loadings)
   }
 
   claim every low, low_pick in result {
@@ -190,8 +216,9 @@ pub spec fn is_within_overshoot(load: Weight, step: Step, best: Weight) -> Bool 
 // A week has a load unless all are over its limit, and then that load is one of `loadings`.
 spec fn is_sound(week: Week, best: Weight, loadings: [Loading]) -> Bool {
   match week.work {
-    some(work) =>
-      loadings.has(work.loading) and is_within_overshoot(work.loading.total, week.step, best)
+    some(work) => loadings.has(work.loading)
+      and is_within_overshoot(work.loading.total, week.step, best)
+      and is_beside_target(work.loading.total, week.step.percent, best, loadings)
     none => every built in loadings { not is_within_overshoot(built.total, week.step, best) }
   }
 }

@@ -5,6 +5,9 @@
   planned weight, and it's 0 unless the plan gives one.
 - **What if even the empty bar is too heavy?** The overshoot limit wins: the week gets no load, and
   the card says why.
+- **What if the empty bar is too heavy for only one of two such weeks?** That happens if their
+  overshoots differ. Each week's own limit still wins, so 19% may have the bar while 19.5% has no
+  load. Rule 3 compares only weeks that have a load.
 - **How far under the plan may a load be?** SPEC.md sets no limit. A week gets the nearest load
   below or above its planned weight, and never one further away.
 - **Does the order hold between two series of a lift?** No. A top set and its back-off sets are

@@ -1,4 +1,5 @@
-import ./weights { show }
+import random
+import ./weights { Amount, Hundredths, show }
 
 // The rounding looks only at totals, so each of these is a bare bar.
 fn bars(totals: [Weight]) -> List<Loading> {
@@ -53,42 +54,34 @@ test "a week that's lighter than the bar gets it only if the coach allows that" 
   expect rounded(weeks([15, 30], 5), []) == "- -"
 }
 
+test "a week whose limit rules out the bar has no load, though a lighter week's allows it" {
+  [light, heavy] = weeks([19, 19.5], 10) else panic("there are two")
+  expect rounded([light, Step { ..heavy, overshoot: 0 }], [20]) == "20x5 -"
+  expect rounded([light, Step { ..light, week: 2, overshoot: 0 }], [20]) == "20x5 -"
+}
+
 test "a client who has outgrown the gym progresses by repetitions" {
   expect rounded(weeks([80, 85, 90, 95], 0, 7), [20, 60]) == "60x5 60x5 60x6 60x7"
 }
 
-// The rest is a slow model, which tries every card, in whole numbers. The best is 100.
-
-type Target = Int where 56 <= it <= 68
-type Slack = Int where 0 <= it <= 2
-
-data Drawn {
-  target: Target,
-  overshoot: Slack,
-  is_long: Bool,
-  is_wide: Bool,
-  fewer: Slack,
-  more: Slack,
-}
-
-type Draws = List<Drawn> where it.size <= 5
+// The rest is a slow model, which tries every card. It counts weights in ten-millionths and
+// percentages in hundredths, so that all are whole numbers.
 
 data Given { target: Int, overshoot: Int, sets: Int, reps: Int, min_reps: Int, max_reps: Int }
 data Done { given: Given, load: Int, reps: Int }
 
-fn given_of(drawn: Drawn) -> Given {
-  reps = if drawn.is_long { 6 } else { 5 }
+fn given_of(step: Step, best: Weight) -> Given {
   Given {
-    target: drawn.target,
-    overshoot: drawn.overshoot * 5,
-    sets: if drawn.is_wide { 4 } else { 3 },
-    reps,
-    min_reps: reps - drawn.fewer,
-    max_reps: reps + drawn.more,
+    target: best.units * step.percent.units,
+    overshoot: step.overshoot.units,
+    sets: step.sets,
+    reps: step.reps,
+    min_reps: step.min_reps,
+    max_reps: step.max_reps,
   }
 }
 
-fn Given.allows(self, load: Int) -> Bool { load * 100 <= @target * (100 + @overshoot) }
+fn Given.allows(self, load: Int) -> Bool { load * 10_000 <= @target * (10_000 + @overshoot) }
 
 fn Done.off(self) -> Int { (@load - @given.target).abs() }
 
@@ -159,31 +152,17 @@ fn reps_score(card: [Done]) -> List<Int> {
   ]
 }
 
-test "no card that keeps the rules is better" (draws: Draws, has_load: [Bool; 5]) {
-  var loads = List<Int>()
-  for at, load in [50, 58, 60, 65, 70] {
-    if has_load[at] { loads.push(load) }
-  }
-
-  givens = draws.map(drawn => given_of(drawn))
-  steps = List.filled_by(givens.size, at => Step {
-    week: at + 1,
-    percent: weights.Hundredths.units(givens[at].target * 100),
-    overshoot: weights.Hundredths.units(givens[at].overshoot * 100),
-    sets: givens[at].sets,
-    reps: givens[at].reps,
-    min_reps: givens[at].min_reps,
-    max_reps: givens[at].max_reps,
-  })
-
-  found = round(steps, 100, bars(loads.map(load => Weight(weights.Amount.units(load * 1000)))))
+fn expect_best_card(steps: [Step], best: Weight, totals: [Weight]) {
+  found = round(steps, best, bars(totals))
   expect found.map(week => week.step) == steps
 
+  loads = totals.map(total => total.units * 10_000)
   var card = List<Done>()
-  for at, given in givens {
-    expect (found[at].work is not none) == loads.any(load => given.allows(load))
-    if found[at].work is some(work) {
-      card.push(Done { given, load: work.loading.total.units / 1000, reps: work.reps })
+  for week in found {
+    given = given_of(week.step, best)
+    expect (week.work is not none) == loads.any(load => given.allows(load))
+    if week.work is some(work) {
+      card.push(Done { given, load: work.loading.total.units * 10_000, reps: work.reps })
     }
   }
 
@@ -193,4 +172,62 @@ test "no card that keeps the rules is better" (draws: Draws, has_load: [Bool; 5]
 
   same_loads = cards.filter(other => other.map(done => done.load) == card.map(done => done.load))
   expect same_loads.map(other => reps_score(other)).min() == reps_score(card)
+}
+
+type Notch = Int where 0 <= it <= 12
+type Slack = Int where 0 <= it <= 2
+
+data Drawn {
+  notch: Notch,
+  overshoot: Slack,
+  is_long: Bool,
+  is_wide: Bool,
+  fewer: Slack,
+  more: Slack,
+}
+
+type Draws = List<Drawn> where it.size <= 5
+
+// Each week's percentage is some notches above `lowest`, and all three are in hundredths.
+fn steps_of(draws: Draws, lowest: Int, notch: Int, overshoot: Int) -> List<Step> {
+  List.filled_by(draws.size, at => {
+    drawn = draws[at]
+    reps = if drawn.is_long { 6 } else { 5 }
+    Step {
+      week: at + 1,
+      percent: Hundredths.units(lowest + drawn.notch * notch),
+      overshoot: Hundredths.units(drawn.overshoot * overshoot),
+      sets: if drawn.is_wide { 4 } else { 3 },
+      reps,
+      min_reps: reps - drawn.fewer,
+      max_reps: reps + drawn.more,
+    }
+  })
+}
+
+// Whole numbers often draw, and often land right on a load or a limit.
+test "no card that keeps the rules is better" (draws: Draws, has_load: [Bool; 5]) {
+  var totals = List<Weight>()
+  for at, total in [50, 58, 60, 65, 70] {
+    if has_load[at] { totals.push(Amount.units(total * 1000)) }
+  }
+
+  expect_best_card(steps_of(draws, 5600, 100, 500), 100, totals)
+}
+
+// The weights come from a seed, since generated numbers lean toward the small and the round.
+test "none is better for any best, percentages and loads" (draws: Draws, seed: u64) {
+  var rng = random.new(seed)
+  best: Weight = Amount.units(1 + rng.below([100, 300_000, 10_000_000][rng.below(3)]))
+  lowest = 1 + rng.below([12_000, 80_000][rng.below(2)])
+  notch = 1 + rng.below(lowest / 50 + 1)
+
+  // The loads lie around the targets, where there's a choice to make.
+  var totals = Set<Weight>()
+  for _ in 0..rng.below(7) {
+    percent = lowest + rng.below(20 * notch) - 4 * notch
+    if Weight.of(Amount.units(best.units * percent / 10_000)) is some(total) { totals.add(total) }
+  }
+
+  expect_best_card(steps_of(draws, lowest, notch, rng.below(800)), best, totals.keys().sorted())
 }

@@ -1,0 +1,130 @@
+// Reads a printed table of weeks back, and checks every cell against the plan and the gym. It
+// shares only types with the program.
+import ./loading { Plates }
+import ./plan { Step }
+import ./weights { Amount, Precise, Weight }
+
+// What a table was printed from. The steps are in the order of their weeks.
+pub data Source { steps: List<Step>, best: Weight, bars: List<Weight>, stock: List<Plates> }
+
+data Line { step: Step, load: Amount, reps: Int, cells: List<Text> }
+
+fn cells_of(line: Str) -> List<Text> {
+  line.split_text("  ").filter(cell => not cell.is_empty()).map(cell => "{cell.trim()}")
+}
+
+fn amount(cell: Str) -> Amount { Amount.read(cell) else panic("{cell} isn't a weight") }
+
+fn whole(text: Str) -> Int { text.to_int() else panic("{text} isn't a whole number") }
+
+// The exact target, in ten-millionths.
+fn Source.target(self, step: Step) -> Int { @best.units * step.percent.units }
+
+fn Source.allows(self, step: Step, load: Amount) -> Bool {
+  load.units * 100_000_000 <= @target(step) * (10_000 + step.overshoot.units)
+}
+
+fn Source.expect_plates(self, line: Line) {
+  bar = amount(line.cells[5])
+  expect @bars.any(listed => listed == bar)
+
+  var total = bar, used = Map<Amount, Int>()
+  if line.cells[6] != "empty" {
+    for part in line.cells[6].split_text(" + ") {
+      (first, second) = part.cut('x')
+      (count, size) = if second is some(size) { (whole(first), size) } else { (1, first) }
+      used.get_or_insert(amount(size), 0) += 2 * count
+      total += amount(size) * (2 * count)
+    }
+  }
+
+  expect total == line.load
+  expect used.all(
+    (size, count) => @stock.any(these => these.weight == size and these.count >= count)
+  )
+}
+
+fn Source.expect_off_by(self, line: Line) {
+  target = @target(line.step)
+  off = line.load.units * 10_000 - target
+  cell = line.cells[7]
+  if off == 0 {
+    expect cell == "0"
+    return
+  }
+
+  sign = if off > 0 { "+" } else { "-" }
+  [size, percent] = cell.words().list() else panic("{cell} isn't a weight and a percentage")
+  expect size.starts_with(sign) and percent.starts_with("({sign}") and percent.ends_with("%)")
+  expect amount(size[1..]) == (line.load - amount(line.cells[2])).abs()
+
+  (units, some(tenth)) = percent[2..percent.size - 2].cut('.') else panic("{cell} has no decimal")
+  tenths = whole(units) * 10 + whole(tenth)
+  expect tenth.size == 1 and tenths * target <= off.abs() * 1000 < (tenths + 1) * target
+}
+
+fn were_meant_to_differ(a: Step, b: Step) -> Bool {
+  a.percent != b.percent or a.sets != b.sets or a.reps != b.reps
+}
+
+fn Source.expect_notes(self, line: Line, lines: [Line]) {
+  step = line.step
+  same_load = lines.filter(other => other.load == line.load)
+  rivals = same_load.filter(other => {
+    other.step.sets == step.sets and were_meant_to_differ(other.step, step)
+  })
+
+  var notes = List<Text>()
+  change = line.reps - step.reps
+  if change != 0 {
+    expect rivals.any(other => other.reps == step.reps)
+    unit = if change.abs() == 1 { "rep" } else { "reps" }
+    notes.push(if change > 0 { "+{change} {unit}" } else { "{change} {unit}" })
+  }
+
+  if rivals.first_where(other => other.reps == line.reps) is some(twin) {
+    notes.push("identical to week {twin.step.week}")
+  } else if same_load.first_where(other => other.step.percent < step.percent) is some(lighter) {
+    notes.push("same load as week {lighter.step.week}")
+  }
+
+  target = @target(step)
+  if not 95 * target <= line.load.units * 1_000_000 <= 105 * target {
+    notes.push("far from target")
+  }
+
+  expect line.cells[8..].join("  ") == notes.join("; ")
+}
+
+// Returns whether every week has a load.
+pub fn Source.expect_table(self, table: [Str]) -> Bool {
+  expect cells_of(table[0]).join("|") == "Week|Plan|Target|Load|Reps|Bar|Each end|Off by|Notes"
+  expect table.size == @steps.size + 1
+
+  var lines = List<Line>()
+  for at, step in @steps {
+    cells = cells_of(table[at + 1])
+    expect cells[0] == "{step.week}"
+    expect cells[1].ends_with("%")
+      and amount(cells[1].trim_suffix("%")).units == step.percent.units * 10
+    expect Precise.read(cells[2]) == Precise.units(@target(step)).round(2, :half_up)
+
+    if @bars.any(bar => @allows(step, bar)) {
+      reps = cells[4].strip_prefix("{step.sets}x") else panic("{cells[4]} has the wrong sets")
+      lines.push(Line { step, load: amount(cells[3]), reps: whole(reps), cells })
+    } else {
+      expect cells[3..].join("|") == "none|{step.sets}x{step.reps}|the empty bar is too heavy"
+    }
+  }
+
+  for line in lines {
+    expect @allows(line.step, line.load)
+    expect line.step.min_reps <= line.reps <= line.step.max_reps
+    expect lines.all(other => other.step.percent < line.step.percent or other.load >= line.load)
+    @expect_plates(line)
+    @expect_off_by(line)
+    @expect_notes(line, lines)
+  }
+
+  lines.size == @steps.size
+}

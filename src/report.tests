@@ -1,0 +1,43 @@
+import random
+import ./drawn
+import ./read_back { Source }
+
+fn table_for(source: Source) -> Text {
+  loadings = loading.buildable(source.bars, source.stock)
+  weeks = rounding.round(source.steps, source.best, loadings)
+  section_text(Section { lift: "Squat", series: "", outcome: :rounded(source.best, weeks) })
+}
+
+test "every cell of a table is right, and identical weeks are always marked" (seed: u64) {
+  var rng = random.new(seed)
+  source = Source {
+    steps: drawn.steps(edit rng),
+    best: drawn.best(edit rng),
+    bars: [drawn.bar(edit rng)],
+    stock: drawn.stock(edit rng),
+  }
+
+  table = table_for(source)
+  _ = source.expect_table(table.lines()[1..])
+}
+
+test shown_target {
+  24.375    => 24.38
+  24.374999 => 24.37
+  0.0049999 => 0
+}
+
+test deviation_text {
+  60, 60          => "0"
+  82, 80          => "+2 (+2.5%)"
+  81.999, 80      => "+1.999 (+2.4%)"
+  20, 24.375      => "-4.38 (-17.9%)"
+  // The sign is from the exact target, so a load that's under it never seems to be over.
+  25.83, 25.8329  => "-0 (-0.0%)"
+  25.832, 25.8329 => "-0.002 (-0.0%)"
+}
+
+test "a load is far from its target only beyond 5%" {
+  expect not rounding.is_far(95, 100) and rounding.is_far(94.999, 100)
+  expect not rounding.is_far(105, 100) and rounding.is_far(105.001, 100)
+}

@@ -1,5 +1,11 @@
 // These tests run the real main on a simulated machine.
+import random { Rng }
 import server/scenarios { CommandResult, run_command, start_command, write_file }
+import ./drawn
+import ./loading { Plates }
+import ./plan { Step }
+import ./read_back { Source }
+import ./weights { Weight }
 
 const gyms_sheet = """
   gym,item,kind,weight,count
@@ -162,5 +168,125 @@ test "the extremes of every number fit" with scenarios {
   plan_rows = "A,,,1,0.01,1,1,,,1000\nA,,,{most},1000,{most},{most},1,{most},1000"
   with_tool(() => {
     expect run_cards(plan_rows, "Ana,Home,A,10000\nBo,Home,A,0.001").exit_code == 1
+  })
+}
+
+test "a single gym needs no name" with scenarios {
+  with_tool(() => {
+    write_file("gyms.csv", "item,weight,count\nbar,20,1\n")
+    expect run_command("loads gyms.csv").stdout.starts_with("barbell\n=======\n")
+    expect run_cards("Press,,,1,50,3,5,,,", "Ana,,Press,40").stdout.starts_with("Ana\n===\n")
+  })
+}
+
+// The rest draws all three files, and reads the cards back.
+
+data DrawnGym { name: Text, bars: List<(Text, Weight)>, stock: List<Plates> }
+data DrawnClient { name: Text, gym: DrawnGym, bests: Map<Text, Weight> }
+data DrawnSeries { lift: Text, series: Text, bar: Text, steps: List<Step> }
+
+const lifts: List<Text> = ["Squat", "Press"]
+
+fn draw_kind(edit rng: Rng) -> Text {
+  if rng.below(4) == 0 { "trap" } else { "barbell" }
+}
+
+fn draw_gym(edit rng: Rng, name: Str) -> DrawnGym {
+  var bars = List<(Text, Weight)>()
+  for _ in 0..=rng.below(3) { bars.push((draw_kind(edit rng), drawn.bar(edit rng))) }
+  DrawnGym { name, bars, stock: drawn.stock(edit rng) }
+}
+
+fn draw_client(edit rng: Rng, name: Str, all_gyms: [DrawnGym]) -> DrawnClient {
+  var bests = Map<Text, Weight>()
+  for lift in lifts {
+    bests[if rng.below(10) == 0 { "Not {lift}" } else { lift }] = drawn.best(edit rng)
+  }
+
+  DrawnClient { name, gym: all_gyms[rng.below(all_gyms.size)], bests }
+}
+
+fn DrawnGym.rows(self) -> List<Text> {
+  @bars.map(((kind, weight)) => "{@name},bar,{kind},{weight},1")
+    + @stock.map(these => "{@name},plate,,{these.weight},{these.count}")
+}
+
+fn DrawnClient.rows(self) -> List<Text> {
+  @bests.map((lift, best) => "{@name},{@gym.name},{lift},{best}")
+}
+
+fn DrawnSeries.rows(self) -> List<Text> {
+  @steps.map(step => {
+    limits = "{step.min_reps},{step.max_reps},{step.overshoot}"
+    "{@lift},{@series},{@bar},{step.week},{step.percent},{step.sets},{step.reps},{limits}"
+  })
+}
+
+// Shuffles all the rows, except that the groups still start in order.
+fn mixed(edit rng: Rng, groups: [List<Text>]) -> Text {
+  var firsts = List<Text>(), rest = List<Text>()
+  for group in groups {
+    var rows = copy group
+    firsts.push(rows.remove(rng.below(group.size)))
+    rest.append(rows)
+  }
+
+  rng.shuffle(edit rest)
+  (firsts + rest).join("\n")
+}
+
+// Returns whether every week has a load.
+fn expect_section(lines: [Str], series: DrawnSeries, client: DrawnClient) -> Bool {
+  name = if series.series.is_empty() { series.lift } else { "{series.lift} ({series.series})" }
+  best = client.bests.get(series.lift) else {
+    expect lines == ["{name}: no loads, since no best is listed"]
+    return false
+  }
+
+  bars = client.gym.bars.filter(bar => bar.0 == series.bar).map(bar => bar.1)
+  if bars.is_empty() {
+    expect lines == ["{name}: no loads, since the gym has no bar of the kind \"{series.bar}\""]
+    return false
+  }
+
+  expect lines[0] == "{name}, best {best.text().without_trailing_zeros()}"
+  Source { steps: series.steps, best, bars, stock: client.gym.stock }.expect_table(lines[1..])
+}
+
+test "each client's card has the whole plan, for their bests and their gym" (seed: u64)
+    with scenarios {
+  var rng = random.new(seed)
+  all_gyms = ["Home", "Club", "Shed"].map(name => draw_gym(edit rng, name))
+  all_clients = ["Cy", "Ana", "Bo"].map(name => draw_client(edit rng, name, all_gyms))
+  all_series = [("Squat", ""), ("Press", ""), ("Squat", "light")].map(((lift, series)) => {
+    DrawnSeries { lift, series, bar: draw_kind(edit rng), steps: drawn.steps(edit rng) }
+  })
+
+  gym_rows = mixed(edit rng, all_gyms.map(gym => gym.rows()))
+  client_rows = mixed(edit rng, all_clients.map(client => client.rows()))
+  plan_rows = mixed(edit rng, all_series.map(series => series.rows()))
+  with_tool(() => {
+    write_file("gyms.csv", "gym,item,kind,weight,count\n" + gym_rows)
+    result = run_cards(plan_rows, client_rows)
+    sections = result.stdout.split_text("\n\n").list()
+    expect sections.size == all_clients.size * all_series.size
+
+    var stderr = ""
+    for at, client in all_clients {
+      var is_complete = true
+      for place, series in all_series {
+        lines = sections[at * all_series.size + place].lines()
+        if place == 0 { expect lines[0] == "{client.name} at {client.gym.name}" }
+        below_title = if place == 0 { lines[2..] } else { lines[..] }
+        if not expect_section(below_title, series, client) { is_complete = false }
+      }
+
+      if not is_complete {
+        stderr.add("loadable: some weeks have no load on the card for {client.name}\n")
+      }
+    }
+
+    expect result.stderr == stderr
+    expect result.exit_code == if stderr.is_empty() { 0 } else { 1 }
   })
 }

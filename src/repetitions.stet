@@ -25,11 +25,20 @@ data Cost {
 
 Cost is Ordered
 
-// The cheapest way to give a workout `reps`. `previous` is the choice for the workout before it.
-data Choice { reps: Count, cost: Cost, previous: Size }
+// A workout, the limits that all of its weeks allow, and how its load was rounded.
+data Slot {
+  workout: Workout,
+  min_reps: Count,
+  max_reps: Count,
+  is_load_under: Bool,
+  is_load_over: Bool,
+} where min_reps <= workout.reps <= max_reps
 
-fn Cost.with_change(self, change: Int, is_load_under: Bool, is_load_over: Bool) -> Cost {
-  makes_up = if change > 0 { is_load_under } else { is_load_over }
+// The cheapest way to give a workout `reps`. `previous` is the choice for the workout before it.
+data Choice { reps: Int, cost: Cost, previous: Size }
+
+fn Cost.with_change(self, change: Int, slot: Slot) -> Cost {
+  makes_up = if change > 0 { slot.is_load_under } else { slot.is_load_over }
   Cost {
     identical: @identical,
     against_rounding: @against_rounding + (if makes_up { 0 } else { change.abs() }),
@@ -38,21 +47,39 @@ fn Cost.with_change(self, change: Int, is_load_under: Bool, is_load_over: Bool) 
   }
 }
 
-// Returns the repetitions that all the weeks of one workout allow, at most `reach` from the plan.
-fn allowed_reps(weeks: [Step], reach: Int) -> List<Count> {
-  planned = weeks[0].reps
-  var fewer = reach, more = reach
-  for week in weeks {
-    fewer = min(fewer, planned - week.min_reps)
-    more = min(more, week.max_reps - planned)
+// Returns a slot for each workout, in order.
+fn slots_of(steps: [Step], load: Weight, best: Weight) -> List<Slot> {
+  var slots = List<Slot>()
+  for step in steps.sorted_by(step => workout_of(step)) {
+    workout = workout_of(step)
+    if edit slots.last() is some(slot) and slot.workout == workout {
+      slot.min_reps = max(slot.min_reps, step.min_reps)
+      slot.max_reps = min(slot.max_reps, step.max_reps)
+    } else {
+      slots.push(Slot {
+        workout,
+        min_reps: step.min_reps,
+        max_reps: step.max_reps,
+        is_load_under: weights.precise(load) < step.target(best),
+        is_load_over: weights.precise(load) > step.target(best),
+      })
+    }
   }
 
+  slots
+}
+
+// Returns the repetitions that are within the limits, and at most `reach` from the plan.
+fn Slot.allowed_reps(self, reach: Size) -> List<Count> {
+  planned = @workout.reps
+  fewer = min(reach, planned - @min_reps)
+  more = min(reach, @max_reps - planned)
   List.filled_by(fewer + more + 1, at => planned - fewer + at)
 }
 
 // Returns the cheapest way to reach each of `options` from `choices`, which both rise. A workout
 // gets more repetitions than the one before, or as many if the two were planned with as many.
-fn follow(choices: [Choice], options: [Count], can_tie: Bool) -> List<Choice> {
+fn follow(choices: [Choice], options: [Count], may_tie: Bool) -> List<Choice> {
   var reached = List<Choice>(), below = 0
   var cheapest: Size? = none
   for reps in options {
@@ -62,7 +89,7 @@ fn follow(choices: [Choice], options: [Count], can_tie: Bool) -> List<Choice> {
     }
 
     var way = cheapest.map(at => Choice { reps, cost: choices[at].cost, previous: at })
-    if can_tie and choices.get(below) is some(same) and same.reps == reps {
+    if may_tie and choices.get(below) is some(same) and same.reps == reps {
       cost = Cost { ..same.cost, identical: same.cost.identical + 1 }
       if way is not some(apart) or cost < apart.cost {
         way = Choice { reps, cost, previous: below }
@@ -75,44 +102,52 @@ fn follow(choices: [Choice], options: [Count], can_tie: Bool) -> List<Choice> {
   reached
 }
 
-// Chooses repetitions for `steps`, which have the same sets and are sorted by workout.
-fn Spread.add(edit self, steps: [Step], load: Weight, best: Weight) {
-  workouts = steps.chunks_by(step => workout_of(step)).list()
-  var layers = List<List<Choice>>()
-  for at, weeks in workouts {
-    step = weeks[0]
-
+// Returns the choices for each slot, after a first layer that comes before any repetitions.
+fn layers_for(slots: [Slot]) -> List<List<Choice>> {
+  var layers: List<List<Choice>> = [[Choice { reps: 0, cost: Cost {}, previous: 0 }]]
+  for at, slot in slots {
     // No workout has to move further than it takes to make room for all the others.
-    options = allowed_reps(weeks, workouts.size - 1)
-    var choices = if at == 0 {
-      options.map(reps => Choice { reps, cost: Cost {}, previous: 0 })
-    } else {
-      follow(layers[at - 1], options, can_tie: workouts[at - 1][0].reps == step.reps)
-    }
-
-    rounded = weights.precise(load)
-    target = step.target(best)
+    options = slot.allowed_reps(slots.size - 1)
+    var choices = follow(layers[at], options, can_tie(slots, at))
     for edit choice in choices {
-      choice.cost =
-        choice.cost.with_change(choice.reps - step.reps, rounded < target, rounded > target)
+      choice.cost = choice.cost.with_change(choice.reps - slot.workout.reps, slot)
     }
 
     layers.push(choices)
   }
 
-  last = layers[layers.size - 1]
-  var chosen = last.find_min_by(choice => choice.cost) else panic("the plan's own reps always fit")
-  @identical += last[chosen].cost.identical
-  for at, choices in reverse layers {
-    @reps[workout_of(workouts[at][0])] = choices[chosen].reps
-    chosen = choices[chosen].previous
+  layers
+}
+
+fn can_tie(slots: [Slot], at: Size) -> Bool {
+  at > 0 and slots[at - 1].workout.reps == slots[at].workout.reps
+}
+
+// Returns the repetitions for each of `slots`, which have the same sets, and what they cost.
+fn cheapest_reps(slots: [Slot]) -> (List<Count>, Cost) {
+  layers = layers_for(slots)
+  last = layers[slots.size]
+  cheapest = last.find_min_by(choice => choice.cost) else panic("the plan's own reps always fit")
+  var reps: List<Count> = List.filled(slots.size, 1), chosen = cheapest
+  for at in reverse 0..slots.size {
+    choice = layers[at + 1][chosen]
+    reps[at] = choice.reps
+    chosen = choice.previous
   }
+
+  (reps, last[cheapest].cost)
+}
+
+fn Spread.add(edit self, slots: [Slot]) {
+  (reps, cost) = cheapest_reps(slots)
+  @identical += cost.identical
+  for at, slot in slots { @reps[slot.workout] = reps[at] }
 }
 
 // Chooses the repetitions for weeks that all have `load`, so that as few as possible are identical.
 pub fn spread(steps: [Step], load: Weight, best: Weight) -> Spread {
   var found = Spread { reps: Map(), identical: 0 }
-  in_order = steps.sorted_by(step => workout_of(step))
-  for same_sets in in_order.chunks_by(step => step.sets) { found.add(same_sets, load, best) }
+  slots = slots_of(steps, load, best)
+  for same_sets in slots.chunks_by(slot => slot.workout.sets) { found.add(same_sets) }
   found
 }

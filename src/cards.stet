@@ -27,6 +27,7 @@ pub fn Rack.new(take gym: Gym) -> Rack {
   claim result.gym == old gym
 
   bars = gym.bar_kinds().map(kind => BarLoads { kind, loadings: gym.loadings(kind) })
+  prove every at, kind in gym.bar_kinds() { bars[at].kind == kind }
   Rack { gym, bars }
 }
 
@@ -40,6 +41,7 @@ spec fn keeps_rules(weeks: [Week], progression: Progression, best: Weight, gym: 
   is_permutation(weeks.map(week => week.step), progression.steps)
     and weeks.is_sorted_by(week => week.step.week)
     and keeps_progression(weeks)
+    and rounding.keeps_order_of_reps(weeks)
     and every week in weeks {
       is_loaded_right(week, best, gym.bar_weights(progression.bar), gym.plates)
     }

@@ -1,4 +1,6 @@
 // Tells apart the weeks that were rounded to one load, by changing their repetitions.
+part proofs/repetitions
+
 import ./plan { Count, Step }
 import ./weights { Percent, Weight }
 
@@ -14,6 +16,33 @@ pub fn workout_of(step: Step) -> Workout {
 
 // `identical` counts the workouts that still repeat another.
 pub data Spread { reps: Map<Workout, Count>, identical: Int }
+
+pub spec fn reps_for(step: Step, reps: Map<Workout, Count>) -> Int {
+  reps.get(workout_of(step)) else 0
+}
+
+// Of two weeks with one load, `a` has no more repetitions than `b` if it was planned as no harder,
+// and fewer if it was planned with fewer.
+pub spec fn keeps_order(a: Workout, a_reps: Int, b: Workout, b_reps: Int) -> Bool {
+  if a.sets != b.sets or a.reps > b.reps { return true }
+  if a.reps < b.reps { return a_reps < b_reps }
+  a.percent > b.percent or a_reps <= b_reps
+}
+
+// `reps` keeps the coach's limits and the plan's order, for weeks that have one load.
+pub spec fn is_allowed(reps: Map<Workout, Count>, steps: [Step]) -> Bool {
+  every a in steps {
+    a.min_reps <= reps_for(a, reps) <= a.max_reps and every b in steps {
+      keeps_order(workout_of(a), reps_for(a, reps), workout_of(b), reps_for(b, reps))
+    }
+  }
+}
+
+// All that `spread` promises.
+pub spec fn is_spread(reps: Map<Workout, Count>, steps: [Step]) -> Bool {
+  opaque
+  is_allowed(reps, steps)
+}
 
 // An earlier field matters more than all the later ones.
 data Cost {
@@ -49,8 +78,15 @@ fn Cost.with_change(self, change: Int, slot: Slot) -> Cost {
 
 // Returns a slot for each workout, in order.
 fn slots_of(steps: [Step], load: Weight, best: Weight) -> List<Slot> {
+  claim are_in_order(result) and stand_for(result, steps)
+
+  in_order = steps.sorted_by(step => workout_of(step))
   var slots = List<Slot>()
-  for step in steps.sorted_by(step => workout_of(step)) {
+  for at, step in in_order {
+    invariant are_in_order(slots) and stand_for(slots, in_order[..at])
+    invariant slots.is_empty() == (at == 0)
+    invariant at == 0 or slots[slots.size - 1].workout == workout_of(in_order[at - 1])
+
     workout = workout_of(step)
     if edit slots.last() is some(slot) and slot.workout == workout {
       slot.min_reps = max(slot.min_reps, step.min_reps)
@@ -71,6 +107,9 @@ fn slots_of(steps: [Step], load: Weight, best: Weight) -> List<Slot> {
 
 // Returns the repetitions that are within the limits, and at most `reach` from the plan.
 fn Slot.allowed_reps(self, reach: Size) -> List<Count> {
+  claim result.is_sorted()
+  claim every reps in result { @min_reps <= reps <= @max_reps }
+
   planned = @workout.reps
   fewer = min(reach, planned - @min_reps)
   more = min(reach, @max_reps - planned)
@@ -80,10 +119,24 @@ fn Slot.allowed_reps(self, reach: Size) -> List<Count> {
 // Returns the cheapest way to reach each of `options` from `choices`, which both rise. A workout
 // gets more repetitions than the one before, or as many if the two were planned with as many.
 fn follow(choices: [Choice], options: [Count], may_tie: Bool) -> List<Choice> {
+  proved require options.is_sorted()
+  claim every choice in result {
+    options.has(choice.reps) and follows(choice, choices, may_tie)
+  }
+
   var reached = List<Choice>(), below = 0
   var cheapest: Size? = none
-  for reps in options {
+  for index, reps in options {
+    invariant every choice in reached {
+      options.has(choice.reps) and follows(choice, choices, may_tie)
+    }
+
+    invariant cheapest is not some(at)
+      or (at < choices.size and index > 0 and choices[at].reps < options[index - 1])
+
     while below < choices.size and choices[below].reps < reps {
+      invariant cheapest is not some(at) or (at < choices.size and choices[at].reps < reps)
+
       if cheapest is not some(at) or choices[below].cost < choices[at].cost { cheapest = below }
       below += 1
     }
@@ -104,8 +157,12 @@ fn follow(choices: [Choice], options: [Count], may_tie: Bool) -> List<Choice> {
 
 // Returns the choices for each slot, after a first layer that comes before any repetitions.
 fn layers_for(slots: [Slot]) -> List<List<Choice>> {
+  claim result.size == slots.size + 1 and are_layers(result, slots)
+
   var layers: List<List<Choice>> = [[Choice { reps: 0, cost: Cost {}, previous: 0 }]]
   for at, slot in slots {
+    invariant layers.size == at + 1 and are_layers(layers, slots)
+
     // No workout has to move further than it takes to make room for all the others.
     options = slot.allowed_reps(slots.size - 1)
     var choices = follow(layers[at], options, can_tie(slots, at))
@@ -125,11 +182,18 @@ fn can_tie(slots: [Slot], at: Size) -> Bool {
 
 // Returns the repetitions for each of `slots`, which have the same sets, and what they cost.
 fn cheapest_reps(slots: [Slot]) -> (List<Count>, Cost) {
+  claim fits(result.0, slots)
+
   layers = layers_for(slots)
   last = layers[slots.size]
   cheapest = last.find_min_by(choice => choice.cost) else panic("the plan's own reps always fit")
   var reps: List<Count> = List.filled(slots.size, 1), chosen = cheapest
   for at in reverse 0..slots.size {
+    invariant reps.size == slots.size and chosen < layers[at].size
+    invariant every i in at..slots.size { slots[i].min_reps <= reps[i] <= slots[i].max_reps }
+    invariant every i in at + 1..slots.size { may_follow(reps[i - 1], reps[i], can_tie(slots, i)) }
+    invariant at == slots.size or may_follow(layers[at][chosen].reps, reps[at], can_tie(slots, at))
+
     choice = layers[at + 1][chosen]
     reps[at] = choice.reps
     chosen = choice.previous
@@ -139,15 +203,39 @@ fn cheapest_reps(slots: [Slot]) -> (List<Count>, Cost) {
 }
 
 fn Spread.add(edit self, slots: [Slot]) {
+  proved require are_in_order(slots) and have_same_sets(slots)
+  claim suits(@reps, slots)
+  claim every workout: Workout {
+    slots.any(slot => slot.workout == workout) or @reps.get(workout) == (old @reps).get(workout)
+  }
+
   (reps, cost) = cheapest_reps(slots)
   @identical += cost.identical
-  for at, slot in slots { @reps[slot.workout] = reps[at] }
+  for at, slot in slots {
+    invariant every i in 0..at { @reps.get(slots[i].workout) == reps[i] }
+    invariant every workout: Workout {
+      slots.any(other => other.workout == workout) or @reps.get(workout) == (old @reps).get(workout)
+    }
+
+    @reps[slot.workout] = reps[at]
+  }
+
+  proof rises(reps, slots)
 }
 
 // Chooses the repetitions for weeks that all have `load`, so that as few as possible are identical.
 pub fn spread(steps: [Step], load: Weight, best: Weight) -> Spread {
+  claim is_spread(result.reps, steps)
+
   var found = Spread { reps: Map(), identical: 0 }
   slots = slots_of(steps, load, best)
-  for same_sets in slots.chunks_by(slot => slot.workout.sets) { found.add(same_sets) }
+  groups = slots.group_by(slot => slot.workout.sets)
+  for _, same_sets in groups {
+    invariant every sets, group in groups { _rest.has(sets) or suits(found.reps, group) }
+
+    found.add(same_sets)
+  }
+
+  prove suits(found.reps, slots)
   found
 }

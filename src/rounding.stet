@@ -3,16 +3,18 @@
 // The weeks are ordered by percentage, and not by date, so a wave or a deload keeps its shape too.
 // Each percentage gets the load just below or just above its target. The search cuts that order
 // into runs that share a load, each run heavier than the one before, and keeps the cheapest cut.
+part proofs/rounding
+
 import ./loading { Loading }
 import ./plan { Count, Step }
-import ./repetitions { Spread, workout_of }
+import ./repetitions { Spread, reps_for, workout_of }
 import ./weights { Percent, Precise, Weight, precise }
 
 pub data Work { loading: Loading, reps: Count }
 
 // `work` is none if every load is over the coach's limit.
-pub data Week { step: Step, work: Work? }
-  where work is not some(done) or step.min_reps <= done.reps <= step.max_reps
+pub type Week { pub readonly step: Step, pub readonly work: Work? }
+  claim @work is not some(done) or @step.min_reps <= done.reps <= @step.max_reps
 
 // A load that's further than this from its target is a different workout to the lifter.
 pub const far_percent = 5
@@ -234,8 +236,19 @@ pub spec fn keeps_progression(weeks: [Week]) -> Bool {
   }
 }
 
-// Returns a week for each step, in the same order.
-pub fn round(steps: [Step], best: Weight, loadings: [Loading]) -> List<Week> {
+// At one load, a change of repetitions keeps the plan's order.
+pub spec fn keeps_order_of_reps(weeks: [Week]) -> Bool {
+  every one in weeks {
+    every other in weeks {
+      if one.work is some(a) and other.work is some(b) and a.loading.total == b.loading.total {
+        repetitions.keeps_order(workout_of(one.step), a.reps, workout_of(other.step), b.reps)
+      }
+    }
+  }
+}
+
+// Returns a week for each step, in the same order, with the repetitions that were planned.
+fn choose_loads(steps: [Step], best: Weight, loadings: [Loading]) -> List<Week> {
   proved require loadings.is_sorted_by(built => built.total)
   claim result.map(week => week.step) == steps
   claim every week in result { is_sound(week, best, loadings) }
@@ -243,12 +256,6 @@ pub fn round(steps: [Step], best: Weight, loadings: [Loading]) -> List<Week> {
 
   loadable = steps.filter(step => can_load(step, best, loadings))
   pick_of = pick_by_percent(loadable, best, loadings)
-
-  var spreads = Map<Size, Spread>()
-  for pick, run in loadable.group_by(step => pick_for(step, pick_of)) {
-    spreads[pick] = repetitions.spread(run, loadings[pick].total, best)
-  }
-
   var weeks = List<Week>()
   for at, step in steps {
     invariant weeks.map(week => week.step) == steps[..at]
@@ -260,9 +267,8 @@ pub fn round(steps: [Step], best: Weight, loadings: [Loading]) -> List<Week> {
     }
 
     if can_load(step, best, loadings) {
-      pick = pick_for(step, pick_of)
-      reps = spreads.get(pick)?.reps.get(workout_of(step)) else panic("it's in its pick's run")
-      weeks.push(Week { step, work: Work { loading: loadings[pick], reps } })
+      pick = pick_of.get(step.percent) else panic("a step that can be loaded has a level")
+      weeks.push(Week { step, work: Work { loading: loadings[pick], reps: step.reps } })
     } else {
       weeks.push(Week { step, work: none })
     }
@@ -271,6 +277,62 @@ pub fn round(steps: [Step], best: Weight, loadings: [Loading]) -> List<Week> {
   weeks
 }
 
-fn pick_for(step: Step, pick_of: Map<Percent, Size>) -> Size {
-  pick_of.get(step.percent) else panic("a step that can be loaded has a level")
+fn Week.step_at(self, load: Weight) -> Step? {
+  if @work is some(work) and work.loading.total == load { @step } else { none }
+}
+
+// Chooses the repetitions for each load that some of `weeks` have.
+fn spread_by_load(weeks: [Week], best: Weight) -> Map<Weight, Spread> {
+  claim are_spreads_of(result, weeks)
+
+  var spreads = Map<Weight, Spread>()
+  for at, week in weeks {
+    invariant every load, spread in spreads {
+      repetitions.is_spread(spread.reps, steps_at(weeks, load))
+    }
+
+    invariant every done in weeks[..at] {
+      done.work is not some(work) or spreads.has(work.loading.total)
+    }
+
+    load = week.work?.loading.total else continue
+    if spreads.has(load) { continue }
+    spreads[load] = repetitions.spread(weeks.filter_map(other => other.step_at(load)), load, best)
+  }
+
+  spreads
+}
+
+// Changes the repetitions of weeks that would be identical.
+fn tell_apart(edit weeks: List<Week>, best: Weight) {
+  claim have_same_loads(weeks, old weeks)
+  claim keeps_order_of_reps(weeks)
+
+  spreads = spread_by_load(weeks, best)
+  proof are_within_limits(weeks, spreads)
+  for at in 0..weeks.size {
+    invariant have_same_loads(weeks, old weeks)
+    invariant every week in weeks[..at] { has_its_reps(week, spreads) }
+
+    edit week = weeks[at]
+    edit work = week.work else continue
+    work.reps = spreads.get(work.loading.total)?.reps.get(workout_of(week.step))
+      else panic("it was spread with the others of its load")
+  }
+
+  proof same_steps_at(weeks, old weeks)
+  proof order_holds(weeks, spreads)
+}
+
+// Returns a week for each step, in the same order.
+pub fn round(steps: [Step], best: Weight, loadings: [Loading]) -> List<Week> {
+  proved require loadings.is_sorted_by(built => built.total)
+  claim result.map(week => week.step) == steps
+  claim every week in result { is_sound(week, best, loadings) }
+  claim keeps_progression(result)
+  claim keeps_order_of_reps(result)
+
+  var weeks = choose_loads(steps, best, loadings)
+  tell_apart(edit weeks, best)
+  weeks
 }

@@ -42,6 +42,7 @@ spec fn keeps_rules(weeks: [Week], progression: Progression, best: Weight, gym: 
     and weeks.is_sorted_by(week => week.step.week)
     and keeps_progression(weeks)
     and rounding.keeps_order_of_reps(weeks)
+    and rounding.changes_reps_only_to_differ(weeks)
     and every week in weeks {
       is_loaded_right(week, best, gym.bar_weights(progression.bar), gym.plates)
     }

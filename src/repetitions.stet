@@ -1,5 +1,5 @@
 // Tells apart the weeks that were rounded to one load, by changing their repetitions.
-part proofs/repetitions
+part proofs/repetitions, proofs/search
 
 import ./plan { Count, Step }
 import ./weights { Percent, Weight }
@@ -38,10 +38,20 @@ pub spec fn is_allowed(reps: Map<Workout, Count>, steps: [Step]) -> Bool {
   }
 }
 
+// A week's planned repetitions are still its own, or else those of a week that it has to differ
+// from.
+pub spec fn changes_only_to_differ(reps: Map<Workout, Count>, steps: [Step]) -> Bool {
+  every step in steps {
+    any other in steps {
+      other.sets == step.sets and reps_for(other, reps) == step.reps
+    }
+  }
+}
+
 // All that `spread` promises.
 pub spec fn is_spread(reps: Map<Workout, Count>, steps: [Step]) -> Bool {
   opaque
-  is_allowed(reps, steps)
+  is_allowed(reps, steps) and changes_only_to_differ(reps, steps)
 }
 
 // An earlier field matters more than all the later ones.
@@ -107,35 +117,36 @@ fn slots_of(steps: [Step], load: Weight, best: Weight) -> List<Slot> {
 
 // Returns the repetitions that are within the limits, and at most `reach` from the plan.
 fn Slot.allowed_reps(self, reach: Size) -> List<Count> {
-  claim result.is_sorted()
-  claim every reps in result { @min_reps <= reps <= @max_reps }
+  claim result.strictly_sorted((a, b) => a < b)
+  claim every reps: Count { result.has(reps) == @is_near(reps, reach) }
 
   planned = @workout.reps
   fewer = min(reach, planned - @min_reps)
   more = min(reach, @max_reps - planned)
-  List.filled_by(fewer + more + 1, at => planned - fewer + at)
+  options: List<Count> = List.filled_by(fewer + more + 1, at => planned - fewer + at)
+  prove every reps: Count {
+    if @is_near(reps, reach) { options[reps - planned + fewer] == reps }
+  }
+
+  options
 }
 
 // Returns the cheapest way to reach each of `options` from `choices`, which both rise. A workout
 // gets more repetitions than the one before, or as many if the two were planned with as many.
 fn follow(choices: [Choice], options: [Count], may_tie: Bool) -> List<Choice> {
-  proved require options.is_sorted()
-  claim every choice in result {
-    options.has(choice.reps) and follows(choice, choices, may_tie)
-  }
+  proved require are_rising(choices) and options.strictly_sorted((a, b) => a < b)
+  claim are_rising(result) and are_cheapest(result, choices, options, may_tie)
 
   var reached = List<Choice>(), below = 0
   var cheapest: Size? = none
   for index, reps in options {
-    invariant every choice in reached {
-      options.has(choice.reps) and follows(choice, choices, may_tie)
-    }
-
-    invariant cheapest is not some(at)
-      or (at < choices.size and index > 0 and choices[at].reps < options[index - 1])
+    invariant are_rising(reached) and are_cheapest(reached, choices, options[..index], may_tie)
+    invariant is_cheapest_of(cheapest, choices, below)
+    invariant below == 0 or (index > 0 and choices[below - 1].reps < options[index - 1])
 
     while below < choices.size and choices[below].reps < reps {
-      invariant cheapest is not some(at) or (at < choices.size and choices[at].reps < reps)
+      invariant is_cheapest_of(cheapest, choices, below)
+      invariant below == 0 or choices[below - 1].reps < reps
 
       if cheapest is not some(at) or choices[below].cost < choices[at].cost { cheapest = below }
       below += 1
@@ -166,10 +177,16 @@ fn layers_for(slots: [Slot]) -> List<List<Choice>> {
     // No workout has to move further than it takes to make room for all the others.
     options = slot.allowed_reps(slots.size - 1)
     var choices = follow(layers[at], options, can_tie(slots, at))
-    for edit choice in choices {
+    spec reached = choices
+    for index, edit choice in choices {
+      invariant choices.size == reached.size
+      invariant every i in 0..index { is_charged(choices[i], reached[i], slot) }
+      invariant every i in index..choices.size { choices[i] == reached[i] }
+
       choice.cost = choice.cost.with_change(choice.reps - slot.workout.reps, slot)
     }
 
+    proof charged_layer(choices, reached, layers[at], options, slots, at)
     layers.push(choices)
   }
 
@@ -182,29 +199,32 @@ fn can_tie(slots: [Slot], at: Size) -> Bool {
 
 // Returns the repetitions for each of `slots`, which have the same sets, and what they cost.
 fn cheapest_reps(slots: [Slot]) -> (List<Count>, Cost) {
+  proved require are_in_order(slots) and have_same_sets(slots)
   claim fits(result.0, slots)
+  claim every slot in slots { result.0.has(slot.workout.reps) }
 
   layers = layers_for(slots)
   last = layers[slots.size]
   cheapest = last.find_min_by(choice => choice.cost) else panic("the plan's own reps always fit")
-  var reps: List<Count> = List.filled(slots.size, 1), chosen = cheapest
-  for at in reverse 0..slots.size {
-    invariant reps.size == slots.size and chosen < layers[at].size
-    invariant every i in at..slots.size { slots[i].min_reps <= reps[i] <= slots[i].max_reps }
-    invariant every i in at + 1..slots.size { may_follow(reps[i - 1], reps[i], can_tie(slots, i)) }
-    invariant at == slots.size or may_follow(layers[at][chosen].reps, reps[at], can_tie(slots, at))
 
-    choice = layers[at + 1][chosen]
-    reps[at] = choice.reps
-    chosen = choice.previous
+  // The position of the choice that's taken in each layer.
+  var path: List<Size> = List.filled(layers.size, cheapest)
+  for at in reverse 0..slots.size {
+    invariant is_path(path, layers, at) and path[slots.size] == cheapest
+
+    path[at] = layers[at + 1][path[at + 1]].previous
   }
 
+  reps: List<Count> = List.filled_by(slots.size, at => layers[at + 1][path[at + 1]].reps)
+  proof price_of_path(reps, path, layers, slots, slots.size)
+  prove is_best(reps, layers, slots)
+  proof planned_reps_are_taken(reps, layers, slots)
   (reps, last[cheapest].cost)
 }
 
 fn Spread.add(edit self, slots: [Slot]) {
   proved require are_in_order(slots) and have_same_sets(slots)
-  claim suits(@reps, slots)
+  claim is_settled(@reps, slots)
   claim every workout: Workout {
     slots.any(slot => slot.workout == workout) or @reps.get(workout) == (old @reps).get(workout)
   }
@@ -220,7 +240,7 @@ fn Spread.add(edit self, slots: [Slot]) {
     @reps[slot.workout] = reps[at]
   }
 
-  proof rises(reps, slots)
+  proof settles(@reps, reps, slots)
 }
 
 // Chooses the repetitions for weeks that all have `load`, so that as few as possible are identical.
@@ -231,11 +251,18 @@ pub fn spread(steps: [Step], load: Weight, best: Weight) -> Spread {
   slots = slots_of(steps, load, best)
   groups = slots.group_by(slot => slot.workout.sets)
   for _, same_sets in groups {
-    invariant every sets, group in groups { _rest.has(sets) or suits(found.reps, group) }
+    invariant every sets, group in groups { _rest.has(sets) or is_settled(found.reps, group) }
 
+    spec before = found.reps
     found.add(same_sets)
+    prove every _, group in groups {
+      if group != same_sets and is_settled(before, group) { is_settled(found.reps, group) }
+    } by {
+      stays_settled(before, found.reps, group)
+    }
   }
 
-  prove suits(found.reps, slots)
+  proof all_sets_settled(found.reps, groups, slots)
+  proof steps_are_spread(found.reps, slots, steps)
   found
 }

@@ -236,12 +236,34 @@ pub spec fn keeps_progression(weeks: [Week]) -> Bool {
   }
 }
 
+// Whether this week was meant to differ from `step`, but is identical to it at this load and
+// `reps`.
+pub spec fn Week.is_twin_of(self, step: Step, load: Weight, reps: Count) -> Bool {
+  work = @work else return false
+  work.loading.total == load
+    and @step.sets == step.sets
+    and work.reps == reps
+    and (@step.percent != step.percent or @step.reps != step.reps)
+}
+
 // At one load, a change of repetitions keeps the plan's order.
 pub spec fn keeps_order_of_reps(weeks: [Week]) -> Bool {
   every one in weeks {
     every other in weeks {
       if one.work is some(a) and other.work is some(b) and a.loading.total == b.loading.total {
         repetitions.keeps_order(workout_of(one.step), a.reps, workout_of(other.step), b.reps)
+      }
+    }
+  }
+}
+
+// A week's repetitions change only if it would otherwise be identical to one that was meant to
+// differ.
+pub spec fn changes_reps_only_to_differ(weeks: [Week]) -> Bool {
+  every week in weeks {
+    if week.work is some(work) and work.reps != week.step.reps {
+      any other in weeks {
+        other.is_twin_of(week.step, work.loading.total, week.step.reps)
       }
     }
   }
@@ -307,6 +329,7 @@ fn spread_by_load(weeks: [Week], best: Weight) -> Map<Weight, Spread> {
 fn tell_apart(edit weeks: List<Week>, best: Weight) {
   claim have_same_loads(weeks, old weeks)
   claim keeps_order_of_reps(weeks)
+  claim changes_reps_only_to_differ(weeks)
 
   spreads = spread_by_load(weeks, best)
   proof are_within_limits(weeks, spreads)
@@ -321,7 +344,7 @@ fn tell_apart(edit weeks: List<Week>, best: Weight) {
   }
 
   proof same_steps_at(weeks, old weeks)
-  proof order_holds(weeks, spreads)
+  proof rules_hold(weeks, spreads)
 }
 
 // Returns a week for each step, in the same order.
@@ -331,6 +354,7 @@ pub fn round(steps: [Step], best: Weight, loadings: [Loading]) -> List<Week> {
   claim every week in result { is_sound(week, best, loadings) }
   claim keeps_progression(result)
   claim keeps_order_of_reps(result)
+  claim changes_reps_only_to_differ(result)
 
   var weeks = choose_loads(steps, best, loadings)
   tell_apart(edit weeks, best)

@@ -1,7 +1,5 @@
-// Why the search for repetitions keeps its rules.
+// Carries what's proved of the search's list of repetitions over to the weeks of one load.
 part of repetitions
-
-// Slots and steps
 
 spec fn are_in_order(slots: [Slot]) -> Bool {
   every j in 0..slots.size {
@@ -13,15 +11,23 @@ spec fn have_same_sets(slots: [Slot]) -> Bool {
   every slot in slots { slot.workout.sets == slots[0].workout.sets }
 }
 
-// Each step has a slot, which is no looser than its limits.
+// Each step has a slot, and each slot has the tightest limits of its steps.
 spec fn stand_for(slots: [Slot], steps: [Step]) -> Bool {
-  every step in steps {
+  (every step in steps {
     any slot in slots {
       slot.workout == workout_of(step)
         and step.min_reps <= slot.min_reps
         and slot.max_reps <= step.max_reps
     }
-  }
+  })
+    and every slot in slots {
+      (any step in steps {
+        slot.workout == workout_of(step) and step.min_reps == slot.min_reps
+      })
+        and any step in steps {
+          slot.workout == workout_of(step) and step.max_reps == slot.max_reps
+        }
+    }
 }
 
 spec fn Slot.reps_in(self, reps: Map<Workout, Count>) -> Int { reps.get(@workout) else 0 }
@@ -35,38 +41,50 @@ spec fn suits(reps: Map<Workout, Count>, slots: [Slot]) -> Bool {
   }
 }
 
-// The search
-
-spec fn may_follow(before: Int, reps: Int, may_tie: Bool) -> Bool {
-  before < reps or (may_tie and before == reps)
-}
-
-spec fn follows(choice: Choice, before: [Choice], may_tie: Bool) -> Bool {
-  choice.previous < before.size and may_follow(before[choice.previous].reps, choice.reps, may_tie)
-}
-
-spec fn are_layers(layers: [List<Choice>], slots: [Slot]) -> Bool {
-  layers.size <= slots.size + 1 and every at in 0..layers.size - 1 {
-    every choice in layers[at + 1] {
-      slots[at].min_reps <= choice.reps <= slots[at].max_reps
-        and follows(choice, layers[at], can_tie(slots, at))
+// This is `is_spread`, for slots.
+spec fn is_settled(reps: Map<Workout, Count>, slots: [Slot]) -> Bool {
+  opaque
+  suits(reps, slots) and every slot in slots {
+    any other in slots {
+      other.workout.sets == slot.workout.sets and other.reps_in(reps) == slot.workout.reps
     }
   }
 }
 
-// `reps` has a number for each slot, within its limits and in order with the one before.
-spec fn fits(reps: [Int], slots: [Slot]) -> Bool {
-  reps.size == slots.size
-    and (every at in 0..slots.size { slots[at].min_reps <= reps[at] <= slots[at].max_reps })
-    and every at in 1..slots.size { may_follow(reps[at - 1], reps[at], can_tie(slots, at)) }
+proof fn settles(reps: Map<Workout, Count>, list: [Int], slots: [Slot]) {
+  require are_in_order(slots), have_same_sets(slots), fits(list, slots)
+  require every at, slot in slots { slot.reps_in(reps) == list[at] }
+  require every slot in slots { list.has(slot.workout.reps) }
+  claim is_settled(reps, slots)
+
+  rises(list, slots)
 }
 
-// An order between neighbors is an order between any two.
-proof fn rises(reps: [Int], slots: [Slot]) {
-  require fits(reps, slots)
-  claim every j in 0..slots.size {
-    every i in 0..j {
-      may_follow(reps[i], reps[j], slots[i].workout.reps == slots[j].workout.reps)
-    }
+proof fn stays_settled(before: Map<Workout, Count>, after: Map<Workout, Count>, slots: [Slot]) {
+  require is_settled(before, slots)
+  require every slot in slots { slot.reps_in(after) == slot.reps_in(before) }
+  claim is_settled(after, slots)
+}
+
+// Workouts with different sets have nothing to do with each other.
+proof fn all_sets_settled(
+  reps: Map<Workout, Count>,
+  groups: Map<Count, List<Slot>>,
+  slots: [Slot],
+) {
+  require every slot in slots {
+    groups.get(slot.workout.sets) is some(group) and group.has(slot)
   }
+
+  require every sets, group in groups {
+    is_settled(reps, group)
+      and every slot in group { slot.workout.sets == sets and slots.has(slot) }
+  }
+
+  claim is_settled(reps, slots)
+}
+
+proof fn steps_are_spread(reps: Map<Workout, Count>, slots: [Slot], steps: [Step]) {
+  require is_settled(reps, slots), stand_for(slots, steps)
+  claim is_spread(reps, steps)
 }

@@ -48,7 +48,8 @@ proof fn same_steps_at(weeks: [Week], others: [Week]) {
   claim every load: Weight { steps_at(weeks, load) == steps_at(others, load) }
 }
 
-proof fn order_holds(weeks: [Week], spreads: Map<Weight, Spread>) {
+proof fn rules_hold(weeks: [Week], spreads: Map<Weight, Spread>) {
   require are_spreads_of(spreads, weeks), every week in weeks { has_its_reps(week, spreads) }
   claim keeps_order_of_reps(weeks)
+  claim changes_reps_only_to_differ(weeks)
 }

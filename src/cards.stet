@@ -43,6 +43,7 @@ spec fn keeps_rules(weeks: [Week], progression: Progression, best: Weight, gym: 
     and keeps_progression(weeks)
     and rounding.keeps_order_of_reps(weeks)
     and rounding.changes_reps_only_to_differ(weeks)
+    and rounding.uses_reps_to_the_full(weeks)
     and every week in weeks {
       is_loaded_right(week, best, gym.bar_weights(progression.bar), gym.plates)
     }

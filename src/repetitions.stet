@@ -48,10 +48,31 @@ pub spec fn changes_only_to_differ(reps: Map<Workout, Count>, steps: [Step]) -> 
   }
 }
 
+// Any two weeks that are identical with `reps` are identical with `others` too.
+pub spec fn ties_within(
+  reps: Map<Workout, Count>,
+  others: Map<Workout, Count>,
+  steps: [Step],
+) -> Bool {
+  every a in steps {
+    every b in steps {
+      if a.sets == b.sets and reps_for(a, reps) == reps_for(b, reps) {
+        reps_for(a, others) == reps_for(b, others)
+      }
+    }
+  }
+}
+
 // All that `spread` promises.
 pub spec fn is_spread(reps: Map<Workout, Count>, steps: [Step]) -> Bool {
   opaque
-  is_allowed(reps, steps) and changes_only_to_differ(reps, steps)
+  is_allowed(reps, steps)
+    and changes_only_to_differ(reps, steps)
+    and every rival: Map<Workout, Count> {
+      if is_allowed(rival, steps) and ties_within(rival, reps, steps) {
+        ties_within(reps, rival, steps)
+      }
+    }
 }
 
 // An earlier field matters more than all the later ones.
@@ -202,9 +223,12 @@ fn cheapest_reps(slots: [Slot]) -> (List<Count>, Cost) {
   proved require are_in_order(slots) and have_same_sets(slots)
   claim fits(result.0, slots)
   claim every slot in slots { result.0.has(slot.workout.reps) }
+  claim has_no_needless_tie(result.0, slots)
 
   layers = layers_for(slots)
   last = layers[slots.size]
+  proof plan_fits(layers, slots)
+  prove not last.is_empty()  // So the panic below never happens.
   cheapest = last.find_min_by(choice => choice.cost) else panic("the plan's own reps always fit")
 
   // The position of the choice that's taken in each layer.
@@ -219,6 +243,7 @@ fn cheapest_reps(slots: [Slot]) -> (List<Count>, Cost) {
   proof price_of_path(reps, path, layers, slots, slots.size)
   prove is_best(reps, layers, slots)
   proof planned_reps_are_taken(reps, layers, slots)
+  proof ties_are_needed(reps, layers, slots)
   (reps, last[cheapest].cost)
 }
 

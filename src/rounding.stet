@@ -7,7 +7,7 @@ part proofs/rounding
 
 import ./loading { Loading }
 import ./plan { Count, Step }
-import ./repetitions { Spread, reps_for, workout_of }
+import ./repetitions { Spread, Workout, reps_for, workout_of }
 import ./weights { Percent, Precise, Weight, precise }
 
 pub data Work { loading: Loading, reps: Count }
@@ -269,6 +269,44 @@ pub spec fn changes_reps_only_to_differ(weeks: [Week]) -> Bool {
   }
 }
 
+spec fn share_load_and_sets(a: Week, b: Week) -> Bool {
+  a.work is some(one)
+    and b.work is some(other)
+    and one.loading.total == other.loading.total
+    and a.step.sets == b.step.sets
+}
+
+// Other repetitions for the same loads, which keep the limits and the order, and make no two weeks
+// identical that aren't already.
+spec fn is_alternative(reps: Map<Workout, Count>, weeks: [Week]) -> Bool {
+  every a in weeks {
+    every b in weeks {
+      if share_load_and_sets(a, b) {
+        a_reps = reps_for(a.step, reps)
+        b_reps = reps_for(b.step, reps)
+        a.step.min_reps <= a_reps <= a.step.max_reps
+          and repetitions.keeps_order(workout_of(a.step), a_reps, workout_of(b.step), b_reps)
+          and (a_reps != b_reps or a.work?.reps == b.work?.reps)
+      }
+    }
+  }
+}
+
+// Two weeks are identical only if no alternative tells them apart.
+pub spec fn uses_reps_to_the_full(weeks: [Week]) -> Bool {
+  every reps: Map<Workout, Count> {
+    if is_alternative(reps, weeks) {
+      every a in weeks {
+        every b in weeks {
+          if share_load_and_sets(a, b) and a.work?.reps == b.work?.reps {
+            reps_for(a.step, reps) == reps_for(b.step, reps)
+          }
+        }
+      }
+    }
+  }
+}
+
 // Returns a week for each step, in the same order, with the repetitions that were planned.
 fn choose_loads(steps: [Step], best: Weight, loadings: [Loading]) -> List<Week> {
   proved require loadings.is_sorted_by(built => built.total)
@@ -330,6 +368,7 @@ fn tell_apart(edit weeks: List<Week>, best: Weight) {
   claim have_same_loads(weeks, old weeks)
   claim keeps_order_of_reps(weeks)
   claim changes_reps_only_to_differ(weeks)
+  claim uses_reps_to_the_full(weeks)
 
   spreads = spread_by_load(weeks, best)
   proof are_within_limits(weeks, spreads)
@@ -355,6 +394,7 @@ pub fn round(steps: [Step], best: Weight, loadings: [Loading]) -> List<Week> {
   claim keeps_progression(result)
   claim keeps_order_of_reps(result)
   claim changes_reps_only_to_differ(result)
+  claim uses_reps_to_the_full(result)
 
   var weeks = choose_loads(steps, best, loadings)
   tell_apart(edit weeks, best)

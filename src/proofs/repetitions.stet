@@ -41,23 +41,72 @@ spec fn suits(reps: Map<Workout, Count>, slots: [Slot]) -> Bool {
   }
 }
 
+// This is `ties_within`, for slots.
+spec fn slots_tie_within(
+  reps: Map<Workout, Count>,
+  others: Map<Workout, Count>,
+  slots: [Slot],
+) -> Bool {
+  every a in slots {
+    every b in slots {
+      if a.workout.sets == b.workout.sets and a.reps_in(reps) == b.reps_in(reps) {
+        a.reps_in(others) == b.reps_in(others)
+      }
+    }
+  }
+}
+
 // This is `is_spread`, for slots.
 spec fn is_settled(reps: Map<Workout, Count>, slots: [Slot]) -> Bool {
   opaque
-  suits(reps, slots) and every slot in slots {
-    any other in slots {
-      other.workout.sets == slot.workout.sets and other.reps_in(reps) == slot.workout.reps
+  suits(reps, slots)
+    and (every slot in slots {
+      any other in slots {
+        other.workout.sets == slot.workout.sets and other.reps_in(reps) == slot.workout.reps
+      }
+    })
+    and every rival: Map<Workout, Count> {
+      if suits(rival, slots) and slots_tie_within(rival, reps, slots) {
+        slots_tie_within(reps, rival, slots)
+      }
+    }
+}
+
+// If every tie between neighbors is one in `others` too, so is every tie.
+proof fn ties_spread(list: [Int], others: [Int], slots: [Slot]) {
+  require fits(list, slots), others.size == list.size
+  require every at in 1..list.size {
+    if list[at - 1] == list[at] { others[at - 1] == others[at] }
+  }
+
+  claim every j in 0..list.size {
+    every i in 0..j {
+      if list[i] == list[j] { others[i] == others[j] }
     }
   }
+
+  rises(list, slots)
 }
 
 proof fn settles(reps: Map<Workout, Count>, list: [Int], slots: [Slot]) {
   require are_in_order(slots), have_same_sets(slots), fits(list, slots)
   require every at, slot in slots { slot.reps_in(reps) == list[at] }
   require every slot in slots { list.has(slot.workout.reps) }
+  require has_no_needless_tie(list, slots)
   claim is_settled(reps, slots)
 
   rises(list, slots)
+  prove every rival: Map<Workout, Count> {
+    if suits(rival, slots) and slots_tie_within(rival, reps, slots) {
+      slots_tie_within(reps, rival, slots)
+    }
+  } by {
+    prove every at in 1..slots.size {
+      if slots[at - 1].reps_in(rival) == slots[at].reps_in(rival) { list[at - 1] == list[at] }
+    }
+
+    ties_spread(list, slots.map(slot => slot.reps_in(rival)), slots)
+  }
 }
 
 proof fn stays_settled(before: Map<Workout, Count>, after: Map<Workout, Count>, slots: [Slot]) {
@@ -84,7 +133,35 @@ proof fn all_sets_settled(
   claim is_settled(reps, slots)
 }
 
+proof fn allowed_alike(reps: Map<Workout, Count>, slots: [Slot], steps: [Step]) {
+  require stand_for(slots, steps)
+  claim if suits(reps, slots) { is_allowed(reps, steps) }
+  claim if is_allowed(reps, steps) { suits(reps, slots) }
+}
+
+proof fn tie_alike(
+  reps: Map<Workout, Count>,
+  others: Map<Workout, Count>,
+  slots: [Slot],
+  steps: [Step],
+) {
+  require stand_for(slots, steps)
+  claim if slots_tie_within(reps, others, slots) { ties_within(reps, others, steps) }
+  claim if ties_within(reps, others, steps) { slots_tie_within(reps, others, slots) }
+}
+
 proof fn steps_are_spread(reps: Map<Workout, Count>, slots: [Slot], steps: [Step]) {
   require is_settled(reps, slots), stand_for(slots, steps)
   claim is_spread(reps, steps)
+
+  allowed_alike(reps, slots, steps)
+  prove every rival: Map<Workout, Count> {
+    if is_allowed(rival, steps) and ties_within(rival, reps, steps) {
+      ties_within(reps, rival, steps)
+    }
+  } by {
+    allowed_alike(rival, slots, steps)
+    tie_alike(rival, reps, slots, steps)
+    tie_alike(reps, rival, slots, steps)
+  }
 }

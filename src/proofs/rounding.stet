@@ -52,4 +52,14 @@ proof fn rules_hold(weeks: [Week], spreads: Map<Weight, Spread>) {
   require are_spreads_of(spreads, weeks), every week in weeks { has_its_reps(week, spreads) }
   claim keeps_order_of_reps(weeks)
   claim changes_reps_only_to_differ(weeks)
+  claim uses_reps_to_the_full(weeks)
+
+  prove every reps: Map<Workout, Count> {
+    every load, spread in spreads {
+      if is_alternative(reps, weeks) {
+        repetitions.is_allowed(reps, steps_at(weeks, load))
+          and repetitions.ties_within(reps, spread.reps, steps_at(weeks, load))
+      }
+    }
+  }
 }

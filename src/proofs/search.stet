@@ -264,3 +264,89 @@ proof fn planned_reps_are_taken(reps: [Int], layers: [List<Choice>], slots: [Slo
     is_taken(reps, layers, slots, at, slot.workout.reps)
   }
 }
+
+proof fn plan_fits(layers: [List<Choice>], slots: [Slot]) {
+  require are_in_order(slots), have_same_sets(slots)
+  require layers.size == slots.size + 1, are_layers(layers, slots)
+  claim layers[slots.size].size > 0
+
+  is_matched(slots.map(slot => slot.workout.reps), layers, slots, slots.size)
+}
+
+// Whether `rival` is allowed, and has no tie that `reps` doesn't have.
+spec fn is_no_worse(rival: Map<Workout, Count>, reps: [Int], slots: [Slot]) -> Bool {
+  reps.size == slots.size and suits(rival, slots) and every at in 1..slots.size {
+    if slots[at - 1].reps_in(rival) == slots[at].reps_in(rival) { reps[at - 1] == reps[at] }
+  }
+}
+
+spec fn has_all_ties(rival: Map<Workout, Count>, reps: [Int], slots: [Slot]) -> Bool {
+  reps.size == slots.size and every at in 1..slots.size {
+    if reps[at - 1] == reps[at] { slots[at - 1].reps_in(rival) == slots[at].reps_in(rival) }
+  }
+}
+
+// No repetitions that are allowed, however far from the plan, break a tie without making another.
+spec fn has_no_needless_tie(reps: [Int], slots: [Slot]) -> Bool {
+  every rival: Map<Workout, Count> {
+    if is_no_worse(rival, reps, slots) { has_all_ties(rival, reps, slots) }
+  }
+}
+
+// Brings `rival` into the search's reach. Both bounds rise from slot to slot, so this makes no tie.
+spec fn drawn_in(rival: Map<Workout, Count>, slots: [Slot]) -> [Int] {
+  range_list(0, slots.size).map(at => {
+    planned = slots[at].workout.reps
+    max(min(slots[at].reps_in(rival), planned + at), planned - (slots.size - 1 - at))
+  })
+}
+
+proof fn fewer_ties_are_cheaper(fewer: [Int], reps: [Int], slots: [Slot], count: Size) {
+  require fits(fewer, slots), fits(reps, slots), count <= slots.size
+  require every at in 1..slots.size {
+    if fewer[at - 1] == fewer[at] { reps[at - 1] == reps[at] }
+  }
+
+  claim price(fewer, slots, count).identical <= price(reps, slots, count).identical
+  claim if price(fewer, slots, count).identical == price(reps, slots, count).identical {
+    every at in 1..count {
+      if reps[at - 1] == reps[at] { fewer[at - 1] == fewer[at] }
+    }
+  }
+
+  if count > 0 { fewer_ties_are_cheaper(fewer, reps, slots, count - 1) }
+}
+
+proof fn rival_is_no_better(
+  rival: Map<Workout, Count>,
+  reps: [Int],
+  layers: [List<Choice>],
+  slots: [Slot],
+) {
+  require is_best(reps, layers, slots), is_no_worse(rival, reps, slots)
+  claim has_all_ties(rival, reps, slots)
+
+  near = drawn_in(rival, slots)
+  prove every at in 1..slots.size {
+    may_follow(slots[at - 1].reps_in(rival), slots[at].reps_in(rival), can_tie(slots, at))
+  }
+
+  prove is_searched(near, slots)
+  prove every at in 1..slots.size {
+    if near[at - 1] == near[at] { slots[at - 1].reps_in(rival) == slots[at].reps_in(rival) }
+  }
+
+  is_matched(near, layers, slots, slots.size)
+  fewer_ties_are_cheaper(near, reps, slots, slots.size)
+}
+
+proof fn ties_are_needed(reps: [Int], layers: [List<Choice>], slots: [Slot]) {
+  require is_best(reps, layers, slots)
+  claim has_no_needless_tie(reps, slots)
+
+  prove every rival: Map<Workout, Count> {
+    if is_no_worse(rival, reps, slots) { has_all_ties(rival, reps, slots) }
+  } by {
+    rival_is_no_better(rival, reps, layers, slots)
+  }
+}

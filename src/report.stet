@@ -54,33 +54,54 @@ fn deviation_text(load: Weight, target: Precise) -> Text {
   "{sign}{show((load - shown_target(target)).abs())} ({sign}{tenths / 10}.{tenths % 10}%)"
 }
 
-// Names another week that was meant to differ from this one, and doesn't.
-fn sameness_note(step: Step, work: Work, weeks: [Week]) -> Text? {
+// The last two name another week that was meant to differ from this one.
+type Note = reps_changed(Int) | far | identical_to(week: Int) | same_load_as(week: Int)
+
+fn Note.text(self) -> Text {
+  match self {
+    :reps_changed(change) =>
+      (if change > 0 { "+" } else { "-" }) + change.abs().with_noun("rep", "reps")
+    :far => "far from target"
+    :identical_to(week) => "identical to week {week}"
+    :same_load_as(week) => "same load as week {week}"
+  }
+}
+
+fn sameness_note(step: Step, work: Work, weeks: [Week]) -> Note? {
   var lighter: Step? = none
   for other in weeks {
     its = other.work else continue
     if its.loading.total != work.loading.total { continue }
     is_identical = other.step.sets == step.sets and its.reps == work.reps
     if is_identical and workout_of(other.step) != workout_of(step) {
-      return "identical to week {other.step.week}"
+      return :identical_to(other.step.week)
     }
 
     if lighter is none and other.step.percent < step.percent { lighter = other.step }
   }
 
-  lighter.map(other => "same load as week {other.week}")
+  lighter.map(other => :same_load_as(other.week))
 }
 
-fn notes(step: Step, work: Work, best: Weight, weeks: [Week]) -> Text {
-  var found = List<Text>()
-  if work.reps != step.reps {
-    sign = if work.reps > step.reps { "+" } else { "-" }
-    found.push(sign + (work.reps - step.reps).abs().with_noun("rep", "reps"))
+fn notes(step: Step, work: Work, best: Weight, weeks: [Week]) -> List<Note> {
+  // A week is marked if it's identical to one that was meant to differ, and the mark is true.
+  claim if any other in weeks { other.is_twin_of(step, work.loading.total, work.reps) } {
+    any note in result { note is :identical_to(_) }
   }
 
+  claim every note in result {
+    if note is :identical_to(number) {
+      any other in weeks {
+        other.step.week == number and other.is_twin_of(step, work.loading.total, work.reps)
+      }
+    }
+  }
+
+  var found = List<Note>()
+  if work.reps != step.reps { found.push(:reps_changed(work.reps - step.reps)) }
   if sameness_note(step, work, weeks) is some(note) { found.push(note) }
-  if rounding.is_far(work.loading.total, step.target(best)) { found.push("far from target") }
-  found.join("; ")
+  if rounding.is_far(work.loading.total, step.target(best)) { found.push(:far) }
+  found
 }
 
 fn week_row(week: Week, best: Weight, weeks: [Week]) -> List<Text> {
@@ -102,7 +123,7 @@ fn week_row(week: Week, best: Weight, weeks: [Week]) -> List<Text> {
     show(work.loading.bar),
     each_end_text(work.loading),
     deviation_text(work.loading.total, target),
-    notes(step, work, best, weeks),
+    notes(step, work, best, weeks).map(note => note.text()).join("; "),
   ]
 }
 

@@ -3,7 +3,7 @@
 // The weeks are ordered by percentage, and not by date, so a wave or a deload keeps its shape too.
 // Each percentage gets the load just below or just above its target. The search cuts that order
 // into runs that share a load, each run heavier than the one before, and keeps the cheapest cut.
-part proofs/rounding
+part proofs/choosing, proofs/rounding
 
 import ./loading { Loading }
 import ./plan { Count, Step }
@@ -67,6 +67,8 @@ spec fn is_beside_target(
 
 fn level_of(percent: Percent, loadable: [Step], best: Weight, loadings: [Loading]) -> Level {
   proved require loadings.is_sorted_by(built => built.total)
+  proved require not loadings.is_empty()
+    and every step in loadable { can_load(step, best, loadings) }
   claim result.percent == percent
   claim every pick in result.picks {
     pick < loadings.size and every step in loadable {
@@ -78,15 +80,19 @@ fn level_of(percent: Percent, loadable: [Step], best: Weight, loadings: [Loading
     is_beside_target(loadings[pick].total, percent, best, loadings)
   }
 
+  claim starts_at_lightest(result, percent, best, loadings)
+
   steps = loadable.filter(step => step.percent == percent)
   target = weights.percent_of(percent, best)
   above = loadings.partition_point(built => precise(built.total) <= target)
+  prove every at, built in loadings { (at < above) == (built.total.units * 10_000 <= target.units) }
   var neighbors = List<Size>()
   if above > 0 { neighbors.push(above - 1) }
   is_exact = above > 0 and precise(loadings[above - 1].total) == target
   if above < loadings.size and not is_exact { neighbors.push(above) }
 
   picks = neighbors.filter(pick => steps.all(step => step.allows(loadings[pick].total, best)))
+  prove every step in steps { step.allows(loadings[neighbors[0]].total, best) }
   Level { percent, steps, target, picks }
 }
 
@@ -118,6 +124,9 @@ fn Way.is_below(self, pick: Size) -> Bool { @picks.last() is not some(last) or l
 // Keeps only the cheapest way to end on each pick.
 fn keep_cheaper(edit ways: List<Way>, take way: Way) {
   claim every kept in ways { (old ways).has(kept) or kept == old way }
+  claim every given in old ways + [old way] {
+    any kept in ways { kept.picks.last() == given.picks.last() }
+  }
 
   match ways.find_where(other => other.picks.last() == way.picks.last()) {
     some(at) => if way.cost < ways[at].cost { ways[at] = way }
@@ -141,31 +150,52 @@ spec fn are_roundings(ways: [List<Way>], levels: [Level]) -> Bool {
 
 // Returns a pick for each level.
 fn choose(levels: [Level], best: Weight, loadings: [Loading]) -> List<Size> {
+  proved require lightest_picks_rise(levels)
   claim is_rounding(result, levels, levels.size)
 
   // `ways[n]` has the ways to round the first n levels in which a run ends there.
   var ways = List.filled(levels.size + 1, List<Way>())
   ways[0].push(Way { picks: [], cost: Cost {} })
+  prove can_go_on(ways[0], levels, 0)
   for start, level in levels {
     invariant are_roundings(ways, levels)
+    invariant can_finish(ways, levels, start)
 
-    for pick in level.picks {
+    for at, pick in level.picks {
+      invariant are_roundings(ways, levels)
+      invariant can_finish(ways, levels, start + 1)
+        or (at == 0 and can_go_on(ways[start], levels, start))
+
       before = ways[start].filter(way => way.is_below(pick)).min_by(way => way.cost) else continue
       for last in start..levels.size {
+        invariant are_roundings(ways, levels)
+        invariant can_finish(ways, levels, start + 1)
+          or (at == 0 and last < levels.size and levels[last].picks[0] == pick)
+
         if not levels[last].picks.has(pick) { break }
         if levels.get(last + 1) is some(next) and next.picks.all(other => other <= pick) {
           continue
         }
 
+        spec earlier = ways
         run = levels[start..last + 1]
         keep_cheaper(edit ways[last + 1], Way {
           picks: before.picks + List.filled(run.size, pick),
           cost: before.cost.plus(run_cost(run, pick, best, loadings)),
         })
+
+        prove every count in 0..levels.size + 1 {
+          if can_go_on(earlier[count], levels, count) { can_go_on(ways[count], levels, count) }
+        }
+
+        prove if last + 1 == levels.size or pick < levels[last + 1].picks[0] {
+          can_go_on(ways[last + 1], levels, last + 1)
+        }
       }
     }
   }
 
+  prove not ways[levels.size].is_empty()  // So the panic below never happens.
   cheapest =
     ways[levels.size].min_by(way => way.cost) else panic("every level can take its lightest pick")
   cheapest.picks
@@ -178,6 +208,8 @@ fn can_load(step: Step, best: Weight, loadings: [Loading]) -> Bool {
 // Returns the pick for each percentage in `loadable`.
 fn pick_by_percent(loadable: [Step], best: Weight, loadings: [Loading]) -> Map<Percent, Size> {
   proved require loadings.is_sorted_by(built => built.total)
+  proved require every step in loadable { can_load(step, best, loadings) }
+  claim every step in loadable { result.has(step.percent) }
   claim every percent, pick in result {
     pick < loadings.size and every step in loadable {
       if step.percent == percent { step.allows(loadings[pick].total, best) }
@@ -196,6 +228,7 @@ fn pick_by_percent(loadable: [Step], best: Weight, loadings: [Loading]) -> Map<P
 
   percents = Set.of(loadable.map(step => step.percent)).keys().sorted()
   levels = percents.map(percent => level_of(percent, loadable, best, loadings))
+  proof lightest_picks_follow_percents(levels, percents, best, loadings)
   picks = choose(levels, best, loadings)
   var pick_of = Map<Percent, Size>()
   for at, percent in percents {
@@ -203,9 +236,12 @@ fn pick_by_percent(loadable: [Step], best: Weight, loadings: [Loading]) -> Map<P
       any i in 0..at { percents[i] == done and picks[i] == pick }
     }
 
+    invariant every done in percents[..at] { pick_of.has(done) }
+
     pick_of[percent] = picks[at]
   }
 
+  proof picks_follow_percents(pick_of, percents, picks)
   pick_of
 }
 
@@ -327,6 +363,7 @@ fn choose_loads(steps: [Step], best: Weight, loadings: [Loading]) -> List<Week> 
     }
 
     if can_load(step, best, loadings) {
+      prove pick_of.has(step.percent)  // So the panic below never happens.
       pick = pick_of.get(step.percent) else panic("a step that can be loaded has a level")
       weeks.push(Week { step, work: Work { loading: loadings[pick], reps: step.reps } })
     } else {
@@ -378,8 +415,9 @@ fn tell_apart(edit weeks: List<Week>, best: Weight) {
 
     edit week = weeks[at]
     edit work = week.work else continue
-    work.reps = spreads.get(work.loading.total)?.reps.get(workout_of(week.step))
-      else panic("it was spread with the others of its load")
+    reps = spreads.get(work.loading.total)?.reps.get(workout_of(week.step))
+    prove reps is not none  // So the panic below never happens.
+    work.reps = reps else panic("it was spread with the others of its load")
   }
 
   proof same_steps_at(weeks, old weeks)

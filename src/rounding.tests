@@ -231,3 +231,49 @@ test "none is better for any best, percentages and loads" (draws: Draws, seed: u
 
   expect_best_card(steps_of(draws, lowest, notch, rng.below(800)), best, totals.keys().sorted())
 }
+
+// Longer progressions have too many cards to try. So this tries every choice of loads, and takes
+// the repetitions for each from `spread`, which is proved and tested by itself.
+test "no other loads are better for a long progression" (seed: u64) {
+  var rng = random.new(seed)
+  steps = List.filled_by(6 + rng.below(9), at => Step {
+    week: at + 1,
+    percent: Hundredths.units(6000 + 50 * rng.below(24)),
+    overshoot: if rng.below(6) == 0 { 1 } else { 10 },
+    sets: 3,
+    reps: 5,
+    min_reps: 5 - rng.below(2),
+    max_reps: 5 + rng.below(3),
+  })
+
+  var totals: List<Weight> = [Amount.units(55_000 + 500 * rng.below(10))]
+  for at in 0..5 {
+    totals.push(totals[at] + Amount.units(500 + 500 * rng.below(10)))
+  }
+
+  loads = totals.map(total => total.units * 10_000)
+
+  as_planned = steps.map(step => Given { ..given_of(step, 100), min_reps: 5, max_reps: 5 })
+  scores = all_cards(as_planned, loads).map(card => {
+    load_score(
+      List.filled_by(card.size, at => {
+        load = card[at].load
+        run = steps.filter(step => card[step.week - 1].load == load)
+        spread = repetitions.spread(run, Amount.units(load / 10_000), 100)
+        Done { ..card[at], reps: spread.reps.get(workout_of(steps[at])) else panic("it has reps") }
+      }),
+      loads,
+    )
+  })
+
+  found = round(steps, 100, bars(totals)).map(week => {
+    work = week.work else panic("the lightest load is under every target")
+    Done {
+      given: given_of(week.step, 100),
+      load: work.loading.total.units * 10_000,
+      reps: work.reps,
+    }
+  })
+
+  expect scores.min() == load_score(found, loads)
+}

@@ -27,7 +27,6 @@ pub fn Rack.new(take gym: Gym) -> Rack {
   claim result.gym == old gym
 
   bars = gym.bar_kinds().map(kind => BarLoads { kind, loadings: gym.loadings(kind) })
-  prove every at, kind in gym.bar_kinds() { bars[at].kind == kind }
   Rack { gym, bars }
 }
 

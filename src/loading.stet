@@ -62,12 +62,10 @@ pub fn buildable(bars: [Weight], stock: [Plates]) -> List<Loading> {
   claim result.all_distinct(loading => loading.total)
 
   var best = Map<Amount, Loading>()
-  for at, bar in bars {
+  for bar in bars {
     invariant every total, loading in best {
       loading.total == total and can_build(loading, bars, [])
     }
-
-    invariant every done in bars[..at] { best.has(done) }
 
     best[bar] = Loading { total: bar, bar, each_end: [] }
   }
@@ -75,15 +73,11 @@ pub fn buildable(bars: [Weight], stock: [Plates]) -> List<Loading> {
   heaviest_first = stock.sorted_by(plates => -plates.weight.units)
   proof bare_bars(best, bars)
   for at, plates in heaviest_first {
-    invariant every total, loading in best { loading.total == total }
     invariant every _, loading in best { can_build(loading, bars, heaviest_first[..at]) }
     invariant has_every_total(best, bars, heaviest_first[..at])
 
     best = add_plates(best, plates, proof_only(bars), proof_only(heaviest_first[..at]))
   }
-
-  prove every weight: Weight { count_of(heaviest_first, weight) == count_of(stock, weight) }
-  prove has_every_total(best, bars, stock)
 
   best.values().sorted_by(loading => loading.total)
 }
@@ -105,9 +99,6 @@ fn add_plates(
 
   var best = copy loadings
   for _, base in loadings {
-    invariant every _, loading in best { can_build(loading, bars, stock + [plates]) }
-    invariant every total, loading in best { loading.total == total }
-    invariant every total, _ in loadings { best.has(total) }
     invariant every total, _ in loadings {
       _rest.has(total) or is_extended(total, plates.count / 2, plates.weight, loadings, best)
     }

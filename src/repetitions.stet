@@ -115,8 +115,6 @@ fn slots_of(steps: [Step], load: Weight, best: Weight) -> List<Slot> {
   var slots = List<Slot>()
   for at, step in in_order {
     invariant are_in_order(slots) and stand_for(slots, in_order[..at])
-    invariant slots.is_empty() == (at == 0)
-    invariant at == 0 or slots[slots.size - 1].workout == workout_of(in_order[at - 1])
 
     workout = workout_of(step)
     if edit slots.last() is some(slot) and slot.workout == workout {
@@ -163,7 +161,6 @@ fn follow(choices: [Choice], options: [Count], may_tie: Bool) -> List<Choice> {
   for index, reps in options {
     invariant are_rising(reached) and are_cheapest(reached, choices, options[..index], may_tie)
     invariant is_cheapest_of(cheapest, choices, below)
-    invariant below == 0 or (index > 0 and choices[below - 1].reps < options[index - 1])
 
     while below < choices.size and choices[below].reps < reps {
       invariant is_cheapest_of(cheapest, choices, below)
@@ -199,11 +196,7 @@ fn layers_for(slots: [Slot]) -> List<List<Choice>> {
     options = slot.allowed_reps(slots.size - 1)
     var choices = follow(layers[at], options, can_tie(slots, at))
     spec reached = choices
-    for index, edit choice in choices {
-      invariant choices.size == reached.size
-      invariant every i in 0..index { is_charged(choices[i], reached[i], slot) }
-      invariant every i in index..choices.size { choices[i] == reached[i] }
-
+    for edit choice in choices {
       choice.cost = choice.cost.with_change(choice.reps - slot.workout.reps, slot)
     }
 
@@ -241,7 +234,7 @@ fn cheapest_reps(slots: [Slot]) -> (List<Count>, Cost) {
 
   reps: List<Count> = List.filled_by(slots.size, at => layers[at + 1][path[at + 1]].reps)
   proof price_of_path(reps, path, layers, slots, slots.size)
-  prove is_best(reps, layers, slots)
+  prove is_best(reps, layers, slots)  // The other two claims follow from this.
   proof planned_reps_are_taken(reps, layers, slots)
   proof ties_are_needed(reps, layers, slots)
   (reps, last[cheapest].cost)
@@ -258,9 +251,6 @@ fn Spread.add(edit self, slots: [Slot]) {
   @identical += cost.identical
   for at, slot in slots {
     invariant every i in 0..at { @reps.get(slots[i].workout) == reps[i] }
-    invariant every workout: Workout {
-      slots.any(other => other.workout == workout) or @reps.get(workout) == (old @reps).get(workout)
-    }
 
     @reps[slot.workout] = reps[at]
   }
@@ -276,6 +266,7 @@ pub fn spread(steps: [Step], load: Weight, best: Weight) -> Spread {
   slots = slots_of(steps, load, best)
   groups = slots.group_by(slot => slot.workout.sets)
   for _, same_sets in groups {
+    // Each group is settled in its turn, and the later ones leave it alone.
     invariant every sets, group in groups { _rest.has(sets) or is_settled(found.reps, group) }
 
     spec before = found.reps

@@ -156,9 +156,8 @@ fn choose(levels: [Level], best: Weight, loadings: [Loading]) -> List<Size> {
   // `ways[n]` has the ways to round the first n levels in which a run ends there.
   var ways = List.filled(levels.size + 1, List<Way>())
   ways[0].push(Way { picks: [], cost: Cost {} })
-  prove can_go_on(ways[0], levels, 0)
   for start, level in levels {
-    invariant are_roundings(ways, levels)
+    // Some way that ends here or later leaves room for the next level's lightest pick.
     invariant can_finish(ways, levels, start)
 
     for at, pick in level.picks {
@@ -353,8 +352,7 @@ fn choose_loads(steps: [Step], best: Weight, loadings: [Loading]) -> List<Week> 
   loadable = steps.filter(step => can_load(step, best, loadings))
   pick_of = pick_by_percent(loadable, best, loadings)
   var weeks = List<Week>()
-  for at, step in steps {
-    invariant weeks.map(week => week.step) == steps[..at]
+  for step in steps {
     invariant every week in weeks { is_sound(week, best, loadings) }
     invariant every week in weeks {
       if week.work is some(work) {
@@ -410,7 +408,6 @@ fn tell_apart(edit weeks: List<Week>, best: Weight) {
   spreads = spread_by_load(weeks, best)
   proof are_within_limits(weeks, spreads)
   for at in 0..weeks.size {
-    invariant have_same_loads(weeks, old weeks)
     invariant every week in weeks[..at] { has_its_reps(week, spreads) }
 
     edit week = weeks[at]

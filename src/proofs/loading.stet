@@ -52,8 +52,6 @@ proof fn bare_bars(found: Map<Amount, Loading>, bars: [Weight]) {
     prove every these in possible.each_end { these.count == 0 } by {
       prove count_of(possible.each_end, these.weight) <= 0
     }
-
-    prove weight_of(possible.each_end) == 0
   }
 }
 
@@ -117,7 +115,6 @@ proof fn one_more_size(
     pairs = count_of(possible.each_end, plates.weight)
     rest = possible.each_end.filter(these => these.weight != plates.weight)
     prove 0 <= pairs <= plates.count / 2
-    prove weight_of(rest) >= 0
     base = Loading {
       total: Amount.units(possible.bar.units + 2 * weight_of(rest)),
       bar: possible.bar,

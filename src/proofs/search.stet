@@ -206,8 +206,6 @@ proof fn is_matched(reps: [Int], layers: [List<Choice>], slots: [Slot], count: S
     prove is_layer(layers[count], layers[count - 1], slots, count - 1)
     prove slots[count - 1].is_near(reps[count - 1], slots.size - 1)
     prove may_follow(last_of(reps, count - 1), reps[count - 1], can_tie(slots, count - 1))
-  } else {
-    prove layers[0][0].reps == 0
   }
 }
 

@@ -5,9 +5,9 @@
   planned weight, and it's 0 unless the plan gives one.
 - **What if even the empty bar is too heavy?** The overshoot limit wins: the week gets no load, and
   the card says why.
-- **What if the empty bar is too heavy for only one of two such weeks?** That happens if their
-  overshoots differ. Each week's own limit still wins, so 19% may have the bar while 19.5% has no
-  load. Rule 3 compares only weeks that have a load.
+- **What if the empty bar is too heavy for a week, but not for a lighter one?** That can happen if
+  their overshoots differ. Each week's own limit still wins, so 19% may have the bar while 19.5% has
+  no load. Rule 3 compares only weeks that have a load.
 - **How far under the plan may a load be?** SPEC.md sets no limit. A week gets the nearest load
   below or above its planned weight, and never one further away.
 - **Does the order hold between two series of a lift?** No. A top set and its back-off sets are
@@ -38,8 +38,8 @@
   Every plate fits every bar, sleeves never fill up, and collars weigh nothing.
 - A bar with a count of 0 isn't there. A bar's count may be blank, and a plate's may not.
 - A card shows the target to two decimals, though the limits use its exact value. Under "Off by",
-  the weight is measured from the target that's shown. The sign and the percentage come from the exact
-  one, and the percentage is cut to one decimal. "Far from target" means more than 5% from it.
+  the weight is measured from the target that's shown. The sign and the percentage come from the
+  exact one, and the percentage is cut to one decimal. "Far from target" means more than 5% from it.
 - A week that's identical to another that was meant to differ names the first such week. Otherwise,
   if it has the load of a week with a lower percentage, it names the first of those.
 - A lift that a client has no best for, or their gym no bar for, has a line that says so, and the exit

@@ -55,19 +55,40 @@ all the ways to round a progression that keep its order, it takes the one with:
 4. the least total distance from the targets; then the lightest loads.
 
 ## What's proved and what's tested
-**Proved,** of the weeks that are worked out for each progression:
+The rules are in NOTES.md. **Proved,** of every card that's worked out for printing:
+- It's for the gym that the client's rows name. It has a section for each progression, with each of
+  its weeks once and in order.
 - Both ends of the bar match, the gym has that bar and enough plates for both ends, and they add up
-  to the load. The same goes for each load that `loads` lists.
-- No load is over the coach's allowed overshoot.
-- No week is lighter than one with a lower percentage, and equal percentages get the same load.
-- Each week of the progression is there once. It lacks a load only if all the loads that were found
-  are over its limit. That every possible load is found is only tested.
+  to the load.
+- No load is over the coach's allowed overshoot. Of all that the gym can build, it's the nearest
+  below the target or the nearest above.
+- Among the weeks that have a load, none is lighter than one with a lower percentage, and equal
+  percentages get the same load.
+- A week has no load only if every empty bar of its kind is over its limit, and a lift has none only
+  if the client has no best for it or the gym has no bar of that kind.
+- Repetitions stay within the coach's limits, and keep the plan's order at each load. They change
+  only in a week that would otherwise be identical to one that was meant to differ.
+- Given their loads, two weeks are identical only if telling them apart by repetitions would break a
+  limit or that order, or make two other weeks identical.
 
-**Checked on every run:** repetitions stay within the coach's limits.
+It's also proved that the loads found for a kind of bar, which `loads` lists, are exactly those that
+can be built, each once; that the searches for loads and repetitions never come up empty; and that
+the notes for a week include "identical to week N" just when it's identical to one that was meant to
+differ, and N is such a week. The longer proofs are in src/proofs/.
 
-**Only tested:** reading the files, matching clients to gyms and lifts, and printing the cards; that
-the search always finds a rounding; and that the loads, plates and repetitions are the best choice,
-which is compared with trying every combination on small cases. A script also checks the rules on
-the printed cards of 300 clients with six lifts for 52 weeks, which the program makes in under a
-second. It slows down if one progression has hundreds of different percentages on a few loads: 365
-took a second for one client, and 1,000 took 22 seconds, or longer with wide limits on repetitions.
+The proofs start from the gyms, bests and plan as they were read, and stop before a card or a note
+becomes text. They cover runs that finish: an overflow or a bad index is **checked at run time,** and
+would stop the program.
+
+**Only tested:**
+- That no other choice of loads leaves fewer identical weeks, and the other preferences under "How
+  it rounds". They're compared with every possible card for up to 5 weeks, with drawn bests,
+  percentages and loads, and with every choice of loads for up to 14 weeks.
+- Which bar and plates make a load, which is compared with every combination for small drawn gyms.
+- Reading the files, printing a card for each client, the text of each column and the exit code.
+  Drawn files go through the whole program, and every cell of the printed tables is checked.
+
+A script also checks the plates, overshoot, order of loads and limits on repetitions on the printed
+cards of 300 clients with six lifts for 52 weeks, which the program makes in under a second. It
+slows down if one progression has hundreds of different percentages on a few loads: 365 took a
+second for one client, and 1,000 took 22 seconds, or longer with wide limits on repetitions.

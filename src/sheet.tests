@@ -27,3 +27,7 @@ test "refuses a number that's out of range, or that it would have to round" {
   cell = each("0", "-5", "10000.001", "1.2345", "20kg", "99999999999999999999")
   expect read("weight\n{cell}")[0].weight("weight") fails Mistake { line: 2, .. }
 }
+
+test "a wrong heading is reported on the line that it's on" {
+  expect read("\n\nwieght\n20") fails Mistake { line: 3, message: "there's no \"weight\" column" }
+}

@@ -31,3 +31,22 @@ test "refuses a number that's out of range, or that it would have to round" {
 test "a wrong heading is reported on the line that it's on" {
   expect read("\n\nwieght\n20") fails Mistake { line: 3, message: "there's no \"weight\" column" }
 }
+
+fn mistake_in(text: Str) -> Mistake? {
+  _ = read(text).map(row => row.weight("weight")) catch mistake { return mistake }
+  none
+}
+
+test "blank lines at the top move every kind of mistake down by as many" (blanks: u8) {
+  (text, line) = each(
+    ("max_reps\n5", 1),
+    ("weight,colour\n20,red", 1),
+    ("weight,Weight\n20,20", 1),
+    ("weight\n", 1),
+    ("weight,\n20,5", 2),
+    ("weight\n20,5", 2),
+    ("weight\n20\n\"5", 3),
+    ("weight\n20\n\nheavy", 4),
+  )
+  expect mistake_in(each("\n", "\r\n").repeat(blanks) + text)?.line == line + blanks
+}

@@ -19,7 +19,8 @@ pub fn rows(text: Str, required: [Str], optional: [Str]) -> List<Row> {
 fn read_rows(text: Str, required: [Str], optional: [Str]) -> List<Row> {
   var reader = csv.named_reader(text, ','), found = List<Row>()
   reader.rename_columns(name => unicode.name_key(name).replace(" ", "_"))
-  check_columns(reader.names, required, optional)
+  headings_line = reader.line  // Blank lines may come before it.
+  check_columns(reader.names, headings_line, required, optional)
   while reader.next() {
     var row = Row { line: reader.line, cells: Map() }
     for at, name in reader.names {
@@ -36,7 +37,7 @@ fn read_rows(text: Str, required: [Str], optional: [Str]) -> List<Row> {
   }
 
   if found.is_empty() {
-    fail Mistake { line: 1, message: "there are no rows below the headings" }
+    fail Mistake { line: headings_line, message: "there are no rows below the headings" }
   }
 
   found
@@ -45,17 +46,17 @@ fn read_rows(text: Str, required: [Str], optional: [Str]) -> List<Row> {
 // Any sheet may have this column, for the coach's own use.
 const notes_column = "notes"
 
-fn check_columns(names: [Text], required: [Str], optional: [Str]) {
+fn check_columns(names: [Text], line: Int, required: [Str], optional: [Str]) {
   for name in required {
     if not names.has(name) {
-      fail Mistake { line: 1, message: "there's no \"{name}\" column" }
+      fail Mistake { line, message: "there's no \"{name}\" column" }
     }
   }
 
   known = required + optional + [notes_column]
   for name in names {
     if not name.is_empty() and not known.has(name) {
-      fail Mistake { line: 1, message: "the column \"{name}\" isn't one of {known.join(", ")}" }
+      fail Mistake { line, message: "the column \"{name}\" isn't one of {known.join(", ")}" }
     }
   }
 }

@@ -138,6 +138,22 @@ test "a week with no load says why, and the other cards are still printed" with 
   })
 }
 
+test "a target that's just beside a load isn't shown as that load" with scenarios {
+  stdout = """
+    Ana at Home
+    ===========
+    Press, best 60
+    Week    Plan  Target  Load  Reps  Bar  Each end  Off by          Notes
+       1  33.33%  19.998  none   3x5                                 the empty bar is too heavy
+       2  66.67%  40.002    40   3x5   20  10        -0.002 (-0.0%)
+
+    """
+  with_tool(() => {
+    plan_rows = "Press,,,1,33.33,3,5,,,\nPress,,,2,66.67,3,5,,,"
+    expect run_cards(plan_rows, "Ana,Home,Press,60").stdout == stdout
+  })
+}
+
 test "--client prints one card" with scenarios {
   plan_rows = "Press,,,1,50,3,5,,,"
   both = "Ana,Home,Press,80\nBo,Shed,Press,50"

@@ -56,7 +56,7 @@ fn Source.expect_off_by(self, line: Line) {
   sign = if off > 0 { "+" } else { "-" }
   [size, percent] = cell.words().list() else panic("{cell} isn't a weight and a percentage")
   expect size.starts_with(sign) and percent.starts_with("({sign}") and percent.ends_with("%)")
-  expect amount(size[1..]) == (line.load - amount(line.cells[2])).abs()
+  expect Precise.read(size) == Precise.units(off)
 
   (units, some(tenth)) = percent[2..percent.size - 2].cut('.') else panic("{cell} has no decimal")
   tenths = whole(units) * 10 + whole(tenth)
@@ -107,7 +107,7 @@ pub fn Source.expect_table(self, table: [Str]) -> Bool {
     expect cells[0] == "{step.week}"
     expect cells[1].ends_with("%")
       and amount(cells[1].trim_suffix("%")).units == step.percent.units * 10
-    expect Precise.read(cells[2]) == Precise.units(@target(step)).round(2, :half_up)
+    expect Precise.read(cells[2]) == Precise.units(@target(step))
 
     if @bars.any(bar => @allows(step, bar)) {
       reps = cells[4].strip_prefix("{step.sets}x") else panic("{cells[4]} has the wrong sets")

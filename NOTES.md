@@ -37,9 +37,8 @@
 - A load is built on the heaviest bar that can make it, with the fewest plates, and then the biggest.
   Every plate fits every bar, sleeves never fill up, and collars weigh nothing.
 - A bar with a count of 0 isn't there. A bar's count may be blank, and a plate's may not.
-- A card shows the target to two decimals, though the limits use its exact value. Under "Off by",
-  the weight is measured from the target that's shown. The sign and the percentage come from the
-  exact one, and the percentage is cut to one decimal. "Far from target" means more than 5% from it.
+- A card shows the exact target, and the exact weight that the load is off by. That as a percentage
+  is cut to one decimal. "Far from target" means more than 5% from it.
 - A week that's identical to another that was meant to differ names the first such week. Otherwise,
   if it has the load of a week with a lower percentage, it names the first of those.
 - A lift that a client has no best for, or their gym no bar for, has a line that says so, and the exit

@@ -19,10 +19,10 @@ Week   Plan  Target  Load  Reps  Bar  Each end      Off by      Notes
    6    85%      68    65   3x3   20  20 + 2.5      -3 (-4.4%)
 
 Press, best 37.5
-Week  Plan  Target  Load  Reps  Bar  Each end  Off by          Notes
-   1   65%   24.38    20   3x8   20  empty     -4.38 (-17.9%)  far from target
+Week  Plan  Target  Load  Reps  Bar  Each end  Off by           Notes
+   1   65%  24.375    20   3x8   20  empty     -4.375 (-17.9%)  far from target
    2   70%   26.25    25   3x8   20  2.5       -1.25 (-4.7%)
-   3   75%   28.13    25   3x9   20  2.5       -3.13 (-11.1%)  +1 rep; same load as week 2; far from target
+   3   75%  28.125    25   3x9   20  2.5       -3.125 (-11.1%)  +1 rep; same load as week 2; far from target
 ```
 
 Without `--client`, it prints every client's card. It exits with 1 if some week has no load (the

@@ -7,7 +7,7 @@ import ./loading { Loading, Plates }
 import ./plan { Step }
 import ./repetitions { workout_of }
 import ./rounding { Week, Work }
-import ./weights { Amount, Precise, Weight, show }
+import ./weights { Precise, Weight, show, show_precise }
 
 fn line(text: Str) -> Text { "{printf.replace_control_chars(text)}\n" }
 
@@ -42,16 +42,13 @@ pub fn loads(gym: Gym) -> Text {
     .join("\n")
 }
 
-// A target is shown to two decimals, and the difference is taken from what's shown.
-fn shown_target(target: Precise) -> Amount { Amount.units((target.units + 50_000) / 100_000 * 10) }
-
 // The percentage is cut short and not rounded, so that it never seems to pass the coach's limit.
 fn deviation_text(load: Weight, target: Precise) -> Text {
   difference = weights.precise(load) - target
   if difference == 0 { return "0" }
   sign = if difference > 0 { "+" } else { "-" }
   tenths = difference.abs().units * 1_000 / target.units
-  "{sign}{show((load - shown_target(target)).abs())} ({sign}{tenths / 10}.{tenths % 10}%)"
+  "{sign}{show_precise(difference.abs())} ({sign}{tenths / 10}.{tenths % 10}%)"
 }
 
 // The last two name another week that was meant to differ from this one.
@@ -110,7 +107,7 @@ fn week_row(week: Week, best: Weight, weeks: [Week]) -> List<Text> {
   planned: List<Text> = [
     "{step.week}",
     "{step.percent.text().without_trailing_zeros()}%",
-    show(shown_target(target)),
+    show_precise(target),  // If it were rounded, it could seem to reach a load that it doesn't.
   ]
 
   work = week.work

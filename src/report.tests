@@ -21,20 +21,13 @@ test "every cell of a table is right, and identical weeks are always marked" (se
   _ = source.expect_table(table.lines()[1..])
 }
 
-test shown_target {
-  24.375    => 24.38
-  24.374999 => 24.37
-  0.0049999 => 0
-}
-
 test deviation_text {
   60, 60          => "0"
   82, 80          => "+2 (+2.5%)"
   81.999, 80      => "+1.999 (+2.4%)"
-  20, 24.375      => "-4.38 (-17.9%)"
-  // The sign is from the exact target, so a load that's under it never seems to be over.
-  25.83, 25.8329  => "-0 (-0.0%)"
-  25.832, 25.8329 => "-0.002 (-0.0%)"
+  20, 24.375      => "-4.375 (-17.9%)"
+  25.83, 25.8329  => "-0.0029 (-0.0%)"
+  25.832, 25.8329 => "-0.0009 (-0.0%)"
 }
 
 test "a load is far from its target only beyond 5%" {

@@ -20,6 +20,8 @@ pub type Percent = Hundredths where 0 <= it <= max_percent
 // A percentage of a weight, with nothing rounded off.
 pub type Precise = Decimal(7)
 
+pub fn show_precise(amount: Precise) -> Text { amount.text().without_trailing_zeros() }
+
 pub fn precise(weight: Weight) -> Precise { Precise.units(weight.units * 10_000) }
 
 pub fn percent_of(percent: Percent, weight: Weight) -> Precise {

@@ -154,6 +154,32 @@ test "a target that's just beside a load isn't shown as that load" with scenario
   })
 }
 
+test "a top set is never lighter than its back-off sets" with scenarios {
+  plan_rows = """
+    Press,top set,,1,82.5,1,5,,,5
+    Press,back-off,,1,81,3,5,,,5
+    Press,top set,,2,85,1,5,,,5
+    Press,back-off,,2,80,3,5,,,5
+    """
+  stdout = """
+    Ana at Home
+    ===========
+    Press (top set), best 30
+    Week   Plan  Target  Load  Reps  Bar  Each end  Off by         Notes
+       1  82.5%   24.75    25   1x5   20  2.5       +0.25 (+1.0%)  identical to week 2
+       2    85%    25.5    25   1x5   20  2.5       -0.5 (-1.9%)   identical to week 1
+
+    Press (back-off), best 30
+    Week  Plan  Target  Load  Reps  Bar  Each end  Off by        Notes
+       1   81%    24.3    25   3x5   20  2.5       +0.7 (+2.8%)
+       2   80%      24    20   3x5   20  empty     -4 (-16.6%)   far from target
+
+    """
+  with_tool(() => {
+    expect run_cards(plan_rows, "Ana,Home,Press,30") == CommandResult { stdout }
+  })
+}
+
 test "--client prints one card" with scenarios {
   plan_rows = "Press,,,1,50,3,5,,,"
   both = "Ana,Home,Press,80\nBo,Shed,Press,50"

@@ -1,4 +1,5 @@
 // Works out a client's card: the whole plan, for their bests and their gym.
+import unicode
 import ./clients { Client }
 import ./gyms { Gym }
 import ./loading { Loading, Plates, can_build, has_every_load }
@@ -39,7 +40,6 @@ pub data Card { client: Text, gym: Text, sections: List<Section> }
 spec fn keeps_rules(weeks: [Week], progression: Progression, best: Weight, gym: Gym) -> Bool {
   is_permutation(weeks.map(week => week.step), progression.steps)
     and weeks.is_sorted_by(week => week.step.week)
-    and keeps_progression(weeks)
     and rounding.keeps_order_of_reps(weeks)
     and rounding.changes_reps_only_to_differ(weeks)
     and rounding.uses_reps_to_the_full(weeks)
@@ -74,8 +74,17 @@ spec fn is_right(outcome: Outcome, progression: Progression, listed: Weight?, gy
   }
 }
 
+spec fn keep_progression(one: Outcome, other: Outcome) -> Bool {
+  if one is :rounded(_, weeks) and other is :rounded(_, others) { keeps_progression(weeks, others) }
+}
+
+spec fn are_same_lift_and_bar(one: Progression, other: Progression) -> Bool {
+  unicode.name_key(one.lift) == unicode.name_key(other.lift) and one.bar == other.bar
+}
+
 fn outcome(progression: Progression, client: Client, rack: Rack) -> Outcome {
   claim is_right(result, progression, client.best(progression.lift), rack.gym)
+  claim keep_progression(result, result)
 
   best = client.best(progression.lift) else return :no_best
   bar = rack.bars.first_where(loads => loads.kind == progression.bar)
@@ -84,7 +93,8 @@ fn outcome(progression: Progression, client: Client, rack: Rack) -> Outcome {
   :rounded(best, rounding.round(progression.steps.sorted_by(step => step.week), best, bar.loadings))
 }
 
-// The card is this client's, at this gym, and has a section for each progression, in order.
+// The card is this client's, at this gym, and has a section for each progression, in order. What
+// was meant to be heavier is never lighter, in its own series or in another of that lift and bar.
 pub spec fn is_card_for(card: Card, progressions: [Progression], client: Client, gym: Gym) -> Bool {
   card.client == client.name
     and card.gym == gym.name
@@ -94,6 +104,11 @@ pub spec fn is_card_for(card: Card, progressions: [Progression], client: Client,
       section.lift == progression.lift
         and section.series == progression.series
         and is_right(section.outcome, progression, client.best(progression.lift), gym)
+        and every other_at, other in progressions {
+          if are_same_lift_and_bar(progression, other) {
+            keep_progression(section.outcome, card.sections[other_at].outcome)
+          }
+        }
     }
 }
 

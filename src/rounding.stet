@@ -260,10 +260,10 @@ spec fn is_sound(week: Week, best: Weight, loadings: [Loading]) -> Bool {
   }
 }
 
-// No week is lighter than one with a lower percentage, and equal percentages weigh the same.
-pub spec fn keeps_progression(weeks: [Week]) -> Bool {
+// None of `others` is lighter than one of `weeks` whose percentage is lower or the same.
+pub spec fn keeps_progression(weeks: [Week], others: [Week]) -> Bool {
   every low in weeks {
-    every high in weeks {
+    every high in others {
       if low.step.percent <= high.step.percent and low.work is some(a) and high.work is some(b) {
         a.loading.total <= b.loading.total
       }
@@ -347,7 +347,7 @@ fn choose_loads(steps: [Step], best: Weight, loadings: [Loading]) -> List<Week> 
   proved require loadings.is_sorted_by(built => built.total)
   claim result.map(week => week.step) == steps
   claim every week in result { is_sound(week, best, loadings) }
-  claim keeps_progression(result)
+  claim keeps_progression(result, result)
 
   loadable = steps.filter(step => can_load(step, best, loadings))
   pick_of = pick_by_percent(loadable, best, loadings)
@@ -426,7 +426,7 @@ pub fn round(steps: [Step], best: Weight, loadings: [Loading]) -> List<Week> {
   proved require loadings.is_sorted_by(built => built.total)
   claim result.map(week => week.step) == steps
   claim every week in result { is_sound(week, best, loadings) }
-  claim keeps_progression(result)
+  claim keeps_progression(result, result)
   claim keeps_order_of_reps(result)
   claim changes_reps_only_to_differ(result)
   claim uses_reps_to_the_full(result)

@@ -10,22 +10,24 @@
   no load. Rule 3 compares only weeks that have a load.
 - **How far under the plan may a load be?** SPEC.md sets no limit. A week gets the nearest load
   below or above its planned weight, and never one further away.
-- **Does the order hold between two series of a lift?** No. A top set and its back-off sets are
-  rounded separately, so if their targets lie between the same two loads, either may be heavier.
+- **Does the order hold between series of a lift that use different kinds of bar?** No. They're
+  taken to be different exercises, and their bars make different loads, so either may be heavier.
 
 ## Rules that must always hold
 1. Both ends of my bar match, the gym has that bar and those plates, and they add up to the weight
    on my card.
 2. No load is further over the plan than my coach allows.
 3. A week that was meant to be heavier than another is never lighter, and weeks that were meant to
-   weigh the same do.
+   weigh the same do. That holds across all the series of a lift on one kind of bar.
 4. My repetitions stay within my coach's limits, and change only to keep weeks from being identical.
 5. Two weeks that were meant to differ are identical only if neither plates nor repetitions can tell
    them apart, and then my card says so.
 6. Every week of the plan is on my card, with a load or the reason that it has none.
 
 ## Other rules
-- Weeks are compared across the whole progression, and not only with the week before.
+- Weeks are compared across the whole progression, and not only with the week before. Weeks in
+  different series are never called identical, and don't change each other's repetitions.
+- A week's overshoot limit also holds down the lighter and equal weeks of its lift and bar.
 - Weeks are identical if they have the same load, sets and repetitions. Two that share a load but
   were planned with different sets or repetitions aren't, even if the later one is now easier.
 - At one load and number of sets, a change of repetitions keeps the plan's order: a week that was

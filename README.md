@@ -41,17 +41,18 @@ file may have a `notes` column. Use one unit, kilograms or pounds, for a gym and
 - `overshoot_percent` is how far a load may pass the week's target: 2.5 allows 82 for a target of
   80. If it's blank, no load passes the target. Blank `min_reps` and `max_reps` are the same as `reps`.
 - `series` lets a lift have several rows a week, such as `top set` and `back-off`. Each series of a
-  lift is a progression of its own.
+  lift is a progression with its own table, and only its own weeks have to differ.
 - `bar` names a `kind` of bar, such as `trap`. Both are `barbell` if they're blank.
 - `count` is single plates, and not pairs. `gym` is needed only if there are several gyms.
 
 ## How it rounds
-Each week gets the load just below its target or, if the coach allows it, the one just above. Of
-all the ways to round a progression that keep its order, it takes the one with:
+Each week gets the load just below its target or, if the coach allows it, the one just above. All
+the series of a lift on one kind of bar are rounded together, so that a higher percentage never gets
+a lighter load. Of all the ways that keep that order, it takes the one with:
 
 1. the fewest identical weeks, once repetitions are changed within the coach's limits; then
 2. the fewest weeks that are more than 5% from their target when a nearer load is allowed; then
-3. the most different loads; then
+3. the most different loads in each series; then
 4. the least total distance from the targets; then the lightest loads.
 
 ## What's proved and what's tested
@@ -62,8 +63,8 @@ The rules are in NOTES.md. **Proved,** of every card that's worked out for print
   to the load.
 - No load is over the coach's allowed overshoot. Of all that the gym can build, it's the nearest
   below the target or the nearest above.
-- Among the weeks that have a load, none is lighter than one with a lower percentage, and equal
-  percentages get the same load.
+- Among the weeks of a lift that have a load on one kind of bar, in any of its series, none is
+  lighter than one with a lower percentage, and equal percentages get the same load.
 - A week has no load only if every empty bar of its kind is over its limit, and a lift has none only
   if the client has no best for it or the gym has no bar of that kind.
 - Repetitions stay within the coach's limits, and keep the plan's order at each load. They change
@@ -82,8 +83,8 @@ would stop the program.
 
 **Only tested:**
 - That no other choice of loads leaves fewer identical weeks, and the other preferences under "How
-  it rounds". They're compared with every possible card for up to 5 weeks, with drawn bests,
-  percentages and loads, and with every choice of loads for up to 14 weeks.
+  it rounds". They're compared with every possible card for up to 5 weeks in up to 3 series, with
+  drawn bests, percentages and loads, and with every choice of loads for up to 14 weeks in one.
 - Which bar and plates make a load, which is compared with every combination for small drawn gyms.
 - Reading the files, printing a card for each client, the text of each column and the exit code.
   Drawn files go through the whole program, and every cell of the printed tables is checked.

@@ -3,7 +3,7 @@ import unicode
 import ./clients { Client }
 import ./gyms { Gym }
 import ./loading { Loading, Plates, can_build, has_every_load }
-import ./plan { Progression }
+import ./plan { Exercise, Progression }
 import ./rounding { Week, is_on_the_way, is_within_overshoot, keeps_progression }
 import ./weights { Weight }
 
@@ -82,15 +82,24 @@ spec fn are_same_lift_and_bar(one: Progression, other: Progression) -> Bool {
   unicode.name_key(one.lift) == unicode.name_key(other.lift) and one.bar == other.bar
 }
 
-fn outcome(progression: Progression, client: Client, rack: Rack) -> Outcome {
-  claim is_right(result, progression, client.best(progression.lift), rack.gym)
-  claim keep_progression(result, result)
+spec fn are_right(found: [Outcome], series: [Progression], listed: Weight?, gym: Gym) -> Bool {
+  opaque
+  found.size == series.size and every at, one in found {
+    is_right(one, series[at], listed, gym) and every other in found { keep_progression(one, other) }
+  }
+}
 
-  best = client.best(progression.lift) else return :no_best
-  bar = rack.bars.first_where(loads => loads.kind == progression.bar)
-    else return :no_bar(progression.bar)
+// Returns an outcome for each of `series`, which are rounded together.
+fn outcomes(series: [Progression], listed: Weight?, kind: Text, rack: Rack) -> List<Outcome> {
+  proved require every one in series { one.bar == kind }
+  claim are_right(result, series, listed, rack.gym)
+
+  best = listed else return List.filled(series.size, :no_best)
+  bar = rack.bars.first_where(loads => loads.kind == kind)
+    else return List.filled(series.size, :no_bar(kind))
   proof loading.has_empty_bars(bar.loadings, rack.gym.bar_weights(bar.kind), rack.gym.plates)
-  :rounded(best, rounding.round(progression.steps.sorted_by(step => step.week), best, bar.loadings))
+  by_week = series.map(one => one.steps.sorted_by(step => step.week))
+  rounding.round(by_week, best, bar.loadings).map(weeks => :rounded(best, weeks))
 }
 
 // The card is this client's, at this gym, and has a section for each progression, in order. What
@@ -101,9 +110,10 @@ pub spec fn is_card_for(card: Card, progressions: [Progression], client: Client,
     and card.sections.size == progressions.size
     and every at, progression in progressions {
       section = card.sections[at]
+      listed = client.best(unicode.name_key(progression.lift))
       section.lift == progression.lift
         and section.series == progression.series
-        and is_right(section.outcome, progression, client.best(progression.lift), gym)
+        and is_right(section.outcome, progression, listed, gym)
         and every other_at, other in progressions {
           if are_same_lift_and_bar(progression, other) {
             keep_progression(section.outcome, card.sections[other_at].outcome)
@@ -118,10 +128,36 @@ pub fn card(progressions: [Progression], client: Client, racks: [Rack]) -> Card 
   claim is_card_for(result, progressions, client, racks[client.gym].gym)
 
   rack = racks[client.gym]
-  sections = progressions.map(progression => Section {
-    lift: progression.lift,
-    series: progression.series,
-    outcome: outcome(progression, client, rack),
+  series_of = progressions.group_by(progression => progression.exercise())
+  prove every _, series in series_of {
+    every one in series { progressions.has(one) }
+  }
+
+  prove every exercise, series in series_of {
+    every one in series { one.exercise() == exercise }
+  }
+
+  prove every exercise, series in series_of {
+    every one in series {
+      one.bar == exercise.bar and unicode.name_key(one.lift) == exercise.lift_key
+    }
+  }
+
+  var outcomes_of = Map<Exercise, List<Outcome>>()
+  for exercise, series in series_of {
+    invariant every done, found in outcomes_of {
+      series_of.get(done) is some(group)
+        and are_right(found, group, client.best(done.lift_key), rack.gym)
+    }
+
+    outcomes_of[exercise] = outcomes(series, client.best(exercise.lift_key), exercise.bar, rack)
+  }
+
+  sections = progressions.map(progression => {
+    exercise = progression.exercise()
+    at = series_of.get(exercise)?.find(progression) else panic("it's in its own group")
+    outcome = outcomes_of.get(exercise)?.get(at) else panic("its group was rounded")
+    Section { lift: progression.lift, series: progression.series, outcome }
   })
 
   Card { client: client.name, gym: rack.gym.name, sections }

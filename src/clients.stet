@@ -10,7 +10,8 @@ pub type Client {
   bests: Map<Text, Weight> = Map(),
 }
 
-pub fn Client.best(self, lift: Str) -> Weight? { @bests.get(unicode.name_key(lift)) }
+// `lift_key` is the `unicode.name_key` of the lift's name.
+pub fn Client.best(self, lift_key: Str) -> Weight? { @bests.get(lift_key) }
 
 // The gym at this position is the one that the row names, or else the only one.
 spec fn is_gym_of(row: Row, gym: Size, inventory: [Gym]) -> Bool {
@@ -67,8 +68,9 @@ pub fn read(text: Str, inventory: [Gym]) -> List<Client> {
     if client.gym != gym { fail row.mistake("{name} is already listed at another gym") }
 
     lift = row.text("lift")
-    if client.best(lift) is not none { fail row.mistake("{name} already has a best for {lift}") }
-    client.bests[unicode.name_key(lift)] = row.weight("best")
+    lift_key = unicode.name_key(lift)
+    if client.bests.has(lift_key) { fail row.mistake("{name} already has a best for {lift}") }
+    client.bests[lift_key] = row.weight("best")
   }
 
   clients.values()

@@ -6,8 +6,8 @@ test "a client's rows are gathered, however the names are typed" {
   rows = "Zoë,garage,Squat,82.5\nBo,Club,Squat,140\nZOË,Garage,Bench,45"
   [zoe, bo] = read("client,gym,lift,best\n{rows}", two_gyms) else panic("there are two")
   expect zoe.name == "Zoë" and zoe.gym == 1 and bo.gym == 0
-  expect zoe.best("squat") == 82.5 and zoe.best("Bench") == 45
-  expect bo.best("Bench") is none
+  expect zoe.best("squat") == 82.5 and zoe.best("bench") == 45
+  expect bo.best("bench") is none
 }
 
 test "the gym can be left out if there's only one" {

@@ -16,9 +16,18 @@ pub data Step {
   max_reps: Count,
 } where min_reps <= reps <= max_reps
 
-// The steps that are rounded together. A lift may have several series, such as a top set and its
-// back-off sets.
+// The weeks that are meant to follow each other. A lift may have several series, such as a top set
+// and its back-off sets.
 pub data Progression { lift: Text, series: Text, bar: Text, steps: List<Step> = [] }
+
+// A lift on one kind of bar. All of its series are rounded together.
+pub data Exercise { lift_key: Text, bar: Text }
+
+pub fn Progression.exercise(self) -> Exercise {
+  claim result.lift_key == unicode.name_key(@lift) and result.bar == @bar
+
+  Exercise { lift_key: unicode.name_key(@lift), bar: @bar }
+}
 
 // The weight that the plan asks for.
 pub fn Step.target(self, best: Weight) -> Precise { percent_of(@percent, best) }

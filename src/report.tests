@@ -4,7 +4,7 @@ import ./read_back { Source }
 
 fn table_for(source: Source) -> Text {
   loadings = loading.buildable(source.bars, source.stock)
-  weeks = rounding.round(source.steps, source.best, loadings)
+  weeks = rounding.round([source.steps], source.best, loadings)[0]
   section_text(Section { lift: "Squat", series: "", outcome: :rounded(source.best, weeks) })
 }
 

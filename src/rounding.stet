@@ -1,6 +1,7 @@
-// Rounds a whole progression to loads that can be built.
+// Rounds all the series of a lift together, to loads that can be built.
 //
-// The weeks are ordered by percentage, and not by date, so a wave or a deload keeps its shape too.
+// The weeks are ordered by percentage, and not by date or series, so a wave or a deload keeps its
+// shape too, and a top set stays above its back-off sets.
 // Each percentage gets the load just below or just above its target. The search cuts that order
 // into runs that share a load, each run heavier than the one before, and keeps the cheapest cut.
 part proofs/choosing, proofs/rounding
@@ -29,7 +30,7 @@ fn distance(load: Weight, target: Precise) -> Int { (precise(load) - target).abs
 data Cost {
   identical: Int = 0,  // workouts that repeat another, even with their repetitions changed
   strays: Int = 0,     // weeks that are far from their target, though a nearer load is allowed
-  shared: Int = 0,     // percentages that have the same load as the one below
+  shared: Int = 0,     // percentages that have the same load as the one below in their series
   distance: Int = 0,
   weight: Int = 0,  // so that a draw goes to the lighter load
 }
@@ -47,7 +48,7 @@ fn Cost.plus(self, other: Cost) -> Cost {
 }
 
 // The weeks of one percentage, which all get one load. A pick is a position among the loadings.
-data Level { percent: Percent, steps: List<Step>, target: Precise, picks: List<Size> }
+data Level { percent: Percent, by_series: List<List<Step>>, target: Precise, picks: List<Size> }
 
 // Whether `other` is nearer to the target than `load` is, on the same side or right on it.
 pub spec fn is_on_the_way(other: Weight, load: Weight, percent: Percent, best: Weight) -> Bool {
@@ -65,16 +66,10 @@ spec fn is_beside_target(
   every built in loadings { not is_on_the_way(built.total, load, percent, best) }
 }
 
-fn level_of(percent: Percent, loadable: [Step], best: Weight, loadings: [Loading]) -> Level {
-  proved require loadings.is_sorted_by(built => built.total)
-  proved require not loadings.is_empty()
-    and every step in loadable { can_load(step, best, loadings) }
+fn level_of(percent: Percent, series: [List<Step>], best: Weight, loadings: [Loading]) -> Level {
+  proved require loadings.is_sorted_by(built => built.total) and not loadings.is_empty()
   claim result.percent == percent
-  claim every pick in result.picks {
-    pick < loadings.size and every step in loadable {
-      if step.percent == percent { step.allows(loadings[pick].total, best) }
-    }
-  }
+  claim every pick in result.picks { is_allowed_at(pick, percent, series, best, loadings) }
 
   claim every pick in result.picks {
     is_beside_target(loadings[pick].total, percent, best, loadings)
@@ -82,7 +77,10 @@ fn level_of(percent: Percent, loadable: [Step], best: Weight, loadings: [Loading
 
   claim starts_at_lightest(result, percent, best, loadings)
 
-  steps = loadable.filter(step => step.percent == percent)
+  by_series = series.map(steps => {
+    steps.filter(step => step.percent == percent and can_load(step, best, loadings))
+  })
+
   target = weights.percent_of(percent, best)
   above = loadings.partition_point(built => precise(built.total) <= target)
   prove every at, built in loadings { (at < above) == (built.total.units * 10_000 <= target.units) }
@@ -91,16 +89,22 @@ fn level_of(percent: Percent, loadable: [Step], best: Weight, loadings: [Loading
   is_exact = above > 0 and precise(loadings[above - 1].total) == target
   if above < loadings.size and not is_exact { neighbors.push(above) }
 
-  picks = neighbors.filter(pick => steps.all(step => step.allows(loadings[pick].total, best)))
-  prove every step in steps { step.allows(loadings[neighbors[0]].total, best) }
-  Level { percent, steps, target, picks }
+  picks = neighbors.filter(pick => {
+    by_series.all(steps => steps.all(step => step.allows(loadings[pick].total, best)))
+  })
+
+  prove every steps in by_series {
+    every step in steps { step.allows(loadings[neighbors[0]].total, best) }
+  }
+
+  Level { percent, by_series, target, picks }
 }
 
 fn Level.cost(self, pick: Size, loadings: [Loading]) -> Cost {
   load = loadings[pick].total
   off = distance(load, @target)
   has_nearer = @picks.any(other => distance(loadings[other].total, @target) < off)
-  weeks = @steps.size
+  weeks = @by_series.sum(steps => steps.size)
   Cost {
     strays: if has_nearer and is_far(load, @target) { weeks } else { 0 },
     distance: off * weeks,
@@ -108,10 +112,16 @@ fn Level.cost(self, pick: Size, loadings: [Loading]) -> Cost {
   }
 }
 
-// The cost of giving all of `run` one load.
+// The cost of giving all of `run` one load. Only weeks of one series have to differ.
 fn run_cost(run: [Level], pick: Size, best: Weight, loadings: [Loading]) -> Cost {
-  spread = repetitions.spread(run.flat_map(level => level.steps), loadings[pick].total, best)
-  var cost = Cost { identical: spread.identical, shared: run.size - 1 }
+  var cost = Cost {}
+  for at in 0..run[0].by_series.size {
+    steps = run.flat_map(level => level.by_series[at])
+    if steps.size < 2 { continue }
+    cost.identical += repetitions.spread(steps, loadings[pick].total, best).identical
+    cost.shared += run.count(level => not level.by_series[at].is_empty()) - 1
+  }
+
   for level in run { cost = cost.plus(level.cost(pick, loadings)) }
   cost
 }
@@ -204,29 +214,26 @@ fn can_load(step: Step, best: Weight, loadings: [Loading]) -> Bool {
   loadings.first() is some(lightest) and step.allows(lightest.total, best)
 }
 
-// Returns the pick for each percentage in `loadable`.
-fn pick_by_percent(loadable: [Step], best: Weight, loadings: [Loading]) -> Map<Percent, Size> {
+// Returns the pick for each percentage that some week can be loaded for.
+fn pick_by_percent(series: [List<Step>], best: Weight, loadings: [Loading]) -> Map<Percent, Size> {
   proved require loadings.is_sorted_by(built => built.total)
-  proved require every step in loadable { can_load(step, best, loadings) }
-  claim every step in loadable { result.has(step.percent) }
-  claim every percent, pick in result {
-    pick < loadings.size and every step in loadable {
-      if step.percent == percent { step.allows(loadings[pick].total, best) }
-    }
-  }
-
-  claim every percent, pick in result {
-    is_beside_target(loadings[pick].total, percent, best, loadings)
-  }
-
+  claim every steps in series { are_picks_for(steps, result, best, loadings) }
   claim every low, low_pick in result {
     every high, high_pick in result {
       if low < high { low_pick <= high_pick }
     }
   }
 
+  loadable = series.flat_map(steps => steps.filter(step => can_load(step, best, loadings)))
   percents = Set.of(loadable.map(step => step.percent)).keys().sorted()
-  levels = percents.map(percent => level_of(percent, loadable, best, loadings))
+  prove every steps in series {
+    every step in steps {
+      if can_load(step, best, loadings) { loadable.has(step) }
+    }
+  }
+
+  prove every step in loadable { percents.has(step.percent) }
+  levels = percents.map(percent => level_of(percent, series, best, loadings))
   proof lightest_picks_follow_percents(levels, percents, best, loadings)
   picks = choose(levels, best, loadings)
   var pick_of = Map<Percent, Size>()
@@ -238,6 +245,12 @@ fn pick_by_percent(loadable: [Step], best: Weight, loadings: [Loading]) -> Map<P
     invariant every done in percents[..at] { pick_of.has(done) }
 
     pick_of[percent] = picks[at]
+  }
+
+  prove every step in loadable { pick_of.has(step.percent) }
+  prove every percent, pick in pick_of {
+    is_allowed_at(pick, percent, series, best, loadings)
+      and is_beside_target(loadings[pick].total, percent, best, loadings)
   }
 
   proof picks_follow_percents(pick_of, percents, picks)
@@ -343,22 +356,23 @@ pub spec fn uses_reps_to_the_full(weeks: [Week]) -> Bool {
 }
 
 // Returns a week for each step, in the same order, with the repetitions that were planned.
-fn choose_loads(steps: [Step], best: Weight, loadings: [Loading]) -> List<Week> {
+fn load_weeks(
+  steps: [Step],
+  pick_of: Map<Percent, Size>,
+  best: Weight,
+  loadings: [Loading],
+) -> List<Week> {
   proved require loadings.is_sorted_by(built => built.total)
+  proved require are_picks_for(steps, pick_of, best, loadings)
   claim result.map(week => week.step) == steps
-  claim every week in result { is_sound(week, best, loadings) }
-  claim keeps_progression(result, result)
+  claim every week in result {
+    is_sound(week, best, loadings) and has_its_pick(week, pick_of, loadings)
+  }
 
-  loadable = steps.filter(step => can_load(step, best, loadings))
-  pick_of = pick_by_percent(loadable, best, loadings)
   var weeks = List<Week>()
   for step in steps {
     invariant every week in weeks { is_sound(week, best, loadings) }
-    invariant every week in weeks {
-      if week.work is some(work) {
-        pick_of.get(week.step.percent) is some(pick) and work.loading == loadings[pick]
-      }
-    }
+    invariant every week in weeks { has_its_pick(week, pick_of, loadings) }
 
     if can_load(step, best, loadings) {
       prove pick_of.has(step.percent)  // So the panic below never happens.
@@ -421,17 +435,33 @@ fn tell_apart(edit weeks: List<Week>, best: Weight) {
   proof rules_hold(weeks, spreads)
 }
 
-// Returns a week for each step, in the same order.
-pub fn round(steps: [Step], best: Weight, loadings: [Loading]) -> List<Week> {
-  proved require loadings.is_sorted_by(built => built.total)
-  claim result.map(week => week.step) == steps
-  claim every week in result { is_sound(week, best, loadings) }
-  claim keeps_progression(result, result)
-  claim keeps_order_of_reps(result)
-  claim changes_reps_only_to_differ(result)
-  claim uses_reps_to_the_full(result)
+// There's a week for each step, in the same order, with a sound load and the right repetitions.
+pub spec fn is_rounding_of(
+  weeks: [Week],
+  steps: [Step],
+  best: Weight,
+  loadings: [Loading],
+) -> Bool {
+  weeks.map(week => week.step) == steps
+    and keeps_order_of_reps(weeks)
+    and changes_reps_only_to_differ(weeks)
+    and uses_reps_to_the_full(weeks)
+    and every week in weeks { is_sound(week, best, loadings) }
+}
 
-  var weeks = choose_loads(steps, best, loadings)
-  tell_apart(edit weeks, best)
-  weeks
+// Returns the weeks of each series.
+pub fn round(series: [List<Step>], best: Weight, loadings: [Loading]) -> List<List<Week>> {
+  proved require loadings.is_sorted_by(built => built.total)
+  claim result.size == series.size
+  claim every at, weeks in result { is_rounding_of(weeks, series[at], best, loadings) }
+  claim every weeks in result {
+    every others in result { keeps_progression(weeks, others) }
+  }
+
+  pick_of = pick_by_percent(series, best, loadings)
+  series.map(steps => {
+    var weeks = load_weeks(steps, pick_of, best, loadings)
+    tell_apart(edit weeks, best)
+    weeks
+  })
 }

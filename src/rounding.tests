@@ -14,7 +14,7 @@ fn weeks(percents: [Percent], overshoot: Percent, max_reps: Count = 5) -> List<S
 
 // The best is 100, so each percentage is also its target.
 fn rounded(steps: [Step], totals: [Weight]) -> Text {
-  round(steps, 100, bars(totals))
+  round([copy steps], 100, bars(totals))[0]
     .map(week => {
       if week.work is some(work) { "{show(work.loading.total)}x{work.reps}" } else { "-" }
     })
@@ -67,11 +67,21 @@ test "a client who has outgrown the gym progresses by repetitions" {
 // The rest is a slow model, which tries every card. It counts weights in ten-millionths and
 // percentages in hundredths, so that all are whole numbers.
 
-data Given { target: Int, overshoot: Int, sets: Int, reps: Int, min_reps: Int, max_reps: Int }
+data Given {
+  series: Int,
+  target: Int,
+  overshoot: Int,
+  sets: Int,
+  reps: Int,
+  min_reps: Int,
+  max_reps: Int,
+}
+
 data Done { given: Given, load: Int, reps: Int }
 
-fn given_of(step: Step, best: Weight) -> Given {
+fn given_of(step: Step, best: Weight, series: Int = 0) -> Given {
   Given {
+    series,
     target: best.units * step.percent.units,
     overshoot: step.overshoot.units,
     sets: step.sets,
@@ -87,7 +97,8 @@ fn Done.off(self) -> Int { (@load - @given.target).abs() }
 
 fn keeps_order(a: Done, b: Done) -> Bool {
   if a.given.target <= b.given.target and a.load > b.load { return false }
-  if a.load != b.load or a.given.sets != b.given.sets { return true }
+  if a.load != b.load or a.given.series != b.given.series { return true }
+  if a.given.sets != b.given.sets { return true }
   if a.given.reps < b.given.reps { return a.reps < b.reps }
   a.given.reps > b.given.reps or a.given.target > b.given.target or a.reps <= b.reps
 }
@@ -115,6 +126,10 @@ fn all_cards(givens: [Given], loads: [Int]) -> List<List<Done>> {
   cards
 }
 
+fn different_workouts(card: [Done]) -> Int {
+  Set.of(card.map(done => (done.given.series, done.load, done.given.sets, done.reps))).size
+}
+
 fn load_score(card: [Done], loads: [Int]) -> List<Int> {
   strays = card.count(done => {
     done.off() * 20 > done.given.target and loads.any(load => {
@@ -124,9 +139,9 @@ fn load_score(card: [Done], loads: [Int]) -> List<Int> {
   })
 
   [
-    -Set.of(card.map(done => (done.load, done.given.sets, done.reps))).size,
+    -different_workouts(card),
     strays,
-    -Set.of(card.map(done => done.load)).size,
+    -Set.of(card.map(done => (done.given.series, done.load))).size,
     card.sum(done => done.off()),
     card.sum(done => done.load),
   ]
@@ -141,28 +156,31 @@ fn reps_score(card: [Done]) -> List<Int> {
       done.given.sets,
       done.reps,
       done.load,
+      done.given.series,
     )
   })).keys()
 
   [
-    -Set.of(card.map(done => (done.load, done.given.sets, done.reps))).size,
+    -different_workouts(card),
     changes.sum(change => if change.0 * change.1 > 0 { 0 } else { change.0.abs() }),
     changes.sum(change => change.0.abs()),
     changes.sum(change => max(-change.0, 0)),
   ]
 }
 
-fn expect_best_card(steps: [Step], best: Weight, totals: [Weight]) {
-  found = round(steps, best, bars(totals))
-  expect found.map(week => week.step) == steps
+fn expect_best_card(series: [List<Step>], best: Weight, totals: [Weight]) {
+  found = round(series, best, bars(totals))
+  expect found.map(its_weeks => its_weeks.map(week => week.step)) == series
 
   loads = totals.map(total => total.units * 10_000)
   var card = List<Done>()
-  for week in found {
-    given = given_of(week.step, best)
-    expect (week.work is not none) == loads.any(load => given.allows(load))
-    if week.work is some(work) {
-      card.push(Done { given, load: work.loading.total.units * 10_000, reps: work.reps })
+  for at, its_weeks in found {
+    for week in its_weeks {
+      given = given_of(week.step, best, at)
+      expect (week.work is not none) == loads.any(load => given.allows(load))
+      if week.work is some(work) {
+        card.push(Done { given, load: work.loading.total.units * 10_000, reps: work.reps })
+      }
     }
   }
 
@@ -205,6 +223,11 @@ fn steps_of(draws: Draws, lowest: Int, notch: Int, overshoot: Int) -> List<Step>
   })
 }
 
+// Returns the steps as one series, and as several.
+fn groupings(steps: List<Step>) -> List<List<List<Step>>> {
+  [[steps], steps.group_by(step => step.week % 2).values(), steps.chunks(2).map(pair => copy pair)]
+}
+
 // Whole numbers often draw, and often land right on a load or a limit.
 test "no card that keeps the rules is better" (draws: Draws, has_load: [Bool; 5]) {
   var totals = List<Weight>()
@@ -212,7 +235,7 @@ test "no card that keeps the rules is better" (draws: Draws, has_load: [Bool; 5]
     if has_load[at] { totals.push(Amount.units(total * 1000)) }
   }
 
-  expect_best_card(steps_of(draws, 5600, 100, 500), 100, totals)
+  for series in groupings(steps_of(draws, 5600, 100, 500)) { expect_best_card(series, 100, totals) }
 }
 
 // The weights come from a seed, since generated numbers lean toward the small and the round.
@@ -229,7 +252,9 @@ test "none is better for any best, percentages and loads" (draws: Draws, seed: u
     if Weight.of(Amount.units(best.units * percent / 10_000)) is some(total) { totals.add(total) }
   }
 
-  expect_best_card(steps_of(draws, lowest, notch, rng.below(800)), best, totals.keys().sorted())
+  for series in groupings(steps_of(draws, lowest, notch, rng.below(800))) {
+    expect_best_card(series, best, totals.keys().sorted())
+  }
 }
 
 // Longer progressions have too many cards to try. So this tries every choice of loads, and takes
@@ -266,7 +291,7 @@ test "no other loads are better for a long progression" (seed: u64) {
     )
   })
 
-  found = round(steps, 100, bars(totals)).map(week => {
+  found = round([steps], 100, bars(totals))[0].map(week => {
     work = week.work else panic("the lightest load is under every target")
     Done {
       given: given_of(week.step, 100),

@@ -1,4 +1,5 @@
-// Why the search for loads always finds a rounding: every level can take its lightest pick.
+// What's known of the picks, and why the search for loads always finds a rounding: every level can
+// take its lightest pick.
 part of rounding
 
 // The first pick is the heaviest load that isn't over the target, or else the lightest of all.
@@ -52,4 +53,43 @@ proof fn picks_follow_percents(pick_of: Map<Percent, Size>, percents: [Percent],
       if low < high { low_pick <= high_pick }
     }
   }
+}
+
+// Every week of this percentage that can have a load at all allows this one.
+spec fn is_allowed_at(
+  pick: Size,
+  percent: Percent,
+  series: [List<Step>],
+  best: Weight,
+  loadings: [Loading],
+) -> Bool {
+  pick < loadings.size and every steps in series {
+    every step in steps {
+      if step.percent == percent and can_load(step, best, loadings) {
+        step.allows(loadings[pick].total, best)
+      }
+    }
+  }
+}
+
+// Each of `steps` that can have a load has a pick, which it allows and which is beside its target.
+spec fn are_picks_for(
+  steps: [Step],
+  pick_of: Map<Percent, Size>,
+  best: Weight,
+  loadings: [Loading],
+) -> Bool {
+  every step in steps {
+    if can_load(step, best, loadings) {
+      pick_of.get(step.percent) is some(pick)
+        and pick < loadings.size
+        and step.allows(loadings[pick].total, best)
+        and is_beside_target(loadings[pick].total, step.percent, best, loadings)
+    }
+  }
+}
+
+spec fn has_its_pick(week: Week, pick_of: Map<Percent, Size>, loadings: [Loading]) -> Bool {
+  work = week.work else return true
+  pick_of.get(week.step.percent) is some(pick) and loadings.get(pick) == work.loading
 }

@@ -160,7 +160,6 @@ fn follow(choices: [Choice], options: [Count], may_tie: Bool) -> List<Choice> {
   var cheapest: Size? = none
   for index, reps in options {
     invariant are_rising(reached) and are_cheapest(reached, choices, options[..index], may_tie)
-    invariant is_cheapest_of(cheapest, choices, below)
 
     while below < choices.size and choices[below].reps < reps {
       invariant is_cheapest_of(cheapest, choices, below)

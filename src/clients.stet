@@ -52,6 +52,9 @@ pub fn read(text: Str, inventory: [Gym]) -> List<Client> {
     }
   }
 
+  // With the claim above, this leaves no second card for a client, at some other gym.
+  claim if succeeds { result.all_distinct(client => unicode.name_key(client.name)) }
+
   var clients = Map<Text, Client>()
   rows = sheet.rows(text, ["client", "lift", "best"], ["gym"])
   for at, row in rows {

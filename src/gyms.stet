@@ -47,6 +47,7 @@ pub fn Gym.loadings(self, kind: Str) -> List<Loading> {
   claim every built in result { can_build(built, @bar_weights(kind), @plates) }
   claim has_every_load(result, @bar_weights(kind), @plates)
   claim result.is_sorted_by(built => built.total)
+  claim result.all_distinct(built => built.total)
 
   loading.buildable(@bar_weights(kind), @plates)
 }

@@ -7,9 +7,17 @@
   the card says why.
 - **What if the empty bar is too heavy for a week, but not for a lighter one?** That can happen if
   their overshoots differ. Each week's own limit still wins, so 19% may have the bar while 19.5% has
-  no load. Rule 3 compares only weeks that have a load.
+  no load. Rule 3 compares only weeks that have a load. The alternative is to give neither a load.
 - **How far under the plan may a load be?** SPEC.md sets no limit. A week gets the nearest load
-  below or above its planned weight, and never one further away.
+  below or above its planned weight, and never one further away. But telling weeks apart comes
+  before being near: if a gym can make only 20 and 60, and repetitions are fixed, targets of 59 and
+  61 get 20 and 60, even where 60 is allowed for both. The alternative is two identical weeks at 60.
+- **Should a week's limits on repetitions bind the weeks that repeat it?** They do. If weeks 2 and 9
+  have the same percentage, sets and repetitions, and week 9's are fixed, then week 2's are too,
+  even if that leaves it identical to week 1. The alternative is to let weeks 2 and 9 differ.
+- **May a week that was meant to be heavier end up easier?** It may. If 70% for 5 and 72.5% for 4
+  get one load, they aren't identical, so the repetitions stay. The card says "same load as week 1".
+  The alternative is to add repetitions to the second week.
 - **Does the order hold between series of a lift that use different kinds of bar?** No. They're
   taken to be different exercises, and their bars make different loads, so either may be heavier.
 
@@ -28,8 +36,7 @@
 - Weeks are compared across the whole progression, and not only with the week before. Weeks in
   different series are never called identical, and don't change each other's repetitions.
 - A week's overshoot limit also holds down the lighter and equal weeks of its lift and bar.
-- Weeks are identical if they have the same load, sets and repetitions. Two that share a load but
-  were planned with different sets or repetitions aren't, even if the later one is now easier.
+- Weeks are identical if they have the same load, sets and repetitions.
 - At one load and number of sets, a change of repetitions keeps the plan's order: a week that was
   planned with more keeps more, and of two that were planned with as many, the higher percentage
   never gets fewer. Weeks stay identical rather than break that order.

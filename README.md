@@ -26,7 +26,8 @@ Week  Plan  Target  Load  Reps  Bar  Each end  Off by           Notes
 ```
 
 Without `--client`, it prints every client's card. It exits with 1 if some week has no load (the
-card says why), and with 2, before any card, if a file or the command line is wrong.
+card says why), with 2, before any card, if a file or the command line is wrong, and with 101 if the
+output can't be written.
 
 ## The files
 They're CSV with a row of headings, as in example/. The columns in brackets are optional, and any
@@ -50,7 +51,8 @@ Each week gets the load just below its target or, if the coach allows it, the on
 the series of a lift on one kind of bar are rounded together, so that a higher percentage never gets
 a lighter load. Of all the ways that keep that order, it takes the one with:
 
-1. the fewest identical weeks, once repetitions are changed within the coach's limits; then
+1. the fewest weeks that repeat an earlier one, once repetitions are changed within the coach's
+   limits; then
 2. the fewest weeks that are more than 5% from their target when a nearer load is allowed; then
 3. the most different loads in each series; then
 4. the least total distance from the targets; then the lightest loads.
@@ -67,29 +69,34 @@ The rules are in NOTES.md. **Proved,** of every card that's worked out for print
   lighter than one with a lower percentage, and equal percentages get the same load.
 - A week has no load only if every empty bar of its kind is over its limit, and a lift has none only
   if the client has no best for it or the gym has no bar of that kind.
-- Repetitions stay within the coach's limits, and keep the plan's order at each load. They change
-  only in a week that would otherwise be identical to one that was meant to differ.
-- Given their loads, two weeks are identical only if telling them apart by repetitions would break a
-  limit or that order, or make two other weeks identical.
+- Repetitions stay within the coach's limits, and keep the plan's order at each load in a series.
+  They change only in a week that would otherwise be identical to one that was meant to differ.
+- Given their loads, two weeks of a series are identical only if telling them apart by repetitions
+  would break a limit or that order, make two other weeks identical, or separate two weeks that were
+  planned with the same percentage, sets and repetitions.
 
-It's also proved that the loads found for a kind of bar, which `loads` lists, are exactly those that
-can be built, each once; that the searches for loads and repetitions never come up empty; and that
-the notes for a week include "identical to week N" just when it's identical to one that was meant to
-differ, and N is such a week. The longer proofs are in src/proofs/.
+It's also proved that the loads found for a kind of bar, which `loads` lists, are exactly those up
+to 10,000 that can be built, each once; that the searches for loads and repetitions never come up
+empty; and that the notes for a week include "identical to week N" just when it's identical to one
+that was meant to differ, and N is such a week. The longer proofs are in src/proofs/.
 
 The proofs start from the gyms, bests and plan as they were read, and stop before a card or a note
-becomes text. They cover runs that finish: an overflow or a bad index is **checked at run time,** and
-would stop the program.
+becomes text. They cover runs that finish: an overflow, a bad index or a failed lookup is **checked
+at run time,** and would stop the program.
 
 **Only tested:**
 - That no other choice of loads leaves fewer identical weeks, and the other preferences under "How
   it rounds". They're compared with every possible card for up to 5 weeks in up to 3 series, with
   drawn bests, percentages and loads, and with every choice of loads for up to 14 weeks in one.
+- Which weeks' repetitions change, and by how many, which is compared with the same cards.
 - Which bar and plates make a load, which is compared with every combination for small drawn gyms.
-- Reading the files, printing a card for each client, the text of each column and the exit code.
-  Drawn files go through the whole program, and every cell of the printed tables is checked.
+- Reading the files, finding a client's best for a lift, printing a card for each client, the text
+  of each column and the exit codes 0, 1 and 2. Drawn files go through the whole program, and every
+  cell of the printed tables is checked.
 
 A script also checks the plates, overshoot, order of loads and limits on repetitions on the printed
-cards of 300 clients with six lifts for 52 weeks, which the program makes in under a second. It
-slows down if one progression has hundreds of different percentages on a few loads: 365 took a
-second for one client, and 1,000 took 22 seconds, or longer with wide limits on repetitions.
+cards of 300 clients with six lifts for 52 weeks, which the program makes in under a second. The
+time grows with the cube of the number of percentages that a lift, in all its series, has between
+two loads that the overshoot allows. With every percentage different and loads 10 apart, 52 weeks
+took 6 seconds for that many clients and lifts. For one client and lift, 365 took a second and 1,000
+took 25 seconds. Wide limits on repetitions take longer.

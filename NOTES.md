@@ -1,25 +1,7 @@
 # Notes
 
 ## Open questions
-- **What is overshoot measured in?** SPEC.md doesn't say. Here it's a percentage of that week's
-  planned weight, and it's 0 unless the plan gives one.
-- **What if even the empty bar is too heavy?** The overshoot limit wins: the week gets no load, and
-  the card says why.
-- **What if the empty bar is too heavy for a week, but not for a lighter one?** That can happen if
-  their overshoots differ. Each week's own limit still wins, so 19% may have the bar while 19.5% has
-  no load. Rule 3 compares only weeks that have a load. The alternative is to give neither a load.
-- **How far under the plan may a load be?** SPEC.md sets no limit. A week gets the nearest load
-  below or above its planned weight, and never one further away. But telling weeks apart comes
-  before being near: if a gym can make only 20 and 60, and repetitions are fixed, targets of 59 and
-  61 get 20 and 60, even where 60 is allowed for both. The alternative is two identical weeks at 60.
-- **Should a week's limits on repetitions bind the weeks that repeat it?** They do. If weeks 2 and 9
-  have the same percentage, sets and repetitions, and week 9's are fixed, then week 2's are too,
-  even if that leaves it identical to week 1. The alternative is to let weeks 2 and 9 differ.
-- **May a week that was meant to be heavier end up easier?** It may. If 70% for 5 and 72.5% for 4
-  get one load, they aren't identical, so the repetitions stay. The card says "same load as week 1".
-  The alternative is to add repetitions to the second week.
-- **Does the order hold between series of a lift that use different kinds of bar?** No. They're
-  taken to be different exercises, and their bars make different loads, so either may be heavier.
+None.
 
 ## Rules that must always hold
 1. Both ends of my bar match, the gym has that bar and those plates, and they add up to the weight
@@ -27,29 +9,50 @@
 2. No load is further over the plan than my coach allows.
 3. A week that was meant to be heavier than another is never lighter, and weeks that were meant to
    weigh the same do. That holds across all the series of a lift on one kind of bar.
-4. My repetitions stay within my coach's limits, and change only to keep weeks from being identical.
+4. My repetitions stay within my coach's limits, and change only to keep weeks from being identical
+   or to put them in order.
 5. Two weeks that were meant to differ are identical only if neither plates nor repetitions can tell
-   them apart, and then my card says so.
+   them apart, and then my card says so. A load that rule 7 rules out can't tell them apart.
 6. Every week of the plan is on my card, with a load or the reason that it has none.
+7. I'm never more than 10% under my target when a nearer load can be had.
+8. A week that was meant to be heavier has fewer repetitions at the same load and sets only if my
+   coach's limits can't put those weeks in order, and then my card says so.
 
 ## Other rules
+- Overshoot is a percentage of the week's target, and 0 if it's blank.
+- A week has no load if the empty bar is over its own limit, even when a lighter week has one. Rule
+  3 compares only weeks that have a load.
+- A week gets only the load just below or just above its target.
+- In rule 7, a load *can be had* if the week's overshoot allows it, and so does that of every week
+  with a load and the same or a higher percentage, in any series of that lift and bar. Exactly 10%
+  under is allowed, and equally near isn't nearer. The rule comes before every preference in
+  README.md, even before telling weeks apart.
+- Series on different kinds of bar aren't ordered against each other.
 - Weeks are compared across the whole progression, and not only with the week before. Weeks in
   different series are never called identical, and don't change each other's repetitions.
 - A week's overshoot limit also holds down the lighter and equal weeks of its lift and bar.
 - Weeks are identical if they have the same load, sets and repetitions.
-- At one load and number of sets, a change of repetitions keeps the plan's order: a week that was
-  planned with more keeps more, and of two that were planned with as many, the higher percentage
-  never gets fewer. Weeks stay identical rather than break that order.
-- Repetitions are added to weeks that were rounded down and taken from weeks that were rounded up,
-  where the limits allow. After that, as few change as possible, and adding is preferred.
-- Weeks that the plan repeats exactly stay identical, and get no note about each other.
+- The weeks of one series that have one load and one number of sets are *in order* when a higher
+  percentage always has more repetitions, and, at one percentage, so does a week that was planned
+  with more. If the coach's limits let all those weeks be in order, they are.
+- If the limits don't, repetitions change only to keep those weeks from being identical, and keep
+  the plan's order: a week that was planned with more keeps more, and of two that were planned with
+  as many, the higher percentage never gets fewer. Weeks stay identical rather than break that.
+- Either way, repetitions are added to weeks that were rounded down and taken from weeks that were
+  rounded up, where the limits allow. After that, as few change as possible, and adding is
+  preferred. Weeks that were planned alike count once in this.
+- When loads are chosen, identical weeks are counted after those changes. Easier weeks aren't counted.
+- Weeks that were planned alike, with the same percentage, sets and repetitions, stay identical, and
+  get no note about each other. Each one's limits on repetitions bind the others.
 - A load is built on the heaviest bar that can make it, with the fewest plates, and then the biggest.
   Every plate fits every bar, sleeves never fill up, and collars weigh nothing.
 - A bar with a count of 0 isn't there. A bar's count may be blank, and a plate's may not.
 - A card shows the exact target, and the exact weight that the load is off by. That as a percentage
   is cut to one decimal. "Far from target" means more than 5% from it.
-- A week that's identical to another that was meant to differ names the first such week. Otherwise,
-  if it has the load of a week with a lower percentage, it names the first of those.
+- A week that's identical to another that was meant to differ names the first such week. Next, one
+  with fewer repetitions than a lower percentage of its series, load and sets is "easier than" the
+  first such week. With neither note, if it has the load of a week with a lower percentage, it names
+  the first of those. "Far from target" comes last.
 - A lift that a client has no best for, or their gym no bar for, has a line that says so, and the exit
   code is 1. A best for a lift that isn't in the plan is ignored.
 - Names and headings match whatever their case.

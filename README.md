@@ -49,7 +49,9 @@ file may have a `notes` column. Use one unit, kilograms or pounds, for a gym and
 ## How it rounds
 Each week gets the load just below its target or, if the coach allows it, the one just above. All
 the series of a lift on one kind of bar are rounded together, so that a higher percentage never gets
-a lighter load. Of all the ways that keep that order, it takes the one with:
+a lighter load. A week is never more than 10% under its target if the load above is nearer, and its
+own overshoot and those of the equal and heavier weeks allow that load. Of all the ways that keep
+those rules, it takes the one with:
 
 1. the fewest weeks that repeat an earlier one, once repetitions are changed within the coach's
    limits; then

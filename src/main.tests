@@ -171,13 +171,109 @@ test "a top set is never lighter than its back-off sets" with scenarios {
 
     Press (back-off), best 30
     Week  Plan  Target  Load  Reps  Bar  Each end  Off by        Notes
-       1   81%    24.3    25   3x5   20  2.5       +0.7 (+2.8%)
-       2   80%      24    20   3x5   20  empty     -4 (-16.6%)   far from target
+       1   81%    24.3    25   3x5   20  2.5       +0.7 (+2.8%)  identical to week 2
+       2   80%      24    25   3x5   20  2.5       +1 (+4.1%)    identical to week 1
+
+    Bo at Home
+    ==========
+    Press (top set), best 78
+    Week   Plan  Target  Load  Reps  Bar  Each end    Off by         Notes
+       1  82.5%   64.35    65   1x5   20  2x10 + 2.5  +0.65 (+1.0%)  identical to week 2
+       2    85%    66.3    65   1x5   20  2x10 + 2.5  -1.3 (-1.9%)   identical to week 1
+
+    Press (back-off), best 78
+    Week  Plan  Target  Load  Reps  Bar  Each end    Off by         Notes
+       1   81%   63.18    65   3x5   20  2x10 + 2.5  +1.82 (+2.8%)
+       2   80%    62.4    60   3x5   20  2x10        -2.4 (-3.8%)
 
     """
   with_tool(() => {
-    expect run_cards(plan_rows, "Ana,Home,Press,30") == CommandResult { stdout }
+    expect run_cards(plan_rows, "Ana,Home,Press,30\nBo,Home,Press,78") == CommandResult { stdout }
   })
+}
+
+// Expects this output, and exit code 0, in one gym with no name.
+fn expect_cards(plan_rows: Str, client_rows: Str, gym_rows: Str, stdout: Str) {
+  headings = "lift,series,week,percent,sets,reps,min_reps,max_reps,overshoot_percent"
+  with_tool(() => {
+    write_file("plan.csv", "{headings}\n{plan_rows}\n")
+    write_file("clients.csv", "client,lift,best\n{client_rows}\n")
+    write_file("gyms.csv", "item,weight,count\n{gym_rows}\n")
+    expect run_command("cards plan.csv clients.csv gyms.csv") == CommandResult { stdout }
+  })
+}
+
+test "a week is marked identical rather than sent far under its target" with scenarios {
+  plan_rows = """
+    Squat,,1,59,3,5,,,2.5
+    Squat,,2,61,3,5,,,2.5
+    """
+  stdout = """
+    Ana
+    ===
+    Squat, best 100
+    Week  Plan  Target  Load  Reps  Bar  Each end  Off by      Notes
+       1   59%      59    60   3x5   20  20        +1 (+1.6%)  identical to week 2
+       2   61%      61    60   3x5   20  20        -1 (-1.6%)  identical to week 1
+
+    """
+  expect_cards(plan_rows, "Ana,Squat,100", "bar,20,1\nplate,20,2", stdout)
+}
+
+test "exactly 10% under the target is allowed" with scenarios {
+  plan_rows = """
+    Squat,,1,75,3,5,,,5
+    Squat,,2,78,3,5,,,5
+    """
+  stdout = """
+    Ana
+    ===
+    Squat, best 100
+    Week  Plan  Target  Load  Reps  Bar  Each end     Off by         Notes
+       1   75%      75  67.5   3x5  7.5  20 + 10      -7.5 (-10.0%)  far from target
+       2   78%      78  77.5   3x5  7.5  20 + 10 + 5  -0.5 (-0.6%)
+
+    Ben
+    ===
+    Squat, best 100.5
+    Week  Plan  Target  Load  Reps  Bar  Each end     Off by          Notes
+       1   75%  75.375  77.5   3x5  7.5  20 + 10 + 5  +2.125 (+2.8%)  identical to week 2
+       2   78%   78.39  77.5   3x5  7.5  20 + 10 + 5  -0.89 (-1.1%)   identical to week 1
+
+    """
+  expect_cards(
+    plan_rows,
+    "Ana,Squat,100\nBen,Squat,100.5",
+    "bar,7.5,1\nplate,20,2\nplate,10,2\nplate,5,2",
+    stdout,
+  )
+}
+
+test "a week stays far under if another series holds it down, or nothing is nearer" with scenarios {
+  plan_rows = """
+    Squat,volume,1,58,3,5,,,5
+    Squat,top,1,59,1,5,,,0
+    Bench,,1,39,3,5,,,60
+    Bench,,2,61,3,5,,,60
+    """
+  stdout = """
+    Ana
+    ===
+    Squat (volume), best 100
+    Week  Plan  Target  Load  Reps  Bar  Each end  Off by        Notes
+       1   58%      58    20   3x5   20  empty     -38 (-65.5%)  far from target
+
+    Squat (top), best 100
+    Week  Plan  Target  Load  Reps  Bar  Each end  Off by        Notes
+       1   59%      59    20   1x5   20  empty     -39 (-66.1%)  far from target
+
+    Bench, best 100
+    Week  Plan  Target  Load  Reps  Bar  Each end  Off by        Notes
+       1   39%      39    20   3x5   20  empty     -19 (-48.7%)  far from target
+       2   61%      61    60   3x5   20  20        -1 (-1.6%)
+
+    """
+  expect_cards(plan_rows, "Ana,Squat,100\nAna,Bench,100", "bar,20,1\nplate,20,2", stdout)
 }
 
 test "--client prints one card" with scenarios {

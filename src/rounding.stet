@@ -2,8 +2,9 @@
 //
 // The weeks are ordered by percentage, and not by date or series, so a wave or a deload keeps its
 // shape too, and a top set stays above its back-off sets.
-// Each percentage gets the load just below or just above its target. The search cuts that order
-// into runs that share a load, each run heavier than the one before, and keeps the cheapest cut.
+// Each percentage gets the load just below or just above its target, but not one far below if a
+// nearer one can be had. The search cuts that order into runs that share a load, each run heavier
+// than the one before, and keeps the cheapest cut.
 part proofs/choosing, proofs/rounding
 
 import ./loading { Loading }
@@ -22,6 +23,13 @@ pub const far_percent = 5
 
 pub fn is_far(load: Weight, target: Precise) -> Bool {
   distance(load, target) * 100 > target.units * far_percent
+}
+
+// A week that's further under its target than this is wasted.
+const max_under_percent = 10
+
+fn is_too_light(load: Weight, target: Precise) -> Bool {
+  (target - precise(load)).units * 100 > target.units * max_under_percent
 }
 
 fn distance(load: Weight, target: Precise) -> Int { (precise(load) - target).abs().units }
@@ -66,6 +74,12 @@ spec fn is_beside_target(
   every built in loadings { not is_on_the_way(built.total, load, percent, best) }
 }
 
+// A heavier week may not be lighter, so its overshoot has to allow the load too. This is only asked
+// of a target that's above some load, so all of those weeks have one.
+fn can_be_had(load: Weight, percent: Percent, series: [List<Step>], best: Weight) -> Bool {
+  series.all(steps => steps.all(step => step.percent < percent or step.allows(load, best)))
+}
+
 fn level_of(percent: Percent, series: [List<Step>], best: Weight, loadings: [Loading]) -> Level {
   proved require loadings.is_sorted_by(built => built.total) and not loadings.is_empty()
   claim result.percent == percent
@@ -84,8 +98,13 @@ fn level_of(percent: Percent, series: [List<Step>], best: Weight, loadings: [Loa
   target = weights.percent_of(percent, best)
   above = loadings.partition_point(built => precise(built.total) <= target)
   prove every at, built in loadings { (at < above) == (built.total.units * 10_000 <= target.units) }
+  must_go_up = 0 < above < loadings.size
+    and is_too_light(loadings[above - 1].total, target)
+    and distance(loadings[above].total, target) < distance(loadings[above - 1].total, target)
+    and can_be_had(loadings[above].total, percent, series, best)
+
   var neighbors = List<Size>()
-  if above > 0 { neighbors.push(above - 1) }
+  if above > 0 and not must_go_up { neighbors.push(above - 1) }
   is_exact = above > 0 and precise(loadings[above - 1].total) == target
   if above < loadings.size and not is_exact { neighbors.push(above) }
 

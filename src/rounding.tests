@@ -33,7 +33,25 @@ test "weeks that would round to one load are moved apart" {
 
 test "a repetition is added rather than going far from the target" {
   expect rounded(weeks([59, 61], 2, 8), [50, 60, 70]) == "60x5 60x6"
-  expect rounded(weeks([59, 61], 2), [50, 60, 70]) == "50x5 60x5"
+  expect rounded(weeks([59, 61], 2, 8), [55, 60, 70]) == "60x5 60x6"
+  expect rounded(weeks([59, 61], 2), [55, 60, 70]) == "55x5 60x5"
+}
+
+test "weeks are identical rather than more than 10% under the target" {
+  expect rounded(weeks([59, 61], 2), [50, 60, 70]) == "60x5 60x5"
+  expect rounded(weeks([59, 61], 2), [53.099, 60]) == "60x5 60x5"
+  expect rounded(weeks([59, 61], 2), [53.1, 60]) == "53.1x5 60x5"
+}
+
+test "a week may be far under its target if the load above is no nearer" {
+  expect rounded(weeks([40, 61], 60), [20, 60]) == "20x5 60x5"
+  expect rounded(weeks([40.01, 61], 60), [20, 60]) == "60x5 60x5"
+}
+
+test "a week's overshoot holds the equal and lighter weeks far under, but not the heavier" {
+  [light, middle, heavy] = weeks([57, 58, 59], 10) else panic("there are three")
+  expect rounded([light, Step { ..middle, overshoot: 0 }, heavy], [20, 60]) == "20x5 20x5 60x5"
+  expect rounded([light, Step { ..light, week: 2, overshoot: 0 }], [20, 60]) == "20x5 20x5"
 }
 
 test "loads are shared out so that the repetitions can tell every week apart" {
@@ -103,6 +121,13 @@ fn keeps_order(a: Done, b: Done) -> Bool {
   a.given.reps > b.given.reps or a.given.target > b.given.target or a.reps <= b.reps
 }
 
+// `givens` are all the weeks that have a load.
+fn Given.rules_out(self, load: Int, above: Int, givens: [Given]) -> Bool {
+  load * 10 < @target * 9
+    and above - @target < @target - load
+    and givens.all(other => other.target < @target or other.allows(above))
+}
+
 fn all_cards(givens: [Given], loads: [Int]) -> List<List<Done>> {
   var cards: List<List<Done>> = [[]]
   for given in givens {
@@ -110,6 +135,7 @@ fn all_cards(givens: [Given], loads: [Int]) -> List<List<Done>> {
     above = loads.filter(load => load >= given.target).min()
     var longer = List<List<Done>>()
     for load in loads.filter(load => given.allows(load) and (load == below or load == above)) {
+      if above is some(heavier) and given.rules_out(load, heavier, givens) { continue }
       for reps in given.min_reps..=given.max_reps {
         done = Done { given, load, reps }
         for card in cards {
@@ -236,6 +262,18 @@ test "no card that keeps the rules is better" (draws: Draws, has_load: [Bool; 5]
   }
 
   for series in groupings(steps_of(draws, 5600, 100, 500)) { expect_best_card(series, 100, totals) }
+}
+
+// Here a week is often more than 10% under, and sometimes just 10% or halfway between two loads.
+test "none is better in a gym with few loads" (draws: Draws, has_load: [Bool; 5]) {
+  var totals = List<Weight>()
+  for at, total in [36, 45, 54, 63, 72] {
+    if has_load[at] { totals.push(Amount.units(total * 1000)) }
+  }
+
+  for series in groupings(steps_of(draws, 4800, 200, 1250)) {
+    expect_best_card(series, 100, totals)
+  }
 }
 
 // The weights come from a seed, since generated numbers lean toward the small and the round.

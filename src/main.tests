@@ -276,6 +276,60 @@ test "a week stays far under if another series holds it down, or nothing is near
   expect_cards(plan_rows, "Ana,Squat,100\nAna,Bench,100", "bar,20,1\nplate,20,2", stdout)
 }
 
+// These make every 5 from 20 to 95.
+const garage = "bar,20,1\nplate,20,2\nplate,10,2\nplate,5,2\nplate,2.5,2"
+
+test "weeks that the limits can't put in order are marked as easier" with scenarios {
+  plan_rows = """
+    Squat,,1,75,3,6,5,8,
+    Squat,,2,77.5,3,5,4,7,
+    Squat,,3,80,3,4,3,6,
+    """
+  stdout = """
+    Ana
+    ===
+    Squat, best 80
+    Week   Plan  Target  Load  Reps  Bar  Each end  Off by      Notes
+       1    75%      60    60   3x6   20  20        0
+       2  77.5%      62    60   3x5   20  20        -2 (-3.2%)  easier than week 1
+       3    80%      64    60   3x4   20  20        -4 (-6.2%)  easier than week 1; far from target
+
+    """
+  expect_cards(plan_rows, "Ana,Squat,80", garage, stdout)
+}
+
+test "a week is easier only than one of its series and sets, and may be identical too"
+    with scenarios {
+  plan_rows = """
+    Squat,volume,1,75,3,8,6,10,
+    Squat,volume,2,77.5,4,6,4,10,
+    Squat,top,1,80,3,3,2,10,
+    Bench,,1,75,3,6,,,
+    Bench,,2,77.5,3,5,,,
+    Bench,,3,80,3,5,,,
+    """
+  stdout = """
+    Ana
+    ===
+    Squat (volume), best 80
+    Week   Plan  Target  Load  Reps  Bar  Each end  Off by      Notes
+       1    75%      60    60   3x8   20  20        0
+       2  77.5%      62    60   4x6   20  20        -2 (-3.2%)  same load as week 1
+
+    Squat (top), best 80
+    Week  Plan  Target  Load  Reps  Bar  Each end  Off by      Notes
+       1   80%      64    60   3x3   20  20        -4 (-6.2%)  far from target
+
+    Bench, best 80
+    Week   Plan  Target  Load  Reps  Bar  Each end  Off by      Notes
+       1    75%      60    60   3x6   20  20        0
+       2  77.5%      62    60   3x5   20  20        -2 (-3.2%)  identical to week 3; easier than week 1
+       3    80%      64    60   3x5   20  20        -4 (-6.2%)  identical to week 2; easier than week 1; far from target
+
+    """
+  expect_cards(plan_rows, "Ana,Squat,80\nAna,Bench,80", garage, stdout)
+}
+
 test "--client prints one card" with scenarios {
   plan_rows = "Press,,,1,50,3,5,,,"
   both = "Ana,Home,Press,80\nBo,Shed,Press,50"

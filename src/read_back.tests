@@ -82,10 +82,13 @@ fn Source.expect_notes(self, line: Line, lines: [Line]) {
     notes.push(if change > 0 { "+{change} {unit}" } else { "{change} {unit}" })
   }
 
-  if rivals.first_where(other => other.reps == line.reps) is some(twin) {
-    notes.push("identical to week {twin.step.week}")
-  } else if same_load.first_where(other => other.step.percent < step.percent) is some(lighter) {
-    notes.push("same load as week {lighter.step.week}")
+  twins = rivals.filter(other => other.reps == line.reps)
+  harder = rivals.filter(other => other.step.percent < step.percent and other.reps > line.reps)
+  lighter = same_load.filter(other => other.step.percent < step.percent)
+  if twins.size > 0 { notes.push("identical to week {twins[0].step.week}") }
+  if harder.size > 0 { notes.push("easier than week {harder[0].step.week}") }
+  if twins.size == 0 and harder.size == 0 and lighter.size > 0 {
+    notes.push("same load as week {lighter[0].step.week}")
   }
 
   target = @target(step)

@@ -51,8 +51,13 @@ fn deviation_text(load: Weight, target: Precise) -> Text {
   "{sign}{show_precise(difference.abs())} ({sign}{tenths / 10}.{tenths % 10}%)"
 }
 
-// The last two name another week that was meant to differ from this one.
-type Note = reps_changed(Int) | far | identical_to(week: Int) | same_load_as(week: Int)
+// The last three name another week that was meant to differ from this one.
+type Note =
+  | reps_changed(Int)
+  | far
+  | identical_to(week: Int)
+  | easier_than(week: Int)
+  | same_load_as(week: Int)
 
 fn Note.text(self) -> Text {
   match self {
@@ -60,24 +65,33 @@ fn Note.text(self) -> Text {
       (if change > 0 { "+" } else { "-" }) + change.abs().with_noun("rep", "reps")
     :far => "far from target"
     :identical_to(week) => "identical to week {week}"
+    :easier_than(week) => "easier than week {week}"
     :same_load_as(week) => "same load as week {week}"
   }
 }
 
-fn sameness_note(step: Step, work: Work, weeks: [Week]) -> Note? {
-  var lighter: Step? = none
-  for other in weeks {
-    its = other.work else continue
-    if its.loading.total != work.loading.total { continue }
-    is_identical = other.step.sets == step.sets and its.reps == work.reps
-    if is_identical and workout_of(other.step) != workout_of(step) {
-      return :identical_to(other.step.week)
-    }
+// Compares a week with the others of its load. Each note names the first week that it's true of.
+fn sameness_notes(step: Step, work: Work, weeks: [Week]) -> List<Note> {
+  load = work.loading.total
+  twin = weeks.first_where(other => {
+    other.reps_at(load, step.sets) == work.reps and workout_of(other.step) != workout_of(step)
+  })
 
-    if lighter is none and other.step.percent < step.percent { lighter = other.step }
-  }
+  harder = weeks.first_where(other => {
+    other.step.percent < step.percent
+      and other.reps_at(load, step.sets) is some(reps)
+      and reps > work.reps
+  })
 
-  lighter.map(other => :same_load_as(other.week))
+  lighter = weeks.first_where(other => {
+    other.step.percent < step.percent and other.work?.loading.total == load
+  })
+
+  var found = List<Note>()
+  if twin is some(other) { found.push(:identical_to(other.step.week)) }
+  if harder is some(other) { found.push(:easier_than(other.step.week)) }
+  if found.is_empty() and lighter is some(other) { found.push(:same_load_as(other.step.week)) }
+  found
 }
 
 fn notes(step: Step, work: Work, best: Weight, weeks: [Week]) -> List<Note> {
@@ -94,9 +108,22 @@ fn notes(step: Step, work: Work, best: Weight, weeks: [Week]) -> List<Note> {
     }
   }
 
+  // The same goes for a week that has fewer repetitions than one that was meant to be lighter.
+  claim if any other in weeks { other.outdoes(step, work.loading.total, work.reps) } {
+    any note in result { note is :easier_than(_) }
+  }
+
+  claim every note in result {
+    if note is :easier_than(number) {
+      any other in weeks {
+        other.step.week == number and other.outdoes(step, work.loading.total, work.reps)
+      }
+    }
+  }
+
   var found = List<Note>()
   if work.reps != step.reps { found.push(:reps_changed(work.reps - step.reps)) }
-  if sameness_note(step, work, weeks) is some(note) { found.push(note) }
+  found.append(sameness_notes(step, work, weeks))
   if rounding.is_far(work.loading.total, step.target(best)) { found.push(:far) }
   found
 }

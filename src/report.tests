@@ -8,7 +8,7 @@ fn table_for(source: Source) -> Text {
   section_text(Section { lift: "Squat", series: "", outcome: :rounded(source.best, weeks) })
 }
 
-test "every cell of a table is right, and identical weeks are always marked" (seed: u64) {
+test "every cell of a table is right, and identical or easier weeks are always marked" (seed: u64) {
   var rng = random.new(seed)
   source = Source {
     steps: drawn.steps(edit rng),

@@ -18,6 +18,12 @@ pub data Work { loading: Loading, reps: Count }
 pub type Week { pub readonly step: Step, pub readonly work: Work? }
   claim @work is not some(done) or @step.min_reps <= done.reps <= @step.max_reps
 
+// Returns none unless the week has this load and these sets.
+pub fn Week.reps_at(self, load: Weight, sets: Count) -> Count? {
+  work = try @work
+  if work.loading.total == load and @step.sets == sets { work.reps } else { none }
+}
+
 // A load that's further than this from its target is a different workout to the lifter.
 pub const far_percent = 5
 
@@ -311,6 +317,16 @@ pub spec fn Week.is_twin_of(self, step: Step, load: Weight, reps: Count) -> Bool
     and @step.sets == step.sets
     and work.reps == reps
     and (@step.percent != step.percent or @step.reps != step.reps)
+}
+
+// Whether this week was meant to be lighter than `step`, but has its sets, this load and more than
+// `reps`.
+pub spec fn Week.outdoes(self, step: Step, load: Weight, reps: Count) -> Bool {
+  work = @work else return false
+  work.loading.total == load
+    and @step.sets == step.sets
+    and work.reps > reps
+    and @step.percent < step.percent
 }
 
 // At one load, a change of repetitions keeps the plan's order.

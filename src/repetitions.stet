@@ -1,5 +1,5 @@
 // Tells apart the weeks that were rounded to one load, by changing their repetitions.
-part proofs/repetitions, proofs/search
+part proofs/apart, proofs/repetitions, proofs/search
 
 import ./plan { Count, Step }
 import ./weights { Percent, Weight }
@@ -94,6 +94,10 @@ data Slot {
   is_load_over: Bool,
 } where min_reps <= workout.reps <= max_reps
 
+// One step of the search. The slot gets one of `options`, which has to be more than the slot before
+// it gets, or may be as many if `may_tie`.
+data Stage { slot: Slot, options: List<Count>, may_tie: Bool }
+
 // The cheapest way to give a workout `reps`. `previous` is the choice for the workout before it.
 data Choice { reps: Int, cost: Cost, previous: Size }
 
@@ -150,8 +154,7 @@ fn Slot.allowed_reps(self, reach: Size) -> List<Count> {
   options
 }
 
-// Returns the cheapest way to reach each of `options` from `choices`, which both rise. A workout
-// gets more repetitions than the one before, or as many if the two were planned with as many.
+// Returns the cheapest way to reach each of `options` from `choices`, which both rise.
 fn follow(choices: [Choice], options: [Count], may_tie: Bool) -> List<Choice> {
   proved require are_rising(choices) and options.strictly_sorted((a, b) => a < b)
   claim are_rising(result) and are_cheapest(result, choices, options, may_tie)
@@ -183,29 +186,52 @@ fn follow(choices: [Choice], options: [Count], may_tie: Bool) -> List<Choice> {
   reached
 }
 
-// Returns the choices for each slot, after a first layer that comes before any repetitions.
-fn layers_for(slots: [Slot]) -> List<List<Choice>> {
-  claim result.size == slots.size + 1 and are_layers(result, slots)
+// Returns the choices for each stage, after a first layer that comes before any repetitions.
+fn layers_for(stages: [Stage]) -> List<List<Choice>> {
+  proved require have_rising_options(stages)
+  claim result.size == stages.size + 1 and are_layers(result, stages)
 
   var layers: List<List<Choice>> = [[Choice { reps: 0, cost: Cost {}, previous: 0 }]]
-  for at, slot in slots {
-    invariant layers.size == at + 1 and are_layers(layers, slots)
+  for at, stage in stages {
+    invariant layers.size == at + 1 and are_layers(layers, stages)
 
-    // No workout has to move further than it takes to make room for all the others.
-    options = slot.allowed_reps(slots.size - 1)
-    var choices = follow(layers[at], options, can_tie(slots, at))
+    var choices = follow(layers[at], stage.options, stage.may_tie)
     spec reached = choices
     for edit choice in choices {
-      choice.cost = choice.cost.with_change(choice.reps - slot.workout.reps, slot)
+      choice.cost = choice.cost.with_change(choice.reps - stage.slot.workout.reps, stage.slot)
     }
 
-    proof charged_layer(choices, reached, layers[at], options, slots, at)
+    proof charged_layer(choices, reached, layers[at], stage)
     layers.push(choices)
   }
 
   layers
 }
 
+// Returns the cheapest repetitions for `stages` and what they cost, or none if there's no way.
+fn search(stages: [Stage]) -> (List<Count>, Cost)? {
+  proved require have_rising_options(stages)
+  claim if result is some(found) { is_cheapest(found.0, stages) } else { has_no_way(stages) }
+
+  layers = layers_for(stages)
+  last = layers[stages.size]
+  proof every_way_is_matched(layers, stages)
+  cheapest = try last.find_min_by(choice => choice.cost)
+
+  // The position of the choice that's taken in each layer.
+  var path: List<Size> = List.filled(layers.size, cheapest)
+  for at in reverse 0..stages.size {
+    invariant is_path(path, layers, at) and path[stages.size] == cheapest
+
+    path[at] = layers[at + 1][path[at + 1]].previous
+  }
+
+  reps: List<Count> = List.filled_by(stages.size, at => layers[at + 1][path[at + 1]].reps)
+  proof price_of_path(reps, path, layers, stages, stages.size)
+  (reps, last[cheapest].cost)
+}
+
+// A workout may have as many repetitions as the one before if the two were planned with as many.
 fn can_tie(slots: [Slot], at: Size) -> Bool {
   at > 0 and slots[at - 1].workout.reps == slots[at].workout.reps
 }
@@ -217,26 +243,21 @@ fn cheapest_reps(slots: [Slot]) -> (List<Count>, Cost) {
   claim every slot in slots { result.0.has(slot.workout.reps) }
   claim has_no_needless_tie(result.0, slots)
 
-  layers = layers_for(slots)
-  last = layers[slots.size]
-  proof plan_fits(layers, slots)
-  prove not last.is_empty()  // So the panic below never happens.
-  cheapest = last.find_min_by(choice => choice.cost) else panic("the plan's own reps always fit")
+  // No workout has to move further than it takes to make room for all the others.
+  stages = List.filled_by(slots.size, at => Stage {
+    slot: slots[at],
+    options: slots[at].allowed_reps(slots.size - 1),
+    may_tie: can_tie(slots, at),
+  })
 
-  // The position of the choice that's taken in each layer.
-  var path: List<Size> = List.filled(layers.size, cheapest)
-  for at in reverse 0..slots.size {
-    invariant is_path(path, layers, at) and path[slots.size] == cheapest
-
-    path[at] = layers[at + 1][path[at + 1]].previous
-  }
-
-  reps: List<Count> = List.filled_by(slots.size, at => layers[at + 1][path[at + 1]].reps)
-  proof price_of_path(reps, path, layers, slots, slots.size)
-  prove is_best(reps, layers, slots)  // The other two claims follow from this.
-  proof planned_reps_are_taken(reps, layers, slots)
-  proof ties_are_needed(reps, layers, slots)
-  (reps, last[cheapest].cost)
+  prove are_near_plan(stages, slots)
+  proof plan_fits(stages, slots)
+  prove not has_no_way(stages)  // So the panic below never happens.
+  (reps, cost) = search(stages) else panic("the plan's own reps always fit")
+  prove is_best(reps, stages, slots)  // The other two claims follow from this.
+  proof planned_reps_are_taken(reps, stages, slots)
+  proof ties_are_needed(reps, stages, slots)
+  (reps, cost)
 }
 
 fn Spread.add(edit self, slots: [Slot]) {

@@ -279,6 +279,58 @@ test "a week stays far under if another series holds it down, or nothing is near
 // These make every 5 from 20 to 95.
 const garage = "bar,20,1\nplate,20,2\nplate,10,2\nplate,5,2\nplate,2.5,2"
 
+test "a heavier week at the same load gets more repetitions" with scenarios {
+  plan_rows = """
+    Squat,,1,70,3,8,7,10,
+    Squat,,2,72.5,3,7,6,9,
+    Squat,,3,75,3,6,5,8,
+    Squat,,4,77.5,3,5,4,7,
+    Squat,,5,82.5,3,3,2,5,
+    """
+  stdout = """
+    Ana
+    ===
+    Squat, best 80
+    Week   Plan  Target  Load  Reps  Bar  Each end      Off by      Notes
+       1    70%      56    55   3x8   20  10 + 5 + 2.5  -1 (-1.7%)
+       2  72.5%      58    55   3x9   20  10 + 5 + 2.5  -3 (-5.1%)  +2 reps; same load as week 1; far from target
+       3    75%      60    60   3x6   20  20            0
+       4  77.5%      62    60   3x7   20  20            -2 (-3.2%)  +2 reps; same load as week 3
+       5  82.5%      66    65   3x3   20  20 + 2.5      -1 (-1.5%)
+
+    """
+  expect_cards(plan_rows, "Ana,Squat,80", garage, stdout)
+}
+
+test "weeks that were planned alike are put in order together, or hold each other back"
+    with scenarios {
+  plan_rows = """
+    Squat,,1,70,3,8,7,9,
+    Squat,,2,72.5,3,7,6,8,
+    Squat,,3,70,3,8,7,9,
+    Bench,,1,70,3,8,7,9,
+    Bench,,2,72.5,3,7,6,8,
+    Bench,,3,70,3,8,,,
+    """
+  stdout = """
+    Ana
+    ===
+    Squat, best 80
+    Week   Plan  Target  Load  Reps  Bar  Each end      Off by      Notes
+       1    70%      56    55   3x7   20  10 + 5 + 2.5  -1 (-1.7%)  -1 rep
+       2  72.5%      58    55   3x8   20  10 + 5 + 2.5  -3 (-5.1%)  +1 rep; same load as week 1; far from target
+       3    70%      56    55   3x7   20  10 + 5 + 2.5  -1 (-1.7%)  -1 rep
+
+    Bench, best 80
+    Week   Plan  Target  Load  Reps  Bar  Each end      Off by      Notes
+       1    70%      56    55   3x8   20  10 + 5 + 2.5  -1 (-1.7%)
+       2  72.5%      58    55   3x7   20  10 + 5 + 2.5  -3 (-5.1%)  easier than week 1; far from target
+       3    70%      56    55   3x8   20  10 + 5 + 2.5  -1 (-1.7%)
+
+    """
+  expect_cards(plan_rows, "Ana,Squat,80\nAna,Bench,80", garage, stdout)
+}
+
 test "weeks that the limits can't put in order are marked as easier" with scenarios {
   plan_rows = """
     Squat,,1,75,3,6,5,8,

@@ -67,6 +67,43 @@ fn were_meant_to_differ(a: Step, b: Step) -> Bool {
   a.percent != b.percent or a.sets != b.sets or a.reps != b.reps
 }
 
+fn is_meant_easier(a: Step, b: Step) -> Bool {
+  a.percent < b.percent or (a.percent == b.percent and a.reps < b.reps)
+}
+
+// Gives each week the fewest repetitions that leave it above the easier ones.
+fn can_be_in_order(steps: [Step]) -> Bool {
+  var given = List<(Step, Int)>()
+  for step in steps.sorted_by(step => (step.percent, step.reps)) {
+    alike = steps.filter(other => not were_meant_to_differ(other, step))
+    floors = alike.map(other => Int(other.min_reps))
+      + given.filter(one => is_meant_easier(one.0, step)).map(one => one.1 + 1)
+    fewest = floors.max() else panic("a week is like itself")
+    if fewest > step.max_reps { return false }
+    given.push((step, fewest))
+  }
+
+  true
+}
+
+// Whether `line` would be in order with each of `group` if it had `reps`.
+fn Line.is_in_order(self, reps: Int, group: [Line]) -> Bool {
+  group.all(other => {
+    (reps < other.reps or not is_meant_easier(@step, other.step))
+      and (reps > other.reps or not is_meant_easier(other.step, @step))
+  })
+}
+
+fn Line.expect_reps(self, lines: [Line]) {
+  group = lines.filter(other => other.load == @load and other.step.sets == @step.sets)
+  if can_be_in_order(group.map(other => other.step)) {
+    expect @is_in_order(@reps, group)
+    expect @reps == @step.reps or not @is_in_order(@step.reps, group)
+  } else if @reps != @step.reps {
+    expect group.any(other => were_meant_to_differ(other.step, @step) and other.reps == @step.reps)
+  }
+}
+
 fn Source.expect_notes(self, line: Line, lines: [Line]) {
   step = line.step
   same_load = lines.filter(other => other.load == line.load)
@@ -77,7 +114,6 @@ fn Source.expect_notes(self, line: Line, lines: [Line]) {
   var notes = List<Text>()
   change = line.reps - step.reps
   if change != 0 {
-    expect rivals.any(other => other.reps == step.reps)
     unit = if change.abs() == 1 { "rep" } else { "reps" }
     notes.push(if change > 0 { "+{change} {unit}" } else { "{change} {unit}" })
   }
@@ -124,6 +160,7 @@ pub fn Source.expect_table(self, table: [Str]) -> Bool {
     expect @allows(line.step, line.load)
     expect line.step.min_reps <= line.reps <= line.step.max_reps
     expect lines.all(other => other.step.percent < line.step.percent or other.load >= line.load)
+    line.expect_reps(lines)
     @expect_plates(line)
     @expect_off_by(line)
     @expect_notes(line, lines)

@@ -1,4 +1,5 @@
-// Tells apart the weeks that were rounded to one load, by changing their repetitions.
+// Changes the repetitions of the weeks that were rounded to one load. Those with the same sets are
+// put in order if the coach's limits allow that, and are otherwise only told apart.
 part proofs/apart, proofs/repetitions, proofs/search
 
 import ./plan { Count, Step }
@@ -75,12 +76,13 @@ pub spec fn is_spread(reps: Map<Workout, Count>, steps: [Step]) -> Bool {
     }
 }
 
-// An earlier field matters more than all the later ones.
+// An earlier field matters more than all the later ones. Putting one week in order can change
+// nearly as many repetitions as an Int holds.
 data Cost {
   identical: Int = 0,
-  against_rounding: Int = 0,  // repetitions changed that don't make up for the load's rounding
-  changed: Int = 0,
-  removed: Int = 0,
+  against_rounding: i128 = 0,  // repetitions changed that don't make up for the load's rounding
+  changed: i128 = 0,
+  removed: i128 = 0,
 }
 
 Cost is Ordered
@@ -236,8 +238,9 @@ fn can_tie(slots: [Slot], at: Size) -> Bool {
   at > 0 and slots[at - 1].workout.reps == slots[at].workout.reps
 }
 
-// Returns the repetitions for each of `slots`, which have the same sets, and what they cost.
-fn cheapest_reps(slots: [Slot]) -> (List<Count>, Cost) {
+// Returns the repetitions that best tell `slots` apart while they keep the plan's order, and what
+// they cost.
+fn reps_apart(slots: [Slot]) -> (List<Count>, Cost) {
   proved require are_in_order(slots) and have_same_sets(slots)
   claim fits(result.0, slots)
   claim every slot in slots { result.0.has(slot.workout.reps) }
@@ -260,6 +263,32 @@ fn cheapest_reps(slots: [Slot]) -> (List<Count>, Cost) {
   (reps, cost)
 }
 
+// Returns the cheapest repetitions that rise from each slot to the next, if the limits allow any.
+fn rising_reps(slots: [Slot]) -> List<Count>? {
+  // The cheapest are made of runs that rise by one, each held in place by some slot's plan or
+  // limit. So only those runs are tried, however wide the limits are. A start is where one would
+  // begin if it went back to the first slot.
+  var starts = List<Int>()
+  for at, slot in slots {
+    starts.extend([slot.min_reps - at, slot.workout.reps - at, slot.max_reps - at])
+  }
+
+  starts.sort()
+  starts.dedup()
+  stages = List.filled_by(slots.size, at => {
+    slot = slots[at]
+    allowed = starts.filter(start => slot.min_reps - at <= start <= slot.max_reps - at)
+    Stage { slot, options: allowed.map(start => start + at), may_tie: false }
+  })
+
+  (reps, _) = try search(stages)
+  reps
+}
+
+fn Spread.set(edit self, slots: [Slot], reps: [Count]) {
+  for at, slot in slots { @reps[slot.workout] = reps[at] }
+}
+
 fn Spread.add(edit self, slots: [Slot]) {
   proved require are_in_order(slots) and have_same_sets(slots)
   claim is_settled(@reps, slots)
@@ -267,18 +296,18 @@ fn Spread.add(edit self, slots: [Slot]) {
     slots.any(slot => slot.workout == workout) or @reps.get(workout) == (old @reps).get(workout)
   }
 
-  (reps, cost) = cheapest_reps(slots)
-  @identical += cost.identical
-  for at, slot in slots {
-    invariant every i in 0..at { @reps.get(slots[i].workout) == reps[i] }
-
-    @reps[slot.workout] = reps[at]
+  by_percent = slots.sorted_by(slot => (slot.workout.percent, slot.workout.reps))
+  if rising_reps(by_percent) is some(reps) {
+    @set(by_percent, reps)
+  } else {
+    (reps, cost) = reps_apart(slots)
+    @identical += cost.identical
+    @set(slots, reps)
+    proof settles(@reps, reps, slots)
   }
-
-  proof settles(@reps, reps, slots)
 }
 
-// Chooses the repetitions for weeks that all have `load`, so that as few as possible are identical.
+// Chooses the repetitions for weeks of one series that all have `load`.
 pub fn spread(steps: [Step], load: Weight, best: Weight) -> Spread {
   claim is_spread(result.reps, steps)
 

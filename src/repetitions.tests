@@ -24,9 +24,31 @@ test "weeks stay identical once the limits run out" {
   expect reps_at_60([step(60, 5, 5, 6), step(61, 5, 5, 6), step(62, 5, 5, 6)]) == ([5, 5, 6], 1)
 }
 
-test "weeks that already differ are left alone" {
+test "weeks that are in order, or have other sets, are left alone" {
   more_sets = Step { ..step(62, 5, 1, 9), sets: 4 }
-  expect reps_at_60([step(60, 5, 1, 9), step(61, 3, 1, 9), more_sets]) == ([5, 3, 5], 0)
+  expect reps_at_60([step(60, 5, 1, 9), step(61, 7, 1, 9), more_sets]) == ([5, 7, 5], 0)
+}
+
+test "a higher percentage gets more repetitions, though it was planned with fewer" {
+  more_sets = Step { ..step(62, 5, 1, 9), sets: 4 }
+  expect reps_at_60([step(60, 5, 1, 9), step(61, 3, 1, 9), more_sets]) == ([5, 6, 5], 0)
+  expect reps_at_60([step(59, 8, 1, 9), step(60, 5, 1, 9)]) == ([4, 5], 0)
+  expect reps_at_60([step(60, 8, 1, 9), step(61, 3, 1, 6)]) == ([5, 6], 0)
+}
+
+test "at one percentage, a week that was planned with more keeps more" {
+  expect reps_at_60([step(61, 4, 1, 9), step(61, 3, 1, 9), step(60, 5, 1, 9)]) == ([7, 6, 5], 0)
+}
+
+test "as few repetitions change as possible, and then they're added" {
+  expect reps_at_60([step(59, 8, 1, 20), step(61, 5, 1, 20), step(62, 6, 1, 20)]) == ([4, 5, 6], 0)
+  expect reps_at_60([step(59, 8, 1, 20), step(61, 5, 1, 20)]) == ([8, 9], 0)
+}
+
+test "weeks that can't all be in order are only told apart" {
+  expect reps_at_60([step(60, 5, 5, 5), step(61, 3, 1, 5)]) == ([5, 3], 0)
+  expect reps_at_60([step(60, 5, 1, 9), step(61, 3, 1, 9), step(62, 2, 2, 2)]) == ([5, 3, 2], 0)
+  expect reps_at_60([step(60, 5, 1, 9), step(61, 5, 1, 9), step(62, 2, 2, 2)]) == ([5, 6, 2], 0)
 }
 
 test "a change never makes two other weeks identical" {
@@ -42,4 +64,7 @@ test "a week that the plan repeats stays the same, within both weeks' limits" {
 test "huge limits cost nothing" {
   most = Int.max_value()
   expect reps_at_60([step(61, most, 1, most), step(62, most, 1, most)]) == ([most - 1, most], 0)
+
+  falling = [step(60, most, 1, most), step(61, 1, 1, most), step(62, 1, 1, most)]
+  expect reps_at_60(falling) == ([most - 2, most - 1, most], 0)
 }

@@ -447,8 +447,8 @@ fn spread_by_load(weeks: [Week], best: Weight) -> Map<Weight, Spread> {
   spreads
 }
 
-// Changes the repetitions of weeks that would be identical.
-fn tell_apart(edit weeks: List<Week>, best: Weight) {
+// Changes the repetitions of weeks that would be identical or out of order.
+fn change_reps(edit weeks: List<Week>, best: Weight) {
   claim have_same_loads(weeks, old weeks)
   claim keeps_order_of_reps(weeks)
   claim changes_reps_only_to_differ(weeks)
@@ -496,7 +496,7 @@ pub fn round(series: [List<Step>], best: Weight, loadings: [Loading]) -> List<Li
   pick_of = pick_by_percent(series, best, loadings)
   series.map(steps => {
     var weeks = load_weeks(steps, pick_of, best, loadings)
-    tell_apart(edit weeks, best)
+    change_reps(edit weeks, best)
     weeks
   })
 }

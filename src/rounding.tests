@@ -58,6 +58,16 @@ test "loads are shared out so that the repetitions can tell every week apart" {
   expect rounded(weeks([60, 61, 62, 64], 5, 6), [60, 65]) == "60x5 60x6 65x5 65x6"
 }
 
+test "identical weeks are counted after weeks are put in order, and easier ones aren't" {
+  fixed = Step { week: 1, percent: 60, overshoot: 10, sets: 3, reps: 5, min_reps: 5, max_reps: 5 }
+  shorter = Step { ..fixed, week: 2, percent: 61, reps: 4, min_reps: 4 }
+  expect rounded([fixed, shorter], [60, 65]) == "60x5 60x4"
+
+  // In the plan's order, the first and the last could differ only if the last went up to 66.
+  steps = [Step { ..fixed, min_reps: 3 }, shorter, Step { ..fixed, week: 3, percent: 62 }]
+  expect rounded(steps, [60, 66]) == "60x3 60x4 60x5"
+}
+
 test "a week isn't rounded up past a heavier one that may not overshoot" {
   [first, second] = weeks([63, 64], 5, 8) else panic("there are two")
   expect rounded([first, Step { ..second, overshoot: 0 }], [60, 65]) == "60x5 60x6"
@@ -113,12 +123,52 @@ fn Given.allows(self, load: Int) -> Bool { load * 10_000 <= @target * (10_000 + 
 
 fn Done.off(self) -> Int { (@load - @given.target).abs() }
 
-fn keeps_order(a: Done, b: Done) -> Bool {
+fn Done.is_with(self, other: Done) -> Bool {
+  @given.series == other.given.series and @load == other.load and @given.sets == other.given.sets
+}
+
+// Returns the weeks of each series, load and number of sets.
+fn groups_of(card: [Done]) -> List<List<Done>> {
+  card.group_by(done => (done.given.series, done.load, done.given.sets)).values()
+}
+
+// No load is lighter than that of a lower percentage, and weeks that were planned alike stay alike.
+fn may_go_with(a: Done, b: Done) -> Bool {
   if a.given.target <= b.given.target and a.load > b.load { return false }
-  if a.load != b.load or a.given.series != b.given.series { return true }
-  if a.given.sets != b.given.sets { return true }
-  if a.given.reps < b.given.reps { return a.reps < b.reps }
-  a.given.reps > b.given.reps or a.given.target > b.given.target or a.reps <= b.reps
+  are_alike = a.is_with(b) and a.given.target == b.given.target and a.given.reps == b.given.reps
+  not are_alike or a.reps == b.reps
+}
+
+fn is_in_order(group: [Done]) -> Bool {
+  group.all(a => group.all(b => {
+    if a.given.target < b.given.target { return a.reps < b.reps }
+    a.given.target > b.given.target or a.given.reps >= b.given.reps or a.reps < b.reps
+  }))
+}
+
+fn keeps_plans_order(group: [Done]) -> Bool {
+  group.all(a => group.all(b => {
+    if a.given.reps < b.given.reps { return a.reps < b.reps }
+    a.given.reps > b.given.reps or a.given.target > b.given.target or a.reps <= b.reps
+  }))
+}
+
+// A group is in order if it is on any card. If not, it keeps the plan's order.
+fn with_right_order(cards: [List<Done>]) -> List<List<Done>> {
+  var can_be_in_order = Set<List<Given>>()
+  for card in cards {
+    for group in groups_of(card) {
+      if is_in_order(group) { can_be_in_order.add(group.map(done => done.given)) }
+    }
+  }
+
+  cards.filter(card => groups_of(card).all(group => {
+    if can_be_in_order.has(group.map(done => done.given)) {
+      is_in_order(group)
+    } else {
+      keeps_plans_order(group)
+    }
+  }))
 }
 
 // `givens` are all the weeks that have a load.
@@ -139,7 +189,7 @@ fn all_cards(givens: [Given], loads: [Int]) -> List<List<Done>> {
       for reps in given.min_reps..=given.max_reps {
         done = Done { given, load, reps }
         for card in cards {
-          if card.all(other => keeps_order(other, done) and keeps_order(done, other)) {
+          if card.all(other => may_go_with(other, done) and may_go_with(done, other)) {
             longer.push(card + [done])
           }
         }
@@ -149,7 +199,7 @@ fn all_cards(givens: [Given], loads: [Int]) -> List<List<Done>> {
     cards = longer
   }
 
-  cards
+  with_right_order(cards)
 }
 
 fn different_workouts(card: [Done]) -> Int {
@@ -293,6 +343,25 @@ test "none is better for any best, percentages and loads" (draws: Draws, seed: u
   for series in groupings(steps_of(draws, lowest, notch, rng.below(800))) {
     expect_best_card(series, best, totals.keys().sorted())
   }
+}
+
+// At a single load, repetitions may have to move a long way, up or down, to be in order.
+test "none is better for repetitions that are far apart" (seed: u64) {
+  var rng = random.new(seed)
+  steps = List.filled_by(2 + rng.below(3), at => {
+    reps = 1 + rng.below(8)
+    Step {
+      week: at + 1,
+      percent: Hundredths.units(5800 + 100 * rng.below(5)),
+      overshoot: 5,
+      sets: 3,
+      reps,
+      min_reps: 1 + rng.below(reps),
+      max_reps: reps + rng.below(6),
+    }
+  })
+
+  expect_best_card([steps], 100, [60])
 }
 
 // Longer progressions have too many cards to try. So this tries every choice of loads, and takes

@@ -15,8 +15,8 @@ pub fn workout_of(step: Step) -> Workout {
   Workout { sets: step.sets, reps: step.reps, percent: step.percent }
 }
 
-// `identical` counts the workouts that still repeat another.
-pub data Spread { reps: Map<Workout, Count>, identical: Int }
+// The repetitions for each workout of one load.
+pub type Spread = Map<Workout, Count>
 
 pub spec fn reps_for(step: Step, reps: Map<Workout, Count>) -> Int {
   reps.get(workout_of(step)) else 0
@@ -263,8 +263,24 @@ fn reps_apart(slots: [Slot]) -> (List<Count>, Cost) {
   (reps, cost)
 }
 
-// Returns the cheapest repetitions that rise from each slot to the next, if the limits allow any.
-fn rising_reps(slots: [Slot]) -> List<Count>? {
+// Weeks are in order when their repetitions rise from each of these slots to the next.
+fn by_percent(slots: [Slot]) -> List<Slot> {
+  slots.sorted_by(slot => (slot.workout.percent, slot.workout.reps))
+}
+
+// Whether the limits let the repetitions rise from each slot to the next.
+fn can_rise(slots: [Slot]) -> Bool {
+  var fewest = 0
+  for slot in slots {
+    if fewest >= slot.max_reps { return false }
+    fewest = max(fewest + 1, slot.min_reps)
+  }
+
+  true
+}
+
+// Returns the cheapest repetitions that rise from each slot to the next.
+fn rising_reps(slots: [Slot]) -> List<Count> {
   // The cheapest are made of runs that rise by one, each held in place by some slot's plan or
   // limit. So only those runs are tried, however wide the limits are. A start is where one would
   // begin if it went back to the first slot.
@@ -281,53 +297,63 @@ fn rising_reps(slots: [Slot]) -> List<Count>? {
     Stage { slot, options: allowed.map(start => start + at), may_tie: false }
   })
 
-  (reps, _) = try search(stages)
+  (reps, _) = search(stages) else panic("the limits let them rise")
   reps
 }
 
-fn Spread.set(edit self, slots: [Slot], reps: [Count]) {
-  for at, slot in slots { @reps[slot.workout] = reps[at] }
+fn set_reps(edit found: Spread, slots: [Slot], reps: [Count]) {
+  for at, slot in slots { found[slot.workout] = reps[at] }
 }
 
-fn Spread.add(edit self, slots: [Slot]) {
+fn settle(edit found: Spread, slots: [Slot]) {
   proved require are_in_order(slots) and have_same_sets(slots)
-  claim is_settled(@reps, slots)
+  claim is_settled(found, slots)
   claim every workout: Workout {
-    slots.any(slot => slot.workout == workout) or @reps.get(workout) == (old @reps).get(workout)
+    slots.any(slot => slot.workout == workout) or found.get(workout) == (old found).get(workout)
   }
 
-  by_percent = slots.sorted_by(slot => (slot.workout.percent, slot.workout.reps))
-  if rising_reps(by_percent) is some(reps) {
-    @set(by_percent, reps)
+  ranked = by_percent(slots)
+  if can_rise(ranked) {
+    set_reps(edit found, ranked, rising_reps(ranked))
   } else {
-    (reps, cost) = reps_apart(slots)
-    @identical += cost.identical
-    @set(slots, reps)
-    proof settles(@reps, reps, slots)
+    (reps, _) = reps_apart(slots)
+    set_reps(edit found, slots, reps)
+    proof settles(found, reps, slots)
   }
 }
 
 // Chooses the repetitions for weeks of one series that all have `load`.
 pub fn spread(steps: [Step], load: Weight, best: Weight) -> Spread {
-  claim is_spread(result.reps, steps)
+  claim is_spread(result, steps)
 
-  var found = Spread { reps: Map(), identical: 0 }
+  var found = Spread()
   slots = slots_of(steps, load, best)
   groups = slots.group_by(slot => slot.workout.sets)
   for _, same_sets in groups {
     // Each group is settled in its turn, and the later ones leave it alone.
-    invariant every sets, group in groups { _rest.has(sets) or is_settled(found.reps, group) }
+    invariant every sets, group in groups { _rest.has(sets) or is_settled(found, group) }
 
-    spec before = found.reps
-    found.add(same_sets)
+    spec before = found
+    settle(edit found, same_sets)
     prove every _, group in groups {
-      if group != same_sets and is_settled(before, group) { is_settled(found.reps, group) }
+      if group != same_sets and is_settled(before, group) { is_settled(found, group) }
     } by {
-      stays_settled(before, found.reps, group)
+      stays_settled(before, found, group)
     }
   }
 
-  proof all_sets_settled(found.reps, groups, slots)
-  proof steps_are_spread(found.reps, slots, steps)
+  proof all_sets_settled(found, groups, slots)
+  proof steps_are_spread(found, slots, steps)
   found
+}
+
+// Returns how many workouts still repeat another after `spread`. The search for loads asks this of
+// every run, so it doesn't work out the repetitions of those that will be in order.
+pub fn count_identical(steps: [Step], load: Weight, best: Weight) -> Int {
+  var count = 0
+  for _, same_sets in slots_of(steps, load, best).group_by(slot => slot.workout.sets) {
+    if not can_rise(by_percent(same_sets)) { count += reps_apart(same_sets).1.identical }
+  }
+
+  count
 }

@@ -5,7 +5,8 @@ fn step(percent: Percent, reps: Count, min_reps: Count, max_reps: Count) -> Step
 // The best is 100 and the load is 60, so a week of 60% is loaded exactly.
 fn reps_at_60(steps: [Step]) -> (List<Int>, Int) {
   found = spread(steps, 60, 100)
-  (steps.map(week => found.reps.get(workout_of(week)) else panic("it has reps")), found.identical)
+  reps: List<Int> = steps.map(week => found.get(workout_of(week)) else panic("it has reps"))
+  (reps, count_identical(steps, 60, 100))
 }
 
 test "weeks that were rounded down gain repetitions" {

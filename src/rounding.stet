@@ -143,7 +143,7 @@ fn run_cost(run: [Level], pick: Size, best: Weight, loadings: [Loading]) -> Cost
   for at in 0..run[0].by_series.size {
     steps = run.flat_map(level => level.by_series[at])
     if steps.size < 2 { continue }
-    cost.identical += repetitions.spread(steps, loadings[pick].total, best).identical
+    cost.identical += repetitions.count_identical(steps, loadings[pick].total, best)
     cost.shared += run.count(level => not level.by_series[at].is_empty()) - 1
   }
 
@@ -431,9 +431,7 @@ fn spread_by_load(weeks: [Week], best: Weight) -> Map<Weight, Spread> {
 
   var spreads = Map<Weight, Spread>()
   for at, week in weeks {
-    invariant every load, spread in spreads {
-      repetitions.is_spread(spread.reps, steps_at(weeks, load))
-    }
+    invariant every load, spread in spreads { repetitions.is_spread(spread, steps_at(weeks, load)) }
 
     invariant every done in weeks[..at] {
       done.work is not some(work) or spreads.has(work.loading.total)
@@ -461,7 +459,7 @@ fn change_reps(edit weeks: List<Week>, best: Weight) {
 
     edit week = weeks[at]
     edit work = week.work else continue
-    reps = spreads.get(work.loading.total)?.reps.get(workout_of(week.step))
+    reps = spreads.get(work.loading.total)?.get(workout_of(week.step))
     prove reps is not none  // So the panic below never happens.
     work.reps = reps else panic("it was spread with the others of its load")
   }

@@ -392,7 +392,7 @@ test "no other loads are better for a long progression" (seed: u64) {
         load = card[at].load
         run = steps.filter(step => card[step.week - 1].load == load)
         spread = repetitions.spread(run, Amount.units(load / 10_000), 100)
-        Done { ..card[at], reps: spread.reps.get(workout_of(steps[at])) else panic("it has reps") }
+        Done { ..card[at], reps: spread.get(workout_of(steps[at])) else panic("it has reps") }
       }),
       loads,
     )

@@ -17,14 +17,14 @@ spec fn are_spreads_of(spreads: Map<Weight, Spread>, weeks: [Week]) -> Bool {
   every week in weeks {
     if week.work is some(work) {
       spreads.get(work.loading.total) is some(spread)
-        and repetitions.is_spread(spread.reps, steps_at(weeks, work.loading.total))
+        and repetitions.is_spread(spread, steps_at(weeks, work.loading.total))
     }
   }
 }
 
 spec fn has_its_reps(week: Week, spreads: Map<Weight, Spread>) -> Bool {
   work = week.work else return true
-  spreads.get(work.loading.total) is some(spread) and work.reps == reps_for(week.step, spread.reps)
+  spreads.get(work.loading.total) is some(spread) and work.reps == reps_for(week.step, spread)
 }
 
 spec fn have_same_loads(weeks: [Week], others: [Week]) -> Bool {
@@ -38,7 +38,7 @@ proof fn are_within_limits(weeks: [Week], spreads: Map<Weight, Spread>) {
   claim every week in weeks {
     if week.work is some(work) {
       spreads.get(work.loading.total) is some(spread)
-        and week.step.min_reps <= reps_for(week.step, spread.reps) <= week.step.max_reps
+        and week.step.min_reps <= reps_for(week.step, spread) <= week.step.max_reps
     }
   }
 }
@@ -58,7 +58,7 @@ proof fn rules_hold(weeks: [Week], spreads: Map<Weight, Spread>) {
     every load, spread in spreads {
       if is_alternative(reps, weeks) {
         repetitions.is_allowed(reps, steps_at(weeks, load))
-          and repetitions.ties_within(reps, spread.reps, steps_at(weeks, load))
+          and repetitions.ties_within(reps, spread, steps_at(weeks, load))
       }
     }
   }

@@ -1,11 +1,13 @@
 // Works out a client's card: the whole plan, for their bests and their gym.
+part proofs/cards
+
 import unicode
 import ./clients { Client }
 import ./gyms { Gym }
 import ./loading { Loading, Plates, can_build, has_every_load }
-import ./plan { Exercise, Progression }
+import ./plan { Exercise, Progression, Step }
 import ./rounding { Week, is_on_the_way, is_within_overshoot, keeps_progression }
-import ./weights { Weight }
+import ./weights { Percent, Weight }
 
 data BarLoads { kind: Text, loadings: List<Loading> }
 
@@ -82,24 +84,83 @@ spec fn are_same_lift_and_bar(one: Progression, other: Progression) -> Bool {
   unicode.name_key(one.lift) == unicode.name_key(other.lift) and one.bar == other.bar
 }
 
-spec fn are_right(found: [Outcome], series: [Progression], listed: Weight?, gym: Gym) -> Bool {
+// Some week of this lift and bar, with the same or a higher percentage, doesn't allow `load`.
+spec fn is_held_down(
+  load: Weight,
+  percent: Percent,
+  best: Weight,
+  progression: Progression,
+  progressions: [Progression],
+) -> Bool {
+  opaque
+  any other in progressions {
+    are_same_lift_and_bar(progression, other)
+      and any step in other.steps { rounding.holds_down(step, load, percent, best) }
+  }
+}
+
+// A week is more than 10% under its target only if no nearer load that the gym can build can be
+// had.
+spec fn wastes_no_week(
+  outcome: Outcome,
+  progression: Progression,
+  progressions: [Progression],
+  gym: Gym,
+) -> Bool {
+  opaque
+  :rounded(best, weeks) = outcome else return true
+  every week in weeks {
+    every nearer: Loading {
+      if week.work is some(work)
+          and can_build(nearer, gym.bar_weights(progression.bar), gym.plates)
+          and rounding.is_wasted(work.loading.total, nearer.total, week.step.percent, best) {
+        is_held_down(nearer.total, week.step.percent, best, progression, progressions)
+      }
+    }
+  }
+}
+
+spec fn are_right(
+  found: [Outcome],
+  series: [Progression],
+  progressions: [Progression],
+  listed: Weight?,
+  gym: Gym,
+) -> Bool {
   opaque
   found.size == series.size and every at, one in found {
-    is_right(one, series[at], listed, gym) and every other in found { keep_progression(one, other) }
+    is_right(one, series[at], listed, gym)
+      and wastes_no_week(one, series[at], progressions, gym)
+      and every other in found { keep_progression(one, other) }
   }
 }
 
 // Returns an outcome for each of `series`, which are rounded together.
-fn outcomes(series: [Progression], listed: Weight?, kind: Text, rack: Rack) -> List<Outcome> {
+fn outcomes(
+  series: [Progression],
+  listed: Weight?,
+  kind: Text,
+  rack: Rack,
+  progressions: ProofOnly<[Progression]>,
+) -> List<Outcome> {
   proved require every one in series { one.bar == kind }
-  claim are_right(result, series, listed, rack.gym)
+  proved require are_one_exercise(series, progressions)
+  claim are_right(result, series, progressions, listed, rack.gym)
 
   best = listed else return List.filled(series.size, :no_best)
   bar = rack.bars.first_where(loads => loads.kind == kind)
     else return List.filled(series.size, :no_bar(kind))
   proof loading.has_empty_bars(bar.loadings, rack.gym.bar_weights(bar.kind), rack.gym.plates)
   by_week = series.map(one => one.steps.sorted_by(step => step.week))
-  rounding.round(by_week, best, bar.loadings).map(weeks => :rounded(best, weeks))
+  rounded = rounding.round(by_week, best, bar.loadings)
+  prove every at, weeks in rounded {
+    wastes_no_week(:rounded(best, weeks), series[at], progressions, rack.gym)
+  } by {
+    held_down_in_plan(by_week, series, progressions, at, best)
+    heavy_enough_in_gym(weeks, series[at], progressions, by_week, best, bar.loadings, rack.gym)
+  }
+
+  rounded.map(weeks => :rounded(best, weeks))
 }
 
 // The card is this client's, at this gym, and has a section for each progression, in order. What
@@ -114,6 +175,7 @@ pub spec fn is_card_for(card: Card, progressions: [Progression], client: Client,
       section.lift == progression.lift
         and section.series == progression.series
         and is_right(section.outcome, progression, listed, gym)
+        and wastes_no_week(section.outcome, progression, progressions, gym)
         and every other_at, other in progressions {
           if are_same_lift_and_bar(progression, other) {
             keep_progression(section.outcome, card.sections[other_at].outcome)
@@ -147,10 +209,11 @@ pub fn card(progressions: [Progression], client: Client, racks: [Rack]) -> Card 
   for exercise, series in series_of {
     invariant every done, found in outcomes_of {
       series_of.get(done) is some(group)
-        and are_right(found, group, client.best(done.lift_key), rack.gym)
+        and are_right(found, group, progressions, client.best(done.lift_key), rack.gym)
     }
 
-    outcomes_of[exercise] = outcomes(series, client.best(exercise.lift_key), exercise.bar, rack)
+    listed = client.best(exercise.lift_key)
+    outcomes_of[exercise] = outcomes(series, listed, exercise.bar, rack, proof_only(progressions))
   }
 
   sections = progressions.map(progression => {

@@ -80,10 +80,66 @@ spec fn is_beside_target(
   every built in loadings { not is_on_the_way(built.total, load, percent, best) }
 }
 
+// Whether `load` is more than 10% under the target, though `other` is nearer to it.
+pub spec fn is_wasted(load: Weight, other: Weight, percent: Percent, best: Weight) -> Bool {
+  target = best.units * percent.units
+  under = target - load.units * 10_000
+  under * 10 > target and -under < other.units * 10_000 - target < under
+}
+
+// Whether `step` keeps `load` from a week of this percentage, which may be its own.
+pub spec fn holds_down(step: Step, load: Weight, percent: Percent, best: Weight) -> Bool {
+  step.percent >= percent and not is_within_overshoot(load, step, best)
+}
+
+pub spec fn is_held_down(
+  load: Weight,
+  percent: Percent,
+  series: [List<Step>],
+  best: Weight,
+) -> Bool {
+  any steps in series {
+    any step in steps { holds_down(step, load, percent, best) }
+  }
+}
+
+// `load` is more than 10% under the target only if no nearer one can be had.
+pub spec fn is_heavy_enough(
+  load: Weight,
+  percent: Percent,
+  series: [List<Step>],
+  best: Weight,
+  loadings: [Loading],
+) -> Bool {
+  opaque
+  every built in loadings {
+    if is_wasted(load, built.total, percent, best) {
+      is_held_down(built.total, percent, series, best)
+    }
+  }
+}
+
 // A heavier week may not be lighter, so its overshoot has to allow the load too. This is only asked
 // of a target that's above some load, so all of those weeks have one.
 fn can_be_had(load: Weight, percent: Percent, series: [List<Step>], best: Weight) -> Bool {
   series.all(steps => steps.all(step => step.percent < percent or step.allows(load, best)))
+}
+
+// Whether the load below the target is ruled out in favor of the one above.
+fn must_go_up(
+  below: Weight,
+  above: Weight,
+  percent: Percent,
+  series: [List<Step>],
+  best: Weight,
+) -> Bool {
+  claim result
+    == (is_wasted(below, above, percent, best) and not is_held_down(above, percent, series, best))
+
+  target = weights.percent_of(percent, best)
+  is_too_light(below, target)
+    and distance(above, target) < distance(below, target)
+    and can_be_had(above, percent, series, best)
 }
 
 fn level_of(percent: Percent, series: [List<Step>], best: Weight, loadings: [Loading]) -> Level {
@@ -95,7 +151,11 @@ fn level_of(percent: Percent, series: [List<Step>], best: Weight, loadings: [Loa
     is_beside_target(loadings[pick].total, percent, best, loadings)
   }
 
-  claim starts_at_lightest(result, percent, best, loadings)
+  claim every pick in result.picks {
+    is_heavy_enough(loadings[pick].total, percent, series, best, loadings)
+  }
+
+  claim starts_at_lightest(result, percent, series, best, loadings)
 
   by_series = series.map(steps => {
     steps.filter(step => step.percent == percent and can_load(step, best, loadings))
@@ -104,13 +164,11 @@ fn level_of(percent: Percent, series: [List<Step>], best: Weight, loadings: [Loa
   target = weights.percent_of(percent, best)
   above = loadings.partition_point(built => precise(built.total) <= target)
   prove every at, built in loadings { (at < above) == (built.total.units * 10_000 <= target.units) }
-  must_go_up = 0 < above < loadings.size
-    and is_too_light(loadings[above - 1].total, target)
-    and distance(loadings[above].total, target) < distance(loadings[above - 1].total, target)
-    and can_be_had(loadings[above].total, percent, series, best)
+  goes_up = 0 < above < loadings.size
+    and must_go_up(loadings[above - 1].total, loadings[above].total, percent, series, best)
 
   var neighbors = List<Size>()
-  if above > 0 and not must_go_up { neighbors.push(above - 1) }
+  if above > 0 and not goes_up { neighbors.push(above - 1) }
   is_exact = above > 0 and precise(loadings[above - 1].total) == target
   if above < loadings.size and not is_exact { neighbors.push(above) }
 
@@ -120,6 +178,13 @@ fn level_of(percent: Percent, series: [List<Step>], best: Weight, loadings: [Loa
 
   prove every steps in by_series {
     every step in steps { step.allows(loadings[neighbors[0]].total, best) }
+  }
+
+  prove every pick in neighbors {
+    is_heavy_enough(loadings[pick].total, percent, series, best, loadings)
+  } by {
+    prove not is_passed(pick, percent, series, best, loadings)
+    stops_heavy_enough(pick, percent, series, best, loadings)
   }
 
   Level { percent, by_series, target, picks }
@@ -243,6 +308,10 @@ fn can_load(step: Step, best: Weight, loadings: [Loading]) -> Bool {
 fn pick_by_percent(series: [List<Step>], best: Weight, loadings: [Loading]) -> Map<Percent, Size> {
   proved require loadings.is_sorted_by(built => built.total)
   claim every steps in series { are_picks_for(steps, result, best, loadings) }
+  claim every percent, pick in result {
+    pick < loadings.size and is_heavy_enough(loadings[pick].total, percent, series, best, loadings)
+  }
+
   claim every low, low_pick in result {
     every high, high_pick in result {
       if low < high { low_pick <= high_pick }
@@ -259,7 +328,7 @@ fn pick_by_percent(series: [List<Step>], best: Weight, loadings: [Loading]) -> M
 
   prove every step in loadable { percents.has(step.percent) }
   levels = percents.map(percent => level_of(percent, series, best, loadings))
-  proof lightest_picks_follow_percents(levels, percents, best, loadings)
+  proof lightest_picks_follow_percents(levels, percents, series, best, loadings)
   picks = choose(levels, best, loadings)
   var pick_of = Map<Percent, Size>()
   for at, percent in percents {
@@ -489,6 +558,14 @@ pub fn round(series: [List<Step>], best: Weight, loadings: [Loading]) -> List<Li
   claim every at, weeks in result { is_rounding_of(weeks, series[at], best, loadings) }
   claim every weeks in result {
     every others in result { keeps_progression(weeks, others) }
+  }
+
+  claim every weeks in result {
+    every week in weeks {
+      if week.work is some(work) {
+        is_heavy_enough(work.loading.total, week.step.percent, series, best, loadings)
+      }
+    }
   }
 
   pick_of = pick_by_percent(series, best, loadings)

@@ -2,18 +2,59 @@
 // take its lightest pick.
 part of rounding
 
-// The first pick is the heaviest load that isn't over the target, or else the lightest of all.
+// Whether this percentage has to go on to the next load, because that isn't over the target or this
+// one is ruled out.
+spec fn is_passed(
+  pick: Int,
+  percent: Percent,
+  series: [List<Step>],
+  best: Weight,
+  loadings: [Loading],
+) -> Bool {
+  load = loadings.get(pick)?.total else return false
+  next = loadings.get(pick + 1)?.total else return false
+  next.units * 10_000 <= best.units * percent.units
+    or (is_wasted(load, next, percent, best) and not is_held_down(next, percent, series, best))
+}
+
+proof fn stays_passed(
+  pick: Int,
+  low: Percent,
+  high: Percent,
+  series: [List<Step>],
+  best: Weight,
+  loadings: [Loading],
+) {
+  require low <= high, is_passed(pick, low, series, best, loadings)
+  claim is_passed(pick, high, series, best, loadings)
+
+  prove best.units * low.units <= best.units * high.units
+}
+
+// If the next load is no nearer or can't be had, the same goes for all the later ones.
+proof fn stops_heavy_enough(
+  pick: Size,
+  percent: Percent,
+  series: [List<Step>],
+  best: Weight,
+  loadings: [Loading],
+) {
+  require loadings.is_sorted_by(built => built.total), pick < loadings.size
+  require not is_passed(pick, percent, series, best, loadings)
+  claim is_heavy_enough(loadings[pick].total, percent, series, best, loadings)
+}
+
+// The first pick is the lightest load that isn't passed.
 spec fn starts_at_lightest(
   level: Level,
   percent: Percent,
+  series: [List<Step>],
   best: Weight,
   loadings: [Loading],
 ) -> Bool {
   first = level.picks.first() else return false
-  target = best.units * percent.units
-  first < loadings.size
-    and (first == 0 or loadings[first].total.units * 10_000 <= target)
-    and every later in first + 1..loadings.size { loadings[later].total.units * 10_000 > target }
+  not is_passed(first, percent, series, best, loadings)
+    and every earlier in 0..first { is_passed(earlier, percent, series, best, loadings) }
 }
 
 spec fn lightest_picks_rise(levels: [Level]) -> Bool {
@@ -24,12 +65,22 @@ spec fn lightest_picks_rise(levels: [Level]) -> Bool {
 proof fn lightest_picks_follow_percents(
   levels: [Level],
   percents: [Percent],
+  series: [List<Step>],
   best: Weight,
   loadings: [Loading],
 ) {
   require levels.size == percents.size, percents.is_sorted()
-  require every at, level in levels { starts_at_lightest(level, percents[at], best, loadings) }
+  require every at, level in levels {
+    starts_at_lightest(level, percents[at], series, best, loadings)
+  }
+
   claim lightest_picks_rise(levels)
+
+  prove every at in 1..levels.size {
+    if levels[at].picks[0] < levels[at - 1].picks[0] { false }
+  } by {
+    stays_passed(levels[at].picks[0], percents[at - 1], percents[at], series, best, loadings)
+  }
 }
 
 // One of these ways to round the first `count` levels leaves room for the next level, if any.

@@ -42,9 +42,7 @@ pub data Card { client: Text, gym: Text, sections: List<Section> }
 spec fn keeps_rules(weeks: [Week], progression: Progression, best: Weight, gym: Gym) -> Bool {
   is_permutation(weeks.map(week => week.step), progression.steps)
     and weeks.is_sorted_by(week => week.step.week)
-    and rounding.keeps_order_of_reps(weeks)
-    and rounding.changes_reps_only_to_differ(weeks)
-    and rounding.uses_reps_to_the_full(weeks)
+    and rounding.keeps_rules_of_reps(weeks)
     and every week in weeks {
       is_loaded_right(week, best, gym.bar_weights(progression.bar), gym.plates)
     }

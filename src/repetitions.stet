@@ -1,6 +1,6 @@
 // Changes the repetitions of the weeks that were rounded to one load. Those with the same sets are
 // put in order if the coach's limits allow that, and are otherwise only told apart.
-part proofs/apart, proofs/repetitions, proofs/search
+part proofs/apart, proofs/order, proofs/repetitions, proofs/search
 
 import ./plan { Count, Step }
 import ./weights { Percent, Weight }
@@ -64,8 +64,8 @@ pub spec fn ties_within(
   }
 }
 
-// All that `spread` promises.
-pub spec fn is_spread(reps: Map<Workout, Count>, steps: [Step]) -> Bool {
+// What's promised for weeks with one load and sets that can't be in order.
+pub spec fn tells_apart(reps: Map<Workout, Count>, steps: [Step]) -> Bool {
   opaque
   is_allowed(reps, steps)
     and changes_only_to_differ(reps, steps)
@@ -74,6 +74,52 @@ pub spec fn is_spread(reps: Map<Workout, Count>, steps: [Step]) -> Bool {
         ties_within(reps, rival, steps)
       }
     }
+}
+
+// Of two weeks that are in order, the one that ranks below the other has fewer repetitions.
+pub spec fn ranks_below(a: Workout, b: Workout) -> Bool {
+  a.percent < b.percent or (a.percent == b.percent and a.reps < b.reps)
+}
+
+// `reps` keeps the coach's limits and puts these weeks in order.
+pub spec fn puts_in_order(reps: Spread, steps: [Step]) -> Bool {
+  every a in steps {
+    a.min_reps <= reps_for(a, reps) <= a.max_reps and every b in steps {
+      if ranks_below(workout_of(a), workout_of(b)) { reps_for(a, reps) < reps_for(b, reps) }
+    }
+  }
+}
+
+// Whether `a`, with its planned repetitions, would be out of order with `b`.
+pub spec fn clashes(a: Workout, b: Workout, b_reps: Int) -> Bool {
+  (ranks_below(a, b) and a.reps >= b_reps) or (ranks_below(b, a) and b_reps >= a.reps)
+}
+
+pub spec fn changes_only_for_order(reps: Spread, steps: [Step]) -> Bool {
+  every a in steps {
+    reps_for(a, reps) == a.reps
+      or any b in steps { clashes(workout_of(a), workout_of(b), reps_for(b, reps)) }
+  }
+}
+
+// What's promised for weeks with one load and sets.
+pub spec fn is_right_for(reps: Spread, steps: [Step]) -> Bool {
+  opaque
+  (puts_in_order(reps, steps) and changes_only_for_order(reps, steps))
+    or (tells_apart(reps, steps) and every rival: Spread { not puts_in_order(rival, steps) })
+}
+
+pub spec fn with_sets(steps: [Step], sets: Count) -> [Step] {
+  claim every step in steps { step.sets != sets or result.has(step) }
+  claim every step in result { step.sets == sets and steps.has(step) }
+
+  steps.filter(step => step.sets == sets)
+}
+
+// All that `spread` promises.
+pub spec fn is_spread(reps: Spread, steps: [Step]) -> Bool {
+  opaque
+  every step in steps { is_right_for(reps, with_sets(steps, step.sets)) }
 }
 
 // An earlier field matters more than all the later ones. Putting one week in order can change
@@ -115,12 +161,12 @@ fn Cost.with_change(self, change: Int, slot: Slot) -> Cost {
 
 // Returns a slot for each workout, in order.
 fn slots_of(steps: [Step], load: Weight, best: Weight) -> List<Slot> {
-  claim are_in_order(result) and stand_for(result, steps)
+  claim are_sorted(result) and stand_for(result, steps)
 
   in_order = steps.sorted_by(step => workout_of(step))
   var slots = List<Slot>()
   for at, step in in_order {
-    invariant are_in_order(slots) and stand_for(slots, in_order[..at])
+    invariant are_sorted(slots) and stand_for(slots, in_order[..at])
 
     workout = workout_of(step)
     if edit slots.last() is some(slot) and slot.workout == workout {
@@ -241,7 +287,7 @@ fn can_tie(slots: [Slot], at: Size) -> Bool {
 // Returns the repetitions that best tell `slots` apart while they keep the plan's order, and what
 // they cost.
 fn reps_apart(slots: [Slot]) -> (List<Count>, Cost) {
-  proved require are_in_order(slots) and have_same_sets(slots)
+  proved require are_sorted(slots) and have_same_sets(slots)
   claim fits(result.0, slots)
   claim every slot in slots { result.0.has(slot.workout.reps) }
   claim has_no_needless_tie(result.0, slots)
@@ -270,8 +316,12 @@ fn by_percent(slots: [Slot]) -> List<Slot> {
 
 // Whether the limits let the repetitions rise from each slot to the next.
 fn can_rise(slots: [Slot]) -> Bool {
+  claim result == has_room(slots, slots.size)
+
   var fewest = 0
-  for slot in slots {
+  for at, slot in slots {
+    invariant fewest == fewest_reps(slots, at) and has_room(slots, at)
+
     if fewest >= slot.max_reps { return false }
     fewest = max(fewest + 1, slot.min_reps)
   }
@@ -281,11 +331,16 @@ fn can_rise(slots: [Slot]) -> Bool {
 
 // Returns the cheapest repetitions that rise from each slot to the next.
 fn rising_reps(slots: [Slot]) -> List<Count> {
-  // The cheapest are made of runs that rise by one, each held in place by some slot's plan or
-  // limit. So only those runs are tried, however wide the limits are. A start is where one would
-  // begin if it went back to the first slot.
+  proved require has_room(slots, slots.size)
+  claim rises_within_limits(result, slots) and moves_only_if_pushed(result, slots)
+
+  // The cheapest are made of runs that rise by one, each held in place by a slot's plan or limit.
+  // So only those runs are tried, however wide the limits are. A run's start is what it would give
+  // the first slot, if it went back that far.
   var starts = List<Int>()
   for at, slot in slots {
+    invariant has_starts(starts, slots, at)
+
     starts.extend([slot.min_reps - at, slot.workout.reps - at, slot.max_reps - at])
   }
 
@@ -297,28 +352,55 @@ fn rising_reps(slots: [Slot]) -> List<Count> {
     Stage { slot, options: allowed.map(start => start + at), may_tie: false }
   })
 
+  prove has_starts(starts, slots, slots.size)
+  prove every at, stage in stages {
+    every start in starts {
+      if slots[at].min_reps <= start + at <= slots[at].max_reps { stage.offers(start + at) }
+    }
+  }
+
+  prove are_on_runs(stages, slots)
+  proof fewest_is_a_way(stages, slots)
+  prove not has_no_way(stages)  // So the panic below never happens.
   (reps, _) = search(stages) else panic("the limits let them rise")
+  proof cheapest_is_pushed(reps, stages, slots)
   reps
 }
 
+// Gives each of `slots` its entry in `reps`.
 fn set_reps(edit found: Spread, slots: [Slot], reps: [Count]) {
-  for at, slot in slots { found[slot.workout] = reps[at] }
+  proved require slots.size == reps.size and slots.all_distinct(slot => slot.workout)
+  claim every at, slot in slots { slot.reps_in(found) == reps[at] }
+  claim every workout: Workout {
+    slots.any(slot => slot.workout == workout) or found.get(workout) == (old found).get(workout)
+  }
+
+  for at, slot in slots {
+    invariant every i in 0..at { found.get(slots[i].workout) == reps[i] }
+
+    found[slot.workout] = reps[at]
+  }
 }
 
+// Chooses the repetitions for `slots`, which have the same sets.
 fn settle(edit found: Spread, slots: [Slot]) {
-  proved require are_in_order(slots) and have_same_sets(slots)
+  proved require are_sorted(slots) and have_same_sets(slots)
   claim is_settled(found, slots)
   claim every workout: Workout {
     slots.any(slot => slot.workout == workout) or found.get(workout) == (old found).get(workout)
   }
 
   ranked = by_percent(slots)
+  proof sorting_ranks(ranked, slots)
   if can_rise(ranked) {
-    set_reps(edit found, ranked, rising_reps(ranked))
+    reps = rising_reps(ranked)
+    set_reps(edit found, ranked, reps)
+    proof settles_in_order(found, reps, ranked, slots)
   } else {
     (reps, _) = reps_apart(slots)
     set_reps(edit found, slots, reps)
-    proof settles(found, reps, slots)
+    proof no_room_for_order(ranked, slots)
+    proof settles_apart(found, reps, slots)
   }
 }
 
@@ -342,8 +424,7 @@ pub fn spread(steps: [Step], load: Weight, best: Weight) -> Spread {
     }
   }
 
-  proof all_sets_settled(found, groups, slots)
-  proof steps_are_spread(found, slots, steps)
+  proof all_sets_settled(found, groups, slots, steps)
   found
 }
 

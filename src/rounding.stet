@@ -398,8 +398,9 @@ pub spec fn Week.outdoes(self, step: Step, load: Weight, reps: Count) -> Bool {
     and @step.percent < step.percent
 }
 
-// At one load, a change of repetitions keeps the plan's order.
-pub spec fn keeps_order_of_reps(weeks: [Week]) -> Bool {
+// The next rules are for weeks that can't be in order. A change of repetitions then keeps the
+// plan's order.
+spec fn keeps_order_of_reps(weeks: [Week]) -> Bool {
   every one in weeks {
     every other in weeks {
       if one.work is some(a) and other.work is some(b) and a.loading.total == b.loading.total {
@@ -411,7 +412,7 @@ pub spec fn keeps_order_of_reps(weeks: [Week]) -> Bool {
 
 // A week's repetitions change only if it would otherwise be identical to one that was meant to
 // differ.
-pub spec fn changes_reps_only_to_differ(weeks: [Week]) -> Bool {
+spec fn changes_reps_only_to_differ(weeks: [Week]) -> Bool {
   every week in weeks {
     if week.work is some(work) and work.reps != week.step.reps {
       any other in weeks {
@@ -445,7 +446,7 @@ spec fn is_alternative(reps: Map<Workout, Count>, weeks: [Week]) -> Bool {
 }
 
 // Two weeks are identical only if no alternative tells them apart.
-pub spec fn uses_reps_to_the_full(weeks: [Week]) -> Bool {
+spec fn uses_reps_to_the_full(weeks: [Week]) -> Bool {
   every reps: Map<Workout, Count> {
     if is_alternative(reps, weeks) {
       every a in weeks {
@@ -456,6 +457,75 @@ pub spec fn uses_reps_to_the_full(weeks: [Week]) -> Bool {
         }
       }
     }
+  }
+}
+
+// The weeks that have this one's load and sets, including itself.
+spec fn peers_of(week: Week, weeks: [Week]) -> [Week] {
+  claim every other in weeks { not share_load_and_sets(week, other) or result.has(other) }
+  claim every other in result { share_load_and_sets(week, other) and weeks.has(other) }
+
+  weeks.filter(other => share_load_and_sets(week, other))
+}
+
+// Weeks that were planned alike have one entry in a Spread, so they bind each other's limits.
+spec fn can_be_in_order(peers: [Week]) -> Bool {
+  any reps: Spread {
+    repetitions.puts_in_order(reps, peers.map(week => week.step))
+  }
+}
+
+// A higher percentage has more repetitions, and at one percentage so does a week that was planned
+// with more. Weeks that were planned alike have as many.
+spec fn are_in_order(peers: [Week]) -> Bool {
+  every a in peers {
+    every b in peers {
+      if a.work is some(one) and b.work is some(other) {
+        (one.reps < other.reps) == repetitions.ranks_below(workout_of(a.step), workout_of(b.step))
+      }
+    }
+  }
+}
+
+// A week's repetitions change only if it would otherwise be out of order with another.
+spec fn changes_reps_only_for_order(peers: [Week]) -> Bool {
+  every a in peers {
+    if a.work is some(one) and one.reps != a.step.reps {
+      any b in peers {
+        b.work is some(other)
+          and repetitions.clashes(workout_of(a.step), workout_of(b.step), other.reps)
+      }
+    }
+  }
+}
+
+// Weeks with one load and sets are in order if they can be, and are otherwise only told apart.
+spec fn have_right_reps(peers: [Week]) -> Bool {
+  opaque
+  if can_be_in_order(peers) {
+    are_in_order(peers) and changes_reps_only_for_order(peers)
+  } else {
+    keeps_order_of_reps(peers)
+      and changes_reps_only_to_differ(peers)
+      and uses_reps_to_the_full(peers)
+  }
+}
+
+// A week has fewer repetitions than one that was meant to be lighter only if it can't be helped.
+spec fn is_never_needlessly_easier(weeks: [Week]) -> Bool {
+  every week in weeks {
+    every other in weeks {
+      if week.work is some(work) and other.outdoes(week.step, work.loading.total, work.reps) {
+        not can_be_in_order(peers_of(week, weeks))
+      }
+    }
+  }
+}
+
+pub spec fn keeps_rules_of_reps(weeks: [Week]) -> Bool {
+  opaque
+  is_never_needlessly_easier(weeks) and every week in weeks {
+    if week.work is not none { have_right_reps(peers_of(week, weeks)) }
   }
 }
 
@@ -517,9 +587,7 @@ fn spread_by_load(weeks: [Week], best: Weight) -> Map<Weight, Spread> {
 // Changes the repetitions of weeks that would be identical or out of order.
 fn change_reps(edit weeks: List<Week>, best: Weight) {
   claim have_same_loads(weeks, old weeks)
-  claim keeps_order_of_reps(weeks)
-  claim changes_reps_only_to_differ(weeks)
-  claim uses_reps_to_the_full(weeks)
+  claim keeps_rules_of_reps(weeks)
 
   spreads = spread_by_load(weeks, best)
   proof are_within_limits(weeks, spreads)
@@ -545,9 +613,7 @@ pub spec fn is_rounding_of(
   loadings: [Loading],
 ) -> Bool {
   weeks.map(week => week.step) == steps
-    and keeps_order_of_reps(weeks)
-    and changes_reps_only_to_differ(weeks)
-    and uses_reps_to_the_full(weeks)
+    and keeps_rules_of_reps(weeks)
     and every week in weeks { is_sound(week, best, loadings) }
 }
 

@@ -32,7 +32,7 @@ spec fn are_near_plan(stages: [Stage], slots: [Slot]) -> Bool {
 }
 
 spec fn is_best(reps: [Int], stages: [Stage], slots: [Slot]) -> Bool {
-  are_in_order(slots)
+  are_sorted(slots)
     and have_same_sets(slots)
     and are_near_plan(stages, slots)
     and fits(reps, slots)
@@ -76,7 +76,7 @@ proof fn planned_reps_are_taken(reps: [Int], stages: [Stage], slots: [Slot]) {
 }
 
 proof fn plan_fits(stages: [Stage], slots: [Slot]) {
-  require are_in_order(slots), have_same_sets(slots)
+  require are_sorted(slots), have_same_sets(slots)
   require are_near_plan(stages, slots)
   claim not has_no_way(stages)
 

@@ -1,7 +1,7 @@
 // Carries what's proved of the search's list of repetitions over to the weeks of one load.
 part of repetitions
 
-spec fn are_in_order(slots: [Slot]) -> Bool {
+spec fn are_sorted(slots: [Slot]) -> Bool {
   every j in 0..slots.size {
     every i in 0..j { slots[i].workout < slots[j].workout }
   }
@@ -56,8 +56,8 @@ spec fn slots_tie_within(
   }
 }
 
-// This is `is_spread`, for slots.
-spec fn is_settled(reps: Map<Workout, Count>, slots: [Slot]) -> Bool {
+// This is `tells_apart`, for slots.
+spec fn keeps_apart(reps: Map<Workout, Count>, slots: [Slot]) -> Bool {
   opaque
   suits(reps, slots)
     and (every slot in slots {
@@ -70,6 +70,34 @@ spec fn is_settled(reps: Map<Workout, Count>, slots: [Slot]) -> Bool {
         slots_tie_within(reps, rival, slots)
       }
     }
+}
+
+// This is `puts_in_order`, for slots.
+spec fn orders(reps: Spread, slots: [Slot]) -> Bool {
+  every a in slots {
+    a.min_reps <= a.reps_in(reps) <= a.max_reps and every b in slots {
+      if ranks_below(a.workout, b.workout) { a.reps_in(reps) < b.reps_in(reps) }
+    }
+  }
+}
+
+// This is `changes_only_for_order`, for slots.
+spec fn moves_only_for_order(reps: Spread, slots: [Slot]) -> Bool {
+  every a in slots {
+    a.reps_in(reps) == a.workout.reps
+      or any b in slots { clashes(a.workout, b.workout, b.reps_in(reps)) }
+  }
+}
+
+spec fn has_no_order(slots: [Slot]) -> Bool {
+  every rival: Spread { not orders(rival, slots) }
+}
+
+// This is `is_right_for`, for slots.
+spec fn is_settled(reps: Spread, slots: [Slot]) -> Bool {
+  opaque
+  (orders(reps, slots) and moves_only_for_order(reps, slots))
+    or (keeps_apart(reps, slots) and has_no_order(slots))
 }
 
 // If every tie between neighbors is one in `others` too, so is every tie.
@@ -88,11 +116,11 @@ proof fn ties_spread(list: [Int], others: [Int], slots: [Slot]) {
   rises(list, slots)
 }
 
-proof fn settles(reps: Map<Workout, Count>, list: [Int], slots: [Slot]) {
-  require are_in_order(slots), have_same_sets(slots), fits(list, slots)
+proof fn settles_apart(reps: Map<Workout, Count>, list: [Int], slots: [Slot]) {
+  require are_sorted(slots), have_same_sets(slots), fits(list, slots)
   require every at, slot in slots { slot.reps_in(reps) == list[at] }
   require every slot in slots { list.has(slot.workout.reps) }
-  require has_no_needless_tie(list, slots)
+  require has_no_needless_tie(list, slots), has_no_order(slots)
   claim is_settled(reps, slots)
 
   rises(list, slots)
@@ -107,30 +135,16 @@ proof fn settles(reps: Map<Workout, Count>, list: [Int], slots: [Slot]) {
 
     ties_spread(list, slots.map(slot => slot.reps_in(rival)), slots)
   }
+
+  prove keeps_apart(reps, slots)
 }
 
 proof fn stays_settled(before: Map<Workout, Count>, after: Map<Workout, Count>, slots: [Slot]) {
   require is_settled(before, slots)
   require every slot in slots { slot.reps_in(after) == slot.reps_in(before) }
   claim is_settled(after, slots)
-}
 
-// Workouts with different sets have nothing to do with each other.
-proof fn all_sets_settled(
-  reps: Map<Workout, Count>,
-  groups: Map<Count, List<Slot>>,
-  slots: [Slot],
-) {
-  require every slot in slots {
-    groups.get(slot.workout.sets) is some(group) and group.has(slot)
-  }
-
-  require every sets, group in groups {
-    is_settled(reps, group)
-      and every slot in group { slot.workout.sets == sets and slots.has(slot) }
-  }
-
-  claim is_settled(reps, slots)
+  prove if keeps_apart(before, slots) { keeps_apart(after, slots) }
 }
 
 proof fn allowed_alike(reps: Map<Workout, Count>, slots: [Slot], steps: [Step]) {
@@ -150,9 +164,9 @@ proof fn tie_alike(
   claim if ties_within(reps, others, steps) { slots_tie_within(reps, others, slots) }
 }
 
-proof fn steps_are_spread(reps: Map<Workout, Count>, slots: [Slot], steps: [Step]) {
-  require is_settled(reps, slots), stand_for(slots, steps)
-  claim is_spread(reps, steps)
+proof fn steps_are_told_apart(reps: Map<Workout, Count>, slots: [Slot], steps: [Step]) {
+  require keeps_apart(reps, slots), stand_for(slots, steps)
+  claim tells_apart(reps, steps)
 
   allowed_alike(reps, slots, steps)
   prove every rival: Map<Workout, Count> {
@@ -163,5 +177,58 @@ proof fn steps_are_spread(reps: Map<Workout, Count>, slots: [Slot], steps: [Step
     allowed_alike(rival, slots, steps)
     tie_alike(rival, reps, slots, steps)
     tie_alike(reps, rival, slots, steps)
+  }
+}
+
+proof fn order_alike(reps: Spread, slots: [Slot], steps: [Step]) {
+  require stand_for(slots, steps)
+  claim if orders(reps, slots) { puts_in_order(reps, steps) }
+  claim if puts_in_order(reps, steps) { orders(reps, slots) }
+  claim if moves_only_for_order(reps, slots) { changes_only_for_order(reps, steps) }
+}
+
+proof fn steps_are_right(reps: Spread, slots: [Slot], steps: [Step]) {
+  require is_settled(reps, slots), stand_for(slots, steps)
+  claim is_right_for(reps, steps)
+
+  if has_no_order(slots) {
+    steps_are_told_apart(reps, slots, steps)
+    prove every rival: Spread { not puts_in_order(rival, steps) } by {
+      order_alike(rival, slots, steps)
+    }
+  } else {
+    order_alike(reps, slots, steps)
+  }
+}
+
+proof fn group_stands_for(group: [Slot], slots: [Slot], steps: [Step], sets: Count) {
+  require stand_for(slots, steps)
+  require every slot in slots { slot.workout.sets != sets or group.has(slot) }
+  require every slot in group { slot.workout.sets == sets and slots.has(slot) }
+  claim stand_for(group, with_sets(steps, sets))
+}
+
+// Workouts with different sets have nothing to do with each other.
+proof fn all_sets_settled(
+  reps: Spread,
+  groups: Map<Count, List<Slot>>,
+  slots: [Slot],
+  steps: [Step],
+) {
+  require stand_for(slots, steps)
+  require every slot in slots {
+    groups.get(slot.workout.sets) is some(group) and group.has(slot)
+  }
+
+  require every sets, group in groups {
+    is_settled(reps, group)
+      and every slot in group { slot.workout.sets == sets and slots.has(slot) }
+  }
+
+  claim is_spread(reps, steps)
+
+  prove every sets, group in groups { is_right_for(reps, with_sets(steps, sets)) } by {
+    group_stands_for(group, slots, steps, sets)
+    steps_are_right(reps, group, with_sets(steps, sets))
   }
 }

@@ -33,12 +33,30 @@ spec fn have_same_loads(weeks: [Week], others: [Week]) -> Bool {
   }
 }
 
+proof fn keeps_limits(spread: Spread, steps: [Step]) {
+  require repetitions.is_right_for(spread, steps)
+  claim every step in steps { step.min_reps <= reps_for(step, spread) <= step.max_reps }
+}
+
 proof fn are_within_limits(weeks: [Week], spreads: Map<Weight, Spread>) {
   require are_spreads_of(spreads, weeks)
   claim every week in weeks {
     if week.work is some(work) {
       spreads.get(work.loading.total) is some(spread)
         and week.step.min_reps <= reps_for(week.step, spread) <= week.step.max_reps
+    }
+  }
+
+  prove every week in weeks {
+    if week.work is some(work) and spreads.get(work.loading.total) is some(spread) {
+      week.step.min_reps <= reps_for(week.step, spread) <= week.step.max_reps
+    }
+  } by {
+    if week.work is some(work) and spreads.get(work.loading.total) is some(spread) {
+      keeps_limits(
+        spread,
+        repetitions.with_sets(steps_at(weeks, work.loading.total), week.step.sets),
+      )
     }
   }
 }
@@ -48,18 +66,76 @@ proof fn same_steps_at(weeks: [Week], others: [Week]) {
   claim every load: Weight { steps_at(weeks, load) == steps_at(others, load) }
 }
 
-proof fn rules_hold(weeks: [Week], spreads: Map<Weight, Spread>) {
-  require are_spreads_of(spreads, weeks), every week in weeks { has_its_reps(week, spreads) }
-  claim keeps_order_of_reps(weeks)
-  claim changes_reps_only_to_differ(weeks)
-  claim uses_reps_to_the_full(weeks)
+// `peers` have one load and sets, just these steps, and their repetitions from `spread`.
+spec fn are_peers(peers: [Week], steps: [Step], spread: Spread) -> Bool {
+  (every step in steps {
+    any week in peers { week.step == step }
+  })
+    and every week in peers {
+      steps.has(week.step)
+        and week.work is some(work)
+        and work.reps == reps_for(week.step, spread)
+        and every other in peers { share_load_and_sets(week, other) }
+    }
+}
 
-  prove every reps: Map<Workout, Count> {
-    every load, spread in spreads {
-      if is_alternative(reps, weeks) {
-        repetitions.is_allowed(reps, steps_at(weeks, load))
-          and repetitions.ties_within(reps, spread, steps_at(weeks, load))
+proof fn peers_are_told_apart(peers: [Week], steps: [Step], spread: Spread) {
+  require are_peers(peers, steps, spread), repetitions.tells_apart(spread, steps)
+  claim keeps_order_of_reps(peers)
+  claim changes_reps_only_to_differ(peers)
+  claim uses_reps_to_the_full(peers)
+
+  prove every reps: Spread {
+    if is_alternative(reps, peers) {
+      repetitions.is_allowed(reps, steps) and repetitions.ties_within(reps, spread, steps)
+    }
+  }
+}
+
+proof fn peers_are_in_order(peers: [Week], steps: [Step], spread: Spread) {
+  require are_peers(peers, steps, spread), repetitions.puts_in_order(spread, steps)
+  require repetitions.changes_only_for_order(spread, steps)
+  claim can_be_in_order(peers) and are_in_order(peers) and changes_reps_only_for_order(peers)
+
+  prove repetitions.puts_in_order(spread, peers.map(week => week.step))
+}
+
+proof fn peers_are_right(peers: [Week], steps: [Step], spread: Spread) {
+  require are_peers(peers, steps, spread), repetitions.is_right_for(spread, steps)
+  claim have_right_reps(peers)
+
+  if repetitions.puts_in_order(spread, steps) {
+    peers_are_in_order(peers, steps, spread)
+  } else {
+    prove every reps: Spread {
+      if repetitions.puts_in_order(reps, peers.map(week => week.step)) {
+        repetitions.puts_in_order(reps, steps)
       }
     }
+
+    peers_are_told_apart(peers, steps, spread)
+  }
+}
+
+proof fn week_is_right(week: Week, weeks: [Week], spreads: Map<Weight, Spread>) {
+  require are_spreads_of(spreads, weeks), every other in weeks { has_its_reps(other, spreads) }
+  require weeks.has(week), week.work is not none
+  claim have_right_reps(peers_of(week, weeks))
+
+  if week.work is some(work) and spreads.get(work.loading.total) is some(spread) {
+    steps = repetitions.with_sets(steps_at(weeks, work.loading.total), week.step.sets)
+    prove repetitions.is_right_for(spread, steps)
+    peers_are_right(peers_of(week, weeks), steps, spread)
+  }
+}
+
+proof fn rules_hold(weeks: [Week], spreads: Map<Weight, Spread>) {
+  require are_spreads_of(spreads, weeks), every week in weeks { has_its_reps(week, spreads) }
+  claim keeps_rules_of_reps(weeks)
+
+  prove every week in weeks {
+    if week.work is not none { have_right_reps(peers_of(week, weeks)) }
+  } by {
+    week_is_right(week, weeks, spreads)
   }
 }

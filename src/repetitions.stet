@@ -241,6 +241,7 @@ fn layers_for(stages: [Stage]) -> List<List<Choice>> {
 
   var layers: List<List<Choice>> = [[Choice { reps: 0, cost: Cost {}, previous: 0 }]]
   for at, stage in stages {
+    // Each layer has the cheapest way to each option that can be reached.
     invariant layers.size == at + 1 and are_layers(layers, stages)
 
     var choices = follow(layers[at], stage.options, stage.may_tie)
@@ -299,7 +300,6 @@ fn reps_apart(slots: [Slot]) -> (List<Count>, Cost) {
     may_tie: can_tie(slots, at),
   })
 
-  prove are_near_plan(stages, slots)
   proof plan_fits(stages, slots)
   prove not has_no_way(stages)  // So the panic below never happens.
   (reps, cost) = search(stages) else panic("the plan's own reps always fit")
@@ -320,6 +320,7 @@ fn can_rise(slots: [Slot]) -> Bool {
 
   var fewest = 0
   for at, slot in slots {
+    // Giving each slot the fewest that it can have leaves the most room for the rest.
     invariant fewest == fewest_reps(slots, at) and has_room(slots, at)
 
     if fewest >= slot.max_reps { return false }
@@ -349,7 +350,9 @@ fn rising_reps(slots: [Slot]) -> List<Count> {
   stages = List.filled_by(slots.size, at => {
     slot = slots[at]
     allowed = starts.filter(start => slot.min_reps - at <= start <= slot.max_reps - at)
-    Stage { slot, options: allowed.map(start => start + at), may_tie: false }
+    options: List<Count> = allowed.map(start => start + at)
+    prove allowed.strictly_sorted((a, b) => a < b)  // So the options rise too.
+    Stage { slot, options, may_tie: false }
   })
 
   prove has_starts(starts, slots, slots.size)
@@ -375,11 +378,7 @@ fn set_reps(edit found: Spread, slots: [Slot], reps: [Count]) {
     slots.any(slot => slot.workout == workout) or found.get(workout) == (old found).get(workout)
   }
 
-  for at, slot in slots {
-    invariant every i in 0..at { found.get(slots[i].workout) == reps[i] }
-
-    found[slot.workout] = reps[at]
-  }
+  for at, slot in slots { found[slot.workout] = reps[at] }
 }
 
 // Chooses the repetitions for `slots`, which have the same sets.
@@ -391,7 +390,6 @@ fn settle(edit found: Spread, slots: [Slot]) {
   }
 
   ranked = by_percent(slots)
-  proof sorting_ranks(ranked, slots)
   if can_rise(ranked) {
     reps = rising_reps(ranked)
     set_reps(edit found, ranked, reps)

@@ -62,7 +62,6 @@ proof fn is_taken(reps: [Int], stages: [Stage], slots: [Slot], at: Size, wanted:
     nearer = if wanted < reps[at] { reps[at] - 1 } else { reps[at] + 1 }
     is_in_reach(reps.with_item_at(at, nearer), stages, slots)
     nearer_is_cheaper(reps, stages, at, nearer, slots.size)
-    is_no_cheaper(reps.with_item_at(at, nearer), reps, stages)
   }
 }
 
@@ -81,7 +80,6 @@ proof fn plan_fits(stages: [Stage], slots: [Slot]) {
   claim not has_no_way(stages)
 
   is_in_reach(slots.map(slot => slot.workout.reps), stages, slots)
-  has_way(slots.map(slot => slot.workout.reps), stages)
 }
 
 // Whether `rival` is allowed, and has no tie that `reps` doesn't have.

@@ -17,20 +17,6 @@ spec fn is_passed(
     or (is_wasted(load, next, percent, best) and not is_held_down(next, percent, series, best))
 }
 
-proof fn stays_passed(
-  pick: Int,
-  low: Percent,
-  high: Percent,
-  series: [List<Step>],
-  best: Weight,
-  loadings: [Loading],
-) {
-  require low <= high, is_passed(pick, low, series, best, loadings)
-  claim is_passed(pick, high, series, best, loadings)
-
-  prove best.units * low.units <= best.units * high.units
-}
-
 // If the next load is no nearer or can't be had, the same goes for all the later ones.
 proof fn stops_heavy_enough(
   pick: Size,
@@ -62,6 +48,8 @@ spec fn lightest_picks_rise(levels: [Level]) -> Bool {
     and every at in 1..levels.size { levels[at - 1].picks[0] <= levels[at].picks[0] }
 }
 
+// A load that one percentage passes, a higher one does too: it's further under, the next load is
+// nearer still, and fewer weeks can hold it down.
 proof fn lightest_picks_follow_percents(
   levels: [Level],
   percents: [Percent],
@@ -75,12 +63,6 @@ proof fn lightest_picks_follow_percents(
   }
 
   claim lightest_picks_rise(levels)
-
-  prove every at in 1..levels.size {
-    if levels[at].picks[0] < levels[at - 1].picks[0] { false }
-  } by {
-    stays_passed(levels[at].picks[0], percents[at - 1], percents[at], series, best, loadings)
-  }
 }
 
 // One of these ways to round the first `count` levels leaves room for the next level, if any.

@@ -12,11 +12,6 @@ spec fn have_same_slots(ranked: [Slot], slots: [Slot]) -> Bool {
   (every slot in slots { ranked.has(slot) }) and every slot in ranked { slots.has(slot) }
 }
 
-proof fn sorting_ranks(ranked: [Slot], slots: [Slot]) {
-  require are_sorted(slots), have_same_sets(slots), ranked == by_percent(slots)
-  claim are_ranked(ranked) and have_same_slots(ranked, slots)
-}
-
 // The fewest that the last of the first `count` slots can have, if they rise.
 spec fn fewest_reps(slots: [Slot], count: Int) -> Int {
   if count <= 0 or count > slots.size { return 0 }
@@ -102,10 +97,7 @@ proof fn is_pushed(reps: [Int], stages: [Stage], at: Size) {
 
   claim reps[at] == planned
 
-  if reps[at] != planned {
-    nearer_is_cheaper(reps, stages, at, planned, stages.size)
-    is_no_cheaper(reps.with_item_at(at, planned), reps, stages)
-  }
+  if reps[at] != planned { nearer_is_cheaper(reps, stages, at, planned, stages.size) }
 }
 
 proof fn cheapest_is_pushed(reps: [Int], stages: [Stage], slots: [Slot]) {
@@ -122,22 +114,13 @@ proof fn cheapest_is_pushed(reps: [Int], stages: [Stage], slots: [Slot]) {
   }
 }
 
-proof fn rises_throughout(reps: [Int], slots: [Slot]) {
-  require rises_within_limits(reps, slots)
-  claim every j in 0..slots.size {
-    every i in 0..j { reps[i] < reps[j] }
-  }
-}
-
 proof fn settles_in_order(reps: Spread, list: [Int], ranked: [Slot], slots: [Slot]) {
   require are_ranked(ranked), have_same_slots(ranked, slots)
   require rises_within_limits(list, ranked), moves_only_if_pushed(list, ranked)
   require every at, slot in ranked { slot.reps_in(reps) == list[at] }
   claim is_settled(reps, slots)
 
-  rises_throughout(list, ranked)
   prove orders(reps, ranked) and moves_only_for_order(reps, ranked)
-  prove orders(reps, slots) and moves_only_for_order(reps, slots)
 }
 
 proof fn no_room_for_order(ranked: [Slot], slots: [Slot]) {

@@ -193,19 +193,10 @@ proof fn steps_are_right(reps: Spread, slots: [Slot], steps: [Step]) {
 
   if has_no_order(slots) {
     steps_are_told_apart(reps, slots, steps)
-    prove every rival: Spread { not puts_in_order(rival, steps) } by {
-      order_alike(rival, slots, steps)
-    }
+    prove every rival: Spread { not puts_in_order(rival, steps) }
   } else {
     order_alike(reps, slots, steps)
   }
-}
-
-proof fn group_stands_for(group: [Slot], slots: [Slot], steps: [Step], sets: Count) {
-  require stand_for(slots, steps)
-  require every slot in slots { slot.workout.sets != sets or group.has(slot) }
-  require every slot in group { slot.workout.sets == sets and slots.has(slot) }
-  claim stand_for(group, with_sets(steps, sets))
 }
 
 // Workouts with different sets have nothing to do with each other.
@@ -228,7 +219,6 @@ proof fn all_sets_settled(
   claim is_spread(reps, steps)
 
   prove every sets, group in groups { is_right_for(reps, with_sets(steps, sets)) } by {
-    group_stands_for(group, slots, steps, sets)
     steps_are_right(reps, group, with_sets(steps, sets))
   }
 }

@@ -96,8 +96,6 @@ proof fn peers_are_in_order(peers: [Week], steps: [Step], spread: Spread) {
   require are_peers(peers, steps, spread), repetitions.puts_in_order(spread, steps)
   require repetitions.changes_only_for_order(spread, steps)
   claim can_be_in_order(peers) and are_in_order(peers) and changes_reps_only_for_order(peers)
-
-  prove repetitions.puts_in_order(spread, peers.map(week => week.step))
 }
 
 proof fn peers_are_right(peers: [Week], steps: [Step], spread: Spread) {
@@ -124,7 +122,6 @@ proof fn week_is_right(week: Week, weeks: [Week], spreads: Map<Weight, Spread>) 
 
   if week.work is some(work) and spreads.get(work.loading.total) is some(spread) {
     steps = repetitions.with_sets(steps_at(weeks, work.loading.total), week.step.sets)
-    prove repetitions.is_right_for(spread, steps)
     peers_are_right(peers_of(week, weeks), steps, spread)
   }
 }

@@ -41,15 +41,11 @@ spec fn is_cheapest(reps: [Int], stages: [Stage]) -> Bool {
 proof fn has_way(reps: [Int], stages: [Stage]) {
   require is_way(reps, stages)
   claim not has_no_way(stages)
-
-  prove is_way(Rival { reps }.reps, stages)
 }
 
 proof fn is_no_cheaper(other: [Int], reps: [Int], stages: [Stage]) {
   require is_way(other, stages), is_cheapest(reps, stages)
   claim price(reps, stages, stages.size).is_at_most(price(other, stages, stages.size))
-
-  prove is_way(Rival { reps: other }.reps, stages)
 }
 
 // A Cost whose numbers have no limit.
@@ -213,8 +209,6 @@ proof fn is_matched(reps: [Int], layers: [List<Choice>], stages: [Stage], count:
   if count > 0 {
     is_matched(reps, layers, stages, count - 1)
     prove is_layer(layers[count], layers[count - 1], stages[count - 1])
-    prove stages[count - 1].offers(reps[count - 1])
-    prove may_follow(last_of(reps, count - 1), reps[count - 1], stages[count - 1].may_tie)
   }
 }
 

@@ -59,6 +59,12 @@ those rules, it takes the one with:
 3. the most different loads in each series; then
 4. the least total distance from the targets; then the lightest loads.
 
+The weeks of a series that share a load and a number of sets are then put *in order*, so that a
+higher percentage has more repetitions: if 70% for 8 and 72.5% for 7 both get 55, they become 8 and
+9. If the coach's limits can't put all of those weeks in order, repetitions change only to keep them
+from being identical, and a week that's left with fewer than a lower percentage is marked "easier
+than week N".
+
 ## What's proved and what's tested
 The rules are in NOTES.md. **Proved,** of every card that's worked out for printing:
 - It's for the gym that the client's rows name. It has a section for each progression, with each of
@@ -67,20 +73,27 @@ The rules are in NOTES.md. **Proved,** of every card that's worked out for print
   to the load.
 - No load is over the coach's allowed overshoot. Of all that the gym can build, it's the nearest
   below the target or the nearest above.
+- A load is more than 10% under its target only if each nearer one that the gym can build is over
+  the overshoot of that week, or of one with the same or a higher percentage on that lift and bar.
 - Among the weeks of a lift that have a load on one kind of bar, in any of its series, none is
   lighter than one with a lower percentage, and equal percentages get the same load.
 - A week has no load only if every empty bar of its kind is over its limit, and a lift has none only
   if the client has no best for it or the gym has no bar of that kind.
-- Repetitions stay within the coach's limits, and keep the plan's order at each load in a series.
-  They change only in a week that would otherwise be identical to one that was meant to differ.
-- Given their loads, two weeks of a series are identical only if telling them apart by repetitions
-  would break a limit or that order, make two other weeks identical, or separate two weeks that were
-  planned with the same percentage, sets and repetitions.
+- Repetitions stay within the coach's limits, and weeks of a series that were planned with the same
+  percentage, sets and repetitions get as many.
+- The weeks of a series with one load and number of sets are in order if any such repetitions would
+  put them in order. So only where none would is a week easier than a lower percentage among them.
+  In order, a week changes only if its planned repetitions would be out of order with another week.
+- Where they can't be in order, they keep the plan's order of repetitions, and change only in a week
+  that would otherwise be identical to one that was meant to differ. Two of them are identical only
+  if telling them apart by repetitions would break a limit or that order, make two other weeks
+  identical, or separate two weeks that were planned alike.
 
 It's also proved that the loads found for a kind of bar, which `loads` lists, are exactly those up
 to 10,000 that can be built, each once; that the searches for loads and repetitions never come up
 empty; and that the notes for a week include "identical to week N" just when it's identical to one
-that was meant to differ, and N is such a week. The longer proofs are in src/proofs/.
+that was meant to differ, and "easier than week N" just when it has fewer repetitions than a lower
+percentage of its series, load and sets, and N is such a week. The longer proofs are in src/proofs/.
 
 The proofs start from the gyms, bests and plan as they were read, and stop before a card or a note
 becomes text. They cover runs that finish: an overflow, a bad index or a failed lookup is **checked
@@ -91,14 +104,16 @@ at run time,** and would stop the program.
   it rounds". They're compared with every possible card for up to 5 weeks in up to 3 series, with
   drawn bests, percentages and loads, and with every choice of loads for up to 14 weeks in one.
 - Which weeks' repetitions change, and by how many, which is compared with the same cards.
+- That a note names the first such week, and the order of the notes.
 - Which bar and plates make a load, which is compared with every combination for small drawn gyms.
 - Reading the files, finding a client's best for a lift, printing a card for each client, the text
   of each column and the exit codes 0, 1 and 2. Drawn files go through the whole program, and every
   cell of the printed tables is checked.
 
-A script also checks the plates, overshoot, order of loads and limits on repetitions on the printed
-cards of 300 clients with six lifts for 52 weeks, which the program makes in under a second. The
-time grows with the cube of the number of percentages that a lift, in all its series, has between
-two loads that the overshoot allows. With every percentage different and loads 10 apart, 52 weeks
-took 6 seconds for that many clients and lifts. For one client and lift, 365 took a second and 1,000
-took 25 seconds. Wide limits on repetitions take longer.
+A script also checks the plates, overshoot, limit on going under, order of loads, limits and order of
+repetitions, and "easier" notes on the printed cards of 300 clients with six lifts for 52 weeks,
+which the program makes in under a second. The time grows with the cube of the number of percentages
+that a lift, in all its series, has between two loads that the overshoot allows. With every
+percentage different and loads 10 apart, 52 weeks took 6 seconds for that many clients and lifts.
+For one client and lift, 365 took a second and 1,000 took 25 seconds. Wide limits on repetitions can
+take longer.

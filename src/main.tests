@@ -415,6 +415,16 @@ test "the extremes of every number fit" with scenarios {
   })
 }
 
+test "a week may gain nearly all the repetitions that a number holds" with scenarios {
+  most = Int.max_value()
+  plan_rows = "A,,,1,60,3,{most},1,{most},\nA,,,2,61,3,1,1,{most},\nA,,,3,62,3,1,1,{most},"
+  with_tool(() => {
+    result = run_cards(plan_rows, "Ana,Home,A,100")
+    expect result.exit_code == 0
+    expect result.stdout.contains("+{(most - 1).with_commas()} reps; same load as week 1")
+  })
+}
+
 test "a single gym needs no name" with scenarios {
   with_tool(() => {
     write_file("gyms.csv", "item,weight,count\nbar,20,1\n")

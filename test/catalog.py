@@ -49,9 +49,38 @@ def plates_on_one_end(text):
     return plates
 
 
-def check_table(rows, steps, best, plates):
+def buildable(plates):
+    totals = set(BARS)
+    for size, count in plates.items():
+        totals = {total + 2 * pairs * size for total in totals for pairs in range(count // 2 + 1)}
+    return sorted(totals)
+
+
+def check_not_far_under(load, percent, steps, best, totals):
+    target = best * percent / 100
+    above = next((total for total in totals if total > target), None)
+    if load * 10 < target * 9 and above is not None and above - target < target - load:
+        limits = [best * other * (100 + over) / 10000 for other, _, over in steps if other >= percent]
+        assert above > min(limits), (load, target)
+
+
+def check_order(weeks):
+    """Each of the weeks of one load is (percent, planned, reps, row)."""
+    fewest, can_be_in_order = 0, True
+    for _, planned in sorted({week[:2] for week in weeks}):
+        fewest = max(fewest + 1, planned - 1)
+        can_be_in_order &= fewest <= planned + 2
+
+    for percent, planned, reps, row in weeks:
+        is_easier = any(other[0] < percent and other[2] > reps for other in weeks)
+        assert ("easier than week" in row) == is_easier, row
+        if can_be_in_order:
+            assert all((other[:2] < (percent, planned)) == (other[2] < reps) for other in weeks), row
+
+
+def check_table(rows, steps, best, plates, totals):
     assert len(rows) == WEEKS
-    loads = []
+    loads, by_load = [], {}
     for week, (row, (percent, planned, overshoot)) in enumerate(zip(rows, steps), 1):
         number, _, _, load, reps, bar, each_end = re.split(r"  +", row.strip())[:7]
         load, one_end = Decimal(load), plates_on_one_end(each_end)
@@ -60,8 +89,14 @@ def check_table(rows, steps, best, plates):
         assert all(2 * count <= plates[size] for size, count in one_end.items()), row
         assert load == int(bar) + 2 * sum(size * count for size, count in one_end.items()), row
         assert load <= best * percent / 100 * (100 + overshoot) / 100, row
-        assert planned - 1 <= int(reps.removeprefix("3x")) <= planned + 2, row
+        reps = int(reps.removeprefix("3x"))
+        assert planned - 1 <= reps <= planned + 2, row
+        check_not_far_under(load, percent, steps, best, totals)
         loads.append((percent, load))
+        by_load.setdefault(load, []).append((percent, planned, reps, row))
+
+    for weeks in by_load.values():
+        check_order(weeks)
 
     loads.sort()
     for (percent, load), (next_percent, next_load) in zip(loads, loads[1:]):
@@ -72,6 +107,8 @@ command = [os.environ["PROGRAM"], "cards", "plan.csv", "clients.csv", "gyms.csv"
 printed = subprocess.run(command, check=True, stdout=subprocess.PIPE, text=True).stdout
 tables = re.findall(r"^Week .*\n((?:.+\n)+)", printed, re.MULTILINE)
 assert len(tables) == CLIENTS * LIFTS
+totals = [buildable(plates) for plates in stock]
 for at, table in enumerate(tables):
     client, lift = divmod(at, LIFTS)
-    check_table(table.splitlines(), plan[lift], bests[client][lift], stock[client % GYMS])
+    gym = client % GYMS
+    check_table(table.splitlines(), plan[lift], bests[client][lift], stock[gym], totals[gym])

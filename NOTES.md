@@ -17,6 +17,10 @@ None.
 7. I'm never more than 10% under my target when a nearer load can be had.
 8. A week that was meant to be heavier has fewer repetitions at the same load and sets only if my
    coach's limits can't put those weeks in order, and then my card says so.
+9. My sessions show each row of the plan once, just as my card has it.
+10. A warm-up is lighter than its row, heavier than that row's earlier warm-ups, buildable in my
+    gym, and, except for `bar`, never over its percentage.
+11. Following the changes leaves exactly the plates shown.
 
 ## Other rules
 - Overshoot is a percentage of the week's target, and 0 if it's blank.
@@ -55,6 +59,25 @@ None.
   the first of those. "Far from target" comes last.
 - A lift that a client has no best for, or their gym no bar for, has a line that says so, and the exit
   code is 1. A best for a lift that isn't in the plan is ignored.
+- Repetitions that end in `+` are rounded and compared as that number, so 5 and 5+ can be identical
+  or planned alike. Each week keeps its own sign. Limits and warm-ups can't have one.
+- Days and warm-ups never change a card.
+- Sessions go by week and then day, and a session's rows keep the plan file's order.
+- In a session, a row with no load has its planned repetitions, the reason, and no warm-ups.
+- `--week` prints one week as it's rounded with the whole plan, so a note may name a week that isn't
+  printed. Only printed rows count for the exit code, and a week that isn't in the plan exits with 2.
+- A warm-up is one set with no notes, named for the lift without its series. It's on its row's own
+  bar, with the fewest plates that make its load, and then the biggest.
+- A warm-up's candidates are the loads of that bar, empty or not, that are at or under its percentage
+  of the row's rounded load, and heavier than the row's earlier warm-ups. Of those at most 10 points
+  under, it takes the one with the fewest plates, and then the heaviest. If none is that near it
+  takes the heaviest, and with no candidate it's left out. `bar` is left out if the row is the empty
+  bar.
+- A warm-up's percentages rise, are above 0 and under 100, and may end in `%` like any other. `bar`,
+  in any case, can only come first.
+- Plates sit heaviest inside, and a change moves as few as it can, from the outside. A line goes on
+  from the session's previous line with a load if that has the same lift, kind of bar and bar weight,
+  in any series. Otherwise it starts from an empty bar, and nothing is said of unloading the last.
 - Names and headings match whatever their case.
 - These are refused, with the file and line: an unknown column, a file with no rows, a gym's plate
   weight listed twice, a progression that repeats a week or changes its bar, a client's lift listed

@@ -38,10 +38,16 @@ pub fn steps(edit rng: Rng) -> List<Step> {
       overshoot: Hundredths.units(rng.below(2) * number(edit rng, 1_000, 250)),
       sets: 3 + rng.below(4) / 3,
       reps,
+      or_more: rng.below(4) == 0,
       min_reps: reps - rng.below(3),
       max_reps: reps + rng.below(4),
     })
   }
 
   found
+}
+
+// What follows the step's repetitions, in the plan and in print.
+pub fn sign(step: Step) -> Str {
+  if step.or_more { "+" } else { "" }
 }

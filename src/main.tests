@@ -382,6 +382,29 @@ test "a week is easier only than one of its series and sets, and may be identica
   expect_cards(plan_rows, "Ana,Squat,80\nAna,Bench,80", garage, stdout)
 }
 
+test "a + stays on its week, and doesn't tell weeks apart" with scenarios {
+  plan_rows = """
+    Squat,,1,70,3,5,4,7,
+    Squat,,2,72.5,3,5+,4,7,
+    Squat,,3,75,3,5,,,
+    Squat,,4,77.5,3,5+,,,
+    Squat,,5,70,3,5+,4,7,
+    """
+  stdout = """
+    Ana
+    ===
+    Squat, best 80
+    Week   Plan  Target  Load  Reps  Bar  Each end      Off by      Notes
+       1    70%      56    55   3x5   20  10 + 5 + 2.5  -1 (-1.7%)
+       2  72.5%      58    55  3x6+   20  10 + 5 + 2.5  -3 (-5.1%)  +1 rep; same load as week 1; far from target
+       3    75%      60    60   3x5   20  20            0           identical to week 4
+       4  77.5%      62    60  3x5+   20  20            -2 (-3.2%)  identical to week 3
+       5    70%      56    55  3x5+   20  10 + 5 + 2.5  -1 (-1.7%)
+
+    """
+  expect_cards(plan_rows, "Ana,Squat,80", garage, stdout)
+}
+
 test "--client prints one card" with scenarios {
   plan_rows = "Press,,,1,50,3,5,,,"
   both = "Ana,Home,Press,80\nBo,Shed,Press,50"
@@ -472,7 +495,8 @@ fn DrawnClient.rows(self) -> List<Text> {
 fn DrawnSeries.rows(self) -> List<Text> {
   @steps.map(step => {
     limits = "{step.min_reps},{step.max_reps},{step.overshoot}"
-    "{@lift},{@series},{@bar},{step.week},{step.percent},{step.sets},{step.reps},{limits}"
+    reps = "{step.reps}{drawn.sign(step)}"
+    "{@lift},{@series},{@bar},{step.week},{step.percent},{step.sets},{reps},{limits}"
   })
 }
 

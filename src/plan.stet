@@ -12,6 +12,7 @@ pub data Step {
   overshoot: Percent = 0,  // of the target, and not of the best
   sets: Count,
   reps: Count,
+  or_more: Bool = false,  // The repetitions are printed with a +, which changes nothing else.
   min_reps: Count,
   max_reps: Count,
 } where min_reps <= reps <= max_reps
@@ -37,6 +38,8 @@ pub fn Step.allows(self, load: Weight, best: Weight) -> Bool {
   weights.precise(load).units * 10_000 <= @target(best).units * (10_000 + @overshoot.units)
 }
 
+fn parse_count(text: Str) -> Count? { Count.of(try text.to_int()) }
+
 fn read_step(row: Row) -> Step {
   week = row.whole_number("week", 1)
   percent = row.percent("percent")
@@ -44,13 +47,16 @@ fn read_step(row: Row) -> Step {
   overshoot = if row.has("overshoot_percent") { row.percent("overshoot_percent") } else { 0 }
 
   sets = row.whole_number("sets", 1)
-  reps = row.whole_number("reps", 1)
+  reps_cell = row.text("reps")
+  or_more = reps_cell.ends_with("+")
+  reps = parse_count(reps_cell.trim_suffix("+"))
+    else fail row.unexpected("reps", "a whole number from 1 up")
   min_reps = if row.has("min_reps") { row.whole_number("min_reps", 1) } else { reps }
   max_reps = if row.has("max_reps") { row.whole_number("max_reps", 1) } else { reps }
   if min_reps > reps { fail row.mistake("min_reps is more than reps") }
   if max_reps < reps { fail row.mistake("max_reps is less than reps") }
 
-  Step { week, percent, overshoot, sets, reps, min_reps, max_reps }
+  Step { week, percent, overshoot, sets, reps, or_more, min_reps, max_reps }
 }
 
 pub fn read(text: Str) -> List<Progression> {

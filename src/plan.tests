@@ -18,6 +18,11 @@ test "each series of a lift is a progression, and blank limits allow nothing" {
   expect light.series == "light" and light.bar == "safety" and light.steps.size == 1
 }
 
+test "repetitions that end in + are that number, and so are their blank limits" {
+  step = read(headings + "Squat,,,2,75,3,5+,,,")[0].steps[0]
+  expect step.or_more and (step.reps, step.min_reps, step.max_reps) == (5, 5, 5)
+}
+
 test "a load may reach the overshoot limit, and not pass it" {
   step = Step { week: 1, percent: 80, overshoot: 2.5, sets: 1, reps: 1, min_reps: 1, max_reps: 1 }
   expect step.allows(82, 100)
@@ -31,7 +36,11 @@ test "refuses a row that contradicts itself or the plan" {
     ("Squat,,,2,75,3,5,6,,", "min_reps is more than reps"),
     ("Squat,,,2,75,3,5,,4,", "max_reps is less than reps"),
     ("Squat,,,2,0,3,5,,,", "percent must be above 0, not \"0\""),
-    ("Squat,,,2,75,3,5+,,,", "reps must be a whole number from 1 up, not \"5+\""),
+    ("Squat,,,2,75,3,5++,,,", "reps must be a whole number from 1 up, not \"5++\""),
+    ("Squat,,,2,75,3,0+,,,", "reps must be a whole number from 1 up, not \"0+\""),
+    ("Squat,,,2,75,3,+,,,", "reps must be a whole number from 1 up, not \"+\""),
+    ("Squat,,,2,75,3,5+,,7+,", "max_reps must be a whole number from 1 up, not \"7+\""),
+    ("Squat,,,2,75,3,5+,,4,", "max_reps is less than reps"),
     (
       "Squat,,,2,75,3,5,,,-1",
       "overshoot_percent must be a percentage from 0 to 1000, with at most 2 decimals, not \"-1\"",

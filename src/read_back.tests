@@ -1,5 +1,6 @@
 // Reads a printed table of weeks back, and checks every cell against the plan and the gym. It
 // shares only types with the program.
+import ./drawn { sign }
 import ./loading { Plates }
 import ./plan { Step }
 import ./weights { Amount, Precise, Weight }
@@ -149,10 +150,12 @@ pub fn Source.expect_table(self, table: [Str]) -> Bool {
     expect Precise.read(cells[2]) == Precise.units(@target(step))
 
     if @bars.any(bar => @allows(step, bar)) {
-      reps = cells[4].strip_prefix("{step.sets}x") else panic("{cells[4]} has the wrong sets")
+      reps = cells[4].strip_prefix("{step.sets}x")?.strip_suffix(sign(step))
+        else panic("{cells[4]} has the wrong sets or sign")
       lines.push(Line { step, load: amount(cells[3]), reps: whole(reps), cells })
     } else {
-      expect cells[3..].join("|") == "none|{step.sets}x{step.reps}|the empty bar is too heavy"
+      expect cells[3..].join("|")
+        == "none|{step.sets}x{step.reps}{sign(step)}|the empty bar is too heavy"
     }
   }
 

@@ -4,7 +4,7 @@ import unicode
 import ./cards { Card, Section }
 import ./gyms { Gym }
 import ./loading { Loading, Plates }
-import ./plan { Step }
+import ./plan { Count, Step }
 import ./repetitions { workout_of }
 import ./rounding { Week, Work }
 import ./weights { Precise, Weight, show, show_precise }
@@ -128,6 +128,10 @@ fn notes(step: Step, work: Work, best: Weight, weeks: [Week]) -> List<Note> {
   found
 }
 
+fn reps_text(step: Step, reps: Count) -> Text {
+  "{step.sets}x{reps}{if step.or_more { "+" } else { "" }}"
+}
+
 fn week_row(week: Week, best: Weight, weeks: [Week]) -> List<Text> {
   step = week.step
   target = step.target(best)
@@ -139,11 +143,11 @@ fn week_row(week: Week, best: Weight, weeks: [Week]) -> List<Text> {
 
   work = week.work
     else return planned
-      + ["none", "{step.sets}x{step.reps}", "", "", "", "the empty bar is too heavy"]
+      + ["none", reps_text(step, step.reps), "", "", "", "the empty bar is too heavy"]
 
   planned + [
     show(work.loading.total),
-    "{step.sets}x{work.reps}",
+    reps_text(step, work.reps),
     show(work.loading.bar),
     each_end_text(work.loading),
     deviation_text(work.loading.total, target),

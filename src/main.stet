@@ -3,10 +3,11 @@ import cli
 import io
 import system
 import ./cards { Rack }
-import ./clients
-import ./gyms
-import ./plan
+import ./clients { Client }
+import ./gyms { Gym }
+import ./plan { Plan }
 import ./report
+import ./sessions
 import ./sheet { Mistake, is_same_name }
 
 // Rounds a training plan's percentages to weights that a gym's plates can make.
@@ -15,23 +16,30 @@ data Options { command: Command }
 type Command =
   // print each client's card
   | cards(plan: cli.File, clients: cli.File, gyms: cli.File, CardOptions)
+  // print each client's sessions, as they're lifted
+  | sessions(plan: cli.File, clients: cli.File, gyms: cli.File, SessionOptions)
   | loads(gyms: cli.File)  // list every load that each gym can build
 
 data CardOptions {
   client: Text?,  // print only this client's card
 }
 
+data SessionOptions {
+  client: Text?,  // print only this client's sessions
+}
+
 Options is cli.Cli { command as "COMMAND" }
 CardOptions is cli.Cli { client as "--client NAME" }
+SessionOptions is cli.Cli { client as "--client NAME" }
 
 // Whatever is laid out as a card is right for the plan, for one of the clients and for their own
 // gym.
 claim before report.card(shown) {
-  any plan.read(_) returned progressions {
+  any plan.read(_) returned whole {
     any clients.read(_, inventory) returned listed {
       gyms.read returned inventory and any client in listed {
         client.gym < inventory.size
-          and cards.is_card_for(shown, progressions, client, inventory[client.gym])
+          and cards.is_card_for(shown, whole.progressions, client, inventory[client.gym])
       }
     }
   }
@@ -58,13 +66,15 @@ fn print_loads(gyms_file: cli.File) -> u8 {
   0
 }
 
-fn print_cards(
+data Inputs { plan: Plan, inventory: List<Gym>, chosen: List<Client> }
+
+fn read_inputs(
   plan_file: cli.File,
   clients_file: cli.File,
   gyms_file: cli.File,
   only: Text?,
-) -> u8 {
-  progressions = read_sheet(plan_file, text => plan.read(text))
+) -> Inputs {
+  whole = read_sheet(plan_file, text => plan.read(text))
   inventory = read_sheet(gyms_file, text => gyms.read(text))
   var chosen = read_sheet(clients_file, text => clients.read(text, inventory))
   if only is some(name) {
@@ -74,14 +84,21 @@ fn print_cards(
     }
   }
 
-  racks = inventory.map(gym => Rack(gym))
+  Inputs { plan: whole, inventory, chosen }
+}
+
+// What's printed for one client. It's complete if all that it shows has a load.
+data Page { text: Text, is_complete: Bool }
+
+// Returns the exit code.
+fn print_pages(chosen: [Client], page_for: fn(Client) -> Page) -> u8 {
   var incomplete = List<Text>()
   io.with_stdout(add => {
     for at, client in chosen {
-      card = cards.card(progressions, client, racks)
-      if not card.is_complete() { incomplete.push(client.name) }
+      page = page_for(client)
+      if not page.is_complete { incomplete.push(client.name) }
       if at > 0 { add("\n") }
-      add(report.card(card))
+      add(page.text)
     }
   })
 
@@ -92,11 +109,34 @@ fn print_cards(
   if incomplete.is_empty() { 0 } else { 1 }
 }
 
+fn print_cards(inputs: Inputs) -> u8 {
+  racks = inputs.inventory.map(gym => Rack(gym))
+  print_pages(inputs.chosen, client => {
+    card = cards.card(inputs.plan.progressions, client, racks)
+    Page { text: report.card(card), is_complete: card.is_complete() }
+  })
+}
+
+fn print_sessions(inputs: Inputs) -> u8 {
+  racks = inputs.inventory.map(gym => Rack(gym))
+  print_pages(inputs.chosen, client => {
+    card = cards.card(inputs.plan.progressions, client, racks)
+    arranged = sessions.arrange(inputs.plan.entries, card)
+    Page {
+      text: report.session_sheet(card, arranged),
+      is_complete: arranged.all(session => session.is_complete()),
+    }
+  })
+}
+
 fn main() -> u8 {
   options = cli.read<Options>("loadable") catch e { return cli.report(e) }
   match options.command {
     :cards(plan_file, clients_file, gyms_file, card_options) => {
-      print_cards(plan_file, clients_file, gyms_file, card_options.client)
+      print_cards(read_inputs(plan_file, clients_file, gyms_file, card_options.client))
+    }
+    :sessions(plan_file, clients_file, gyms_file, session_options) => {
+      print_sessions(read_inputs(plan_file, clients_file, gyms_file, session_options.client))
     }
     :loads(gyms_file) => print_loads(gyms_file)
   } catch e {

@@ -21,6 +21,17 @@ pub data Step {
 // and its back-off sets.
 pub data Progression { lift: Text, series: Text, bar: Text, steps: List<Step> = [] }
 
+// A row of the plan's file. Cards are worked out from the progressions alone, so what only a
+// session needs is kept here.
+pub data Entry {
+  progression: Size,  // its position in the plan
+  step: Step,
+  day: Count,
+}
+
+// The entries are in the file's order.
+pub data Plan { progressions: List<Progression>, entries: List<Entry> }
+
 // A lift on one kind of bar. All of its series are rounded together.
 pub data Exercise { lift_key: Text, bar: Text }
 
@@ -59,18 +70,20 @@ fn read_step(row: Row) -> Step {
   Step { week, percent, overshoot, sets, reps, or_more, min_reps, max_reps }
 }
 
-pub fn read(text: Str) -> List<Progression> {
+pub fn read(text: Str) -> Plan {
   required = ["lift", "week", "percent", "sets", "reps"]
-  optional = ["min_reps", "max_reps", "overshoot_percent", "series", "bar"]
-  var progressions = Map<(Text, Text), Progression>()
+  optional = ["min_reps", "max_reps", "overshoot_percent", "series", "bar", "day"]
+  var progressions = Map<(Text, Text), Progression>(), entries = List<Entry>()
   for row in sheet.rows(text, required, optional) {
     lift = row.text("lift")
     series = row.text_or("series", "")
     bar = read_bar_kind(row, "bar")
     step = read_step(row)
+    day = if row.has("day") { row.whole_number("day", 1) } else { 1 }
 
     key = (unicode.name_key(lift), unicode.name_key(series))
-    edit progression = progressions.get_or_insert(key, Progression { lift, series, bar })
+    at = progressions.position_or_insert(key, Progression { lift, series, bar })
+    edit progression = progressions.value_at(at)
     if bar != progression.bar {
       fail row.mistake("{lift} changes its bar from \"{progression.bar}\" to \"{bar}\"")
     }
@@ -80,7 +93,8 @@ pub fn read(text: Str) -> List<Progression> {
     }
 
     progression.steps.push(step)
+    entries.push(Entry { progression: at, step, day })
   }
 
-  progressions.values()
+  Plan { progressions: progressions.values(), entries }
 }

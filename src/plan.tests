@@ -4,7 +4,7 @@ const headings = "lift,series,bar,week,percent,sets,reps,min_reps,max_reps,overs
 
 test "each series of a lift is a progression, and blank limits allow nothing" {
   rows = "Squat,,,1,70%,3,5,,,\nSquat,light,Safety,1,50,2,8,,,\nsquat,,,2,72.5,3,5,4,6,2.5"
-  [heavy, light] = read(headings + rows) else panic("there are two")
+  [heavy, light] = read(headings + rows).progressions else panic("there are two")
   expect heavy == Progression {
     lift: "Squat",
     series: "",
@@ -19,7 +19,7 @@ test "each series of a lift is a progression, and blank limits allow nothing" {
 }
 
 test "repetitions that end in + are that number, and so are their blank limits" {
-  step = read(headings + "Squat,,,2,75,3,5+,,,")[0].steps[0]
+  step = read(headings + "Squat,,,2,75,3,5+,,,").progressions[0].steps[0]
   expect step.or_more and (step.reps, step.min_reps, step.max_reps) == (5, 5, 5)
 }
 
@@ -47,4 +47,22 @@ test "refuses a row that contradicts itself or the plan" {
     ),
   )
   expect read("{headings}Squat,,,1,70,3,5,,,\n{row}") fails Mistake { line: 3, message }
+}
+
+const day_headings = "lift,week,day,percent,sets,reps\n"
+
+test "entries keep the file's order, and a blank day is 1" {
+  entries = read(day_headings + "Squat,2,3,70,3,5\nPress,1,,70,3,5\nsquat,1,2,70,3,5").entries
+  expect entries.map(entry => (entry.progression, entry.step.week, entry.day))
+    == [(0, 2, 3), (1, 1, 1), (0, 1, 2)]
+}
+
+test "refuses a day that isn't a whole number from 1" {
+  day = each("0", "-1", "1.5", "Monday")
+  message = "day must be a whole number from 1 up, not \"{day}\""
+  expect read("{day_headings}Squat,1,{day},70,3,5") fails Mistake { line: 2, message }
+}
+
+test "another day doesn't give a series a second row in a week" {
+  expect read(day_headings + "Squat,1,1,70,3,5\nSquat,1,2,70,3,5") fails Mistake { line: 3, .. }
 }

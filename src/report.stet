@@ -1,18 +1,19 @@
 // Lays out what the commands print.
 import printf
 import unicode
-import ./cards { Card, Section }
+import ./cards { Card, Outcome, Section }
 import ./gyms { Gym }
 import ./loading { Loading, Plates }
 import ./plan { Count, Step }
 import ./repetitions { workout_of }
 import ./rounding { Week, Work }
+import ./sessions { Row, Session }
 import ./weights { Precise, Weight, show, show_precise }
 
 fn line(text: Str) -> Text { "{printf.replace_control_chars(text)}\n" }
 
-fn heading(title: Str) -> Text {
-  safe = printf.replace_control_chars(title)
+fn heading(text: Str) -> Text {
+  safe = printf.replace_control_chars(text)
   "{safe}\n{"=".repeat(unicode.display_width(safe))}\n"
 }
 
@@ -132,6 +133,21 @@ fn reps_text(step: Step, reps: Count) -> Text {
   "{step.sets}x{reps}{if step.or_more { "+" } else { "" }}"
 }
 
+fn notes_text(step: Step, work: Work, best: Weight, weeks: [Week]) -> Text {
+  notes(step, work, best, weeks).map(note => note.text()).join("; ")
+}
+
+const too_heavy = "the empty bar is too heavy"
+
+// Why a week of this section has no load.
+fn reason_text(outcome: Outcome) -> Text {
+  match outcome {
+    :rounded(_, _) => too_heavy
+    :no_best => "no best is listed"
+    :no_bar(kind) => "the gym has no bar of the kind \"{kind}\""
+  }
+}
+
 fn week_row(week: Week, best: Weight, weeks: [Week]) -> List<Text> {
   step = week.step
   target = step.target(best)
@@ -141,9 +157,7 @@ fn week_row(week: Week, best: Weight, weeks: [Week]) -> List<Text> {
     show_precise(target),  // If it were rounded, it could seem to reach a load that it doesn't.
   ]
 
-  work = week.work
-    else return planned
-      + ["none", reps_text(step, step.reps), "", "", "", "the empty bar is too heavy"]
+  work = week.work else return planned + ["none", reps_text(step, step.reps), "", "", "", too_heavy]
 
   planned + [
     show(work.loading.total),
@@ -151,15 +165,18 @@ fn week_row(week: Week, best: Weight, weeks: [Week]) -> List<Text> {
     show(work.loading.bar),
     each_end_text(work.loading),
     deviation_text(work.loading.total, target),
-    notes(step, work, best, weeks).map(note => note.text()).join("; "),
+    notes_text(step, work, best, weeks),
   ]
 }
 
+fn section_name(section: Section) -> Text {
+  if section.series.is_empty() { section.lift } else { "{section.lift} ({section.series})" }
+}
+
 fn section_text(section: Section) -> Text {
-  name = if section.series.is_empty() { section.lift } else { "{section.lift} ({section.series})" }
+  name = section_name(section)
   match section.outcome {
-    :no_best => line("{name}: no loads, since no best is listed")
-    :no_bar(kind) => line("{name}: no loads, since the gym has no bar of the kind \"{kind}\"")
+    :no_best | :no_bar(_) => line("{name}: no loads, since {reason_text(section.outcome)}")
     :rounded(best, weeks) => {
       var rows: List<List<Text>> = [
         ["Week", "Plan", "Target", "Load", "Reps", "Bar", "Each end", "Off by", "Notes"],
@@ -171,7 +188,42 @@ fn section_text(section: Section) -> Text {
   }
 }
 
+fn title(shown: Card) -> Text {
+  heading(if shown.gym.is_empty() { shown.client } else { "{shown.client} at {shown.gym}" })
+}
+
 pub fn card(shown: Card) -> Text {
-  title = if shown.gym.is_empty() { shown.client } else { "{shown.client} at {shown.gym}" }
-  heading(title) + shown.sections.map(section => section_text(section)).join("\n")
+  title(shown) + shown.sections.map(section => section_text(section)).join("\n")
+}
+
+fn row_cells(row: Row, section: Section) -> List<Text> {
+  step = row.entry.step
+  name = section_name(section)
+  work = row.work
+    else return [name, "none", reps_text(step, step.reps), "", "", reason_text(section.outcome)]
+  :rounded(best, weeks) = section.outcome else panic("only a section that was rounded has loads")
+
+  [
+    name,
+    show(work.loading.total),
+    reps_text(step, work.reps),
+    show(work.loading.bar),
+    each_end_text(work.loading),
+    notes_text(step, work, best, weeks),
+  ]
+}
+
+fn session_text(session: Session, shown: Card) -> Text {
+  var rows: List<List<Text>> = [["Lift", "Load", "Reps", "Bar", "Each end", "Notes"]]
+  for row in session.rows {
+    rows.push(row_cells(row, shown.sections[row.entry.progression]))
+  }
+
+  line("Week {session.week}, day {session.day}")
+    + unicode.format_table(rows, [:left, :right, :right, :right])
+}
+
+// The sessions were arranged from this card.
+pub fn session_sheet(shown: Card, arranged: [Session]) -> Text {
+  title(shown) + arranged.map(session => session_text(session, shown)).join("\n")
 }

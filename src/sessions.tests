@@ -1,0 +1,65 @@
+// These tests run the real main on a simulated machine.
+import server/scenarios { CommandResult, run_command, write_file }
+import ./main
+
+fn with_files(plan_sheet: Str, client_rows: Str, gym_rows: Str, scene: fn()) {
+  scenarios.run(main.main, autostart: false, () => {
+    write_file("plan.csv", plan_sheet)
+    write_file("clients.csv", "client,lift,best\n" + client_rows)
+    write_file("gyms.csv", "item,weight,count\n" + gym_rows)
+    scene()
+  })
+}
+
+fn run_sessions(options: Str = "") -> CommandResult {
+  run_command("sessions plan.csv clients.csv gyms.csv {options}".trim())
+}
+
+const club = """
+  bar,20,1
+  plate,25,8
+  plate,20,4
+  plate,15,2
+  plate,10,4
+  plate,5,4
+  plate,2.5,4
+  plate,1.25,2
+  """
+
+const scattered_plan = """
+  lift,series,bar,week,day,percent,sets,reps
+  Squat,top,,10,10,80,1,3
+  Curl,,,10,2,50,3,10
+  Squat,top,,2,,80,1,3
+  Row,,,2,1,60,3,8
+  Deadlift,,trap,2,1,70,1,5+
+  Squat,back-off,,2,1,70,3,5
+  Curl,,,2,1,30,3,10
+  """
+
+test "sessions go by week and day, and a row with no load says why" with scenarios {
+  stdout = """
+    Ed
+    ==
+    Week 2, day 1
+    Lift              Load  Reps  Bar  Each end  Notes
+    Squat (top)         80   1x3   20  25 + 5
+    Row               none   3x8                 no best is listed
+    Deadlift          none  1x5+                 the gym has no bar of the kind "trap"
+    Squat (back-off)    70   3x5   20  25
+    Curl              none  3x10                 the empty bar is too heavy
+
+    Week 10, day 2
+    Lift  Load  Reps  Bar  Each end  Notes
+    Curl    25  3x10   20  2.5
+
+    Week 10, day 10
+    Lift         Load  Reps  Bar  Each end  Notes
+    Squat (top)    80   1x3   20  25 + 5
+
+    """
+  stderr = "loadable: some weeks have no load on the card for Ed\n"
+  with_files(scattered_plan, "Ed,Squat,100\nEd,Deadlift,120\nEd,Curl,50", club, () => {
+    expect run_sessions() == CommandResult { exit_code: 1, stdout, stderr }
+  })
+}

@@ -5,7 +5,7 @@ import system
 import ./cards { Rack }
 import ./clients { Client }
 import ./gyms { Gym }
-import ./plan { Plan }
+import ./plan { Count, Plan }
 import ./report
 import ./sessions
 import ./sheet { Mistake, is_same_name }
@@ -26,11 +26,12 @@ data CardOptions {
 
 data SessionOptions {
   client: Text?,  // print only this client's sessions
+  week: Count?,   // print only this week
 }
 
 Options is cli.Cli { command as "COMMAND" }
 CardOptions is cli.Cli { client as "--client NAME" }
-SessionOptions is cli.Cli { client as "--client NAME" }
+SessionOptions is cli.Cli { client as "--client NAME", week as "--week N" }
 
 // Whatever is laid out as a card is right for the plan, for one of the clients and for their own
 // gym.
@@ -117,11 +118,16 @@ fn print_cards(inputs: Inputs) -> u8 {
   })
 }
 
-fn print_sessions(inputs: Inputs) -> u8 {
+fn print_sessions(inputs: Inputs, week: Count?) -> u8 {
+  entries = inputs.plan.entries.filter(entry => week is none or week == entry.step.week)
+  if week is some(number) and entries.is_empty() {
+    fail BadInput { message: "the plan has no week {number}" }
+  }
+
   racks = inputs.inventory.map(gym => Rack(gym))
   print_pages(inputs.chosen, client => {
     card = cards.card(inputs.plan.progressions, client, racks)
-    arranged = sessions.arrange(inputs.plan.entries, card)
+    arranged = sessions.arrange(entries, card)
     Page {
       text: report.session_sheet(card, arranged),
       is_complete: arranged.all(session => session.is_complete()),
@@ -136,7 +142,8 @@ fn main() -> u8 {
       print_cards(read_inputs(plan_file, clients_file, gyms_file, card_options.client))
     }
     :sessions(plan_file, clients_file, gyms_file, session_options) => {
-      print_sessions(read_inputs(plan_file, clients_file, gyms_file, session_options.client))
+      inputs = read_inputs(plan_file, clients_file, gyms_file, session_options.client)
+      print_sessions(inputs, session_options.week)
     }
     :loads(gyms_file) => print_loads(gyms_file)
   } catch e {

@@ -63,3 +63,42 @@ test "sessions go by week and day, and a row with no load says why" with scenari
     expect run_sessions() == CommandResult { exit_code: 1, stdout, stderr }
   })
 }
+
+test "--week prints one week, and only its rows count for the exit code" with scenarios {
+  stdout = """
+    Ed
+    ==
+    Week 10, day 2
+    Lift  Load  Reps  Bar  Each end  Notes
+    Curl    25  3x10   20  2.5
+
+    Week 10, day 10
+    Lift         Load  Reps  Bar  Each end  Notes
+    Squat (top)    80   1x3   20  25 + 5
+
+    Fay
+    ===
+    Week 10, day 2
+    Lift  Load  Reps  Bar  Each end  Notes
+    Curl    20  3x10   20  empty
+
+    Week 10, day 10
+    Lift         Load  Reps  Bar  Each end         Notes
+    Squat (top)  47.5   1x3   20  10 + 2.5 + 1.25
+
+    """
+  client_rows = "Ed,Squat,100\nEd,Deadlift,120\nEd,Curl,50\nFay,Squat,60\nFay,Curl,40"
+  with_files(scattered_plan, client_rows, club, () => {
+    expect run_sessions("--week 10") == CommandResult { stdout }
+    expect run_sessions("--week 2").exit_code == 1
+  })
+}
+
+test "a week or a client that isn't there is refused" with scenarios {
+  with_files(scattered_plan, "Ed,Squat,100", club, () => {
+    expect run_sessions("--week 3")
+      == CommandResult { exit_code: 2, stderr: "loadable: the plan has no week 3\n" }
+    result = run_sessions(each("--week 0", "--week two", "--week 2 --client Fay"))
+    expect result.exit_code == 2 and result.stdout == ""
+  })
+}

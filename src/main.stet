@@ -127,7 +127,7 @@ fn print_sessions(inputs: Inputs, week: Count?) -> u8 {
   racks = inputs.inventory.map(gym => Rack(gym))
   print_pages(inputs.chosen, client => {
     card = cards.card(inputs.plan.progressions, client, racks)
-    arranged = sessions.arrange(entries, card)
+    arranged = sessions.arrange(entries, inputs.plan.progressions, card)
     Page {
       text: report.session_sheet(card, arranged),
       is_complete: arranged.all(session => session.is_complete()),

@@ -2,6 +2,7 @@
 import printf
 import unicode
 import ./cards { Card, Outcome, Section }
+import ./changes { Change }
 import ./gyms { Gym }
 import ./loading { Loading, Plates }
 import ./plan { Count, Step }
@@ -21,9 +22,10 @@ fn plates_text(plates: Plates) -> Text {
   if plates.count == 1 { show(plates.weight) } else { "{plates.count}x{show(plates.weight)}" }
 }
 
+fn sum_text(all: [Plates]) -> Text { all.map(plates => plates_text(plates)).join(" + ") }
+
 fn each_end_text(built: Loading) -> Text {
-  if built.each_end.is_empty() { return "empty" }
-  built.each_end.map(plates => plates_text(plates)).join(" + ")
+  if built.each_end.is_empty() { "empty" } else { sum_text(built.each_end) }
 }
 
 // Lists every load that each of the gym's kinds of bar can make.
@@ -196,11 +198,19 @@ pub fn card(shown: Card) -> Text {
   title(shown) + shown.sections.map(section => section_text(section)).join("\n")
 }
 
+fn change_text(change: Change) -> Text {
+  var parts = List<Text>()
+  if not change.off.is_empty() { parts.push("off {sum_text(change.off)}") }
+  if not change.on.is_empty() { parts.push("on {sum_text(change.on)}") }
+  parts.join("; ")
+}
+
 fn row_cells(row: Row, section: Section) -> List<Text> {
   step = row.entry.step
   name = section_name(section)
-  work = row.work
-    else return [name, "none", reps_text(step, step.reps), "", "", reason_text(section.outcome)]
+  lifting = row.lifting
+    else return [name, "none", reps_text(step, step.reps), "", "", "", reason_text(section.outcome)]
+  work = lifting.work
   :rounded(best, weeks) = section.outcome else panic("only a section that was rounded has loads")
 
   [
@@ -209,12 +219,13 @@ fn row_cells(row: Row, section: Section) -> List<Text> {
     reps_text(step, work.reps),
     show(work.loading.bar),
     each_end_text(work.loading),
+    change_text(lifting.change),
     notes_text(step, work, best, weeks),
   ]
 }
 
 fn session_text(session: Session, shown: Card) -> Text {
-  var rows: List<List<Text>> = [["Lift", "Load", "Reps", "Bar", "Each end", "Notes"]]
+  var rows: List<List<Text>> = [["Lift", "Load", "Reps", "Bar", "Each end", "Change", "Notes"]]
   for row in session.rows {
     rows.push(row_cells(row, shown.sections[row.entry.progression]))
   }

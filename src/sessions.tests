@@ -42,20 +42,20 @@ test "sessions go by week and day, and a row with no load says why" with scenari
     Ed
     ==
     Week 2, day 1
-    Lift              Load  Reps  Bar  Each end  Notes
-    Squat (top)         80   1x3   20  25 + 5
-    Row               none   3x8                 no best is listed
-    Deadlift          none  1x5+                 the gym has no bar of the kind "trap"
-    Squat (back-off)    70   3x5   20  25
-    Curl              none  3x10                 the empty bar is too heavy
+    Lift              Load  Reps  Bar  Each end  Change     Notes
+    Squat (top)         80   1x3   20  25 + 5    on 25 + 5
+    Row               none   3x8                            no best is listed
+    Deadlift          none  1x5+                            the gym has no bar of the kind "trap"
+    Squat (back-off)    70   3x5   20  25        off 5
+    Curl              none  3x10                            the empty bar is too heavy
 
     Week 10, day 2
-    Lift  Load  Reps  Bar  Each end  Notes
-    Curl    25  3x10   20  2.5
+    Lift  Load  Reps  Bar  Each end  Change  Notes
+    Curl    25  3x10   20  2.5       on 2.5
 
     Week 10, day 10
-    Lift         Load  Reps  Bar  Each end  Notes
-    Squat (top)    80   1x3   20  25 + 5
+    Lift         Load  Reps  Bar  Each end  Change     Notes
+    Squat (top)    80   1x3   20  25 + 5    on 25 + 5
 
     """
   stderr = "loadable: some weeks have no load on the card for Ed\n"
@@ -69,22 +69,22 @@ test "--week prints one week, and only its rows count for the exit code" with sc
     Ed
     ==
     Week 10, day 2
-    Lift  Load  Reps  Bar  Each end  Notes
-    Curl    25  3x10   20  2.5
+    Lift  Load  Reps  Bar  Each end  Change  Notes
+    Curl    25  3x10   20  2.5       on 2.5
 
     Week 10, day 10
-    Lift         Load  Reps  Bar  Each end  Notes
-    Squat (top)    80   1x3   20  25 + 5
+    Lift         Load  Reps  Bar  Each end  Change     Notes
+    Squat (top)    80   1x3   20  25 + 5    on 25 + 5
 
     Fay
     ===
     Week 10, day 2
-    Lift  Load  Reps  Bar  Each end  Notes
+    Lift  Load  Reps  Bar  Each end  Change  Notes
     Curl    20  3x10   20  empty
 
     Week 10, day 10
-    Lift         Load  Reps  Bar  Each end         Notes
-    Squat (top)  47.5   1x3   20  10 + 2.5 + 1.25
+    Lift         Load  Reps  Bar  Each end         Change              Notes
+    Squat (top)  47.5   1x3   20  10 + 2.5 + 1.25  on 10 + 2.5 + 1.25
 
     """
   client_rows = "Ed,Squat,100\nEd,Deadlift,120\nEd,Curl,50\nFay,Squat,60\nFay,Curl,40"
@@ -100,5 +100,39 @@ test "a week or a client that isn't there is refused" with scenarios {
       == CommandResult { exit_code: 2, stderr: "loadable: the plan has no week 3\n" }
     result = run_sessions(each("--week 0", "--week two", "--week 2 --client Fay"))
     expect result.exit_code == 2 and result.stdout == ""
+  })
+}
+
+test "plates stay on only for the same lift and kind of bar, in one session" with scenarios {
+  plan_sheet = """
+    lift,series,bar,week,day,percent,sets,reps
+    Squat,a,,1,1,60,1,5
+    SQUAT,b,,1,1,80,1,5
+    Squat,c,safety,1,1,80,1,5
+    Squat,d,,1,1,80,1,5
+    Squat,e,,1,1,20,1,5
+    Squat,f,,1,1,60,1,5
+    Squat,g,,1,2,60,1,5
+    """
+  stdout = """
+    Ed
+    ==
+    Week 1, day 1
+    Lift       Load  Reps  Bar  Each end  Change    Notes
+    Squat (a)    60   1x5   20  2x10      on 2x10
+    SQUAT (b)    80   1x5   20  3x10      on 10
+    Squat (c)    80   1x5   20  3x10      on 3x10
+    Squat (d)    80   1x5   20  3x10      on 3x10
+    Squat (e)    20   1x5   20  empty     off 3x10
+    Squat (f)    60   1x5   20  2x10      on 2x10
+
+    Week 1, day 2
+    Lift       Load  Reps  Bar  Each end  Change   Notes
+    Squat (g)    60   1x5   20  2x10      on 2x10
+
+    """
+  with_files(plan_sheet, "Ed,Squat,100", "", () => {
+    write_file("gyms.csv", "item,kind,weight,count\nbar,,20,1\nbar,safety,20,1\nplate,,10,6")
+    expect run_sessions() == CommandResult { stdout }
   })
 }

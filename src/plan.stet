@@ -2,7 +2,7 @@
 import unicode
 import ./gyms { read_bar_kind }
 import ./sheet { Row }
-import ./weights { Percent, Precise, Weight, percent_of }
+import ./weights { Hundredths, Percent, Precise, Weight, percent_of }
 
 pub type Count = Int where it >= 1
 
@@ -21,12 +21,19 @@ pub data Step {
 // and its back-off sets.
 pub data Progression { lift: Text, series: Text, bar: Text, steps: List<Step> = [] }
 
+// A warm-up's percentage is of its row's rounded load, and not of the best.
+pub type Share = Hundredths where 0 < it < 100
+
+// `share` is none for the empty bar.
+pub data Warmup { reps: Count, share: Share? }
+
 // A row of the plan's file. Cards are worked out from the progressions alone, so what only a
 // session needs is kept here.
 pub data Entry {
   progression: Size,  // its position in the plan
   step: Step,
   day: Count,
+  warmups: List<Warmup>,
 }
 
 // The entries are in the file's order.
@@ -70,9 +77,38 @@ fn read_step(row: Row) -> Step {
   Step { week, percent, overshoot, sets, reps, or_more, min_reps, max_reps }
 }
 
+// Reads a word such as 10@bar or 5@60.
+fn parse_warmup(word: Str) -> Warmup? {
+  (digits, rest) = word.cut('@')
+  reps = try parse_count(digits)
+  load = try rest
+  if load.equals_no_case_ascii("bar") { return Warmup { reps, share: none } }
+  Warmup { reps, share: try Share.of(try sheet.parse_percent(load)) }
+}
+
+fn read_warmups(row: Row) -> List<Warmup> {
+  expected = "repetitions from 1, @, and then bar or a percentage above 0 and under 100,"
+    + " with at most 2 decimals"
+  var found = List<Warmup>()
+  for word in unicode.words(row.text_or("warmups", "")) {
+    warmup =
+      parse_warmup(word) else fail row.mistake("a warm-up must be {expected}, not \"{word}\"")
+    if found.last() is some(previous) {
+      share = warmup.share else fail row.mistake("only the first warm-up can be the bar")
+      if previous.share is some(earlier) and share <= earlier {
+        fail row.mistake("the warm-ups' percentages must rise, and \"{word}\" doesn't")
+      }
+    }
+
+    found.push(warmup)
+  }
+
+  found
+}
+
 pub fn read(text: Str) -> Plan {
   required = ["lift", "week", "percent", "sets", "reps"]
-  optional = ["min_reps", "max_reps", "overshoot_percent", "series", "bar", "day"]
+  optional = ["min_reps", "max_reps", "overshoot_percent", "series", "bar", "day", "warmups"]
   var progressions = Map<(Text, Text), Progression>(), entries = List<Entry>()
   for row in sheet.rows(text, required, optional) {
     lift = row.text("lift")
@@ -80,6 +116,7 @@ pub fn read(text: Str) -> Plan {
     bar = read_bar_kind(row, "bar")
     step = read_step(row)
     day = if row.has("day") { row.whole_number("day", 1) } else { 1 }
+    warmups = read_warmups(row)
 
     key = (unicode.name_key(lift), unicode.name_key(series))
     at = progressions.position_or_insert(key, Progression { lift, series, bar })
@@ -93,7 +130,7 @@ pub fn read(text: Str) -> Plan {
     }
 
     progression.steps.push(step)
-    entries.push(Entry { progression: at, step, day })
+    entries.push(Entry { progression: at, step, day, warmups })
   }
 
   Plan { progressions: progressions.values(), entries }

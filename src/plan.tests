@@ -66,3 +66,34 @@ test "refuses a day that isn't a whole number from 1" {
 test "another day doesn't give a series a second row in a week" {
   expect read(day_headings + "Squat,1,1,70,3,5\nSquat,1,2,70,3,5") fails Mistake { line: 3, .. }
 }
+
+fn warmups_in(cell: Str) -> List<Warmup> {
+  read("lift,week,percent,sets,reps,warmups\nSquat,1,70,3,5,{cell}").entries[0].warmups
+}
+
+test "warm-ups are repetitions at the empty bar or at a percentage" {
+  expect warmups_in("") == []
+  expect warmups_in(each("10@bar 5@0.01 1@99.99", " 10@Bar   5@0.01%\u{a0}1@99.99")) == [
+    Warmup { reps: 10, share: none },
+    Warmup { reps: 5, share: 0.01 },
+    Warmup { reps: 1, share: 99.99 },
+  ]
+}
+
+test "refuses a warm-up that's malformed or out of range" {
+  word =
+    each("5", "5@", "@60", "0@60", "5+@60", "5@0", "5@-5", "5@100", "5@60.125", "5@60@70", "bar")
+  message = "a warm-up must be repetitions from 1, @, and then bar or a percentage above 0 and"
+    + " under 100, with at most 2 decimals, not \"{word}\""
+  expect warmups_in("10@bar {word}") fails Mistake { line: 2, message }
+}
+
+test "refuses warm-ups that don't rise" {
+  (cell, message) = each(
+    ("3@60 5@40", "the warm-ups' percentages must rise, and \"5@40\" doesn't"),
+    ("9@bar 5@60 3@60", "the warm-ups' percentages must rise, and \"3@60\" doesn't"),
+    ("5@60 9@bar", "only the first warm-up can be the bar"),
+    ("9@bar 5@bar", "only the first warm-up can be the bar"),
+  )
+  expect warmups_in(cell) fails Mistake { line: 2, message }
+}

@@ -136,3 +136,48 @@ test "plates stay on only for the same lift and kind of bar, in one session" wit
     expect run_sessions() == CommandResult { stdout }
   })
 }
+
+const garage = """
+  bar,20,1
+  plate,20,2
+  plate,10,2
+  plate,5,3
+  plate,2.5,2
+  """
+
+const three_weeks = """
+  lift,week,day,percent,sets,reps,min_reps,max_reps,overshoot_percent,warmups
+  Squat,1,1,70,3,5,4,7,2.5,5@bar 3@70
+  Squat,2,1,72.5,3,5+,4,7,2.5,5@bar 3@70
+  Squat,3,2,75,3,5,4,7,2.5,5@bar 3@70
+  """
+
+test "days and warm-ups don't change a card" with scenarios {
+  stdout = """
+    Ana
+    ===
+    Squat, best 80
+    Week   Plan  Target  Load  Reps  Bar  Each end      Off by      Notes
+       1    70%      56    55   3x5   20  10 + 5 + 2.5  -1 (-1.7%)
+       2  72.5%      58    55  3x6+   20  10 + 5 + 2.5  -3 (-5.1%)  +1 rep; same load as week 1; far from target
+       3    75%      60    60   3x5   20  20            0
+
+    """
+  with_files(three_weeks, "Ana,Squat,80", garage, () => {
+    expect run_command("cards plan.csv clients.csv gyms.csv") == CommandResult { stdout }
+  })
+}
+
+test "both commands refuse bad warm-ups, with the file and line" with scenarios {
+  plan_sheet = """
+    lift,week,percent,sets,reps,warmups
+    Squat,1,70,3,5,5@40 3@60
+    Squat,2,75,3,5,3@60 5@40
+    """
+  stderr = "loadable: plan.csv:3: the warm-ups' percentages must rise, and \"5@40\" doesn't\n"
+  command = each("cards", "sessions")
+  with_files(plan_sheet, "Ana,Squat,80", garage, () => {
+    expect run_command("{command} plan.csv clients.csv gyms.csv")
+      == CommandResult { exit_code: 2, stderr }
+  })
+}

@@ -96,8 +96,10 @@ pub fn Row.weight(self, column: Str) -> Weight {
   )
 }
 
+pub fn parse_percent(text: Str) -> Hundredths? { Hundredths.read(text.trim_suffix("%").trim()) }
+
 pub fn Row.percent(self, column: Str) -> Percent {
-  number = Hundredths.read(@text(column).trim_suffix("%").trim())
+  number = parse_percent(@text(column))
   if number is some(hundredths) and Percent.of(hundredths) is some(percent) { return percent }
   fail @unexpected(
     column,

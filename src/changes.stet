@@ -1,5 +1,5 @@
 // Says which plates to move between one load and the next. Only the outermost can come off.
-import ./loading { Plates }
+import ./loading { Loading, Plates }
 
 // What to do at each end. Both lists are in the order that the plates are handled.
 pub data Change { off: List<Plates>, on: List<Plates> }
@@ -24,4 +24,11 @@ pub fn between(before: [Plates], after: [Plates]) -> Change {
 
   staying = min(off[0].count, on[0].count)
   Change { off: without_innermost(off, staying).reversed(), on: without_innermost(on, staying) }
+}
+
+// Returns the change that leads to each of `loadings` in turn, from a bar that has `start` on it.
+pub fn along(start: [Plates], loadings: [Loading]) -> List<Change> {
+  List.filled_by(loadings.size, at => {
+    between(if at == 0 { start } else { loadings[at - 1].each_end }, loadings[at].each_end)
+  })
 }

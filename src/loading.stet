@@ -34,7 +34,7 @@ pub spec fn has_every_load(loadings: [Loading], bars: [Weight], stock: [Plates])
   }
 }
 
-fn Loading.plates_per_end(self) -> Int { @each_end.sum(these => these.count) }
+pub fn Loading.plates_per_end(self) -> Int { @each_end.sum(these => these.count) }
 
 // A lifter would rather stay on the full-size bar, and then handle few plates.
 fn Loading.effort(self) -> (Int, Int) { (-@bar.units, @plates_per_end()) }

@@ -9,6 +9,7 @@ import ./plan { Count, Plan }
 import ./report
 import ./sessions
 import ./sheet { Mistake, is_same_name }
+import ./warmups { Bars }
 
 // Rounds a training plan's percentages to weights that a gym's plates can make.
 data Options { command: Command }
@@ -125,9 +126,10 @@ fn print_sessions(inputs: Inputs, week: Count?) -> u8 {
   }
 
   racks = inputs.inventory.map(gym => Rack(gym))
+  bars = inputs.inventory.map(gym => Bars(gym))
   print_pages(inputs.chosen, client => {
     card = cards.card(inputs.plan.progressions, client, racks)
-    arranged = sessions.arrange(entries, inputs.plan.progressions, card)
+    arranged = sessions.arrange(entries, inputs.plan.progressions, card, bars[client.gym])
     Page {
       text: report.session_sheet(card, arranged),
       is_complete: arranged.all(session => session.is_complete()),

@@ -205,29 +205,35 @@ fn change_text(change: Change) -> Text {
   parts.join("; ")
 }
 
-fn row_cells(row: Row, section: Section) -> List<Text> {
+fn lifted_cells(name: Str, reps: Str, built: Loading, change: Change) -> List<Text> {
+  [name, show(built.total), reps, show(built.bar), each_end_text(built), change_text(change)]
+}
+
+// Returns the cells of each warm-up's line, and then those of the row's own.
+fn row_lines(row: Row, section: Section) -> List<List<Text>> {
   step = row.entry.step
   name = section_name(section)
-  lifting = row.lifting
-    else return [name, "none", reps_text(step, step.reps), "", "", "", reason_text(section.outcome)]
-  work = lifting.work
-  :rounded(best, weeks) = section.outcome else panic("only a section that was rounded has loads")
-
-  [
-    name,
-    show(work.loading.total),
-    reps_text(step, work.reps),
-    show(work.loading.bar),
-    each_end_text(work.loading),
-    change_text(lifting.change),
-    notes_text(step, work, best, weeks),
+  lifting = row.lifting else return [
+    [name, "none", reps_text(step, step.reps), "", "", "", reason_text(section.outcome)],
   ]
+
+  var lines = List<List<Text>>()
+  for at, loaded in lifting.warmups {
+    reps = "1x{loaded.warmup.reps}"
+    lines.push(lifted_cells("{section.lift} warm-up", reps, loaded.loading, lifting.changes[at]))
+  }
+
+  :rounded(best, weeks) = section.outcome else panic("only a section that was rounded has loads")
+  work = lifting.work
+  change = lifting.changes[lifting.warmups.size]
+  cells = lifted_cells(name, reps_text(step, work.reps), work.loading, change)
+  lines + [cells + [notes_text(step, work, best, weeks)]]
 }
 
 fn session_text(session: Session, shown: Card) -> Text {
   var rows: List<List<Text>> = [["Lift", "Load", "Reps", "Bar", "Each end", "Change", "Notes"]]
   for row in session.rows {
-    rows.push(row_cells(row, shown.sections[row.entry.progression]))
+    rows.append(row_lines(row, shown.sections[row.entry.progression]))
   }
 
   line("Week {session.week}, day {session.day}")

@@ -2,12 +2,13 @@
 import ./cards { Card, Outcome }
 import ./changes { Change }
 import ./loading { Plates }
-import ./plan { Count, Entry, Progression, Step }
+import ./plan { Count, Entry, Progression, Step, Warmup }
 import ./rounding { Work }
+import ./warmups { Bars, Loaded }
 import ./weights { Weight }
 
-// A row's work, and the change of plates that leads to it.
-pub data Lifting { work: Work, change: Change }
+// `changes` has the change of plates before each warm-up, and then the one before the work.
+pub data Lifting { warmups: List<Loaded>, work: Work, changes: List<Change> }
 
 // `lifting` is none if the card has no load for this row of the plan.
 pub data Row { entry: Entry, lifting: Lifting? }
@@ -34,13 +35,19 @@ fn plates_left(
   if goes_on { left.each_end } else { [] }
 }
 
+fn lift(work: Work, planned: [Warmup], on_bar: [Plates], bars: Bars) -> Lifting {
+  kept = warmups.load(planned, work.loading, bars)
+  loadings = kept.map(loaded => loaded.loading) + [work.loading]
+  Lifting { warmups: kept, work, changes: changes.along(on_bar, loadings) }
+}
+
 // `entries` are those of one session.
-fn rows_for(entries: [Entry], progressions: [Progression], card: Card) -> List<Row> {
+fn rows_for(entries: [Entry], progressions: [Progression], card: Card, bars: Bars) -> List<Row> {
   var rows = List<Row>()
   for entry in entries {
     lifting = work_for(entry.step, card.sections[entry.progression].outcome).map(work => {
       on_bar = plates_left(rows, entry, work.loading.bar, progressions)
-      Lifting { work, change: changes.between(on_bar, work.loading.each_end) }
+      lift(work, entry.warmups, on_bar, bars)
     })
 
     rows.push(Row { entry, lifting })
@@ -49,12 +56,17 @@ fn rows_for(entries: [Entry], progressions: [Progression], card: Card) -> List<R
   rows
 }
 
-// `entries` are some of the plan that `card` was worked out for.
-pub fn arrange(entries: [Entry], progressions: [Progression], card: Card) -> List<Session> {
+// `entries` are some of the plan that `card` was worked out for, and `bars` are its gym's.
+pub fn arrange(
+  entries: [Entry],
+  progressions: [Progression],
+  card: Card,
+  bars: Bars,
+) -> List<Session> {
   by_date = entries.group_by(entry => (entry.step.week, entry.day))
   by_date
     .map((date, group) => {
-      Session { week: date.0, day: date.1, rows: rows_for(group, progressions, card) }
+      Session { week: date.0, day: date.1, rows: rows_for(group, progressions, card, bars) }
     })
     .sorted_by(session => (session.week, session.day))
 }

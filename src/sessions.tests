@@ -27,14 +27,14 @@ const club = """
   """
 
 const scattered_plan = """
-  lift,series,bar,week,day,percent,sets,reps
-  Squat,top,,10,10,80,1,3
-  Curl,,,10,2,50,3,10
-  Squat,top,,2,,80,1,3
-  Row,,,2,1,60,3,8
-  Deadlift,,trap,2,1,70,1,5+
-  Squat,back-off,,2,1,70,3,5
-  Curl,,,2,1,30,3,10
+  lift,series,bar,week,day,percent,sets,reps,warmups
+  Squat,top,,10,10,80,1,3,
+  Curl,,,10,2,50,3,10,
+  Squat,top,,2,,80,1,3,
+  Row,,,2,1,60,3,8,5@50
+  Deadlift,,trap,2,1,70,1,5+,
+  Squat,back-off,,2,1,70,3,5,
+  Curl,,,2,1,30,3,10,5@bar
   """
 
 test "sessions go by week and day, and a row with no load says why" with scenarios {
@@ -180,4 +180,128 @@ test "both commands refuse bad warm-ups, with the file and line" with scenarios 
     expect run_command("{command} plan.csv clients.csv gyms.csv")
       == CommandResult { exit_code: 2, stderr }
   })
+}
+
+test "a 5/3/1 day has its warm-ups and plate changes" with scenarios {
+  plan_sheet = """
+    lift,series,week,day,percent,sets,reps,warmups
+    Squat,first,1,1,65,1,5,10@bar 5@60 3@80
+    Squat,second,1,1,75,1,5,
+    Squat,top,1,1,85,1,5+,
+    Squat,back-off,1,1,50,5,10,
+    Deadlift,,1,2,85,1,5+,5@40 3@60 2@80
+    """
+  stdout = """
+    Ben
+    ===
+    Week 1, day 1
+    Lift              Load  Reps  Bar  Each end        Change                      Notes
+    Squat warm-up       20  1x10   20  empty
+    Squat warm-up       50   1x5   20  15              on 15
+    Squat warm-up       70   1x3   20  25              off 15; on 25
+    Squat (first)     92.5   1x5   20  25 + 10 + 1.25  on 10 + 1.25
+    Squat (second)     105   1x5   20  25 + 15 + 2.5   off 1.25 + 10; on 15 + 2.5
+    Squat (top)        120  1x5+   20  2x25            off 2.5 + 15; on 25
+    Squat (back-off)    70  5x10   20  25              off 25
+
+    Week 1, day 2
+    Lift               Load  Reps  Bar  Each end          Change              Notes
+    Deadlift warm-up     60   1x5   20  20                on 20
+    Deadlift warm-up     90   1x3   20  25 + 10           off 20; on 25 + 10
+    Deadlift warm-up    120   1x2   20  2x25              off 10; on 25
+    Deadlift          152.5  1x5+   20  2x25 + 15 + 1.25  on 15 + 1.25
+
+    """
+  with_files(plan_sheet, "Ben,Squat,142.5\nBen,Deadlift,180", club, () => {
+    expect run_sessions() == CommandResult { stdout }
+  })
+}
+
+test "one client's week is still rounded with the whole plan" with scenarios {
+  stdout = """
+    Ana
+    ===
+    Week 2, day 1
+    Lift           Load  Reps  Bar  Each end      Change                        Notes
+    Squat warm-up    20   1x5   20  empty
+    Squat warm-up    35   1x3   20  5 + 2.5       on 5 + 2.5
+    Squat            55  3x6+   20  10 + 5 + 2.5  off 2.5 + 5; on 10 + 5 + 2.5  +1 rep; same load as week 1; far from target
+
+    """
+  with_files(three_weeks, "Ana,Squat,80\nBen,Squat,100", garage, () => {
+    expect run_sessions("--client Ana --week 2") == CommandResult { stdout }
+  })
+}
+
+test "a warm-up with no near load goes lower, and one with no candidate is left out"
+    with scenarios {
+  plan_sheet = """
+    lift,week,percent,sets,reps,warmups
+    Press,1,20,3,8,10@bar 5@50
+    Press,2,30,3,8,10@bar 5@40 3@60 2@90
+    Press,3,100,1,1,5@50 3@52.5 2@70
+    Press,4,80,3,3,5@55 3@90
+    """
+  stdout = """
+    Cy
+    ==
+    Week 1, day 1
+    Lift   Load  Reps  Bar  Each end  Change  Notes
+    Press    20   3x8   20  empty
+
+    Week 2, day 1
+    Lift           Load  Reps  Bar  Each end  Change         Notes
+    Press warm-up    20  1x10   20  empty
+    Press warm-up    25   1x2   20  2.5       on 2.5
+    Press            30   3x8   20  5         off 2.5; on 5
+
+    Week 3, day 1
+    Lift           Load  Reps  Bar  Each end  Change              Notes
+    Press warm-up    35   1x5   20  5 + 2.5   on 5 + 2.5
+    Press warm-up    60   1x2   20  20        off 2.5 + 5; on 20
+    Press           100   1x1   20  2x20      on 20
+
+    Week 4, day 1
+    Lift           Load  Reps  Bar  Each end      Change              Notes
+    Press warm-up    35   1x5   20  5 + 2.5       on 5 + 2.5
+    Press warm-up    60   1x3   20  20            off 2.5 + 5; on 20
+    Press            75   3x3   20  20 + 5 + 2.5  on 5 + 2.5          far from target
+
+    """
+  with_files(plan_sheet, "Cy,Press,100", "bar,20,1\nplate,20,4\nplate,5,2\nplate,2.5,2", () => {
+    expect run_sessions() == CommandResult { stdout }
+  })
+}
+
+test "warm-ups stay on their row's bar, and another bar or lift starts empty" with scenarios {
+  plan_sheet = """
+    lift,series,week,percent,sets,reps,warmups
+    Bench,a,1,55,1,5,8@bar 5@75
+    Bench,b,1,60,1,5,
+    Row,,1,60,3,8,
+    Bench,c,1,80,1,3,
+    Bench,d,1,70,2,5,
+    Bench,e,1,70,1,8,
+    """
+  stdout = """
+    Di
+    ==
+    Week 1, day 1
+    Lift           Load  Reps  Bar  Each end  Change        Notes
+    Bench warm-up    15   1x8   15  empty
+    Bench warm-up    35   1x5   15  10        on 10
+    Bench (a)        55   1x5   15  2x10      on 10
+    Bench (b)        60   1x5   20  2x10      on 2x10
+    Row              60   3x8   20  2x10      on 2x10
+    Bench (c)        80   1x3   20  3x10      on 3x10
+    Bench (d)        70   2x5   20  2x10 + 5  off 10; on 5
+    Bench (e)        70   1x8   20  2x10 + 5
+
+    """
+  with_files(
+    plan_sheet,
+    "Di,Bench,100\nDi,Row,100",
+    "bar,20,1\nbar,15,1\nplate,10,6\nplate,5,2",
+    () => { expect run_sessions() == CommandResult { stdout } },
+  )
 }

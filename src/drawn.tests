@@ -2,7 +2,7 @@
 // time, so that loads often land right on a target or a limit.
 import random { Rng }
 import ./loading { Plates }
-import ./plan { Step }
+import ./plan { Step, Warmup }
 import ./weights { Amount, Hundredths, Weight }
 
 // Returns a number from 1 to `most`, which may be a multiple of `grain`.
@@ -42,6 +42,19 @@ pub fn steps(edit rng: Rng) -> List<Step> {
       min_reps: reps - rng.below(3),
       max_reps: reps + rng.below(4),
     })
+  }
+
+  found
+}
+
+pub fn warmups(edit rng: Rng) -> List<Warmup> {
+  var found = List<Warmup>(), share = 0
+  if rng.below(2) == 0 { found.push(Warmup { reps: 10, share: none }) }
+  for _ in 0..rng.below(6) {
+    share += number(edit rng, 4_000, 500)
+    if share < 10_000 {
+      found.push(Warmup { reps: 1 + rng.below(5), share: Hundredths.units(share) })
+    }
   }
 
   found

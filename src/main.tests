@@ -3,8 +3,9 @@ import random { Rng }
 import server/scenarios { CommandResult, run_command, start_command, write_file }
 import ./drawn
 import ./loading { Plates }
-import ./plan { Step }
+import ./plan { Step, Warmup }
 import ./read_back { Source }
+import ./session_model { CardRow }
 import ./weights { Weight }
 
 const gyms_sheet = """
@@ -483,6 +484,12 @@ fn draw_client(edit rng: Rng, name: Str, all_gyms: [DrawnGym]) -> DrawnClient {
   DrawnClient { name, gym: all_gyms[rng.below(all_gyms.size)], bests }
 }
 
+fn draw_series(edit rng: Rng) -> List<DrawnSeries> {
+  [("Squat", ""), ("Press", ""), ("Squat", "light")].map(((lift, series)) => {
+    DrawnSeries { lift, series, bar: draw_kind(edit rng), steps: drawn.steps(edit rng) }
+  })
+}
+
 fn DrawnGym.rows(self) -> List<Text> {
   @bars.map(((kind, weight)) => "{@name},bar,{kind},{weight},1")
     + @stock.map(these => "{@name},plate,,{these.weight},{these.count}")
@@ -536,9 +543,7 @@ test "each client's card has the whole plan, for their bests and their gym" (see
   var rng = random.new(seed)
   all_gyms = ["Home", "Club", "Shed"].map(name => draw_gym(edit rng, name))
   all_clients = ["Cy", "Ana", "Bo"].map(name => draw_client(edit rng, name, all_gyms))
-  all_series = [("Squat", ""), ("Press", ""), ("Squat", "light")].map(((lift, series)) => {
-    DrawnSeries { lift, series, bar: draw_kind(edit rng), steps: drawn.steps(edit rng) }
-  })
+  all_series = draw_series(edit rng)
 
   gym_rows = mixed(edit rng, all_gyms.map(gym => gym.rows()))
   client_rows = mixed(edit rng, all_clients.map(client => client.rows()))
@@ -566,5 +571,90 @@ test "each client's card has the whole plan, for their bests and their gym" (see
 
     expect result.stderr == stderr
     expect result.exit_code == if stderr.is_empty() { 0 } else { 1 }
+  })
+}
+
+// A row of the plan, with its series and its step given by their positions.
+data DrawnEntry { series: Size, step: Size, week: Int, day: Int, warmups: List<Warmup> }
+
+fn draw_entries(edit rng: Rng, all_series: [DrawnSeries]) -> List<DrawnEntry> {
+  var found = List<DrawnEntry>()
+  for series, one in all_series {
+    for step, planned in one.steps {
+      day = if rng.below(4) == 0 { 1 + rng.below(11) } else { 1 }
+      found.push(DrawnEntry {
+        series,
+        step,
+        week: planned.week,
+        day,
+        warmups: drawn.warmups(edit rng),
+      })
+    }
+  }
+
+  rng.shuffle(edit found)
+  found
+}
+
+fn DrawnEntry.row(self, all_series: [DrawnSeries]) -> Text {
+  words = @warmups.map(warmup => "{warmup.reps}@{warmup.share.map(share => "{share}") else "bar"}")
+  "{@day},{words.join(" ")},{all_series[@series].rows()[@step]}"
+}
+
+// `card` is as it was printed, without its title.
+fn DrawnEntry.on_card(self, card: Str, all_series: [DrawnSeries]) -> CardRow {
+  one = all_series[@series]
+  step = one.steps[@step]
+  name = if one.series.is_empty() { one.lift } else { "{one.lift} ({one.series})" }
+  section = card.split_text("\n\n")
+      .first_where(text => { text.starts_with("{name},") or text.starts_with("{name}:") })
+    else panic("the card has each series")
+
+  lines = section.lines()
+  CardRow {
+    lift: one.lift,
+    kind: one.bar,
+    planned_reps: "{step.sets}x{step.reps}{drawn.sign(step)}",
+    warmups: @warmups,
+    title: lines[0],
+    printed: lines.get(2 + @step),
+  }
+}
+
+test "each client's sessions are their card, as a slow model arranges it" (seed: u64)
+    with scenarios {
+  var rng = random.new(seed)
+  all_gyms = ["Home", "Club"].map(name => draw_gym(edit rng, name))
+  all_clients = ["Cy", "Ana"].map(name => draw_client(edit rng, name, all_gyms))
+  all_series = draw_series(edit rng)
+  entries = draw_entries(edit rng, all_series)
+  week = if rng.below(4) == 0 { rng.choice(entries)?.week } else { none }
+  shown = entries.filter(entry => week is none or week == entry.week)
+  dates = Set.of(shown.map(entry => (entry.week, entry.day))).keys().sorted()
+
+  gym_rows = all_gyms.flat_map(gym => gym.rows()).join("\n")
+  client_rows = all_clients.flat_map(client => client.rows()).join("\n")
+  plan_rows = entries.map(entry => entry.row(all_series)).join("\n")
+  with_tool(() => {
+    write_file("gyms.csv", "gym,item,kind,weight,count\n" + gym_rows)
+    write_file("clients.csv", "client,gym,lift,best\n" + client_rows)
+    write_file("plan.csv", "day,warmups," + plan_headings + plan_rows)
+    sheets = all_clients.map(client => {
+      printed = run_command("cards plan.csv clients.csv gyms.csv --client {client.name}").stdout
+      (title, some(card)) = printed.cut_text("=\n") else panic("a card has a title")
+      tables = dates.map(date => {
+        rows = shown
+          .filter(entry => (entry.week, entry.day) == date)
+          .map(entry => entry.on_card(card, all_series))
+        "Week {date.0}, day {date.1}\n" + session_model.session_table(rows, client.gym.stock)
+      })
+
+      "{title}=\n{tables.join("\n")}"
+    })
+
+    option = week.map(number => " --week {number}") else ""
+    result = run_command("sessions plan.csv clients.csv gyms.csv{option}")
+    expect result.stdout == sheets.join("\n")
+    expect result.exit_code == if result.stdout.contains(" none ") { 1 } else { 0 }
   })
 }

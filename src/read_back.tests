@@ -10,13 +10,13 @@ pub data Source { steps: List<Step>, best: Weight, bars: List<Weight>, stock: Li
 
 data Line { step: Step, load: Amount, reps: Int, cells: List<Text> }
 
-fn cells_of(line: Str) -> List<Text> {
+pub fn cells_of(line: Str) -> List<Text> {
   line.split_text("  ").filter(cell => not cell.is_empty()).map(cell => "{cell.trim()}")
 }
 
-fn amount(cell: Str) -> Amount { Amount.read(cell) else panic("{cell} isn't a weight") }
+pub fn amount(cell: Str) -> Amount { Amount.read(cell) else panic("{cell} isn't a weight") }
 
-fn whole(text: Str) -> Int { text.to_int() else panic("{text} isn't a whole number") }
+pub fn whole(text: Str) -> Int { text.to_int() else panic("{text} isn't a whole number") }
 
 // The exact target, in ten-millionths.
 fn Source.target(self, step: Step) -> Int { @best.units * step.percent.units }

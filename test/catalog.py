@@ -1,5 +1,5 @@
 #!/usr/bin/env python3
-"""Runs a year's catalog through the built program, and checks the rules on the printed cards."""
+"""Runs a year's catalog through the built program, and checks the printed cards and sessions."""
 import os
 import random
 import re
@@ -112,3 +112,68 @@ for at, table in enumerate(tables):
     client, lift = divmod(at, LIFTS)
     gym = client % GYMS
     check_table(table.splitlines(), plan[lift], bests[client][lift], stock[gym], totals[gym])
+
+# The same plan gains days and warm-ups, and is printed as sessions.
+SHARES = [40, 60, 80]  # A warm-up's repetitions are its percentage, so that its line names it.
+with open("plan.csv") as source:
+    headings, *plan_rows = source.read().splitlines()
+with open("plan.csv", "w") as out:
+    print(f"{headings},day,warmups", file=out)
+    for at, row in enumerate(plan_rows):
+        print(f"{row},{at // WEEKS // 2 + 1},1@bar", *(f"{share}@{share}" for share in SHARES), file=out)
+
+
+def singles(text):
+    parts = [part.rpartition("x") for part in text.split(" + ") if text != "empty"]
+    return [Decimal(size) for count, _, size in parts for _ in range(int(count or 1))]
+
+
+def follow(change, on_bar):
+    for verb, plates in re.findall(r"(off|on) ([^;]+)", change):
+        for plate in singles(plates):
+            if verb == "on":
+                on_bar.append(plate)
+            else:
+                assert on_bar.pop() == plate, change
+
+
+def check_row(lines, on_card, plates):
+    """`lines` are the cells of a row's warm-ups, and then its own."""
+    _, own_load, _, own_bar = lines[-1][:4]
+    assert lines[-1][1:5] == on_card[3:7] and lines[-1][-1] == on_card[-1], (lines, on_card)
+    on_bar, last_load = [], 0
+    for name, load, reps, bar, each_end, change, _ in lines:
+        follow(change, on_bar)
+        assert on_bar == singles(each_end) == sorted(on_bar, reverse=True), lines
+        assert all(2 * count <= plates[size] for size, count in Counter(on_bar).items()), lines
+        assert bar == own_bar and last_load < Decimal(load) == int(bar) + 2 * sum(on_bar), lines
+        last_load = Decimal(load)
+        if name.endswith("warm-up"):
+            share = int(reps.removeprefix("1x"))
+            assert not on_bar if share == 1 else last_load * 100 <= Decimal(own_load) * share, lines
+
+
+def session_cells(headings, line):
+    each_end, change, notes = (headings.index(name) for name in ["Each end", "Change", "Notes"])
+    rest = [line[each_end:change], line[change:notes], line[notes:]]
+    return re.split(r"  +", line[:each_end].strip()) + [cell.strip() for cell in rest]
+
+
+assert subprocess.run(command, check=True, stdout=subprocess.PIPE, text=True).stdout == printed
+command[1] = "sessions"
+printed = subprocess.run(command, check=True, stdout=subprocess.PIPE, text=True).stdout
+sessions = iter(re.findall(r"^Week (\d+), day (\d+)\n(.+)\n((?:.+\n)+)", printed, re.MULTILINE))
+for client in range(CLIENTS):
+    cards = [table.splitlines() for table in tables[client * LIFTS : (client + 1) * LIFTS]]
+    for week in range(WEEKS):
+        for day in range(LIFTS // 2):
+            week_number, day_number, headings, body = next(sessions)
+            assert (int(week_number), int(day_number)) == (week + 1, day + 1)
+            lines = [session_cells(headings, line) for line in body.splitlines()]
+            for lift in [2 * day, 2 * day + 1]:
+                count = [cells[0] for cells in lines].index(f"L{lift}") + 1
+                on_card = (re.split(r"  +", cards[lift][week].strip()) + [""])[:9]
+                check_row(lines[:count], on_card, stock[client % GYMS])
+                del lines[:count]
+            assert not lines, body
+assert next(sessions, None) is None

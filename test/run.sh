@@ -10,3 +10,11 @@ done
 "$PROGRAM" loads gyms.csv > loads
 test "$(grep -c '^ *[0-9]' loads)" = 19961
 tail -n 1 loads | grep -q '^ *10000 *20  199x25 + 15$'
+
+# The heaviest load has a warm-up at every percentage, each with up to 2,000 loads to choose from.
+warmups=$(seq -f '1@%.2f' 0.01 0.01 99.99 | tr '\n' ' ')
+printf 'lift,week,percent,sets,reps,warmups\nSquat,1,100,1,1,1@bar %s\n' "$warmups" > plan.csv
+printf 'client,lift,best\nAna,Squat,10000\n' > clients.csv
+"$PROGRAM" sessions plan.csv clients.csv gyms.csv > sessions
+grep '^Squat' sessions | cut -c 14- | sort -cun
+tail -n 1 sessions | grep -q '^Squat  *10000 *1x1 *20  199x25 + 15 '

@@ -1,11 +1,38 @@
 // Says which plates to move between one load and the next. Only the outermost can come off.
 import ./loading { Loading, Plates }
+import ./weights { Weight }
 
 // What to do at each end. Both lists are in the order that the plates are handled.
 pub data Change { off: List<Plates>, on: List<Plates> }
 
+spec fn copies(count: Int, weight: Weight) -> [Weight] { range_list(0, count).map(_ => weight) }
+
+spec fn singles(plates: [Plates]) -> [Weight] {
+  plates.flat_map(these => copies(these.count, these.weight))
+}
+
+// The plates that come off are the outermost of `before`, and what's left, with those that go on,
+// is exactly `after`.
+pub spec fn leads_to(before: [Plates], change: Change, after: [Plates]) -> Bool {
+  opaque
+  on_bar = singles(before)
+  off = singles(change.off.reversed())
+  left = on_bar.size - off.size
+  left >= 0 and on_bar[left..] == off and on_bar[..left] + singles(change.on) == singles(after)
+}
+
+// Each change leads from the loading before it, or from `start`, to its own.
+pub spec fn lead_along(start: [Plates], changes: [Change], loadings: [Loading]) -> Bool {
+  changes.size == loadings.size and every at, change in changes {
+    leads_to(if at == 0 { start } else { loadings[at - 1].each_end }, change, loadings[at].each_end)
+  }
+}
+
 // Leaves out `count` of the innermost plates, which are all of one weight.
 fn without_innermost(plates: [Plates], count: Int) -> List<Plates> {
+  proved require not plates.is_empty() and 0 <= count <= plates[0].count
+  claim singles(plates) == copies(count, plates[0].weight) + singles(result)
+
   left = plates[0].count - count
   if left == 0 { return plates[1..] }
   [Plates { weight: plates[0].weight, count: left }] + plates[1..]
@@ -13,8 +40,14 @@ fn without_innermost(plates: [Plates], count: Int) -> List<Plates> {
 
 // `before` and `after` go from the inside out. All that they start with in common stays on.
 pub fn between(before: [Plates], after: [Plates]) -> Change {
+  claim leads_to(before, result, after)
+
   var same = 0
-  while same < before.size and same < after.size and before[same] == after[same] { same += 1 }
+  while same < before.size and same < after.size and before[same] == after[same] {
+    invariant before[..same] == after[..same]
+
+    same += 1
+  }
 
   off = before[same..]
   on = after[same..]
@@ -28,6 +61,8 @@ pub fn between(before: [Plates], after: [Plates]) -> Change {
 
 // Returns the change that leads to each of `loadings` in turn, from a bar that has `start` on it.
 pub fn along(start: [Plates], loadings: [Loading]) -> List<Change> {
+  claim lead_along(start, result, loadings)
+
   List.filled_by(loadings.size, at => {
     between(if at == 0 { start } else { loadings[at - 1].each_end }, loadings[at].each_end)
   })

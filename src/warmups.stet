@@ -1,31 +1,87 @@
 // Chooses the loads for a row's warm-ups. They needn't be exact, so simple loads are preferred.
 import ./gyms { Gym }
-import ./loading { Loading }
+import ./loading { Loading, Plates, can_build, has_every_load }
 import ./plan { Share, Warmup }
 import ./weights { Hundredths, Weight, percent_of, precise }
 
 // What each of a gym's bars can make. A Rack has only the heaviest bar's way to make each load.
-pub type Bars { loadings: Map<Weight, List<Loading>> }
+pub type Bars { pub readonly plates: List<Plates>, loadings: Map<Weight, List<Loading>> }
+  claim every bar, loadings in @loadings { are_loads_of(loadings, bar, @plates) }
+
+spec fn are_loads_of(loadings: [Loading], bar: Weight, stock: [Plates]) -> Bool {
+  loadings.is_sorted_by(built => built.total)
+    and has_every_load(loadings, [bar], stock)
+    and every built in loadings { can_build(built, [bar], stock) }
+}
 
 pub fn Bars.new(gym: Gym) -> Bars {
+  claim result.plates == gym.plates
+
   var loadings = Map<Weight, List<Loading>>()
   for bar in gym.bars {
+    invariant every weight, found in loadings { are_loads_of(found, weight, gym.plates) }
+
     if not loadings.has(bar.weight) {
       loadings[bar.weight] = loading.buildable([bar.weight], gym.plates)
     }
   }
 
-  Bars { loadings }
+  Bars { plates: gym.plates, loadings }
 }
 
 // A warm-up that's kept, and its load.
 pub data Loaded { warmup: Warmup, loading: Loading }
+
+// A percentage's units are ten-thousandths.
+spec fn is_within_share(weight: Weight, share: Share, load: Weight) -> Bool {
+  weight.units * 10_000 <= load.units * share.units
+}
+
+// It's on the row's own bar, lighter than the row, and the empty bar or within its percentage.
+spec fn is_safe(loaded: Loaded, row: Loading, stock: [Plates]) -> Bool {
+  can_build(loaded.loading, [row.bar], stock)
+    and loaded.loading.total < row.total
+    and match loaded.warmup.share {
+      some(share) => is_within_share(loaded.loading.total, share, row.total)
+      none => loaded.loading.total == row.bar
+    }
+}
+
+// A warm-up is left out only if each load within its percentage is no heavier than one that's kept.
+spec fn is_not_missed(warmup: Warmup, kept: [Loaded], row: Loading, stock: [Plates]) -> Bool {
+  every possible: Loading {
+    if warmup.share is some(share)
+        and can_build(possible, [row.bar], stock)
+        and is_within_share(possible.total, share, row.total) {
+      any loaded in kept {
+        loaded.warmup == warmup or loaded.loading.total >= possible.total
+      }
+    }
+  }
+}
+
+// What a client can count on for the warm-ups of a row.
+pub spec fn are_right(kept: [Loaded], planned: [Warmup], row: Loading, stock: [Plates]) -> Bool {
+  opaque
+  (every warmup in planned { is_not_missed(warmup, kept, row, stock) })
+    and every at, loaded in kept {
+      planned.has(loaded.warmup)
+        and is_safe(loaded, row, stock)
+        and every earlier in kept[..at] { earlier.loading.total < loaded.loading.total }
+    }
+}
 
 // How far under its percentage a warm-up may go for the sake of fewer plates, in points.
 const slack: Hundredths = 10
 
 // Chooses among `heavier` for a warm-up at this share of `load`.
 fn simplest(share: Share, load: Weight, heavier: [Loading]) -> Loading? {
+  proved require heavier.is_sorted_by(built => built.total)
+  claim match result {
+    some(chosen) => heavier.has(chosen) and is_within_share(chosen.total, share, load)
+    none => every built in heavier { not is_within_share(built.total, share, load) }
+  }
+
   most = percent_of(share, load)
   least = most - percent_of(slack, load)
   candidates = heavier[..heavier.partition_point(built => precise(built.total) <= most)]
@@ -41,9 +97,30 @@ fn empty_bar(row: Loading, heavier: [Loading]) -> Loading? {
 
 // Returns the warm-ups that are kept for a row, whose own loading is `row`.
 pub fn load(planned: [Warmup], row: Loading, bars: Bars) -> List<Loaded> {
+  claim are_right(result, planned, row, bars.plates)
+
   loadings = bars.loadings.get(row.bar) else panic("a row is on one of its gym's bars")
   var kept = List<Loaded>(), first_heavier = 0
-  for warmup in planned {
+  for at, warmup in planned {
+    invariant 0 <= first_heavier <= loadings.size
+    invariant every loaded in kept {
+      planned.has(loaded.warmup) and is_safe(loaded, row, bars.plates)
+    }
+
+    invariant every i, loaded in kept {
+      every earlier in kept[..i] { earlier.loading.total < loaded.loading.total }
+    }
+
+    invariant every built in loadings[first_heavier..] {
+      every loaded in kept { loaded.loading.total < built.total }
+    }
+
+    invariant every built in loadings[..first_heavier] {
+      kept.last() is some(last) and last.loading.total >= built.total
+    }
+
+    invariant every done in planned[..at] { is_not_missed(done, kept, row, bars.plates) }
+
     heavier = loadings[first_heavier..]
     chosen = match warmup.share {
       some(share) => simplest(share, row.total, heavier)

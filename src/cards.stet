@@ -78,7 +78,7 @@ spec fn keep_progression(one: Outcome, other: Outcome) -> Bool {
   if one is :rounded(_, weeks) and other is :rounded(_, others) { keeps_progression(weeks, others) }
 }
 
-spec fn are_same_lift_and_bar(one: Progression, other: Progression) -> Bool {
+pub spec fn are_same_lift_and_bar(one: Progression, other: Progression) -> Bool {
   unicode.name_key(one.lift) == unicode.name_key(other.lift) and one.bar == other.bar
 }
 

@@ -47,6 +47,29 @@ claim before report.card(shown) {
   }
 }
 
+// So is the card behind a sheet of sessions, which has just the plan's rows for the week that was
+// asked for, or else all of them.
+claim before report.session_sheet(shown, arranged) {
+  any cli.read<Options>(_, _, _, _, _) returned options {
+    any plan.read(_) returned whole {
+      any clients.read(_, inventory) returned listed {
+        gyms.read returned inventory and any client in listed {
+          client.gym < inventory.size
+            and cards.is_card_for(shown, whole.progressions, client, inventory[client.gym])
+            and options.command is :sessions(_, _, _, asked)
+            and sessions.is_arrangement(
+              arranged,
+              whole.entries.filter(entry => asked.week is none or asked.week == entry.step.week),
+              whole.progressions,
+              shown,
+              inventory[client.gym].plates,
+            )
+        }
+      }
+    }
+  }
+}
+
 type BadInput { message: Text }
 
 fn read_sheet<T: Owned>(file: cli.File, parse: fn(Str) -> T fails Mistake) -> T {
@@ -68,7 +91,8 @@ fn print_loads(gyms_file: cli.File) -> u8 {
   0
 }
 
-data Inputs { plan: Plan, inventory: List<Gym>, chosen: List<Client> }
+type Inputs { plan: Plan, inventory: List<Gym>, chosen: List<Client> }
+  claim every client in @chosen { client.gym < @inventory.size }
 
 fn read_inputs(
   plan_file: cli.File,

@@ -15,7 +15,84 @@ pub data Row { entry: Entry, lifting: Lifting? }
 
 pub data Session { week: Count, day: Count, rows: List<Row> }
 
+// The card gives this step this work, or else neither has a load.
+spec fn is_on_card(step: Step, work: Work?, outcome: Outcome) -> Bool {
+  :rounded(_, weeks) = outcome else return work is none
+  any week in weeks { week.step == step and week.work == work }
+}
+
+// What's on the bar after `earlier`, for a row of `progression` on a bar of this weight.
+spec fn start_after(
+  earlier: [Row],
+  progression: Progression,
+  bar: Weight,
+  progressions: [Progression],
+) -> [Plates] {
+  previous = earlier.filter(row => row.lifting is not none).last() else return []
+  if previous.lifting is some(lifting)
+      and lifting.work.loading.bar == bar
+      and progressions.get(previous.entry.progression) is some(other)
+      and cards.are_same_lift_and_bar(other, progression) {
+    lifting.work.loading.each_end
+  } else {
+    []
+  }
+}
+
+spec fn is_lifted_right(
+  lifting: Lifting,
+  planned: [Warmup],
+  start: [Plates],
+  stock: [Plates],
+) -> Bool {
+  loadings = lifting.warmups.map(loaded => loaded.loading) + [lifting.work.loading]
+  warmups.are_right(lifting.warmups, planned, lifting.work.loading, stock)
+    and changes.lead_along(start, lifting.changes, loadings)
+}
+
+// The row is as the card has it, with its warm-ups, and changes that go on from `earlier` rows.
+spec fn is_right_after(
+  row: Row,
+  earlier: [Row],
+  progressions: [Progression],
+  card: Card,
+  stock: [Plates],
+) -> Bool {
+  opaque
+  section = card.sections.get(row.entry.progression) else return false
+  lifting = row.lifting else return is_on_card(row.entry.step, none, section.outcome)
+  progression = progressions.get(row.entry.progression) else return false
+  start = start_after(earlier, progression, lifting.work.loading.bar, progressions)
+  is_on_card(row.entry.step, lifting.work, section.outcome)
+    and is_lifted_right(lifting, row.entry.warmups, start, stock)
+}
+
+// Each entry is once in the session of its week and day, in the file's order, and no other row is.
+pub spec fn is_arrangement(
+  arranged: [Session],
+  entries: [Entry],
+  progressions: [Progression],
+  card: Card,
+  stock: [Plates],
+) -> Bool {
+  opaque
+  arranged.is_sorted_by(session => (session.week, session.day))
+    and arranged.all_distinct(session => (session.week, session.day))
+    and (every entry in entries {
+      any session in arranged { session.week == entry.step.week and session.day == entry.day }
+    })
+    and every session in arranged {
+      session.rows.map(row => row.entry)
+          == entries.filter(entry => (entry.step.week, entry.day) == (session.week, session.day))
+        and every at, row in session.rows {
+          is_right_after(row, session.rows[..at], progressions, card, stock)
+        }
+    }
+}
+
 fn work_for(step: Step, outcome: Outcome) -> Work? {
+  claim is_on_card(step, result, outcome)
+
   :rounded(_, weeks) = outcome else return none
   week = weeks.first_where(one => one.step == step) else panic("a card has every week")
   week.work
@@ -28,6 +105,9 @@ fn plates_left(
   bar: Weight,
   progressions: [Progression],
 ) -> List<Plates> {
+  require entry.progression < progressions.size
+  claim result == start_after(earlier, progressions[entry.progression], bar, progressions)
+
   previous = earlier.last_where(row => row.lifting is not none) else return []
   left = previous.lifting?.work.loading else panic("it has a load")
   exercise = progressions[entry.progression].exercise()
@@ -36,6 +116,8 @@ fn plates_left(
 }
 
 fn lift(work: Work, planned: [Warmup], on_bar: [Plates], bars: Bars) -> Lifting {
+  claim result.work == work and is_lifted_right(result, planned, on_bar, bars.plates)
+
   kept = warmups.load(planned, work.loading, bars)
   loadings = kept.map(loaded => loaded.loading) + [work.loading]
   Lifting { warmups: kept, work, changes: changes.along(on_bar, loadings) }
@@ -43,8 +125,17 @@ fn lift(work: Work, planned: [Warmup], on_bar: [Plates], bars: Bars) -> Lifting 
 
 // `entries` are those of one session.
 fn rows_for(entries: [Entry], progressions: [Progression], card: Card, bars: Bars) -> List<Row> {
+  claim result.map(row => row.entry) == entries
+  claim every at, row in result {
+    is_right_after(row, result[..at], progressions, card, bars.plates)
+  }
+
   var rows = List<Row>()
   for entry in entries {
+    invariant every at, row in rows {
+      is_right_after(row, rows[..at], progressions, card, bars.plates)
+    }
+
     lifting = work_for(entry.step, card.sections[entry.progression].outcome).map(work => {
       on_bar = plates_left(rows, entry, work.loading.bar, progressions)
       lift(work, entry.warmups, on_bar, bars)
@@ -63,6 +154,8 @@ pub fn arrange(
   card: Card,
   bars: Bars,
 ) -> List<Session> {
+  claim is_arrangement(result, entries, progressions, card, bars.plates)
+
   by_date = entries.group_by(entry => (entry.step.week, entry.day))
   by_date
     .map((date, group) => {

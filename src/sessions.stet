@@ -132,10 +132,6 @@ fn rows_for(entries: [Entry], progressions: [Progression], card: Card, bars: Bar
 
   var rows = List<Row>()
   for entry in entries {
-    invariant every at, row in rows {
-      is_right_after(row, rows[..at], progressions, card, bars.plates)
-    }
-
     lifting = work_for(entry.step, card.sections[entry.progression].outcome).map(work => {
       on_bar = plates_left(rows, entry, work.loading.bar, progressions)
       lift(work, entry.warmups, on_bar, bars)

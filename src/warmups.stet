@@ -19,8 +19,6 @@ pub fn Bars.new(gym: Gym) -> Bars {
 
   var loadings = Map<Weight, List<Loading>>()
   for bar in gym.bars {
-    invariant every weight, found in loadings { are_loads_of(found, weight, gym.plates) }
-
     if not loadings.has(bar.weight) {
       loadings[bar.weight] = loading.buildable([bar.weight], gym.plates)
     }

@@ -16,7 +16,7 @@ Week   Plan  Target  Load  Reps  Bar  Each end      Off by      Notes
    3    75%      60    60   3x5   20  20            0
    4  77.5%      62    60   3x6   20  20            -2 (-3.2%)  +1 rep; same load as week 3
    5    60%      48    45   2x5   20  10 + 2.5      -3 (-6.2%)  far from target
-   6    85%      68    65   3x3   20  20 + 2.5      -3 (-4.4%)
+   6    85%      68    65  3x3+   20  20 + 2.5      -3 (-4.4%)
 
 Press, best 37.5
 Week  Plan  Target  Load  Reps  Bar  Each end  Off by           Notes
@@ -29,13 +29,46 @@ Without `--client`, it prints every client's card. It exits with 1 if some week 
 card says why), with 2, before any card, if a file or the command line is wrong, and with 101 if the
 output can't be written.
 
+## Sessions
+For the gym floor, `sessions` prints the same rows by week and day, with warm-ups and plate changes:
+
+    tmp/main sessions example/plan.csv example/clients.csv example/gyms.csv --client Ana --week 2
+
+```text
+Ana at Garage
+=============
+Week 2, day 1
+Lift           Load  Reps  Bar  Each end      Change        Notes
+Squat warm-up    20  1x10   20  empty
+Squat warm-up    30   1x5   20  5             on 5
+Squat warm-up    40   1x3   20  10            off 5; on 10
+Squat            55   3x6   20  10 + 5 + 2.5  on 5 + 2.5    +1 rep; same load as week 1; far from target
+
+Week 2, day 2
+Lift           Load  Reps  Bar  Each end  Change  Notes
+Press warm-up    20  1x10   20  empty
+Press            25   3x8   20  2.5       on 2.5
+```
+
+Without `--week`, it prints every week. The exit codes are those of `cards`, counting only the rows
+that are printed, and a week that isn't in the plan exits with 2.
+
+A warm-up is on its row's own bar, and needn't be exact. Of the loads that are at most 10 points
+under its percentage and heavier than the warm-up before, it takes the one with the fewest plates,
+and then the heaviest. If none is that near, it takes the heaviest that's further under, and if
+there's none of those either, it's left out. So is `bar`, if the row itself is the empty bar.
+
+Change says what to do at each end, in order, with the heaviest plates inside. It goes on from the
+session's previous load if that has the same lift, kind of bar and bar weight, and otherwise starts
+from an empty bar.
+
 ## The files
 They're CSV with a row of headings, as in example/. The columns in brackets are optional, and any
 file may have a `notes` column. Use one unit, kilograms or pounds, for a gym and its clients.
 
 | File | A row is | Columns |
 |-|-|-|
-| Plan | one week of a lift | `lift`, `week`, `percent`, `sets`, `reps`, [`min_reps`, `max_reps`, `overshoot_percent`, `series`, `bar`] |
+| Plan | one week of a lift | `lift`, `week`, `percent`, `sets`, `reps`, [`min_reps`, `max_reps`, `overshoot_percent`, `series`, `bar`, `day`, `warmups`] |
 | Clients | a client's best for a lift | `client`, `lift`, `best`, [`gym`] |
 | Gyms | a bar, or the plates of one weight | `item` (`bar` or `plate`), `weight`, `count`, [`gym`, `kind`] |
 
@@ -44,6 +77,11 @@ file may have a `notes` column. Use one unit, kilograms or pounds, for a gym and
 - `series` lets a lift have several rows a week, such as `top set` and `back-off`. Each series of a
   lift is a progression with its own table, and only its own weeks have to differ.
 - `bar` names a `kind` of bar, such as `trap`. Both are `barbell` if they're blank.
+- `reps` may end in `+`, for "or more". It's rounded and compared as that number, and keeps its sign.
+- `day` is a whole number from 1, and 1 if it's blank. A series still has one row a week.
+- `warmups`, such as `10@bar 5@60 3@80`, are repetitions at rising percentages of the row's rounded
+  load, each above 0 and under 100. `bar` is the empty bar, and can only come first. Days and
+  warm-ups never change a card.
 - `count` is single plates, and not pairs. `gym` is needed only if there are several gyms.
 
 ## How it rounds
@@ -89,15 +127,27 @@ The rules are in NOTES.md. **Proved,** of every card that's worked out for print
   if telling them apart by repetitions would break a limit or that order, make two other weeks
   identical, or separate two weeks that were planned alike.
 
+**Proved,** of every sheet of sessions that's worked out for printing:
+- It comes from such a card. Its sessions go by week and day, and have each row of the plan once, in
+  the file's order, or just those of the week that was asked for. Each row has the card's load,
+  repetitions, bar and plates, and has no load just when the card has none.
+- A warm-up is one that its row planned, on the row's own bar, with plates that the gym has. It's
+  lighter than its row and heavier than the row's earlier warm-ups. `bar` is the empty bar, and any
+  other is at or under its percentage.
+- A warm-up at a percentage is left out only if no load at or under that percentage is heavier than
+  all the warm-ups that the row has.
+- Each change takes off only the outermost plates, and leaves exactly the plates of its line. It
+  starts from the previous load or from an empty bar, as "Sessions" says.
+
 It's also proved that the loads found for a kind of bar, which `loads` lists, are exactly those up
 to 10,000 that can be built, each once; that the searches for loads and repetitions never come up
 empty; and that the notes for a week include "identical to week N" just when it's identical to one
 that was meant to differ, and "easier than week N" just when it has fewer repetitions than a lower
 percentage of its series, load and sets, and N is such a week. The longer proofs are in src/proofs/.
 
-The proofs start from the gyms, bests and plan as they were read, and stop before a card or a note
-becomes text. They cover runs that finish: an overflow, a bad index or a failed lookup is **checked
-at run time,** and would stop the program.
+The proofs start from the gyms, bests and plan as they were read, and stop before a card, a
+session or a note becomes text. They cover runs that finish: an overflow, a bad index or a failed
+lookup is **checked at run time,** and would stop the program.
 
 **Only tested:**
 - That no other choice of loads leaves fewer identical weeks, and the other preferences under "How
@@ -109,11 +159,17 @@ at run time,** and would stop the program.
 - Reading the files, finding a client's best for a lift, printing a card for each client, the text
   of each column and the exit codes 0, 1 and 2. Drawn files go through the whole program, and every
   cell of the printed tables is checked.
+- Which load and plates a warm-up gets, exactly when one is left out, that the heaviest plates are
+  inside, and that a change moves as few as it can. Drawn sessions, with their names, notes and exit
+  codes, are compared with a model that starts from the printed card, tries every combination of
+  plates and moves one at a time.
 
 A script also checks the plates, overshoot, limit on going under, order of loads, limits and order of
 repetitions, and "easier" notes on the printed cards of 300 clients with six lifts for 52 weeks,
-which the program makes in under a second. The time grows with the cube of the number of percentages
-that a lift, in all its series, has between two loads that the overshoot allows. With every
-percentage different and loads 10 apart, 52 weeks took 6 seconds for that many clients and lifts.
-For one client and lift, 365 took a second and 1,000 took 25 seconds. Wide limits on repetitions can
-take longer.
+which the program makes in under a second. It checks their sessions' rows, warm-ups and changes too,
+which take about a second with four warm-ups a row.
+
+The time grows with the cube of the number of percentages that a lift, in all its series, has
+between two loads that the overshoot allows. With every percentage different and loads 10 apart, 52
+weeks took 6 seconds for that many clients and lifts. For one client and lift, 365 took a second and
+1,000 took 25 seconds. Wide limits on repetitions can take longer.

@@ -1,7 +1,10 @@
 # Notes
 
 ## Open questions
-None.
+- Should a fixed weight be left out when it clashes with rule 10? The ticket gives `3@=100` exactly
+  100 whenever the bar can make it, even before a row of 90, or after a warm-up of 110. Rule 10 is
+  kept, so that warm-up is left out, with no note. Before the row of 90, it could instead be lowered
+  to just under 90, but that's nearly a work set, and would crowd out the warm-ups after it.
 
 ## Rules that must always hold
 1. Both ends of my bar match, the gym has that bar and those plates, and they add up to the weight
@@ -19,8 +22,10 @@ None.
    coach's limits can't put those weeks in order, and then my card says so.
 9. My sessions show each row of the plan once, just as my card has it.
 10. A warm-up is lighter than its row, heavier than that row's earlier warm-ups, buildable in my
-    gym, and, except for `bar`, never over its percentage.
+    gym, and, if it has a percentage, never over it.
 11. Following the changes leaves exactly the plates shown.
+12. A warm-up at a fixed weight is never over the weight that my coach wrote.
+13. Fixed weights never change the load, repetitions or plates of my work sets.
 
 ## Other rules
 - Overshoot is a percentage of the week's target, and 0 if it's blank.
@@ -68,13 +73,17 @@ None.
   printed. Only printed rows count for the exit code, and a week that isn't in the plan exits with 2.
 - A warm-up is one set with no notes, named for the lift without its series. It's on its row's own
   bar, with the fewest plates that make its load, and then the biggest.
-- A warm-up's candidates are the loads of that bar, empty or not, that are at or under its percentage
-  of the row's rounded load, and heavier than the row's earlier warm-ups. Of those at most 10 points
-  under, it takes the one with the fewest plates, and then the heaviest. If none is that near it
-  takes the heaviest, and with no candidate it's left out. `bar` is left out if the row is the empty
-  bar.
-- A warm-up's percentages rise, are above 0 and under 100, and may end in `%` like any other. `bar`,
-  in any case, can only come first.
+- At a percentage, a warm-up's candidates are the loads of that bar, empty or not, that are at or
+  under that percentage of the row's rounded load, and heavier than the row's earlier warm-ups, fixed
+  or not. Of those at most 10 points under, it takes the one with the fewest plates, and then the
+  heaviest. If none is that near it takes the heaviest, and with no candidate it's left out. `bar` is
+  left out if the row is the empty bar.
+- At a fixed weight, such as `5@=60`, a warm-up gets the heaviest load of that bar that's at or under
+  the weight, however many plates it takes. It's left out if there's none, or if that load isn't
+  lighter than the row and heavier than the row's earlier warm-ups.
+- Warm-ups are taken in the order written. A row's percentages rise among themselves, and so do its
+  fixed weights. A percentage is above 0 and under 100, and may end in `%` like any other. A fixed
+  weight is written like any other weight, and can't. `bar`, in any case, can only come first.
 - Plates sit heaviest inside, and a change moves as few as it can, from the outside. A line goes on
   from the session's previous line with a load if that has the same lift, kind of bar and bar weight,
   in any series. Otherwise it starts from an empty bar, and nothing is said of unloading the last.

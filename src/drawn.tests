@@ -49,11 +49,11 @@ pub fn steps(edit rng: Rng) -> List<Step> {
 
 pub fn warmups(edit rng: Rng) -> List<Warmup> {
   var found = List<Warmup>(), share = 0
-  if rng.below(2) == 0 { found.push(Warmup { reps: 10, share: none }) }
+  if rng.below(2) == 0 { found.push(Warmup { reps: 10, aim: :bar }) }
   for _ in 0..rng.below(6) {
     share += number(edit rng, 4_000, 500)
     if share < 10_000 {
-      found.push(Warmup { reps: 1 + rng.below(5), share: Hundredths.units(share) })
+      found.push(Warmup { reps: 1 + rng.below(5), aim: :share(Hundredths.units(share)) })
     }
   }
 

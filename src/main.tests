@@ -597,7 +597,11 @@ fn draw_entries(edit rng: Rng, all_series: [DrawnSeries]) -> List<DrawnEntry> {
 }
 
 fn DrawnEntry.row(self, all_series: [DrawnSeries]) -> Text {
-  words = @warmups.map(warmup => "{warmup.reps}@{warmup.share.map(share => "{share}") else "bar"}")
+  words = @warmups.map(warmup => match warmup.aim {
+    :bar => "{warmup.reps}@bar"
+    :share(share) => "{warmup.reps}@{share}"
+  })
+
   "{@day},{words.join(" ")},{all_series[@series].rows()[@step]}"
 }
 

@@ -24,8 +24,10 @@ pub data Progression { lift: Text, series: Text, bar: Text, steps: List<Step> = 
 // A warm-up's percentage is of its row's rounded load, and not of the best.
 pub type Share = Hundredths where 0 < it < 100
 
-// `share` is none for the empty bar.
-pub data Warmup { reps: Count, share: Share? }
+// How heavy the coach wants a warm-up to be.
+pub type Aim = bar | share(Share)
+
+pub data Warmup { reps: Count, aim: Aim }
 
 // A row of the plan's file. Cards are worked out from the progressions alone, so what only a
 // session needs is kept here.
@@ -82,21 +84,25 @@ fn parse_warmup(word: Str) -> Warmup? {
   (digits, rest) = word.cut('@')
   reps = try parse_count(digits)
   load = try rest
-  if load.equals_no_case_ascii("bar") { return Warmup { reps, share: none } }
-  Warmup { reps, share: try Share.of(try sheet.parse_percent(load)) }
+  if load.equals_no_case_ascii("bar") { return Warmup { reps, aim: :bar } }
+  Warmup { reps, aim: :share(try Share.of(try sheet.parse_percent(load))) }
 }
 
 fn read_warmups(row: Row) -> List<Warmup> {
   expected = "repetitions from 1, @, and then bar or a percentage above 0 and under 100,"
     + " with at most 2 decimals"
-  var found = List<Warmup>()
+  var found = List<Warmup>(), last_share: Share? = none
   for word in unicode.words(row.text_or("warmups", "")) {
     warmup =
       parse_warmup(word) else fail row.mistake("a warm-up must be {expected}, not \"{word}\"")
-    if found.last() is some(previous) {
-      share = warmup.share else fail row.mistake("only the first warm-up can be the bar")
-      if previous.share is some(earlier) and share <= earlier {
-        fail row.mistake("the warm-ups' percentages must rise, and \"{word}\" doesn't")
+    match warmup.aim {
+      :bar => if not found.is_empty() { fail row.mistake("only the first warm-up can be the bar") }
+      :share(share) => {
+        if last_share is some(earlier) and share <= earlier {
+          fail row.mistake("the warm-ups' percentages must rise, and \"{word}\" doesn't")
+        }
+
+        last_share = share
       }
     }
 

@@ -74,9 +74,9 @@ fn warmups_in(cell: Str) -> List<Warmup> {
 test "warm-ups are repetitions at the empty bar or at a percentage" {
   expect warmups_in("") == []
   expect warmups_in(each("10@bar 5@0.01 1@99.99", " 10@Bar   5@0.01%\u{a0}1@99.99")) == [
-    Warmup { reps: 10, share: none },
-    Warmup { reps: 5, share: 0.01 },
-    Warmup { reps: 1, share: 99.99 },
+    Warmup { reps: 10, aim: :bar },
+    Warmup { reps: 5, aim: :share(0.01) },
+    Warmup { reps: 1, aim: :share(99.99) },
   ]
 }
 

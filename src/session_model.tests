@@ -57,7 +57,7 @@ fn warmup_lines(row: CardRow, own: Line, stacks: [Stack]) -> List<Line> {
   var kept = List<Line>()
   for warmup in row.warmups {
     line = Line { name: "{row.lift} warm-up", reps: "1x{warmup.reps}", bar: own.bar, stack: [] }
-    share = warmup.share else {
+    :share(share) = warmup.aim else {
       if not own.stack.is_empty() { kept.push(line) }
       continue
     }

@@ -39,16 +39,16 @@ spec fn is_within_share(weight: Weight, share: Share, load: Weight) -> Bool {
 spec fn is_safe(loaded: Loaded, row: Loading, stock: [Plates]) -> Bool {
   can_build(loaded.loading, [row.bar], stock)
     and loaded.loading.total < row.total
-    and match loaded.warmup.share {
-      some(share) => is_within_share(loaded.loading.total, share, row.total)
-      none => loaded.loading.total == row.bar
+    and match loaded.warmup.aim {
+      :bar => loaded.loading.total == row.bar
+      :share(share) => is_within_share(loaded.loading.total, share, row.total)
     }
 }
 
 // A warm-up is left out only if each load within its percentage is no heavier than one that's kept.
 spec fn is_not_missed(warmup: Warmup, kept: [Loaded], row: Loading, stock: [Plates]) -> Bool {
   every possible: Loading {
-    if warmup.share is some(share)
+    if warmup.aim is :share(share)
         and can_build(possible, [row.bar], stock)
         and is_within_share(possible.total, share, row.total) {
       any loaded in kept {
@@ -120,9 +120,9 @@ pub fn load(planned: [Warmup], row: Loading, bars: Bars) -> List<Loaded> {
     invariant every done in planned[..at] { is_not_missed(done, kept, row, bars.plates) }
 
     heavier = loadings[first_heavier..]
-    chosen = match warmup.share {
-      some(share) => simplest(share, row.total, heavier)
-      none => empty_bar(row, heavier)
+    chosen = match warmup.aim {
+      :bar => empty_bar(row, heavier)
+      :share(share) => simplest(share, row.total, heavier)
     }
 
     loading = chosen else continue

@@ -1,34 +1,35 @@
+import ./plan { Aim }
 import ./weights { show }
 
-// `shares` are the warm-ups of a row of `total`, on a bar of 20.
-fn loads_for(shares: [Share?], total: Weight, gym_rows: Str) -> Text {
+// `aims` are the warm-ups of a row of `total`, on a bar of 20.
+fn loads_for(aims: [Aim], total: Weight, gym_rows: Str) -> Text {
   gym = gyms.read("item,weight,count\nbar,20,1\n{gym_rows}")[0]
   row = gym.loadings("barbell").first_where(built => built.total == total)
     else panic("the row can be built")
-  kept = load(shares.map(share => Warmup { reps: 5, share }), row, Bars(gym))
+  kept = load(aims.map(aim => Warmup { reps: 5, aim }), row, Bars(gym))
   kept.map(loaded => show(loaded.loading.total)).join(" ")
 }
 
 test "a simpler load may be exactly 10 points under, and no more" {
   stock = "plate,15,4\nplate,2.5,8"
-  expect loads_for([60], 100, stock) == "50"
-  expect loads_for([60.01], 100, stock) == "55"
+  expect loads_for([:share(60)], 100, stock) == "50"
+  expect loads_for([:share(60.01)], 100, stock) == "55"
 }
 
 test "a warm-up may reach its percentage, and not pass it" {
-  expect loads_for([60], 100, "plate,20,4") == "60"
-  expect loads_for([59.99], 100, "plate,20,4") == "20"
+  expect loads_for([:share(60)], 100, "plate,20,4") == "60"
+  expect loads_for([:share(59.99)], 100, "plate,20,4") == "20"
 }
 
 test "of loads with as few plates, a warm-up takes the heaviest" {
-  expect loads_for([60], 100, "plate,20,4\nplate,15,2") == "60"
+  expect loads_for([:share(60)], 100, "plate,20,4\nplate,15,2") == "60"
 }
 
 test "a warm-up passes over a simpler load that an earlier one has" {
-  expect loads_for([50, 60], 100, "plate,15,4\nplate,2.5,8") == "50 55"
+  expect loads_for([:share(50), :share(60)], 100, "plate,15,4\nplate,2.5,8") == "50 55"
 }
 
 test "the empty bar is a warm-up once, unless it's the row's load" {
-  expect loads_for([none, 25, 60], 100, "plate,20,4") == "20 60"
-  expect loads_for([none, 99.99], 20, "plate,20,4") == ""
+  expect loads_for([:bar, :share(25), :share(60)], 100, "plate,20,4") == "20 60"
+  expect loads_for([:bar, :share(99.99)], 20, "plate,20,4") == ""
 }

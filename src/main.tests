@@ -600,6 +600,7 @@ fn DrawnEntry.row(self, all_series: [DrawnSeries]) -> Text {
   words = @warmups.map(warmup => match warmup.aim {
     :bar => "{warmup.reps}@bar"
     :share(share) => "{warmup.reps}@{share}"
+    :fixed(weight) => "{warmup.reps}@={weight}"
   })
 
   "{@day},{words.join(" ")},{all_series[@series].rows()[@step]}"

@@ -24,8 +24,8 @@ pub data Progression { lift: Text, series: Text, bar: Text, steps: List<Step> = 
 // A warm-up's percentage is of its row's rounded load, and not of the best.
 pub type Share = Hundredths where 0 < it < 100
 
-// How heavy the coach wants a warm-up to be.
-pub type Aim = bar | share(Share)
+// How heavy the coach wants a warm-up to be. A fixed weight includes the bar.
+pub type Aim = bar | share(Share) | fixed(Weight)
 
 pub data Warmup { reps: Count, aim: Aim }
 
@@ -79,22 +79,34 @@ fn read_step(row: Row) -> Step {
   Step { week, percent, overshoot, sets, reps, or_more, min_reps, max_reps }
 }
 
-// Reads a word such as 10@bar or 5@60.
+// Reads a word such as 10@bar, 5@60 or 5@=60.
 fn parse_warmup(word: Str) -> Warmup? {
   (digits, rest) = word.cut('@')
   reps = try parse_count(digits)
   load = try rest
   if load.equals_no_case_ascii("bar") { return Warmup { reps, aim: :bar } }
+  if load.strip_prefix("=") is some(weight) {
+    return Warmup { reps, aim: :fixed(try sheet.parse_weight(weight)) }
+  }
+
   Warmup { reps, aim: :share(try Share.of(try sheet.parse_percent(load))) }
 }
 
-fn read_warmups(row: Row) -> List<Warmup> {
-  expected = "repetitions from 1, @, and then bar or a percentage above 0 and under 100,"
+// Describes the form of warm-up that `word` seems meant to have.
+fn expected_warmup(word: Str) -> Text {
+  if word.contains("@=") {
+    return "repetitions from 1, @=, and then {sheet.expected_weight}"
+  }
+
+  "repetitions from 1, @, and then bar or a percentage above 0 and under 100,"
     + " with at most 2 decimals"
-  var found = List<Warmup>(), last_share: Share? = none
+}
+
+fn read_warmups(row: Row) -> List<Warmup> {
+  var found = List<Warmup>(), last_share: Share? = none, last_weight: Weight? = none
   for word in unicode.words(row.text_or("warmups", "")) {
-    warmup =
-      parse_warmup(word) else fail row.mistake("a warm-up must be {expected}, not \"{word}\"")
+    warmup = parse_warmup(word)
+      else fail row.mistake("a warm-up must be {expected_warmup(word)}, not \"{word}\"")
     match warmup.aim {
       :bar => if not found.is_empty() { fail row.mistake("only the first warm-up can be the bar") }
       :share(share) => {
@@ -103,6 +115,13 @@ fn read_warmups(row: Row) -> List<Warmup> {
         }
 
         last_share = share
+      }
+      :fixed(weight) => {
+        if last_weight is some(earlier) and weight <= earlier {
+          fail row.mistake("the warm-ups' fixed weights must rise, and \"{word}\" doesn't")
+        }
+
+        last_weight = weight
       }
     }
 

@@ -88,10 +88,44 @@ test "refuses a warm-up that's malformed or out of range" {
   expect warmups_in("10@bar {word}") fails Mistake { line: 2, message }
 }
 
+test "fixed weights mix with percentages, and each kind rises by itself" {
+  expect warmups_in("10@bar 8@=0.001 5@50 3@=45 2@=10000 1@90") == [
+    Warmup { reps: 10, aim: :bar },
+    Warmup { reps: 8, aim: :fixed(0.001) },
+    Warmup { reps: 5, aim: :share(50) },
+    Warmup { reps: 3, aim: :fixed(45) },
+    Warmup { reps: 2, aim: :fixed(10_000) },
+    Warmup { reps: 1, aim: :share(90) },
+  ]
+}
+
+test "refuses a fixed weight that's malformed or out of range" {
+  word = each(
+    "5@=",
+    "@=60",
+    "0@=60",
+    "5+@=60",
+    "5@=0",
+    "5@=-5",
+    "5@=10000.001",
+    "5@=60.0005",
+    "5@=60%",
+    "5@==60",
+    "5@=bar",
+  )
+  message = "a warm-up must be repetitions from 1, @=, and then a number above 0 and up to 10000,"
+    + " with at most 3 decimals, not \"{word}\""
+  expect warmups_in("10@bar {word}") fails Mistake { line: 2, message }
+}
+
 test "refuses warm-ups that don't rise" {
   (cell, message) = each(
     ("3@60 5@40", "the warm-ups' percentages must rise, and \"5@40\" doesn't"),
     ("9@bar 5@60 3@60", "the warm-ups' percentages must rise, and \"3@60\" doesn't"),
+    ("5@60 3@=100 1@60", "the warm-ups' percentages must rise, and \"1@60\" doesn't"),
+    ("5@=60 3@=40", "the warm-ups' fixed weights must rise, and \"3@=40\" doesn't"),
+    ("5@=60 3@70 1@=60.0", "the warm-ups' fixed weights must rise, and \"1@=60.0\" doesn't"),
+    ("5@=60 9@bar", "only the first warm-up can be the bar"),
     ("5@60 9@bar", "only the first warm-up can be the bar"),
     ("9@bar 5@bar", "only the first warm-up can be the bar"),
   )

@@ -85,15 +85,13 @@ pub fn Row.whole_number(self, column: Str, least: Int) -> Int {
   fail @unexpected(column, "a whole number from {least} up")
 }
 
-pub fn Row.weight(self, column: Str) -> Weight {
-  if Amount.read(@text(column)) is some(amount) and Weight.of(amount) is some(weight) {
-    return weight
-  }
+pub fn parse_weight(text: Str) -> Weight? { Weight.of(try Amount.read(text)) }
 
-  fail @unexpected(
-    column,
-    "a number above 0 and up to {weights.show(max_weight)}, with at most 3 decimals",
-  )
+pub const expected_weight: Text =
+  "a number above 0 and up to {weights.show(max_weight)}, with at most 3 decimals"
+
+pub fn Row.weight(self, column: Str) -> Weight {
+  parse_weight(@text(column)) else fail @unexpected(column, expected_weight)
 }
 
 pub fn parse_percent(text: Str) -> Hundredths? { Hundredths.read(text.trim_suffix("%").trim()) }

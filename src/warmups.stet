@@ -1,4 +1,5 @@
-// Chooses the loads for a row's warm-ups. They needn't be exact, so simple loads are preferred.
+// Chooses the loads for a row's warm-ups. A percentage needn't be exact, so it gets a simple load.
+// A fixed weight is met as nearly as the bar allows.
 import ./gyms { Gym }
 import ./loading { Loading, Plates, can_build, has_every_load }
 import ./plan { Share, Warmup }
@@ -35,13 +36,15 @@ spec fn is_within_share(weight: Weight, share: Share, load: Weight) -> Bool {
   weight.units * 10_000 <= load.units * share.units
 }
 
-// It's on the row's own bar, lighter than the row, and the empty bar or within its percentage.
+// It's on the row's own bar, lighter than the row, and the empty bar or within its percentage or
+// fixed weight.
 spec fn is_safe(loaded: Loaded, row: Loading, stock: [Plates]) -> Bool {
   can_build(loaded.loading, [row.bar], stock)
     and loaded.loading.total < row.total
     and match loaded.warmup.aim {
       :bar => loaded.loading.total == row.bar
       :share(share) => is_within_share(loaded.loading.total, share, row.total)
+      :fixed(weight) => loaded.loading.total <= weight
     }
 }
 
@@ -87,6 +90,13 @@ fn simplest(share: Share, load: Weight, heavier: [Loading]) -> Loading? {
   near.min_by(built => (built.plates_per_end(), -built.total.units)) else candidates.last()
 }
 
+// Chooses among `heavier` for a warm-up at a fixed weight. From the row's own `load` up, the
+// heaviest load at or under that weight would be no lighter than the row, so there's no warm-up.
+fn heaviest_within(weight: Weight, load: Weight, heavier: [Loading]) -> Loading? {
+  if weight >= load { return none }
+  heavier[..heavier.partition_point(built => built.total <= weight)].last()
+}
+
 // Returns none if that would repeat an earlier warm-up, or the row itself.
 fn empty_bar(row: Loading, heavier: [Loading]) -> Loading? {
   lightest = try heavier.first()
@@ -123,6 +133,7 @@ pub fn load(planned: [Warmup], row: Loading, bars: Bars) -> List<Loaded> {
     chosen = match warmup.aim {
       :bar => empty_bar(row, heavier)
       :share(share) => simplest(share, row.total, heavier)
+      :fixed(weight) => heaviest_within(weight, row.total, heavier)
     }
 
     loading = chosen else continue

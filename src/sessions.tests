@@ -305,3 +305,216 @@ test "warm-ups stay on their row's bar, and another bar or lift starts empty" wi
     () => { expect run_sessions() == CommandResult { stdout } },
   )
 }
+
+test "fixed warm-ups stay the same as the load goes up, and don't change the card" with scenarios {
+  plan_sheet = """
+    lift,week,percent,sets,reps,warmups
+    Deadlift,1,75,3,5,10@bar 5@=60 3@=100 1@90
+    Deadlift,2,85,3,3+,10@bar 5@=60 3@=100 1@90
+    """
+  stdout = """
+    Ben
+    ===
+    Week 1, day 1
+    Lift              Load  Reps  Bar  Each end   Change              Notes
+    Deadlift warm-up    20  1x10   20  empty
+    Deadlift warm-up    60   1x5   20  20         on 20
+    Deadlift warm-up   100   1x3   20  25 + 15    off 20; on 25 + 15
+    Deadlift warm-up   120   1x1   20  2x25       off 15; on 25
+    Deadlift           150   3x5   20  2x25 + 15  on 15
+
+    Week 2, day 1
+    Lift              Load  Reps  Bar  Each end   Change              Notes
+    Deadlift warm-up    20  1x10   20  empty
+    Deadlift warm-up    60   1x5   20  20         on 20
+    Deadlift warm-up   100   1x3   20  25 + 15    off 20; on 25 + 15
+    Deadlift warm-up   150   1x1   20  2x25 + 15  off 15; on 25 + 15
+    Deadlift           170  3x3+   20  3x25       off 15; on 25
+
+    """
+  card = """
+    Ben
+    ===
+    Deadlift, best 200
+    Week  Plan  Target  Load  Reps  Bar  Each end   Off by  Notes
+       1   75%     150   150   3x5   20  2x25 + 15  0
+       2   85%     170   170  3x3+   20  3x25       0
+
+    """
+  with_files(plan_sheet, "Ben,Deadlift,200", club, () => {
+    expect run_sessions() == CommandResult { stdout }
+    expect run_command("cards plan.csv clients.csv gyms.csv") == CommandResult { stdout: card }
+  })
+}
+
+test "a fixed weight is met exactly, even if a lighter load has fewer plates" with scenarios {
+  plan_sheet = """
+    lift,week,percent,sets,reps,warmups
+    Squat,1,80,3,5,5@=145 3@=185 2@=230
+    """
+  stdout = """
+    Cy
+    ==
+    Week 1, day 1
+    Lift           Load  Reps  Bar  Each end         Change                Notes
+    Squat warm-up   145   1x5   45  45 + 5           on 45 + 5
+    Squat warm-up   185   1x3   45  45 + 25          off 5; on 25
+    Squat warm-up   230   1x2   45  2x45 + 2.5       off 25; on 45 + 2.5
+    Squat           280   3x5   45  2x45 + 25 + 2.5  off 2.5; on 25 + 2.5
+
+    """
+  gym_rows = "bar,45,1\nplate,45,6\nplate,25,2\nplate,10,4\nplate,5,2\nplate,2.5,2"
+  with_files(plan_sheet, "Cy,Squat,350", gym_rows, () => {
+    expect run_sessions() == CommandResult { stdout }
+  })
+}
+
+test "a fixed weight that a gym can't make gets the heaviest load under it" with scenarios {
+  plan_sheet = """
+    lift,week,percent,sets,reps,warmups
+    Squat,1,80,3,5,5@=42.5 3@=64.999
+    """
+  gyms_sheet = """
+    gym,item,weight,count
+    Garage,bar,20,1
+    Garage,plate,20,2
+    Garage,plate,10,2
+    Garage,plate,5,3
+    Garage,plate,2.5,2
+    Club,bar,20,1
+    Club,plate,25,8
+    Club,plate,20,4
+    Club,plate,15,2
+    Club,plate,10,4
+    Club,plate,5,4
+    Club,plate,2.5,4
+    Club,plate,1.25,2
+    """
+  stdout = """
+    Ana at Garage
+    =============
+    Week 1, day 1
+    Lift           Load  Reps  Bar  Each end  Change         Notes
+    Squat warm-up    40   1x5   20  10        on 10
+    Squat warm-up    60   1x3   20  20        off 10; on 20
+    Squat            80   3x5   20  20 + 10   on 10
+
+    Ben at Club
+    ===========
+    Week 1, day 1
+    Lift           Load  Reps  Bar  Each end   Change                       Notes
+    Squat warm-up  42.5   1x5   20  10 + 1.25  on 10 + 1.25
+    Squat warm-up  62.5   1x3   20  20 + 1.25  off 1.25 + 10; on 20 + 1.25
+    Squat            80   3x5   20  25 + 5     off 1.25 + 20; on 25 + 5
+
+    """
+  with_files(plan_sheet, "", "", () => {
+    write_file("clients.csv", "client,gym,lift,best\nAna,Garage,Squat,100\nBen,Club,Squat,100")
+    write_file("gyms.csv", gyms_sheet)
+    expect run_sessions() == CommandResult { stdout }
+  })
+}
+
+test "a fixed weight under its row's own bar is left out" with scenarios {
+  plan_sheet = """
+    lift,bar,week,percent,sets,reps,warmups
+    Press,,1,80,3,5,8@=17.5 5@=20 3@=30
+    Deadlift,trap,1,75,1,5,8@=20 5@=60
+    """
+  gyms_sheet = """
+    item,kind,weight,count
+    bar,,15,1
+    bar,trap,25,1
+    bar,,20,1
+    plate,,25,8
+    plate,,20,4
+    plate,,15,2
+    plate,,10,4
+    plate,,5,4
+    plate,,2.5,4
+    plate,,1.25,2
+    """
+  stdout = """
+    Di
+    ==
+    Week 1, day 1
+    Lift              Load  Reps  Bar  Each end  Change                    Notes
+    Press warm-up       20   1x5   20  empty
+    Press warm-up       30   1x3   20  5         on 5
+    Press               40   3x5   20  10        off 5; on 10
+    Deadlift warm-up    60   1x5   25  15 + 2.5  on 15 + 2.5
+    Deadlift           105   1x5   25  25 + 15   off 2.5 + 15; on 25 + 15
+
+    """
+  with_files(plan_sheet, "Di,Press,50\nDi,Deadlift,140", "", () => {
+    write_file("gyms.csv", gyms_sheet)
+    expect run_sessions() == CommandResult { stdout }
+  })
+}
+
+test "fixed weights and percentages are taken in the order written" with scenarios {
+  plan_sheet = """
+    lift,series,week,percent,sets,reps,warmups
+    Squat,top,1,87.5,1,3,5@50 3@=45 1@90
+    Squat,back-off,1,75,3,5,
+    Row,,1,60,3,8,5@=30
+    """
+  stdout = """
+    Ana
+    ===
+    Week 1, day 1
+    Lift              Load  Reps  Bar  Each end  Change               Notes
+    Squat warm-up       30   1x5   20  5         on 5
+    Squat warm-up       45   1x3   20  10 + 2.5  off 5; on 10 + 2.5
+    Squat warm-up       60   1x1   20  20        off 2.5 + 10; on 20
+    Squat (top)         70   1x3   20  20 + 5    on 5
+    Squat (back-off)    60   3x5   20  20        off 5
+    Row               none   3x8                                      no best is listed
+
+    """
+  stderr = "loadable: some weeks have no load on the card for Ana\n"
+  with_files(plan_sheet, "Ana,Squat,80", garage, () => {
+    expect run_sessions() == CommandResult { exit_code: 1, stdout, stderr }
+  })
+}
+
+test "both commands refuse bad fixed weights, with the file and line" with scenarios {
+  (good, bad) = each(("5@=60 3@70 2@=120", "5@=60 3@70 2@=60"), ("5@=60", "5@=60%"))
+  plan_sheet = "lift,week,percent,sets,reps,warmups\nSquat,1,75,3,5,{good}\nSquat,2,80,3,5,{bad}"
+  command = each("cards", "sessions")
+  with_files(plan_sheet, "Ben,Squat,200", club, () => {
+    result = run_command("{command} plan.csv clients.csv gyms.csv")
+    expect result.exit_code == 2 and result.stdout == ""
+    expect result.stderr.starts_with("loadable: plan.csv:3: ")
+  })
+}
+
+test "a fixed weight never reaches its row, or goes back from an earlier warm-up" with scenarios {
+  plan_sheet = """
+    lift,week,percent,sets,reps,warmups
+    Squat,1,100,3,5,5@50 4@=60 3@=100 1@90
+    """
+  stdout = """
+    Ana
+    ===
+    Week 1, day 1
+    Lift           Load  Reps  Bar  Each end  Change              Notes
+    Squat warm-up    50   1x5   20  15        on 15
+    Squat warm-up    60   1x4   20  20        off 15; on 20
+    Squat warm-up    90   1x1   20  25 + 10   off 20; on 25 + 10
+    Squat           100   3x5   20  25 + 15   off 10; on 15
+
+    Ben
+    ===
+    Week 1, day 1
+    Lift           Load  Reps  Bar  Each end   Change         Notes
+    Squat warm-up    70   1x5   20  25         on 25
+    Squat warm-up   100   1x3   20  25 + 15    on 15
+    Squat warm-up   120   1x1   20  2x25       off 15; on 25
+    Squat           140   3x5   20  2x25 + 10  on 10
+
+    """
+  with_files(plan_sheet, "Ana,Squat,100\nBen,Squat,140", club, () => {
+    expect run_sessions() == CommandResult { stdout }
+  })
+}

@@ -47,10 +47,18 @@ pub fn steps(edit rng: Rng) -> List<Step> {
   found
 }
 
+// Half of the rows may have fixed weights, before, between and after their percentages.
 pub fn warmups(edit rng: Rng) -> List<Warmup> {
-  var found = List<Warmup>(), share = 0
+  var found = List<Warmup>(), share = 0, weight = 0
+  has_fixed = rng.below(2) == 0
   if rng.below(2) == 0 { found.push(Warmup { reps: 10, aim: :bar }) }
-  for _ in 0..rng.below(6) {
+  for _ in 0..rng.below(if has_fixed { 9 } else { 6 }) {
+    if has_fixed and rng.below(2) == 0 {
+      weight += number(edit rng, 30_000, 5_000)
+      found.push(Warmup { reps: 1 + rng.below(5), aim: :fixed(Amount.units(weight)) })
+      continue
+    }
+
     share += number(edit rng, 4_000, 500)
     if share < 10_000 {
       found.push(Warmup { reps: 1 + rng.below(5), aim: :share(Hundredths.units(share)) })

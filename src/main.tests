@@ -640,10 +640,17 @@ test "each client's sessions are their card, as a slow model arranges it" (seed:
   gym_rows = all_gyms.flat_map(gym => gym.rows()).join("\n")
   client_rows = all_clients.flat_map(client => client.rows()).join("\n")
   plan_rows = entries.map(entry => entry.row(all_series)).join("\n")
+  plain_rows = entries.map(entry => all_series[entry.series].rows()[entry.step]).join("\n")
   with_tool(() => {
     write_file("gyms.csv", "gym,item,kind,weight,count\n" + gym_rows)
     write_file("clients.csv", "client,gym,lift,best\n" + client_rows)
     write_file("plan.csv", "day,warmups," + plan_headings + plan_rows)
+
+    // Days and warm-ups don't change the cards, from which the model takes the work sets.
+    write_file("plain.csv", plan_headings + plain_rows)
+    expect run_command("cards plan.csv clients.csv gyms.csv")
+      == run_command("cards plain.csv clients.csv gyms.csv")
+
     sheets = all_clients.map(client => {
       printed = run_command("cards plan.csv clients.csv gyms.csv --client {client.name}").stdout
       (title, some(card)) = printed.cut_text("=\n") else panic("a card has a title")

@@ -57,6 +57,21 @@ fn warmup_lines(row: CardRow, own: Line, stacks: [Stack]) -> List<Line> {
   var kept = List<Line>()
   for warmup in row.warmups {
     line = Line { name: "{row.lift} warm-up", reps: "1x{warmup.reps}", bar: own.bar, stack: [] }
+    if warmup.aim is :fixed(weight) {
+      heaviest = stacks
+          .filter(stack => total(own.bar, stack) <= weight.units)
+          .max_by(stack => (total(own.bar, stack), -stack.size, stack))
+        else continue
+
+      // Rule 10 of NOTES.md comes before the ticket.
+      made = total(own.bar, heaviest)
+      if made < load and kept.all(earlier => total(own.bar, earlier.stack) < made) {
+        kept.push(Line { ..line, stack: heaviest })
+      }
+
+      continue
+    }
+
     :share(share) = warmup.aim else {
       if not own.stack.is_empty() { kept.push(line) }
       continue

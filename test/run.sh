@@ -18,3 +18,11 @@ printf 'client,lift,best\nAna,Squat,10000\n' > clients.csv
 "$PROGRAM" sessions plan.csv clients.csv gyms.csv > sessions
 grep '^Squat' sessions | cut -c 14- | sort -cun
 tail -n 1 sessions | grep -q '^Squat  *10000 *1x1 *20  199x25 + 15 '
+
+# With a fixed weight at every quarter, each load under the row's is a warm-up, once and in order.
+warmups=$(seq -f '1@=%.2f' 0.25 0.25 10000 | tr '\n' ' ')
+printf 'lift,week,percent,sets,reps,warmups\nSquat,1,100,1,1,%s\n' "$warmups" > plan.csv
+"$PROGRAM" sessions plan.csv clients.csv gyms.csv > sessions
+seq -f '%g' 20 0.5 9999.5 > expected
+awk '$2 == "warm-up" { print $3 }' sessions | cmp - expected
+tail -n 1 sessions | grep -q '^Squat  *10000 *1x1 *20  199x25 + 15 '

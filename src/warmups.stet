@@ -2,7 +2,7 @@
 // A fixed weight is met as nearly as the bar allows.
 import ./gyms { Gym }
 import ./loading { Loading, Plates, can_build, has_every_load }
-import ./plan { Share, Warmup }
+import ./plan { Aim, Share, Warmup }
 import ./weights { Hundredths, Weight, percent_of, precise }
 
 // What each of a gym's bars can make. A Rack has only the heaviest bar's way to make each load.
@@ -48,12 +48,30 @@ spec fn is_safe(loaded: Loaded, row: Loading, stock: [Plates]) -> Bool {
     }
 }
 
-// A warm-up is left out only if each load within its percentage is no heavier than one that's kept.
+// At a fixed weight, no load of the row's bar comes nearer without passing it.
+spec fn is_nearest(loaded: Loaded, row: Loading, stock: [Plates]) -> Bool {
+  every possible: Loading {
+    if loaded.warmup.aim is :fixed(weight)
+        and can_build(possible, [row.bar], stock)
+        and possible.total <= weight {
+      possible.total <= loaded.loading.total
+    }
+  }
+}
+
+// Whether a load of this weight would do for a warm-up at a percentage or a fixed weight.
+spec fn would_do(weight: Weight, aim: Aim, load: Weight) -> Bool {
+  match aim {
+    :bar => false
+    :share(share) => is_within_share(weight, share, load)
+    :fixed(written) => weight <= written < load
+  }
+}
+
+// A warm-up is left out only if each load that would do is no heavier than one that's kept.
 spec fn is_not_missed(warmup: Warmup, kept: [Loaded], row: Loading, stock: [Plates]) -> Bool {
   every possible: Loading {
-    if warmup.aim is :share(share)
-        and can_build(possible, [row.bar], stock)
-        and is_within_share(possible.total, share, row.total) {
+    if can_build(possible, [row.bar], stock) and would_do(possible.total, warmup.aim, row.total) {
       any loaded in kept {
         loaded.warmup == warmup or loaded.loading.total >= possible.total
       }
@@ -68,6 +86,7 @@ pub spec fn are_right(kept: [Loaded], planned: [Warmup], row: Loading, stock: [P
     and every at, loaded in kept {
       planned.has(loaded.warmup)
         and is_safe(loaded, row, stock)
+        and is_nearest(loaded, row, stock)
         and every earlier in kept[..at] { earlier.loading.total < loaded.loading.total }
     }
 }
@@ -93,6 +112,14 @@ fn simplest(share: Share, load: Weight, heavier: [Loading]) -> Loading? {
 // Chooses among `heavier` for a warm-up at a fixed weight. From the row's own `load` up, the
 // heaviest load at or under that weight would be no lighter than the row, so there's no warm-up.
 fn heaviest_within(weight: Weight, load: Weight, heavier: [Loading]) -> Loading? {
+  proved require heavier.is_sorted_by(built => built.total)
+  claim match result {
+    some(chosen) => heavier.has(chosen)
+      and chosen.total <= weight < load
+      and every built in heavier { built.total <= chosen.total or built.total > weight }
+    none => weight >= load or every built in heavier { built.total > weight }
+  }
+
   if weight >= load { return none }
   heavier[..heavier.partition_point(built => built.total <= weight)].last()
 }
@@ -114,6 +141,8 @@ pub fn load(planned: [Warmup], row: Loading, bars: Bars) -> List<Loaded> {
     invariant every loaded in kept {
       planned.has(loaded.warmup) and is_safe(loaded, row, bars.plates)
     }
+
+    invariant every loaded in kept { is_nearest(loaded, row, bars.plates) }
 
     invariant every i, loaded in kept {
       every earlier in kept[..i] { earlier.loading.total < loaded.loading.total }

@@ -53,10 +53,16 @@ Press            25   3x8   20  2.5       on 2.5
 Without `--week`, it prints every week. The exit codes are those of `cards`, counting only the rows
 that are printed, and a week that isn't in the plan exits with 2.
 
-A warm-up is on its row's own bar, and needn't be exact. Of the loads that are at most 10 points
-under its percentage and heavier than the warm-up before, it takes the one with the fewest plates,
-and then the heaviest. If none is that near, it takes the heaviest that's further under, and if
-there's none of those either, it's left out. So is `bar`, if the row itself is the empty bar.
+A warm-up is on its row's own bar. At a percentage, it needn't be exact. Of the loads that are at
+most 10 points under its percentage and heavier than the warm-up before, it takes the one with the
+fewest plates, and then the heaviest. If none is that near, it takes the heaviest that's further
+under, and if there's none of those either, it's left out. So is `bar`, if the row itself is the
+empty bar.
+
+At a fixed weight, a warm-up gets exactly that load if the bar can make it, however many plates that
+takes, and otherwise the heaviest load under it. It's left out if the empty bar is over the weight.
+It's also left out if its load wouldn't be lighter than the row and heavier than the warm-up before,
+so a client who squats 90 that day skips `3@=100`.
 
 Change says what to do at each end, in order, with the heaviest plates inside. It goes on from the
 session's previous load if that has the same lift, kind of bar and bar weight, and otherwise starts
@@ -82,6 +88,10 @@ file may have a `notes` column. Use one unit, kilograms or pounds, for a gym and
 - `warmups`, such as `10@bar 5@60 3@80`, are repetitions at rising percentages of the row's rounded
   load, each above 0 and under 100. `bar` is the empty bar, and can only come first. Days and
   warm-ups never change a card.
+- A warm-up may be a fixed weight instead: in `10@bar 5@=60 3@=100 1@90`, `5@=60` is five repetitions
+  at 60, bar included, in the gym's unit. The weight is above 0 and up to 10,000, with at most three
+  decimals and no `%`. Fixed weights and percentages may be mixed, and are taken in the order
+  written. Each kind must rise by itself, so `5@50 3@=45 1@90` is allowed.
 - `count` is single plates, and not pairs. `gym` is needed only if there are several gyms.
 
 ## How it rounds
@@ -133,9 +143,11 @@ The rules are in NOTES.md. **Proved,** of every card that's worked out for print
   repetitions, bar and plates, and has no load just when the card has none.
 - A warm-up is one that its row planned, on the row's own bar, with plates that the gym has. It's
   lighter than its row and heavier than the row's earlier warm-ups. `bar` is the empty bar, and any
-  other is at or under its percentage.
+  other is at or under its percentage or its fixed weight.
+- A warm-up at a fixed weight has the heaviest load that its bar can make at or under that weight, so
+  it's exact whenever the bar can make it.
 - A warm-up at a percentage is left out only if no load at or under that percentage is heavier than
-  all the warm-ups that the row has.
+  all the warm-ups that the row has. The same goes for a fixed weight that's under the row's load.
 - Each change takes off only the outermost plates, and leaves exactly the plates of its line. It
   starts from the previous load or from an empty bar, as "Sessions" says.
 
@@ -159,10 +171,11 @@ lookup is **checked at run time,** and would stop the program.
 - Reading the files, finding a client's best for a lift, printing a card for each client, the text
   of each column and the exit codes 0, 1 and 2. Drawn files go through the whole program, and every
   cell of the printed tables is checked.
-- Which load and plates a warm-up gets, exactly when one is left out, that the heaviest plates are
-  inside, and that a change moves as few as it can. Drawn sessions, with their names, notes and exit
-  codes, are compared with a model that starts from the printed card, tries every combination of
-  plates and moves one at a time.
+- Which load a warm-up at a percentage gets, which plates any warm-up gets, exactly when one is left
+  out, that the heaviest plates are inside, and that a change moves as few as it can. Drawn sessions,
+  with their names, notes and exit codes, are compared with a model that starts from the printed
+  card, tries every combination of plates and moves one at a time.
+- That warm-ups, fixed or not, never change a card. Drawn plans are printed with and without them.
 
 A script also checks the plates, overshoot, limit on going under, order of loads, limits and order of
 repetitions, and "easier" notes on the printed cards of 300 clients with six lifts for 52 weeks,

@@ -114,9 +114,12 @@ from being identical, and a week that's left with fewer than a lower percentage 
 than week N".
 
 ## What's proved and what's tested
-The rules are in NOTES.md. **Proved,** of every card that's worked out for printing:
-- It's for the gym that the client's rows name. It has a section for each progression, with each of
-  its weeks once and in order.
+The rules are in NOTES.md. The proofs start after the files are read, and stop before a card or a
+session becomes text, so reading and printing are only tested. They cover runs that finish: an
+overflow, a bad index or a failed lookup is **checked at run time,** and would stop the program.
+
+**Proved,** of every card:
+- It's for the client's own gym, and has each series of each lift, with its weeks once and in order.
 - Both ends of the bar match, the gym has that bar and enough plates for both ends, and they add up
   to the load.
 - No load is over the coach's allowed overshoot. Of all that the gym can build, it's the nearest
@@ -129,52 +132,55 @@ The rules are in NOTES.md. **Proved,** of every card that's worked out for print
   if the client has no best for it or the gym has no bar of that kind.
 - Repetitions stay within the coach's limits, and weeks of a series that were planned with the same
   percentage, sets and repetitions get as many.
-- The weeks of a series with one load and number of sets are in order if any such repetitions would
-  put them in order. So only where none would is a week easier than a lower percentage among them.
-  In order, a week changes only if its planned repetitions would be out of order with another week.
-- Where they can't be in order, they keep the plan's order of repetitions, and change only in a week
-  that would otherwise be identical to one that was meant to differ. Two of them are identical only
-  if telling them apart by repetitions would break a limit or that order, make two other weeks
-  identical, or separate two weeks that were planned alike.
+- Weeks of a series that share a load and a number of sets are in order, if the coach's limits allow
+  that for all of them: a higher percentage has more repetitions, and at one percentage, so does a
+  week that was planned with more. A week's repetitions then change only if they'd be out of order.
+- If the limits don't allow it, those weeks keep the plan's order of repetitions, and a week changes
+  only if it would otherwise be identical to one that was meant to differ. Two stay identical only if
+  telling them apart would break a limit or that order, make two others identical, or separate weeks
+  that were planned alike.
 
-**Proved,** of every sheet of sessions that's worked out for printing:
+**Proved,** of every sheet of sessions:
 - It comes from such a card. Its sessions go by week and day, and have each row of the plan once, in
   the file's order, or just those of the week that was asked for. Each row has the card's load,
   repetitions, bar and plates, and has no load just when the card has none.
-- A warm-up is one that its row planned, on the row's own bar, with plates that the gym has. It's
-  lighter than its row and heavier than the row's earlier warm-ups. `bar` is the empty bar, and any
-  other is at or under its percentage or its fixed weight.
-- A warm-up at a fixed weight has the heaviest load that its bar can make at or under that weight, so
-  it's exact whenever the bar can make it.
-- A warm-up at a percentage is left out only if no load at or under that percentage is heavier than
-  all the warm-ups that the row has. The same goes for a fixed weight that's under the row's load.
+- Each warm-up that's shown is one that its row planned, on the row's own bar, with plates that the
+  gym has. It's lighter than its row and heavier than the row's earlier warm-ups. `bar` is the empty
+  bar, and any other is at or under its percentage or its fixed weight.
+- If a warm-up at a fixed weight is shown, it has exactly that load if its bar can make it, and
+  otherwise the heaviest load under it.
+- A warm-up is left out only if the bar can make no load for it, or the row has another that's at
+  least as heavy as it could have been. This doesn't cover `bar`, or a fixed weight that isn't under
+  the row's load.
 - Each change takes off only the outermost plates, and leaves exactly the plates of its line. It
   starts from the previous load or from an empty bar, as "Sessions" says.
 
-It's also proved that the loads found for a kind of bar, which `loads` lists, are exactly those up
-to 10,000 that can be built, each once; that the searches for loads and repetitions never come up
-empty; and that the notes for a week include "identical to week N" just when it's identical to one
-that was meant to differ, and "easier than week N" just when it has fewer repetitions than a lower
-percentage of its series, load and sets, and N is such a week. The longer proofs are in src/proofs/.
+**Also proved:**
+- `loads` finds every load up to 10,000 that can be built, each once, and no others.
+- The searches for a card's loads and repetitions always find an answer.
+- A week gets the note "identical to week N" just when it's identical to one that was meant to
+  differ, and "easier than week N" just when it has fewer repetitions than a lower percentage with
+  its load and sets. N is such a week. That it's compared with all the weeks of its own series, and
+  no others, is only tested.
 
-The proofs start from the gyms, bests and plan as they were read, and stop before a card, a
-session or a note becomes text. They cover runs that finish: an overflow, a bad index or a failed
-lookup is **checked at run time,** and would stop the program.
+The longer proofs are in src/proofs/.
 
 **Only tested:**
 - That no other choice of loads leaves fewer identical weeks, and the other preferences under "How
   it rounds". They're compared with every possible card for up to 5 weeks in up to 3 series, with
   drawn bests, percentages and loads, and with every choice of loads for up to 14 weeks in one.
 - Which weeks' repetitions change, and by how many, which is compared with the same cards.
-- That a note names the first such week, and the order of the notes.
+- The other notes, their order, and that a note names the first such week.
 - Which bar and plates make a load, which is compared with every combination for small drawn gyms.
-- Reading the files, finding a client's best for a lift, printing a card for each client, the text
-  of each column and the exit codes 0, 1 and 2. Drawn files go through the whole program, and every
-  cell of the printed tables is checked.
-- Which load a warm-up at a percentage gets, which plates any warm-up gets, exactly when one is left
-  out, that the heaviest plates are inside, and that a change moves as few as it can. Drawn sessions,
-  with their names, notes and exit codes, are compared with a model that starts from the printed
-  card, tries every combination of plates and moves one at a time.
+- Reading the files, finding a client's best for a lift, which clients are printed, the text of each
+  column and the exit codes 0, 1 and 2. Drawn files go through the whole program, and every cell of
+  the printed tables is checked.
+- That a row's warm-ups are all shown, once each and in the order written, except those that
+  "Sessions" says are left out. The proofs alone would let a row keep only its heaviest.
+- Which load a warm-up at a percentage gets, which plates any warm-up gets, that the heaviest plates
+  are inside, and that a change moves as few as it can. Drawn sessions, with their warm-ups, names,
+  notes and exit codes, are compared with a model that starts from the printed card, tries every
+  combination of plates and moves one at a time.
 - That warm-ups, fixed or not, never change a card. Drawn plans are printed with and without them.
 
 A script also checks the plates, overshoot, limit on going under, order of loads, limits and order of

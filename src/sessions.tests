@@ -518,3 +518,54 @@ test "a fixed weight never reaches its row, or goes back from an earlier warm-up
     expect run_sessions() == CommandResult { stdout }
   })
 }
+
+const two_kinds = """
+  item,kind,weight,count
+  bar,,20,2
+  bar,trap,20,1
+  plate,,20,4
+  plate,,10,2
+  plate,,5,2
+  plate,,2.5,2
+  """
+
+test "a line that starts from an empty bar says off all, once any line has had plates"
+    with scenarios {
+  plan_sheet = """
+    lift,series,week,day,percent,sets,reps,warmups
+    Squat,top,1,1,70,3,5,
+    Press,,1,1,60,3,5,
+    Squat,back-off,1,1,50,3,5,
+    Curl,,1,2,50,3,10,
+    Squat,light,1,2,60,3,5,
+    Row,,1,2,70,3,8,
+    Squat,paused,1,2,50,2,3,
+    Press,light,1,2,20,2,10,
+    Bench,,1,2,50,3,5,10@bar
+    """
+  stdout = """
+    Ana
+    ===
+    Week 1, day 1
+    Lift              Load  Reps  Bar  Each end  Change              Notes
+    Squat (top)         70   3x5   20  20 + 5    on 20 + 5
+    Press               60   3x5   20  20        off all; on 20
+    Squat (back-off)    50   3x5   20  10 + 5    off all; on 10 + 5
+
+    Week 1, day 2
+    Lift            Load  Reps  Bar  Each end  Change             Notes
+    Curl              20  3x10   20  empty
+    Squat (light)     60   3x5   20  20        on 20
+    Row             none   3x8                                    no best is listed
+    Squat (paused)    50   2x3   20  10 + 5    off 20; on 10 + 5
+    Press (light)     20  2x10   20  empty     off all
+    Bench warm-up     20  1x10   20  empty     off all
+    Bench             40   3x5   20  10        on 10
+
+    """
+  stderr = "loadable: some weeks have no load on the card for Ana\n"
+  with_files(plan_sheet, "Ana,Squat,100\nAna,Press,100\nAna,Curl,40\nAna,Bench,80", "", () => {
+    write_file("gyms.csv", two_kinds)
+    expect run_sessions() == CommandResult { exit_code: 1, stdout, stderr }
+  })
+}

@@ -23,7 +23,8 @@
 9. My sessions show each row of the plan once, just as my card has it.
 10. A warm-up is lighter than its row, heavier than that row's earlier warm-ups, buildable in my
     gym, and, if it has a percentage, never over it.
-11. Following the changes leaves exactly the plates shown.
+11. If I start a session with bare bars and follow Change, the bar that I lift has exactly the plates
+    shown, even when I go back to one that I used earlier.
 12. A warm-up at a fixed weight is never over the weight that my coach wrote.
 13. Fixed weights never change the load, repetitions or plates of my work sets.
 

@@ -21,36 +21,36 @@ spec fn is_on_card(step: Step, work: Work?, outcome: Outcome) -> Bool {
   any week in weeks { week.step == step and week.work == work }
 }
 
-// What's on the bar after `earlier`, for a row of `progression` on a bar of this weight.
-spec fn start_after(
+// Whether a lifter could find `plates` on the bar after `earlier`, for a row of `progression` on a
+// bar of this weight. Unless they stay at the bar that they just used, they may pick up any: a bare
+// one, or one that an earlier row left loaded.
+spec fn could_find(
+  plates: [Plates],
   earlier: [Row],
   progression: Progression,
   bar: Weight,
   progressions: [Progression],
-) -> [Plates] {
-  previous = earlier.filter(row => row.lifting is not none).last() else return []
-  if previous.lifting is some(lifting)
+) -> Bool {
+  if earlier.filter(row => row.lifting is not none).last() is some(previous)
+      and previous.lifting is some(lifting)
       and lifting.work.loading.bar == bar
       and progressions.get(previous.entry.progression) is some(other)
       and cards.are_same_lift_and_bar(other, progression) {
-    lifting.work.loading.each_end
-  } else {
-    []
+    return plates == lifting.work.loading.each_end
+  }
+
+  plates.is_empty() or any row in earlier {
+    row.lifting is some(done) and plates == done.work.loading.each_end
   }
 }
 
-spec fn is_lifted_right(
-  lifting: Lifting,
-  planned: [Warmup],
-  start: [Plates],
-  stock: [Plates],
-) -> Bool {
+spec fn changes_work_from(start: [Plates], lifting: Lifting) -> Bool {
   loadings = lifting.warmups.map(loaded => loaded.loading) + [lifting.work.loading]
-  warmups.are_right(lifting.warmups, planned, lifting.work.loading, stock)
-    and changes.lead_along(start, lifting.changes, loadings)
+  changes.lead_along(start, lifting.changes, loadings)
 }
 
-// The row is as the card has it, with its warm-ups, and changes that go on from `earlier` rows.
+// The row is as the card has it, with its warm-ups, and its changes work on whatever `earlier` rows
+// could have left on the bar.
 spec fn is_right_after(
   row: Row,
   earlier: [Row],
@@ -62,9 +62,13 @@ spec fn is_right_after(
   section = card.sections.get(row.entry.progression) else return false
   lifting = row.lifting else return is_on_card(row.entry.step, none, section.outcome)
   progression = progressions.get(row.entry.progression) else return false
-  start = start_after(earlier, progression, lifting.work.loading.bar, progressions)
   is_on_card(row.entry.step, lifting.work, section.outcome)
-    and is_lifted_right(lifting, row.entry.warmups, start, stock)
+    and warmups.are_right(lifting.warmups, row.entry.warmups, lifting.work.loading, stock)
+    and every start: List<Plates> {
+      if could_find(start, earlier, progression, lifting.work.loading.bar, progressions) {
+        changes_work_from(start, lifting)
+      }
+    }
 }
 
 // Each entry is once in the session of its week and day, in the file's order, and no other row is.
@@ -106,7 +110,10 @@ fn plates_left(
   progressions: [Progression],
 ) -> List<Plates> {
   require entry.progression < progressions.size
-  claim result == start_after(earlier, progressions[entry.progression], bar, progressions)
+  claim every plates: List<Plates> {
+    could_find(plates, earlier, progressions[entry.progression], bar, progressions)
+      == (plates == result)
+  }
 
   previous = earlier.last_where(row => row.lifting is not none) else return []
   left = previous.lifting?.work.loading else panic("it has a load")
@@ -116,7 +123,8 @@ fn plates_left(
 }
 
 fn lift(work: Work, planned: [Warmup], on_bar: [Plates], bars: Bars) -> Lifting {
-  claim result.work == work and is_lifted_right(result, planned, on_bar, bars.plates)
+  claim result.work == work and changes_work_from(on_bar, result)
+  claim warmups.are_right(result.warmups, planned, work.loading, bars.plates)
 
   kept = warmups.load(planned, work.loading, bars)
   loadings = kept.map(loaded => loaded.loading) + [work.loading]

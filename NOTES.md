@@ -87,7 +87,8 @@
   weight is written like any other weight, and can't. `bar`, in any case, can only come first.
 - Plates sit heaviest inside, and a change moves as few as it can, from the outside. A line goes on
   from the session's previous line with a load if that has the same lift, kind of bar and bar weight,
-  in any series. Otherwise it starts from an empty bar, and nothing is said of unloading the last.
+  in any series. Otherwise it starts from an empty bar, and begins with `off all` if any earlier line
+  of the session had plates, on whatever bar.
 - Names and headings match whatever their case.
 - These are refused, with the file and line: an unknown column, a file with no rows, a gym's plate
   weight listed twice, a progression that repeats a week or changes its bar, a client's lift listed

@@ -66,7 +66,8 @@ so a client who squats 90 that day skips `3@=100`.
 
 Change says what to do at each end, in order, with the heaviest plates inside. It goes on from the
 session's previous load if that has the same lift, kind of bar and bar weight, and otherwise starts
-from an empty bar.
+from an empty bar. If any earlier line of the session had plates, it then begins with `off all`, as
+in `off all; on 10 + 5`, since the bar that you pick up may still be loaded.
 
 ## The files
 They're CSV with a row of headings, as in example/. The columns in brackets are optional, and any
@@ -152,8 +153,9 @@ overflow, a bad index or a failed lookup is **checked at run time,** and would s
 - A warm-up is left out only if the bar can make no load for it, or the row has another that's at
   least as heavy as it could have been. This doesn't cover `bar`, or a fixed weight that isn't under
   the row's load.
-- Each change takes off only the outermost plates, and leaves exactly the plates of its line. It
-  starts from the previous load or from an empty bar, as "Sessions" says.
+- Each change takes off the outermost plates or all of them, and leaves exactly the plates of its
+  line. Where it doesn't go on from the previous load, that holds whether the bar is bare or as any
+  earlier row of the session left it.
 
 **Also proved:**
 - `loads` finds every load up to 10,000 that can be built, each once, and no others.
@@ -178,9 +180,9 @@ The longer proofs are in src/proofs/.
 - That a row's warm-ups are all shown, once each and in the order written, except those that
   "Sessions" says are left out. The proofs alone would let a row keep only its heaviest.
 - Which load a warm-up at a percentage gets, which plates any warm-up gets, that the heaviest plates
-  are inside, and that a change moves as few as it can. Drawn sessions, with their warm-ups, names,
-  notes and exit codes, are compared with a model that starts from the printed card, tries every
-  combination of plates and moves one at a time.
+  are inside, that a change moves as few as it can, and that `off all` is only where "Sessions" says.
+  Drawn sessions, with their warm-ups, names, notes and exit codes, are compared with a model that
+  starts from the printed card, tries every combination of plates and moves one at a time.
 - That warm-ups, fixed or not, never change a card. Drawn plans are printed with and without them.
 
 A script also checks the plates, overshoot, limit on going under, order of loads, limits and order of

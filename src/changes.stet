@@ -3,7 +3,18 @@ import ./loading { Loading, Plates }
 import ./weights { Weight }
 
 // What to do at each end. Both lists are in the order that the plates are handled.
-pub data Change { off: List<Plates>, on: List<Plates> }
+pub data Change {
+  strips_bar: Bool = false,  // Whatever is on the bar comes off first.
+  off: List<Plates>,
+  on: List<Plates>,
+}
+
+// What's on a bar before a change.
+pub type Start = known(List<Plates>) | unknown
+
+pub spec fn Start.could_be(self, plates: [Plates]) -> Bool {
+  self is not :known(on_bar) or on_bar == plates
+}
 
 spec fn copies(count: Int, weight: Weight) -> [Weight] { range_list(0, count).map(_ => weight) }
 
@@ -15,7 +26,7 @@ spec fn singles(plates: [Plates]) -> [Weight] {
 // is exactly `after`.
 pub spec fn leads_to(before: [Plates], change: Change, after: [Plates]) -> Bool {
   opaque
-  on_bar = singles(before)
+  on_bar = if change.strips_bar { [] } else { singles(before) }
   off = singles(change.off.reversed())
   left = on_bar.size - off.size
   left >= 0 and on_bar[left..] == off and on_bar[..left] + singles(change.on) == singles(after)
@@ -59,11 +70,25 @@ pub fn between(before: [Plates], after: [Plates]) -> Change {
   Change { off: without_innermost(off, staying).reversed(), on: without_innermost(on, staying) }
 }
 
-// Returns the change that leads to each of `loadings` in turn, from a bar that has `start` on it.
-pub fn along(start: [Plates], loadings: [Loading]) -> List<Change> {
-  claim lead_along(start, result, loadings)
+fn from_start(start: Start, after: [Plates]) -> Change {
+  claim every before: List<Plates> {
+    if start.could_be(before) { leads_to(before, result, after) }
+  }
+
+  match start {
+    :known(before) => between(before, after)
+    :unknown => Change { strips_bar: true, off: [], on: after }
+  }
+}
+
+// Returns the change that leads to each of `loadings` in turn.
+pub fn along(start: Start, loadings: [Loading]) -> List<Change> {
+  claim every before: List<Plates> {
+    if start.could_be(before) { lead_along(before, result, loadings) }
+  }
 
   List.filled_by(loadings.size, at => {
-    between(if at == 0 { start } else { loadings[at - 1].each_end }, loadings[at].each_end)
+    after = loadings[at].each_end
+    if at == 0 { from_start(start, after) } else { between(loadings[at - 1].each_end, after) }
   })
 }

@@ -200,6 +200,7 @@ pub fn card(shown: Card) -> Text {
 
 fn change_text(change: Change) -> Text {
   var parts = List<Text>()
+  if change.strips_bar { parts.push("off all") }
   if not change.off.is_empty() { parts.push("off {sum_text(change.off)}") }
   if not change.on.is_empty() { parts.push("on {sum_text(change.on)}") }
   parts.join("; ")

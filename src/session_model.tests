@@ -92,8 +92,13 @@ fn warmup_lines(row: CardRow, own: Line, stacks: [Stack]) -> List<Line> {
 }
 
 // Leaves `wanted` on the bar, and returns what was done.
-fn change_to(wanted: Stack, edit on_bar: Stack) -> Text {
+fn change_to(wanted: Stack, strips: Bool, edit on_bar: Stack) -> Text {
   var off = Stack(), on = Stack(), parts = List<Text>()
+  if strips {
+    parts.push("off all")
+    on_bar.clear()
+  }
+
   while wanted.first_items(on_bar.size) != on_bar { off.push(on_bar.remove(on_bar.size - 1)) }
   on.extend(wanted[on_bar.size..])
   on_bar.extend(on)
@@ -106,7 +111,7 @@ fn change_to(wanted: Stack, edit on_bar: Stack) -> Text {
 pub fn session_table(rows: [CardRow], stock: [Plates]) -> Text {
   stacks = all_stacks(stock)
   var table: List<List<Text>> = [["Lift", "Load", "Reps", "Bar", "Each end", "Change", "Notes"]]
-  var on_bar = Stack(), in_use = ""
+  var on_bar = Stack(), in_use = "", had_plates = false
   for row in rows {
     printed = row.printed else {
       (name, some(reason)) = row.title.cut_text(": no loads, since ") else panic("it has no table")
@@ -125,15 +130,16 @@ pub fn session_table(rows: [CardRow], stock: [Plates]) -> Text {
     own = Line { name, reps: cells[4], bar: amount(cells[5]), stack: read_stack(cells[6]), notes }
     for line in warmup_lines(row, own, stacks) + [own] {
       needed = "{row.lift}, {row.kind}, {line.bar}"
-      if needed != in_use { on_bar.clear() }
+      change = change_to(line.stack, needed != in_use and had_plates, edit on_bar)
       in_use = needed
+      if not line.stack.is_empty() { had_plates = true }
       table.push([
         line.name,
         number_text(Amount.units(total(line.bar, line.stack))),
         line.reps,
         number_text(line.bar),
         if line.stack.is_empty() { "empty" } else { stack_text(line.stack) },
-        change_to(line.stack, edit on_bar),
+        change,
         line.notes,
       ])
     }

@@ -1,6 +1,6 @@
 // Arranges a client's card as it's lifted: a session for each day of each week.
 import ./cards { Card, Outcome }
-import ./changes { Change }
+import ./changes { Change, Start }
 import ./loading { Plates }
 import ./plan { Count, Entry, Progression, Step, Warmup }
 import ./rounding { Work }
@@ -102,33 +102,39 @@ fn work_for(step: Step, outcome: Outcome) -> Work? {
   week.work
 }
 
-// The plates that `earlier` rows of a session leave for `entry`, which is lifted on `bar`.
-fn plates_left(
-  earlier: [Row],
-  entry: Entry,
-  bar: Weight,
-  progressions: [Progression],
-) -> List<Plates> {
+// What `earlier` rows of a session leave on the bar for `entry`, which is lifted on `bar`.
+fn start_after(earlier: [Row], entry: Entry, bar: Weight, progressions: [Progression]) -> Start {
   require entry.progression < progressions.size
   claim every plates: List<Plates> {
-    could_find(plates, earlier, progressions[entry.progression], bar, progressions)
-      == (plates == result)
+    if could_find(plates, earlier, progressions[entry.progression], bar, progressions) {
+      result.could_be(plates)
+    }
   }
 
-  previous = earlier.last_where(row => row.lifting is not none) else return []
+  previous = earlier.last_where(row => row.lifting is not none) else return :known([])
   left = previous.lifting?.work.loading else panic("it has a load")
   exercise = progressions[entry.progression].exercise()
   goes_on = left.bar == bar and progressions[previous.entry.progression].exercise() == exercise
-  if goes_on { left.each_end } else { [] }
+  if goes_on { return :known(left.each_end) }
+
+  // A warm-up is lighter than its row, so it has plates only if the row does.
+  had_plates = earlier.any(row => {
+    row.lifting is some(lifting) and not lifting.work.loading.each_end.is_empty()
+  })
+
+  if had_plates { :unknown } else { :known([]) }
 }
 
-fn lift(work: Work, planned: [Warmup], on_bar: [Plates], bars: Bars) -> Lifting {
-  claim result.work == work and changes_work_from(on_bar, result)
+fn lift(work: Work, planned: [Warmup], start: Start, bars: Bars) -> Lifting {
+  claim result.work == work
   claim warmups.are_right(result.warmups, planned, work.loading, bars.plates)
+  claim every plates: List<Plates> {
+    if start.could_be(plates) { changes_work_from(plates, result) }
+  }
 
   kept = warmups.load(planned, work.loading, bars)
   loadings = kept.map(loaded => loaded.loading) + [work.loading]
-  Lifting { warmups: kept, work, changes: changes.along(on_bar, loadings) }
+  Lifting { warmups: kept, work, changes: changes.along(start, loadings) }
 }
 
 // `entries` are those of one session.
@@ -141,8 +147,8 @@ fn rows_for(entries: [Entry], progressions: [Progression], card: Card, bars: Bar
   var rows = List<Row>()
   for entry in entries {
     lifting = work_for(entry.step, card.sections[entry.progression].outcome).map(work => {
-      on_bar = plates_left(rows, entry, work.loading.bar, progressions)
-      lift(work, entry.warmups, on_bar, bars)
+      start = start_after(rows, entry, work.loading.bar, progressions)
+      lift(work, entry.warmups, start, bars)
     })
 
     rows.push(Row { entry, lifting })

@@ -118,11 +118,11 @@ test "plates stay on only for the same lift and kind of bar, in one session" wit
     Ed
     ==
     Week 1, day 1
-    Lift       Load  Reps  Bar  Each end  Change    Notes
+    Lift       Load  Reps  Bar  Each end  Change            Notes
     Squat (a)    60   1x5   20  2x10      on 2x10
     SQUAT (b)    80   1x5   20  3x10      on 10
-    Squat (c)    80   1x5   20  3x10      on 3x10
-    Squat (d)    80   1x5   20  3x10      on 3x10
+    Squat (c)    80   1x5   20  3x10      off all; on 3x10
+    Squat (d)    80   1x5   20  3x10      off all; on 3x10
     Squat (e)    20   1x5   20  empty     off 3x10
     Squat (f)    60   1x5   20  2x10      on 2x10
 
@@ -287,13 +287,13 @@ test "warm-ups stay on their row's bar, and another bar or lift starts empty" wi
     Di
     ==
     Week 1, day 1
-    Lift           Load  Reps  Bar  Each end  Change        Notes
+    Lift           Load  Reps  Bar  Each end  Change            Notes
     Bench warm-up    15   1x8   15  empty
     Bench warm-up    35   1x5   15  10        on 10
     Bench (a)        55   1x5   15  2x10      on 10
-    Bench (b)        60   1x5   20  2x10      on 2x10
-    Row              60   3x8   20  2x10      on 2x10
-    Bench (c)        80   1x3   20  3x10      on 3x10
+    Bench (b)        60   1x5   20  2x10      off all; on 2x10
+    Row              60   3x8   20  2x10      off all; on 2x10
+    Bench (c)        80   1x3   20  3x10      off all; on 3x10
     Bench (d)        70   2x5   20  2x10 + 5  off 10; on 5
     Bench (e)        70   1x8   20  2x10 + 5
 
@@ -442,7 +442,7 @@ test "a fixed weight under its row's own bar is left out" with scenarios {
     Press warm-up       20   1x5   20  empty
     Press warm-up       30   1x3   20  5         on 5
     Press               40   3x5   20  10        off 5; on 10
-    Deadlift warm-up    60   1x5   25  15 + 2.5  on 15 + 2.5
+    Deadlift warm-up    60   1x5   25  15 + 2.5  off all; on 15 + 2.5
     Deadlift           105   1x5   25  25 + 15   off 2.5 + 15; on 25 + 15
 
     """

@@ -129,7 +129,9 @@ def singles(text):
 
 
 def follow(change, on_bar):
-    for verb, plates in re.findall(r"(off|on) ([^;]+)", change):
+    if change.startswith("off all"):
+        on_bar.clear()
+    for verb, plates in re.findall(r"(off|on) ([^;]+)", change.removeprefix("off all")):
         for plate in singles(plates):
             if verb == "on":
                 on_bar.append(plate)
@@ -137,11 +139,11 @@ def follow(change, on_bar):
                 assert on_bar.pop() == plate, change
 
 
-def check_row(lines, on_card, plates):
-    """`lines` are the cells of a row's warm-ups, and then its own."""
+def check_row(lines, on_card, plates, on_bar):
+    """`lines` are the cells of a row's warm-ups, and then its own. They change `on_bar`."""
     _, own_load, _, own_bar = lines[-1][:4]
     assert lines[-1][1:5] == on_card[3:7] and lines[-1][-1] == on_card[-1], (lines, on_card)
-    on_bar, last_load = [], 0
+    last_load = 0
     for name, load, reps, bar, each_end, change, _ in lines:
         follow(change, on_bar)
         assert on_bar == singles(each_end) == sorted(on_bar, reverse=True), lines
@@ -170,10 +172,11 @@ for client in range(CLIENTS):
             week_number, day_number, headings, body = next(sessions)
             assert (int(week_number), int(day_number)) == (week + 1, day + 1)
             lines = [session_cells(headings, line) for line in body.splitlines()]
+            on_bar = []  # The lifter uses one bar for the whole session.
             for lift in [2 * day, 2 * day + 1]:
                 count = [cells[0] for cells in lines].index(f"L{lift}") + 1
                 on_card = (re.split(r"  +", cards[lift][week].strip()) + [""])[:9]
-                check_row(lines[:count], on_card, stock[client % GYMS])
+                check_row(lines[:count], on_card, stock[client % GYMS], on_bar)
                 del lines[:count]
             assert not lines, body
 assert next(sessions, None) is None

@@ -569,3 +569,45 @@ test "a line that starts from an empty bar says off all, once any line has had p
     expect run_sessions() == CommandResult { exit_code: 1, stdout, stderr }
   })
 }
+
+test "Bar names any kind but a barbell, on cards and sheets, if the row has a load" with scenarios {
+  plan_sheet = """
+    lift,series,bar,week,percent,sets,reps,warmups
+    Deadlift,top,,1,80,1,5,
+    Deadlift,back-off,trap,1,60,3,5,5@bar 3@70
+    Deadlift,top,,2,85,1,5,
+    Deadlift,back-off,trap,2,15,3,5,
+    """
+  stdout = """
+    Ana
+    ===
+    Week 1, day 1
+    Lift                 Load  Reps      Bar  Each end  Change         Notes
+    Deadlift (top)         80   1x5       20  20 + 10   on 20 + 10
+    Deadlift warm-up       20   1x5  20 trap  empty     off all
+    Deadlift warm-up       40   1x3  20 trap  10        on 10
+    Deadlift (back-off)    60   3x5  20 trap  20        off 10; on 20
+
+    """
+  card = """
+    Ana
+    ===
+    Deadlift (top), best 100
+    Week  Plan  Target  Load  Reps  Bar  Each end       Off by  Notes
+       1   80%      80    80   1x5   20  20 + 10        0
+       2   85%      85    85   1x5   20  20 + 10 + 2.5  0
+
+    Deadlift (back-off), best 100
+    Week  Plan  Target  Load  Reps      Bar  Each end  Off by  Notes
+       1   60%      60    60   3x5  20 trap  20        0
+       2   15%      15  none   3x5                             the empty bar is too heavy
+
+    """
+  stderr = "loadable: some weeks have no load on the card for Ana\n"
+  with_files(plan_sheet, "Ana,Deadlift,100", "", () => {
+    write_file("gyms.csv", two_kinds)
+    expect run_sessions("--week 1") == CommandResult { stdout }
+    expect run_command("cards plan.csv clients.csv gyms.csv")
+      == CommandResult { exit_code: 1, stdout: card, stderr }
+  })
+}

@@ -535,7 +535,8 @@ fn expect_section(lines: [Str], series: DrawnSeries, client: DrawnClient) -> Boo
   }
 
   expect lines[0] == "{name}, best {best.text().without_trailing_zeros()}"
-  Source { steps: series.steps, best, bars, stock: client.gym.stock }.expect_table(lines[1..])
+  source = Source { steps: series.steps, best, kind: series.bar, bars, stock: client.gym.stock }
+  source.expect_table(lines[1..])
 }
 
 test "each client's card has the whole plan, for their bests and their gym" (seed: u64)

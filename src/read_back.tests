@@ -6,7 +6,13 @@ import ./plan { Step }
 import ./weights { Amount, Precise, Weight }
 
 // What a table was printed from. The steps are in the order of their weeks.
-pub data Source { steps: List<Step>, best: Weight, bars: List<Weight>, stock: List<Plates> }
+pub data Source {
+  steps: List<Step>,
+  best: Weight,
+  kind: Text,
+  bars: List<Weight>,  // those of that kind
+  stock: List<Plates>,
+}
 
 data Line { step: Step, load: Amount, reps: Int, cells: List<Text> }
 
@@ -18,6 +24,13 @@ pub fn amount(cell: Str) -> Amount { Amount.read(cell) else panic("{cell} isn't 
 
 pub fn whole(text: Str) -> Int { text.to_int() else panic("{text} isn't a whole number") }
 
+// Returns the weight and the kind of the bar that a lifter would pick up.
+pub fn read_bar(cell: Str) -> (Amount, Text) {
+  (weight, kind) = cell.cut(' ')
+  expect kind != "barbell"
+  (amount(weight), kind else "barbell")
+}
+
 // The exact target, in ten-millionths.
 fn Source.target(self, step: Step) -> Int { @best.units * step.percent.units }
 
@@ -26,8 +39,8 @@ fn Source.allows(self, step: Step, load: Amount) -> Bool {
 }
 
 fn Source.expect_plates(self, line: Line) {
-  bar = amount(line.cells[5])
-  expect @bars.any(listed => listed == bar)
+  (bar, kind) = read_bar(line.cells[5])
+  expect kind == @kind and @bars.any(listed => listed == bar)
 
   var total = bar, used = Map<Amount, Int>()
   if line.cells[6] != "empty" {

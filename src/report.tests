@@ -13,6 +13,7 @@ test "every cell of a table is right, and identical or easier weeks are always m
   source = Source {
     steps: drawn.steps(edit rng),
     best: drawn.best(edit rng),
+    kind: "barbell",
     bars: [drawn.bar(edit rng)],
     stock: drawn.stock(edit rng),
   }

@@ -3,7 +3,7 @@
 import unicode
 import ./loading { Plates }
 import ./plan { Warmup }
-import ./read_back { amount, cells_of, whole }
+import ./read_back { amount, cells_of, read_bar, whole }
 import ./weights { Amount }
 
 // A row of the plan. `title` and `printed` are its section's first line and its own line on the
@@ -127,7 +127,14 @@ pub fn session_table(rows: [CardRow], stock: [Plates]) -> Text {
     }
 
     notes = cells[8..].join("")
-    own = Line { name, reps: cells[4], bar: amount(cells[5]), stack: read_stack(cells[6]), notes }
+    own = Line {
+      name,
+      reps: cells[4],
+      bar: read_bar(cells[5]).0,
+      stack: read_stack(cells[6]),
+      notes,
+    }
+
     for line in warmup_lines(row, own, stacks) + [own] {
       needed = "{row.lift}, {row.kind}, {line.bar}"
       change = change_to(line.stack, needed != in_use and had_plates, edit on_bar)
@@ -137,7 +144,7 @@ pub fn session_table(rows: [CardRow], stock: [Plates]) -> Text {
         line.name,
         number_text(Amount.units(total(line.bar, line.stack))),
         line.reps,
-        number_text(line.bar),
+        number_text(line.bar) + if row.kind == "barbell" { "" } else { " {row.kind}" },
         if line.stack.is_empty() { "empty" } else { stack_text(line.stack) },
         change,
         line.notes,

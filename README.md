@@ -83,7 +83,8 @@ file may have a `notes` column. Use one unit, kilograms or pounds, for a gym and
   80. If it's blank, no load passes the target. Blank `min_reps` and `max_reps` are the same as `reps`.
 - `series` lets a lift have several rows a week, such as `top set` and `back-off`. Each series of a
   lift is a progression with its own table, and only its own weeks have to differ.
-- `bar` names a `kind` of bar, such as `trap`. Both are `barbell` if they're blank.
+- `bar` names a `kind` of bar, such as `trap`. Both are `barbell` if they're blank. On cards and
+  sheets, Bar has any other kind after the weight, as in `20 trap`, spelled as `loads` spells it.
 - `reps` may end in `+`, for "or more". It's rounded and compared as that number, and keeps its sign.
 - `day` is a whole number from 1, and 1 if it's blank. A series still has one row a week.
 - `warmups`, such as `10@bar 5@60 3@80`, are repetitions at rising percentages of the row's rounded

@@ -33,9 +33,9 @@ pub fn Rack.new(take gym: Gym) -> Rack {
   Rack { gym, bars }
 }
 
-pub type Outcome = rounded(best: Weight, weeks: List<Week>) | no_best | no_bar(kind: Text)
+pub type Outcome = rounded(best: Weight, weeks: List<Week>) | no_best | no_bar
 
-pub data Section { lift: Text, series: Text, outcome: Outcome }
+pub data Section { lift: Text, series: Text, kind: Text, outcome: Outcome }
 pub data Card { client: Text, gym: Text, sections: List<Section> }
 
 // What a client can count on for one progression at `gym`.
@@ -68,7 +68,7 @@ spec fn is_right(outcome: Outcome, progression: Progression, listed: Weight?, gy
   has_bar = gym.has_bar(progression.bar)
   match outcome {
     :no_best => listed is none
-    :no_bar(kind) => listed is not none and kind == progression.bar and not has_bar
+    :no_bar => listed is not none and not has_bar
     :rounded(best, weeks) =>
       listed == best and has_bar and keeps_rules(weeks, progression, best, gym)
   }
@@ -147,7 +147,7 @@ fn outcomes(
 
   best = listed else return List.filled(series.size, :no_best)
   bar = rack.bars.first_where(loads => loads.kind == kind)
-    else return List.filled(series.size, :no_bar(kind))
+    else return List.filled(series.size, :no_bar)
   proof loading.has_empty_bars(bar.loadings, rack.gym.bar_weights(bar.kind), rack.gym.plates)
   by_week = series.map(one => one.steps.sorted_by(step => step.week))
   rounded = rounding.round(by_week, best, bar.loadings)
@@ -172,6 +172,7 @@ pub spec fn is_card_for(card: Card, progressions: [Progression], client: Client,
       listed = client.best(unicode.name_key(progression.lift))
       section.lift == progression.lift
         and section.series == progression.series
+        and section.kind == progression.bar
         and is_right(section.outcome, progression, listed, gym)
         and wastes_no_week(section.outcome, progression, progressions, gym)
         and every other_at, other in progressions {
@@ -218,7 +219,7 @@ pub fn card(progressions: [Progression], client: Client, racks: [Rack]) -> Card 
     exercise = progression.exercise()
     at = series_of.get(exercise)?.find(progression) else panic("it's in its own group")
     outcome = outcomes_of.get(exercise)?.get(at) else panic("its group was rounded")
-    Section { lift: progression.lift, series: progression.series, outcome }
+    Section { lift: progression.lift, series: progression.series, kind: progression.bar, outcome }
   })
 
   Card { client: client.name, gym: rack.gym.name, sections }
@@ -228,6 +229,6 @@ pub fn card(progressions: [Progression], client: Client, racks: [Rack]) -> Card 
 pub fn Card.is_complete(self) -> Bool {
   @sections.all(section => match section.outcome {
     :rounded(_, weeks) => weeks.all(week => week.work is not none)
-    :no_best | :no_bar(_) => false
+    :no_best | :no_bar => false
   })
 }

@@ -4,9 +4,11 @@ import ./loading { Loading, Plates, can_build, has_every_load }
 import ./sheet { Row }
 import ./weights { Weight }
 
+pub const default_kind = "barbell"
+
 // Reads a kind of bar, in a form that can be compared with ==.
 pub fn read_bar_kind(row: Row, column: Str) -> Text {
-  unicode.name_key(row.text_or(column, "barbell"))
+  unicode.name_key(row.text_or(column, default_kind))
 }
 
 pub data Bar { kind: Text, weight: Weight }

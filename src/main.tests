@@ -100,8 +100,8 @@ test "a card has weights, plates and deviations, in the order of the weeks" with
        4     70%      70    65   3x5   20  2x10 + 2.5  -5 (-7.1%)     identical to week 3; far from target
 
     Deadlift (light), best 77.5
-    Week    Plan    Target  Load  Reps  Bar  Each end  Off by            Notes
-       1  33.33%  25.83075    25   2x8   25  empty     -0.83075 (-3.2%)
+    Week    Plan    Target  Load  Reps      Bar  Each end  Off by            Notes
+       1  33.33%  25.83075    25   2x8  25 trap  empty     -0.83075 (-3.2%)
 
     """
   with_tool(() => {

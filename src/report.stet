@@ -1,7 +1,7 @@
 // Lays out what the commands print.
 import printf
 import unicode
-import ./cards { Card, Outcome, Section }
+import ./cards { Card, Section }
 import ./changes { Change }
 import ./gyms { Gym }
 import ./loading { Loading, Plates }
@@ -142,15 +142,20 @@ fn notes_text(step: Step, work: Work, best: Weight, weeks: [Week]) -> Text {
 const too_heavy = "the empty bar is too heavy"
 
 // Why a week of this section has no load.
-fn reason_text(outcome: Outcome) -> Text {
-  match outcome {
+fn reason_text(section: Section) -> Text {
+  match section.outcome {
     :rounded(_, _) => too_heavy
     :no_best => "no best is listed"
-    :no_bar(kind) => "the gym has no bar of the kind \"{kind}\""
+    :no_bar => "the gym has no bar of the kind \"{section.kind}\""
   }
 }
 
-fn week_row(week: Week, best: Weight, weeks: [Week]) -> List<Text> {
+fn bar_text(weight: Weight, kind: Str) -> Text {
+  if kind == gyms.default_kind { return show(weight) }
+  "{show(weight)} {printf.replace_control_chars(kind)}"
+}
+
+fn week_row(week: Week, kind: Str, best: Weight, weeks: [Week]) -> List<Text> {
   step = week.step
   target = step.target(best)
   planned: List<Text> = [
@@ -164,7 +169,7 @@ fn week_row(week: Week, best: Weight, weeks: [Week]) -> List<Text> {
   planned + [
     show(work.loading.total),
     reps_text(step, work.reps),
-    show(work.loading.bar),
+    bar_text(work.loading.bar, kind),
     each_end_text(work.loading),
     deviation_text(work.loading.total, target),
     notes_text(step, work, best, weeks),
@@ -178,12 +183,12 @@ fn section_name(section: Section) -> Text {
 fn section_text(section: Section) -> Text {
   name = section_name(section)
   match section.outcome {
-    :no_best | :no_bar(_) => line("{name}: no loads, since {reason_text(section.outcome)}")
+    :no_best | :no_bar => line("{name}: no loads, since {reason_text(section)}")
     :rounded(best, weeks) => {
       var rows: List<List<Text>> = [
         ["Week", "Plan", "Target", "Load", "Reps", "Bar", "Each end", "Off by", "Notes"],
       ]
-      for week in weeks { rows.push(week_row(week, best, weeks)) }
+      for week in weeks { rows.push(week_row(week, section.kind, best, weeks)) }
       line("{name}, best {show(best)}")
         + unicode.format_table(rows, [:right, :right, :right, :right, :right, :right])
     }
@@ -206,28 +211,29 @@ fn change_text(change: Change) -> Text {
   parts.join("; ")
 }
 
-fn lifted_cells(name: Str, reps: Str, built: Loading, change: Change) -> List<Text> {
-  [name, show(built.total), reps, show(built.bar), each_end_text(built), change_text(change)]
+fn lifted_cells(name: Str, reps: Str, kind: Str, built: Loading, change: Change) -> List<Text> {
+  bar = bar_text(built.bar, kind)
+  [name, show(built.total), reps, bar, each_end_text(built), change_text(change)]
 }
 
 // Returns the cells of each warm-up's line, and then those of the row's own.
 fn row_lines(row: Row, section: Section) -> List<List<Text>> {
   step = row.entry.step
   name = section_name(section)
-  lifting = row.lifting else return [
-    [name, "none", reps_text(step, step.reps), "", "", "", reason_text(section.outcome)],
-  ]
+  lifting = row.lifting
+    else return [[name, "none", reps_text(step, step.reps), "", "", "", reason_text(section)]]
 
   var lines = List<List<Text>>()
   for at, loaded in lifting.warmups {
     reps = "1x{loaded.warmup.reps}"
-    lines.push(lifted_cells("{section.lift} warm-up", reps, loaded.loading, lifting.changes[at]))
+    change = lifting.changes[at]
+    lines.push(lifted_cells("{section.lift} warm-up", reps, section.kind, loaded.loading, change))
   }
 
   :rounded(best, weeks) = section.outcome else panic("only a section that was rounded has loads")
   work = lifting.work
   change = lifting.changes[lifting.warmups.size]
-  cells = lifted_cells(name, reps_text(step, work.reps), work.loading, change)
+  cells = lifted_cells(name, reps_text(step, work.reps), section.kind, work.loading, change)
   lines + [cells + [notes_text(step, work, best, weeks)]]
 }
 

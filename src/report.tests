@@ -5,7 +5,8 @@ import ./read_back { Source }
 fn table_for(source: Source) -> Text {
   loadings = loading.buildable(source.bars, source.stock)
   weeks = rounding.round([source.steps], source.best, loadings)[0]
-  section_text(Section { lift: "Squat", series: "", outcome: :rounded(source.best, weeks) })
+  outcome: cards.Outcome = :rounded(source.best, weeks)
+  section_text(Section { lift: "Squat", series: "", kind: source.kind, outcome })
 }
 
 test "every cell of a table is right, and identical or easier weeks are always marked" (seed: u64) {
@@ -13,7 +14,7 @@ test "every cell of a table is right, and identical or easier weeks are always m
   source = Source {
     steps: drawn.steps(edit rng),
     best: drawn.best(edit rng),
-    kind: "barbell",
+    kind: if rng.below(2) == 0 { "barbell" } else { "safety squat" },
     bars: [drawn.bar(edit rng)],
     stock: drawn.stock(edit rng),
   }

@@ -118,13 +118,13 @@ test "plates stay on only for the same lift and kind of bar, in one session" wit
     Ed
     ==
     Week 1, day 1
-    Lift       Load  Reps  Bar  Each end  Change            Notes
-    Squat (a)    60   1x5   20  2x10      on 2x10
-    SQUAT (b)    80   1x5   20  3x10      on 10
-    Squat (c)    80   1x5   20  3x10      off all; on 3x10
-    Squat (d)    80   1x5   20  3x10      off all; on 3x10
-    Squat (e)    20   1x5   20  empty     off 3x10
-    Squat (f)    60   1x5   20  2x10      on 2x10
+    Lift       Load  Reps        Bar  Each end  Change            Notes
+    Squat (a)    60   1x5         20  2x10      on 2x10
+    SQUAT (b)    80   1x5         20  3x10      on 10
+    Squat (c)    80   1x5  20 safety  3x10      off all; on 3x10
+    Squat (d)    80   1x5         20  3x10      off all; on 3x10
+    Squat (e)    20   1x5         20  empty     off 3x10
+    Squat (f)    60   1x5         20  2x10      on 2x10
 
     Week 1, day 2
     Lift       Load  Reps  Bar  Each end  Change   Notes
@@ -438,12 +438,12 @@ test "a fixed weight under its row's own bar is left out" with scenarios {
     Di
     ==
     Week 1, day 1
-    Lift              Load  Reps  Bar  Each end  Change                    Notes
-    Press warm-up       20   1x5   20  empty
-    Press warm-up       30   1x3   20  5         on 5
-    Press               40   3x5   20  10        off 5; on 10
-    Deadlift warm-up    60   1x5   25  15 + 2.5  off all; on 15 + 2.5
-    Deadlift           105   1x5   25  25 + 15   off 2.5 + 15; on 25 + 15
+    Lift              Load  Reps      Bar  Each end  Change                    Notes
+    Press warm-up       20   1x5       20  empty
+    Press warm-up       30   1x3       20  5         on 5
+    Press               40   3x5       20  10        off 5; on 10
+    Deadlift warm-up    60   1x5  25 trap  15 + 2.5  off all; on 15 + 2.5
+    Deadlift           105   1x5  25 trap  25 + 15   off 2.5 + 15; on 25 + 15
 
     """
   with_files(plan_sheet, "Di,Press,50\nDi,Deadlift,140", "", () => {

@@ -457,6 +457,55 @@ test "a single gym needs no name" with scenarios {
   })
 }
 
+test "a gym with no bar and no client is refused, whichever client is printed" with scenarios {
+  slipped = """
+    gym,item,weight,count
+    Garage,bar,20,1
+    Garag,plate,25,2
+    Club,bar,20,1
+    Club,plate,25,2
+    Garag,plate,5,2
+    """
+  command = each("cards", "sessions")
+  option = each("", " --client Ana", " --client Bo")
+  with_tool(() => {
+    write_file("plan.csv", "lift,week,percent,sets,reps\nSquat,1,70,3,5")
+    write_file("clients.csv", "client,gym,lift,best\nAna,Garage,Squat,100\nBo,Club,Squat,100")
+    write_file("gyms.csv", slipped)
+    expect run_command("{command} plan.csv clients.csv gyms.csv{option}")
+      == refusal("gyms.csv:3: the gym \"Garag\" has no bar and no client, so check its name")
+    listed = run_command("loads gyms.csv")
+    expect listed.exit_code == 0 and listed.stdout.contains("Garag: no bars")
+  })
+}
+
+test "a bar with a count of 0, or a client who isn't printed, makes a gym real" with scenarios {
+  inventory = """
+    gym,item,weight,count
+    Garage,bar,20,1
+    Garage,plate,25,2
+    Shed,plate,10,2
+    Club,bar,20,0
+    Club,plate,20,2
+    """
+  stdout = """
+    Ana at Garage
+    =============
+    Squat, best 100
+    Week  Plan  Target  Load  Reps  Bar  Each end  Off by  Notes
+       1   70%      70    70   3x5   20  25        0
+
+    """
+  with_tool(() => {
+    write_file("gyms.csv", inventory)
+    expect run_cards(
+      "Squat,,,1,70,3,5,,,",
+      "Ana,Garage,Squat,100\nBo,Shed,Squat,100",
+      "--client Ana",
+    ) == CommandResult { stdout }
+  })
+}
+
 // The rest draws all three files, and reads the cards back.
 
 data DrawnGym { name: Text, bars: List<(Text, Weight)>, stock: List<Plates> }

@@ -624,6 +624,38 @@ test "each client's card has the whole plan, for their bests and their gym" (see
   })
 }
 
+test "cards and sheets are printed just when every gym has a bar row or a client" (seed: u64)
+    with scenarios {
+  var rng = random.new(seed), rows = List<(Text, Text)>()
+  names: List<Text> = ["Home", "HOME", "Hom", "Club", "Club\u{200b}"]
+  for at in 0..=rng.below(7) {
+    items: List<Text> = ["bar,,20,1", "BAR,trap,20,0", "plate,,{at + 1},2", "plate,,{at + 1},0"]
+    rows.push((names[rng.below(names.size)], items[rng.below(items.size)]))
+  }
+
+  client_gyms = List.filled_by(1 + rng.below(3), _ => rows[rng.below(rows.size)].0)
+  real = client_gyms + rows.filter(row => not row.1.starts_with("plate")).map(row => row.0)
+  stray = rows.find_where(row => not real.any(name => name.equals_no_case_ascii(row.0)))
+
+  client_rows = List.filled_by(client_gyms.size, at => "C{at},{client_gyms[at]},Squat,100\n")
+  gym_rows = rows.map(((name, item)) => "{name},{item}\n")
+  command = if rng.below(2) == 0 { "cards" } else { "sessions" }
+  option = if rng.below(2) == 0 { "" } else { " --client C0" }
+  with_tool(() => {
+    write_file("plan.csv", "lift,week,percent,sets,reps\nSquat,1,70,3,5")
+    write_file("clients.csv", "client,gym,lift,best\n" + client_rows.join(""))
+    write_file("gyms.csv", "gym,item,kind,weight,count\n" + gym_rows.join(""))
+    result = run_command("{command} plan.csv clients.csv gyms.csv{option}")
+    if stray is some(at) {
+      reason = "the gym \"{rows[at].0}\" has no bar and no client, so check its name"
+      expect result == refusal("gyms.csv:{at + 2}: {reason}")
+    } else {
+      expect result.stdout.starts_with("C0 at ")
+      expect result.exit_code == if result.stderr.is_empty() { 0 } else { 1 }
+    }
+  })
+}
+
 // A row of the plan, with its series and its step given by their positions.
 data DrawnEntry { series: Size, step: Size, week: Int, day: Int, warmups: List<Warmup> }
 

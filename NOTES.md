@@ -27,6 +27,7 @@
     shown, even when I go back to one that I used earlier.
 12. A warm-up at a fixed weight is never over the weight that my coach wrote.
 13. Fixed weights never change the load, repetitions or plates of my work sets.
+14. Plates that I list are never silently given to a gym with no bar and no client.
 
 ## Other rules
 - Overshoot is a percentage of the week's target, and 0 if it's blank.

@@ -95,6 +95,11 @@ file may have a `notes` column. Use one unit, kilograms or pounds, for a gym and
   decimals and no `%`. Fixed weights and percentages may be mixed, and are taken in the order
   written. Each kind must rise by itself, so `5@50 3@=45 1@90` is allowed.
 - `count` is single plates, and not pairs. `gym` is needed only if there are several gyms.
+- `cards` and `sessions` refuse a gym that has no `bar` row and no client, since that's likely a slip
+  in another gym's name. A bar with a count of 0 is still a `bar` row, and every client in the file
+  counts, whatever `--client` says. **Other slips can't be told from a real gym:** a bar under a
+  misspelled name, with or without plates, or plates under the name of another gym. `loads` lists
+  every gym, so look there if a card seems to be missing plates.
 
 ## How it rounds
 Each week gets the load just below its target or, if the coach allows it, the one just above. All
@@ -159,6 +164,8 @@ overflow, a bad index or a failed lookup is **checked at run time,** and would s
   earlier row of the session left it.
 
 **Also proved:**
+- No card or sheet is printed if a gym has no `bar` row and no client. Noting which gyms have such a
+  row, and the name and line in the refusal, are only tested.
 - `loads` finds every load up to 10,000 that can be built, each once, and no others.
 - The searches for a card's loads and repetitions always find an answer.
 - A week gets the note "identical to week N" just when it's identical to one that was meant to

@@ -1,7 +1,7 @@
 // The clients: where each trains, and their best for each lift.
 import unicode
 import ./gyms { Gym }
-import ./sheet { Row, is_same_name }
+import ./sheet { Mistake, Row, is_same_name }
 import ./weights { Weight }
 
 pub type Client {
@@ -77,4 +77,24 @@ pub fn read(text: Str, inventory: [Gym]) -> List<Client> {
   }
 
   clients.values()
+}
+
+// No plates are listed for a gym that has neither a bar nor a client.
+pub spec fn has_no_stray_gym(inventory: [Gym], listed: [Client]) -> Bool {
+  every at, gym in inventory {
+    gym.has_bar_row or any client in listed { client.gym == at }
+  }
+}
+
+// A gym with only plates is likely a slip in another's name. The mistake is in the inventory.
+pub fn refuse_stray_gyms(inventory: [Gym], listed: [Client]) {
+  claim succeeds == has_no_stray_gym(inventory, listed)
+
+  attended = Set.of(listed.map(client => client.gym))
+  for at, gym in inventory {
+    if not gym.has_bar_row and not attended.has(at) {
+      message = "the gym \"{gym.name}\" has no bar and no client, so check its name"
+      fail Mistake { line: gym.line, message }
+    }
+  }
 }

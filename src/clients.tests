@@ -1,5 +1,3 @@
-import ./sheet { Mistake }
-
 const two_gyms: List<Gym> = gyms.read("gym,item,weight,count\nClub,bar,20,\nGarage,bar,20,")
 
 test "a client's rows are gathered, however the names are typed" {

@@ -16,6 +16,8 @@ pub data Bar { kind: Text, weight: Weight }
 // An inventory of one gym may leave its name empty.
 pub type Gym {
   pub readonly name: Text,
+  pub readonly line: Int,                  // of its first row
+  pub readonly has_bar_row: Bool = false,  // even one with a count of 0
   pub readonly bars: List<Bar> = [],
   pub readonly plates: List<Plates> = [],
 }
@@ -58,6 +60,7 @@ fn Gym.add(edit self, row: Row) {
   weight = row.weight("weight")
   match row.text("item").lower_ascii() {
     "bar" => {
+      @has_bar_row = true
       is_there = not row.has("count") or row.whole_number("count", 0) > 0
       if is_there { @bars.push(Bar { kind: read_bar_kind(row, "kind"), weight }) }
     }
@@ -83,7 +86,7 @@ pub fn read(text: Str) -> List<Gym> {
   var gyms = Map<Text, Gym>()
   for row in rows {
     name = if has_names { row.text("gym") } else { "" }
-    gyms.get_or_insert(unicode.name_key(name), Gym { name }).add(row)
+    gyms.get_or_insert(unicode.name_key(name), Gym { name, line: row.line }).add(row)
   }
 
   gyms.values()

@@ -11,12 +11,12 @@ test "each gym has its own bars and plates" {
   expect found[0].bar_kinds() == ["barbell", "trap"]
   expect found[0].loadings("barbell").map(built => weights.show(built.total)) == ["20", "30"]
   expect found[0].bar_weights("trap").map(weight => weights.show(weight)) == ["25", "30"]
-  expect found[1] == Gym { name: "B", plates: [Plates { weight: 5, count: 2 }] }
+  expect found[1] == Gym { name: "B", line: 3, plates: [Plates { weight: 5, count: 2 }] }
 }
 
 test "a single gym needs no name" {
   expect read("item,weight,count\nbar,20,1")
-    == [Gym { name: "", bars: [Bar { kind: "barbell", weight: 20 }] }]
+    == [Gym { name: "", line: 2, has_bar_row: true, bars: [Bar { kind: "barbell", weight: 20 }] }]
 }
 
 test "refuses a row that would have to be guessed at" {

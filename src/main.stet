@@ -70,13 +70,22 @@ claim before report.session_sheet(shown, arranged) {
   }
 }
 
+// Neither is printed if the inventory has a gym with no bar and no client.
+claim before print_pages(_, _) {
+  any clients.read(_, inventory) returned listed {
+    gyms.read returned inventory and clients.has_no_stray_gym(inventory, listed)
+  }
+}
+
 type BadInput { message: Text }
+
+fn bad_line(file: cli.File, mistake: Mistake) -> BadInput {
+  BadInput { message: "{file.text()}:{mistake.line}: {mistake.message}" }
+}
 
 fn read_sheet<T: Owned>(file: cli.File, parse: fn(Str) -> T fails Mistake) -> T {
   text = io.read_text(file.path()) catch e { fail BadInput { message: "{e.unquoted()}" } }
-  parse(text) catch mistake {
-    fail BadInput { message: "{file.text()}:{mistake.line}: {mistake.message}" }
-  }
+  parse(text) catch mistake { fail bad_line(file, mistake) }
 }
 
 fn print_loads(gyms_file: cli.File) -> u8 {
@@ -103,6 +112,7 @@ fn read_inputs(
   whole = read_sheet(plan_file, text => plan.read(text))
   inventory = read_sheet(gyms_file, text => gyms.read(text))
   var chosen = read_sheet(clients_file, text => clients.read(text, inventory))
+  clients.refuse_stray_gyms(inventory, chosen) catch mistake { fail bad_line(gyms_file, mistake) }
   if only is some(name) {
     chosen.retain(client => is_same_name(client.name, name))
     if chosen.is_empty() {

@@ -14,6 +14,7 @@ const gyms_sheet = """
   Home,bar,trap,25,1
   Home,plate,,10,5
   Home,plate,,2.5,2
+  Shed,bar,,20,0
   Shed,plate,,10,2
   """
 

@@ -1,6 +1,7 @@
 #!/usr/bin/env python3
 """Times the built program at gyms that have both kilogram and pound plates."""
 import os
+import random
 import subprocess
 
 BARS = ["20", "15", "20.412"]
@@ -70,3 +71,23 @@ for stocks, bests in [([STOCK] * 20, list(ANSWERS)), ([STOCK], [250]), ([PLENTY]
     assert [(cells[3], cells[6]) for cells in run("cards")] == [one[2:] for one in expected]
     lifted = [(cells[1], cells[4]) for cells in run("sessions")]
     assert lifted == [line for one in expected for line in [one[:2], one[2:]]]
+
+# The time depends on what's printed, and not on what else the gyms could build. So any mix of
+# plates is quick, in any number, and so are thousands of gyms and clients that aren't printed.
+rng = random.Random(1)
+KILOGRAMS = [25, 20, 15, 10, 5, 2.5, 2, 1.25, 1, 0.5, 0.25]
+POUNDS = [round(pounds * 0.45359237, 3) for pounds in [100, 55, 45, 35, 25, 15, 10, 5, 2.5, 1.25]]
+
+
+def draw_stock():
+    sizes = rng.sample(KILOGRAMS, rng.randint(4, 9)) + rng.sample(POUNDS, rng.randint(3, 6))
+    return {size: rng.choice([rng.randint(2, 40), 999]) for size in sizes}
+
+
+for _ in range(5):
+    write_gyms([draw_stock() for _ in range(2_500)])
+    gym, best = rng.randint(1, 2_500), rng.randint(150, 250)
+    write_clients([(gym, best)] + [(at % 2_500 + 1, 10_000) for at in range(50_000)])
+    [week] = run("cards", "--client", "C1")
+    _, work = run("sessions", "--client", "C1")
+    assert week[3:7] == work[1:5] and 0.65 * best < float(work[1]) <= best * 70 / 100, (week, work)

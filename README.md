@@ -202,3 +202,9 @@ The time grows with the cube of the number of percentages that a lift, in all it
 between two loads that the overshoot allows. With every percentage different and loads 10 apart, 52
 weeks took 6 seconds for that many clients and lifts. For one client and lift, 365 took a second and
 1,000 took 25 seconds. Wide limits on repetitions can take longer.
+
+`cards` and `sessions` work out a gym's loads only up to the heaviest that the plan and its
+overshoot allow a printed client there. That matters with both kilogram and pound plates, which can
+make hundreds of thousands of loads. With bests of 250, 20 such gyms took under a second and 350 MB.
+`loads` lists them all, which takes seconds for each such gym, and so does a plan that allows loads
+in the thousands.

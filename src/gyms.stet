@@ -2,7 +2,7 @@
 import unicode
 import ./loading { Loading, Plates, can_build, has_every_load }
 import ./sheet { Row }
-import ./weights { Weight }
+import ./weights { Amount, Weight, max_weight }
 
 pub const default_kind = "barbell"
 
@@ -46,14 +46,14 @@ pub fn Gym.bar_kinds(self) -> List<Text> {
   Set.of(@bars.map(bar => bar.kind)).keys()
 }
 
-// Returns all that this gym can load on one kind of bar, lightest first.
-pub fn Gym.loadings(self, kind: Str) -> List<Loading> {
+// Returns all that this gym can load on one kind of bar, up to `ceiling`, lightest first.
+pub fn Gym.loadings(self, kind: Str, ceiling: Amount = max_weight) -> List<Loading> {
   claim every built in result { can_build(built, @bar_weights(kind), @plates) }
-  claim has_every_load(result, @bar_weights(kind), @plates)
+  claim has_every_load(result, @bar_weights(kind), @plates, ceiling)
   claim result.is_sorted_by(built => built.total)
   claim result.all_distinct(built => built.total)
 
-  loading.buildable(@bar_weights(kind), @plates)
+  loading.buildable(@bar_weights(kind), @plates, ceiling)
 }
 
 fn Gym.add(edit self, row: Row) {

@@ -25,10 +25,15 @@ pub spec fn can_build(loading: Loading, bars: [Weight], stock: [Plates]) -> Bool
     }
 }
 
-// However the gym's bars and plates are put together, one of `loadings` weighs the same.
-pub spec fn has_every_load(loadings: [Loading], bars: [Weight], stock: [Plates]) -> Bool {
+// Whatever the gym's bars and plates can make, up to `ceiling`, one of `loadings` weighs the same.
+pub spec fn has_every_load(
+  loadings: [Loading],
+  bars: [Weight],
+  stock: [Plates],
+  ceiling: Amount,
+) -> Bool {
   every possible: Loading {
-    if can_build(possible, bars, stock) {
+    if can_build(possible, bars, stock) and possible.total <= ceiling {
       any built in loadings { built.total == possible.total }
     }
   }
@@ -52,12 +57,13 @@ fn Loading.with_pairs(self, weight: Weight, pairs: PlateCount) -> Loading? {
   Loading { total, bar: @bar, each_end: @each_end + [Plates { weight, count: pairs }] }
 }
 
-// Returns one loading for every total that can be built, lightest first.
-pub fn buildable(bars: [Weight], stock: [Plates]) -> List<Loading> {
+// Returns one loading for every total that can be built, lightest first. Above `ceiling`, it has
+// only the empty bars.
+pub fn buildable(bars: [Weight], stock: [Plates], ceiling: Amount = max_weight) -> List<Loading> {
   // Two single plates of one weight, listed apart, wouldn't be seen as a pair.
   proved require stock.all_distinct(plates => plates.weight)
   claim every loading in result { can_build(loading, bars, stock) }
-  claim has_every_load(result, bars, stock)
+  claim has_every_load(result, bars, stock, ceiling)
   claim result.is_sorted_by(loading => loading.total)
   claim result.all_distinct(loading => loading.total)
 
@@ -71,44 +77,48 @@ pub fn buildable(bars: [Weight], stock: [Plates]) -> List<Loading> {
   }
 
   heaviest_first = stock.sorted_by(plates => -plates.weight.units)
-  proof bare_bars(best, bars)
+  proof bare_bars(best, bars, ceiling)
   for at, plates in heaviest_first {
     invariant every _, loading in best { can_build(loading, bars, heaviest_first[..at]) }
-    invariant has_every_total(best, bars, heaviest_first[..at])
+    invariant has_every_total(best, bars, heaviest_first[..at], ceiling)
 
-    best = add_plates(best, plates, proof_only(bars), proof_only(heaviest_first[..at]))
+    best = add_plates(best, plates, ceiling, proof_only(bars), proof_only(heaviest_first[..at]))
   }
 
   best.values().sorted_by(loading => loading.total)
 }
 
-// Returns the best loading of each total that `loadings` can reach with some pairs of `plates`.
+// Returns the best loading of each total that `loadings` can reach with some pairs of `plates`,
+// without passing `ceiling`.
 fn add_plates(
   loadings: Map<Amount, Loading>,
   plates: Plates,
+  ceiling: Amount,
   bars: ProofOnly<[Weight]>,
   stock: ProofOnly<[Plates]>,
 ) -> Map<Amount, Loading> {
   proved require every _, loading in loadings { can_build(loading, bars, stock) }
   proved require every total, loading in loadings { loading.total == total }
-  proved require has_every_total(loadings, bars, stock)
+  proved require has_every_total(loadings, bars, stock, ceiling)
   proved require every earlier in stock { earlier.weight != plates.weight }
   claim every _, loading in result { can_build(loading, bars, stock + [plates]) }
   claim every total, loading in result { loading.total == total }
-  claim has_every_total(result, bars, stock + [plates])
+  claim has_every_total(result, bars, stock + [plates], ceiling)
 
   var best = copy loadings
   for _, base in loadings {
     invariant every total, _ in loadings {
-      _rest.has(total) or is_extended(total, plates.count / 2, plates.weight, loadings, best)
+      _rest.has(total)
+        or is_extended(total, plates.count / 2, plates.weight, ceiling, loadings, best)
     }
 
     spec before = best
     for pairs in 1..plates.count / 2 + 1 {
       invariant every total, _ in before { best.has(total) }
-      invariant is_extended(base.total, pairs - 1, plates.weight, loadings, best)
+      invariant is_extended(base.total, pairs - 1, plates.weight, ceiling, loadings, best)
 
       loading = base.with_pairs(plates.weight, pairs) else break
+      if loading.total > ceiling { break }
 
       // A loading that gets here more easily without these plates also beats this one with any
       // more of them. Stopping here keeps a huge stock of small plates cheap.
@@ -118,6 +128,6 @@ fn add_plates(
     }
   }
 
-  proof one_more_size(loadings, best, plates, bars, stock)
+  proof one_more_size(loadings, best, plates, bars, stock, ceiling)
   best
 }

@@ -78,6 +78,16 @@ test "agrees with trying every combination" (counts: [Few; 5], has_light_bar: Bo
   expect buildable(bars, stock) == best_loadings(bars, stock)
 }
 
+type Quarters = Int where 80 <= it <= 800
+
+test "a ceiling changes no loading up to it" (counts: [Few; 5], quarters: Quarters) {
+  sizes: List<Weight> = [1.134, 2.5, 10, 11.34, 20]
+  stock = List.filled_by(5, i => plates(sizes[i], counts[i]))
+  ceiling = Amount.units(250 * quarters)
+  expect buildable([15, 20], stock, ceiling)
+    == best_loadings([15, 20], stock).filter(loading => loading.total <= ceiling)
+}
+
 // Most weights are small multiples of one grain, so that a total can be made in several ways.
 type Grain = Int where 1 <= it <= 800_000
 type Multiple = Int where 1 <= it <= 12

@@ -2,7 +2,7 @@
 import cli
 import io
 import system
-import ./cards { Rack }
+import ./cards
 import ./clients { Client }
 import ./gyms { Gym }
 import ./plan { Count, Plan }
@@ -146,7 +146,7 @@ fn print_pages(chosen: [Client], page_for: fn(Client) -> Page) -> u8 {
 }
 
 fn print_cards(inputs: Inputs) -> u8 {
-  racks = inputs.inventory.map(gym => Rack(gym))
+  racks = cards.racks_for(inputs.plan.progressions, inputs.chosen, inputs.inventory)
   print_pages(inputs.chosen, client => {
     card = cards.card(inputs.plan.progressions, client, racks)
     Page { text: report.card(card), is_complete: card.is_complete() }
@@ -159,8 +159,8 @@ fn print_sessions(inputs: Inputs, week: Count?) -> u8 {
     fail BadInput { message: "the plan has no week {number}" }
   }
 
-  racks = inputs.inventory.map(gym => Rack(gym))
-  bars = inputs.inventory.map(gym => Bars(gym))
+  racks = cards.racks_for(inputs.plan.progressions, inputs.chosen, inputs.inventory)
+  bars = racks.map(rack => Bars(rack.gym, rack.ceiling))
   print_pages(inputs.chosen, client => {
     card = cards.card(inputs.plan.progressions, client, racks)
     arranged = sessions.arrange(entries, inputs.plan.progressions, card, bars[client.gym])

@@ -2,7 +2,7 @@
 import unicode
 import ./gyms { read_bar_kind }
 import ./sheet { Row }
-import ./weights { Hundredths, Percent, Precise, Weight, percent_of }
+import ./weights { Amount, Hundredths, Percent, Precise, Weight, percent_of }
 
 pub type Count = Int where it >= 1
 
@@ -56,6 +56,13 @@ pub fn Step.target(self, best: Weight) -> Precise { percent_of(@percent, best) }
 // Whether `load` is within the coach's allowed overshoot.
 pub fn Step.allows(self, load: Weight, best: Weight) -> Bool {
   weights.precise(load).units * 10_000 <= @target(best).units * (10_000 + @overshoot.units)
+}
+
+// The heaviest load that the coach allows.
+pub fn Step.ceiling(self, best: Weight) -> Amount {
+  claim every load: Weight { @allows(load, best) == (load <= result) }
+
+  Amount.units(@target(best).units * (10_000 + @overshoot.units) / (10_000 * 10_000))
 }
 
 fn parse_count(text: Str) -> Count? { Count.of(try text.to_int()) }

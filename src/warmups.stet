@@ -3,29 +3,34 @@
 import ./gyms { Gym }
 import ./loading { Loading, Plates, can_build, has_every_load }
 import ./plan { Aim, Share, Warmup }
-import ./weights { Hundredths, Weight, percent_of, precise }
+import ./weights { Amount, Hundredths, Weight, percent_of, precise }
 
-// What each of a gym's bars can make. A Rack has only the heaviest bar's way to make each load.
-pub type Bars { pub readonly plates: List<Plates>, loadings: Map<Weight, List<Loading>> }
-  claim every bar, loadings in @loadings { are_loads_of(loadings, bar, @plates) }
+// What each of a gym's bars can make, up to `ceiling`. A Rack has only the heaviest bar's way to
+// make each load.
+pub type Bars {
+  pub readonly plates: List<Plates>,
+  pub readonly ceiling: Amount,
+  loadings: Map<Weight, List<Loading>>,
+}
+  claim every bar, loadings in @loadings { are_loads_of(loadings, bar, @plates, @ceiling) }
 
-spec fn are_loads_of(loadings: [Loading], bar: Weight, stock: [Plates]) -> Bool {
+spec fn are_loads_of(loadings: [Loading], bar: Weight, stock: [Plates], ceiling: Amount) -> Bool {
   loadings.is_sorted_by(built => built.total)
-    and has_every_load(loadings, [bar], stock)
+    and has_every_load(loadings, [bar], stock, ceiling)
     and every built in loadings { can_build(built, [bar], stock) }
 }
 
-pub fn Bars.new(gym: Gym) -> Bars {
+pub fn Bars.new(gym: Gym, ceiling: Amount) -> Bars {
   claim result.plates == gym.plates
 
   var loadings = Map<Weight, List<Loading>>()
   for bar in gym.bars {
     if not loadings.has(bar.weight) {
-      loadings[bar.weight] = loading.buildable([bar.weight], gym.plates)
+      loadings[bar.weight] = loading.buildable([bar.weight], gym.plates, ceiling)
     }
   }
 
-  Bars { plates: gym.plates, loadings }
+  Bars { plates: gym.plates, ceiling, loadings }
 }
 
 // A warm-up that's kept, and its load.
@@ -132,6 +137,7 @@ fn empty_bar(row: Loading, heavier: [Loading]) -> Loading? {
 
 // Returns the warm-ups that are kept for a row, whose own loading is `row`.
 pub fn load(planned: [Warmup], row: Loading, bars: Bars) -> List<Loaded> {
+  require row.total <= bars.ceiling
   claim are_right(result, planned, row, bars.plates)
 
   loadings = bars.loadings.get(row.bar) else panic("a row is on one of its gym's bars")

@@ -6,7 +6,7 @@ fn loads_for(aims: [Aim], total: Weight, gym_rows: Str) -> Text {
   gym = gyms.read("item,weight,count\nbar,20,1\n{gym_rows}")[0]
   row = gym.loadings("barbell").first_where(built => built.total == total)
     else panic("the row can be built")
-  kept = load(aims.map(aim => Warmup { reps: 5, aim }), row, Bars(gym))
+  kept = load(aims.map(aim => Warmup { reps: 5, aim }), row, Bars(gym, total))
   kept.map(loaded => show(loaded.loading.total)).join(" ")
 }
 

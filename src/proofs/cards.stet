@@ -43,9 +43,16 @@ proof fn heavy_enough_in_gym(
   by_week: [List<Step>],
   best: Weight,
   loadings: [Loading],
-  gym: Gym,
+  rack: Rack,
 ) {
-  require has_every_load(loadings, gym.bar_weights(progression.bar), gym.plates)
+  require has_every_load(
+    loadings,
+    rack.gym.bar_weights(progression.bar),
+    rack.gym.plates,
+    rack.ceiling,
+  )
+  require progressions.has(progression), stays_under(progression, best, rack.ceiling)
+  require every week in weeks { progression.steps.has(week.step) }
   require are_in_plan(by_week, best, progression, progressions)
   require every week in weeks {
     if week.work is some(work) {
@@ -53,5 +60,5 @@ proof fn heavy_enough_in_gym(
     }
   }
 
-  claim wastes_no_week(:rounded(best, weeks), progression, progressions, gym)
+  claim wastes_no_week(:rounded(best, weeks), progression, progressions, rack.gym)
 }

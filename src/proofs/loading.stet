@@ -2,36 +2,43 @@
 part of loading
 
 // An empty bar is a load, so a list that has every load has those.
-pub proof fn has_empty_bars(loadings: [Loading], bars: [Weight], stock: [Plates]) {
-  require has_every_load(loadings, bars, stock)
+pub proof fn has_empty_bars(loadings: [Loading], bars: [Weight], stock: [Plates], ceiling: Amount) {
+  require has_every_load(loadings, bars, stock, ceiling)
   claim every bar in bars {
-    any built in loadings { built.total == bar }
+    bar > ceiling or any built in loadings { built.total == bar }
   }
 
   prove every bar in bars {
-    any built in loadings { built.total == bar }
+    bar > ceiling or any built in loadings { built.total == bar }
   } by {
     prove can_build(Loading { total: bar, bar, each_end: [] }, bars, stock)
   }
 }
 
-spec fn has_every_total(found: Map<Amount, Loading>, bars: [Weight], stock: [Plates]) -> Bool {
+spec fn has_every_total(
+  found: Map<Amount, Loading>,
+  bars: [Weight],
+  stock: [Plates],
+  ceiling: Amount,
+) -> Bool {
   every possible: Loading {
-    if can_build(possible, bars, stock) { found.has(possible.total) }
+    if can_build(possible, bars, stock) and possible.total <= ceiling { found.has(possible.total) }
   }
 }
 
-// Adding up to `most` pairs to `base` gives totals that are `found`, until it meets another base.
+// Adding up to `most` pairs to `base` gives totals that are `found`, until it meets another base
+// or passes `ceiling`.
 spec fn is_extended(
   base: Amount,
   most: Int,
   weight: Weight,
+  ceiling: Amount,
   bases: Map<Amount, Loading>,
   found: Map<Amount, Loading>,
 ) -> Bool {
   every total: Weight {
     every pairs in 1..most + 1 {
-      if total.units == base.units + 2 * weight.units * pairs {
+      if total.units == base.units + 2 * weight.units * pairs and total <= ceiling {
         found.has(total) or any fewer in 1..pairs + 1 {
           any other, _ in bases { other.units == base.units + 2 * weight.units * fewer }
         }
@@ -42,12 +49,12 @@ spec fn is_extended(
 
 spec fn weight_of(plates: [Plates]) -> Int { plates.sum(these => these.weight.units * these.count) }
 
-proof fn bare_bars(found: Map<Amount, Loading>, bars: [Weight]) {
+proof fn bare_bars(found: Map<Amount, Loading>, bars: [Weight], ceiling: Amount) {
   require every bar in bars { found.has(bar) }
-  claim has_every_total(found, bars, [])
+  claim has_every_total(found, bars, [], ceiling)
 
   prove every possible: Loading {
-    if can_build(possible, bars, []) { found.has(possible.total) }
+    if can_build(possible, bars, []) and possible.total <= ceiling { found.has(possible.total) }
   } by {
     prove every these in possible.each_end { these.count == 0 } by {
       prove count_of(possible.each_end, these.weight) <= 0
@@ -61,15 +68,16 @@ proof fn reaches(
   base: Amount,
   pairs: Int,
   plates: Plates,
+  ceiling: Amount,
   bases: Map<Amount, Loading>,
   found: Map<Amount, Loading>,
 ) {
   require every start, _ in bases {
-    found.has(start) and is_extended(start, plates.count / 2, plates.weight, bases, found)
+    found.has(start) and is_extended(start, plates.count / 2, plates.weight, ceiling, bases, found)
   }
 
   require bases.has(base), 0 <= pairs <= plates.count / 2
-  require total.units == base.units + 2 * plates.weight.units * pairs
+  require total.units == base.units + 2 * plates.weight.units * pairs, total <= ceiling
   decreases pairs
   claim found.has(total)
 
@@ -78,7 +86,7 @@ proof fn reaches(
       if other.units == base.units + 2 * plates.weight.units * fewer { found.has(total) }
     }
   } by {
-    reaches(total, other, pairs - fewer, plates, bases, found)
+    reaches(total, other, pairs - fewer, plates, ceiling, bases, found)
   }
 }
 
@@ -98,18 +106,21 @@ proof fn one_more_size(
   plates: Plates,
   bars: [Weight],
   stock: [Plates],
+  ceiling: Amount,
 ) {
-  require has_every_total(bases, bars, stock)
+  require has_every_total(bases, bars, stock, ceiling)
   require every earlier in stock { earlier.weight != plates.weight }
   require every start, _ in bases {
-    found.has(start) and is_extended(start, plates.count / 2, plates.weight, bases, found)
+    found.has(start) and is_extended(start, plates.count / 2, plates.weight, ceiling, bases, found)
   }
 
-  claim has_every_total(found, bars, stock + [plates])
+  claim has_every_total(found, bars, stock + [plates], ceiling)
 
   prove count_of(stock, plates.weight) == 0
   prove every possible: Loading {
-    if can_build(possible, bars, stock + [plates]) { found.has(possible.total) }
+    if can_build(possible, bars, stock + [plates]) and possible.total <= ceiling {
+      found.has(possible.total)
+    }
   } by {
     split_off(possible.each_end, plates.weight)
     pairs = count_of(possible.each_end, plates.weight)
@@ -122,6 +133,6 @@ proof fn one_more_size(
     }
 
     prove can_build(base, bars, stock)
-    reaches(possible.total, base.total, pairs, plates, bases, found)
+    reaches(possible.total, base.total, pairs, plates, ceiling, bases, found)
   }
 }

@@ -1,0 +1,31 @@
+import random
+import ./drawn
+import ./weights { max_weight, show }
+
+test "a gym's loads stop at the heaviest that the plan allows one of its printed clients" {
+  rows = ["A", "B", "C"].map(gym => "{gym},bar,20,1\n{gym},plate,10,999\n")
+  inventory = gyms.read("gym,item,weight,count\n" + rows.join(""))
+  client_rows = "Ana,A,Squat,100\nAna,A,Curl,900\nBo,A,Squat,50\nCy,B,Squat,99.999\nDi,C,Squat,900"
+  listed = clients.read("client,gym,lift,best\n" + client_rows, inventory)
+  plan_rows = "Squat,1,64,3,5,25\nSquat,2,70,3,5,"
+  whole = plan.read("lift,week,percent,sets,reps,overshoot_percent\n" + plan_rows)
+
+  racks = racks_for(whole.progressions, listed[..3], inventory)
+  expect racks.map(rack => rack.bars[0].loadings.map(built => show(built.total)).join(" "))
+    == ["20 40 60 80", "20 40 60", "20"]
+}
+
+test "a card is the same as it would be with every load of the gym" (seed: u64) {
+  var rng = random.new(seed)
+  bars = List.filled_by(1 + rng.below(3), _ => "bar,{drawn.bar(edit rng)},1\n")
+  plates = drawn.stock(edit rng).map(these => "plate,{these.weight},{these.count}\n")
+  inventory = gyms.read("item,weight,count\n" + (bars + plates).join(""))
+  bests = ["Squat", "Press"].map(lift => "Ana,{lift},{drawn.best(edit rng)}\n")
+  listed = clients.read("client,lift,best\n" + bests.join(""), inventory)
+  progressions = [("Squat", "top"), ("Press", ""), ("Squat", "light")].map(((lift, series)) => {
+    Progression { lift, series, bar: "barbell", steps: drawn.steps(edit rng) }
+  })
+
+  expect card(progressions, listed[0], racks_for(progressions, listed, inventory))
+    == card(progressions, listed[0], [Rack(inventory[0], max_weight)])
+}

@@ -15,6 +15,7 @@ pub fn Client.best(self, lift_key: Str) -> Weight? { @bests.get(lift_key) }
 
 // The gym at this position is the one that the row names, or else the only one.
 spec fn is_gym_of(row: Row, gym: Size, inventory: [Gym]) -> Bool {
+  opaque
   gym < inventory.size
     and if row.has("gym") {
       is_same_name(inventory[gym].name, row.text_or("gym", ""))
@@ -23,7 +24,12 @@ spec fn is_gym_of(row: Row, gym: Size, inventory: [Gym]) -> Bool {
     }
 }
 
-fn find_gym(row: Row, inventory: [Gym]) -> Size {
+// `positions` has each gym's position, by the key of its name.
+fn find_gym(row: Row, inventory: [Gym], positions: Map<Text, Size>) -> Size {
+  proved require every key, at in positions {
+    at < inventory.size and key == unicode.name_key(inventory[at].name)
+  }
+
   claim if succeeds { is_gym_of(row, result, inventory) }
 
   if inventory.size == 1 and not row.has("gym") { return 0 }
@@ -32,7 +38,7 @@ fn find_gym(row: Row, inventory: [Gym]) -> Size {
   }
 
   name = row.text("gym")
-  inventory.find_where(gym => is_same_name(gym.name, name))
+  positions.get(unicode.name_key(name))
     else fail row.mistake("the inventory has no gym called \"{name}\"")
 }
 
@@ -55,6 +61,9 @@ pub fn read(text: Str, inventory: [Gym]) -> List<Client> {
   // With the claim above, this leaves no second card for a client, at some other gym.
   claim if succeeds { result.all_distinct(client => unicode.name_key(client.name)) }
 
+  var positions = Map<Text, Size>()
+  for at, gym in inventory { positions[unicode.name_key(gym.name)] = at }
+
   var clients = Map<Text, Client>()
   rows = sheet.rows(text, ["client", "lift", "best"], ["gym"])
   for at, row in rows {
@@ -66,7 +75,7 @@ pub fn read(text: Str, inventory: [Gym]) -> List<Client> {
     }
 
     name = row.text("client")
-    gym = find_gym(row, inventory)
+    gym = find_gym(row, inventory, positions)
     edit client = clients.get_or_insert(unicode.name_key(name), Client { name, gym })
     if client.gym != gym { fail row.mistake("{name} is already listed at another gym") }
 

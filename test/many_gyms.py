@@ -85,9 +85,9 @@ def draw_stock():
 
 
 for _ in range(5):
-    write_gyms([draw_stock() for _ in range(2_500)])
-    gym, best = rng.randint(1, 2_500), rng.randint(150, 250)
-    write_clients([(gym, best)] + [(at % 2_500 + 1, 10_000) for at in range(50_000)])
+    write_gyms([draw_stock() for _ in range(20_000)])
+    gym, best = rng.randint(1, 20_000), rng.randint(150, 250)
+    write_clients([(gym, best)] + [(at % 20_000 + 1, 10_000) for at in range(50_000)])
     [week] = run("cards", "--client", "C1")
     _, work = run("sessions", "--client", "C1")
     assert week[3:7] == work[1:5] and 0.65 * best < float(work[1]) <= best * 70 / 100, (week, work)

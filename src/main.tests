@@ -507,6 +507,55 @@ test "a bar with a count of 0, or a client who isn't printed, makes a gym real" 
   })
 }
 
+test "Turkish names match in either case" with scenarios {
+  inventory = "gym,item,weight,count\nKadıköy,bar,20,1\nKADIKÖY,plate,25,2\nİzmir,bar,20,1"
+  stdout = """
+    Işık at Kadıköy
+    ===============
+    Silkme, best 100
+    Week  Plan  Target  Load  Reps  Bar  Each end  Off by  Notes
+       1   70%      70    70   3x5   20  25        0
+
+    """
+  with_tool(() => {
+    write_file("gyms.csv", inventory)
+    client_rows = "Işık,Kadıköy,SİLKME,100\nAna,izmir,Silkme,100"
+    expect run_cards("Silkme,,,1,70,3,5,,,", client_rows, "--client IŞIK")
+      == CommandResult { stdout }
+  })
+}
+
+test "a Turkish name in capitals can't have a second best for a lift" with scenarios {
+  with_tool(() => {
+    expect run_cards("Squat,,,1,70,3,5,,,", "Işık,Home,Squat,100\nIŞIK,Home,Squat,120")
+      == refusal("clients.csv:3: IŞIK already has a best for Squat")
+  })
+}
+
+test "a kind of bar is spelled as its gym first has it, or else as the plan does" with scenarios {
+  inventory = """
+    gym,item,kind,weight,count
+    Home,bar,Altıgen,20,1
+    Home,bar,ALTIGEN,25,1
+    Club,bar,ALTIGEN,25,1
+    """
+  with_tool(() => {
+    write_file("gyms.csv", inventory)
+    titles = run_command("loads gyms.csv").stdout.lines().filter(line => line.has(':')).join(", ")
+    expect titles == "Home: altıgen, Club: altigen"
+
+    plan_rows = "Row,,ALTİGEN,1,50,3,5,,,\nCurl,,Kısa,1,50,3,5,,,"
+    client_rows = "Ana,Home,Row,50\nAna,Home,Curl,50\nBo,Club,Row,50\nBo,Club,Curl,50"
+    for (name, bar) in [("Ana", " 25 altıgen "), ("Bo", " 25 altigen ")] {
+      card = run_cards(plan_rows, client_rows, "--client {name}")
+      arranged = run_command("sessions plan.csv clients.csv gyms.csv --client {name}")
+      for printed in [card.stdout, arranged.stdout] {
+        expect printed.contains(bar) and printed.contains("no bar of the kind \"kısa\"")
+      }
+    }
+  })
+}
+
 // The rest draws all three files, and reads the cards back.
 
 data DrawnGym { name: Text, bars: List<(Text, Weight)>, stock: List<Plates> }

@@ -556,6 +556,62 @@ test "a kind of bar is spelled as its gym first has it, or else as the plan does
   })
 }
 
+// The last two are İ and its usual lower case, each typed as two characters.
+const forms_of_i: List<Text> = ["i", "I", "ı", "İ", "I\u{307}", "i\u{307}"]
+
+fn with_any_i(edit rng: Rng, text: Str) -> Text {
+  parts = text.split('i').list()
+  var typed: Text = parts[0]
+  for part in parts[1..] { typed.add(forms_of_i[rng.below(forms_of_i.size)] + part) }
+  typed
+}
+
+fn with_plain_i(text: Str) -> Text {
+  var plain: Text = text
+  for form in reverse forms_of_i { plain = plain.replace(form, "i") }
+  plain
+}
+
+test "however each i in the files is typed, only the spelling of the output changes" (seed: u64)
+    with scenarios {
+  plan_sheet = """
+    lift,series,bar,week,percent,sets,reps,min_reps,warmups
+    Silkme,birinci,altigen,1,70,3,5,4,5@bar
+    Silkme,ikinci,altigen,1,30,3,5,,
+    Silkme,birinci,altigen,2,72,3,5,,
+    Silkme,ikinci,altigen,2,31,3,5,,
+    itme,,kisa,1,50,3,5,,
+    """
+  clients_sheet = """
+    client,gym,lift,best
+    işik,Kadiköy,Silkme,100
+    ipek,izmir,Silkme,100
+    işik,Kadiköy,itme,100
+    """
+  inventory = """
+    gym,item,kind,weight,count
+    Kadiköy,bar,altigen,20,1
+    izmir,bar,altigen,25,1
+    Kadiköy,bar,altigen,30,1
+    Kadiköy,plate,,25,2
+    """
+  files = [("plan.csv", plan_sheet), ("clients.csv", clients_sheet), ("gyms.csv", inventory)]
+  commands = ["loads", "cards plan.csv clients.csv", "sessions plan.csv clients.csv"]
+  var rng = random.new(seed)
+  command = commands[rng.below(3)]
+  option = if command == "loads" or rng.below(2) == 0 { "" } else { " --client işik" }
+  with_tool(() => {
+    for (name, text) in files { write_file(name, text) }
+    plain = run_command("{command} gyms.csv{option}")
+    expect plain.exit_code == if command == "loads" { 0 } else { 1 }
+
+    for (name, text) in files { write_file(name, with_any_i(edit rng, text)) }
+    result = run_command("{command} gyms.csv{option.replace("işik", with_any_i(edit rng, "işik"))}")
+    expect result.exit_code == plain.exit_code
+    expect with_plain_i(result.stdout) == plain.stdout
+  })
+}
+
 // The rest draws all three files, and reads the cards back.
 
 data DrawnGym { name: Text, bars: List<(Text, Weight)>, stock: List<Plates> }

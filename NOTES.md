@@ -90,7 +90,8 @@
   from the session's previous line with a load if that has the same lift, kind of bar and bar weight,
   in any series. Otherwise it starts from an empty bar, and begins with `off all` if any earlier line
   of the session had plates, on whatever bar.
-- Names and headings match whatever their case.
+- A kind of bar is printed in lower case, as the gym's first bar of that kind has it, or as the
+  series' first row does if the gym has none.
 - These are refused, with the file and line: an unknown column, a file with no rows, a gym's plate
   weight listed twice, a progression that repeats a week or changes its bar, a client's lift listed
   twice, and a client at two gyms.

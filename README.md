@@ -95,6 +95,8 @@ file may have a `notes` column. Use one unit, kilograms or pounds, for a gym and
   decimals and no `%`. Fixed weights and percentages may be mixed, and are taken in the order
   written. Each kind must rise by itself, so `5@50 3@=45 1@90` is allowed.
 - `count` is single plates, and not pairs. `gym` is needed only if there are several gyms.
+- Names, kinds and headings match whatever their case. For the sake of Turkish, `i`, `I`, `ı` and
+  `İ` are all one letter, so `IŞIK` finds `Işık`, but **`Sıla` and `Sila` are one name** too.
 - `cards` and `sessions` refuse a gym that has no `bar` row and no client, since that's likely a slip
   in another gym's name. A bar with a count of 0 is still a `bar` row, and every client in the file
   counts, whatever `--client` says. **Other slips can't be told from a real gym:** a bar under a
@@ -191,6 +193,7 @@ The longer proofs are in src/proofs/.
   are inside, that a change moves as few as it can, and that `off all` is only where "Sessions" says.
   Drawn sessions, with their warm-ups, names, notes and exit codes, are compared with a model that
   starts from the printed card, tries every combination of plates and moves one at a time.
+- Which names match, and how a kind is spelled. Files are run with each `i` typed in any of its forms.
 - That warm-ups, fixed or not, never change a card. Drawn plans are printed with and without them.
 
 A script also checks the plates, overshoot, limit on going under, order of loads, limits and order of

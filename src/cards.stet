@@ -1,36 +1,39 @@
 // Works out a client's card: the whole plan, for their bests and their gym.
 part proofs/cards
 
-import unicode
 import ./clients { Client }
-import ./gyms { Gym }
+import ./gyms { Gym, Kind }
 import ./loading { Loading, Plates, can_build, has_every_load }
 import ./plan { Exercise, Progression, Step }
 import ./rounding { Week, is_on_the_way, is_within_overshoot, keeps_progression }
+import ./sheet { name_key }
 import ./weights { Amount, Percent, Weight }
 
-data BarLoads { kind: Text, loadings: List<Loading> }
+data BarLoads { kind_key: Text, loadings: List<Loading> }
 
 // A gym with its loads, which are worked out once for all of its clients. They stop at `ceiling`,
 // since kilogram and pound plates together make far more loads than anyone could lift.
 pub type Rack { pub readonly gym: Gym, pub readonly ceiling: Amount, bars: List<BarLoads> }
   claim every bar in @bars { bar.loadings.is_sorted_by(built => built.total) }
   claim every bar in @bars {
-    every built in bar.loadings { can_build(built, @gym.bar_weights(bar.kind), @gym.plates) }
+    every built in bar.loadings {
+      can_build(built, @gym.bar_weights(bar.kind_key), @gym.plates)
+    }
   }
 
   claim every bar in @bars {
-    has_every_load(bar.loadings, @gym.bar_weights(bar.kind), @gym.plates, @ceiling)
+    has_every_load(bar.loadings, @gym.bar_weights(bar.kind_key), @gym.plates, @ceiling)
   }
-  claim every bar in @bars { @gym.has_bar(bar.kind) }
+  claim every bar in @bars { @gym.has_bar(bar.kind_key) }
   claim every listed in @gym.bars {
-    any bar in @bars { bar.kind == listed.kind }
+    any bar in @bars { bar.kind_key == listed.kind.key }
   }
 
 pub fn Rack.new(take gym: Gym, ceiling: Amount) -> Rack {
   claim result.gym == old gym and result.ceiling == ceiling
 
-  bars = gym.bar_kinds().map(kind => BarLoads { kind, loadings: gym.loadings(kind, ceiling) })
+  bars =
+    gym.kind_keys().map(key => BarLoads { kind_key: key, loadings: gym.loadings(key, ceiling) })
   Rack { gym, ceiling, bars }
 }
 
@@ -41,9 +44,7 @@ spec fn stays_under(progression: Progression, listed: Weight?, ceiling: Amount) 
 }
 
 pub spec fn is_enough_for(ceiling: Amount, progressions: [Progression], client: Client) -> Bool {
-  every one in progressions {
-    stays_under(one, client.best(unicode.name_key(one.lift)), ceiling)
-  }
+  every one in progressions { stays_under(one, client.best(name_key(one.lift)), ceiling) }
 }
 
 // The heaviest load that the plan allows this client.
@@ -52,7 +53,7 @@ fn ceiling_for(progressions: [Progression], client: Client) -> Amount {
 
   var ceiling: Amount = 0
   for progression in progressions {
-    best = client.best(unicode.name_key(progression.lift)) else continue
+    best = client.best(name_key(progression.lift)) else continue
     for step in progression.steps { ceiling = max(ceiling, step.ceiling(best)) }
   }
 
@@ -79,7 +80,7 @@ pub fn racks_for(progressions: [Progression], chosen: [Client], inventory: [Gym]
 
 pub type Outcome = rounded(best: Weight, weeks: List<Week>) | no_best | no_bar
 
-pub data Section { lift: Text, series: Text, kind: Text, outcome: Outcome }
+pub data Section { lift: Text, series: Text, kind: Kind, outcome: Outcome }
 pub data Card { client: Text, gym: Text, sections: List<Section> }
 
 // What a client can count on for one progression at `gym`.
@@ -88,7 +89,7 @@ spec fn keeps_rules(weeks: [Week], progression: Progression, best: Weight, gym: 
     and weeks.is_sorted_by(week => week.step.week)
     and rounding.keeps_rules_of_reps(weeks)
     and every week in weeks {
-      is_loaded_right(week, best, gym.bar_weights(progression.bar), gym.plates)
+      is_loaded_right(week, best, gym.bar_weights(progression.bar.key), gym.plates)
     }
 }
 
@@ -109,7 +110,7 @@ spec fn is_loaded_right(week: Week, best: Weight, bars: [Weight], stock: [Plates
 
 // A progression has its weeks, unless the reason that's given instead is true.
 spec fn is_right(outcome: Outcome, progression: Progression, listed: Weight?, gym: Gym) -> Bool {
-  has_bar = gym.has_bar(progression.bar)
+  has_bar = gym.has_bar(progression.bar.key)
   match outcome {
     :no_best => listed is none
     :no_bar => listed is not none and not has_bar
@@ -123,7 +124,7 @@ spec fn keep_progression(one: Outcome, other: Outcome) -> Bool {
 }
 
 pub spec fn are_same_lift_and_bar(one: Progression, other: Progression) -> Bool {
-  unicode.name_key(one.lift) == unicode.name_key(other.lift) and one.bar == other.bar
+  name_key(one.lift) == name_key(other.lift) and one.bar.key == other.bar.key
 }
 
 // Some week of this lift and bar, with the same or a higher percentage, doesn't allow `load`.
@@ -154,7 +155,7 @@ spec fn wastes_no_week(
   every week in weeks {
     every nearer: Loading {
       if week.work is some(work)
-          and can_build(nearer, gym.bar_weights(progression.bar), gym.plates)
+          and can_build(nearer, gym.bar_weights(progression.bar.key), gym.plates)
           and rounding.is_wasted(work.loading.total, nearer.total, week.step.percent, best) {
         is_held_down(nearer.total, week.step.percent, best, progression, progressions)
       }
@@ -181,21 +182,21 @@ spec fn are_right(
 fn outcomes(
   series: [Progression],
   listed: Weight?,
-  kind: Text,
+  kind_key: Text,
   rack: Rack,
   progressions: ProofOnly<[Progression]>,
 ) -> List<Outcome> {
-  proved require every one in series { one.bar == kind }
+  proved require every one in series { one.bar.key == kind_key }
   proved require every one in series { stays_under(one, listed, rack.ceiling) }
   proved require are_one_exercise(series, progressions)
   claim are_right(result, series, progressions, listed, rack.gym)
 
   best = listed else return List.filled(series.size, :no_best)
-  bar = rack.bars.first_where(loads => loads.kind == kind)
+  bar = rack.bars.first_where(loads => loads.kind_key == kind_key)
     else return List.filled(series.size, :no_bar)
   proof loading.has_empty_bars(
     bar.loadings,
-    rack.gym.bar_weights(bar.kind),
+    rack.gym.bar_weights(bar.kind_key),
     rack.gym.plates,
     rack.ceiling,
   )
@@ -219,10 +220,10 @@ pub spec fn is_card_for(card: Card, progressions: [Progression], client: Client,
     and card.sections.size == progressions.size
     and every at, progression in progressions {
       section = card.sections[at]
-      listed = client.best(unicode.name_key(progression.lift))
+      listed = client.best(name_key(progression.lift))
       section.lift == progression.lift
         and section.series == progression.series
-        and section.kind == progression.bar
+        and section.kind.key == progression.bar.key
         and is_right(section.outcome, progression, listed, gym)
         and wastes_no_week(section.outcome, progression, progressions, gym)
         and every other_at, other in progressions {
@@ -251,7 +252,7 @@ pub fn card(progressions: [Progression], client: Client, racks: [Rack]) -> Card 
 
   prove every exercise, series in series_of {
     every one in series {
-      one.bar == exercise.bar and unicode.name_key(one.lift) == exercise.lift_key
+      one.bar.key == exercise.kind_key and name_key(one.lift) == exercise.lift_key
     }
   }
 
@@ -263,14 +264,16 @@ pub fn card(progressions: [Progression], client: Client, racks: [Rack]) -> Card 
     }
 
     listed = client.best(exercise.lift_key)
-    outcomes_of[exercise] = outcomes(series, listed, exercise.bar, rack, proof_only(progressions))
+    outcomes_of[exercise] =
+      outcomes(series, listed, exercise.kind_key, rack, proof_only(progressions))
   }
 
   sections = progressions.map(progression => {
     exercise = progression.exercise()
     at = series_of.get(exercise)?.find(progression) else panic("it's in its own group")
     outcome = outcomes_of.get(exercise)?.get(at) else panic("its group was rounded")
-    Section { lift: progression.lift, series: progression.series, kind: progression.bar, outcome }
+    kind = rack.gym.kind(exercise.kind_key) else progression.bar
+    Section { lift: progression.lift, series: progression.series, kind, outcome }
   })
 
   Card { client: client.name, gym: rack.gym.name, sections }

@@ -1,7 +1,6 @@
 // The clients: where each trains, and their best for each lift.
-import unicode
 import ./gyms { Gym }
-import ./sheet { Mistake, Row, is_same_name }
+import ./sheet { Mistake, Row, is_same_name, name_key }
 import ./weights { Weight }
 
 pub type Client {
@@ -10,7 +9,7 @@ pub type Client {
   bests: Map<Text, Weight> = Map(),
 }
 
-// `lift_key` is the `unicode.name_key` of the lift's name.
+// `lift_key` is the `name_key` of the lift's name.
 pub fn Client.best(self, lift_key: Str) -> Weight? { @bests.get(lift_key) }
 
 // The gym at this position is the one that the row names, or else the only one.
@@ -27,7 +26,7 @@ spec fn is_gym_of(row: Row, gym: Size, inventory: [Gym]) -> Bool {
 // `positions` has each gym's position, by the key of its name.
 fn find_gym(row: Row, inventory: [Gym], positions: Map<Text, Size>) -> Size {
   proved require every key, at in positions {
-    at < inventory.size and key == unicode.name_key(inventory[at].name)
+    at < inventory.size and key == name_key(inventory[at].name)
   }
 
   claim if succeeds { is_gym_of(row, result, inventory) }
@@ -38,8 +37,7 @@ fn find_gym(row: Row, inventory: [Gym], positions: Map<Text, Size>) -> Size {
   }
 
   name = row.text("gym")
-  positions.get(unicode.name_key(name))
-    else fail row.mistake("the inventory has no gym called \"{name}\"")
+  positions.get(name_key(name)) else fail row.mistake("the inventory has no gym called \"{name}\"")
 }
 
 pub fn read(text: Str, inventory: [Gym]) -> List<Client> {
@@ -51,7 +49,7 @@ pub fn read(text: Str, inventory: [Gym]) -> List<Client> {
     every sheet.rows(_, _, _) returned found {
       every row in found {
         any client in result {
-          unicode.name_key(client.name) == unicode.name_key(row.text_or("client", ""))
+          name_key(client.name) == name_key(row.text_or("client", ""))
             and is_gym_of(row, client.gym, inventory)
         }
       }
@@ -59,28 +57,28 @@ pub fn read(text: Str, inventory: [Gym]) -> List<Client> {
   }
 
   // With the claim above, this leaves no second card for a client, at some other gym.
-  claim if succeeds { result.all_distinct(client => unicode.name_key(client.name)) }
+  claim if succeeds { result.all_distinct(client => name_key(client.name)) }
 
   var positions = Map<Text, Size>()
-  for at, gym in inventory { positions[unicode.name_key(gym.name)] = at }
+  for at, gym in inventory { positions[name_key(gym.name)] = at }
 
   var clients = Map<Text, Client>()
   rows = sheet.rows(text, ["client", "lift", "best"], ["gym"])
   for at, row in rows {
-    invariant every key, client in clients { key == unicode.name_key(client.name) }
+    invariant every key, client in clients { key == name_key(client.name) }
     invariant every _, client in clients { client.gym < inventory.size }
     invariant every done in rows[..at] {
-      clients.get(unicode.name_key(done.text_or("client", ""))) is some(client)
+      clients.get(name_key(done.text_or("client", ""))) is some(client)
         and is_gym_of(done, client.gym, inventory)
     }
 
     name = row.text("client")
     gym = find_gym(row, inventory, positions)
-    edit client = clients.get_or_insert(unicode.name_key(name), Client { name, gym })
+    edit client = clients.get_or_insert(name_key(name), Client { name, gym })
     if client.gym != gym { fail row.mistake("{name} is already listed at another gym") }
 
     lift = row.text("lift")
-    lift_key = unicode.name_key(lift)
+    lift_key = name_key(lift)
     if client.bests.has(lift_key) { fail row.mistake("{name} already has a best for {lift}") }
     client.bests[lift_key] = row.weight("best")
   }

@@ -1,17 +1,18 @@
 // The inventory: each gym's bars and plates.
-import unicode
 import ./loading { Loading, Plates, can_build, has_every_load }
-import ./sheet { Row }
+import ./sheet { Row, name_key }
 import ./weights { Amount, Weight, max_weight }
 
 pub const default_kind = "barbell"
 
-// Reads a kind of bar, in a form that can be compared with ==.
-pub fn read_bar_kind(row: Row, column: Str) -> Text {
-  unicode.name_key(row.text_or(column, default_kind))
-}
+// A kind of bar is matched by its key, and printed by its name.
+pub type Kind { pub readonly key: Text, pub readonly name: Text }
 
-pub data Bar { kind: Text, weight: Weight }
+pub fn Kind.new(typed: Str) -> Kind { Kind { key: name_key(typed), name: sheet.lower_case(typed) } }
+
+pub fn read_bar_kind(row: Row, column: Str) -> Kind { Kind(row.text_or(column, default_kind)) }
+
+pub data Bar { kind: Kind, weight: Weight }
 
 // An inventory of one gym may leave its name empty.
 pub type Gym {
@@ -23,37 +24,42 @@ pub type Gym {
 }
   claim @plates.all_distinct(plates => plates.weight)
 
-pub spec fn Gym.has_bar(self, kind: Text) -> Bool {
-  any bar in @bars { bar.kind == kind }
+pub spec fn Gym.has_bar(self, kind_key: Text) -> Bool {
+  any bar in @bars { bar.kind.key == kind_key }
 }
 
-pub fn Gym.bar_weights(self, kind: Str) -> List<Weight> {
+pub fn Gym.bar_weights(self, kind_key: Str) -> List<Weight> {
   claim every weight in result {
-    any bar in @bars { bar.kind == kind and bar.weight == weight }
+    any bar in @bars { bar.kind.key == kind_key and bar.weight == weight }
   }
 
   claim every bar in @bars {
-    if bar.kind == kind { result.has(bar.weight) }
+    if bar.kind.key == kind_key { result.has(bar.weight) }
   }
 
-  @bars.filter(bar => bar.kind == kind).map(bar => bar.weight)
+  @bars.filter(bar => bar.kind.key == kind_key).map(bar => bar.weight)
 }
 
-pub fn Gym.bar_kinds(self) -> List<Text> {
-  claim every bar in @bars { result.has(bar.kind) }
-  claim every kind in result { @has_bar(kind) }
+pub fn Gym.kind_keys(self) -> List<Text> {
+  claim every bar in @bars { result.has(bar.kind.key) }
+  claim every key in result { @has_bar(key) }
 
-  Set.of(@bars.map(bar => bar.kind)).keys()
+  Set.of(@bars.map(bar => bar.kind.key)).keys()
+}
+
+// A kind is spelled as the first of its bars has it.
+pub fn Gym.kind(self, kind_key: Str) -> Kind? {
+  @bars.first_where(bar => bar.kind.key == kind_key)?.kind
 }
 
 // Returns all that this gym can load on one kind of bar, up to `ceiling`, lightest first.
-pub fn Gym.loadings(self, kind: Str, ceiling: Amount = max_weight) -> List<Loading> {
-  claim every built in result { can_build(built, @bar_weights(kind), @plates) }
-  claim has_every_load(result, @bar_weights(kind), @plates, ceiling)
+pub fn Gym.loadings(self, kind_key: Str, ceiling: Amount = max_weight) -> List<Loading> {
+  claim every built in result { can_build(built, @bar_weights(kind_key), @plates) }
+  claim has_every_load(result, @bar_weights(kind_key), @plates, ceiling)
   claim result.is_sorted_by(built => built.total)
   claim result.all_distinct(built => built.total)
 
-  loading.buildable(@bar_weights(kind), @plates, ceiling)
+  loading.buildable(@bar_weights(kind_key), @plates, ceiling)
 }
 
 fn Gym.add(edit self, row: Row) {
@@ -86,7 +92,7 @@ pub fn read(text: Str) -> List<Gym> {
   var gyms = Map<Text, Gym>()
   for row in rows {
     name = if has_names { row.text("gym") } else { "" }
-    gyms.get_or_insert(unicode.name_key(name), Gym { name, line: row.line }).add(row)
+    gyms.get_or_insert(name_key(name), Gym { name, line: row.line }).add(row)
   }
 
   gyms.values()

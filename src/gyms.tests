@@ -8,15 +8,16 @@ test "each gym has its own bars and plates" {
       + "A,bar,,20,\nB,plate,,5,2\na,Bar,Trap,25,1\nA,plate,,5,3\nA,bar,,15,0\nA,bar,trap,30,"
   )
   expect found.map(gym => gym.name) == ["A", "B"]
-  expect found[0].bar_kinds() == ["barbell", "trap"]
+  expect found[0].kind_keys() == ["barbell", "trap"]
   expect found[0].loadings("barbell").map(built => weights.show(built.total)) == ["20", "30"]
   expect found[0].bar_weights("trap").map(weight => weights.show(weight)) == ["25", "30"]
   expect found[1] == Gym { name: "B", line: 3, plates: [Plates { weight: 5, count: 2 }] }
 }
 
 test "a single gym needs no name" {
-  expect read("item,weight,count\nbar,20,1")
-    == [Gym { name: "", line: 2, has_bar_row: true, bars: [Bar { kind: "barbell", weight: 20 }] }]
+  expect read("item,weight,count\nbar,20,1") == [
+    Gym { name: "", line: 2, has_bar_row: true, bars: [Bar { kind: Kind("barbell"), weight: 20 }] },
+  ]
 }
 
 test "refuses a row that would have to be guessed at" {

@@ -1,7 +1,7 @@
 // The coach's plan: for each lift, a percentage of the client's best in each week.
 import unicode
-import ./gyms { read_bar_kind }
-import ./sheet { Row }
+import ./gyms { Kind, read_bar_kind }
+import ./sheet { Row, name_key }
 import ./weights { Amount, Hundredths, Percent, Precise, Weight, percent_of }
 
 pub type Count = Int where it >= 1
@@ -19,7 +19,7 @@ pub data Step {
 
 // The weeks that are meant to follow each other. A lift may have several series, such as a top set
 // and its back-off sets.
-pub data Progression { lift: Text, series: Text, bar: Text, steps: List<Step> = [] }
+pub data Progression { lift: Text, series: Text, bar: Kind, steps: List<Step> = [] }
 
 // A warm-up's percentage is of its row's rounded load, and not of the best.
 pub type Share = Hundredths where 0 < it < 100
@@ -42,12 +42,12 @@ pub data Entry {
 pub data Plan { progressions: List<Progression>, entries: List<Entry> }
 
 // A lift on one kind of bar. All of its series are rounded together.
-pub data Exercise { lift_key: Text, bar: Text }
+pub data Exercise { lift_key: Text, kind_key: Text }
 
 pub fn Progression.exercise(self) -> Exercise {
-  claim result.lift_key == unicode.name_key(@lift) and result.bar == @bar
+  claim result.lift_key == name_key(@lift) and result.kind_key == @bar.key
 
-  Exercise { lift_key: unicode.name_key(@lift), bar: @bar }
+  Exercise { lift_key: name_key(@lift), kind_key: @bar.key }
 }
 
 // The weight that the plan asks for.
@@ -150,11 +150,11 @@ pub fn read(text: Str) -> Plan {
     day = if row.has("day") { row.whole_number("day", 1) } else { 1 }
     warmups = read_warmups(row)
 
-    key = (unicode.name_key(lift), unicode.name_key(series))
+    key = (name_key(lift), name_key(series))
     at = progressions.position_or_insert(key, Progression { lift, series, bar })
     edit progression = progressions.value_at(at)
-    if bar != progression.bar {
-      fail row.mistake("{lift} changes its bar from \"{progression.bar}\" to \"{bar}\"")
+    if bar.key != progression.bar.key {
+      fail row.mistake("{lift} changes its bar from \"{progression.bar.name}\" to \"{bar.name}\"")
     }
 
     if progression.steps.any(earlier => earlier.week == step.week) {

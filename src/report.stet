@@ -3,7 +3,7 @@ import printf
 import unicode
 import ./cards { Card, Section }
 import ./changes { Change }
-import ./gyms { Gym }
+import ./gyms { Gym, Kind }
 import ./loading { Loading, Plates }
 import ./plan { Count, Step }
 import ./repetitions { workout_of }
@@ -33,14 +33,15 @@ pub fn loads(gym: Gym) -> Text {
   prefix = if gym.name.is_empty() { "" } else { "{gym.name}: " }
   if gym.bars.is_empty() { return heading("{prefix}no bars") }
 
-  gym.bar_kinds()
-    .map(kind => {
+  gym.kind_keys()
+    .map(key => {
+      kind = gym.kind(key) else panic("the key came from one of its bars")
       var rows: List<List<Text>> = [["Load", "Bar", "Each end"]]
-      for built in gym.loadings(kind) {
+      for built in gym.loadings(key) {
         rows.push([show(built.total), show(built.bar), each_end_text(built)])
       }
 
-      heading("{prefix}{kind}") + unicode.format_table(rows, [:right, :right])
+      heading("{prefix}{kind.name}") + unicode.format_table(rows, [:right, :right])
     })
     .join("\n")
 }
@@ -146,16 +147,16 @@ fn reason_text(section: Section) -> Text {
   match section.outcome {
     :rounded(_, _) => too_heavy
     :no_best => "no best is listed"
-    :no_bar => "the gym has no bar of the kind \"{section.kind}\""
+    :no_bar => "the gym has no bar of the kind \"{section.kind.name}\""
   }
 }
 
-fn bar_text(weight: Weight, kind: Str) -> Text {
-  if kind == gyms.default_kind { return show(weight) }
-  "{show(weight)} {printf.replace_control_chars(kind)}"
+fn bar_text(weight: Weight, kind: Kind) -> Text {
+  if kind.key == gyms.default_kind { return show(weight) }
+  "{show(weight)} {printf.replace_control_chars(kind.name)}"
 }
 
-fn week_row(week: Week, kind: Str, best: Weight, weeks: [Week]) -> List<Text> {
+fn week_row(week: Week, kind: Kind, best: Weight, weeks: [Week]) -> List<Text> {
   step = week.step
   target = step.target(best)
   planned: List<Text> = [
@@ -211,7 +212,7 @@ fn change_text(change: Change) -> Text {
   parts.join("; ")
 }
 
-fn lifted_cells(name: Str, reps: Str, kind: Str, built: Loading, change: Change) -> List<Text> {
+fn lifted_cells(name: Str, reps: Str, kind: Kind, built: Loading, change: Change) -> List<Text> {
   bar = bar_text(built.bar, kind)
   [name, show(built.total), reps, bar, each_end_text(built), change_text(change)]
 }

@@ -6,7 +6,7 @@ fn table_for(source: Source) -> Text {
   loadings = loading.buildable(source.bars, source.stock)
   weeks = rounding.round([source.steps], source.best, loadings)[0]
   outcome: cards.Outcome = :rounded(source.best, weeks)
-  section_text(Section { lift: "Squat", series: "", kind: source.kind, outcome })
+  section_text(Section { lift: "Squat", series: "", kind: Kind(source.kind), outcome })
 }
 
 test "every cell of a table is right, and identical or easier weeks are always marked" (seed: u64) {

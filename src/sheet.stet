@@ -18,9 +18,10 @@ pub fn rows(text: Str, required: [Str], optional: [Str]) -> List<Row> {
 
 fn read_rows(text: Str, required: [Str], optional: [Str]) -> List<Row> {
   var reader = csv.named_reader(text, ','), found = List<Row>()
-  reader.rename_columns(name => unicode.name_key(name).replace(" ", "_"))
+  known = required + optional + [notes_column]
+  reader.rename_columns(heading => column_name(heading, known))
   headings_line = reader.line  // Blank lines may come before it.
-  check_columns(reader.names, headings_line, required, optional)
+  check_columns(reader.names, headings_line, required, known)
   while reader.next() {
     var row = Row { line: reader.line, cells: Map() }
     for at, name in reader.names {
@@ -46,14 +47,19 @@ fn read_rows(text: Str, required: [Str], optional: [Str]) -> List<Row> {
 // Any sheet may have this column, for the coach's own use.
 const notes_column = "notes"
 
-fn check_columns(names: [Text], line: Int, required: [Str], optional: [Str]) {
+// A heading that isn't known keeps its letters, for the refusal.
+fn column_name(heading: Str, known: [Str]) -> Text {
+  name = lower_case(heading).replace(" ", "_")
+  known.first_where(column => is_same_name(column, name)) else name
+}
+
+fn check_columns(names: [Text], line: Int, required: [Str], known: [Str]) {
   for name in required {
     if not names.has(name) {
       fail Mistake { line, message: "there's no \"{name}\" column" }
     }
   }
 
-  known = required + optional + [notes_column]
   for name in names {
     if not name.is_empty() and not known.has(name) {
       fail Mistake { line, message: "the column \"{name}\" isn't one of {known.join(", ")}" }
@@ -61,8 +67,16 @@ fn check_columns(names: [Text], line: Int, required: [Str], optional: [Str]) {
   }
 }
 
-// Names match whatever their case.
-pub fn is_same_name(a: Str, b: Str) -> Bool { unicode.name_key(a) == unicode.name_key(b) }
+// How a kind of bar or a heading is printed.
+pub fn lower_case(name: Str) -> Text { unicode.name_key(name) }
+
+// Names match whatever their case. Turkish pairs i with İ and ı with I, so all four are one letter.
+pub fn name_key(name: Str) -> Text {
+  plain = lower_case(name).replace("ı", "i").replace("i\u{307}", "i")
+  unicode.name_key(plain)  // This joins each new i to any accent after it.
+}
+
+pub fn is_same_name(a: Str, b: Str) -> Bool { name_key(a) == name_key(b) }
 
 pub fn Row.mistake(self, message: Str) -> Mistake { Mistake { line: @line, message } }
 

@@ -23,6 +23,21 @@ test "refuses a sheet of the wrong shape" {
   expect read("weight\n1\n2,5") fails Mistake { line: 3, .. }
 }
 
+test "the four forms of i are one letter, and other accents still count" {
+  expect is_same_name("Sıla", each("Sila", "SILA", "SİLA"))
+  expect is_same_name("Lía", each("LÍA", "Lı\u{301}a", "Lİ\u{301}A"))
+  expect not is_same_name("Işık", "Isik") and not is_same_name("Lía", "Lia")
+}
+
+test "a heading may have any i, but only once, and an unknown one is named with its own" {
+  expect read("WEİGHT\n20")[0].weight("weight") == 20
+  expect read("weight,weıght\n20,25") fails Mistake { line: 1, .. }
+  expect read("weight,Sayı\n1,2") fails Mistake {
+    line: 1,
+    message: "the column \"sayı\" isn't one of weight, max_reps, notes",
+  }
+}
+
 test "refuses a number that's out of range, or that it would have to round" {
   cell = each("0", "-5", "10000.001", "1.2345", "20kg", "99999999999999999999")
   expect read("weight\n{cell}")[0].weight("weight") fails Mistake { line: 2, .. }

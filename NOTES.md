@@ -1,10 +1,7 @@
 # Notes
 
 ## Open questions
-- Should a fixed weight be left out when it clashes with rule 10? The ticket gives `3@=100` exactly
-  100 whenever the bar can make it, even before a row of 90, or after a warm-up of 110. Rule 10 is
-  kept, so that warm-up is left out, with no note. Before the row of 90, it could instead be lowered
-  to just under 90, but that's nearly a work set, and would crowd out the warm-ups after it.
+None.
 
 ## Rules that must always hold
 1. Both ends of my bar match, the gym has that bar and those plates, and they add up to the weight
@@ -81,8 +78,8 @@
   heaviest. If none is that near it takes the heaviest, and with no candidate it's left out. `bar` is
   left out if the row is the empty bar.
 - At a fixed weight, such as `5@=60`, a warm-up gets the heaviest load of that bar that's at or under
-  the weight, however many plates it takes. It's left out if there's none, or if that load isn't
-  lighter than the row and heavier than the row's earlier warm-ups.
+  the weight, however many plates it takes. It's left out, with no note, if there's none, or if that
+  load isn't lighter than the row and heavier than the row's earlier warm-ups.
 - Warm-ups are taken in the order written. A row's percentages rise among themselves, and so do its
   fixed weights. A percentage is above 0 and under 100, and may end in `%` like any other. A fixed
   weight is written like any other weight, and can't. `bar`, in any case, can only come first.

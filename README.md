@@ -62,7 +62,7 @@ empty bar.
 At a fixed weight, a warm-up gets exactly that load if the bar can make it, however many plates that
 takes, and otherwise the heaviest load under it. It's left out if the empty bar is over the weight.
 It's also left out if its load wouldn't be lighter than the row and heavier than the warm-up before,
-so a client who squats 90 that day skips `3@=100`.
+so a client who squats 90 that day skips `3@=100`, with no note.
 
 Change says what to do at each end, in order, with the heaviest plates inside. It goes on from the
 session's previous load if that has the same lift, kind of bar and bar weight, and otherwise starts
@@ -125,7 +125,8 @@ than week N".
 ## What's proved and what's tested
 The rules are in NOTES.md. The proofs start after the files are read, and stop before a card or a
 session becomes text, so reading and printing are only tested. They cover runs that finish: an
-overflow, a bad index or a failed lookup is **checked at run time,** and would stop the program.
+overflow, a bad index or a failed lookup is **checked at run time,** and would stop the program. So
+is a row that's heavier than the loads that were worked out for its warm-ups.
 
 **Proved,** of every card:
 - It's for the client's own gym, and has each series of each lift, with its weeks once and in order.

@@ -362,7 +362,6 @@ fn rising_reps(slots: [Slot]) -> List<Count> {
     }
   }
 
-  prove are_on_runs(stages, slots)
   proof fewest_is_a_way(stages, slots)
   prove not has_no_way(stages)  // So the panic below never happens.
   (reps, _) = search(stages) else panic("the limits let them rise")

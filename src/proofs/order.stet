@@ -130,7 +130,6 @@ proof fn no_room_for_order(ranked: [Slot], slots: [Slot]) {
   prove every rival: Spread {
     if orders(rival, slots) { has_room(ranked, ranked.size) }
   } by {
-    prove orders(rival, ranked)
     none_has_fewer(ranked.map(slot => slot.reps_in(rival)), ranked, ranked.size)
   }
 }

@@ -209,6 +209,6 @@ weeks took 6 seconds for that many clients and lifts. For one client and lift, 3
 
 `cards` and `sessions` work out a gym's loads only up to the heaviest that the plan and its
 overshoot allow a printed client there. That matters with both kilogram and pound plates, which can
-make hundreds of thousands of loads. With bests of 250, 20 such gyms took under a second and 350 MB.
-`loads` lists them all, which takes seconds for each such gym, and so does a plan that allows loads
-in the thousands.
+make millions of loads. With bests of 250, 20 such gyms took under a second and 350 MB. `loads` lists
+them all, which took 22 seconds for one such gym. A plan that allows loads in the thousands is slow
+there too: `sessions` took a minute for a load of 10,000.

@@ -1,30 +1,6 @@
-// These tests run the real main on a simulated machine.
-import server/scenarios { CommandResult, run_command, write_file }
-import ./main
-
-fn with_files(plan_sheet: Str, client_rows: Str, gym_rows: Str, scene: fn()) {
-  scenarios.run(main.main, autostart: false, () => {
-    write_file("plan.csv", plan_sheet)
-    write_file("clients.csv", "client,lift,best\n" + client_rows)
-    write_file("gyms.csv", "item,weight,count\n" + gym_rows)
-    scene()
-  })
-}
-
-fn run_sessions(options: Str = "") -> CommandResult {
-  run_command("sessions plan.csv clients.csv gyms.csv {options}".trim())
-}
-
-const club = """
-  bar,20,1
-  plate,25,8
-  plate,20,4
-  plate,15,2
-  plate,10,4
-  plate,5,4
-  plate,2.5,4
-  plate,1.25,2
-  """
+// Tests the sheets that `sessions` prints.
+import server/scenarios { CommandResult }
+import ./harness { Files, bests, bests_at_gyms, club, garage, no_load_warning, one_gym, refusal }
 
 const scattered_plan = """
   lift,series,bar,week,day,percent,sets,reps,warmups
@@ -58,10 +34,14 @@ test "sessions go by week and day, and a row with no load says why" with scenari
     Squat (top)    80   1x3   20  25 + 5    on 25 + 5
 
     """
-  stderr = "loadable: some weeks have no load on the card for Ed\n"
-  with_files(scattered_plan, "Ed,Squat,100\nEd,Deadlift,120\nEd,Curl,50", club, () => {
-    expect run_sessions() == CommandResult { exit_code: 1, stdout, stderr }
-  })
+  stderr = no_load_warning("Ed")
+  files = Files {
+    plan: scattered_plan,
+    clients: bests("Ed,Squat,100\nEd,Deadlift,120\nEd,Curl,50"),
+    gyms: club,
+  }
+
+  expect files.run("sessions") == CommandResult { exit_code: 1, stdout, stderr }
 }
 
 test "--week prints one week, and only its rows count for the exit code" with scenarios {
@@ -88,19 +68,16 @@ test "--week prints one week, and only its rows count for the exit code" with sc
 
     """
   client_rows = "Ed,Squat,100\nEd,Deadlift,120\nEd,Curl,50\nFay,Squat,60\nFay,Curl,40"
-  with_files(scattered_plan, client_rows, club, () => {
-    expect run_sessions("--week 10") == CommandResult { stdout }
-    expect run_sessions("--week 2").exit_code == 1
-  })
+  files = Files { plan: scattered_plan, clients: bests(client_rows), gyms: club }
+  expect files.run("sessions", "--week 10") == CommandResult { stdout }
+  expect files.run("sessions", "--week 2").exit_code == 1
 }
 
 test "a week or a client that isn't there is refused" with scenarios {
-  with_files(scattered_plan, "Ed,Squat,100", club, () => {
-    expect run_sessions("--week 3")
-      == CommandResult { exit_code: 2, stderr: "loadable: the plan has no week 3\n" }
-    result = run_sessions(each("--week 0", "--week two", "--week 2 --client Fay"))
-    expect result.exit_code == 2 and result.stdout == ""
-  })
+  files = Files { plan: scattered_plan, clients: bests("Ed,Squat,100"), gyms: club }
+  expect files.run("sessions", "--week 3") == refusal("the plan has no week 3")
+  result = files.run("sessions", each("--week 0", "--week two", "--week 2 --client Fay"))
+  expect result.exit_code == 2 and result.stdout == ""
 }
 
 test "plates stay on only for the same lift and kind of bar, in one session" with scenarios {
@@ -131,19 +108,14 @@ test "plates stay on only for the same lift and kind of bar, in one session" wit
     Squat (g)    60   1x5   20  2x10      on 2x10
 
     """
-  with_files(plan_sheet, "Ed,Squat,100", "", () => {
-    write_file("gyms.csv", "item,kind,weight,count\nbar,,20,1\nbar,safety,20,1\nplate,,10,6")
-    expect run_sessions() == CommandResult { stdout }
-  })
-}
+  files = Files {
+    plan: plan_sheet,
+    clients: bests("Ed,Squat,100"),
+    gyms: "item,kind,weight,count\nbar,,20,1\nbar,safety,20,1\nplate,,10,6",
+  }
 
-const garage = """
-  bar,20,1
-  plate,20,2
-  plate,10,2
-  plate,5,3
-  plate,2.5,2
-  """
+  expect files.run("sessions") == CommandResult { stdout }
+}
 
 const three_weeks = """
   lift,week,day,percent,sets,reps,min_reps,max_reps,overshoot_percent,warmups
@@ -163,9 +135,8 @@ test "days and warm-ups don't change a card" with scenarios {
        3    75%      60    60   3x5   20  20            0
 
     """
-  with_files(three_weeks, "Ana,Squat,80", garage, () => {
-    expect run_command("cards plan.csv clients.csv gyms.csv") == CommandResult { stdout }
-  })
+  files = Files { plan: three_weeks, clients: bests("Ana,Squat,80"), gyms: garage }
+  expect files.run("cards") == CommandResult { stdout }
 }
 
 test "both commands refuse bad warm-ups, with the file and line" with scenarios {
@@ -174,12 +145,9 @@ test "both commands refuse bad warm-ups, with the file and line" with scenarios 
     Squat,1,70,3,5,5@40 3@60
     Squat,2,75,3,5,3@60 5@40
     """
-  stderr = "loadable: plan.csv:3: the warm-ups' percentages must rise, and \"5@40\" doesn't\n"
-  command = each("cards", "sessions")
-  with_files(plan_sheet, "Ana,Squat,80", garage, () => {
-    expect run_command("{command} plan.csv clients.csv gyms.csv")
-      == CommandResult { exit_code: 2, stderr }
-  })
+  message = "plan.csv:3: the warm-ups' percentages must rise, and \"5@40\" doesn't"
+  files = Files { plan: plan_sheet, clients: bests("Ana,Squat,80"), gyms: garage }
+  expect files.run(each("cards", "sessions")) == refusal(message)
 }
 
 test "a 5/3/1 day has its warm-ups and plate changes" with scenarios {
@@ -212,9 +180,13 @@ test "a 5/3/1 day has its warm-ups and plate changes" with scenarios {
     Deadlift          152.5  1x5+   20  2x25 + 15 + 1.25  on 15 + 1.25
 
     """
-  with_files(plan_sheet, "Ben,Squat,142.5\nBen,Deadlift,180", club, () => {
-    expect run_sessions() == CommandResult { stdout }
-  })
+  files = Files {
+    plan: plan_sheet,
+    clients: bests("Ben,Squat,142.5\nBen,Deadlift,180"),
+    gyms: club,
+  }
+
+  expect files.run("sessions") == CommandResult { stdout }
 }
 
 test "one client's week is still rounded with the whole plan" with scenarios {
@@ -228,9 +200,8 @@ test "one client's week is still rounded with the whole plan" with scenarios {
     Squat            55  3x6+   20  10 + 5 + 2.5  off 2.5 + 5; on 10 + 5 + 2.5  +1 rep; same load as week 1; far from target
 
     """
-  with_files(three_weeks, "Ana,Squat,80\nBen,Squat,100", garage, () => {
-    expect run_sessions("--client Ana --week 2") == CommandResult { stdout }
-  })
+  files = Files { plan: three_weeks, clients: bests("Ana,Squat,80\nBen,Squat,100"), gyms: garage }
+  expect files.run("sessions", "--client Ana --week 2") == CommandResult { stdout }
 }
 
 test "a warm-up with no near load goes lower, and one with no candidate is left out"
@@ -268,9 +239,13 @@ test "a warm-up with no near load goes lower, and one with no candidate is left 
     Press            75   3x3   20  20 + 5 + 2.5  on 5 + 2.5          far from target
 
     """
-  with_files(plan_sheet, "Cy,Press,100", "bar,20,1\nplate,20,4\nplate,5,2\nplate,2.5,2", () => {
-    expect run_sessions() == CommandResult { stdout }
-  })
+  files = Files {
+    plan: plan_sheet,
+    clients: bests("Cy,Press,100"),
+    gyms: one_gym("bar,20,1\nplate,20,4\nplate,5,2\nplate,2.5,2"),
+  }
+
+  expect files.run("sessions") == CommandResult { stdout }
 }
 
 test "warm-ups stay on their row's bar, and another bar or lift starts empty" with scenarios {
@@ -298,12 +273,13 @@ test "warm-ups stay on their row's bar, and another bar or lift starts empty" wi
     Bench (e)        70   1x8   20  2x10 + 5
 
     """
-  with_files(
-    plan_sheet,
-    "Di,Bench,100\nDi,Row,100",
-    "bar,20,1\nbar,15,1\nplate,10,6\nplate,5,2",
-    () => { expect run_sessions() == CommandResult { stdout } },
-  )
+  files = Files {
+    plan: plan_sheet,
+    clients: bests("Di,Bench,100\nDi,Row,100"),
+    gyms: one_gym("bar,20,1\nbar,15,1\nplate,10,6\nplate,5,2"),
+  }
+
+  expect files.run("sessions") == CommandResult { stdout }
 }
 
 test "fixed warm-ups stay the same as the load goes up, and don't change the card" with scenarios {
@@ -341,10 +317,9 @@ test "fixed warm-ups stay the same as the load goes up, and don't change the car
        2   85%     170   170  3x3+   20  3x25       0
 
     """
-  with_files(plan_sheet, "Ben,Deadlift,200", club, () => {
-    expect run_sessions() == CommandResult { stdout }
-    expect run_command("cards plan.csv clients.csv gyms.csv") == CommandResult { stdout: card }
-  })
+  files = Files { plan: plan_sheet, clients: bests("Ben,Deadlift,200"), gyms: club }
+  expect files.run("sessions") == CommandResult { stdout }
+  expect files.run("cards") == CommandResult { stdout: card }
 }
 
 test "a fixed weight is met exactly, even if a lighter load has fewer plates" with scenarios {
@@ -364,9 +339,8 @@ test "a fixed weight is met exactly, even if a lighter load has fewer plates" wi
 
     """
   gym_rows = "bar,45,1\nplate,45,6\nplate,25,2\nplate,10,4\nplate,5,2\nplate,2.5,2"
-  with_files(plan_sheet, "Cy,Squat,350", gym_rows, () => {
-    expect run_sessions() == CommandResult { stdout }
-  })
+  files = Files { plan: plan_sheet, clients: bests("Cy,Squat,350"), gyms: one_gym(gym_rows) }
+  expect files.run("sessions") == CommandResult { stdout }
 }
 
 test "a fixed weight that a gym can't make gets the heaviest load under it" with scenarios {
@@ -408,11 +382,13 @@ test "a fixed weight that a gym can't make gets the heaviest load under it" with
     Squat            80   3x5   20  25 + 5     off 1.25 + 20; on 25 + 5
 
     """
-  with_files(plan_sheet, "", "", () => {
-    write_file("clients.csv", "client,gym,lift,best\nAna,Garage,Squat,100\nBen,Club,Squat,100")
-    write_file("gyms.csv", gyms_sheet)
-    expect run_sessions() == CommandResult { stdout }
-  })
+  files = Files {
+    plan: plan_sheet,
+    clients: bests_at_gyms("Ana,Garage,Squat,100\nBen,Club,Squat,100"),
+    gyms: gyms_sheet,
+  }
+
+  expect files.run("sessions") == CommandResult { stdout }
 }
 
 test "a fixed weight under its row's own bar is left out" with scenarios {
@@ -446,10 +422,13 @@ test "a fixed weight under its row's own bar is left out" with scenarios {
     Deadlift           105   1x5  25 trap  25 + 15   off 2.5 + 15; on 25 + 15
 
     """
-  with_files(plan_sheet, "Di,Press,50\nDi,Deadlift,140", "", () => {
-    write_file("gyms.csv", gyms_sheet)
-    expect run_sessions() == CommandResult { stdout }
-  })
+  files = Files {
+    plan: plan_sheet,
+    clients: bests("Di,Press,50\nDi,Deadlift,140"),
+    gyms: gyms_sheet,
+  }
+
+  expect files.run("sessions") == CommandResult { stdout }
 }
 
 test "fixed weights and percentages are taken in the order written" with scenarios {
@@ -472,21 +451,18 @@ test "fixed weights and percentages are taken in the order written" with scenari
     Row               none   3x8                                      no best is listed
 
     """
-  stderr = "loadable: some weeks have no load on the card for Ana\n"
-  with_files(plan_sheet, "Ana,Squat,80", garage, () => {
-    expect run_sessions() == CommandResult { exit_code: 1, stdout, stderr }
-  })
+  stderr = no_load_warning("Ana")
+  files = Files { plan: plan_sheet, clients: bests("Ana,Squat,80"), gyms: garage }
+  expect files.run("sessions") == CommandResult { exit_code: 1, stdout, stderr }
 }
 
 test "both commands refuse bad fixed weights, with the file and line" with scenarios {
   (good, bad) = each(("5@=60 3@70 2@=120", "5@=60 3@70 2@=60"), ("5@=60", "5@=60%"))
   plan_sheet = "lift,week,percent,sets,reps,warmups\nSquat,1,75,3,5,{good}\nSquat,2,80,3,5,{bad}"
-  command = each("cards", "sessions")
-  with_files(plan_sheet, "Ben,Squat,200", club, () => {
-    result = run_command("{command} plan.csv clients.csv gyms.csv")
-    expect result.exit_code == 2 and result.stdout == ""
-    expect result.stderr.starts_with("loadable: plan.csv:3: ")
-  })
+  files = Files { plan: plan_sheet, clients: bests("Ben,Squat,200"), gyms: club }
+  result = files.run(each("cards", "sessions"))
+  expect result.exit_code == 2 and result.stdout == ""
+  expect result.stderr.starts_with("loadable: plan.csv:3: ")
 }
 
 test "a fixed weight never reaches its row, or goes back from an earlier warm-up" with scenarios {
@@ -514,9 +490,8 @@ test "a fixed weight never reaches its row, or goes back from an earlier warm-up
     Squat           140   3x5   20  2x25 + 10  on 10
 
     """
-  with_files(plan_sheet, "Ana,Squat,100\nBen,Squat,140", club, () => {
-    expect run_sessions() == CommandResult { stdout }
-  })
+  files = Files { plan: plan_sheet, clients: bests("Ana,Squat,100\nBen,Squat,140"), gyms: club }
+  expect files.run("sessions") == CommandResult { stdout }
 }
 
 const two_kinds = """
@@ -563,11 +538,14 @@ test "a line that starts from an empty bar says off all, once any line has had p
     Bench             40   3x5   20  10        on 10
 
     """
-  stderr = "loadable: some weeks have no load on the card for Ana\n"
-  with_files(plan_sheet, "Ana,Squat,100\nAna,Press,100\nAna,Curl,40\nAna,Bench,80", "", () => {
-    write_file("gyms.csv", two_kinds)
-    expect run_sessions() == CommandResult { exit_code: 1, stdout, stderr }
-  })
+  stderr = no_load_warning("Ana")
+  files = Files {
+    plan: plan_sheet,
+    clients: bests("Ana,Squat,100\nAna,Press,100\nAna,Curl,40\nAna,Bench,80"),
+    gyms: two_kinds,
+  }
+
+  expect files.run("sessions") == CommandResult { exit_code: 1, stdout, stderr }
 }
 
 test "Bar names any kind but a barbell, on cards and sheets, if the row has a load" with scenarios {
@@ -603,11 +581,8 @@ test "Bar names any kind but a barbell, on cards and sheets, if the row has a lo
        2   15%      15  none   3x5                             the empty bar is too heavy
 
     """
-  stderr = "loadable: some weeks have no load on the card for Ana\n"
-  with_files(plan_sheet, "Ana,Deadlift,100", "", () => {
-    write_file("gyms.csv", two_kinds)
-    expect run_sessions("--week 1") == CommandResult { stdout }
-    expect run_command("cards plan.csv clients.csv gyms.csv")
-      == CommandResult { exit_code: 1, stdout: card, stderr }
-  })
+  stderr = no_load_warning("Ana")
+  files = Files { plan: plan_sheet, clients: bests("Ana,Deadlift,100"), gyms: two_kinds }
+  expect files.run("sessions", "--week 1") == CommandResult { stdout }
+  expect files.run("cards") == CommandResult { exit_code: 1, stdout: card, stderr }
 }

@@ -1,30 +1,16 @@
 // These tests run the real main on a simulated machine.
 import random { Rng }
-import server/scenarios { CommandResult, run_command, start_command, write_file }
+import server/scenarios { CommandResult, run_command, start_command }
+import ./commands/harness {
+  Files, bests, bests_at_gyms, garage, home_and_shed, named_gyms, no_load_warning, one_gym,
+  plan_with_limits, refusal,
+}
 import ./drawn
 import ./loading { Plates }
 import ./plan { Step, Warmup }
 import ./read_back { Source }
 import ./session_model { CardRow }
 import ./weights { Weight }
-
-const gyms_sheet = """
-  gym,item,kind,weight,count
-  Home,bar,,20,1
-  Home,bar,trap,25,1
-  Home,plate,,10,5
-  Home,plate,,2.5,2
-  Shed,bar,,20,0
-  Shed,plate,,10,2
-  """
-
-fn with_tool(scene: fn()) {
-  scenarios.run(main, autostart: false, files: [("gyms.csv", gyms_sheet)], scene)
-}
-
-fn refusal(message: Str) -> CommandResult {
-  CommandResult { exit_code: 2, stderr: "loadable: {message}\n" }
-}
 
 test "lists each gym's loads for each kind of bar" with scenarios {
   stdout = """
@@ -52,38 +38,29 @@ test "lists each gym's loads for each kind of bar" with scenarios {
     =============
 
     """
-  with_tool(() => {
-    expect run_command("loads gyms.csv") == CommandResult { stdout }
-  })
+  expect Files { gyms: home_and_shed }.run("loads") == CommandResult { stdout }
 }
 
 test "a bad file is refused with its name and line" with scenarios {
-  with_tool(() => {
+  files = Files { gyms: one_gym("bar,20,1\nplate,5,two\n") }
+  expect files.run("loads")
+    == refusal("gyms.csv:3: count must be a whole number from 0 up, not \"two\"")
+  files.on_machine(() => {
     expect run_command("loads x.csv") == refusal("x.csv: no such file or folder")
-    write_file("x.csv", "item,weight,count\nbar,20,1\nplate,5,two\n")
-    expect run_command("loads x.csv")
-      == refusal("x.csv:3: count must be a whole number from 0 up, not \"two\"")
   })
 }
 
 test "a reader that goes away ends the tool with 141" with scenarios {
-  with_tool(() => {
+  Files { gyms: home_and_shed }.on_machine(() => {
     process = start_command("loads gyms.csv")
     process.close_output()
     expect process.wait_for_exit(1m) == 141
   })
 }
 
-const plan_headings = "lift,series,bar,week,percent,sets,reps,min_reps,max_reps,overshoot_percent\n"
-
-fn run_cards(plan_rows: Str, client_rows: Str, options: Str = "") -> CommandResult {
-  write_file("plan.csv", plan_headings + plan_rows)
-  write_file("clients.csv", "client,gym,lift,best\n" + client_rows)
-  run_command("cards plan.csv clients.csv gyms.csv {options}".trim())
-}
-
 test "a card has weights, plates and deviations, in the order of the weeks" with scenarios {
-  plan_rows = """
+  plan_sheet = """
+    lift,series,bar,week,percent,sets,reps,min_reps,max_reps,overshoot_percent
     Squat,,,2,60,3,5,4,5,2
     Squat,,,1,59,3,5,4,5,2
     Squat,,,3,65.25,3,5,,,
@@ -105,10 +82,13 @@ test "a card has weights, plates and deviations, in the order of the weeks" with
        1  33.33%  25.83075    25   2x8  25 trap  empty     -0.83075 (-3.2%)
 
     """
-  with_tool(() => {
-    expect run_cards(plan_rows, "Ana,Home,Squat,100\nAna,Home,Deadlift,77.5")
-      == CommandResult { stdout }
-  })
+  files = Files {
+    plan: plan_sheet,
+    clients: bests_at_gyms("Ana,Home,Squat,100\nAna,Home,Deadlift,77.5"),
+    gyms: home_and_shed,
+  }
+
+  expect files.run("cards") == CommandResult { stdout }
 }
 
 test "a week with no load says why, and the other cards are still printed" with scenarios {
@@ -129,15 +109,14 @@ test "a week with no load says why, and the other cards are still printed" with 
     Press: no loads, since no best is listed
 
     """
-  stderr = ["Ana", "Bo", "Cy"]
-    .map(name => "loadable: some weeks have no load on the card for {name}\n")
-    .join("")
-  with_tool(() => {
-    expect run_cards(
-      "Press,,,1,60,3,5,,,10\nPress,,,2,70,3,5,,,10",
-      "Ana,Home,Press,30\nBo,Shed,Press,50\nCy,Home,Squat,90",
-    ) == CommandResult { exit_code: 1, stdout, stderr }
-  })
+  stderr = ["Ana", "Bo", "Cy"].map(name => no_load_warning(name)).join("")
+  files = Files {
+    plan: plan_with_limits("Press,,,1,60,3,5,,,10\nPress,,,2,70,3,5,,,10"),
+    clients: bests_at_gyms("Ana,Home,Press,30\nBo,Shed,Press,50\nCy,Home,Squat,90"),
+    gyms: home_and_shed,
+  }
+
+  expect files.run("cards") == CommandResult { exit_code: 1, stdout, stderr }
 }
 
 test "a target that's just beside a load isn't shown as that load" with scenarios {
@@ -150,14 +129,18 @@ test "a target that's just beside a load isn't shown as that load" with scenario
        2  66.67%  40.002    40   3x5   20  10        -0.002 (-0.0%)
 
     """
-  with_tool(() => {
-    plan_rows = "Press,,,1,33.33,3,5,,,\nPress,,,2,66.67,3,5,,,"
-    expect run_cards(plan_rows, "Ana,Home,Press,60").stdout == stdout
-  })
+  files = Files {
+    plan: plan_with_limits("Press,,,1,33.33,3,5,,,\nPress,,,2,66.67,3,5,,,"),
+    clients: bests_at_gyms("Ana,Home,Press,60"),
+    gyms: home_and_shed,
+  }
+
+  expect files.run("cards").stdout == stdout
 }
 
 test "a top set is never lighter than its back-off sets" with scenarios {
-  plan_rows = """
+  plan_sheet = """
+    lift,series,bar,week,percent,sets,reps,min_reps,max_reps,overshoot_percent
     Press,top set,,1,82.5,1,5,,,5
     Press,back-off,,1,81,3,5,,,5
     Press,top set,,2,85,1,5,,,5
@@ -189,24 +172,18 @@ test "a top set is never lighter than its back-off sets" with scenarios {
        2   80%    62.4    60   3x5   20  2x10        -2.4 (-3.8%)
 
     """
-  with_tool(() => {
-    expect run_cards(plan_rows, "Ana,Home,Press,30\nBo,Home,Press,78") == CommandResult { stdout }
-  })
-}
+  files = Files {
+    plan: plan_sheet,
+    clients: bests_at_gyms("Ana,Home,Press,30\nBo,Home,Press,78"),
+    gyms: home_and_shed,
+  }
 
-// Expects this output, and exit code 0, in one gym with no name.
-fn expect_cards(plan_rows: Str, client_rows: Str, gym_rows: Str, stdout: Str) {
-  headings = "lift,series,week,percent,sets,reps,min_reps,max_reps,overshoot_percent"
-  with_tool(() => {
-    write_file("plan.csv", "{headings}\n{plan_rows}\n")
-    write_file("clients.csv", "client,lift,best\n{client_rows}\n")
-    write_file("gyms.csv", "item,weight,count\n{gym_rows}\n")
-    expect run_command("cards plan.csv clients.csv gyms.csv") == CommandResult { stdout }
-  })
+  expect files.run("cards") == CommandResult { stdout }
 }
 
 test "a week is marked identical rather than sent far under its target" with scenarios {
-  plan_rows = """
+  plan_sheet = """
+    lift,series,week,percent,sets,reps,min_reps,max_reps,overshoot_percent
     Squat,,1,59,3,5,,,2.5
     Squat,,2,61,3,5,,,2.5
     """
@@ -219,11 +196,18 @@ test "a week is marked identical rather than sent far under its target" with sce
        2   61%      61    60   3x5   20  20        -1 (-1.6%)  identical to week 1
 
     """
-  expect_cards(plan_rows, "Ana,Squat,100", "bar,20,1\nplate,20,2", stdout)
+  files = Files {
+    plan: plan_sheet,
+    clients: bests("Ana,Squat,100"),
+    gyms: one_gym("bar,20,1\nplate,20,2"),
+  }
+
+  expect files.run("cards") == CommandResult { stdout }
 }
 
 test "exactly 10% under the target is allowed" with scenarios {
-  plan_rows = """
+  plan_sheet = """
+    lift,series,week,percent,sets,reps,min_reps,max_reps,overshoot_percent
     Squat,,1,75,3,5,,,5
     Squat,,2,78,3,5,,,5
     """
@@ -243,16 +227,18 @@ test "exactly 10% under the target is allowed" with scenarios {
        2   78%   78.39  77.5   3x5  7.5  20 + 10 + 5  -0.89 (-1.1%)   identical to week 1
 
     """
-  expect_cards(
-    plan_rows,
-    "Ana,Squat,100\nBen,Squat,100.5",
-    "bar,7.5,1\nplate,20,2\nplate,10,2\nplate,5,2",
-    stdout,
-  )
+  files = Files {
+    plan: plan_sheet,
+    clients: bests("Ana,Squat,100\nBen,Squat,100.5"),
+    gyms: one_gym("bar,7.5,1\nplate,20,2\nplate,10,2\nplate,5,2"),
+  }
+
+  expect files.run("cards") == CommandResult { stdout }
 }
 
 test "a week stays far under if another series holds it down, or nothing is nearer" with scenarios {
-  plan_rows = """
+  plan_sheet = """
+    lift,series,week,percent,sets,reps,min_reps,max_reps,overshoot_percent
     Squat,volume,1,58,3,5,,,5
     Squat,top,1,59,1,5,,,0
     Bench,,1,39,3,5,,,60
@@ -275,14 +261,18 @@ test "a week stays far under if another series holds it down, or nothing is near
        2   61%      61    60   3x5   20  20        -1 (-1.6%)
 
     """
-  expect_cards(plan_rows, "Ana,Squat,100\nAna,Bench,100", "bar,20,1\nplate,20,2", stdout)
+  files = Files {
+    plan: plan_sheet,
+    clients: bests("Ana,Squat,100\nAna,Bench,100"),
+    gyms: one_gym("bar,20,1\nplate,20,2"),
+  }
+
+  expect files.run("cards") == CommandResult { stdout }
 }
 
-// These make every 5 from 20 to 95.
-const garage = "bar,20,1\nplate,20,2\nplate,10,2\nplate,5,2\nplate,2.5,2"
-
 test "a heavier week at the same load gets more repetitions" with scenarios {
-  plan_rows = """
+  plan_sheet = """
+    lift,series,week,percent,sets,reps,min_reps,max_reps,overshoot_percent
     Squat,,1,70,3,8,7,10,
     Squat,,2,72.5,3,7,6,9,
     Squat,,3,75,3,6,5,8,
@@ -301,12 +291,14 @@ test "a heavier week at the same load gets more repetitions" with scenarios {
        5  82.5%      66    65   3x3   20  20 + 2.5      -1 (-1.5%)
 
     """
-  expect_cards(plan_rows, "Ana,Squat,80", garage, stdout)
+  files = Files { plan: plan_sheet, clients: bests("Ana,Squat,80"), gyms: garage }
+  expect files.run("cards") == CommandResult { stdout }
 }
 
 test "weeks that were planned alike are put in order together, or hold each other back"
     with scenarios {
-  plan_rows = """
+  plan_sheet = """
+    lift,series,week,percent,sets,reps,min_reps,max_reps,overshoot_percent
     Squat,,1,70,3,8,7,9,
     Squat,,2,72.5,3,7,6,8,
     Squat,,3,70,3,8,7,9,
@@ -330,11 +322,13 @@ test "weeks that were planned alike are put in order together, or hold each othe
        3    70%      56    55   3x8   20  10 + 5 + 2.5  -1 (-1.7%)
 
     """
-  expect_cards(plan_rows, "Ana,Squat,80\nAna,Bench,80", garage, stdout)
+  files = Files { plan: plan_sheet, clients: bests("Ana,Squat,80\nAna,Bench,80"), gyms: garage }
+  expect files.run("cards") == CommandResult { stdout }
 }
 
 test "weeks that the limits can't put in order are marked as easier" with scenarios {
-  plan_rows = """
+  plan_sheet = """
+    lift,series,week,percent,sets,reps,min_reps,max_reps,overshoot_percent
     Squat,,1,75,3,6,5,8,
     Squat,,2,77.5,3,5,4,7,
     Squat,,3,80,3,4,3,6,
@@ -349,12 +343,14 @@ test "weeks that the limits can't put in order are marked as easier" with scenar
        3    80%      64    60   3x4   20  20        -4 (-6.2%)  easier than week 1; far from target
 
     """
-  expect_cards(plan_rows, "Ana,Squat,80", garage, stdout)
+  files = Files { plan: plan_sheet, clients: bests("Ana,Squat,80"), gyms: garage }
+  expect files.run("cards") == CommandResult { stdout }
 }
 
 test "a week is easier only than one of its series and sets, and may be identical too"
     with scenarios {
-  plan_rows = """
+  plan_sheet = """
+    lift,series,week,percent,sets,reps,min_reps,max_reps,overshoot_percent
     Squat,volume,1,75,3,8,6,10,
     Squat,volume,2,77.5,4,6,4,10,
     Squat,top,1,80,3,3,2,10,
@@ -381,11 +377,13 @@ test "a week is easier only than one of its series and sets, and may be identica
        3    80%      64    60   3x5   20  20        -4 (-6.2%)  identical to week 2; easier than week 1; far from target
 
     """
-  expect_cards(plan_rows, "Ana,Squat,80\nAna,Bench,80", garage, stdout)
+  files = Files { plan: plan_sheet, clients: bests("Ana,Squat,80\nAna,Bench,80"), gyms: garage }
+  expect files.run("cards") == CommandResult { stdout }
 }
 
 test "a + stays on its week, and doesn't tell weeks apart" with scenarios {
-  plan_rows = """
+  plan_sheet = """
+    lift,series,week,percent,sets,reps,min_reps,max_reps,overshoot_percent
     Squat,,1,70,3,5,4,7,
     Squat,,2,72.5,3,5+,4,7,
     Squat,,3,75,3,5,,,
@@ -404,58 +402,79 @@ test "a + stays on its week, and doesn't tell weeks apart" with scenarios {
        5    70%      56    55  3x5+   20  10 + 5 + 2.5  -1 (-1.7%)
 
     """
-  expect_cards(plan_rows, "Ana,Squat,80", garage, stdout)
+  files = Files { plan: plan_sheet, clients: bests("Ana,Squat,80"), gyms: garage }
+  expect files.run("cards") == CommandResult { stdout }
 }
 
 test "--client prints one card" with scenarios {
-  plan_rows = "Press,,,1,50,3,5,,,"
-  both = "Ana,Home,Press,80\nBo,Shed,Press,50"
-  with_tool(() => {
-    expect run_cards(plan_rows, both, "--client ana") == run_cards(plan_rows, "Ana,Home,Press,80")
-    expect run_cards(plan_rows, both, "--client Cy")
-      == refusal("clients.csv has no client called \"Cy\"")
-  })
+  both = Files {
+    plan: plan_with_limits("Press,,,1,50,3,5,,,"),
+    clients: bests_at_gyms("Ana,Home,Press,80\nBo,Shed,Press,50"),
+    gyms: home_and_shed,
+  }
+
+  only_ana = Files { ..both, clients: bests_at_gyms("Ana,Home,Press,80") }
+  expect both.run("cards", "--client ana") == only_ana.run("cards")
+  expect both.run("cards", "--client Cy") == refusal("clients.csv has no client called \"Cy\"")
 }
 
 test "no card is printed if any row is wrong" with scenarios {
-  with_tool(() => {
-    expect run_cards("Press,,,1,50,3,5,,,", "Ana,Home,Press,80\nBo,Home,Press,")
-      == refusal("clients.csv:3: best is blank")
-  })
+  files = Files {
+    plan: plan_with_limits("Press,,,1,50,3,5,,,"),
+    clients: bests_at_gyms("Ana,Home,Press,80\nBo,Home,Press,"),
+    gyms: home_and_shed,
+  }
+
+  expect files.run("cards") == refusal("clients.csv:3: best is blank")
 }
 
 test "a name can't send codes to the terminal" with scenarios {
-  with_tool(() => {
-    result = run_cards("P\u{1b}[2J,,,1,50,3,5,,,", "A\u{1b}[2J,Home,Press,80")
-    expect result.exit_code == 1
-    expect not (result.stdout + result.stderr).contains("\u{1b}")
-  })
+  files = Files {
+    plan: plan_with_limits("P\u{1b}[2J,,,1,50,3,5,,,"),
+    clients: bests_at_gyms("A\u{1b}[2J,Home,Press,80"),
+    gyms: home_and_shed,
+  }
+
+  result = files.run("cards")
+  expect result.exit_code == 1
+  expect not (result.stdout + result.stderr).contains("\u{1b}")
 }
 
 test "the extremes of every number fit" with scenarios {
   most = Int.max_value()
   plan_rows = "A,,,1,0.01,1,1,,,1000\nA,,,{most},1000,{most},{most},1,{most},1000"
-  with_tool(() => {
-    expect run_cards(plan_rows, "Ana,Home,A,10000\nBo,Home,A,0.001").exit_code == 1
-  })
+  files = Files {
+    plan: plan_with_limits(plan_rows),
+    clients: bests_at_gyms("Ana,Home,A,10000\nBo,Home,A,0.001"),
+    gyms: home_and_shed,
+  }
+
+  expect files.run("cards").exit_code == 1
 }
 
 test "a week may gain nearly all the repetitions that a number holds" with scenarios {
   most = Int.max_value()
   plan_rows = "A,,,1,60,3,{most},1,{most},\nA,,,2,61,3,1,1,{most},\nA,,,3,62,3,1,1,{most},"
-  with_tool(() => {
-    result = run_cards(plan_rows, "Ana,Home,A,100")
-    expect result.exit_code == 0
-    expect result.stdout.contains("+{(most - 1).with_commas()} reps; same load as week 1")
-  })
+  files = Files {
+    plan: plan_with_limits(plan_rows),
+    clients: bests_at_gyms("Ana,Home,A,100"),
+    gyms: home_and_shed,
+  }
+
+  result = files.run("cards")
+  expect result.exit_code == 0
+  expect result.stdout.contains("+{(most - 1).with_commas()} reps; same load as week 1")
 }
 
 test "a single gym needs no name" with scenarios {
-  with_tool(() => {
-    write_file("gyms.csv", "item,weight,count\nbar,20,1\n")
-    expect run_command("loads gyms.csv").stdout.starts_with("barbell\n=======\n")
-    expect run_cards("Press,,,1,50,3,5,,,", "Ana,,Press,40").stdout.starts_with("Ana\n===\n")
-  })
+  files = Files {
+    plan: plan_with_limits("Press,,,1,50,3,5,,,"),
+    clients: bests_at_gyms("Ana,,Press,40"),
+    gyms: one_gym("bar,20,1\n"),
+  }
+
+  expect files.run("loads").stdout.starts_with("barbell\n=======\n")
+  expect files.run("cards").stdout.starts_with("Ana\n===\n")
 }
 
 test "a gym with no bar and no client is refused, whichever client is printed" with scenarios {
@@ -467,17 +486,11 @@ test "a gym with no bar and no client is refused, whichever client is printed" w
     Club,plate,25,2
     Garag,plate,5,2
     """
-  command = each("cards", "sessions")
-  option = each("", " --client Ana", " --client Bo")
-  with_tool(() => {
-    write_file("plan.csv", "lift,week,percent,sets,reps\nSquat,1,70,3,5")
-    write_file("clients.csv", "client,gym,lift,best\nAna,Garage,Squat,100\nBo,Club,Squat,100")
-    write_file("gyms.csv", slipped)
-    expect run_command("{command} plan.csv clients.csv gyms.csv{option}")
-      == refusal("gyms.csv:3: the gym \"Garag\" has no bar and no client, so check its name")
-    listed = run_command("loads gyms.csv")
-    expect listed.exit_code == 0 and listed.stdout.contains("Garag: no bars")
-  })
+  files = Files { clients: bests_at_gyms("Ana,Garage,Squat,100\nBo,Club,Squat,100"), gyms: slipped }
+  expect files.run(each("cards", "sessions"), each("", "--client Ana", "--client Bo"))
+    == refusal("gyms.csv:3: the gym \"Garag\" has no bar and no client, so check its name")
+  listed = files.run("loads")
+  expect listed.exit_code == 0 and listed.stdout.contains("Garag: no bars")
 }
 
 test "a bar with a count of 0, or a client who isn't printed, makes a gym real" with scenarios {
@@ -497,14 +510,12 @@ test "a bar with a count of 0, or a client who isn't printed, makes a gym real" 
        1   70%      70    70   3x5   20  25        0
 
     """
-  with_tool(() => {
-    write_file("gyms.csv", inventory)
-    expect run_cards(
-      "Squat,,,1,70,3,5,,,",
-      "Ana,Garage,Squat,100\nBo,Shed,Squat,100",
-      "--client Ana",
-    ) == CommandResult { stdout }
-  })
+  files = Files {
+    clients: bests_at_gyms("Ana,Garage,Squat,100\nBo,Shed,Squat,100"),
+    gyms: inventory,
+  }
+
+  expect files.run("cards", "--client Ana") == CommandResult { stdout }
 }
 
 test "Turkish names match in either case" with scenarios {
@@ -517,19 +528,22 @@ test "Turkish names match in either case" with scenarios {
        1   70%      70    70   3x5   20  25        0
 
     """
-  with_tool(() => {
-    write_file("gyms.csv", inventory)
-    client_rows = "Işık,Kadıköy,SİLKME,100\nAna,izmir,Silkme,100"
-    expect run_cards("Silkme,,,1,70,3,5,,,", client_rows, "--client IŞIK")
-      == CommandResult { stdout }
-  })
+  files = Files {
+    plan: plan_with_limits("Silkme,,,1,70,3,5,,,"),
+    clients: bests_at_gyms("Işık,Kadıköy,SİLKME,100\nAna,izmir,Silkme,100"),
+    gyms: inventory,
+  }
+
+  expect files.run("cards", "--client IŞIK") == CommandResult { stdout }
 }
 
 test "a Turkish name in capitals can't have a second best for a lift" with scenarios {
-  with_tool(() => {
-    expect run_cards("Squat,,,1,70,3,5,,,", "Işık,Home,Squat,100\nIŞIK,Home,Squat,120")
-      == refusal("clients.csv:3: IŞIK already has a best for Squat")
-  })
+  files = Files {
+    clients: bests_at_gyms("Işık,Home,Squat,100\nIŞIK,Home,Squat,120"),
+    gyms: home_and_shed,
+  }
+
+  expect files.run("cards") == refusal("clients.csv:3: IŞIK already has a best for Squat")
 }
 
 test "a kind of bar is spelled as its gym first has it, or else as the plan does" with scenarios {
@@ -539,21 +553,18 @@ test "a kind of bar is spelled as its gym first has it, or else as the plan does
     Home,bar,ALTIGEN,25,1
     Club,bar,ALTIGEN,25,1
     """
-  with_tool(() => {
-    write_file("gyms.csv", inventory)
-    titles = run_command("loads gyms.csv").stdout.lines().filter(line => line.has(':')).join(", ")
-    expect titles == "Home: altıgen, Club: altigen"
+  files = Files {
+    plan: plan_with_limits("Row,,ALTİGEN,1,50,3,5,,,\nCurl,,Kısa,1,50,3,5,,,"),
+    clients: bests_at_gyms("Ana,Home,Row,50\nAna,Home,Curl,50\nBo,Club,Row,50\nBo,Club,Curl,50"),
+    gyms: inventory,
+  }
 
-    plan_rows = "Row,,ALTİGEN,1,50,3,5,,,\nCurl,,Kısa,1,50,3,5,,,"
-    client_rows = "Ana,Home,Row,50\nAna,Home,Curl,50\nBo,Club,Row,50\nBo,Club,Curl,50"
-    for (name, bar) in [("Ana", " 25 altıgen "), ("Bo", " 25 altigen ")] {
-      card = run_cards(plan_rows, client_rows, "--client {name}")
-      arranged = run_command("sessions plan.csv clients.csv gyms.csv --client {name}")
-      for printed in [card.stdout, arranged.stdout] {
-        expect printed.contains(bar) and printed.contains("no bar of the kind \"kısa\"")
-      }
-    }
-  })
+  titles = files.run("loads").stdout.lines().filter(line => line.has(':')).join(", ")
+  expect titles == "Home: altıgen, Club: altigen"
+
+  (name, bar) = each(("Ana", " 25 altıgen "), ("Bo", " 25 altigen "))
+  printed = files.run(each("cards", "sessions"), "--client {name}").stdout
+  expect printed.contains(bar) and printed.contains("no bar of the kind \"kısa\"")
 }
 
 // The last two are İ and its usual lower case, each typed as two characters.
@@ -595,21 +606,21 @@ test "however each i in the files is typed, only the spelling of the output chan
     Kadiköy,bar,altigen,30,1
     Kadiköy,plate,,25,2
     """
-  files = [("plan.csv", plan_sheet), ("clients.csv", clients_sheet), ("gyms.csv", inventory)]
-  commands = ["loads", "cards plan.csv clients.csv", "sessions plan.csv clients.csv"]
   var rng = random.new(seed)
-  command = commands[rng.below(3)]
-  option = if command == "loads" or rng.below(2) == 0 { "" } else { " --client işik" }
-  with_tool(() => {
-    for (name, text) in files { write_file(name, text) }
-    plain = run_command("{command} gyms.csv{option}")
-    expect plain.exit_code == if command == "loads" { 0 } else { 1 }
+  command = ["loads", "cards", "sessions"][rng.below(3)]
+  option = if command == "loads" or rng.below(2) == 0 { "" } else { "--client işik" }
+  plain = Files { plan: plan_sheet, clients: clients_sheet, gyms: inventory }.run(command, option)
+  expect plain.exit_code == if command == "loads" { 0 } else { 1 }
 
-    for (name, text) in files { write_file(name, with_any_i(edit rng, text)) }
-    result = run_command("{command} gyms.csv{option.replace("işik", with_any_i(edit rng, "işik"))}")
-    expect result.exit_code == plain.exit_code
-    expect with_plain_i(result.stdout) == plain.stdout
-  })
+  retyped = Files {
+    plan: with_any_i(edit rng, plan_sheet),
+    clients: with_any_i(edit rng, clients_sheet),
+    gyms: with_any_i(edit rng, inventory),
+  }
+
+  result = retyped.run(command, option.replace("işik", with_any_i(edit rng, "işik")))
+  expect result.exit_code == plain.exit_code
+  expect with_plain_i(result.stdout) == plain.stdout
 }
 
 // The rest draws all three files, and reads the cards back.
@@ -631,12 +642,12 @@ fn draw_gym(edit rng: Rng, name: Str) -> DrawnGym {
 }
 
 fn draw_client(edit rng: Rng, name: Str, all_gyms: [DrawnGym]) -> DrawnClient {
-  var bests = Map<Text, Weight>()
+  var its_bests = Map<Text, Weight>()
   for lift in lifts {
-    bests[if rng.below(10) == 0 { "Not {lift}" } else { lift }] = drawn.best(edit rng)
+    its_bests[if rng.below(10) == 0 { "Not {lift}" } else { lift }] = drawn.best(edit rng)
   }
 
-  DrawnClient { name, gym: all_gyms[rng.below(all_gyms.size)], bests }
+  DrawnClient { name, gym: all_gyms[rng.below(all_gyms.size)], bests: its_bests }
 }
 
 fn draw_series(edit rng: Rng) -> List<DrawnSeries> {
@@ -701,33 +712,31 @@ test "each client's card has the whole plan, for their bests and their gym" (see
   all_clients = ["Cy", "Ana", "Bo"].map(name => draw_client(edit rng, name, all_gyms))
   all_series = draw_series(edit rng)
 
-  gym_rows = mixed(edit rng, all_gyms.map(gym => gym.rows()))
-  client_rows = mixed(edit rng, all_clients.map(client => client.rows()))
-  plan_rows = mixed(edit rng, all_series.map(series => series.rows()))
-  with_tool(() => {
-    write_file("gyms.csv", "gym,item,kind,weight,count\n" + gym_rows)
-    result = run_cards(plan_rows, client_rows)
-    sections = result.stdout.split_text("\n\n").list()
-    expect sections.size == all_clients.size * all_series.size
+  files = Files {
+    gyms: named_gyms(mixed(edit rng, all_gyms.map(gym => gym.rows()))),
+    clients: bests_at_gyms(mixed(edit rng, all_clients.map(client => client.rows()))),
+    plan: plan_with_limits(mixed(edit rng, all_series.map(series => series.rows()))),
+  }
 
-    var stderr = ""
-    for at, client in all_clients {
-      var is_complete = true
-      for place, series in all_series {
-        lines = sections[at * all_series.size + place].lines()
-        if place == 0 { expect lines[0] == "{client.name} at {client.gym.name}" }
-        below_title = if place == 0 { lines[2..] } else { lines[..] }
-        if not expect_section(below_title, series, client) { is_complete = false }
-      }
+  result = files.run("cards")
+  sections = result.stdout.split_text("\n\n").list()
+  expect sections.size == all_clients.size * all_series.size
 
-      if not is_complete {
-        stderr.add("loadable: some weeks have no load on the card for {client.name}\n")
-      }
+  var stderr = ""
+  for at, client in all_clients {
+    var is_complete = true
+    for place, series in all_series {
+      lines = sections[at * all_series.size + place].lines()
+      if place == 0 { expect lines[0] == "{client.name} at {client.gym.name}" }
+      below_title = if place == 0 { lines[2..] } else { lines[..] }
+      if not expect_section(below_title, series, client) { is_complete = false }
     }
 
-    expect result.stderr == stderr
-    expect result.exit_code == if stderr.is_empty() { 0 } else { 1 }
-  })
+    if not is_complete { stderr.add(no_load_warning(client.name)) }
+  }
+
+  expect result.stderr == stderr
+  expect result.exit_code == if stderr.is_empty() { 0 } else { 1 }
 }
 
 test "cards and sheets are printed just when every gym has a bar row or a client" (seed: u64)
@@ -746,20 +755,20 @@ test "cards and sheets are printed just when every gym has a bar row or a client
   client_rows = List.filled_by(client_gyms.size, at => "C{at},{client_gyms[at]},Squat,100\n")
   gym_rows = rows.map(((name, item)) => "{name},{item}\n")
   command = if rng.below(2) == 0 { "cards" } else { "sessions" }
-  option = if rng.below(2) == 0 { "" } else { " --client C0" }
-  with_tool(() => {
-    write_file("plan.csv", "lift,week,percent,sets,reps\nSquat,1,70,3,5")
-    write_file("clients.csv", "client,gym,lift,best\n" + client_rows.join(""))
-    write_file("gyms.csv", "gym,item,kind,weight,count\n" + gym_rows.join(""))
-    result = run_command("{command} plan.csv clients.csv gyms.csv{option}")
-    if stray is some(at) {
-      reason = "the gym \"{rows[at].0}\" has no bar and no client, so check its name"
-      expect result == refusal("gyms.csv:{at + 2}: {reason}")
-    } else {
-      expect result.stdout.starts_with("C0 at ")
-      expect result.exit_code == if result.stderr.is_empty() { 0 } else { 1 }
-    }
-  })
+  option = if rng.below(2) == 0 { "" } else { "--client C0" }
+  files = Files {
+    clients: bests_at_gyms(client_rows.join("")),
+    gyms: named_gyms(gym_rows.join("")),
+  }
+
+  result = files.run(command, option)
+  if stray is some(at) {
+    reason = "the gym \"{rows[at].0}\" has no bar and no client, so check its name"
+    expect result == refusal("gyms.csv:{at + 2}: {reason}")
+  } else {
+    expect result.stdout.starts_with("C0 at ")
+    expect result.exit_code == if result.stderr.is_empty() { 0 } else { 1 }
+  }
 }
 
 // A row of the plan, with its series and its step given by their positions.
@@ -829,32 +838,30 @@ test "each client's sessions are their card, as a slow model arranges it" (seed:
   client_rows = all_clients.flat_map(client => client.rows()).join("\n")
   plan_rows = entries.map(entry => entry.row(all_series)).join("\n")
   plain_rows = entries.map(entry => all_series[entry.series].rows()[entry.step]).join("\n")
-  with_tool(() => {
-    write_file("gyms.csv", "gym,item,kind,weight,count\n" + gym_rows)
-    write_file("clients.csv", "client,gym,lift,best\n" + client_rows)
-    write_file("plan.csv", "day,warmups," + plan_headings + plan_rows)
+  files = Files {
+    plan: "day,warmups," + plan_with_limits(plan_rows),
+    clients: bests_at_gyms(client_rows),
+    gyms: named_gyms(gym_rows),
+  }
 
-    // Days and warm-ups don't change the cards, from which the model takes the work sets.
-    write_file("plain.csv", plan_headings + plain_rows)
-    expect run_command("cards plan.csv clients.csv gyms.csv")
-      == run_command("cards plain.csv clients.csv gyms.csv")
+  // Days and warm-ups don't change the cards, from which the model takes the work sets.
+  expect files.run("cards") == Files { ..files, plan: plan_with_limits(plain_rows) }.run("cards")
 
-    sheets = all_clients.map(client => {
-      printed = run_command("cards plan.csv clients.csv gyms.csv --client {client.name}").stdout
-      (title, some(card)) = printed.cut_text("=\n") else panic("a card has a title")
-      tables = dates.map(date => {
-        rows = shown
-          .filter(entry => (entry.week, entry.day) == date)
-          .map(entry => entry.on_card(card, all_series))
-        "Week {date.0}, day {date.1}\n" + session_model.session_table(rows, client.gym.stock)
-      })
-
-      "{title}=\n{tables.join("\n")}"
+  sheets = all_clients.map(client => {
+    printed = files.run("cards", "--client {client.name}").stdout
+    (title, some(card)) = printed.cut_text("=\n") else panic("a card has a title")
+    tables = dates.map(date => {
+      rows = shown
+        .filter(entry => (entry.week, entry.day) == date)
+        .map(entry => entry.on_card(card, all_series))
+      "Week {date.0}, day {date.1}\n" + session_model.session_table(rows, client.gym.stock)
     })
 
-    option = week.map(number => " --week {number}") else ""
-    result = run_command("sessions plan.csv clients.csv gyms.csv{option}")
-    expect result.stdout == sheets.join("\n")
-    expect result.exit_code == if result.stdout.contains(" none ") { 1 } else { 0 }
+    "{title}=\n{tables.join("\n")}"
   })
+
+  option = week.map(number => "--week {number}") else ""
+  result = files.run("sessions", option)
+  expect result.stdout == sheets.join("\n")
+  expect result.exit_code == if result.stdout.contains(" none ") { 1 } else { 0 }
 }

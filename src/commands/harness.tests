@@ -24,8 +24,23 @@ pub const club = """
   plate,1.25,2
   """
 
-// These three put the usual headings above some rows.
+pub const home_and_shed = """
+  gym,item,kind,weight,count
+  Home,bar,,20,1
+  Home,bar,trap,25,1
+  Home,plate,,10,5
+  Home,plate,,2.5,2
+  Shed,bar,,20,0
+  Shed,plate,,10,2
+  """
+
+// These five put the usual headings above some rows.
+pub fn plan_with_limits(rows: Str) -> Text {
+  "lift,series,bar,week,percent,sets,reps,min_reps,max_reps,overshoot_percent\n{rows}"
+}
+
 pub fn one_gym(rows: Str) -> Text { "item,weight,count\n{rows}" }
+pub fn named_gyms(rows: Str) -> Text { "gym,item,kind,weight,count\n{rows}" }
 pub fn bests(rows: Str) -> Text { "client,lift,best\n{rows}" }
 pub fn bests_at_gyms(rows: Str) -> Text { "client,gym,lift,best\n{rows}" }
 

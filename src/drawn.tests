@@ -1,5 +1,5 @@
-// Draws gyms and progressions for the tests of the printed cards. Each weight is round half of the
-// time, so that loads often land right on a target or a limit.
+// Draws gyms, clients and plans for the tests, and writes them as rows of the files. Each weight is
+// round half of the time, so that loads often land right on a target or a limit.
 import random { Rng }
 import ./loading { Plates }
 import ./plan { Step, Warmup }
@@ -71,4 +71,91 @@ pub fn warmups(edit rng: Rng) -> List<Warmup> {
 // What follows the step's repetitions, in the plan and in print.
 pub fn sign(step: Step) -> Str {
   if step.or_more { "+" } else { "" }
+}
+
+pub data DrawnGym { name: Text, bars: List<(Text, Weight)>, stock: List<Plates> }
+pub data DrawnClient { name: Text, gym: DrawnGym, bests: Map<Text, Weight> }
+pub data DrawnSeries { lift: Text, series: Text, bar: Text, steps: List<Step> }
+
+const lifts: List<Text> = ["Squat", "Press"]
+
+fn bar_kind(edit rng: Rng) -> Text {
+  if rng.below(4) == 0 { "trap" } else { "barbell" }
+}
+
+pub fn gym(edit rng: Rng, name: Str) -> DrawnGym {
+  var bars = List<(Text, Weight)>()
+  for _ in 0..=rng.below(3) { bars.push((bar_kind(edit rng), bar(edit rng))) }
+  DrawnGym { name, bars, stock: stock(edit rng) }
+}
+
+pub fn client(edit rng: Rng, name: Str, all_gyms: [DrawnGym]) -> DrawnClient {
+  var bests = Map<Text, Weight>()
+  for lift in lifts {
+    bests[if rng.below(10) == 0 { "Not {lift}" } else { lift }] = best(edit rng)
+  }
+
+  DrawnClient { name, gym: all_gyms[rng.below(all_gyms.size)], bests }
+}
+
+pub fn three_series(edit rng: Rng) -> List<DrawnSeries> {
+  [("Squat", ""), ("Press", ""), ("Squat", "light")].map(((lift, series)) => {
+    DrawnSeries { lift, series, bar: bar_kind(edit rng), steps: steps(edit rng) }
+  })
+}
+
+pub fn DrawnGym.rows(self) -> List<Text> {
+  @bars.map(((kind, weight)) => "{@name},bar,{kind},{weight},1")
+    + @stock.map(these => "{@name},plate,,{these.weight},{these.count}")
+}
+
+pub fn DrawnClient.rows(self) -> List<Text> {
+  @bests.map((lift, best) => "{@name},{@gym.name},{lift},{best}")
+}
+
+pub fn DrawnSeries.rows(self) -> List<Text> {
+  @steps.map(step => {
+    limits = "{step.min_reps},{step.max_reps},{step.overshoot}"
+    reps = "{step.reps}{sign(step)}"
+    "{@lift},{@series},{@bar},{step.week},{step.percent},{step.sets},{reps},{limits}"
+  })
+}
+
+// Shuffles all the rows, except that the groups still start in order.
+pub fn mixed(edit rng: Rng, groups: [List<Text>]) -> Text {
+  var firsts = List<Text>(), rest = List<Text>()
+  for group in groups {
+    var rows = copy group
+    firsts.push(rows.remove(rng.below(group.size)))
+    rest.append(rows)
+  }
+
+  rng.shuffle(edit rest)
+  (firsts + rest).join("\n")
+}
+
+// A row of the plan, with its series and its step given by their positions.
+pub data DrawnEntry { series: Size, step: Size, week: Int, day: Int, warmups: List<Warmup> }
+
+pub fn entries(edit rng: Rng, all_series: [DrawnSeries]) -> List<DrawnEntry> {
+  var found = List<DrawnEntry>()
+  for series, one in all_series {
+    for step, planned in one.steps {
+      day = if rng.below(4) == 0 { 1 + rng.below(11) } else { 1 }
+      found.push(DrawnEntry { series, step, week: planned.week, day, warmups: warmups(edit rng) })
+    }
+  }
+
+  rng.shuffle(edit found)
+  found
+}
+
+pub fn DrawnEntry.row(self, all_series: [DrawnSeries]) -> Text {
+  words = @warmups.map(warmup => match warmup.aim {
+    :bar => "{warmup.reps}@bar"
+    :share(share) => "{warmup.reps}@{share}"
+    :fixed(weight) => "{warmup.reps}@={weight}"
+  })
+
+  "{@day},{words.join(" ")},{all_series[@series].rows()[@step]}"
 }

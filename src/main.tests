@@ -5,12 +5,9 @@ import ./commands/harness {
   Files, bests, bests_at_gyms, garage, home_and_shed, named_gyms, no_load_warning, one_gym,
   plan_with_limits, refusal,
 }
-import ./drawn
-import ./loading { Plates }
-import ./plan { Step, Warmup }
+import ./drawn { DrawnClient, DrawnEntry, DrawnSeries }
 import ./read_back { Source }
 import ./session_model { CardRow }
-import ./weights { Weight }
 
 test "lists each gym's loads for each kind of bar" with scenarios {
   stdout = """
@@ -623,69 +620,6 @@ test "however each i in the files is typed, only the spelling of the output chan
   expect with_plain_i(result.stdout) == plain.stdout
 }
 
-// The rest draws all three files, and reads the cards back.
-
-data DrawnGym { name: Text, bars: List<(Text, Weight)>, stock: List<Plates> }
-data DrawnClient { name: Text, gym: DrawnGym, bests: Map<Text, Weight> }
-data DrawnSeries { lift: Text, series: Text, bar: Text, steps: List<Step> }
-
-const lifts: List<Text> = ["Squat", "Press"]
-
-fn draw_kind(edit rng: Rng) -> Text {
-  if rng.below(4) == 0 { "trap" } else { "barbell" }
-}
-
-fn draw_gym(edit rng: Rng, name: Str) -> DrawnGym {
-  var bars = List<(Text, Weight)>()
-  for _ in 0..=rng.below(3) { bars.push((draw_kind(edit rng), drawn.bar(edit rng))) }
-  DrawnGym { name, bars, stock: drawn.stock(edit rng) }
-}
-
-fn draw_client(edit rng: Rng, name: Str, all_gyms: [DrawnGym]) -> DrawnClient {
-  var its_bests = Map<Text, Weight>()
-  for lift in lifts {
-    its_bests[if rng.below(10) == 0 { "Not {lift}" } else { lift }] = drawn.best(edit rng)
-  }
-
-  DrawnClient { name, gym: all_gyms[rng.below(all_gyms.size)], bests: its_bests }
-}
-
-fn draw_series(edit rng: Rng) -> List<DrawnSeries> {
-  [("Squat", ""), ("Press", ""), ("Squat", "light")].map(((lift, series)) => {
-    DrawnSeries { lift, series, bar: draw_kind(edit rng), steps: drawn.steps(edit rng) }
-  })
-}
-
-fn DrawnGym.rows(self) -> List<Text> {
-  @bars.map(((kind, weight)) => "{@name},bar,{kind},{weight},1")
-    + @stock.map(these => "{@name},plate,,{these.weight},{these.count}")
-}
-
-fn DrawnClient.rows(self) -> List<Text> {
-  @bests.map((lift, best) => "{@name},{@gym.name},{lift},{best}")
-}
-
-fn DrawnSeries.rows(self) -> List<Text> {
-  @steps.map(step => {
-    limits = "{step.min_reps},{step.max_reps},{step.overshoot}"
-    reps = "{step.reps}{drawn.sign(step)}"
-    "{@lift},{@series},{@bar},{step.week},{step.percent},{step.sets},{reps},{limits}"
-  })
-}
-
-// Shuffles all the rows, except that the groups still start in order.
-fn mixed(edit rng: Rng, groups: [List<Text>]) -> Text {
-  var firsts = List<Text>(), rest = List<Text>()
-  for group in groups {
-    var rows = copy group
-    firsts.push(rows.remove(rng.below(group.size)))
-    rest.append(rows)
-  }
-
-  rng.shuffle(edit rest)
-  (firsts + rest).join("\n")
-}
-
 // Returns whether every week has a load.
 fn expect_section(lines: [Str], series: DrawnSeries, client: DrawnClient) -> Bool {
   name = if series.series.is_empty() { series.lift } else { "{series.lift} ({series.series})" }
@@ -708,14 +642,14 @@ fn expect_section(lines: [Str], series: DrawnSeries, client: DrawnClient) -> Boo
 test "each client's card has the whole plan, for their bests and their gym" (seed: u64)
     with scenarios {
   var rng = random.new(seed)
-  all_gyms = ["Home", "Club", "Shed"].map(name => draw_gym(edit rng, name))
-  all_clients = ["Cy", "Ana", "Bo"].map(name => draw_client(edit rng, name, all_gyms))
-  all_series = draw_series(edit rng)
+  all_gyms = ["Home", "Club", "Shed"].map(name => drawn.gym(edit rng, name))
+  all_clients = ["Cy", "Ana", "Bo"].map(name => drawn.client(edit rng, name, all_gyms))
+  all_series = drawn.three_series(edit rng)
 
   files = Files {
-    gyms: named_gyms(mixed(edit rng, all_gyms.map(gym => gym.rows()))),
-    clients: bests_at_gyms(mixed(edit rng, all_clients.map(client => client.rows()))),
-    plan: plan_with_limits(mixed(edit rng, all_series.map(series => series.rows()))),
+    gyms: named_gyms(drawn.mixed(edit rng, all_gyms.map(gym => gym.rows()))),
+    clients: bests_at_gyms(drawn.mixed(edit rng, all_clients.map(client => client.rows()))),
+    plan: plan_with_limits(drawn.mixed(edit rng, all_series.map(series => series.rows()))),
   }
 
   result = files.run("cards")
@@ -771,42 +705,10 @@ test "cards and sheets are printed just when every gym has a bar row or a client
   }
 }
 
-// A row of the plan, with its series and its step given by their positions.
-data DrawnEntry { series: Size, step: Size, week: Int, day: Int, warmups: List<Warmup> }
-
-fn draw_entries(edit rng: Rng, all_series: [DrawnSeries]) -> List<DrawnEntry> {
-  var found = List<DrawnEntry>()
-  for series, one in all_series {
-    for step, planned in one.steps {
-      day = if rng.below(4) == 0 { 1 + rng.below(11) } else { 1 }
-      found.push(DrawnEntry {
-        series,
-        step,
-        week: planned.week,
-        day,
-        warmups: drawn.warmups(edit rng),
-      })
-    }
-  }
-
-  rng.shuffle(edit found)
-  found
-}
-
-fn DrawnEntry.row(self, all_series: [DrawnSeries]) -> Text {
-  words = @warmups.map(warmup => match warmup.aim {
-    :bar => "{warmup.reps}@bar"
-    :share(share) => "{warmup.reps}@{share}"
-    :fixed(weight) => "{warmup.reps}@={weight}"
-  })
-
-  "{@day},{words.join(" ")},{all_series[@series].rows()[@step]}"
-}
-
 // `card` is as it was printed, without its title.
-fn DrawnEntry.on_card(self, card: Str, all_series: [DrawnSeries]) -> CardRow {
-  one = all_series[@series]
-  step = one.steps[@step]
+fn card_row(entry: DrawnEntry, card: Str, all_series: [DrawnSeries]) -> CardRow {
+  one = all_series[entry.series]
+  step = one.steps[entry.step]
   name = if one.series.is_empty() { one.lift } else { "{one.lift} ({one.series})" }
   section = card.split_text("\n\n")
       .first_where(text => { text.starts_with("{name},") or text.starts_with("{name}:") })
@@ -817,19 +719,19 @@ fn DrawnEntry.on_card(self, card: Str, all_series: [DrawnSeries]) -> CardRow {
     lift: one.lift,
     kind: one.bar,
     planned_reps: "{step.sets}x{step.reps}{drawn.sign(step)}",
-    warmups: @warmups,
+    warmups: entry.warmups,
     title: lines[0],
-    printed: lines.get(2 + @step),
+    printed: lines.get(2 + entry.step),
   }
 }
 
 test "each client's sessions are their card, as a slow model arranges it" (seed: u64)
     with scenarios {
   var rng = random.new(seed)
-  all_gyms = ["Home", "Club"].map(name => draw_gym(edit rng, name))
-  all_clients = ["Cy", "Ana"].map(name => draw_client(edit rng, name, all_gyms))
-  all_series = draw_series(edit rng)
-  entries = draw_entries(edit rng, all_series)
+  all_gyms = ["Home", "Club"].map(name => drawn.gym(edit rng, name))
+  all_clients = ["Cy", "Ana"].map(name => drawn.client(edit rng, name, all_gyms))
+  all_series = drawn.three_series(edit rng)
+  entries = drawn.entries(edit rng, all_series)
   week = if rng.below(4) == 0 { rng.choice(entries)?.week } else { none }
   shown = entries.filter(entry => week is none or week == entry.week)
   dates = Set.of(shown.map(entry => (entry.week, entry.day))).keys().sorted()
@@ -853,7 +755,7 @@ test "each client's sessions are their card, as a slow model arranges it" (seed:
     tables = dates.map(date => {
       rows = shown
         .filter(entry => (entry.week, entry.day) == date)
-        .map(entry => entry.on_card(card, all_series))
+        .map(entry => card_row(entry, card, all_series))
       "Week {date.0}, day {date.1}\n" + session_model.session_table(rows, client.gym.stock)
     })
 

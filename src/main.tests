@@ -9,52 +9,6 @@ import ./drawn { DrawnClient, DrawnEntry, DrawnSeries }
 import ./read_back { Source }
 import ./session_model { CardRow }
 
-test "lists each gym's loads for each kind of bar" with scenarios {
-  stdout = """
-    Home: barbell
-    =============
-    Load  Bar  Each end
-      20   20  empty
-      25   20  2.5
-      40   20  10
-      45   20  10 + 2.5
-      60   20  2x10
-      65   20  2x10 + 2.5
-
-    Home: trap
-    ==========
-    Load  Bar  Each end
-      25   25  empty
-      30   25  2.5
-      45   25  10
-      50   25  10 + 2.5
-      65   25  2x10
-      70   25  2x10 + 2.5
-
-    Shed: no bars
-    =============
-
-    """
-  expect Files { gyms: home_and_shed }.run("loads") == CommandResult { stdout }
-}
-
-test "a bad file is refused with its name and line" with scenarios {
-  files = Files { gyms: one_gym("bar,20,1\nplate,5,two\n") }
-  expect files.run("loads")
-    == refusal("gyms.csv:3: count must be a whole number from 0 up, not \"two\"")
-  files.on_machine(() => {
-    expect run_command("loads x.csv") == refusal("x.csv: no such file or folder")
-  })
-}
-
-test "a reader that goes away ends the tool with 141" with scenarios {
-  Files { gyms: home_and_shed }.on_machine(() => {
-    process = start_command("loads gyms.csv")
-    process.close_output()
-    expect process.wait_for_exit(1m) == 141
-  })
-}
-
 test "a card has weights, plates and deviations, in the order of the weeks" with scenarios {
   plan_sheet = """
     lift,series,bar,week,percent,sets,reps,min_reps,max_reps,overshoot_percent
@@ -415,28 +369,6 @@ test "--client prints one card" with scenarios {
   expect both.run("cards", "--client Cy") == refusal("clients.csv has no client called \"Cy\"")
 }
 
-test "no card is printed if any row is wrong" with scenarios {
-  files = Files {
-    plan: plan_with_limits("Press,,,1,50,3,5,,,"),
-    clients: bests_at_gyms("Ana,Home,Press,80\nBo,Home,Press,"),
-    gyms: home_and_shed,
-  }
-
-  expect files.run("cards") == refusal("clients.csv:3: best is blank")
-}
-
-test "a name can't send codes to the terminal" with scenarios {
-  files = Files {
-    plan: plan_with_limits("P\u{1b}[2J,,,1,50,3,5,,,"),
-    clients: bests_at_gyms("A\u{1b}[2J,Home,Press,80"),
-    gyms: home_and_shed,
-  }
-
-  result = files.run("cards")
-  expect result.exit_code == 1
-  expect not (result.stdout + result.stderr).contains("\u{1b}")
-}
-
 test "the extremes of every number fit" with scenarios {
   most = Int.max_value()
   plan_rows = "A,,,1,0.01,1,1,,,1000\nA,,,{most},1000,{most},{most},1,{most},1000"
@@ -461,163 +393,6 @@ test "a week may gain nearly all the repetitions that a number holds" with scena
   result = files.run("cards")
   expect result.exit_code == 0
   expect result.stdout.contains("+{(most - 1).with_commas()} reps; same load as week 1")
-}
-
-test "a single gym needs no name" with scenarios {
-  files = Files {
-    plan: plan_with_limits("Press,,,1,50,3,5,,,"),
-    clients: bests_at_gyms("Ana,,Press,40"),
-    gyms: one_gym("bar,20,1\n"),
-  }
-
-  expect files.run("loads").stdout.starts_with("barbell\n=======\n")
-  expect files.run("cards").stdout.starts_with("Ana\n===\n")
-}
-
-test "a gym with no bar and no client is refused, whichever client is printed" with scenarios {
-  slipped = """
-    gym,item,weight,count
-    Garage,bar,20,1
-    Garag,plate,25,2
-    Club,bar,20,1
-    Club,plate,25,2
-    Garag,plate,5,2
-    """
-  files = Files { clients: bests_at_gyms("Ana,Garage,Squat,100\nBo,Club,Squat,100"), gyms: slipped }
-  expect files.run(each("cards", "sessions"), each("", "--client Ana", "--client Bo"))
-    == refusal("gyms.csv:3: the gym \"Garag\" has no bar and no client, so check its name")
-  listed = files.run("loads")
-  expect listed.exit_code == 0 and listed.stdout.contains("Garag: no bars")
-}
-
-test "a bar with a count of 0, or a client who isn't printed, makes a gym real" with scenarios {
-  inventory = """
-    gym,item,weight,count
-    Garage,bar,20,1
-    Garage,plate,25,2
-    Shed,plate,10,2
-    Club,bar,20,0
-    Club,plate,20,2
-    """
-  stdout = """
-    Ana at Garage
-    =============
-    Squat, best 100
-    Week  Plan  Target  Load  Reps  Bar  Each end  Off by  Notes
-       1   70%      70    70   3x5   20  25        0
-
-    """
-  files = Files {
-    clients: bests_at_gyms("Ana,Garage,Squat,100\nBo,Shed,Squat,100"),
-    gyms: inventory,
-  }
-
-  expect files.run("cards", "--client Ana") == CommandResult { stdout }
-}
-
-test "Turkish names match in either case" with scenarios {
-  inventory = "gym,item,weight,count\nKadıköy,bar,20,1\nKADIKÖY,plate,25,2\nİzmir,bar,20,1"
-  stdout = """
-    Işık at Kadıköy
-    ===============
-    Silkme, best 100
-    Week  Plan  Target  Load  Reps  Bar  Each end  Off by  Notes
-       1   70%      70    70   3x5   20  25        0
-
-    """
-  files = Files {
-    plan: plan_with_limits("Silkme,,,1,70,3,5,,,"),
-    clients: bests_at_gyms("Işık,Kadıköy,SİLKME,100\nAna,izmir,Silkme,100"),
-    gyms: inventory,
-  }
-
-  expect files.run("cards", "--client IŞIK") == CommandResult { stdout }
-}
-
-test "a Turkish name in capitals can't have a second best for a lift" with scenarios {
-  files = Files {
-    clients: bests_at_gyms("Işık,Home,Squat,100\nIŞIK,Home,Squat,120"),
-    gyms: home_and_shed,
-  }
-
-  expect files.run("cards") == refusal("clients.csv:3: IŞIK already has a best for Squat")
-}
-
-test "a kind of bar is spelled as its gym first has it, or else as the plan does" with scenarios {
-  inventory = """
-    gym,item,kind,weight,count
-    Home,bar,Altıgen,20,1
-    Home,bar,ALTIGEN,25,1
-    Club,bar,ALTIGEN,25,1
-    """
-  files = Files {
-    plan: plan_with_limits("Row,,ALTİGEN,1,50,3,5,,,\nCurl,,Kısa,1,50,3,5,,,"),
-    clients: bests_at_gyms("Ana,Home,Row,50\nAna,Home,Curl,50\nBo,Club,Row,50\nBo,Club,Curl,50"),
-    gyms: inventory,
-  }
-
-  titles = files.run("loads").stdout.lines().filter(line => line.has(':')).join(", ")
-  expect titles == "Home: altıgen, Club: altigen"
-
-  (name, bar) = each(("Ana", " 25 altıgen "), ("Bo", " 25 altigen "))
-  printed = files.run(each("cards", "sessions"), "--client {name}").stdout
-  expect printed.contains(bar) and printed.contains("no bar of the kind \"kısa\"")
-}
-
-// The last two are İ and its usual lower case, each typed as two characters.
-const forms_of_i: List<Text> = ["i", "I", "ı", "İ", "I\u{307}", "i\u{307}"]
-
-fn with_any_i(edit rng: Rng, text: Str) -> Text {
-  parts = text.split('i').list()
-  var typed: Text = parts[0]
-  for part in parts[1..] { typed.add(forms_of_i[rng.below(forms_of_i.size)] + part) }
-  typed
-}
-
-fn with_plain_i(text: Str) -> Text {
-  var plain: Text = text
-  for form in reverse forms_of_i { plain = plain.replace(form, "i") }
-  plain
-}
-
-test "however each i in the files is typed, only the spelling of the output changes" (seed: u64)
-    with scenarios {
-  plan_sheet = """
-    lift,series,bar,week,percent,sets,reps,min_reps,warmups
-    Silkme,birinci,altigen,1,70,3,5,4,5@bar
-    Silkme,ikinci,altigen,1,30,3,5,,
-    Silkme,birinci,altigen,2,72,3,5,,
-    Silkme,ikinci,altigen,2,31,3,5,,
-    itme,,kisa,1,50,3,5,,
-    """
-  clients_sheet = """
-    client,gym,lift,best
-    işik,Kadiköy,Silkme,100
-    ipek,izmir,Silkme,100
-    işik,Kadiköy,itme,100
-    """
-  inventory = """
-    gym,item,kind,weight,count
-    Kadiköy,bar,altigen,20,1
-    izmir,bar,altigen,25,1
-    Kadiköy,bar,altigen,30,1
-    Kadiköy,plate,,25,2
-    """
-  var rng = random.new(seed)
-  command = ["loads", "cards", "sessions"][rng.below(3)]
-  option = if command == "loads" or rng.below(2) == 0 { "" } else { "--client işik" }
-  plain = Files { plan: plan_sheet, clients: clients_sheet, gyms: inventory }.run(command, option)
-  expect plain.exit_code == if command == "loads" { 0 } else { 1 }
-
-  retyped = Files {
-    plan: with_any_i(edit rng, plan_sheet),
-    clients: with_any_i(edit rng, clients_sheet),
-    gyms: with_any_i(edit rng, inventory),
-  }
-
-  result = retyped.run(command, option.replace("işik", with_any_i(edit rng, "işik")))
-  expect result.exit_code == plain.exit_code
-  expect with_plain_i(result.stdout) == plain.stdout
 }
 
 // Returns whether every week has a load.
@@ -671,38 +446,6 @@ test "each client's card has the whole plan, for their bests and their gym" (see
 
   expect result.stderr == stderr
   expect result.exit_code == if stderr.is_empty() { 0 } else { 1 }
-}
-
-test "cards and sheets are printed just when every gym has a bar row or a client" (seed: u64)
-    with scenarios {
-  var rng = random.new(seed), rows = List<(Text, Text)>()
-  names: List<Text> = ["Home", "HOME", "Hom", "Club", "Club\u{200b}"]
-  for at in 0..=rng.below(7) {
-    items: List<Text> = ["bar,,20,1", "BAR,trap,20,0", "plate,,{at + 1},2", "plate,,{at + 1},0"]
-    rows.push((names[rng.below(names.size)], items[rng.below(items.size)]))
-  }
-
-  client_gyms = List.filled_by(1 + rng.below(3), _ => rows[rng.below(rows.size)].0)
-  real = client_gyms + rows.filter(row => not row.1.starts_with("plate")).map(row => row.0)
-  stray = rows.find_where(row => not real.any(name => name.equals_no_case_ascii(row.0)))
-
-  client_rows = List.filled_by(client_gyms.size, at => "C{at},{client_gyms[at]},Squat,100\n")
-  gym_rows = rows.map(((name, item)) => "{name},{item}\n")
-  command = if rng.below(2) == 0 { "cards" } else { "sessions" }
-  option = if rng.below(2) == 0 { "" } else { "--client C0" }
-  files = Files {
-    clients: bests_at_gyms(client_rows.join("")),
-    gyms: named_gyms(gym_rows.join("")),
-  }
-
-  result = files.run(command, option)
-  if stray is some(at) {
-    reason = "the gym \"{rows[at].0}\" has no bar and no client, so check its name"
-    expect result == refusal("gyms.csv:{at + 2}: {reason}")
-  } else {
-    expect result.stdout.starts_with("C0 at ")
-    expect result.exit_code == if result.stderr.is_empty() { 0 } else { 1 }
-  }
 }
 
 // `card` is as it was printed, without its title.

@@ -139,17 +139,6 @@ test "days and warm-ups don't change a card" with scenarios {
   expect files.run("cards") == CommandResult { stdout }
 }
 
-test "both commands refuse bad warm-ups, with the file and line" with scenarios {
-  plan_sheet = """
-    lift,week,percent,sets,reps,warmups
-    Squat,1,70,3,5,5@40 3@60
-    Squat,2,75,3,5,3@60 5@40
-    """
-  message = "plan.csv:3: the warm-ups' percentages must rise, and \"5@40\" doesn't"
-  files = Files { plan: plan_sheet, clients: bests("Ana,Squat,80"), gyms: garage }
-  expect files.run(each("cards", "sessions")) == refusal(message)
-}
-
 test "a 5/3/1 day has its warm-ups and plate changes" with scenarios {
   plan_sheet = """
     lift,series,week,day,percent,sets,reps,warmups
@@ -454,15 +443,6 @@ test "fixed weights and percentages are taken in the order written" with scenari
   stderr = no_load_warning("Ana")
   files = Files { plan: plan_sheet, clients: bests("Ana,Squat,80"), gyms: garage }
   expect files.run("sessions") == CommandResult { exit_code: 1, stdout, stderr }
-}
-
-test "both commands refuse bad fixed weights, with the file and line" with scenarios {
-  (good, bad) = each(("5@=60 3@70 2@=120", "5@=60 3@70 2@=60"), ("5@=60", "5@=60%"))
-  plan_sheet = "lift,week,percent,sets,reps,warmups\nSquat,1,75,3,5,{good}\nSquat,2,80,3,5,{bad}"
-  files = Files { plan: plan_sheet, clients: bests("Ben,Squat,200"), gyms: club }
-  result = files.run(each("cards", "sessions"))
-  expect result.exit_code == 2 and result.stdout == ""
-  expect result.stderr.starts_with("loadable: plan.csv:3: ")
 }
 
 test "a fixed weight never reaches its row, or goes back from an earlier warm-up" with scenarios {

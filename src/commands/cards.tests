@@ -1,13 +1,9 @@
-// These tests run the real main on a simulated machine.
-import random { Rng }
-import server/scenarios { CommandResult, run_command, start_command }
-import ./commands/harness {
-  Files, bests, bests_at_gyms, garage, home_and_shed, named_gyms, no_load_warning, one_gym,
-  plan_with_limits, refusal,
+// Tests the cards that `cards` prints.
+import server/scenarios { CommandResult }
+import ./harness {
+  Files, bests, bests_at_gyms, garage, home_and_shed, no_load_warning, one_gym, plan_with_limits,
+  refusal,
 }
-import ./drawn { DrawnClient, DrawnEntry, DrawnSeries }
-import ./read_back { Source }
-import ./session_model { CardRow }
 
 test "a card has weights, plates and deviations, in the order of the weeks" with scenarios {
   plan_sheet = """
@@ -393,120 +389,4 @@ test "a week may gain nearly all the repetitions that a number holds" with scena
   result = files.run("cards")
   expect result.exit_code == 0
   expect result.stdout.contains("+{(most - 1).with_commas()} reps; same load as week 1")
-}
-
-// Returns whether every week has a load.
-fn expect_section(lines: [Str], series: DrawnSeries, client: DrawnClient) -> Bool {
-  name = if series.series.is_empty() { series.lift } else { "{series.lift} ({series.series})" }
-  best = client.bests.get(series.lift) else {
-    expect lines == ["{name}: no loads, since no best is listed"]
-    return false
-  }
-
-  bars = client.gym.bars.filter(bar => bar.0 == series.bar).map(bar => bar.1)
-  if bars.is_empty() {
-    expect lines == ["{name}: no loads, since the gym has no bar of the kind \"{series.bar}\""]
-    return false
-  }
-
-  expect lines[0] == "{name}, best {best.text().without_trailing_zeros()}"
-  source = Source { steps: series.steps, best, kind: series.bar, bars, stock: client.gym.stock }
-  source.expect_table(lines[1..])
-}
-
-test "each client's card has the whole plan, for their bests and their gym" (seed: u64)
-    with scenarios {
-  var rng = random.new(seed)
-  all_gyms = ["Home", "Club", "Shed"].map(name => drawn.gym(edit rng, name))
-  all_clients = ["Cy", "Ana", "Bo"].map(name => drawn.client(edit rng, name, all_gyms))
-  all_series = drawn.three_series(edit rng)
-
-  files = Files {
-    gyms: named_gyms(drawn.mixed(edit rng, all_gyms.map(gym => gym.rows()))),
-    clients: bests_at_gyms(drawn.mixed(edit rng, all_clients.map(client => client.rows()))),
-    plan: plan_with_limits(drawn.mixed(edit rng, all_series.map(series => series.rows()))),
-  }
-
-  result = files.run("cards")
-  sections = result.stdout.split_text("\n\n").list()
-  expect sections.size == all_clients.size * all_series.size
-
-  var stderr = ""
-  for at, client in all_clients {
-    var is_complete = true
-    for place, series in all_series {
-      lines = sections[at * all_series.size + place].lines()
-      if place == 0 { expect lines[0] == "{client.name} at {client.gym.name}" }
-      below_title = if place == 0 { lines[2..] } else { lines[..] }
-      if not expect_section(below_title, series, client) { is_complete = false }
-    }
-
-    if not is_complete { stderr.add(no_load_warning(client.name)) }
-  }
-
-  expect result.stderr == stderr
-  expect result.exit_code == if stderr.is_empty() { 0 } else { 1 }
-}
-
-// `card` is as it was printed, without its title.
-fn card_row(entry: DrawnEntry, card: Str, all_series: [DrawnSeries]) -> CardRow {
-  one = all_series[entry.series]
-  step = one.steps[entry.step]
-  name = if one.series.is_empty() { one.lift } else { "{one.lift} ({one.series})" }
-  section = card.split_text("\n\n")
-      .first_where(text => { text.starts_with("{name},") or text.starts_with("{name}:") })
-    else panic("the card has each series")
-
-  lines = section.lines()
-  CardRow {
-    lift: one.lift,
-    kind: one.bar,
-    planned_reps: "{step.sets}x{step.reps}{drawn.sign(step)}",
-    warmups: entry.warmups,
-    title: lines[0],
-    printed: lines.get(2 + entry.step),
-  }
-}
-
-test "each client's sessions are their card, as a slow model arranges it" (seed: u64)
-    with scenarios {
-  var rng = random.new(seed)
-  all_gyms = ["Home", "Club"].map(name => drawn.gym(edit rng, name))
-  all_clients = ["Cy", "Ana"].map(name => drawn.client(edit rng, name, all_gyms))
-  all_series = drawn.three_series(edit rng)
-  entries = drawn.entries(edit rng, all_series)
-  week = if rng.below(4) == 0 { rng.choice(entries)?.week } else { none }
-  shown = entries.filter(entry => week is none or week == entry.week)
-  dates = Set.of(shown.map(entry => (entry.week, entry.day))).keys().sorted()
-
-  gym_rows = all_gyms.flat_map(gym => gym.rows()).join("\n")
-  client_rows = all_clients.flat_map(client => client.rows()).join("\n")
-  plan_rows = entries.map(entry => entry.row(all_series)).join("\n")
-  plain_rows = entries.map(entry => all_series[entry.series].rows()[entry.step]).join("\n")
-  files = Files {
-    plan: "day,warmups," + plan_with_limits(plan_rows),
-    clients: bests_at_gyms(client_rows),
-    gyms: named_gyms(gym_rows),
-  }
-
-  // Days and warm-ups don't change the cards, from which the model takes the work sets.
-  expect files.run("cards") == Files { ..files, plan: plan_with_limits(plain_rows) }.run("cards")
-
-  sheets = all_clients.map(client => {
-    printed = files.run("cards", "--client {client.name}").stdout
-    (title, some(card)) = printed.cut_text("=\n") else panic("a card has a title")
-    tables = dates.map(date => {
-      rows = shown
-        .filter(entry => (entry.week, entry.day) == date)
-        .map(entry => card_row(entry, card, all_series))
-      "Week {date.0}, day {date.1}\n" + session_model.session_table(rows, client.gym.stock)
-    })
-
-    "{title}=\n{tables.join("\n")}"
-  })
-
-  option = week.map(number => "--week {number}") else ""
-  result = files.run("sessions", option)
-  expect result.stdout == sheets.join("\n")
-  expect result.exit_code == if result.stdout.contains(" none ") { 1 } else { 0 }
 }

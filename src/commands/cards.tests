@@ -390,3 +390,89 @@ test "a week may gain nearly all the repetitions that a number holds" with scena
   expect result.exit_code == 0
   expect result.stdout.contains("+{(most - 1).with_commas()} reps; same load as week 1")
 }
+
+test "a spreadsheet's export is read as it is" with scenarios {
+  plan_sheet = "\u{feff}Week,Lift,Percent,Sets,Reps,Min Reps,Max Reps,Overshoot Percent,Notes\r\n"
+    + "2, Squat ,60%,3,5,4,6,2.5%,\"slow, deep\"\r\n"
+    + ",,,,,,,,\r\n"
+    + "1,SQUAT,59%,3,5,4,6,2.5%,\r\n"
+  clients_sheet = "Client,Lift,Best\r\n" + "Ana,squat,100.0\r\n"
+  stdout = """
+    Ana
+    ===
+    Squat, best 100
+    Week  Plan  Target  Load  Reps  Bar  Each end  Off by      Notes
+       1   59%      59    60   3x4   20  20        +1 (+1.6%)  -1 rep
+       2   60%      60    60   3x5   20  20        0           same load as week 1
+
+    """
+  files = Files {
+    plan: plan_sheet,
+    clients: clients_sheet,
+    gyms: one_gym("bar,20,1\nplate,20,2\nplate,10,2\nplate,5,2\nplate,2.5,2"),
+  }
+
+  expect files.run("cards") == CommandResult { stdout }
+}
+
+test "a load may reach the overshoot, and not pass it by any amount" with scenarios {
+  plan_sheet = """
+    lift,week,percent,sets,reps,overshoot_percent
+    Squat,1,80,3,5,2.5
+    """
+  stdout = """
+    Ana
+    ===
+    Squat, best 100
+    Week  Plan  Target  Load  Reps  Bar  Each end  Off by      Notes
+       1   80%      80    82   3x5   20  25 + 6    +2 (+2.5%)
+
+    Ben
+    ===
+    Squat, best 99.999
+    Week  Plan   Target  Load  Reps  Bar  Each end  Off by            Notes
+       1   80%  79.9992    70   3x5   20  25        -9.9992 (-12.4%)  far from target
+
+    """
+  files = Files {
+    plan: plan_sheet,
+    clients: bests("Ana,Squat,100\nBen,Squat,99.999"),
+    gyms: one_gym("bar,20,1\nplate,25,2\nplate,6,2"),
+  }
+
+  expect files.run("cards") == CommandResult { stdout }
+}
+
+test "a series is held down by another on its own kind of bar only" with scenarios {
+  plan_sheet = """
+    lift,series,bar,week,percent,sets,reps,overshoot_percent
+    Deadlift,top,,1,64.5,1,5,0
+    Deadlift,back-off,,1,64,3,5,5
+    Deadlift,light,trap,1,64,3,5,5
+    """
+  inventory = """
+    item,kind,weight,count
+    bar,,20,1
+    bar,trap,20,1
+    plate,,20,2
+    plate,,2.5,2
+    """
+  stdout = """
+    Ana
+    ===
+    Deadlift (top), best 100
+    Week   Plan  Target  Load  Reps  Bar  Each end  Off by        Notes
+       1  64.5%    64.5    60   1x5   20  20        -4.5 (-6.9%)  far from target
+
+    Deadlift (back-off), best 100
+    Week  Plan  Target  Load  Reps  Bar  Each end  Off by      Notes
+       1   64%      64    60   3x5   20  20        -4 (-6.2%)  far from target
+
+    Deadlift (light), best 100
+    Week  Plan  Target  Load  Reps      Bar  Each end  Off by      Notes
+       1   64%      64    65   3x5  20 trap  20 + 2.5  +1 (+1.5%)
+
+    """
+  files = Files { plan: plan_sheet, clients: bests("Ana,Deadlift,100"), gyms: inventory }
+  expect files.run("cards") == CommandResult { stdout }
+}

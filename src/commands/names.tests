@@ -1,7 +1,9 @@
 // Tests how names and kinds of bar are matched and printed.
 import random { Rng }
 import server/scenarios { CommandResult }
-import ./harness { Files, bests_at_gyms, home_and_shed, one_gym, plan_with_limits, refusal }
+import ./harness {
+  Files, bests, bests_at_gyms, home_and_shed, no_load_warning, one_gym, plan_with_limits, refusal,
+}
 
 test "a single gym needs no name" with scenarios {
   files = Files {
@@ -129,4 +131,39 @@ test "however each i in the files is typed, only the spelling of the output chan
   result = retyped.run(command, option.replace("işik", with_any_i(edit rng, "işik")))
   expect result.exit_code == plain.exit_code
   expect with_plain_i(result.stdout) == plain.stdout
+}
+
+test "two spellings are one kind, and a missing best comes before a missing bar" with scenarios {
+  plan_sheet = """
+    lift,bar,week,percent,sets,reps
+    Row,ALTİGEN,1,50,3,8
+    Curl,Kısa,1,50,3,10
+    Press,,1,60,3,5
+    """
+  inventory = """
+    item,kind,weight,count
+    bar,Altıgen,20,1
+    bar,ALTIGEN,25,1
+    plate,,10,2
+    """
+  stdout = """
+    Ana
+    ===
+    Row, best 90
+    Week  Plan  Target  Load  Reps         Bar  Each end  Off by  Notes
+       1   50%      45    45   3x8  25 altıgen  10        0
+
+    Curl: no loads, since the gym has no bar of the kind "kısa"
+
+    Press: no loads, since no best is listed
+
+    """
+  files = Files {
+    plan: plan_sheet,
+    clients: bests("Ana,Row,90\nAna,Curl,40\nAna,Snatch,60"),
+    gyms: inventory,
+  }
+
+  stderr = no_load_warning("Ana")
+  expect files.run("cards") == CommandResult { exit_code: 1, stdout, stderr }
 }

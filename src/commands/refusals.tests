@@ -117,3 +117,31 @@ test "cards and sheets are printed just when every gym has a bar row or a client
     expect result.exit_code == if result.stderr.is_empty() { 0 } else { 1 }
   }
 }
+
+test "a week that the plan skips is refused" with scenarios {
+  plan_sheet = """
+    lift,week,percent,sets,reps
+    Squat,1,70,3,5
+    Squat,3,75,3,5
+    """
+  files = Files {
+    plan: plan_sheet,
+    clients: bests("Ana,Squat,100"),
+    gyms: one_gym("bar,20,1\nplate,20,2\nplate,10,2\nplate,5,2\nplate,2.5,2"),
+  }
+
+  expect files.run("sessions", "--week 2") == refusal("the plan has no week 2")
+}
+
+test "an unknown column is refused on the line of the headings" with scenarios {
+  plan_sheet = "\nlift,week,percent,sets,reps,max_rep\nSquat,1,70,3,5,7\n"
+  files = Files {
+    plan: plan_sheet,
+    clients: bests("Ana,Squat,100"),
+    gyms: one_gym("bar,20,1\nplate,20,2\nplate,10,2\nplate,5,2\nplate,2.5,2"),
+  }
+
+  result = files.run("cards")
+  expect result.exit_code == 2 and result.stdout == ""
+  expect result.stderr.starts_with("loadable: plan.csv:2: the column \"max_rep\" isn't one of ")
+}

@@ -1,6 +1,6 @@
 // Tests the sheets that `sessions` prints: their order, options and changes of plates.
 import server/scenarios { CommandResult }
-import ./harness { Files, bests, bests_at_gyms, club, garage, no_load_warning, one_gym, refusal }
+import ./harness { Files, bests, club, garage, no_load_warning, refusal }
 
 const scattered_plan = """
   lift,series,bar,week,day,percent,sets,reps,warmups

@@ -282,3 +282,34 @@ test "a fixed weight never reaches its row, or goes back from an earlier warm-up
   files = Files { plan: plan_sheet, clients: bests("Ana,Squat,100\nBen,Squat,140"), gyms: club }
   expect files.run("sessions") == CommandResult { stdout }
 }
+
+test "a warm-up that's left out doesn't hold back the later ones" with scenarios {
+  plan_sheet = """
+    lift,week,percent,sets,reps,warmups
+    Squat,1,90,3,5,5@=60 3@=90 2@=100 1@90
+    Squat,2,80,3,5,5@75 3@=45 2@=60 1@=70
+    """
+  stdout = """
+    Ana
+    ===
+    Week 1, day 1
+    Lift           Load  Reps  Bar  Each end     Change  Notes
+    Squat warm-up    60   1x5   20  20           on 20
+    Squat warm-up    80   1x1   20  20 + 10      on 10
+    Squat            90   3x5   20  20 + 10 + 5  on 5
+
+    Week 2, day 1
+    Lift           Load  Reps  Bar  Each end  Change        Notes
+    Squat warm-up    60   1x5   20  20        on 20
+    Squat warm-up    70   1x1   20  20 + 5    on 5
+    Squat            80   3x5   20  20 + 10   off 5; on 10
+
+    """
+  files = Files {
+    plan: plan_sheet,
+    clients: bests("Ana,Squat,100"),
+    gyms: one_gym("bar,20,1\nplate,20,2\nplate,10,2\nplate,5,2\nplate,2.5,2"),
+  }
+
+  expect files.run("sessions") == CommandResult { stdout }
+}

@@ -4,9 +4,9 @@ part proofs/cards
 import ./clients { Client }
 import ./gyms { Gym, Kind }
 import ./loading { Loading, Plates, can_build, has_every_load }
+import ./names { match_key }
 import ./plan { Exercise, Progression, Step }
 import ./rounding { Week, is_on_the_way, is_within_overshoot, keeps_progression }
-import ./sheet { name_key }
 import ./weights { Amount, Percent, Weight }
 
 data BarLoads { kind_key: Text, loadings: List<Loading> }
@@ -44,7 +44,7 @@ spec fn stays_under(progression: Progression, listed: Weight?, ceiling: Amount) 
 }
 
 pub spec fn is_enough_for(ceiling: Amount, progressions: [Progression], client: Client) -> Bool {
-  every one in progressions { stays_under(one, client.best(name_key(one.lift)), ceiling) }
+  every one in progressions { stays_under(one, client.best(match_key(one.lift)), ceiling) }
 }
 
 // The heaviest load that the plan allows this client.
@@ -53,7 +53,7 @@ fn ceiling_for(progressions: [Progression], client: Client) -> Amount {
 
   var ceiling: Amount = 0
   for progression in progressions {
-    best = client.best(name_key(progression.lift)) else continue
+    best = client.best(match_key(progression.lift)) else continue
     for step in progression.steps { ceiling = max(ceiling, step.ceiling(best)) }
   }
 
@@ -124,7 +124,7 @@ spec fn keep_progression(one: Outcome, other: Outcome) -> Bool {
 }
 
 pub spec fn are_same_lift_and_bar(one: Progression, other: Progression) -> Bool {
-  name_key(one.lift) == name_key(other.lift) and one.bar.key == other.bar.key
+  match_key(one.lift) == match_key(other.lift) and one.bar.key == other.bar.key
 }
 
 // Some week of this lift and bar, with the same or a higher percentage, doesn't allow `load`.
@@ -220,7 +220,7 @@ pub spec fn is_card_for(card: Card, progressions: [Progression], client: Client,
     and card.sections.size == progressions.size
     and every at, progression in progressions {
       section = card.sections[at]
-      listed = client.best(name_key(progression.lift))
+      listed = client.best(match_key(progression.lift))
       section.lift == progression.lift
         and section.series == progression.series
         and section.kind.key == progression.bar.key
@@ -252,7 +252,7 @@ pub fn card(progressions: [Progression], client: Client, racks: [Rack]) -> Card 
 
   prove every exercise, series in series_of {
     every one in series {
-      one.bar.key == exercise.kind_key and name_key(one.lift) == exercise.lift_key
+      one.bar.key == exercise.kind_key and match_key(one.lift) == exercise.lift_key
     }
   }
 

@@ -1,6 +1,7 @@
 // The clients: where each trains, and their best for each lift.
 import ./gyms { Gym }
-import ./sheet { Mistake, Row, is_same_name, name_key }
+import ./names { is_same_name, match_key }
+import ./sheet { Mistake, Row }
 import ./weights { Weight }
 
 pub type Client {
@@ -9,7 +10,7 @@ pub type Client {
   bests: Map<Text, Weight> = Map(),
 }
 
-// `lift_key` is the `name_key` of the lift's name.
+// `lift_key` is the `match_key` of the lift's name.
 pub fn Client.best(self, lift_key: Str) -> Weight? { @bests.get(lift_key) }
 
 // The gym at this position is the one that the row names, or else the only one.
@@ -26,7 +27,7 @@ spec fn is_gym_of(row: Row, gym: Size, inventory: [Gym]) -> Bool {
 // `positions` has each gym's position, by the key of its name.
 fn find_gym(row: Row, inventory: [Gym], positions: Map<Text, Size>) -> Size {
   proved require every key, at in positions {
-    at < inventory.size and key == name_key(inventory[at].name)
+    at < inventory.size and key == match_key(inventory[at].name)
   }
 
   claim if succeeds { is_gym_of(row, result, inventory) }
@@ -37,7 +38,7 @@ fn find_gym(row: Row, inventory: [Gym], positions: Map<Text, Size>) -> Size {
   }
 
   name = row.text("gym")
-  positions.get(name_key(name)) else fail row.mistake("the inventory has no gym called \"{name}\"")
+  positions.get(match_key(name)) else fail row.mistake("the inventory has no gym called \"{name}\"")
 }
 
 pub fn read(text: Str, inventory: [Gym]) -> List<Client> {
@@ -49,7 +50,7 @@ pub fn read(text: Str, inventory: [Gym]) -> List<Client> {
     every sheet.rows(_, _, _) returned found {
       every row in found {
         any client in result {
-          name_key(client.name) == name_key(row.text_or("client", ""))
+          match_key(client.name) == match_key(row.text_or("client", ""))
             and is_gym_of(row, client.gym, inventory)
         }
       }
@@ -57,28 +58,28 @@ pub fn read(text: Str, inventory: [Gym]) -> List<Client> {
   }
 
   // With the claim above, this leaves no second card for a client, at some other gym.
-  claim if succeeds { result.all_distinct(client => name_key(client.name)) }
+  claim if succeeds { result.all_distinct(client => match_key(client.name)) }
 
   var positions = Map<Text, Size>()
-  for at, gym in inventory { positions[name_key(gym.name)] = at }
+  for at, gym in inventory { positions[match_key(gym.name)] = at }
 
   var clients = Map<Text, Client>()
   rows = sheet.rows(text, ["client", "lift", "best"], ["gym"])
   for at, row in rows {
-    invariant every key, client in clients { key == name_key(client.name) }
+    invariant every key, client in clients { key == match_key(client.name) }
     invariant every _, client in clients { client.gym < inventory.size }
     invariant every done in rows[..at] {
-      clients.get(name_key(done.text_or("client", ""))) is some(client)
+      clients.get(match_key(done.text_or("client", ""))) is some(client)
         and is_gym_of(done, client.gym, inventory)
     }
 
     name = row.text("client")
     gym = find_gym(row, inventory, positions)
-    edit client = clients.get_or_insert(name_key(name), Client { name, gym })
+    edit client = clients.get_or_insert(match_key(name), Client { name, gym })
     if client.gym != gym { fail row.mistake("{name} is already listed at another gym") }
 
     lift = row.text("lift")
-    lift_key = name_key(lift)
+    lift_key = match_key(lift)
     if client.bests.has(lift_key) { fail row.mistake("{name} already has a best for {lift}") }
     client.bests[lift_key] = row.weight("best")
   }

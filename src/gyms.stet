@@ -1,6 +1,7 @@
 // The inventory: each gym's bars and plates.
 import ./loading { Loading, Plates, can_build, has_every_load }
-import ./sheet { Row, name_key }
+import ./names { lower_case, match_key }
+import ./sheet { Row }
 import ./weights { Amount, Weight, max_weight }
 
 pub const default_kind = "barbell"
@@ -8,7 +9,7 @@ pub const default_kind = "barbell"
 // A kind of bar is matched by its key, and printed by its name.
 pub type Kind { pub readonly key: Text, pub readonly name: Text }
 
-pub fn Kind.new(typed: Str) -> Kind { Kind { key: name_key(typed), name: sheet.lower_case(typed) } }
+pub fn Kind.new(typed: Str) -> Kind { Kind { key: match_key(typed), name: lower_case(typed) } }
 
 pub fn read_bar_kind(row: Row, column: Str) -> Kind { Kind(row.text_or(column, default_kind)) }
 
@@ -92,7 +93,7 @@ pub fn read(text: Str) -> List<Gym> {
   var gyms = Map<Text, Gym>()
   for row in rows {
     name = if has_names { row.text("gym") } else { "" }
-    gyms.get_or_insert(name_key(name), Gym { name, line: row.line }).add(row)
+    gyms.get_or_insert(match_key(name), Gym { name, line: row.line }).add(row)
   }
 
   gyms.values()

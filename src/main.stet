@@ -5,10 +5,11 @@ import system
 import ./cards
 import ./clients { Client }
 import ./gyms { Gym }
+import ./names { is_same_name }
 import ./plan { Count, Plan }
 import ./report
 import ./sessions
-import ./sheet { Mistake, is_same_name }
+import ./sheet { Mistake }
 import ./warmups { Bars }
 
 // Rounds a training plan's percentages to weights that a gym's plates can make.

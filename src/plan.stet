@@ -1,7 +1,8 @@
 // The coach's plan: for each lift, a percentage of the client's best in each week.
 import unicode
 import ./gyms { Kind, read_bar_kind }
-import ./sheet { Row, name_key }
+import ./names { match_key }
+import ./sheet { Row }
 import ./weights { Amount, Hundredths, Percent, Precise, Weight, percent_of }
 
 pub type Count = Int where it >= 1
@@ -45,9 +46,9 @@ pub data Plan { progressions: List<Progression>, entries: List<Entry> }
 pub data Exercise { lift_key: Text, kind_key: Text }
 
 pub fn Progression.exercise(self) -> Exercise {
-  claim result.lift_key == name_key(@lift) and result.kind_key == @bar.key
+  claim result.lift_key == match_key(@lift) and result.kind_key == @bar.key
 
-  Exercise { lift_key: name_key(@lift), kind_key: @bar.key }
+  Exercise { lift_key: match_key(@lift), kind_key: @bar.key }
 }
 
 // The weight that the plan asks for.
@@ -150,7 +151,7 @@ pub fn read(text: Str) -> Plan {
     day = if row.has("day") { row.whole_number("day", 1) } else { 1 }
     warmups = read_warmups(row)
 
-    key = (name_key(lift), name_key(series))
+    key = (match_key(lift), match_key(series))
     at = progressions.position_or_insert(key, Progression { lift, series, bar })
     edit progression = progressions.value_at(at)
     if bar.key != progression.bar.key {

@@ -1,6 +1,7 @@
 // Reads the CSV files that a coach keeps in a spreadsheet, and says where one is wrong.
 import csv
 import unicode
+import ./names { is_same_name, lower_case }
 import ./weights { Amount, Hundredths, Percent, Weight, max_percent, max_weight }
 
 pub data Mistake { line: Int, message: Text }
@@ -66,17 +67,6 @@ fn check_columns(names: [Text], line: Int, required: [Str], known: [Str]) {
     }
   }
 }
-
-// How a kind of bar or a heading is printed.
-pub fn lower_case(name: Str) -> Text { unicode.name_key(name) }
-
-// Names match whatever their case. Turkish pairs i with İ and ı with I, so all four are one letter.
-pub fn name_key(name: Str) -> Text {
-  plain = lower_case(name).replace("ı", "i").replace("i\u{307}", "i")
-  unicode.name_key(plain)  // This joins each new i to any accent after it.
-}
-
-pub fn is_same_name(a: Str, b: Str) -> Bool { name_key(a) == name_key(b) }
 
 pub fn Row.mistake(self, message: Str) -> Mistake { Mistake { line: @line, message } }
 

@@ -23,12 +23,6 @@ test "refuses a sheet of the wrong shape" {
   expect read("weight\n1\n2,5") fails Mistake { line: 3, .. }
 }
 
-test "the four forms of i are one letter, and other accents still count" {
-  expect is_same_name("Sıla", each("Sila", "SILA", "SİLA"))
-  expect is_same_name("Lía", each("LÍA", "Lı\u{301}a", "Lİ\u{301}A"))
-  expect not is_same_name("Işık", "Isik") and not is_same_name("Lía", "Lia")
-}
-
 test "a heading may have any i, but only once, and an unknown one is named with its own" {
   expect read("WEİGHT\n20")[0].weight("weight") == 20
   expect read("weight,weıght\n20,25") fails Mistake { line: 1, .. }

@@ -89,7 +89,7 @@ spec fn keeps_rules(weeks: [Week], progression: Progression, best: Weight, gym: 
     and weeks.is_sorted_by(week => week.step.week)
     and rounding.keeps_rules_of_reps(weeks)
     and every week in weeks {
-      is_loaded_right(week, best, gym.bar_weights(progression.bar.key), gym.plates)
+      is_loaded_right(week, best, gym.bar_weights(progression.kind.key), gym.plates)
     }
 }
 
@@ -110,7 +110,7 @@ spec fn is_loaded_right(week: Week, best: Weight, bars: [Weight], stock: [Plates
 
 // A progression has its weeks, unless the reason that's given instead is true.
 spec fn is_right(outcome: Outcome, progression: Progression, listed: Weight?, gym: Gym) -> Bool {
-  has_bar = gym.has_bar(progression.bar.key)
+  has_bar = gym.has_bar(progression.kind.key)
   match outcome {
     :no_best => listed is none
     :no_bar => listed is not none and not has_bar
@@ -124,7 +124,7 @@ spec fn keep_progression(one: Outcome, other: Outcome) -> Bool {
 }
 
 pub spec fn are_same_lift_and_bar(one: Progression, other: Progression) -> Bool {
-  match_key(one.lift) == match_key(other.lift) and one.bar.key == other.bar.key
+  match_key(one.lift) == match_key(other.lift) and one.kind.key == other.kind.key
 }
 
 // Some week of this lift and bar, with the same or a higher percentage, doesn't allow `load`.
@@ -155,7 +155,7 @@ spec fn wastes_no_week(
   every week in weeks {
     every nearer: Loading {
       if week.work is some(work)
-          and can_build(nearer, gym.bar_weights(progression.bar.key), gym.plates)
+          and can_build(nearer, gym.bar_weights(progression.kind.key), gym.plates)
           and rounding.is_wasted(work.loading.total, nearer.total, week.step.percent, best) {
         is_held_down(nearer.total, week.step.percent, best, progression, progressions)
       }
@@ -186,27 +186,27 @@ fn outcomes(
   rack: Rack,
   progressions: ProofOnly<[Progression]>,
 ) -> List<Outcome> {
-  proved require every one in series { one.bar.key == kind_key }
+  proved require every one in series { one.kind.key == kind_key }
   proved require every one in series { stays_under(one, listed, rack.ceiling) }
   proved require are_one_exercise(series, progressions)
   claim are_right(result, series, progressions, listed, rack.gym)
 
   best = listed else return List.filled(series.size, :no_best)
-  bar = rack.bars.first_where(loads => loads.kind_key == kind_key)
+  loads = rack.bars.first_where(one => one.kind_key == kind_key)
     else return List.filled(series.size, :no_bar)
   proof loading.has_empty_bars(
-    bar.loadings,
-    rack.gym.bar_weights(bar.kind_key),
+    loads.loadings,
+    rack.gym.bar_weights(loads.kind_key),
     rack.gym.plates,
     rack.ceiling,
   )
   by_week = series.map(one => one.steps.sorted_by(step => step.week))
-  rounded = rounding.round(by_week, best, bar.loadings)
+  rounded = rounding.round(by_week, best, loads.loadings)
   prove every at, weeks in rounded {
     wastes_no_week(:rounded(best, weeks), series[at], progressions, rack.gym)
   } by {
     held_down_in_plan(by_week, series, progressions, at, best)
-    heavy_enough_in_gym(weeks, series[at], progressions, by_week, best, bar.loadings, rack)
+    heavy_enough_in_gym(weeks, series[at], progressions, by_week, best, loads.loadings, rack)
   }
 
   rounded.map(weeks => :rounded(best, weeks))
@@ -223,7 +223,7 @@ pub spec fn is_card_for(card: Card, progressions: [Progression], client: Client,
       listed = client.best(match_key(progression.lift))
       section.lift == progression.lift
         and section.series == progression.series
-        and section.kind.key == progression.bar.key
+        and section.kind.key == progression.kind.key
         and is_right(section.outcome, progression, listed, gym)
         and wastes_no_week(section.outcome, progression, progressions, gym)
         and every other_at, other in progressions {
@@ -252,7 +252,7 @@ pub fn card(progressions: [Progression], client: Client, racks: [Rack]) -> Card 
 
   prove every exercise, series in series_of {
     every one in series {
-      one.bar.key == exercise.kind_key and match_key(one.lift) == exercise.lift_key
+      one.kind.key == exercise.kind_key and match_key(one.lift) == exercise.lift_key
     }
   }
 
@@ -272,7 +272,7 @@ pub fn card(progressions: [Progression], client: Client, racks: [Rack]) -> Card 
     exercise = progression.exercise()
     at = series_of.get(exercise)?.find(progression) else panic("it's in its own group")
     outcome = outcomes_of.get(exercise)?.get(at) else panic("its group was rounded")
-    kind = rack.gym.kind(exercise.kind_key) else progression.bar
+    kind = rack.gym.kind(exercise.kind_key) else progression.kind
     Section { lift: progression.lift, series: progression.series, kind, outcome }
   })
 

@@ -23,7 +23,7 @@ test "a card is the same as it would be with every load of the gym" (seed: u64) 
   bests = ["Squat", "Press"].map(lift => "Ana,{lift},{drawn.best(edit rng)}\n")
   listed = clients.read("client,lift,best\n" + bests.join(""), inventory)
   progressions = [("Squat", "top"), ("Press", ""), ("Squat", "light")].map(((lift, series)) => {
-    Progression { lift, series, bar: Kind("barbell"), steps: drawn.steps(edit rng) }
+    Progression { lift, series, kind: Kind("barbell"), steps: drawn.steps(edit rng) }
   })
 
   expect card(progressions, listed[0], racks_for(progressions, listed, inventory))

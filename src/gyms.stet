@@ -11,7 +11,7 @@ pub type Kind { pub readonly key: Text, pub readonly name: Text }
 
 pub fn Kind.new(typed: Str) -> Kind { Kind { key: match_key(typed), name: lower_case(typed) } }
 
-pub fn read_bar_kind(row: Row, column: Str) -> Kind { Kind(row.text_or(column, default_kind)) }
+pub fn read_kind(row: Row, column: Str) -> Kind { Kind(row.text_or(column, default_kind)) }
 
 pub data Bar { kind: Kind, weight: Weight }
 
@@ -69,7 +69,7 @@ fn Gym.add(edit self, row: Row) {
     "bar" => {
       @has_bar_row = true
       is_there = not row.has("count") or row.whole_number("count", 0) > 0
-      if is_there { @bars.push(Bar { kind: read_bar_kind(row, "kind"), weight }) }
+      if is_there { @bars.push(Bar { kind: read_kind(row, "kind"), weight }) }
     }
     "plate" => {
       if row.has("kind") {

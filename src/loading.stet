@@ -9,7 +9,7 @@ pub type PlateCount = Int where it >= 0
 pub data Plates { weight: Weight, count: PlateCount }
 
 // One list of plates serves for both ends of the bar, so the ends can't differ.
-pub data Loading { total: Weight, bar: Weight, each_end: List<Plates> }
+pub data Loading { total: Weight, bar_weight: Weight, each_end: List<Plates> }
 
 spec fn count_of(plates: [Plates], weight: Weight) -> Int {
   plates.sum(these => if these.weight == weight { these.count } else { 0 })
@@ -17,9 +17,10 @@ spec fn count_of(plates: [Plates], weight: Weight) -> Int {
 
 // The bar is one of `bars`, `stock` has the plates for both ends, and they add up to the total.
 pub spec fn can_build(loading: Loading, bars: [Weight], stock: [Plates]) -> Bool {
-  bars.has(loading.bar)
+  bars.has(loading.bar_weight)
     and loading.total.units
-      == loading.bar.units + 2 * loading.each_end.sum(these => these.weight.units * these.count)
+      == loading.bar_weight.units
+        + 2 * loading.each_end.sum(these => these.weight.units * these.count)
     and every weight: Weight {
       2 * count_of(loading.each_end, weight) <= count_of(stock, weight)
     }
@@ -42,7 +43,7 @@ pub spec fn has_every_load(
 pub fn Loading.plates_per_end(self) -> Int { @each_end.sum(these => these.count) }
 
 // A lifter would rather stay on the full-size bar, and then handle few plates.
-fn Loading.effort(self) -> (Int, Int) { (-@bar.units, @plates_per_end()) }
+fn Loading.effort(self) -> (Int, Int) { (-@bar_weight.units, @plates_per_end()) }
 
 // Between loadings of equal effort, the customary one has the biggest plates.
 fn Loading.is_better_than(self, other: Loading) -> Bool {
@@ -54,7 +55,11 @@ fn Loading.is_better_than(self, other: Loading) -> Bool {
 // Returns none if that would be more than `max_weight`.
 fn Loading.with_pairs(self, weight: Weight, pairs: PlateCount) -> Loading? {
   total = try Weight.of(@total + weight * pairs * 2)
-  Loading { total, bar: @bar, each_end: @each_end + [Plates { weight, count: pairs }] }
+  Loading {
+    total,
+    bar_weight: @bar_weight,
+    each_end: @each_end + [Plates { weight, count: pairs }],
+  }
 }
 
 // Returns one loading for every total that can be built, lightest first. Above `ceiling`, it has
@@ -73,7 +78,7 @@ pub fn buildable(bars: [Weight], stock: [Plates], ceiling: Amount = max_weight) 
       loading.total == total and can_build(loading, bars, [])
     }
 
-    best[bar] = Loading { total: bar, bar, each_end: [] }
+    best[bar] = Loading { total: bar, bar_weight: bar, each_end: [] }
   }
 
   heaviest_first = stock.sorted_by(plates => -plates.weight.units)

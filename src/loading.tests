@@ -24,7 +24,7 @@ test "finds a load that taking the biggest plate first would miss" {
 test "prefers the heaviest bar, then the fewest plates, then the biggest" {
   stock = [plates(2.5, 2), plates(5, 2), plates(10, 2), plates(15, 4), plates(20, 2), plates(25, 2)]
   expect loading_of(45, [15, 20], stock)
-    == Loading { total: 45, bar: 20, each_end: [plates(10, 1), plates(2.5, 1)] }
+    == Loading { total: 45, bar_weight: 20, each_end: [plates(10, 1), plates(2.5, 1)] }
   expect loading_of(80, [20], stock).each_end == [plates(25, 1), plates(5, 1)]
 }
 
@@ -40,7 +40,7 @@ type Few = Int where 0 <= it <= 7
 
 // Tries every number of pairs of every plate.
 fn all_loadings(bars: [Weight], stock: [Plates]) -> List<Loading> {
-  var found = bars.map(bar => Loading { total: bar, bar, each_end: [] })
+  var found = bars.map(bar => Loading { total: bar, bar_weight: bar, each_end: [] })
   for these in stock {
     for base in copy found {
       for pairs in 1..=these.count / 2 {
@@ -48,7 +48,7 @@ fn all_loadings(bars: [Weight], stock: [Plates]) -> List<Loading> {
         if total > 10_000 { continue }
         found.push(Loading {
           total,
-          bar: base.bar,
+          bar_weight: base.bar_weight,
           each_end: base.each_end + [plates(these.weight, pairs)],
         })
       }
@@ -62,7 +62,7 @@ fn best_loadings(bars: [Weight], stock: [Plates]) -> List<Loading> {
   var found = all_loadings(bars, stock.sorted_by(these => -these.weight.units)).sorted_by(
     loading => (
       loading.total,
-      -loading.bar.units,
+      -loading.bar_weight.units,
       loading.each_end.sum(these => these.count),
       loading.each_end.map(these => (-these.weight.units, -these.count)),
     )

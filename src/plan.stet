@@ -1,6 +1,6 @@
 // The coach's plan: for each lift, a percentage of the client's best in each week.
 import unicode
-import ./gyms { Kind, read_bar_kind }
+import ./gyms { Kind, read_kind }
 import ./names { match_key }
 import ./sheet { Row }
 import ./weights { Amount, Hundredths, Percent, Precise, Weight, percent_of }
@@ -20,7 +20,7 @@ pub data Step {
 
 // The weeks that are meant to follow each other. A lift may have several series, such as a top set
 // and its back-off sets.
-pub data Progression { lift: Text, series: Text, bar: Kind, steps: List<Step> = [] }
+pub data Progression { lift: Text, series: Text, kind: Kind, steps: List<Step> = [] }
 
 // A warm-up's percentage is of its row's rounded load, and not of the best.
 pub type Share = Hundredths where 0 < it < 100
@@ -46,9 +46,9 @@ pub data Plan { progressions: List<Progression>, entries: List<Entry> }
 pub data Exercise { lift_key: Text, kind_key: Text }
 
 pub fn Progression.exercise(self) -> Exercise {
-  claim result.lift_key == match_key(@lift) and result.kind_key == @bar.key
+  claim result.lift_key == match_key(@lift) and result.kind_key == @kind.key
 
-  Exercise { lift_key: match_key(@lift), kind_key: @bar.key }
+  Exercise { lift_key: match_key(@lift), kind_key: @kind.key }
 }
 
 // The weight that the plan asks for.
@@ -146,16 +146,16 @@ pub fn read(text: Str) -> Plan {
   for row in sheet.rows(text, required, optional) {
     lift = row.text("lift")
     series = row.text_or("series", "")
-    bar = read_bar_kind(row, "bar")
+    kind = read_kind(row, "bar")
     step = read_step(row)
     day = if row.has("day") { row.whole_number("day", 1) } else { 1 }
     warmups = read_warmups(row)
 
     key = (match_key(lift), match_key(series))
-    at = progressions.position_or_insert(key, Progression { lift, series, bar })
+    at = progressions.position_or_insert(key, Progression { lift, series, kind })
     edit progression = progressions.value_at(at)
-    if bar.key != progression.bar.key {
-      fail row.mistake("{lift} changes its bar from \"{progression.bar.name}\" to \"{bar.name}\"")
+    if kind.key != progression.kind.key {
+      fail row.mistake("{lift} changes its bar from \"{progression.kind.name}\" to \"{kind.name}\"")
     }
 
     if progression.steps.any(earlier => earlier.week == step.week) {

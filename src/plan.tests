@@ -8,14 +8,14 @@ test "each series of a lift is a progression, and blank limits allow nothing" {
   expect heavy == Progression {
     lift: "Squat",
     series: "",
-    bar: Kind("barbell"),
+    kind: Kind("barbell"),
     steps: [
       Step { week: 1, percent: 70, overshoot: 0, sets: 3, reps: 5, min_reps: 5, max_reps: 5 },
       Step { week: 2, percent: 72.5, overshoot: 2.5, sets: 3, reps: 5, min_reps: 4, max_reps: 6 },
     ],
   }
 
-  expect light.series == "light" and light.bar.name == "safety" and light.steps.size == 1
+  expect light.series == "light" and light.kind.name == "safety" and light.steps.size == 1
 }
 
 test "repetitions that end in + are that number, and so are their blank limits" {

@@ -38,7 +38,7 @@ pub fn loads(gym: Gym) -> Text {
       kind = gym.kind(key) else panic("the key came from one of its bars")
       var rows: List<List<Text>> = [["Load", "Bar", "Each end"]]
       for built in gym.loadings(key) {
-        rows.push([show(built.total), show(built.bar), each_end_text(built)])
+        rows.push([show(built.total), show(built.bar_weight), each_end_text(built)])
       }
 
       heading("{prefix}{kind.name}") + unicode.format_table(rows, [:right, :right])
@@ -170,7 +170,7 @@ fn week_row(week: Week, kind: Kind, best: Weight, weeks: [Week]) -> List<Text> {
   planned + [
     show(work.loading.total),
     reps_text(step, work.reps),
-    bar_text(work.loading.bar, kind),
+    bar_text(work.loading.bar_weight, kind),
     each_end_text(work.loading),
     deviation_text(work.loading.total, target),
     notes_text(step, work, best, weeks),
@@ -213,7 +213,7 @@ fn change_text(change: Change) -> Text {
 }
 
 fn lifted_cells(name: Str, reps: Str, kind: Kind, built: Loading, change: Change) -> List<Text> {
-  bar = bar_text(built.bar, kind)
+  bar = bar_text(built.bar_weight, kind)
   [name, show(built.total), reps, bar, each_end_text(built), change_text(change)]
 }
 

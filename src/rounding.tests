@@ -3,7 +3,7 @@ import ./weights { Amount, Hundredths, show }
 
 // The rounding looks only at totals, so each of these is a bare bar.
 fn bars(totals: [Weight]) -> List<Loading> {
-  totals.map(total => Loading { total, bar: total, each_end: [] })
+  totals.map(total => Loading { total, bar_weight: total, each_end: [] })
 }
 
 fn weeks(percents: [Percent], overshoot: Percent, max_reps: Count = 5) -> List<Step> {

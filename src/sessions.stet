@@ -33,7 +33,7 @@ spec fn could_find(
 ) -> Bool {
   if earlier.filter(row => row.lifting is not none).last() is some(previous)
       and previous.lifting is some(lifting)
-      and lifting.work.loading.bar == bar
+      and lifting.work.loading.bar_weight == bar
       and progressions.get(previous.entry.progression) is some(other)
       and cards.are_same_lift_and_bar(other, progression) {
     return plates == lifting.work.loading.each_end
@@ -65,7 +65,7 @@ spec fn is_right_after(
   is_on_card(row.entry.step, lifting.work, section.outcome)
     and warmups.are_right(lifting.warmups, row.entry.warmups, lifting.work.loading, stock)
     and every start: List<Plates> {
-      if could_find(start, earlier, progression, lifting.work.loading.bar, progressions) {
+      if could_find(start, earlier, progression, lifting.work.loading.bar_weight, progressions) {
         changes_work_from(start, lifting)
       }
     }
@@ -114,7 +114,8 @@ fn start_after(earlier: [Row], entry: Entry, bar: Weight, progressions: [Progres
   previous = earlier.last_where(row => row.lifting is not none) else return :known([])
   left = previous.lifting?.work.loading else panic("it has a load")
   exercise = progressions[entry.progression].exercise()
-  goes_on = left.bar == bar and progressions[previous.entry.progression].exercise() == exercise
+  goes_on =
+    left.bar_weight == bar and progressions[previous.entry.progression].exercise() == exercise
   if goes_on { return :known(left.each_end) }
 
   // A warm-up is lighter than its row, so it has plates only if the row does.
@@ -147,7 +148,7 @@ fn rows_for(entries: [Entry], progressions: [Progression], card: Card, bars: Bar
   var rows = List<Row>()
   for entry in entries {
     lifting = work_for(entry.step, card.sections[entry.progression].outcome).map(work => {
-      start = start_after(rows, entry, work.loading.bar, progressions)
+      start = start_after(rows, entry, work.loading.bar_weight, progressions)
       lift(work, entry.warmups, start, bars)
     })
 

@@ -44,10 +44,10 @@ spec fn is_within_share(weight: Weight, share: Share, load: Weight) -> Bool {
 // It's on the row's own bar, lighter than the row, and the empty bar or within its percentage or
 // fixed weight.
 spec fn is_safe(loaded: Loaded, row: Loading, stock: [Plates]) -> Bool {
-  can_build(loaded.loading, [row.bar], stock)
+  can_build(loaded.loading, [row.bar_weight], stock)
     and loaded.loading.total < row.total
     and match loaded.warmup.aim {
-      :bar => loaded.loading.total == row.bar
+      :bar => loaded.loading.total == row.bar_weight
       :share(share) => is_within_share(loaded.loading.total, share, row.total)
       :fixed(weight) => loaded.loading.total <= weight
     }
@@ -57,7 +57,7 @@ spec fn is_safe(loaded: Loaded, row: Loading, stock: [Plates]) -> Bool {
 spec fn is_nearest(loaded: Loaded, row: Loading, stock: [Plates]) -> Bool {
   every possible: Loading {
     if loaded.warmup.aim is :fixed(weight)
-        and can_build(possible, [row.bar], stock)
+        and can_build(possible, [row.bar_weight], stock)
         and possible.total <= weight {
       possible.total <= loaded.loading.total
     }
@@ -76,7 +76,8 @@ spec fn would_do(weight: Weight, aim: Aim, load: Weight) -> Bool {
 // A warm-up is left out only if each load that would do is no heavier than one that's kept.
 spec fn is_not_missed(warmup: Warmup, kept: [Loaded], row: Loading, stock: [Plates]) -> Bool {
   every possible: Loading {
-    if can_build(possible, [row.bar], stock) and would_do(possible.total, warmup.aim, row.total) {
+    if can_build(possible, [row.bar_weight], stock)
+        and would_do(possible.total, warmup.aim, row.total) {
       any loaded in kept {
         loaded.warmup == warmup or loaded.loading.total >= possible.total
       }
@@ -132,7 +133,7 @@ fn heaviest_within(weight: Weight, load: Weight, heavier: [Loading]) -> Loading?
 // Returns none if that would repeat an earlier warm-up, or the row itself.
 fn empty_bar(row: Loading, heavier: [Loading]) -> Loading? {
   lightest = try heavier.first()
-  if lightest.total == row.bar and row.bar < row.total { lightest } else { none }
+  if lightest.total == row.bar_weight and row.bar_weight < row.total { lightest } else { none }
 }
 
 // Returns the warm-ups that are kept for a row, whose own loading is `row`.
@@ -140,7 +141,7 @@ pub fn load(planned: [Warmup], row: Loading, bars: Bars) -> List<Loaded> {
   require row.total <= bars.ceiling
   claim are_right(result, planned, row, bars.plates)
 
-  loadings = bars.loadings.get(row.bar) else panic("a row is on one of its gym's bars")
+  loadings = bars.loadings.get(row.bar_weight) else panic("a row is on one of its gym's bars")
   var kept = List<Loaded>(), first_heavier = 0
   for at, warmup in planned {
     invariant 0 <= first_heavier <= loadings.size

@@ -11,7 +11,7 @@ pub proof fn has_empty_bars(loadings: [Loading], bars: [Weight], stock: [Plates]
   prove every bar in bars {
     bar > ceiling or any built in loadings { built.total == bar }
   } by {
-    prove can_build(Loading { total: bar, bar, each_end: [] }, bars, stock)
+    prove can_build(Loading { total: bar, bar_weight: bar, each_end: [] }, bars, stock)
   }
 }
 
@@ -127,8 +127,8 @@ proof fn one_more_size(
     rest = possible.each_end.filter(these => these.weight != plates.weight)
     prove 0 <= pairs <= plates.count / 2
     base = Loading {
-      total: Amount.units(possible.bar.units + 2 * weight_of(rest)),
-      bar: possible.bar,
+      total: Amount.units(possible.bar_weight.units + 2 * weight_of(rest)),
+      bar_weight: possible.bar_weight,
       each_end: rest,
     }
 

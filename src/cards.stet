@@ -9,31 +9,28 @@ import ./plan { Exercise, Progression, Step }
 import ./rounding { Week, is_on_the_way, is_within_overshoot, keeps_progression }
 import ./weights { Amount, Percent, Weight }
 
-data BarLoads { kind_key: Text, loadings: List<Loading> }
+data BarLoads { kind: Kind, loadings: List<Loading> }
 
 // A gym with its loads, which are worked out once for all of its clients. They stop at `ceiling`,
 // since kilogram and pound plates together make far more loads than anyone could lift.
 pub type Rack { pub readonly gym: Gym, pub readonly ceiling: Amount, bars: List<BarLoads> }
   claim every bar in @bars { bar.loadings.is_sorted_by(built => built.total) }
   claim every bar in @bars {
-    every built in bar.loadings {
-      can_build(built, @gym.bar_weights(bar.kind_key), @gym.plates)
-    }
+    every built in bar.loadings { can_build(built, @gym.bar_weights(bar.kind), @gym.plates) }
   }
 
   claim every bar in @bars {
-    has_every_load(bar.loadings, @gym.bar_weights(bar.kind_key), @gym.plates, @ceiling)
+    has_every_load(bar.loadings, @gym.bar_weights(bar.kind), @gym.plates, @ceiling)
   }
-  claim every bar in @bars { @gym.has_bar(bar.kind_key) }
+  claim every bar in @bars { @gym.has_bar(bar.kind) }
   claim every listed in @gym.bars {
-    any bar in @bars { bar.kind_key == listed.kind.key }
+    any bar in @bars { bar.kind.key == listed.kind.key }
   }
 
 pub fn Rack.new(take gym: Gym, ceiling: Amount) -> Rack {
   claim result.gym == old gym and result.ceiling == ceiling
 
-  bars =
-    gym.kind_keys().map(key => BarLoads { kind_key: key, loadings: gym.loadings(key, ceiling) })
+  bars = gym.kinds().map(kind => BarLoads { kind, loadings: gym.loadings(kind, ceiling) })
   Rack { gym, ceiling, bars }
 }
 
@@ -89,7 +86,7 @@ spec fn keeps_rules(weeks: [Week], progression: Progression, best: Weight, gym: 
     and weeks.is_sorted_by(week => week.step.week)
     and rounding.keeps_rules_of_reps(weeks)
     and every week in weeks {
-      is_loaded_right(week, best, gym.bar_weights(progression.kind.key), gym.plates)
+      is_loaded_right(week, best, gym.bar_weights(progression.kind), gym.plates)
     }
 }
 
@@ -110,7 +107,7 @@ spec fn is_loaded_right(week: Week, best: Weight, bars: [Weight], stock: [Plates
 
 // A progression has its weeks, unless the reason that's given instead is true.
 spec fn is_right(outcome: Outcome, progression: Progression, listed: Weight?, gym: Gym) -> Bool {
-  has_bar = gym.has_bar(progression.kind.key)
+  has_bar = gym.has_bar(progression.kind)
   match outcome {
     :no_best => listed is none
     :no_bar => listed is not none and not has_bar
@@ -155,7 +152,7 @@ spec fn wastes_no_week(
   every week in weeks {
     every nearer: Loading {
       if week.work is some(work)
-          and can_build(nearer, gym.bar_weights(progression.kind.key), gym.plates)
+          and can_build(nearer, gym.bar_weights(progression.kind), gym.plates)
           and rounding.is_wasted(work.loading.total, nearer.total, week.step.percent, best) {
         is_held_down(nearer.total, week.step.percent, best, progression, progressions)
       }
@@ -182,21 +179,21 @@ spec fn are_right(
 fn outcomes(
   series: [Progression],
   listed: Weight?,
-  kind_key: Text,
+  kind: Kind,
   rack: Rack,
   progressions: ProofOnly<[Progression]>,
 ) -> List<Outcome> {
-  proved require every one in series { one.kind.key == kind_key }
+  proved require every one in series { one.kind.key == kind.key }
   proved require every one in series { stays_under(one, listed, rack.ceiling) }
   proved require are_one_exercise(series, progressions)
   claim are_right(result, series, progressions, listed, rack.gym)
 
   best = listed else return List.filled(series.size, :no_best)
-  loads = rack.bars.first_where(one => one.kind_key == kind_key)
+  loads = rack.bars.first_where(one => one.kind.matches(kind))
     else return List.filled(series.size, :no_bar)
   proof loading.has_empty_bars(
     loads.loadings,
-    rack.gym.bar_weights(loads.kind_key),
+    rack.gym.bar_weights(loads.kind),
     rack.gym.plates,
     rack.ceiling,
   )
@@ -251,9 +248,7 @@ pub fn card(progressions: [Progression], client: Client, racks: [Rack]) -> Card 
   }
 
   prove every exercise, series in series_of {
-    every one in series {
-      one.kind.key == exercise.kind_key and match_key(one.lift) == exercise.lift_key
-    }
+    every one in series { are_same_lift_and_bar(one, series[0]) }
   }
 
   var outcomes_of = Map<Exercise, List<Outcome>>()
@@ -264,15 +259,14 @@ pub fn card(progressions: [Progression], client: Client, racks: [Rack]) -> Card 
     }
 
     listed = client.best(exercise.lift_key)
-    outcomes_of[exercise] =
-      outcomes(series, listed, exercise.kind_key, rack, proof_only(progressions))
+    outcomes_of[exercise] = outcomes(series, listed, series[0].kind, rack, proof_only(progressions))
   }
 
   sections = progressions.map(progression => {
     exercise = progression.exercise()
     at = series_of.get(exercise)?.find(progression) else panic("it's in its own group")
     outcome = outcomes_of.get(exercise)?.get(at) else panic("its group was rounded")
-    kind = rack.gym.kind(exercise.kind_key) else progression.kind
+    kind = rack.gym.spelling_of(progression.kind)
     Section { lift: progression.lift, series: progression.series, kind, outcome }
   })
 

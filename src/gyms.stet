@@ -4,14 +4,19 @@ import ./names { lower_case, match_key }
 import ./sheet { Row }
 import ./weights { Amount, Weight, max_weight }
 
-pub const default_kind = "barbell"
+const barbell = "barbell"
 
-// A kind of bar is matched by its key, and printed by its name.
+// A kind of bar, such as a trap bar. It's printed by its name. Two spellings of one kind have the
+// same key, so compare kinds by `matches`, and not by `==`.
 pub type Kind { pub readonly key: Text, pub readonly name: Text }
 
 pub fn Kind.new(typed: Str) -> Kind { Kind { key: match_key(typed), name: lower_case(typed) } }
 
-pub fn read_kind(row: Row, column: Str) -> Kind { Kind(row.text_or(column, default_kind)) }
+pub fn Kind.matches(self, other: Kind) -> Bool { @key == other.key }
+
+pub fn Kind.is_barbell(self) -> Bool { @key == barbell }
+
+pub fn read_kind(row: Row, column: Str) -> Kind { Kind(row.text_or(column, barbell)) }
 
 pub data Bar { kind: Kind, weight: Weight }
 
@@ -25,42 +30,51 @@ pub type Gym {
 }
   claim @plates.all_distinct(plates => plates.weight)
 
-pub spec fn Gym.has_bar(self, kind_key: Text) -> Bool {
-  any bar in @bars { bar.kind.key == kind_key }
+pub spec fn Gym.has_bar(self, kind: Kind) -> Bool {
+  any bar in @bars { bar.kind.key == kind.key }
 }
 
-pub fn Gym.bar_weights(self, kind_key: Str) -> List<Weight> {
+pub fn Gym.bar_weights(self, kind: Kind) -> List<Weight> {
   claim every weight in result {
-    any bar in @bars { bar.kind.key == kind_key and bar.weight == weight }
+    any bar in @bars { bar.kind.key == kind.key and bar.weight == weight }
   }
 
   claim every bar in @bars {
-    if bar.kind.key == kind_key { result.has(bar.weight) }
+    if bar.kind.key == kind.key { result.has(bar.weight) }
   }
 
-  @bars.filter(bar => bar.kind.key == kind_key).map(bar => bar.weight)
+  @bars.filter(bar => bar.kind.matches(kind)).map(bar => bar.weight)
 }
 
-pub fn Gym.kind_keys(self) -> List<Text> {
-  claim every bar in @bars { result.has(bar.kind.key) }
-  claim every key in result { @has_bar(key) }
+// Returns each kind once, spelled as the first of its bars has it.
+pub fn Gym.kinds(self) -> List<Kind> {
+  claim every bar in @bars {
+    any kind in result { kind.key == bar.kind.key }
+  }
 
-  Set.of(@bars.map(bar => bar.kind.key)).keys()
+  claim every kind in result { @has_bar(kind) }
+
+  var by_key = Map<Text, Kind>()
+  for bar in @bars {
+    if not by_key.has(bar.kind.key) { by_key[bar.kind.key] = bar.kind }
+  }
+
+  by_key.values()
 }
 
-// A kind is spelled as the first of its bars has it.
-pub fn Gym.kind(self, kind_key: Str) -> Kind? {
-  @bars.first_where(bar => bar.kind.key == kind_key)?.kind
+// Returns `kind` as `kinds` spells it, or as it is if the gym has no such bar.
+pub fn Gym.spelling_of(self, kind: Kind) -> Kind {
+  @bars.first_where(bar => bar.kind.matches(kind))?.kind else kind
 }
 
 // Returns all that this gym can load on one kind of bar, up to `ceiling`, lightest first.
-pub fn Gym.loadings(self, kind_key: Str, ceiling: Amount = max_weight) -> List<Loading> {
-  claim every built in result { can_build(built, @bar_weights(kind_key), @plates) }
-  claim has_every_load(result, @bar_weights(kind_key), @plates, ceiling)
+pub fn Gym.loadings(self, kind: Kind, ceiling: Amount = max_weight) -> List<Loading> {
+  claim every built in result { can_build(built, @bar_weights(kind), @plates) }
+  claim has_every_load(result, @bar_weights(kind), @plates, ceiling)
   claim result.is_sorted_by(built => built.total)
   claim result.all_distinct(built => built.total)
 
-  loading.buildable(@bar_weights(kind_key), @plates, ceiling)
+  loading.buildable(@bar_weights(kind), @plates, ceiling)
 }
 
 fn Gym.add(edit self, row: Row) {

@@ -8,9 +8,9 @@ test "each gym has its own bars and plates" {
       + "A,bar,,20,\nB,plate,,5,2\na,Bar,Trap,25,1\nA,plate,,5,3\nA,bar,,15,0\nA,bar,trap,30,"
   )
   expect found.map(gym => gym.name) == ["A", "B"]
-  expect found[0].kind_keys() == ["barbell", "trap"]
-  expect found[0].loadings("barbell").map(built => weights.show(built.total)) == ["20", "30"]
-  expect found[0].bar_weights("trap").map(weight => weights.show(weight)) == ["25", "30"]
+  expect found[0].kinds() == [Kind("barbell"), Kind("trap")]
+  expect found[0].loadings(Kind("barbell")).map(built => weights.show(built.total)) == ["20", "30"]
+  expect found[0].bar_weights(Kind("trap")).map(weight => weights.show(weight)) == ["25", "30"]
   expect found[1] == Gym { name: "B", line: 3, plates: [Plates { weight: 5, count: 2 }] }
 }
 

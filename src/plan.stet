@@ -42,8 +42,8 @@ pub data Entry {
 // The entries are in the file's order.
 pub data Plan { progressions: List<Progression>, entries: List<Entry> }
 
-// A lift on one kind of bar. All of its series are rounded together.
-pub data Exercise { lift_key: Text, kind_key: Text }
+// A lift on one kind of bar, however they're spelled. All of its series are rounded together.
+pub type Exercise { pub readonly lift_key: Text, kind_key: Text }
 
 pub fn Progression.exercise(self) -> Exercise {
   claim result.lift_key == match_key(@lift) and result.kind_key == @kind.key
@@ -154,7 +154,7 @@ pub fn read(text: Str) -> Plan {
     key = (match_key(lift), match_key(series))
     at = progressions.position_or_insert(key, Progression { lift, series, kind })
     edit progression = progressions.value_at(at)
-    if kind.key != progression.kind.key {
+    if not kind.matches(progression.kind) {
       fail row.mistake("{lift} changes its bar from \"{progression.kind.name}\" to \"{kind.name}\"")
     }
 

@@ -28,22 +28,21 @@ fn each_end_text(built: Loading) -> Text {
   if built.each_end.is_empty() { "empty" } else { sum_text(built.each_end) }
 }
 
+fn loads_table(gym: Gym, kind: Kind) -> Text {
+  var rows: List<List<Text>> = [["Load", "Bar", "Each end"]]
+  for built in gym.loadings(kind) {
+    rows.push([show(built.total), show(built.bar_weight), each_end_text(built)])
+  }
+
+  unicode.format_table(rows, [:right, :right])
+}
+
 // Lists every load that each of the gym's kinds of bar can make.
 pub fn loads(gym: Gym) -> Text {
   prefix = if gym.name.is_empty() { "" } else { "{gym.name}: " }
   if gym.bars.is_empty() { return heading("{prefix}no bars") }
 
-  gym.kind_keys()
-    .map(key => {
-      kind = gym.kind(key) else panic("the key came from one of its bars")
-      var rows: List<List<Text>> = [["Load", "Bar", "Each end"]]
-      for built in gym.loadings(key) {
-        rows.push([show(built.total), show(built.bar_weight), each_end_text(built)])
-      }
-
-      heading("{prefix}{kind.name}") + unicode.format_table(rows, [:right, :right])
-    })
-    .join("\n")
+  gym.kinds().map(kind => heading("{prefix}{kind.name}") + loads_table(gym, kind)).join("\n")
 }
 
 // The percentage is cut short and not rounded, so that it never seems to pass the coach's limit.
@@ -152,7 +151,7 @@ fn reason_text(section: Section) -> Text {
 }
 
 fn bar_text(weight: Weight, kind: Kind) -> Text {
-  if kind.key == gyms.default_kind { return show(weight) }
+  if kind.is_barbell() { return show(weight) }
   "{show(weight)} {printf.replace_control_chars(kind.name)}"
 }
 

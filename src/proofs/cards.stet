@@ -47,7 +47,7 @@ proof fn heavy_enough_in_gym(
 ) {
   require has_every_load(
     loadings,
-    rack.gym.bar_weights(progression.kind.key),
+    rack.gym.bar_weights(progression.kind),
     rack.gym.plates,
     rack.ceiling,
   )

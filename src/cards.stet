@@ -6,74 +6,9 @@ import ./gyms { Gym, Kind }
 import ./loading { Loading, Plates, can_build, has_every_load }
 import ./names { match_key }
 import ./plan { Exercise, Progression, Step }
+import ./racks { Rack, is_enough_for, stays_under }
 import ./rounding { Week, is_on_the_way, is_within_overshoot, keeps_progression }
-import ./weights { Amount, Percent, Weight }
-
-data BarLoads { kind: Kind, loadings: List<Loading> }
-
-// A gym with its loads, which are worked out once for all of its clients. They stop at `ceiling`,
-// since kilogram and pound plates together make far more loads than anyone could lift.
-pub type Rack { pub readonly gym: Gym, pub readonly ceiling: Amount, bars: List<BarLoads> }
-  claim every bar in @bars { bar.loadings.is_sorted_by(built => built.total) }
-  claim every bar in @bars {
-    every built in bar.loadings { can_build(built, @gym.bar_weights(bar.kind), @gym.plates) }
-  }
-
-  claim every bar in @bars {
-    has_every_load(bar.loadings, @gym.bar_weights(bar.kind), @gym.plates, @ceiling)
-  }
-  claim every bar in @bars { @gym.has_bar(bar.kind) }
-  claim every listed in @gym.bars {
-    any bar in @bars { bar.kind.key == listed.kind.key }
-  }
-
-pub fn Rack.new(take gym: Gym, ceiling: Amount) -> Rack {
-  claim result.gym == old gym and result.ceiling == ceiling
-
-  bars = gym.kinds().map(kind => BarLoads { kind, loadings: gym.loadings(kind, ceiling) })
-  Rack { gym, ceiling, bars }
-}
-
-// No week of the progression allows a load above `ceiling`.
-spec fn stays_under(progression: Progression, listed: Weight?, ceiling: Amount) -> Bool {
-  best = listed else return true
-  every step in progression.steps { step.ceiling(best) <= ceiling }
-}
-
-pub spec fn is_enough_for(ceiling: Amount, progressions: [Progression], client: Client) -> Bool {
-  every one in progressions { stays_under(one, client.best(match_key(one.lift)), ceiling) }
-}
-
-// The heaviest load that the plan allows this client.
-fn ceiling_for(progressions: [Progression], client: Client) -> Amount {
-  claim is_enough_for(result, progressions, client)
-
-  var ceiling: Amount = 0
-  for progression in progressions {
-    best = client.best(match_key(progression.lift)) else continue
-    for step in progression.steps { ceiling = max(ceiling, step.ceiling(best)) }
-  }
-
-  ceiling
-}
-
-// Returns a rack for each gym, with just the loads that its clients among `chosen` are allowed.
-pub fn racks_for(progressions: [Progression], chosen: [Client], inventory: [Gym]) -> List<Rack> {
-  proved require every client in chosen { client.gym < inventory.size }
-  claim result.map(rack => rack.gym) == inventory
-  claim every client in chosen {
-    is_enough_for(result[client.gym].ceiling, progressions, client)
-  }
-
-  var ceilings = List<Amount>.filled(inventory.size, 0)
-  for at, client in chosen {
-    invariant every done in chosen[..at] { is_enough_for(ceilings[done.gym], progressions, done) }
-
-    ceilings[client.gym] = max(ceilings[client.gym], ceiling_for(progressions, client))
-  }
-
-  List.filled_by(inventory.size, at => Rack(inventory[at], ceilings[at]))
-}
+import ./weights { Percent, Weight }
 
 pub type Outcome = rounded(best: Weight, weeks: List<Week>) | no_best | no_bar
 
@@ -189,21 +124,15 @@ fn outcomes(
   claim are_right(result, series, progressions, listed, rack.gym)
 
   best = listed else return List.filled(series.size, :no_best)
-  loads = rack.bars.first_where(one => one.kind.matches(kind))
-    else return List.filled(series.size, :no_bar)
-  proof loading.has_empty_bars(
-    loads.loadings,
-    rack.gym.bar_weights(loads.kind),
-    rack.gym.plates,
-    rack.ceiling,
-  )
+  loadings = rack.loads_of_kind(kind) else return List.filled(series.size, :no_bar)
+  proof loading.has_empty_bars(loadings, rack.gym.bar_weights(kind), rack.gym.plates, rack.ceiling)
   by_week = series.map(one => one.steps.sorted_by(step => step.week))
-  rounded = rounding.round(by_week, best, loads.loadings)
+  rounded = rounding.round(by_week, best, loadings)
   prove every at, weeks in rounded {
     wastes_no_week(:rounded(best, weeks), series[at], progressions, rack.gym)
   } by {
     held_down_in_plan(by_week, series, progressions, at, best)
-    heavy_enough_in_gym(weeks, series[at], progressions, by_week, best, loads.loadings, rack)
+    heavy_enough_in_gym(weeks, series[at], progressions, by_week, best, loadings, rack)
   }
 
   rounded.map(weeks => :rounded(best, weeks))
@@ -231,13 +160,11 @@ pub spec fn is_card_for(card: Card, progressions: [Progression], client: Client,
     }
 }
 
-// `racks` has a rack for each gym in the inventory, in order.
-pub fn card(progressions: [Progression], client: Client, racks: [Rack]) -> Card {
-  proved require client.gym < racks.size
-  proved require is_enough_for(racks[client.gym].ceiling, progressions, client)
-  claim is_card_for(result, progressions, client, racks[client.gym].gym)
+// `rack` is that of the client's gym.
+pub fn card(progressions: [Progression], client: Client, rack: Rack) -> Card {
+  proved require is_enough_for(rack.ceiling, progressions, client)
+  claim is_card_for(result, progressions, client, rack.gym)
 
-  rack = racks[client.gym]
   series_of = progressions.group_by(progression => progression.exercise())
   prove every _, series in series_of {
     every one in series { progressions.has(one) }

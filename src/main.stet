@@ -7,10 +7,10 @@ import ./clients { Client }
 import ./gyms { Gym }
 import ./names { is_same_name }
 import ./plan { Count, Plan }
+import ./racks
 import ./report
 import ./sessions
 import ./sheet { Mistake }
-import ./warmups { Bars }
 
 // Rounds a training plan's percentages to weights that a gym's plates can make.
 data Options { command: Command }
@@ -147,9 +147,9 @@ fn print_pages(chosen: [Client], page_for: fn(Client) -> Page) -> u8 {
 }
 
 fn print_cards(inputs: Inputs) -> u8 {
-  racks = cards.racks_for(inputs.plan.progressions, inputs.chosen, inputs.inventory)
+  by_gym = racks.for_clients(inputs.plan.progressions, inputs.chosen, inputs.inventory, :cards)
   print_pages(inputs.chosen, client => {
-    card = cards.card(inputs.plan.progressions, client, racks)
+    card = cards.card(inputs.plan.progressions, client, by_gym[client.gym])
     Page { text: report.card(card), is_complete: card.is_complete() }
   })
 }
@@ -160,11 +160,11 @@ fn print_sessions(inputs: Inputs, week: Count?) -> u8 {
     fail BadInput { message: "the plan has no week {number}" }
   }
 
-  racks = cards.racks_for(inputs.plan.progressions, inputs.chosen, inputs.inventory)
-  bars = racks.map(rack => Bars(rack.gym, rack.ceiling))
+  by_gym = racks.for_clients(inputs.plan.progressions, inputs.chosen, inputs.inventory, :sessions)
   print_pages(inputs.chosen, client => {
-    card = cards.card(inputs.plan.progressions, client, racks)
-    arranged = sessions.arrange(entries, inputs.plan.progressions, card, bars[client.gym])
+    rack = by_gym[client.gym]
+    card = cards.card(inputs.plan.progressions, client, rack)
+    arranged = sessions.arrange(entries, inputs.plan.progressions, card, rack)
     Page {
       text: report.session_sheet(card, arranged),
       is_complete: arranged.all(session => session.is_complete()),

@@ -3,8 +3,9 @@ import ./cards { Card, Outcome }
 import ./changes { Change, Start }
 import ./loading { Plates }
 import ./plan { Count, Entry, Progression, Step, Warmup }
+import ./racks { Rack }
 import ./rounding { Work }
-import ./warmups { Bars, Loaded }
+import ./warmups { Loaded }
 import ./weights { Weight }
 
 // `changes` has the change of plates before each warm-up, and then the one before the work.
@@ -126,30 +127,30 @@ fn start_after(earlier: [Row], entry: Entry, bar: Weight, progressions: [Progres
   if had_plates { :unknown } else { :known([]) }
 }
 
-fn lift(work: Work, planned: [Warmup], start: Start, bars: Bars) -> Lifting {
+fn lift(work: Work, planned: [Warmup], start: Start, rack: Rack) -> Lifting {
   claim result.work == work
-  claim warmups.are_right(result.warmups, planned, work.loading, bars.plates)
+  claim warmups.are_right(result.warmups, planned, work.loading, rack.gym.plates)
   claim every plates: List<Plates> {
     if start.could_be(plates) { changes_work_from(plates, result) }
   }
 
-  kept = warmups.load(planned, work.loading, bars)
+  kept = warmups.load(planned, work.loading, rack)
   loadings = kept.map(loaded => loaded.loading) + [work.loading]
   Lifting { warmups: kept, work, changes: changes.along(start, loadings) }
 }
 
 // `entries` are those of one session.
-fn rows_for(entries: [Entry], progressions: [Progression], card: Card, bars: Bars) -> List<Row> {
+fn rows_for(entries: [Entry], progressions: [Progression], card: Card, rack: Rack) -> List<Row> {
   claim result.map(row => row.entry) == entries
   claim every at, row in result {
-    is_right_after(row, result[..at], progressions, card, bars.plates)
+    is_right_after(row, result[..at], progressions, card, rack.gym.plates)
   }
 
   var rows = List<Row>()
   for entry in entries {
     lifting = work_for(entry.step, card.sections[entry.progression].outcome).map(work => {
       start = start_after(rows, entry, work.loading.bar_weight, progressions)
-      lift(work, entry.warmups, start, bars)
+      lift(work, entry.warmups, start, rack)
     })
 
     rows.push(Row { entry, lifting })
@@ -158,19 +159,20 @@ fn rows_for(entries: [Entry], progressions: [Progression], card: Card, bars: Bar
   rows
 }
 
-// `entries` are some of the plan that `card` was worked out for, and `bars` are its gym's.
+// `entries` are some of the plan that `card` was worked out for, and `rack` is where its loads came
+// from.
 pub fn arrange(
   entries: [Entry],
   progressions: [Progression],
   card: Card,
-  bars: Bars,
+  rack: Rack,
 ) -> List<Session> {
-  claim is_arrangement(result, entries, progressions, card, bars.plates)
+  claim is_arrangement(result, entries, progressions, card, rack.gym.plates)
 
   by_date = entries.group_by(entry => (entry.step.week, entry.day))
   by_date
     .map((date, group) => {
-      Session { week: date.0, day: date.1, rows: rows_for(group, progressions, card, bars) }
+      Session { week: date.0, day: date.1, rows: rows_for(group, progressions, card, rack) }
     })
     .sorted_by(session => (session.week, session.day))
 }

@@ -1,37 +1,9 @@
 // Chooses the loads for a row's warm-ups. A percentage needn't be exact, so it gets a simple load.
 // A fixed weight is met as nearly as the bar allows.
-import ./gyms { Gym }
-import ./loading { Loading, Plates, can_build, has_every_load }
+import ./loading { Loading, Plates, can_build }
 import ./plan { Aim, Share, Warmup }
-import ./weights { Amount, Hundredths, Weight, percent_of, precise }
-
-// What each of a gym's bars can make, up to `ceiling`. A Rack has only the heaviest bar's way to
-// make each load.
-pub type Bars {
-  pub readonly plates: List<Plates>,
-  pub readonly ceiling: Amount,
-  loadings: Map<Weight, List<Loading>>,
-}
-  claim every bar, loadings in @loadings { are_loads_of(loadings, bar, @plates, @ceiling) }
-
-spec fn are_loads_of(loadings: [Loading], bar: Weight, stock: [Plates], ceiling: Amount) -> Bool {
-  loadings.is_sorted_by(built => built.total)
-    and has_every_load(loadings, [bar], stock, ceiling)
-    and every built in loadings { can_build(built, [bar], stock) }
-}
-
-pub fn Bars.new(gym: Gym, ceiling: Amount) -> Bars {
-  claim result.plates == gym.plates
-
-  var loadings = Map<Weight, List<Loading>>()
-  for bar in gym.bars {
-    if not loadings.has(bar.weight) {
-      loadings[bar.weight] = loading.buildable([bar.weight], gym.plates, ceiling)
-    }
-  }
-
-  Bars { plates: gym.plates, ceiling, loadings }
-}
+import ./racks { Rack }
+import ./weights { Hundredths, Weight, percent_of, precise }
 
 // A warm-up that's kept, and its load.
 pub data Loaded { warmup: Warmup, loading: Loading }
@@ -137,19 +109,19 @@ fn empty_bar(row: Loading, heavier: [Loading]) -> Loading? {
 }
 
 // Returns the warm-ups that are kept for a row, whose own loading is `row`.
-pub fn load(planned: [Warmup], row: Loading, bars: Bars) -> List<Loaded> {
-  require row.total <= bars.ceiling
-  claim are_right(result, planned, row, bars.plates)
+pub fn load(planned: [Warmup], row: Loading, rack: Rack) -> List<Loaded> {
+  require row.total <= rack.ceiling  // The ceiling is at least what the row's overshoot allows.
+  claim are_right(result, planned, row, rack.gym.plates)
 
-  loadings = bars.loadings.get(row.bar_weight) else panic("a row is on one of its gym's bars")
+  loadings = rack.loads_of_bar(row.bar_weight)
   var kept = List<Loaded>(), first_heavier = 0
   for at, warmup in planned {
     invariant 0 <= first_heavier <= loadings.size
     invariant every loaded in kept {
-      planned.has(loaded.warmup) and is_safe(loaded, row, bars.plates)
+      planned.has(loaded.warmup) and is_safe(loaded, row, rack.gym.plates)
     }
 
-    invariant every loaded in kept { is_nearest(loaded, row, bars.plates) }
+    invariant every loaded in kept { is_nearest(loaded, row, rack.gym.plates) }
 
     invariant every i, loaded in kept {
       every earlier in kept[..i] { earlier.loading.total < loaded.loading.total }
@@ -163,7 +135,7 @@ pub fn load(planned: [Warmup], row: Loading, bars: Bars) -> List<Loaded> {
       kept.last() is some(last) and last.loading.total >= built.total
     }
 
-    invariant every done in planned[..at] { is_not_missed(done, kept, row, bars.plates) }
+    invariant every done in planned[..at] { is_not_missed(done, kept, row, rack.gym.plates) }
 
     heavier = loadings[first_heavier..]
     chosen = match warmup.aim {

@@ -7,7 +7,7 @@ fn loads_for(aims: [Aim], total: Weight, gym_rows: Str) -> Text {
   gym = gyms.read("item,weight,count\nbar,20,1\n{gym_rows}")[0]
   row = gym.loadings(Kind("barbell")).first_where(built => built.total == total)
     else panic("the row can be built")
-  kept = load(aims.map(aim => Warmup { reps: 5, aim }), row, Bars(gym, total))
+  kept = load(aims.map(aim => Warmup { reps: 5, aim }), row, Rack(gym, total, :sessions))
   kept.map(loaded => show(loaded.loading.total)).join(" ")
 }
 

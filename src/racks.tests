@@ -1,4 +1,5 @@
 import random
+import ./cards
 import ./drawn
 import ./weights { max_weight, show }
 
@@ -10,8 +11,8 @@ test "a gym's loads stop at the heaviest that the plan allows one of its printed
   plan_rows = "Squat,1,64,3,5,25\nSquat,2,70,3,5,"
   whole = plan.read("lift,week,percent,sets,reps,overshoot_percent\n" + plan_rows)
 
-  racks = racks_for(whole.progressions, listed[..3], inventory)
-  expect racks.map(rack => rack.bars[0].loadings.map(built => show(built.total)).join(" "))
+  found = for_clients(whole.progressions, listed[..3], inventory, :cards)
+  expect found.map(rack => rack.loads.values()[0].map(built => show(built.total)).join(" "))
     == ["20 40 60 80", "20 40 60", "20"]
 }
 
@@ -26,6 +27,13 @@ test "a card is the same as it would be with every load of the gym" (seed: u64) 
     Progression { lift, series, kind: Kind("barbell"), steps: drawn.steps(edit rng) }
   })
 
-  expect card(progressions, listed[0], racks_for(progressions, listed, inventory))
-    == card(progressions, listed[0], [Rack(inventory[0], max_weight)])
+  rack = for_clients(progressions, listed, inventory, each(Purpose.all))[0]
+  expect cards.card(progressions, listed[0], rack)
+    == cards.card(progressions, listed[0], Rack(inventory[0], max_weight, :cards))
+}
+
+test "only sessions need each bar by itself, and the same bars are worked out once" {
+  gym = gyms.read("item,kind,weight,count\nbar,,20,1\nbar,,15,1\nbar,trap,20,1")[0]
+  expect Rack(gym, 100, :cards).loads.keys() == [[20, 15], [20]]
+  expect Rack(gym, 100, :sessions).loads.keys() == [[20, 15], [20], [15]]
 }

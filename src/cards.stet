@@ -174,7 +174,7 @@ pub fn card(progressions: [Progression], client: Client, rack: Rack) -> Card {
     every one in series { one.exercise() == exercise }
   }
 
-  prove every exercise, series in series_of {
+  prove every _, series in series_of {
     every one in series { are_same_lift_and_bar(one, series[0]) }
   }
 

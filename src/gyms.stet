@@ -56,6 +56,8 @@ pub fn Gym.kinds(self) -> List<Kind> {
 
   var by_key = Map<Text, Kind>()
   for bar in @bars {
+    invariant every key, kind in by_key { kind.key == key }
+
     if not by_key.has(bar.kind.key) { by_key[bar.kind.key] = bar.kind }
   }
 

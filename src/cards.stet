@@ -7,7 +7,8 @@ import ./loading { Loading, Plates, can_build, has_every_load }
 import ./names { match_key }
 import ./plan { Exercise, Progression, Step }
 import ./racks { Rack, is_enough_for, stays_under }
-import ./rounding { Week, is_on_the_way, is_within_overshoot, keeps_progression }
+import ./rounding { is_on_the_way, is_within_overshoot, keeps_progression }
+import ./weeks { Week, keeps_rules_of_reps }
 import ./weights { Percent, Weight }
 
 pub type Outcome = rounded(best: Weight, weeks: List<Week>) | no_best | no_bar
@@ -19,7 +20,7 @@ pub data Card { client: Text, gym: Text, sections: List<Section> }
 spec fn keeps_rules(weeks: [Week], progression: Progression, best: Weight, gym: Gym) -> Bool {
   is_permutation(weeks.map(week => week.step), progression.steps)
     and weeks.is_sorted_by(week => week.step.week)
-    and rounding.keeps_rules_of_reps(weeks)
+    and keeps_rules_of_reps(weeks)
     and every week in weeks {
       is_loaded_right(week, best, gym.bar_weights(progression.kind), gym.plates)
     }

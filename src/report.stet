@@ -7,8 +7,9 @@ import ./gyms { Gym, Kind }
 import ./loading { Loading, Plates }
 import ./plan { Count, Step }
 import ./repetitions { workout_of }
-import ./rounding { Week, Work }
+import ./rounding
 import ./sessions { Row, Session }
+import ./weeks { Week, Work }
 import ./weights { Precise, Weight, show, show_precise }
 
 fn line(text: Str) -> Text { "{printf.replace_control_chars(text)}\n" }

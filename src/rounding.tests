@@ -1,4 +1,6 @@
 import random
+import ./plan { Count }
+import ./repetitions { workout_of }
 import ./weights { Amount, Hundredths, show }
 
 // The rounding looks only at totals, so each of these is a bare bar.
@@ -6,7 +8,7 @@ fn bars(totals: [Weight]) -> List<Loading> {
   totals.map(total => Loading { total, bar_weight: total, each_end: [] })
 }
 
-fn weeks(percents: [Percent], overshoot: Percent, max_reps: Count = 5) -> List<Step> {
+fn planned(percents: [Percent], overshoot: Percent, max_reps: Count = 5) -> List<Step> {
   List.filled_by(percents.size, at => {
     Step { week: at + 1, percent: percents[at], overshoot, sets: 3, reps: 5, min_reps: 5, max_reps }
   })
@@ -22,40 +24,40 @@ fn rounded(steps: [Step], totals: [Weight]) -> Text {
 }
 
 test "a week gets the nearest load that's allowed, and the lighter in a draw" {
-  expect rounded(weeks([64], 2), [60, 65]) == "65x5"
-  expect rounded(weeks([64], 1.5), [60, 65]) == "60x5"
-  expect rounded(weeks([62.5], 10), [60, 65]) == "60x5"
+  expect rounded(planned([64], 2), [60, 65]) == "65x5"
+  expect rounded(planned([64], 1.5), [60, 65]) == "60x5"
+  expect rounded(planned([62.5], 10), [60, 65]) == "60x5"
 }
 
 test "weeks that would round to one load are moved apart" {
-  expect rounded(weeks([61.5, 63], 5, 8), [60, 62.5, 65]) == "60x5 62.5x5"
+  expect rounded(planned([61.5, 63], 5, 8), [60, 62.5, 65]) == "60x5 62.5x5"
 }
 
 test "a repetition is added rather than going far from the target" {
-  expect rounded(weeks([59, 61], 2, 8), [50, 60, 70]) == "60x5 60x6"
-  expect rounded(weeks([59, 61], 2, 8), [55, 60, 70]) == "60x5 60x6"
-  expect rounded(weeks([59, 61], 2), [55, 60, 70]) == "55x5 60x5"
+  expect rounded(planned([59, 61], 2, 8), [50, 60, 70]) == "60x5 60x6"
+  expect rounded(planned([59, 61], 2, 8), [55, 60, 70]) == "60x5 60x6"
+  expect rounded(planned([59, 61], 2), [55, 60, 70]) == "55x5 60x5"
 }
 
 test "weeks are identical rather than more than 10% under the target" {
-  expect rounded(weeks([59, 61], 2), [50, 60, 70]) == "60x5 60x5"
-  expect rounded(weeks([59, 61], 2), [53.099, 60]) == "60x5 60x5"
-  expect rounded(weeks([59, 61], 2), [53.1, 60]) == "53.1x5 60x5"
+  expect rounded(planned([59, 61], 2), [50, 60, 70]) == "60x5 60x5"
+  expect rounded(planned([59, 61], 2), [53.099, 60]) == "60x5 60x5"
+  expect rounded(planned([59, 61], 2), [53.1, 60]) == "53.1x5 60x5"
 }
 
 test "a week may be far under its target if the load above is no nearer" {
-  expect rounded(weeks([40, 61], 60), [20, 60]) == "20x5 60x5"
-  expect rounded(weeks([40.01, 61], 60), [20, 60]) == "60x5 60x5"
+  expect rounded(planned([40, 61], 60), [20, 60]) == "20x5 60x5"
+  expect rounded(planned([40.01, 61], 60), [20, 60]) == "60x5 60x5"
 }
 
 test "a week's overshoot holds the equal and lighter weeks far under, but not the heavier" {
-  [light, middle, heavy] = weeks([57, 58, 59], 10) else panic("there are three")
+  [light, middle, heavy] = planned([57, 58, 59], 10) else panic("there are three")
   expect rounded([light, Step { ..middle, overshoot: 0 }, heavy], [20, 60]) == "20x5 20x5 60x5"
   expect rounded([light, Step { ..light, week: 2, overshoot: 0 }], [20, 60]) == "20x5 20x5"
 }
 
 test "loads are shared out so that the repetitions can tell every week apart" {
-  expect rounded(weeks([60, 61, 62, 64], 5, 6), [60, 65]) == "60x5 60x6 65x5 65x6"
+  expect rounded(planned([60, 61, 62, 64], 5, 6), [60, 65]) == "60x5 60x6 65x5 65x6"
 }
 
 test "identical weeks are counted after weeks are put in order, and easier ones aren't" {
@@ -69,27 +71,28 @@ test "identical weeks are counted after weeks are put in order, and easier ones 
 }
 
 test "a week isn't rounded up past a heavier one that may not overshoot" {
-  [first, second] = weeks([63, 64], 5, 8) else panic("there are two")
+  [first, second] = planned([63, 64], 5, 8) else panic("there are two")
   expect rounded([first, Step { ..second, overshoot: 0 }], [60, 65]) == "60x5 60x6"
 }
 
 test "a wave keeps its shape, and a repeated percentage its load" {
-  expect rounded(weeks([61, 70, 62, 50, 61], 5), [50, 60, 62.5, 70]) == "60x5 70x5 62.5x5 50x5 60x5"
+  expect rounded(planned([61, 70, 62, 50, 61], 5), [50, 60, 62.5, 70])
+    == "60x5 70x5 62.5x5 50x5 60x5"
 }
 
 test "a week that's lighter than the bar gets it only if the coach allows that" {
-  expect rounded(weeks([15, 19.5, 30], 5), [20, 30]) == "- 20x5 30x5"
-  expect rounded(weeks([15, 30], 5), []) == "- -"
+  expect rounded(planned([15, 19.5, 30], 5), [20, 30]) == "- 20x5 30x5"
+  expect rounded(planned([15, 30], 5), []) == "- -"
 }
 
 test "a week whose limit rules out the bar has no load, though a lighter week's allows it" {
-  [light, heavy] = weeks([19, 19.5], 10) else panic("there are two")
+  [light, heavy] = planned([19, 19.5], 10) else panic("there are two")
   expect rounded([light, Step { ..heavy, overshoot: 0 }], [20]) == "20x5 -"
   expect rounded([light, Step { ..light, week: 2, overshoot: 0 }], [20]) == "20x5 -"
 }
 
 test "a client who has outgrown the gym progresses by repetitions" {
-  expect rounded(weeks([80, 85, 90, 95], 0, 7), [20, 60]) == "60x5 60x5 60x6 60x7"
+  expect rounded(planned([80, 85, 90, 95], 0, 7), [20, 60]) == "60x5 60x5 60x6 60x7"
 }
 
 // The rest is a slow model, which tries every card. It counts weights in ten-millionths and

@@ -4,8 +4,8 @@ import ./changes { Change, Start }
 import ./loading { Plates }
 import ./plan { Count, Entry, Progression, Step, Warmup }
 import ./racks { Rack }
-import ./rounding { Work }
 import ./warmups { Loaded }
+import ./weeks { Work }
 import ./weights { Weight }
 
 // `changes` has the change of plates before each warm-up, and then the one before the work.

@@ -1,5 +1,5 @@
 // Carries what's proved of the repetitions at one load over to a whole progression.
-part of rounding
+part of weeks
 
 spec fn steps_at(weeks: [Week], load: Weight) -> [Step] {
   claim every week in weeks {

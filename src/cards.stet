@@ -7,7 +7,7 @@ import ./loading { Loading, Plates, can_build, has_every_load }
 import ./names { match_key }
 import ./plan { Exercise, Progression, Step }
 import ./racks { Rack, is_enough_for, stays_under }
-import ./rounding { is_on_the_way, is_within_overshoot, keeps_progression }
+import ./rounding { is_on_the_way, is_within_overshoot, weeks_keep_progression }
 import ./weeks { Week, keeps_rules_of_reps }
 import ./weights { Percent, Weight }
 
@@ -52,8 +52,10 @@ spec fn is_right(outcome: Outcome, progression: Progression, listed: Weight?, gy
   }
 }
 
-spec fn keep_progression(one: Outcome, other: Outcome) -> Bool {
-  if one is :rounded(_, weeks) and other is :rounded(_, others) { keeps_progression(weeks, others) }
+spec fn outcomes_keep_progression(one: Outcome, other: Outcome) -> Bool {
+  if one is :rounded(_, weeks) and other is :rounded(_, others) {
+    weeks_keep_progression(weeks, others)
+  }
 }
 
 pub spec fn are_same_lift_and_bar(one: Progression, other: Progression) -> Bool {
@@ -107,7 +109,7 @@ spec fn are_right(
   found.size == series.size and every at, one in found {
     is_right(one, series[at], listed, gym)
       and wastes_no_week(one, series[at], progressions, gym)
-      and every other in found { keep_progression(one, other) }
+      and every other in found { outcomes_keep_progression(one, other) }
   }
 }
 
@@ -155,7 +157,7 @@ pub spec fn is_card_for(card: Card, progressions: [Progression], client: Client,
         and wastes_no_week(section.outcome, progression, progressions, gym)
         and every other_at, other in progressions {
           if are_same_lift_and_bar(progression, other) {
-            keep_progression(section.outcome, card.sections[other_at].outcome)
+            outcomes_keep_progression(section.outcome, card.sections[other_at].outcome)
           }
         }
     }

@@ -1,5 +1,8 @@
 // Changes the repetitions of the weeks that were rounded to one load. Those with the same sets are
 // put in order if the coach's limits allow that, and are otherwise only told apart.
+//
+// A rule has one name, after what it's stated of: the `weeks_` of a card in weeks.stet, the plan's
+// `steps_` here, and the search's `slots_` in the proofs.
 part proofs/apart, proofs/order, proofs/repetitions, proofs/search
 
 import ./plan { Count, Step }
@@ -18,9 +21,7 @@ pub fn workout_of(step: Step) -> Workout {
 // The repetitions for each workout of one load.
 pub type Spread = Map<Workout, Count>
 
-pub spec fn reps_for(step: Step, reps: Map<Workout, Count>) -> Int {
-  reps.get(workout_of(step)) else 0
-}
+pub spec fn reps_for(step: Step, reps: Spread) -> Int { reps.get(workout_of(step)) else 0 }
 
 // Of two weeks with one load, `a` has no more repetitions than `b` if it was planned as no harder,
 // and fewer if it was planned with fewer.
@@ -31,7 +32,7 @@ pub spec fn keeps_order(a: Workout, a_reps: Int, b: Workout, b_reps: Int) -> Boo
 }
 
 // `reps` keeps the coach's limits and the plan's order, for weeks that have one load.
-pub spec fn is_allowed(reps: Map<Workout, Count>, steps: [Step]) -> Bool {
+pub spec fn steps_allow(reps: Spread, steps: [Step]) -> Bool {
   every a in steps {
     a.min_reps <= reps_for(a, reps) <= a.max_reps and every b in steps {
       keeps_order(workout_of(a), reps_for(a, reps), workout_of(b), reps_for(b, reps))
@@ -41,7 +42,7 @@ pub spec fn is_allowed(reps: Map<Workout, Count>, steps: [Step]) -> Bool {
 
 // A week's planned repetitions are still its own, or else those of a week that it has to differ
 // from.
-pub spec fn changes_only_to_differ(reps: Map<Workout, Count>, steps: [Step]) -> Bool {
+pub spec fn steps_change_only_to_differ(reps: Spread, steps: [Step]) -> Bool {
   every step in steps {
     any other in steps {
       other.sets == step.sets and reps_for(other, reps) == step.reps
@@ -50,11 +51,7 @@ pub spec fn changes_only_to_differ(reps: Map<Workout, Count>, steps: [Step]) -> 
 }
 
 // Any two weeks that are identical with `reps` are identical with `others` too.
-pub spec fn ties_within(
-  reps: Map<Workout, Count>,
-  others: Map<Workout, Count>,
-  steps: [Step],
-) -> Bool {
+pub spec fn steps_tie_within(reps: Spread, others: Spread, steps: [Step]) -> Bool {
   every a in steps {
     every b in steps {
       if a.sets == b.sets and reps_for(a, reps) == reps_for(b, reps) {
@@ -65,15 +62,13 @@ pub spec fn ties_within(
 }
 
 // What's promised for weeks with one load and sets that can't be in order.
-pub spec fn tells_apart(reps: Map<Workout, Count>, steps: [Step]) -> Bool {
+pub spec fn steps_are_told_apart(reps: Spread, steps: [Step]) -> Bool {
   opaque
-  is_allowed(reps, steps)
-    and changes_only_to_differ(reps, steps)
-    and every rival: Map<Workout, Count> {
-      if is_allowed(rival, steps) and ties_within(rival, reps, steps) {
-        ties_within(reps, rival, steps)
-      }
+  steps_allow(reps, steps) and steps_change_only_to_differ(reps, steps) and every rival: Spread {
+    if steps_allow(rival, steps) and steps_tie_within(rival, reps, steps) {
+      steps_tie_within(reps, rival, steps)
     }
+  }
 }
 
 // Of two weeks that are in order, the one that ranks below the other has fewer repetitions.
@@ -82,7 +77,7 @@ pub spec fn ranks_below(a: Workout, b: Workout) -> Bool {
 }
 
 // `reps` keeps the coach's limits and puts these weeks in order.
-pub spec fn puts_in_order(reps: Spread, steps: [Step]) -> Bool {
+pub spec fn steps_are_in_order(reps: Spread, steps: [Step]) -> Bool {
   every a in steps {
     a.min_reps <= reps_for(a, reps) <= a.max_reps and every b in steps {
       if ranks_below(workout_of(a), workout_of(b)) { reps_for(a, reps) < reps_for(b, reps) }
@@ -95,7 +90,7 @@ pub spec fn clashes(a: Workout, b: Workout, b_reps: Int) -> Bool {
   (ranks_below(a, b) and a.reps >= b_reps) or (ranks_below(b, a) and b_reps >= a.reps)
 }
 
-pub spec fn changes_only_for_order(reps: Spread, steps: [Step]) -> Bool {
+pub spec fn steps_change_only_for_order(reps: Spread, steps: [Step]) -> Bool {
   every a in steps {
     reps_for(a, reps) == a.reps
       or any b in steps { clashes(workout_of(a), workout_of(b), reps_for(b, reps)) }
@@ -103,10 +98,11 @@ pub spec fn changes_only_for_order(reps: Spread, steps: [Step]) -> Bool {
 }
 
 // What's promised for weeks with one load and sets.
-pub spec fn is_right_for(reps: Spread, steps: [Step]) -> Bool {
+pub spec fn steps_have_right_reps(reps: Spread, steps: [Step]) -> Bool {
   opaque
-  (puts_in_order(reps, steps) and changes_only_for_order(reps, steps))
-    or (tells_apart(reps, steps) and every rival: Spread { not puts_in_order(rival, steps) })
+  (steps_are_in_order(reps, steps) and steps_change_only_for_order(reps, steps))
+    or (steps_are_told_apart(reps, steps)
+      and every rival: Spread { not steps_are_in_order(rival, steps) })
 }
 
 pub spec fn with_sets(steps: [Step], sets: Count) -> [Step] {
@@ -119,7 +115,7 @@ pub spec fn with_sets(steps: [Step], sets: Count) -> [Step] {
 // All that `spread` promises.
 pub spec fn is_spread(reps: Spread, steps: [Step]) -> Bool {
   opaque
-  every step in steps { is_right_for(reps, with_sets(steps, step.sets)) }
+  every step in steps { steps_have_right_reps(reps, with_sets(steps, step.sets)) }
 }
 
 // An earlier field matters more than all the later ones. Putting one week in order can change
@@ -383,7 +379,7 @@ fn set_reps(edit found: Spread, slots: [Slot], reps: [Count]) {
 // Chooses the repetitions for `slots`, which have the same sets.
 fn settle(edit found: Spread, slots: [Slot]) {
   proved require are_sorted(slots) and have_same_sets(slots)
-  claim is_settled(found, slots)
+  claim slots_have_right_reps(found, slots)
   claim every workout: Workout {
     slots.any(slot => slot.workout == workout) or found.get(workout) == (old found).get(workout)
   }
@@ -410,18 +406,20 @@ pub fn spread(steps: [Step], load: Weight, best: Weight) -> Spread {
   groups = slots.group_by(slot => slot.workout.sets)
   for _, same_sets in groups {
     // Each group is settled in its turn, and the later ones leave it alone.
-    invariant every sets, group in groups { _rest.has(sets) or is_settled(found, group) }
+    invariant every sets, group in groups { _rest.has(sets) or slots_have_right_reps(found, group) }
 
     spec before = found
     settle(edit found, same_sets)
     prove every _, group in groups {
-      if group != same_sets and is_settled(before, group) { is_settled(found, group) }
+      if group != same_sets and slots_have_right_reps(before, group) {
+        slots_have_right_reps(found, group)
+      }
     } by {
-      stays_settled(before, found, group)
+      slots_stay_right(before, found, group)
     }
   }
 
-  proof all_sets_settled(found, groups, slots, steps)
+  proof all_sets_are_right(found, groups, slots, steps)
   found
 }
 

@@ -358,7 +358,7 @@ spec fn is_sound(week: Week, best: Weight, loadings: [Loading]) -> Bool {
 }
 
 // None of `others` is lighter than one of `weeks` whose percentage is lower or the same.
-pub spec fn keeps_progression(weeks: [Week], others: [Week]) -> Bool {
+pub spec fn weeks_keep_progression(weeks: [Week], others: [Week]) -> Bool {
   every low in weeks {
     every high in others {
       if low.step.percent <= high.step.percent and low.work is some(a) and high.work is some(b) {
@@ -417,7 +417,7 @@ pub fn round(series: [List<Step>], best: Weight, loadings: [Loading]) -> List<Li
   claim result.size == series.size
   claim every at, weeks in result { is_rounding_of(weeks, series[at], best, loadings) }
   claim every weeks in result {
-    every others in result { keeps_progression(weeks, others) }
+    every others in result { weeks_keep_progression(weeks, others) }
   }
 
   claim every weeks in result {

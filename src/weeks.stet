@@ -59,7 +59,7 @@ spec fn keeps_order_of_reps(weeks: [Week]) -> Bool {
 
 // A week's repetitions change only if it would otherwise be identical to one that was meant to
 // differ.
-spec fn changes_reps_only_to_differ(weeks: [Week]) -> Bool {
+spec fn weeks_change_only_to_differ(weeks: [Week]) -> Bool {
   every week in weeks {
     if week.work is some(work) and work.reps != week.step.reps {
       any other in weeks {
@@ -78,7 +78,7 @@ spec fn share_load_and_sets(a: Week, b: Week) -> Bool {
 
 // Other repetitions for the same loads, which keep the limits and the order, and make no two weeks
 // identical that aren't already.
-spec fn is_alternative(reps: Map<Workout, Count>, weeks: [Week]) -> Bool {
+spec fn is_alternative(reps: Spread, weeks: [Week]) -> Bool {
   every a in weeks {
     every b in weeks {
       if share_load_and_sets(a, b) {
@@ -94,7 +94,7 @@ spec fn is_alternative(reps: Map<Workout, Count>, weeks: [Week]) -> Bool {
 
 // Two weeks are identical only if no alternative tells them apart.
 spec fn uses_reps_to_the_full(weeks: [Week]) -> Bool {
-  every reps: Map<Workout, Count> {
+  every reps: Spread {
     if is_alternative(reps, weeks) {
       every a in weeks {
         every b in weeks {
@@ -105,6 +105,10 @@ spec fn uses_reps_to_the_full(weeks: [Week]) -> Bool {
       }
     }
   }
+}
+
+spec fn weeks_are_told_apart(peers: [Week]) -> Bool {
+  keeps_order_of_reps(peers) and weeks_change_only_to_differ(peers) and uses_reps_to_the_full(peers)
 }
 
 // The weeks that have this one's load and sets, including itself.
@@ -118,13 +122,13 @@ spec fn peers_of(week: Week, weeks: [Week]) -> [Week] {
 // Weeks that were planned alike have one entry in a Spread, so they bind each other's limits.
 spec fn can_be_in_order(peers: [Week]) -> Bool {
   any reps: Spread {
-    repetitions.puts_in_order(reps, peers.map(week => week.step))
+    repetitions.steps_are_in_order(reps, peers.map(week => week.step))
   }
 }
 
 // A higher percentage has more repetitions, and at one percentage so does a week that was planned
 // with more. Weeks that were planned alike have as many.
-spec fn are_in_order(peers: [Week]) -> Bool {
+spec fn weeks_are_in_order(peers: [Week]) -> Bool {
   every a in peers {
     every b in peers {
       if a.work is some(one) and b.work is some(other) {
@@ -135,7 +139,7 @@ spec fn are_in_order(peers: [Week]) -> Bool {
 }
 
 // A week's repetitions change only if it would otherwise be out of order with another.
-spec fn changes_reps_only_for_order(peers: [Week]) -> Bool {
+spec fn weeks_change_only_for_order(peers: [Week]) -> Bool {
   every a in peers {
     if a.work is some(one) and one.reps != a.step.reps {
       any b in peers {
@@ -147,14 +151,12 @@ spec fn changes_reps_only_for_order(peers: [Week]) -> Bool {
 }
 
 // Weeks with one load and sets are in order if they can be, and are otherwise only told apart.
-spec fn have_right_reps(peers: [Week]) -> Bool {
+spec fn weeks_have_right_reps(peers: [Week]) -> Bool {
   opaque
   if can_be_in_order(peers) {
-    are_in_order(peers) and changes_reps_only_for_order(peers)
+    weeks_are_in_order(peers) and weeks_change_only_for_order(peers)
   } else {
-    keeps_order_of_reps(peers)
-      and changes_reps_only_to_differ(peers)
-      and uses_reps_to_the_full(peers)
+    weeks_are_told_apart(peers)
   }
 }
 
@@ -172,7 +174,7 @@ spec fn is_never_needlessly_easier(weeks: [Week]) -> Bool {
 pub spec fn keeps_rules_of_reps(weeks: [Week]) -> Bool {
   opaque
   is_never_needlessly_easier(weeks) and every week in weeks {
-    if week.work is not none { have_right_reps(peers_of(week, weeks)) }
+    if week.work is not none { weeks_have_right_reps(peers_of(week, weeks)) }
   }
 }
 

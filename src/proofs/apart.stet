@@ -83,13 +83,13 @@ proof fn plan_fits(stages: [Stage], slots: [Slot]) {
 }
 
 // Whether `rival` is allowed, and has no tie that `reps` doesn't have.
-spec fn is_no_worse(rival: Map<Workout, Count>, reps: [Int], slots: [Slot]) -> Bool {
-  reps.size == slots.size and suits(rival, slots) and every at in 1..slots.size {
+spec fn is_no_worse(rival: Spread, reps: [Int], slots: [Slot]) -> Bool {
+  reps.size == slots.size and slots_allow(rival, slots) and every at in 1..slots.size {
     if slots[at - 1].reps_in(rival) == slots[at].reps_in(rival) { reps[at - 1] == reps[at] }
   }
 }
 
-spec fn has_all_ties(rival: Map<Workout, Count>, reps: [Int], slots: [Slot]) -> Bool {
+spec fn has_all_ties(rival: Spread, reps: [Int], slots: [Slot]) -> Bool {
   reps.size == slots.size and every at in 1..slots.size {
     if reps[at - 1] == reps[at] { slots[at - 1].reps_in(rival) == slots[at].reps_in(rival) }
   }
@@ -97,13 +97,13 @@ spec fn has_all_ties(rival: Map<Workout, Count>, reps: [Int], slots: [Slot]) -> 
 
 // No repetitions that are allowed, however far from the plan, break a tie without making another.
 spec fn has_no_needless_tie(reps: [Int], slots: [Slot]) -> Bool {
-  every rival: Map<Workout, Count> {
+  every rival: Spread {
     if is_no_worse(rival, reps, slots) { has_all_ties(rival, reps, slots) }
   }
 }
 
 // Brings `rival` into the search's reach. Both bounds rise from slot to slot, so this makes no tie.
-spec fn drawn_in(rival: Map<Workout, Count>, slots: [Slot]) -> [Int] {
+spec fn drawn_in(rival: Spread, slots: [Slot]) -> [Int] {
   range_list(0, slots.size).map(at => {
     planned = slots[at].workout.reps
     max(min(slots[at].reps_in(rival), planned + at), planned - (slots.size - 1 - at))
@@ -126,12 +126,7 @@ proof fn fewer_ties_are_cheaper(fewer: [Int], reps: [Int], stages: [Stage], coun
   if count > 0 { fewer_ties_are_cheaper(fewer, reps, stages, count - 1) }
 }
 
-proof fn rival_is_no_better(
-  rival: Map<Workout, Count>,
-  reps: [Int],
-  stages: [Stage],
-  slots: [Slot],
-) {
+proof fn rival_is_no_better(rival: Spread, reps: [Int], stages: [Stage], slots: [Slot]) {
   require is_best(reps, stages, slots), is_no_worse(rival, reps, slots)
   claim has_all_ties(rival, reps, slots)
 
@@ -153,7 +148,7 @@ proof fn ties_are_needed(reps: [Int], stages: [Stage], slots: [Slot]) {
   require is_best(reps, stages, slots)
   claim has_no_needless_tie(reps, slots)
 
-  prove every rival: Map<Workout, Count> {
+  prove every rival: Spread {
     if is_no_worse(rival, reps, slots) { has_all_ties(rival, reps, slots) }
   } by {
     rival_is_no_better(rival, reps, stages, slots)

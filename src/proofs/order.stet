@@ -118,9 +118,9 @@ proof fn settles_in_order(reps: Spread, list: [Int], ranked: [Slot], slots: [Slo
   require are_ranked(ranked), have_same_slots(ranked, slots)
   require rises_within_limits(list, ranked), moves_only_if_pushed(list, ranked)
   require every at, slot in ranked { slot.reps_in(reps) == list[at] }
-  claim is_settled(reps, slots)
+  claim slots_have_right_reps(reps, slots)
 
-  prove orders(reps, ranked) and moves_only_for_order(reps, ranked)
+  prove slots_are_in_order(reps, ranked) and slots_change_only_for_order(reps, ranked)
 }
 
 proof fn no_room_for_order(ranked: [Slot], slots: [Slot]) {
@@ -128,7 +128,7 @@ proof fn no_room_for_order(ranked: [Slot], slots: [Slot]) {
   claim has_no_order(slots)
 
   prove every rival: Spread {
-    if orders(rival, slots) { has_room(ranked, ranked.size) }
+    if slots_are_in_order(rival, slots) { has_room(ranked, ranked.size) }
   } by {
     none_has_fewer(ranked.map(slot => slot.reps_in(rival)), ranked, ranked.size)
   }

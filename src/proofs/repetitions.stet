@@ -1,4 +1,5 @@
-// Carries what's proved of the search's list of repetitions over to the weeks of one load.
+// Carries what's proved of the search's list of repetitions over to the weeks of one load. Each
+// `slots_` rule here is the `steps_` rule of the same name in repetitions.stet.
 part of repetitions
 
 spec fn are_sorted(slots: [Slot]) -> Bool {
@@ -30,10 +31,9 @@ spec fn stand_for(slots: [Slot], steps: [Step]) -> Bool {
     }
 }
 
-spec fn Slot.reps_in(self, reps: Map<Workout, Count>) -> Int { reps.get(@workout) else 0 }
+spec fn Slot.reps_in(self, reps: Spread) -> Int { reps.get(@workout) else 0 }
 
-// This is `is_allowed`, for slots.
-spec fn suits(reps: Map<Workout, Count>, slots: [Slot]) -> Bool {
+spec fn slots_allow(reps: Spread, slots: [Slot]) -> Bool {
   every a in slots {
     a.min_reps <= a.reps_in(reps) <= a.max_reps and every b in slots {
       keeps_order(a.workout, a.reps_in(reps), b.workout, b.reps_in(reps))
@@ -41,12 +41,7 @@ spec fn suits(reps: Map<Workout, Count>, slots: [Slot]) -> Bool {
   }
 }
 
-// This is `ties_within`, for slots.
-spec fn slots_tie_within(
-  reps: Map<Workout, Count>,
-  others: Map<Workout, Count>,
-  slots: [Slot],
-) -> Bool {
+spec fn slots_tie_within(reps: Spread, others: Spread, slots: [Slot]) -> Bool {
   every a in slots {
     every b in slots {
       if a.workout.sets == b.workout.sets and a.reps_in(reps) == b.reps_in(reps) {
@@ -56,24 +51,22 @@ spec fn slots_tie_within(
   }
 }
 
-// This is `tells_apart`, for slots.
-spec fn keeps_apart(reps: Map<Workout, Count>, slots: [Slot]) -> Bool {
+spec fn slots_are_told_apart(reps: Spread, slots: [Slot]) -> Bool {
   opaque
-  suits(reps, slots)
+  slots_allow(reps, slots)
     and (every slot in slots {
       any other in slots {
         other.workout.sets == slot.workout.sets and other.reps_in(reps) == slot.workout.reps
       }
     })
-    and every rival: Map<Workout, Count> {
-      if suits(rival, slots) and slots_tie_within(rival, reps, slots) {
+    and every rival: Spread {
+      if slots_allow(rival, slots) and slots_tie_within(rival, reps, slots) {
         slots_tie_within(reps, rival, slots)
       }
     }
 }
 
-// This is `puts_in_order`, for slots.
-spec fn orders(reps: Spread, slots: [Slot]) -> Bool {
+spec fn slots_are_in_order(reps: Spread, slots: [Slot]) -> Bool {
   every a in slots {
     a.min_reps <= a.reps_in(reps) <= a.max_reps and every b in slots {
       if ranks_below(a.workout, b.workout) { a.reps_in(reps) < b.reps_in(reps) }
@@ -81,8 +74,7 @@ spec fn orders(reps: Spread, slots: [Slot]) -> Bool {
   }
 }
 
-// This is `changes_only_for_order`, for slots.
-spec fn moves_only_for_order(reps: Spread, slots: [Slot]) -> Bool {
+spec fn slots_change_only_for_order(reps: Spread, slots: [Slot]) -> Bool {
   every a in slots {
     a.reps_in(reps) == a.workout.reps
       or any b in slots { clashes(a.workout, b.workout, b.reps_in(reps)) }
@@ -90,14 +82,13 @@ spec fn moves_only_for_order(reps: Spread, slots: [Slot]) -> Bool {
 }
 
 spec fn has_no_order(slots: [Slot]) -> Bool {
-  every rival: Spread { not orders(rival, slots) }
+  every rival: Spread { not slots_are_in_order(rival, slots) }
 }
 
-// This is `is_right_for`, for slots.
-spec fn is_settled(reps: Spread, slots: [Slot]) -> Bool {
+spec fn slots_have_right_reps(reps: Spread, slots: [Slot]) -> Bool {
   opaque
-  (orders(reps, slots) and moves_only_for_order(reps, slots))
-    or (keeps_apart(reps, slots) and has_no_order(slots))
+  (slots_are_in_order(reps, slots) and slots_change_only_for_order(reps, slots))
+    or (slots_are_told_apart(reps, slots) and has_no_order(slots))
 }
 
 // If every tie between neighbors is one in `others` too, so is every tie.
@@ -116,16 +107,16 @@ proof fn ties_spread(list: [Int], others: [Int], slots: [Slot]) {
   rises(list, slots)
 }
 
-proof fn settles_apart(reps: Map<Workout, Count>, list: [Int], slots: [Slot]) {
+proof fn settles_apart(reps: Spread, list: [Int], slots: [Slot]) {
   require are_sorted(slots), have_same_sets(slots), fits(list, slots)
   require every at, slot in slots { slot.reps_in(reps) == list[at] }
   require every slot in slots { list.has(slot.workout.reps) }
   require has_no_needless_tie(list, slots), has_no_order(slots)
-  claim is_settled(reps, slots)
+  claim slots_have_right_reps(reps, slots)
 
   rises(list, slots)
-  prove every rival: Map<Workout, Count> {
-    if suits(rival, slots) and slots_tie_within(rival, reps, slots) {
+  prove every rival: Spread {
+    if slots_allow(rival, slots) and slots_tie_within(rival, reps, slots) {
       slots_tie_within(reps, rival, slots)
     }
   } by {
@@ -136,42 +127,37 @@ proof fn settles_apart(reps: Map<Workout, Count>, list: [Int], slots: [Slot]) {
     ties_spread(list, slots.map(slot => slot.reps_in(rival)), slots)
   }
 
-  prove keeps_apart(reps, slots)
+  prove slots_are_told_apart(reps, slots)
 }
 
-proof fn stays_settled(before: Map<Workout, Count>, after: Map<Workout, Count>, slots: [Slot]) {
-  require is_settled(before, slots)
+proof fn slots_stay_right(before: Spread, after: Spread, slots: [Slot]) {
+  require slots_have_right_reps(before, slots)
   require every slot in slots { slot.reps_in(after) == slot.reps_in(before) }
-  claim is_settled(after, slots)
+  claim slots_have_right_reps(after, slots)
 
-  prove if keeps_apart(before, slots) { keeps_apart(after, slots) }
+  prove if slots_are_told_apart(before, slots) { slots_are_told_apart(after, slots) }
 }
 
-proof fn allowed_alike(reps: Map<Workout, Count>, slots: [Slot], steps: [Step]) {
+proof fn allowed_alike(reps: Spread, slots: [Slot], steps: [Step]) {
   require stand_for(slots, steps)
-  claim if suits(reps, slots) { is_allowed(reps, steps) }
-  claim if is_allowed(reps, steps) { suits(reps, slots) }
+  claim if slots_allow(reps, slots) { steps_allow(reps, steps) }
+  claim if steps_allow(reps, steps) { slots_allow(reps, slots) }
 }
 
-proof fn tie_alike(
-  reps: Map<Workout, Count>,
-  others: Map<Workout, Count>,
-  slots: [Slot],
-  steps: [Step],
-) {
+proof fn tie_alike(reps: Spread, others: Spread, slots: [Slot], steps: [Step]) {
   require stand_for(slots, steps)
-  claim if slots_tie_within(reps, others, slots) { ties_within(reps, others, steps) }
-  claim if ties_within(reps, others, steps) { slots_tie_within(reps, others, slots) }
+  claim if slots_tie_within(reps, others, slots) { steps_tie_within(reps, others, steps) }
+  claim if steps_tie_within(reps, others, steps) { slots_tie_within(reps, others, slots) }
 }
 
-proof fn steps_are_told_apart(reps: Map<Workout, Count>, slots: [Slot], steps: [Step]) {
-  require keeps_apart(reps, slots), stand_for(slots, steps)
-  claim tells_apart(reps, steps)
+proof fn apart_alike(reps: Spread, slots: [Slot], steps: [Step]) {
+  require slots_are_told_apart(reps, slots), stand_for(slots, steps)
+  claim steps_are_told_apart(reps, steps)
 
   allowed_alike(reps, slots, steps)
-  prove every rival: Map<Workout, Count> {
-    if is_allowed(rival, steps) and ties_within(rival, reps, steps) {
-      ties_within(reps, rival, steps)
+  prove every rival: Spread {
+    if steps_allow(rival, steps) and steps_tie_within(rival, reps, steps) {
+      steps_tie_within(reps, rival, steps)
     }
   } by {
     allowed_alike(rival, slots, steps)
@@ -182,25 +168,25 @@ proof fn steps_are_told_apart(reps: Map<Workout, Count>, slots: [Slot], steps: [
 
 proof fn order_alike(reps: Spread, slots: [Slot], steps: [Step]) {
   require stand_for(slots, steps)
-  claim if orders(reps, slots) { puts_in_order(reps, steps) }
-  claim if puts_in_order(reps, steps) { orders(reps, slots) }
-  claim if moves_only_for_order(reps, slots) { changes_only_for_order(reps, steps) }
+  claim if slots_are_in_order(reps, slots) { steps_are_in_order(reps, steps) }
+  claim if steps_are_in_order(reps, steps) { slots_are_in_order(reps, slots) }
+  claim if slots_change_only_for_order(reps, slots) { steps_change_only_for_order(reps, steps) }
 }
 
 proof fn steps_are_right(reps: Spread, slots: [Slot], steps: [Step]) {
-  require is_settled(reps, slots), stand_for(slots, steps)
-  claim is_right_for(reps, steps)
+  require slots_have_right_reps(reps, slots), stand_for(slots, steps)
+  claim steps_have_right_reps(reps, steps)
 
   if has_no_order(slots) {
-    steps_are_told_apart(reps, slots, steps)
-    prove every rival: Spread { not puts_in_order(rival, steps) }
+    apart_alike(reps, slots, steps)
+    prove every rival: Spread { not steps_are_in_order(rival, steps) }
   } else {
     order_alike(reps, slots, steps)
   }
 }
 
 // Workouts with different sets have nothing to do with each other.
-proof fn all_sets_settled(
+proof fn all_sets_are_right(
   reps: Spread,
   groups: Map<Count, List<Slot>>,
   slots: [Slot],
@@ -212,13 +198,13 @@ proof fn all_sets_settled(
   }
 
   require every sets, group in groups {
-    is_settled(reps, group)
+    slots_have_right_reps(reps, group)
       and every slot in group { slot.workout.sets == sets and slots.has(slot) }
   }
 
   claim is_spread(reps, steps)
 
-  prove every sets, group in groups { is_right_for(reps, with_sets(steps, sets)) } by {
+  prove every sets, group in groups { steps_have_right_reps(reps, with_sets(steps, sets)) } by {
     steps_are_right(reps, group, with_sets(steps, sets))
   }
 }

@@ -34,7 +34,7 @@ spec fn have_same_loads(weeks: [Week], others: [Week]) -> Bool {
 }
 
 proof fn keeps_limits(spread: Spread, steps: [Step]) {
-  require repetitions.is_right_for(spread, steps)
+  require repetitions.steps_have_right_reps(spread, steps)
   claim every step in steps { step.min_reps <= reps_for(step, spread) <= step.max_reps }
 }
 
@@ -80,34 +80,34 @@ spec fn are_peers(peers: [Week], steps: [Step], spread: Spread) -> Bool {
 }
 
 proof fn peers_are_told_apart(peers: [Week], steps: [Step], spread: Spread) {
-  require are_peers(peers, steps, spread), repetitions.tells_apart(spread, steps)
+  require are_peers(peers, steps, spread), repetitions.steps_are_told_apart(spread, steps)
   claim keeps_order_of_reps(peers)
-  claim changes_reps_only_to_differ(peers)
+  claim weeks_change_only_to_differ(peers)
   claim uses_reps_to_the_full(peers)
 
   prove every reps: Spread {
     if is_alternative(reps, peers) {
-      repetitions.is_allowed(reps, steps) and repetitions.ties_within(reps, spread, steps)
+      repetitions.steps_allow(reps, steps) and repetitions.steps_tie_within(reps, spread, steps)
     }
   }
 }
 
 proof fn peers_are_in_order(peers: [Week], steps: [Step], spread: Spread) {
-  require are_peers(peers, steps, spread), repetitions.puts_in_order(spread, steps)
-  require repetitions.changes_only_for_order(spread, steps)
-  claim can_be_in_order(peers) and are_in_order(peers) and changes_reps_only_for_order(peers)
+  require are_peers(peers, steps, spread), repetitions.steps_are_in_order(spread, steps)
+  require repetitions.steps_change_only_for_order(spread, steps)
+  claim can_be_in_order(peers) and weeks_are_in_order(peers) and weeks_change_only_for_order(peers)
 }
 
 proof fn peers_are_right(peers: [Week], steps: [Step], spread: Spread) {
-  require are_peers(peers, steps, spread), repetitions.is_right_for(spread, steps)
-  claim have_right_reps(peers)
+  require are_peers(peers, steps, spread), repetitions.steps_have_right_reps(spread, steps)
+  claim weeks_have_right_reps(peers)
 
-  if repetitions.puts_in_order(spread, steps) {
+  if repetitions.steps_are_in_order(spread, steps) {
     peers_are_in_order(peers, steps, spread)
   } else {
     prove every reps: Spread {
-      if repetitions.puts_in_order(reps, peers.map(week => week.step)) {
-        repetitions.puts_in_order(reps, steps)
+      if repetitions.steps_are_in_order(reps, peers.map(week => week.step)) {
+        repetitions.steps_are_in_order(reps, steps)
       }
     }
 
@@ -118,7 +118,7 @@ proof fn peers_are_right(peers: [Week], steps: [Step], spread: Spread) {
 proof fn week_is_right(week: Week, weeks: [Week], spreads: Map<Weight, Spread>) {
   require are_spreads_of(spreads, weeks), every other in weeks { has_its_reps(other, spreads) }
   require weeks.has(week), week.work is not none
-  claim have_right_reps(peers_of(week, weeks))
+  claim weeks_have_right_reps(peers_of(week, weeks))
 
   if week.work is some(work) and spreads.get(work.loading.total) is some(spread) {
     steps = repetitions.with_sets(steps_at(weeks, work.loading.total), week.step.sets)
@@ -131,7 +131,7 @@ proof fn rules_hold(weeks: [Week], spreads: Map<Weight, Spread>) {
   claim keeps_rules_of_reps(weeks)
 
   prove every week in weeks {
-    if week.work is not none { have_right_reps(peers_of(week, weeks)) }
+    if week.work is not none { weeks_have_right_reps(peers_of(week, weeks)) }
   } by {
     week_is_right(week, weeks, spreads)
   }

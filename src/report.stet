@@ -5,11 +5,10 @@ import ./cards { Card, Section }
 import ./changes { Change }
 import ./gyms { Gym, Kind }
 import ./loading { Loading, Plates }
+import ./notes { Note }
 import ./plan { Count, Step }
-import ./repetitions { workout_of }
-import ./rounding
 import ./sessions { Row, Session }
-import ./weeks { Week, Work }
+import ./weeks { Week }
 import ./weights { Precise, Weight, show, show_precise }
 
 fn line(text: Str) -> Text { "{printf.replace_control_chars(text)}\n" }
@@ -55,16 +54,8 @@ fn deviation_text(load: Weight, target: Precise) -> Text {
   "{sign}{show_precise(difference.abs())} ({sign}{tenths / 10}.{tenths % 10}%)"
 }
 
-// The last three name another week that was meant to differ from this one.
-type Note =
-  | reps_changed(Int)
-  | far
-  | identical_to(week: Int)
-  | easier_than(week: Int)
-  | same_load_as(week: Int)
-
-fn Note.text(self) -> Text {
-  match self {
+fn note_text(note: Note) -> Text {
+  match note {
     :reps_changed(change) =>
       (if change > 0 { "+" } else { "-" }) + change.abs().with_noun("rep", "reps")
     :far => "far from target"
@@ -74,70 +65,10 @@ fn Note.text(self) -> Text {
   }
 }
 
-// Compares a week with the others of its load. Each note names the first week that it's true of.
-fn sameness_notes(step: Step, work: Work, weeks: [Week]) -> List<Note> {
-  load = work.loading.total
-  twin = weeks.first_where(other => {
-    other.reps_at(load, step.sets) == work.reps and workout_of(other.step) != workout_of(step)
-  })
-
-  harder = weeks.first_where(other => {
-    other.step.percent < step.percent
-      and other.reps_at(load, step.sets) is some(reps)
-      and reps > work.reps
-  })
-
-  lighter = weeks.first_where(other => {
-    other.step.percent < step.percent and other.work?.loading.total == load
-  })
-
-  var found = List<Note>()
-  if twin is some(other) { found.push(:identical_to(other.step.week)) }
-  if harder is some(other) { found.push(:easier_than(other.step.week)) }
-  if found.is_empty() and lighter is some(other) { found.push(:same_load_as(other.step.week)) }
-  found
-}
-
-fn notes(step: Step, work: Work, best: Weight, weeks: [Week]) -> List<Note> {
-  // A week is marked if it's identical to one that was meant to differ, and the mark is true.
-  claim if any other in weeks { other.is_twin_of(step, work.loading.total, work.reps) } {
-    any note in result { note is :identical_to(_) }
-  }
-
-  claim every note in result {
-    if note is :identical_to(number) {
-      any other in weeks {
-        other.step.week == number and other.is_twin_of(step, work.loading.total, work.reps)
-      }
-    }
-  }
-
-  // The same goes for a week that has fewer repetitions than one that was meant to be lighter.
-  claim if any other in weeks { other.outdoes(step, work.loading.total, work.reps) } {
-    any note in result { note is :easier_than(_) }
-  }
-
-  claim every note in result {
-    if note is :easier_than(number) {
-      any other in weeks {
-        other.step.week == number and other.outdoes(step, work.loading.total, work.reps)
-      }
-    }
-  }
-
-  var found = List<Note>()
-  if work.reps != step.reps { found.push(:reps_changed(work.reps - step.reps)) }
-  found.append(sameness_notes(step, work, weeks))
-  if rounding.is_far(work.loading.total, step.target(best)) { found.push(:far) }
-  found
-}
+fn notes_text(all: [Note]) -> Text { all.map(note => note_text(note)).join("; ") }
 
 fn reps_text(step: Step, reps: Count) -> Text {
   "{step.sets}x{reps}{if step.or_more { "+" } else { "" }}"
-}
-
-fn notes_text(step: Step, work: Work, best: Weight, weeks: [Week]) -> Text {
-  notes(step, work, best, weeks).map(note => note.text()).join("; ")
 }
 
 const too_heavy = "the empty bar is too heavy"
@@ -173,7 +104,7 @@ fn week_row(week: Week, kind: Kind, best: Weight, weeks: [Week]) -> List<Text> {
     bar_text(work.loading.bar_weight, kind),
     each_end_text(work.loading),
     deviation_text(work.loading.total, target),
-    notes_text(step, work, best, weeks),
+    notes_text(notes.for_week(step, work, best, weeks)),
   ]
 }
 
@@ -235,7 +166,7 @@ fn row_lines(row: Row, section: Section) -> List<List<Text>> {
   work = lifting.work
   change = lifting.changes[lifting.warmups.size]
   cells = lifted_cells(name, reps_text(step, work.reps), section.kind, work.loading, change)
-  lines + [cells + [notes_text(step, work, best, weeks)]]
+  lines + [cells + [notes_text(notes.for_week(step, work, best, weeks))]]
 }
 
 fn session_text(session: Session, shown: Card) -> Text {

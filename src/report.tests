@@ -1,6 +1,7 @@
 import random
 import ./drawn
 import ./read_back { Source }
+import ./rounding
 
 fn table_for(source: Source) -> Text {
   loadings = loading.buildable(source.bars, source.stock)
@@ -30,9 +31,4 @@ test deviation_text {
   20, 24.375      => "-4.375 (-17.9%)"
   25.83, 25.8329  => "-0.0029 (-0.0%)"
   25.832, 25.8329 => "-0.0009 (-0.0%)"
-}
-
-test "a load is far from its target only beyond 5%" {
-  expect not rounding.is_far(95, 100) and rounding.is_far(94.999, 100)
-  expect not rounding.is_far(105, 100) and rounding.is_far(105.001, 100)
 }

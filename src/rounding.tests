@@ -95,6 +95,11 @@ test "a client who has outgrown the gym progresses by repetitions" {
   expect rounded(planned([80, 85, 90, 95], 0, 7), [20, 60]) == "60x5 60x5 60x6 60x7"
 }
 
+test "a load is far from its target only beyond 5%" {
+  expect not is_far(95, 100) and is_far(94.999, 100)
+  expect not is_far(105, 100) and is_far(105.001, 100)
+}
+
 // The rest is a slow model, which tries every card. It counts weights in ten-millionths and
 // percentages in hundredths, so that all are whole numbers.
 

@@ -1,5 +1,5 @@
 // Says which plates to move between one load and the next. Only the outermost can come off.
-import ./loading { Loading, Plates }
+import ./loading { Plates }
 import ./weights { Weight }
 
 // What to do at each end. Both lists are in the order that the plates are handled.
@@ -30,13 +30,6 @@ pub spec fn leads_to(before: [Plates], change: Change, after: [Plates]) -> Bool 
   off = singles(change.off.reversed())
   left = on_bar.size - off.size
   left >= 0 and on_bar[left..] == off and on_bar[..left] + singles(change.on) == singles(after)
-}
-
-// Each change leads from the loading before it, or from `start`, to its own.
-pub spec fn lead_along(start: [Plates], changes: [Change], loadings: [Loading]) -> Bool {
-  changes.size == loadings.size and every at, change in changes {
-    leads_to(if at == 0 { start } else { loadings[at - 1].each_end }, change, loadings[at].each_end)
-  }
 }
 
 // Leaves out `count` of the innermost plates, which are all of one weight.
@@ -70,7 +63,7 @@ pub fn between(before: [Plates], after: [Plates]) -> Change {
   Change { off: without_innermost(off, staying).reversed(), on: without_innermost(on, staying) }
 }
 
-fn from_start(start: Start, after: [Plates]) -> Change {
+pub fn from_start(start: Start, after: [Plates]) -> Change {
   claim every before: List<Plates> {
     if start.could_be(before) { leads_to(before, result, after) }
   }
@@ -79,16 +72,4 @@ fn from_start(start: Start, after: [Plates]) -> Change {
     :known(before) => between(before, after)
     :unknown => Change { strips_bar: true, off: [], on: after }
   }
-}
-
-// Returns the change that leads to each of `loadings` in turn.
-pub fn along(start: Start, loadings: [Loading]) -> List<Change> {
-  claim every before: List<Plates> {
-    if start.could_be(before) { lead_along(before, result, loadings) }
-  }
-
-  List.filled_by(loadings.size, at => {
-    after = loadings[at].each_end
-    if at == 0 { from_start(start, after) } else { between(loadings[at - 1].each_end, after) }
-  })
 }

@@ -7,7 +7,7 @@ import ./gyms { Gym, Kind }
 import ./loading { Loading, Plates }
 import ./notes { Note }
 import ./plan { Count, Step }
-import ./sessions { Row, Session }
+import ./sessions { Row, Session, WarmupSet }
 import ./weeks { Week }
 import ./weights { Precise, Weight, show, show_precise }
 
@@ -148,6 +148,11 @@ fn lifted_cells(name: Str, reps: Str, kind: Kind, built: Loading, change: Change
   [name, show(built.total), reps, bar, each_end_text(built), change_text(change)]
 }
 
+fn warmup_cells(set: WarmupSet, section: Section) -> List<Text> {
+  reps = "1x{set.loaded.warmup.reps}"
+  lifted_cells("{section.lift} warm-up", reps, section.kind, set.loaded.loading, set.change)
+}
+
 // Returns the cells of each warm-up's line, and then those of the row's own.
 fn row_lines(row: Row, section: Section) -> List<List<Text>> {
   step = row.entry.step
@@ -155,18 +160,11 @@ fn row_lines(row: Row, section: Section) -> List<List<Text>> {
   lifting = row.lifting
     else return [[name, "none", reps_text(step, step.reps), "", "", "", reason_text(section)]]
 
-  var lines = List<List<Text>>()
-  for at, loaded in lifting.warmups {
-    reps = "1x{loaded.warmup.reps}"
-    change = lifting.changes[at]
-    lines.push(lifted_cells("{section.lift} warm-up", reps, section.kind, loaded.loading, change))
-  }
-
   :rounded(best, weeks) = section.outcome else panic("only a section that was rounded has loads")
   work = lifting.work
-  change = lifting.changes[lifting.warmups.size]
-  cells = lifted_cells(name, reps_text(step, work.reps), section.kind, work.loading, change)
-  lines + [cells + [notes_text(notes.for_week(step, work, best, weeks))]]
+  cells = lifted_cells(name, reps_text(step, work.reps), section.kind, work.loading, lifting.change)
+  lifting.warmups.map(set => warmup_cells(set, section))
+    + [cells + [notes_text(notes.for_week(step, work, best, weeks))]]
 }
 
 fn session_text(session: Session, shown: Card) -> Text {

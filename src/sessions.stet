@@ -1,15 +1,18 @@
 // Arranges a client's card as it's lifted: a session for each day of each week.
 import ./cards { Card, Outcome }
-import ./changes { Change, Start }
-import ./loading { Plates }
+import ./changes { Change, Start, leads_to }
+import ./loading { Loading, Plates }
 import ./plan { Count, Entry, Progression, Step, Warmup }
 import ./racks { Rack }
 import ./warmups { Loaded }
 import ./weeks { Work }
 import ./weights { Weight }
 
-// `changes` has the change of plates before each warm-up, and then the one before the work.
-pub data Lifting { warmups: List<Loaded>, work: Work, changes: List<Change> }
+// A warm-up, and the change of plates that comes before it.
+pub data WarmupSet { loaded: Loaded, change: Change }
+
+// `change` comes after the warm-ups, and before the work.
+pub data Lifting { warmups: List<WarmupSet>, change: Change, work: Work }
 
 // `lifting` is none if the card has no load for this row of the plan.
 pub data Row { entry: Entry, lifting: Lifting? }
@@ -45,9 +48,30 @@ spec fn could_find(
   }
 }
 
+// What's on a bar that began with `start`, once these warm-ups are `done`.
+spec fn plates_after(start: [Plates], done: [WarmupSet]) -> [Plates] {
+  last = done.last() else return start
+  last.loaded.loading.each_end
+}
+
+spec fn warmup_changes_work_from(start: [Plates], sets: [WarmupSet]) -> Bool {
+  every at, set in sets {
+    leads_to(plates_after(start, sets[..at]), set.change, set.loaded.loading.each_end)
+  }
+}
+
+// Each change leads from the load before it, or from `start`, to its own.
 spec fn changes_work_from(start: [Plates], lifting: Lifting) -> Bool {
-  loadings = lifting.warmups.map(loaded => loaded.loading) + [lifting.work.loading]
-  changes.lead_along(start, lifting.changes, loadings)
+  warmup_changes_work_from(start, lifting.warmups)
+    and leads_to(
+      plates_after(start, lifting.warmups),
+      lifting.change,
+      lifting.work.loading.each_end,
+    )
+}
+
+spec fn has_right_warmups(lifting: Lifting, planned: [Warmup], stock: [Plates]) -> Bool {
+  warmups.are_right(lifting.warmups.map(set => set.loaded), planned, lifting.work.loading, stock)
 }
 
 // The row is as the card has it, with its warm-ups, and its changes work on whatever `earlier` rows
@@ -64,7 +88,7 @@ spec fn is_right_after(
   lifting = row.lifting else return is_on_card(row.entry.step, none, section.outcome)
   progression = progressions.get(row.entry.progression) else return false
   is_on_card(row.entry.step, lifting.work, section.outcome)
-    and warmups.are_right(lifting.warmups, row.entry.warmups, lifting.work.loading, stock)
+    and has_right_warmups(lifting, row.entry.warmups, stock)
     and every start: List<Plates> {
       if could_find(start, earlier, progression, lifting.work.loading.bar_weight, progressions) {
         changes_work_from(start, lifting)
@@ -127,16 +151,38 @@ fn start_after(earlier: [Row], entry: Entry, bar: Weight, progressions: [Progres
   if had_plates { :unknown } else { :known([]) }
 }
 
+// The change that loads `next`, for a row that began at `start` and has `done` these warm-ups.
+fn change_to(next: Loading, start: Start, done: [WarmupSet]) -> Change {
+  claim every plates: List<Plates> {
+    if start.could_be(plates) { leads_to(plates_after(plates, done), result, next.each_end) }
+  }
+
+  previous = done.last() else return changes.from_start(start, next.each_end)
+  changes.between(previous.loaded.loading.each_end, next.each_end)
+}
+
 fn lift(work: Work, planned: [Warmup], start: Start, rack: Rack) -> Lifting {
   claim result.work == work
-  claim warmups.are_right(result.warmups, planned, work.loading, rack.gym.plates)
+  claim has_right_warmups(result, planned, rack.gym.plates)
   claim every plates: List<Plates> {
     if start.could_be(plates) { changes_work_from(plates, result) }
   }
 
   kept = warmups.load(planned, work.loading, rack)
-  loadings = kept.map(loaded => loaded.loading) + [work.loading]
-  Lifting { warmups: kept, work, changes: changes.along(start, loadings) }
+  spec all_kept = kept
+  var sets = List<WarmupSet>()
+  for at, loaded in take kept {
+    invariant sets.map(set => set.loaded) == all_kept[..at]
+    invariant every plates: List<Plates> {
+      if start.could_be(plates) { warmup_changes_work_from(plates, sets) }
+    }
+
+    change = change_to(loaded.loading, start, sets)
+    sets.push(WarmupSet { loaded, change })
+  }
+
+  change = change_to(work.loading, start, sets)
+  Lifting { warmups: sets, change, work }
 }
 
 // `entries` are those of one session.

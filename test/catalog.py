@@ -10,6 +10,7 @@ from decimal import Decimal
 CLIENTS, LIFTS, WEEKS, GYMS = 300, 6, 52, 20
 BARS = [15, 20]
 SIZES = [Decimal(size) for size in "25 20 15 10 5 2.5 1.25 0.5".split()]
+SHARES = [40, 60, 80]  # A warm-up's repetitions are its percentage, so that its line names it.
 
 rng = random.Random(1)
 stock = [{size: rng.randrange(8) for size in SIZES} for _ in range(GYMS)]
@@ -19,34 +20,73 @@ plan = [
     for _ in range(LIFTS)
 ]
 
-with open("gyms.csv", "w") as out:
-    print("gym,item,weight,count", file=out)
+
+def write(name, headings, rows):
+    with open(name, "w") as out:
+        print(headings, *rows, sep="\n", file=out)
+
+
+def write_gyms():
+    rows = []
     for gym, plates in enumerate(stock):
-        for bar in BARS:
-            print(f"G{gym},bar,{bar},1", file=out)
-        for size, count in plates.items():
-            print(f"G{gym},plate,{size},{count}", file=out)
+        rows += [f"G{gym},bar,{bar},1" for bar in BARS]
+        rows += [f"G{gym},plate,{size},{count}" for size, count in plates.items()]
+    write("gyms.csv", "gym,item,weight,count", rows)
 
-with open("clients.csv", "w") as out:
-    print("client,gym,lift,best", file=out)
-    for client in range(CLIENTS):
-        for lift, best in enumerate(bests[client]):
-            print(f"C{client},G{client % GYMS},L{lift},{best}", file=out)
 
-with open("plan.csv", "w") as out:
-    print("lift,week,percent,sets,reps,min_reps,max_reps,overshoot_percent", file=out)
+def write_clients():
+    rows = [
+        f"C{client},G{client % GYMS},L{lift},{best}"
+        for client in range(CLIENTS)
+        for lift, best in enumerate(bests[client])
+    ]
+    write("clients.csv", "client,gym,lift,best", rows)
+
+
+def write_plans():
+    """plan.csv has warm-ups and two lifts a day, and plain.csv is the same plan with neither."""
+    headings = "lift,week,percent,sets,reps,min_reps,max_reps,overshoot_percent"
+    warmups = " ".join(["1@bar"] + [f"{share}@{share}" for share in SHARES])
+    plain_rows, rows = [], []
     for lift, steps in enumerate(plan):
         for week, (percent, reps, overshoot) in enumerate(steps, 1):
-            print(f"L{lift},{week},{percent},3,{reps},{reps - 1},{reps + 2},{overshoot}", file=out)
+            row = f"L{lift},{week},{percent},3,{reps},{reps - 1},{reps + 2},{overshoot}"
+            plain_rows.append(row)
+            rows.append(f"{row},{lift // 2 + 1},{warmups}")
+    write("plain.csv", headings, plain_rows)
+    write("plan.csv", f"{headings},day,warmups", rows)
 
 
-def plates_on_one_end(text):
-    plates = Counter()
-    if text != "empty":
-        for part in text.split(" + "):
-            count, _, size = part.rpartition("x")
-            plates[Decimal(size)] += int(count or 1)
-    return plates
+def run(command, plan_file):
+    arguments = [os.environ["PROGRAM"], command, plan_file, "clients.csv", "gyms.csv"]
+    return subprocess.run(arguments, check=True, stdout=subprocess.PIPE, text=True).stdout
+
+
+def cells_of(line):
+    return re.split(r"  +", line.strip())
+
+
+def session_cells(headings, line):
+    """Change and Notes may be blank, so the last three cells are found by their headings."""
+    each_end, change, notes = (headings.index(name) for name in ["Each end", "Change", "Notes"])
+    rest = [line[each_end:change], line[change:notes], line[notes:]]
+    return cells_of(line[:each_end]) + [cell.strip() for cell in rest]
+
+
+def read_plates(text):
+    """Returns the single plates in a cell such as "2x25 + 10", in order."""
+    if text == "empty":
+        return []
+    parts = [part.rpartition("x") for part in text.split(" + ")]
+    return [Decimal(size) for count, _, size in parts for _ in range(int(count or 1))]
+
+
+def is_built_right(load, bar, one_end, plates):
+    return (
+        bar in BARS
+        and all(2 * count <= plates[size] for size, count in Counter(one_end).items())
+        and load == bar + 2 * sum(one_end)
+    )
 
 
 def buildable(plates):
@@ -82,12 +122,10 @@ def check_table(rows, steps, best, plates, totals):
     assert len(rows) == WEEKS
     loads, by_load = [], {}
     for week, (row, (percent, planned, overshoot)) in enumerate(zip(rows, steps), 1):
-        number, _, _, load, reps, bar, each_end = re.split(r"  +", row.strip())[:7]
-        load, one_end = Decimal(load), plates_on_one_end(each_end)
+        number, _, _, load, reps, bar, each_end = cells_of(row)[:7]
+        load = Decimal(load)
         assert int(number) == week, row
-        assert int(bar) in BARS, row
-        assert all(2 * count <= plates[size] for size, count in one_end.items()), row
-        assert load == int(bar) + 2 * sum(size * count for size, count in one_end.items()), row
+        assert is_built_right(load, int(bar), read_plates(each_end), plates), row
         assert load <= best * percent / 100 * (100 + overshoot) / 100, row
         reps = int(reps.removeprefix("3x"))
         assert planned - 1 <= reps <= planned + 2, row
@@ -103,36 +141,11 @@ def check_table(rows, steps, best, plates, totals):
         assert load == next_load if percent == next_percent else load <= next_load, rows
 
 
-command = [os.environ["PROGRAM"], "cards", "plan.csv", "clients.csv", "gyms.csv"]
-printed = subprocess.run(command, check=True, stdout=subprocess.PIPE, text=True).stdout
-tables = re.findall(r"^Week .*\n((?:.+\n)+)", printed, re.MULTILINE)
-assert len(tables) == CLIENTS * LIFTS
-totals = [buildable(plates) for plates in stock]
-for at, table in enumerate(tables):
-    client, lift = divmod(at, LIFTS)
-    gym = client % GYMS
-    check_table(table.splitlines(), plan[lift], bests[client][lift], stock[gym], totals[gym])
-
-# The same plan gains days and warm-ups, and is printed as sessions.
-SHARES = [40, 60, 80]  # A warm-up's repetitions are its percentage, so that its line names it.
-with open("plan.csv") as source:
-    headings, *plan_rows = source.read().splitlines()
-with open("plan.csv", "w") as out:
-    print(f"{headings},day,warmups", file=out)
-    for at, row in enumerate(plan_rows):
-        print(f"{row},{at // WEEKS // 2 + 1},1@bar", *(f"{share}@{share}" for share in SHARES), file=out)
-
-
-def singles(text):
-    parts = [part.rpartition("x") for part in text.split(" + ") if text != "empty"]
-    return [Decimal(size) for count, _, size in parts for _ in range(int(count or 1))]
-
-
 def follow(change, on_bar):
     if change.startswith("off all"):
         on_bar.clear()
     for verb, plates in re.findall(r"(off|on) ([^;]+)", change.removeprefix("off all")):
-        for plate in singles(plates):
+        for plate in read_plates(plates):
             if verb == "on":
                 on_bar.append(plate)
             else:
@@ -146,37 +159,59 @@ def check_row(lines, on_card, plates, on_bar):
     last_load = 0
     for name, load, reps, bar, each_end, change, _ in lines:
         follow(change, on_bar)
-        assert on_bar == singles(each_end) == sorted(on_bar, reverse=True), lines
-        assert all(2 * count <= plates[size] for size, count in Counter(on_bar).items()), lines
-        assert bar == own_bar and last_load < Decimal(load) == int(bar) + 2 * sum(on_bar), lines
+        assert on_bar == read_plates(each_end) == sorted(on_bar, reverse=True), lines
+        assert is_built_right(Decimal(load), int(bar), on_bar, plates), lines
+        assert bar == own_bar and last_load < Decimal(load), lines
         last_load = Decimal(load)
         if name.endswith("warm-up"):
             share = int(reps.removeprefix("1x"))
             assert not on_bar if share == 1 else last_load * 100 <= Decimal(own_load) * share, lines
 
 
-def session_cells(headings, line):
-    each_end, change, notes = (headings.index(name) for name in ["Each end", "Change", "Notes"])
-    rest = [line[each_end:change], line[change:notes], line[notes:]]
-    return re.split(r"  +", line[:each_end].strip()) + [cell.strip() for cell in rest]
+def check_cards(printed):
+    """Returns each client's card, which has the rows of a table for each lift."""
+    tables = [table.splitlines() for table in re.findall(r"^Week .*\n((?:.+\n)+)", printed, re.MULTILINE)]
+    assert len(tables) == CLIENTS * LIFTS
+    cards = [tables[at : at + LIFTS] for at in range(0, len(tables), LIFTS)]
+    totals = [buildable(plates) for plates in stock]
+    for client, card in enumerate(cards):
+        gym = client % GYMS
+        for lift, rows in enumerate(card):
+            check_table(rows, plan[lift], bests[client][lift], stock[gym], totals[gym])
+    return cards
 
 
-assert subprocess.run(command, check=True, stdout=subprocess.PIPE, text=True).stdout == printed
-command[1] = "sessions"
-printed = subprocess.run(command, check=True, stdout=subprocess.PIPE, text=True).stdout
-sessions = iter(re.findall(r"^Week (\d+), day (\d+)\n(.+)\n((?:.+\n)+)", printed, re.MULTILINE))
-for client in range(CLIENTS):
-    cards = [table.splitlines() for table in tables[client * LIFTS : (client + 1) * LIFTS]]
-    for week in range(WEEKS):
-        for day in range(LIFTS // 2):
-            week_number, day_number, headings, body = next(sessions)
-            assert (int(week_number), int(day_number)) == (week + 1, day + 1)
-            lines = [session_cells(headings, line) for line in body.splitlines()]
-            on_bar = []  # The lifter uses one bar for the whole session.
-            for lift in [2 * day, 2 * day + 1]:
-                count = [cells[0] for cells in lines].index(f"L{lift}") + 1
-                on_card = (re.split(r"  +", cards[lift][week].strip()) + [""])[:9]
-                check_row(lines[:count], on_card, stock[client % GYMS], on_bar)
-                del lines[:count]
-            assert not lines, body
-assert next(sessions, None) is None
+def check_session(session, week, day, card, plates):
+    week_number, day_number, headings, body = session
+    assert (int(week_number), int(day_number)) == (week + 1, day + 1)
+    lines = [session_cells(headings, line) for line in body.splitlines()]
+    on_bar = []  # The lifter uses one bar for the whole session.
+    for lift in [2 * day, 2 * day + 1]:
+        count = [cells[0] for cells in lines].index(f"L{lift}") + 1
+        on_card = (cells_of(card[lift][week]) + [""])[:9]
+        check_row(lines[:count], on_card, plates, on_bar)
+        del lines[:count]
+    assert not lines, body
+
+
+def check_sessions(printed, cards):
+    sessions = iter(re.findall(r"^Week (\d+), day (\d+)\n(.+)\n((?:.+\n)+)", printed, re.MULTILINE))
+    for client, card in enumerate(cards):
+        for week in range(WEEKS):
+            for day in range(LIFTS // 2):
+                check_session(next(sessions), week, day, card, stock[client % GYMS])
+    assert next(sessions, None) is None
+
+
+def main():
+    write_gyms()
+    write_clients()
+    write_plans()
+
+    printed = run("cards", "plain.csv")
+    cards = check_cards(printed)
+    assert run("cards", "plan.csv") == printed
+    check_sessions(run("sessions", "plan.csv"), cards)
+
+
+main()

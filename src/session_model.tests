@@ -1,5 +1,5 @@
-// A slow model of a session, from the ticket's words. It starts from the cells of a printed card,
-// tries every combination of plates for a warm-up, and moves one plate at a time.
+// A slow model of a session, as README.md and NOTES.md describe one. It starts from the cells of a
+// printed card, tries every combination of plates for a warm-up, and moves one plate at a time.
 import unicode
 import ./loading { Plates }
 import ./plan { Warmup }
@@ -63,7 +63,7 @@ fn warmup_lines(row: CardRow, own: Line, stacks: [Stack]) -> List<Line> {
           .max_by(stack => (total(own.bar, stack), -stack.size, stack))
         else continue
 
-      // Rule 10 of NOTES.md comes before the ticket.
+      // Even a fixed weight has to be lighter than its row, and heavier than the earlier warm-ups.
       made = total(own.bar, heaviest)
       if made < load and kept.all(earlier => total(own.bar, earlier.stack) < made) {
         kept.push(Line { ..line, stack: heaviest })

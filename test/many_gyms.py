@@ -39,7 +39,9 @@ def run(command, *options):
     return [[cell.strip() for cell in line.split("  ") if cell] for line in lines]
 
 
-# The load and plates of the warm-up, and then of the work set, for each best.
+# The load and plates of the warm-up, and then of the work set, for each best. They're copied from
+# the output that the owner gave as right for these 20 gyms, which the program also printed when it
+# still worked out every load up to 10,000. So don't renew them from what it prints now.
 ANSWERS = {
     60: ("25", "2.5", "42", "10 + 2x0.5"),
     70: ("29.072", "4.536", "49", "10 + 2.5 + 1.25 + 0.5 + 0.25"),

@@ -2,7 +2,7 @@
 import ./loading { Loading, Plates, can_build, has_every_load }
 import ./names { lower_case, match_key }
 import ./sheet { Row }
-import ./weights { Amount, Weight, max_weight }
+import ./weights { Weight, max_weight }
 
 const barbell = "barbell"
 
@@ -69,14 +69,14 @@ pub fn Gym.spelling_of(self, kind: Kind) -> Kind {
   @bars.first_where(bar => bar.kind.matches(kind))?.kind else kind
 }
 
-// Returns all that this gym can load on one kind of bar, up to `ceiling`, lightest first.
-pub fn Gym.loadings(self, kind: Kind, ceiling: Amount = max_weight) -> List<Loading> {
+// Returns all that this gym can load on one kind of bar, lightest first.
+pub fn Gym.loadings(self, kind: Kind) -> List<Loading> {
   claim every built in result { can_build(built, @bar_weights(kind), @plates) }
-  claim has_every_load(result, @bar_weights(kind), @plates, ceiling)
+  claim has_every_load(result, @bar_weights(kind), @plates, max_weight)
   claim result.is_sorted_by(built => built.total)
   claim result.all_distinct(built => built.total)
 
-  loading.buildable(@bar_weights(kind), @plates, ceiling)
+  loading.buildable(@bar_weights(kind), @plates)
 }
 
 fn Gym.add(edit self, row: Row) {

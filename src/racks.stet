@@ -10,17 +10,28 @@ import ./names { match_key }
 import ./plan { Progression }
 import ./weights { Amount, Weight }
 
-// `loads` has what some bars can make, by their weights. A card chooses among all the bars of a
-// kind, and gets each load on the heaviest that can make it. A warm-up has to stay on its row's
-// bar, so sessions also need the loads of each bar by itself.
-pub type Rack {
-  pub readonly gym: Gym,
-  pub readonly ceiling: Amount,
-  loads: Map<List<Weight>, List<Loading>>,
+// The bars that a set may be lifted on. A card chooses among all those of a kind, and gets each
+// load on the heaviest that can make it. A warm-up has to stay on its row's own bar.
+type Bars = of_kind(Kind) | of_weight(Weight)
+
+fn Bars.weights_at(self, gym: Gym) -> List<Weight> {
+  match self {
+    :of_kind(kind) => gym.bar_weights(kind)
+    :of_weight(weight) => [weight]
+  }
 }
-  claim every bars, loadings in @loads { are_loads_of(loadings, bars, @gym.plates, @ceiling) }
-  claim every bars, _ in @loads { not bars.is_empty() }
-  claim every bar in @gym.bars { @loads.has(@gym.bar_weights(bar.kind)) }
+
+data Loads { bars: Bars, loadings: List<Loading> }
+
+pub type Rack { pub readonly gym: Gym, pub readonly ceiling: Amount, loads: List<Loads> }
+  claim every one in @loads {
+    are_loads_of(one.loadings, one.bars.weights_at(@gym), @gym.plates, @ceiling)
+  }
+
+  claim every one in @loads { one.bars is not :of_kind(kind) or @gym.has_bar(kind) }
+  claim every bar in @gym.bars {
+    any one in @loads { one.bars is :of_kind(kind) and kind.key == bar.kind.key }
+  }
 
 pub spec fn are_loads_of(
   loadings: [Loading],
@@ -33,20 +44,20 @@ pub spec fn are_loads_of(
     and every built in loadings { can_build(built, bars, stock) }
 }
 
+// Only sessions have warm-ups, so a rack for cards leaves out the loads of each bar by itself.
 pub type Purpose = cards | sessions
 
 pub fn Rack.new(take gym: Gym, ceiling: Amount, purpose: Purpose) -> Rack {
   claim result.gym == old gym and result.ceiling == ceiling
 
-  var wanted = gym.kinds().map(kind => gym.bar_weights(kind))
+  var wanted = gym.kinds().map(kind => Bars.of_kind(kind))
   if purpose is :sessions {
-    for bar in gym.bars { wanted.push([bar.weight]) }
+    wanted += Set.of(gym.bars.map(bar => bar.weight)).keys().map(weight => Bars.of_weight(weight))
   }
 
-  var loads = Map<List<Weight>, List<Loading>>()
-  for bars in wanted {
-    if not loads.has(bars) { loads[bars] = loading.buildable(bars, gym.plates, ceiling) }
-  }
+  loads = wanted.map(bars => {
+    Loads { bars, loadings: loading.buildable(bars.weights_at(gym), gym.plates, ceiling) }
+  })
 
   Rack { gym, ceiling, loads }
 }
@@ -58,13 +69,14 @@ pub fn Rack.loads_of_kind(self, kind: Kind) -> read List<Loading>? {
     are_loads_of(loadings, @gym.bar_weights(kind), @gym.plates, @ceiling)
   }
 
-  @loads.get(@gym.bar_weights(kind))
+  @loads.first_where(one => one.bars is :of_kind(own) and own.matches(kind))?.loadings
 }
 
 pub fn Rack.loads_of_bar(self, weight: Weight) -> [Loading] {
   claim are_loads_of(result, [weight], @gym.plates, @ceiling)
 
-  @loads.get([weight]) else panic("a rack for sessions has each of its gym's bars")
+  @loads.first_where(one => one.bars is :of_weight(own) and own == weight)?.loadings
+    else panic("a rack for sessions has each of its gym's bars")
 }
 
 // No week of the progression allows a load above `ceiling`.

@@ -12,7 +12,7 @@ test "a gym's loads stop at the heaviest that the plan allows one of its printed
   whole = plan.read("lift,week,percent,sets,reps,overshoot_percent\n" + plan_rows)
 
   found = for_clients(whole.progressions, listed[..3], inventory, :cards)
-  expect found.map(rack => rack.loads.values()[0].map(built => show(built.total)).join(" "))
+  expect found.map(rack => rack.loads[0].loadings.map(built => show(built.total)).join(" "))
     == ["20 40 60 80", "20 40 60", "20"]
 }
 
@@ -32,8 +32,10 @@ test "a card is the same as it would be with every load of the gym" (seed: u64) 
     == cards.card(progressions, listed[0], Rack(inventory[0], max_weight, :cards))
 }
 
-test "only sessions need each bar by itself, and the same bars are worked out once" {
+test "only sessions need each bar by itself, and bars of one weight are worked out once" {
   gym = gyms.read("item,kind,weight,count\nbar,,20,1\nbar,,15,1\nbar,trap,20,1")[0]
-  expect Rack(gym, 100, :cards).loads.keys() == [[20, 15], [20]]
-  expect Rack(gym, 100, :sessions).loads.keys() == [[20, 15], [20], [15]]
+  kinds: List<Bars> = [:of_kind(Kind("barbell")), :of_kind(Kind("trap"))]
+  expect Rack(gym, 100, :cards).loads.map(one => one.bars) == kinds
+  expect Rack(gym, 100, :sessions).loads.map(one => one.bars)
+    == kinds + [Bars.of_weight(20), :of_weight(15)]
 }

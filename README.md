@@ -1,9 +1,43 @@
 # Loadable
 
-Rounds a training plan's percentages to weights that a gym's plates can make, and keeps the
-progression from week to week. Build it with `stet build`, which writes tmp/main. Then:
+A coach writes a training plan in percentages of each client's best lift, but a gym's bars and plates
+can make only some weights. Loadable rounds the plan to weights that each client can really load, and
+keeps the progression from week to week. If two weeks land on one weight, it changes their
+repetitions, within the coach's limits, so that they still differ.
 
-    tmp/main loads example/gyms.csv    # every load that each gym can build
+## Print a client's card
+You need three CSV files, which any spreadsheet can save. These are the first lines of those in
+example/. The plan, example/plan.csv, has a row for each week of each lift:
+
+```csv
+lift,week,day,percent,sets,reps,min_reps,max_reps,overshoot_percent,warmups
+Squat,1,1,70,3,5,4,7,2.5,10@bar 5@60 3@80
+Squat,2,1,72.5,3,5,4,7,2.5,10@bar 5@60 3@80
+```
+
+Week 1 asks for 3 sets of 5 at 70%. The coach allows 4 to 7 repetitions, and a load up to 2.5% over
+the target. example/clients.csv says where each client trains, and gives their best for each lift:
+
+```csv
+client,gym,lift,best
+Ana,Garage,Squat,80
+Ana,Garage,Press,37.5
+```
+
+example/gyms.csv lists each gym's bars and plates:
+
+```csv
+gym,item,kind,weight,count
+Garage,bar,,20,1
+Garage,plate,,20,2
+Garage,plate,,10,2
+Garage,plate,,5,3
+Garage,plate,,2.5,2
+```
+
+In this folder, build the program, and then ask for Ana's card:
+
+    stet build
     tmp/main cards example/plan.csv example/clients.csv example/gyms.csv --client Ana
 
 ```text
@@ -25,9 +59,17 @@ Week  Plan  Target  Load  Reps  Bar  Each end  Off by           Notes
    3   75%  28.125    25   3x9   20  2.5       -3.125 (-11.1%)  +1 rep; same load as week 2; far from target
 ```
 
-Without `--client`, it prints every client's card. It exits with 1 if some week has no load (the
-card says why), with 2, before any card, if a file or the command line is wrong, and with 101 if the
-output can't be written.
+Ana's plates can't make 56 or 58, so her first two weeks of squats both get 55, and the second gains
+a repetition. "Far from target" marks a load that's more than 5% from what the plan asked for.
+
+Without `--client`, the program prints every client's card. It exits with 1 if some week has no load,
+and the card then says why: the empty bar is too heavy, the client has no best for the lift, or the
+gym has no such bar. It exits with 2, before any card, if a file or the command line is wrong, and
+with 101 if the output can't be written.
+
+To see every load that each gym can build, run:
+
+    tmp/main loads example/gyms.csv
 
 ## Sessions
 For the gym floor, `sessions` prints the same rows by week and day, with warm-ups and plate changes:
@@ -50,27 +92,28 @@ Press warm-up    20  1x10   20  empty
 Press            25   3x8   20  2.5       on 2.5
 ```
 
-Without `--week`, it prints every week. The exit codes are those of `cards`, counting only the rows
-that are printed, and a week that isn't in the plan exits with 2.
+A day's rows are in the plan's order. Without `--week`, it prints every week. The exit codes are those
+of `cards`, counting only the rows that are printed, and a week that isn't in the plan exits with 2.
 
-A warm-up is on its row's own bar. At a percentage, it needn't be exact. Of the loads that are at
-most 10 points under its percentage and heavier than the warm-up before, it takes the one with the
-fewest plates, and then the heaviest. If none is that near, it takes the heaviest that's further
-under, and if there's none of those either, it's left out. So is `bar`, if the row itself is the
-empty bar.
+A warm-up is on its row's own bar. At a percentage, it needn't be exact, but it's never over. Of the
+loads that are at most 10 points under its percentage and heavier than the warm-up before, it takes
+the one with the fewest plates, and then the heaviest. If none is that near, it takes the heaviest
+that's further under, and if there's none of those either, it's left out. So is `bar`, if the row
+itself is the empty bar.
 
 At a fixed weight, a warm-up gets exactly that load if the bar can make it, however many plates that
 takes, and otherwise the heaviest load under it. It's left out if the empty bar is over the weight.
 It's also left out if its load wouldn't be lighter than the row and heavier than the warm-up before,
 so a client who squats 90 that day skips `3@=100`, with no note.
 
-Change says what to do at each end, in order, with the heaviest plates inside. It goes on from the
-session's previous load if that has the same lift, kind of bar and bar weight, and otherwise starts
-from an empty bar. If any earlier line of the session had plates, it then begins with `off all`, as
-in `off all; on 10 + 5`, since the bar that you pick up may still be loaded.
+Change says what to do at each end, in order. It keeps the heaviest plates inside, and moves as few as
+it can. It goes on from the session's previous load if that has the same lift, kind of bar and bar
+weight, in any series. Otherwise it starts from an empty bar. If any earlier line of the session had
+plates, it then begins with `off all`, as in `off all; on 10 + 5`, since the bar that you pick up may
+still be loaded.
 
 ## The files
-They're CSV with a row of headings, as in example/. The columns in brackets are optional, and any
+Each file is CSV with a row of headings. The columns in brackets are optional, and any
 file may have a `notes` column. Use one unit, kilograms or pounds, for a gym and its clients.
 
 | File | A row is | Columns |
@@ -88,27 +131,23 @@ file may have a `notes` column. Use one unit, kilograms or pounds, for a gym and
 - `reps` may end in `+`, for "or more". It's rounded and compared as that number, and keeps its sign.
 - `day` is a whole number from 1, and 1 if it's blank. A series still has one row a week.
 - `warmups`, such as `10@bar 5@60 3@80`, are repetitions at rising percentages of the row's rounded
-  load, each above 0 and under 100. `bar` is the empty bar, and can only come first. Days and
-  warm-ups never change a card.
+  load, each above 0 and under 100. `bar` is the empty bar, and can only come first.
 - A warm-up may be a fixed weight instead: in `10@bar 5@=60 3@=100 1@90`, `5@=60` is five repetitions
   at 60, bar included, in the gym's unit. The weight is above 0 and up to 10,000, with at most three
   decimals and no `%`. Fixed weights and percentages may be mixed, and are taken in the order
   written. Each kind must rise by itself, so `5@50 3@=45 1@90` is allowed.
 - `count` is single plates, and not pairs. `gym` is needed only if there are several gyms.
-- Names, kinds and headings match whatever their case. For the sake of Turkish, `i`, `I`, `ı` and
-  `İ` are all one letter, so `IŞIK` finds `Işık`, but **`Sıla` and `Sila` are one name** too.
-- `cards` and `sessions` refuse a gym that has no `bar` row and no client, since that's likely a slip
-  in another gym's name. A bar with a count of 0 is still a `bar` row, and every client in the file
-  counts, whatever `--client` says. **Other slips can't be told from a real gym:** a bar under a
-  misspelled name, with or without plates, or plates under the name of another gym. `loads` lists
-  every gym, so look there if a card seems to be missing plates.
+- Names, kinds and headings match whatever their case.
 
 ## How it rounds
 Each week gets the load just below its target or, if the coach allows it, the one just above. All
 the series of a lift on one kind of bar are rounded together, so that a higher percentage never gets
-a lighter load. A week is never more than 10% under its target if the load above is nearer, and its
-own overshoot and those of the equal and heavier weeks allow that load. Of all the ways that keep
-those rules, it takes the one with:
+a lighter load. One week's overshoot can therefore hold down the lighter and equal weeks too. Series
+on different kinds of bar aren't compared.
+
+A week is never more than 10% under its target if the load above is nearer, and its own overshoot and
+those of the equal and heavier weeks allow that load. Of all the ways that keep those rules, the
+program takes the one with:
 
 1. the fewest weeks that repeat an earlier one, once repetitions are changed within the coach's
    limits; then
@@ -122,93 +161,104 @@ higher percentage has more repetitions: if 70% for 8 and 72.5% for 7 both get 55
 from being identical, and a week that's left with fewer than a lower percentage is marked "easier
 than week N".
 
+## Limits to know
+- A light technique bar needs its own `kind`, or it may get the heaviest lifts.
+- A pair of dumbbells gets plates for only one of them. Sleeves never fill up, so a card may ask for
+  more plates than a bar can hold.
+- A lift on two days of a week needs two series, and their repetitions aren't compared.
+- Two stray quotes in `notes` swallow the rows between them, with no warning.
+- Decimals need a point, as in `72.5`, and a percentage of `0.5` is half of one percent.
+- If `--client` or `--week` is repeated, only the last counts.
+- For the sake of Turkish, `i`, `I`, `ı` and `İ` are all one letter. So `IŞIK` finds `Işık`, but
+  `Sıla` and `Sila` are one name too.
+- `cards` and `sessions` refuse a gym that has no `bar` row and no client, since that's likely a slip
+  in another gym's name. A bar with a count of 0 is still a `bar` row, and every client in the file
+  counts, whatever `--client` says. Other slips can't be told from a real gym: a bar under a
+  misspelled name, with or without plates, or plates under the name of another gym. `loads` lists
+  every gym, so look there if a card seems to be missing plates.
+
+The cards of 300 clients, with six lifts for 52 weeks, take under a second, and their sessions take
+about a second with four warm-ups a row. Two things can make a run slow:
+- The time grows with the cube of the number of percentages that a lift, in all its series, has
+  between two loads that the overshoot allows. With every percentage different and loads 10 apart, 52
+  weeks took 6 seconds for that many clients and lifts. For one client and lift, 365 took a second and
+  1,000 took 25 seconds. Wide limits on repetitions can take longer.
+- A gym with both kilogram and pound plates can make millions of loads. `cards` and `sessions` work
+  out only those that the plan allows a printed client, so with bests of 250, 20 such gyms took under
+  a second and 350 MB. But `sessions` took a minute for a load of 10,000, and `loads`, which lists them
+  all, took 22 seconds for one such gym.
+
 ## What's proved and what's tested
-The rules are in NOTES.md. The proofs start after the files are read, and stop before a card or a
-session becomes text, so reading and printing are only tested. They cover runs that finish: an
-overflow, a bad index or a failed lookup is **checked at run time,** and would stop the program. So
-is a row that's heavier than the loads that were worked out for its warm-ups.
+"Proved" means that the compiler has shown a rule to hold for every plan, client and gym. "Tested"
+means that it held for the examples that were tried, many of them drawn at random.
 
-**Proved,** of every card:
-- It's for the client's own gym, and has each series of each lift, with its weeks once and in order.
-- Both ends of the bar match, the gym has that bar and enough plates for both ends, and they add up
-  to the load.
-- No load is over the coach's allowed overshoot. Of all that the gym can build, it's the nearest
-  below the target or the nearest above.
-- A load is more than 10% under its target only if each nearer one that the gym can build is over
-  the overshoot of that week, or of one with the same or a higher percentage on that lift and bar.
-- Among the weeks of a lift that have a load on one kind of bar, in any of its series, none is
-  lighter than one with a lower percentage, and equal percentages get the same load.
-- A week has no load only if every empty bar of its kind is over its limit, and a lift has none only
-  if the client has no best for it or the gym has no bar of that kind.
-- Repetitions stay within the coach's limits, and weeks of a series that were planned with the same
+The proofs start after the files are read, and stop before the results become text. They cover runs
+that finish. A number that's too large, a failed lookup, or a row that's heavier than the loads that
+were worked out for its gym is checked for as the program runs, and would stop it.
+
+### Proved of every card
+- The card is for your own gym, and has every week of the plan once, in order.
+- You can build each load. Your gym has the bar and the plates, both ends match, and they add up.
+- No load is over your coach's overshoot. Each is the nearest that your gym can build, either below
+  the target or above it.
+- You're never more than 10% under a target when a nearer load is allowed, as "How it rounds" says.
+- For one lift on one kind of bar, a higher percentage never gets a lighter load, and equal
+  percentages never get different ones.
+- A week goes without a load only for the reason that the card gives.
+- Repetitions stay within your coach's limits. Weeks of a series that were planned with the same
   percentage, sets and repetitions get as many.
-- Weeks of a series that share a load and a number of sets are in order, if the coach's limits allow
-  that for all of them: a higher percentage has more repetitions, and at one percentage, so does a
-  week that was planned with more. A week's repetitions then change only if they'd be out of order.
-- If the limits don't allow it, those weeks keep the plan's order of repetitions, and a week changes
-  only if it would otherwise be identical to one that was meant to differ. Two stay identical only if
-  telling them apart would break a limit or that order, make two others identical, or separate weeks
-  that were planned alike.
+- Weeks of a series that share a load and a number of sets are put in order whenever the limits allow
+  it for all of them. A week's repetitions then change only if they'd be out of order.
+- Otherwise those weeks keep the plan's order of repetitions, and change only so as not to be
+  identical. Two stay identical only if telling them apart would break one of these rules, or make
+  two others identical.
 
-**Proved,** of every sheet of sessions:
-- It comes from such a card. Its sessions go by week and day, and have each row of the plan once, in
-  the file's order, or just those of the week that was asked for. Each row has the card's load,
-  repetitions, bar and plates, and has no load just when the card has none.
-- Each warm-up that's shown is one that its row planned, on the row's own bar, with plates that the
-  gym has. It's lighter than its row and heavier than the row's earlier warm-ups. `bar` is the empty
-  bar, and any other is at or under its percentage or its fixed weight.
-- If a warm-up at a fixed weight is shown, it has exactly that load if its bar can make it, and
-  otherwise the heaviest load under it.
-- A warm-up is left out only if the bar can make no load for it, or the row has another that's at
-  least as heavy as it could have been. This doesn't cover `bar`, or a fixed weight that isn't under
-  the row's load.
-- Each change takes off the outermost plates or all of them, and leaves exactly the plates of its
-  line. Where it doesn't go on from the previous load, that holds whether the bar is bare or as any
-  earlier row of the session left it.
+### Proved of every session
+- Sessions go by week and day. They have each row that you asked for once, in the plan's order, with
+  the load, repetitions, bar and plates of your card.
+- Each warm-up is one that your coach planned, and can be built on its row's bar. It's lighter than
+  its row, heavier than the warm-up before, and never over its percentage or fixed weight. `bar` is
+  the empty bar.
+- A fixed warm-up that's shown has exactly its weight if the bar can make it, and otherwise the
+  heaviest load under it.
+- A warm-up is left out only if the bar has no load for it, or the row has another that's at least as
+  heavy as it could have been. This doesn't cover `bar`, or a fixed weight that isn't under the row's.
+- Following Change leaves exactly the plates that are shown, even on a bar that an earlier row left
+  loaded. Plates come off from the outside.
 
-**Also proved:**
-- No card or sheet is printed if a gym has no `bar` row and no client. Noting which gyms have such a
-  row, and the name and line in the refusal, are only tested.
+### Also proved
+- No card or session is printed if a gym has no `bar` row and no client.
 - `loads` finds every load up to 10,000 that can be built, each once, and no others.
 - The searches for a card's loads and repetitions always find an answer.
-- A week gets the note "identical to week N" just when it's identical to one that was meant to
-  differ, and "easier than week N" just when it has fewer repetitions than a lower percentage with
-  its load and sets. N is such a week. That it's compared with all the weeks of its own series, and
-  no others, is only tested.
+- A week is marked "identical to week N" or "easier than week N" just when that's true of one of the
+  weeks that it's compared with. That those are all the weeks of its series is only tested.
 
-The longer proofs are in src/proofs/.
+### Only tested
+- Reading the files and printing are only tested. That includes matching names, finding a client's
+  best, noting which gyms have a `bar` row, choosing the clients to print, the messages, and the exit
+  codes 0, 1 and 2. Random files go through the whole program, and every printed cell is checked.
+- The four preferences under "How it rounds" are only tested, and so is the choice of which
+  repetitions change. They're compared with every possible card for up to 5 weeks in up to 3 series,
+  and with every choice of loads for up to 14 weeks in one.
+- The choice of a bar and plates for a load is compared with every combination, in small gyms.
+- The other notes are only tested, as are their order and that each names the first week it could.
+- Sessions are compared with a slow model that tries every combination of plates. Only that and the
+  examples check that all the warm-ups that should be shown are, in the order written, since the
+  proofs would let a row keep only its heaviest. The same goes for the load that a percentage gets,
+  the order of plates, that Change moves as few as it can, and where it says `off all`.
+- Plans are printed with and without days and warm-ups, to test that those never change a card.
 
-**Only tested:**
-- That no other choice of loads leaves fewer identical weeks, and the other preferences under "How
-  it rounds". They're compared with every possible card for up to 5 weeks in up to 3 series, with
-  drawn bests, percentages and loads, and with every choice of loads for up to 14 weeks in one.
-- Which weeks' repetitions change, and by how many, which is compared with the same cards.
-- The other notes, their order, and that a note names the first such week.
-- Which bar and plates make a load, which is compared with every combination for small drawn gyms.
-- Reading the files, finding a client's best for a lift, which clients are printed, the text of each
-  column and the exit codes 0, 1 and 2. Drawn files go through the whole program, and every cell of
-  the printed tables is checked.
-- That a row's warm-ups are all shown, once each and in the order written, except those that
-  "Sessions" says are left out. The proofs alone would let a row keep only its heaviest.
-- Which load a warm-up at a percentage gets, which plates any warm-up gets, that the heaviest plates
-  are inside, that a change moves as few as it can, and that `off all` is only where "Sessions" says.
-  Drawn sessions, with their warm-ups, names, notes and exit codes, are compared with a model that
-  starts from the printed card, tries every combination of plates and moves one at a time.
-- Which names match, and how a kind is spelled. Files are run with each `i` typed in any of its forms.
-- That warm-ups, fixed or not, never change a card. Drawn plans are printed with and without them.
+## For programmers
+`stet prove --thorough` checks the proofs, and `stet test --thorough --scripts` runs the tests.
+NOTES.md has the rules that must always hold, and the finer ones that this page leaves out.
 
-A script also checks the plates, overshoot, limit on going under, order of loads, limits and order of
-repetitions, and "easier" notes on the printed cards of 300 clients with six lifts for 52 weeks,
-which the program makes in under a second. It checks their sessions' rows, warm-ups and changes too,
-which take about a second with four warm-ups a row.
-
-The time grows with the cube of the number of percentages that a lift, in all its series, has
-between two loads that the overshoot allows. With every percentage different and loads 10 apart, 52
-weeks took 6 seconds for that many clients and lifts. For one client and lift, 365 took a second and
-1,000 took 25 seconds. Wide limits on repetitions can take longer.
-
-`cards` and `sessions` work out a gym's loads only up to the heaviest that the plan and its
-overshoot allow a printed client there. That matters with both kilogram and pound plates, which can
-make millions of loads. With bests of 250, 20 such gyms took under a second and 350 MB. `loads` lists
-them all, which took 22 seconds for one such gym. A plan that allows loads in the thousands is slow
-there too: `sessions` took a minute for a load of 10,000.
+| Where | What it does |
+|-|-|
+| `sheet`, `names`, `weights`, `plan`, `clients` and `gyms`, in src/ | read the files |
+| `loading` and `racks` | find the loads that a gym can build |
+| `rounding`, `repetitions`, `weeks`, `cards` and `notes` | work out a card |
+| `warmups`, `changes` and `sessions` | arrange a card as sessions |
+| `report` and `main` | lay out the text, and run the commands |
+| src/proofs/ | has the longer proofs |
+| src/commands/ | tests the whole program, on a simulated machine |
+| test/ | runs the built program on large files |

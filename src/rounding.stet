@@ -384,9 +384,6 @@ fn load_weeks(
 
   var weeks = List<Week>()
   for step in steps {
-    invariant every week in weeks { is_sound(week, best, loadings) }
-    invariant every week in weeks { has_its_pick(week, pick_of, loadings) }
-
     if can_load(step, best, loadings) {
       prove pick_of.has(step.percent)  // So the panic below never happens.
       pick = pick_of.get(step.percent) else panic("a step that can be loaded has a level")

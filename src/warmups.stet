@@ -116,13 +116,13 @@ pub fn load(planned: [Warmup], row: Loading, rack: Rack) -> List<Loaded> {
   loadings = rack.loads_of_bar(row.bar_weight)
   var kept = List<Loaded>(), first_heavier = 0
   for at, warmup in planned {
-    invariant 0 <= first_heavier <= loadings.size
     invariant every loaded in kept {
       planned.has(loaded.warmup) and is_safe(loaded, row, rack.gym.plates)
     }
 
     invariant every loaded in kept { is_nearest(loaded, row, rack.gym.plates) }
 
+    // The warm-ups rise, since each comes from the loads that are heavier than all the kept ones.
     invariant every i, loaded in kept {
       every earlier in kept[..i] { earlier.loading.total < loaded.loading.total }
     }

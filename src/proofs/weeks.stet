@@ -98,6 +98,7 @@ proof fn peers_are_in_order(peers: [Week], steps: [Step], spread: Spread) {
   claim can_be_in_order(peers) and weeks_are_in_order(peers) and weeks_change_only_for_order(peers)
 }
 
+// Each half of the rule carries over from the steps to their weeks by itself.
 proof fn peers_are_right(peers: [Week], steps: [Step], spread: Spread) {
   require are_peers(peers, steps, spread), repetitions.steps_have_right_reps(spread, steps)
   claim weeks_have_right_reps(peers)

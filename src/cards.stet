@@ -138,6 +138,11 @@ fn outcomes(
     heavy_enough_in_gym(weeks, series[at], progressions, by_week, best, loadings, rack)
   }
 
+  // The prover can do without this step, but only by a long search.
+  prove every at, weeks in rounded { keeps_rules(weeks, series[at], best, rack.gym) } by {
+    prove rack.gym.bar_weights(series[at].kind) == rack.gym.bar_weights(kind)
+  }
+
   rounded.map(weeks => :rounded(best, weeks))
 }
 
